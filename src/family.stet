@@ -1,0 +1,112 @@
+// The family tree, and the searches through it. People here are only numbers, so nothing that this
+// module finds can depend on a name.
+
+// A person's position in the tree.
+pub type Person = Size
+
+pub type Role = father | mother | adoptive
+pub data Link { parent: Person, role: Role }
+
+// Parents come before their children, so nobody is their own ancestor.
+pub type Family { pub readonly links: List<List<Link>> = [] }
+  claim every child, links in @links {
+    every link in links { link.parent < child }
+  }
+
+pub fn Family.new() -> Family { Family {} }
+
+pub fn Family.size(self) -> Size { @links.size }
+
+// Adds a person whose recorded parents are already in the tree.
+pub fn Family.add(edit self, take links: List<Link>) -> Person {
+  require links.all(link => link.parent < @links.size)
+
+  @links.push(links)
+  @links.size - 1
+}
+
+// A line of descent that's being followed upward: whom it has reached, and in how many generations.
+data Climb { person: Person, generations: Size = 0 }
+
+// Two lines that are followed together. `is_adoptive` says whether either has crossed an adoption.
+data Pair { first: Climb, second: Climb, is_adoptive: Bool = false }
+
+fn Pair.has_met(self) -> Bool { @first.person == @second.person }
+
+// The later of the two in the tree can't be the other's ancestor, so that's the one who climbs. The
+// lines therefore never pass through the same person without stopping there.
+fn Pair.climber(self) -> Person { max(@first.person, @second.person) }
+
+fn Pair.after(self, link: Link) -> Pair {
+  is_adoptive = @is_adoptive or link.role == :adoptive
+  if @first.person > @second.person {
+    first = Climb { person: link.parent, generations: @first.generations + 1 }
+    Pair { first, second: @second, is_adoptive }
+  } else {
+    second = Climb { person: link.parent, generations: @second.generations + 1 }
+    Pair { first: @first, second, is_adoptive }
+  }
+}
+
+// Every pair that the search reached, and the pair that it was first reached from.
+type Trail = Map<Pair, Pair?>
+
+// Visiting each pair once keeps this quick where cousins have married for generations, though the
+// number of lines doubles with each one.
+fn Family.climb(self, start: Pair) -> Trail {
+  var trail = Trail(), done = 0
+  trail[start] = none
+  while done < trail.size {
+    pair = copy trail.key_at(done)
+    if not pair.has_met() {
+      for link in @links[pair.climber()] {
+        next = pair.after(link)
+        if not trail.has(next) { trail[next] = pair }
+      }
+    }
+
+    done += 1
+  }
+
+  trail
+}
+
+// Two lines of descent that share a common ancestor, and nobody below that ancestor.
+pub data Meeting {
+  ancestor: Person,
+  first_generations: Size,
+  second_generations: Size,
+  is_adoptive: Bool,
+  // The people on the way, from the first person up to the ancestor and down to the second.
+  path: List<Person>,
+}
+
+fn path_to(trail: Trail, met: Pair) -> List<Person> {
+  var down_to_first: List<Person> = [met.first.person], down_to_second = List<Person>(), pair = met
+  while trail[pair] is some(before) {
+    if before.first == pair.first {
+      down_to_second.push(before.second.person)
+    } else {
+      down_to_first.push(before.first.person)
+    }
+
+    pair = before
+  }
+
+  down_to_first.reversed() + down_to_second
+}
+
+// Returns each way in which two people descend from one person, who may be one of the two. Ways
+// that differ only in their `path` are returned once.
+pub fn Family.meetings(self, first: Person, second: Person) -> List<Meeting> {
+  require first < @links.size, second < @links.size
+
+  trail = @climb(Pair { first: Climb { person: first }, second: Climb { person: second } })
+  trail.keys().filter(pair => pair.has_met()).map(met => Meeting {
+    ancestor: met.first.person,
+    first_generations: met.first.generations,
+    second_generations: met.second.generations,
+    is_adoptive: met.is_adoptive,
+    path: path_to(trail, met),
+  })
+}
