@@ -1,5 +1,6 @@
 // The family tree, and the searches through it. People here are only numbers, so nothing that this
 // module finds can depend on a name.
+import json { Json }
 
 // A person's position in the tree.
 pub type Person = Size
@@ -109,4 +110,54 @@ pub fn Family.meetings(self, first: Person, second: Person) -> List<Meeting> {
     is_adoptive: met.is_adoptive,
     path: path_to(trail, met),
   })
+}
+
+// Which of a person's birth parents aren't recorded. An adoptive parent doesn't stand in for one.
+pub type Unknown = father | mother | both
+pub Unknown is Json
+
+pub fn unknown_parents(links: [Link]) -> Unknown? {
+  // A birth parent is unknown just when there's no link to one.
+  claim (result is some(:father | :both)) == every link in links { link.role != :father }
+  claim (result is some(:mother | :both)) == every link in links { link.role != :mother }
+
+  match (links.any(link => link.role == :father), links.any(link => link.role == :mother)) {
+    (true, true) => none
+    (true, false) => :mother
+    (false, true) => :father
+    (false, false) => :both
+  }
+}
+
+// A place where the records of someone's ancestry end. `generations` is how far `person` is above
+// that someone by the shortest line, so it's 0 if their own parent is unknown.
+pub data Gap { person: Person, generations: Size, unknown: Unknown }
+
+// Returns the fewest generations from a person up to each ancestor, and none for everyone else.
+fn Family.generations_above(self, person: Person) -> List<Size?> {
+  var above = List<Size?>.filled(person + 1, none)
+  above[person] = 0
+  for child in reverse 0..person + 1 {
+    generations = above[child] else continue
+    for link in @links[child] {
+      if above[link.parent] is some(known) and known <= generations + 1 { continue }
+      above[link.parent] = generations + 1
+    }
+  }
+
+  above
+}
+
+// Returns every gap in a person's ancestry, by birth or by adoption, with the nearest first.
+pub fn Family.gaps(self, person: Person) -> List<Gap> {
+  require person < @links.size
+
+  var gaps = List<Gap>()
+  for ancestor, distance in @generations_above(person) {
+    if distance is some(generations) and unknown_parents(@links[ancestor]) is some(unknown) {
+      gaps.push(Gap { person: ancestor, generations, unknown })
+    }
+  }
+
+  gaps.sorted_by(gap => gap.generations)
 }

@@ -92,3 +92,39 @@ test "a hundred generations of intermarriage don't multiply the work" {
 
   expect family.meetings(man, woman).size == 200
 }
+
+test "gaps are those found by following every line" (births: Births) {
+  family = family_of(births)
+  for person in 0..family.size() {
+    lines = all_lines(family, person).map(((line, _)) => copy line)
+    var model = List<Gap>()
+    for ancestor in 0..family.size() {
+      shortest =
+        lines.filter(line => line.last() == ancestor).map(line => line.size).min() else continue
+      roles = family.links[ancestor].map(link => link.role)
+      if roles.has(:father) and roles.has(:mother) { continue }
+      unknown: Unknown = if roles.has(:father) {
+        :mother
+      } else if roles.has(:mother) {
+        :father
+      } else {
+        :both
+      }
+
+      model.push(Gap { person: ancestor, generations: shortest - 1, unknown })
+    }
+
+    expect family.gaps(person) == model.sorted_by(gap => gap.generations)
+    expect not model.is_empty()
+  }
+}
+
+test "an adoptive parent leaves the birth parents unknown" {
+  var family = Family()
+  guardian = family.add([])
+  child = family.add([Link { parent: guardian, role: :adoptive }])
+  expect family.gaps(child) == [
+    Gap { person: child, generations: 0, unknown: :both },
+    Gap { person: guardian, generations: 1, unknown: :both },
+  ]
+}
