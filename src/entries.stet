@@ -1,0 +1,27 @@
+// What all of the priest's entries share: the text that they may hold, and the mistakes in them.
+
+// Text is printed in reports, where a line break or an escape could pass for another entry.
+pub type Label = Text where is_label(it), "can't be blank or have control characters"
+
+fn is_label(text: Str) -> Bool {
+  not text.is_blank() and not text.chars.any(c => c.is_unsafe_to_print() or c is '\n' | '\t')
+}
+
+// What the priest calls a person or a marriage in his other entries. Ids have to match exactly.
+pub type Id = Label
+
+// An entry that can't be right. Guessing what was meant could hide an obstacle.
+pub type Mistake =
+  | repeated_id(Text)
+  | unknown_person(Text)
+  | same_father_and_mother(child: Text)
+  | own_ancestor(Text)
+
+pub fn Mistake.message(self) -> Text {
+  match self {
+    :repeated_id(id) => "the id \"{id}\" is used twice"
+    :unknown_person(id) => "no person has the id \"{id}\""
+    :same_father_and_mother(child) => "\"{child}\" has the same person as father and mother"
+    :own_ancestor(id) => "\"{id}\" is their own ancestor"
+  }
+}
