@@ -41,6 +41,7 @@ pub fn People.new(entries: [PersonEntry]) -> People {
   ids = Set.of(parents_first(by_id))
   var tree = Family()
   for id in ids {
+    // allow(slow-guard): it looks at one person's parents.
     _ = tree.add(by_id[id].parents().map(((parent, role)) => Link {
       parent: ids.position(parent) else panic("every parent has an entry"),
       role,

@@ -1,0 +1,28 @@
+// Builds the entries that the tests share.
+import ./people { People, PersonEntry }
+
+// Reads "ana:raul,rosa raul:,ines" as Ana, the child of Raul and Rosa, and Raul, whose father is
+// unknown. Any further parents are adoptive. A parent who has no word of their own is added too.
+// Everyone has the same surname.
+pub fn person_entries(tree: Str) -> List<PersonEntry> {
+  var entries = Map<Text, PersonEntry>()
+  for word in tree.words() {
+    (id, rest) = word.cut(':')
+    var entry = PersonEntry { id, name: "{id} Silva" }
+    for at, parent in (rest else "").split(',').list() {
+      if parent.is_empty() { continue }
+      _ = entries.get_or_insert(parent, PersonEntry { id: parent, name: "{parent} Silva" })
+      match at {
+        0 => entry.father = "{parent}"
+        1 => entry.mother = "{parent}"
+        else => entry.adopted_by.push(parent)
+      }
+    }
+
+    entries[id] = entry
+  }
+
+  entries.values()
+}
+
+pub fn people_of(tree: Str) -> People { People(person_entries(tree)) }
