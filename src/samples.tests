@@ -1,5 +1,10 @@
 // Builds the entries that the tests share.
 import ./people { People, PersonEntry }
+import ./rules { Rules }
+
+pub const rules_json: [u8] = embed "../example/rules.json"
+
+pub fn example_rules() -> Rules { rules.read(rules_json) }
 
 // Reads "ana:raul,rosa raul:,ines" as Ana, the child of Raul and Rosa, and Raul, whose father is
 // unknown. Any further parents are adoptive. A parent who has no word of their own is added too.
