@@ -16,6 +16,7 @@ pub type Mistake =
   | unknown_person(Text)
   | same_father_and_mother(child: Text)
   | own_ancestor(Text)
+  | paired_with_self(Text)
 
 pub fn Mistake.message(self) -> Text {
   match self {
@@ -23,5 +24,6 @@ pub fn Mistake.message(self) -> Text {
     :unknown_person(id) => "no person has the id \"{id}\""
     :same_father_and_mother(child) => "\"{child}\" has the same person as father and mother"
     :own_ancestor(id) => "\"{id}\" is their own ancestor"
+    :paired_with_self(id) => "\"{id}\" is named twice where two people are needed"
   }
 }

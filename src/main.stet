@@ -46,8 +46,7 @@ fn run(options: Options) -> Text {
   match options.command {
     :kinship(id, other_id) => {
       if id == other_id { fail Refusal { message: "name two different people" } }
-      people = records.people
-      report.relationship(diocese, people, people.find(id), people.find(other_id))
+      report.relationship(diocese, records, records.people.find(id), records.people.find(other_id))
     }
   }
 }

@@ -12,9 +12,7 @@ fn with_register(source: Str, scene: fn()) {
   })
 }
 
-fn register_of(tree: Str) -> Text {
-  json.encode(register.Entries { people: samples.person_entries(tree) })
-}
+fn register_of(tree: Str) -> Text { json.encode(samples.entries_of(tree)) }
 
 fn refusal(message: Str) -> CommandResult {
   CommandResult { exit_code: 2, stderr: "marriage-papers: {message}\n" }

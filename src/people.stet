@@ -89,6 +89,11 @@ pub fn People.find(self, id: Str) -> Person {
   @ids.position(id) else fail Mistake.unknown_person(id)
 }
 
+pub fn People.find_two(self, ids: [Id; 2]) -> (Person, Person) {
+  if ids[0] == ids[1] { fail Mistake.paired_with_self(ids[0]) }
+  (@find(ids[0]), @find(ids[1]))
+}
+
 pub fn People.id(self, person: Person) -> Str { @ids.key_at(person) }
 
 pub fn People.name(self, person: Person) -> Str { @names[person] }

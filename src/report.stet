@@ -1,13 +1,15 @@
 // Puts what the library found into words.
 import ./degrees { Distance, Method }
 import ./family { Gap, Meeting, Person, Unknown }
-import ./kinship { Kind, Tie }
+import ./kinship { Ancestry, Kind, Tie }
 import ./people { People }
+import ./register { Register }
 import ./rules { Rules, Ruling }
 
 table kind_words(kind: Kind) -> Str {
   :blood    => "related by blood"
   :adoption => "related by adoption"
+  :in_law   => "related by an earlier marriage"
 }
 
 table ruling_words(ruling: Ruling) -> Str {
@@ -39,41 +41,42 @@ fn sides(meeting: Meeting) -> (List<Person>, List<Person>) {
 // Draws each path with its arrows pointing from child to parent. Ancestors who are reached through
 // the same children share a line.
 fn path_lines(people: People, tie: Tie) -> List<Text> {
-  tie.meetings.group_by(sides).map(((up, down), meetings) => {
+  paths = tie.meetings.group_by(sides).map(((up, down), meetings) => {
     var line = ""
     for person in up { line.add("{people.name(person)} -> ") }
     line.add(names(people, meetings.map(meeting => meeting.ancestor)).sorted().join(" and "))
     for person in down { line.add(" <- {people.name(person)}") }
     line
   })
+
+  marriage = tie.marriage else return paths
+  wed: List<Text> = ["{people.name(marriage.partner)} married {people.name(marriage.spouse)}"]
+  wed + paths
 }
 
 fn gap_words(people: People, gap: Gap) -> Text {
   "{unknown_words(gap.unknown)} {people.name(gap.person)}"
 }
 
-fn ancestry_line(people: People, person: Person, gaps: [Gap]) -> Text {
-  places = gaps.map(gap => gap_words(people, gap)).join("; ")
-  "Unknown in the ancestry of {people.name(person)}: {places}."
+fn ancestry_line(people: People, ancestry: Ancestry) -> Text {
+  places = ancestry.gaps.map(gap => gap_words(people, gap)).join("; ")
+  "Unknown in the ancestry of {people.name(ancestry.person)}: {places}."
 }
 
 // The records can't show that two people are unrelated, so no report says that they are.
 const no_tie = "No tie is recorded, but unknown ancestry may hide one."
 
 // Describes every tie between two people, and where their ancestry is unknown.
-pub fn relationship(rules: Rules, people: People, one: Person, other: Person) -> Text {
+pub fn relationship(rules: Rules, register: Register, one: Person, other: Person) -> Text {
   var text = ""
-  ties = kinship.ties(people.family, one, other)
-  if ties.is_empty() { text.add("{no_tie}\n") }
-  for tie in ties {
+  found = register.kinship(one, other)
+  if found.ties.is_empty() { text.add("{no_tie}\n") }
+  for tie in found.ties {
     ruling = ruling_words(rules.ruling_on(tie.kind, tie.distance))
     text.add("They are {tie_words(tie, rules.counting)}: {ruling}.\n")
-    for line in path_lines(people, tie) { text.add("  {line}\n") }
+    for line in path_lines(register.people, tie) { text.add("  {line}\n") }
   }
 
-  for person in [one, other] {
-    text.add("{ancestry_line(people, person, people.family.gaps(person))}\n")
-  }
-
+  for ancestry in found.ancestries() { text.add("{ancestry_line(register.people, ancestry)}\n") }
   text
 }

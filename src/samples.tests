@@ -1,5 +1,7 @@
 // Builds the entries that the tests share.
-import ./people { People, PersonEntry }
+import ./marriages { Ending, MarriageEntry }
+import ./people { PersonEntry }
+import ./register { Entries }
 import ./rules { Rules }
 
 pub const rules_json: [u8] = embed "../example/rules.json"
@@ -30,4 +32,8 @@ pub fn person_entries(tree: Str) -> List<PersonEntry> {
   entries.values()
 }
 
-pub fn people_of(tree: Str) -> People { People(person_entries(tree)) }
+pub fn entries_of(tree: Str) -> Entries { Entries { people: person_entries(tree) } }
+
+pub fn marriage(one: Str, other: Str, ending: Ending? = none) -> MarriageEntry {
+  MarriageEntry { id: "{one}-{other}", spouses: [one, other], ending }
+}

@@ -1,0 +1,44 @@
+// Marriages that have already taken place.
+import json { Json }
+import ./entries { Id }
+import ./family { Person }
+
+pub type Ending = death | annulment | dissolution | divorce
+pub Ending is Json
+
+// A marriage with no ending still stands, as far as anyone knows.
+pub data MarriageEntry { id: Id, spouses: [Id; 2], ending: Ending? = none }
+pub MarriageEntry is Json
+
+pub data Marriage { id: Id, first: Person, second: Person, ending: Ending? }
+
+// A marriage as it's seen by a partner who now wants to marry someone else.
+pub data Earlier { id: Id, partner: Person, spouse: Person, ending: Ending? }
+
+fn Marriage.spouse_of(self, person: Person) -> Person? {
+  if @first == person { @second } else if @second == person { @first } else { none }
+}
+
+// Returns a partner's marriages to anyone but the other partner. A couple's own civil or customary
+// marriage doesn't stand in their way.
+pub fn earlier(marriages: [Marriage], partner: Person, other: Person) -> List<Earlier> {
+  // None is overlooked, whichever spouse was entered first.
+  claim every marriage in marriages {
+    if (marriage.first == partner and marriage.second != other)
+        or (marriage.second == partner and marriage.first != other) {
+      any found in result { found.id == marriage.id and found.ending == marriage.ending }
+    }
+  }
+
+  marriages.filter_map(marriage => {
+    spouse = try marriage.spouse_of(partner)
+    if spouse == other { return none }
+    Earlier { id: marriage.id, partner, spouse, ending: marriage.ending }
+  })
+}
+
+// Returns both partners' earlier marriages, in an order that's the same from either.
+pub fn of_couple(marriages: [Marriage], one: Person, other: Person) -> List<Earlier> {
+  (first, second) = (min(one, other), max(one, other))
+  earlier(marriages, first, second) + earlier(marriages, second, first)
+}
