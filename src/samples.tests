@@ -1,4 +1,5 @@
 // Builds the entries that the tests share.
+import time { Date }
 import ./marriages { Ending, MarriageEntry }
 import ./people { PersonEntry }
 import ./register { Entries }
@@ -37,3 +38,5 @@ pub fn entries_of(tree: Str) -> Entries { Entries { people: person_entries(tree)
 pub fn marriage(one: Str, other: Str, ending: Ending? = none) -> MarriageEntry {
   MarriageEntry { id: "{one}-{other}", spouses: [one, other], ending }
 }
+
+pub fn date(text: Str) -> Date { Date.parse(text) else panic("a test's dates are valid") }

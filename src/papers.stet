@@ -1,0 +1,206 @@
+// Checks whether a record is in hand, or an accepted substitute for it.
+import json { Json }
+import time { Date }
+import ./entries { Id, Label }
+
+// A record of some kind, such as "baptism", about a person or a marriage.
+pub data Paper { kind: Label, about: Id }
+
+pub data Certificate { kind: Label, about: Id, issued: Date }
+
+// A witness's word for what a record of this kind would show.
+pub data Statement { kind: Label, about: Id, witness: Id, given: Date }
+
+pub data Archive { certificates: List<Certificate>, statements: List<Statement>, lost: List<Paper> }
+
+pub type Months = Int where it >= 1
+
+// What the diocese takes in place of a record. It needs all of the certificates and witnesses.
+pub data Substitute {
+  certificates: List<Label> = [],
+  witnesses: Size = 0,
+  statements_valid_months: Months? = none,
+  only_if_lost: Bool = true,
+} where witnesses > 0 or certificates.size > 0, "needs a certificate or a witness"
+
+// Without `valid_months`, a certificate never goes out of date.
+pub data PaperRule { valid_months: Months? = none, substitutes: List<Substitute> = [] }
+
+// The rule for each kind of paper.
+pub type PaperRules = Map<Text, PaperRule>
+
+pub Paper is Json
+pub Certificate is Json
+pub Statement is Json
+pub PaperRule is Json
+
+// Months are counted in twelves from the year 0, so that they can be compared across years.
+spec fn month_number(date: Date) -> Int { date.year * 12 + date.month }
+
+pub fn is_in_date(dated: Date, valid_months: Months?, day: Date) -> Bool {
+  // A paper counts from its date until the same day of the month in which it runs out.
+  claim if valid_months is none { result == (dated <= day) }
+  claim if valid_months is some(months) {
+    result
+      == (dated <= day
+        and (month_number(day) < month_number(dated) + months
+          or (month_number(day) == month_number(dated) + months and day.day <= dated.day)))
+  }
+
+  if dated > day { return false }
+  months = valid_months else return true
+  last_day = dated.plus_months(months) else return true  // That's after the calendar's last year.
+  day <= last_day
+}
+
+// The day on which papers have to be in date, and the couple, who can't be their own witnesses.
+pub data Wedding { day: Date, partners: [Id; 2] }
+
+// How far one substitute has got.
+pub data Attempt { substitute: Substitute, missing_certificates: List<Label>, witnesses: Set<Text> }
+
+pub fn Attempt.is_complete(self) -> Bool {
+  @missing_certificates.is_empty() and @witnesses.size >= @substitute.witnesses
+}
+
+pub data Review {
+  paper: Paper,
+  has_certificate: Bool,
+  // The dates of the certificates that are on file but aren't in date.
+  out_of_date: List<Date>,
+  is_lost: Bool,
+  // There's one for each substitute that's open to this record.
+  attempts: List<Attempt>,
+}
+
+pub fn Review.is_met(self) -> Bool {
+  @has_certificate or @attempts.any(attempt => attempt.is_complete())
+}
+
+// Whether a certificate of this kind, about this person or marriage, is on file and in date.
+pub spec fn Archive.certifies(self, rules: PaperRules, kind: Str, about: Str, day: Date) -> Bool {
+  rules.get(kind) is some(rule) and any certificate in @certificates {
+    certificate.kind == kind
+      and certificate.about == about
+      and is_in_date(certificate.issued, rule.valid_months, day)
+  }
+}
+
+fn Archive.has_certificate(self, rules: PaperRules, kind: Str, about: Str, day: Date) -> Bool {
+  claim result == @certifies(rules, kind, about, day)
+
+  months = rules[kind].valid_months
+  @certificates.any(certificate => {
+    certificate.about == about
+      and certificate.kind == kind
+      and is_in_date(certificate.issued, months, day)
+  })
+}
+
+// Whether someone other than the couple has given a statement for this very record, that's in date.
+pub spec fn Archive.attests(
+  self,
+  witness: Str,
+  paper: Paper,
+  months: Months?,
+  wedding: Wedding,
+) -> Bool {
+  witness != wedding.partners[0]
+    and witness != wedding.partners[1]
+    and witness != paper.about
+    and any statement in @statements {
+      statement.witness == witness
+        and statement.kind == paper.kind
+        and statement.about == paper.about
+        and is_in_date(statement.given, months, wedding.day)
+    }
+}
+
+fn Archive.witnesses(self, paper: Paper, months: Months?, wedding: Wedding) -> Set<Text> {
+  claim every witness: Text {
+    result.has(witness) == @attests(witness, paper, months, wedding)
+  }
+
+  var witnesses = Set<Text>()
+  for statement in @statements {
+    if statement.about != paper.about or statement.kind != paper.kind { continue }
+    if wedding.partners.has(statement.witness) or statement.witness == paper.about { continue }
+    if is_in_date(statement.given, months, wedding.day) { witnesses.add(statement.witness) }
+  }
+
+  witnesses
+}
+
+// Whether an attempt lists just the certificates that are missing, and just the witnesses who
+// count.
+pub spec fn Archive.bears_out(
+  self,
+  attempt: Attempt,
+  rules: PaperRules,
+  paper: Paper,
+  wedding: Wedding,
+) -> Bool {
+  attempt.missing_certificates.is_empty() == (every kind in attempt.substitute.certificates {
+    @certifies(rules, kind, paper.about, wedding.day)
+  })
+    and every witness: Text {
+      attempt.witnesses.has(witness)
+        == @attests(witness, paper, attempt.substitute.statements_valid_months, wedding)
+    }
+}
+
+// A substitute's certificates have to be in hand themselves, and can't have substitutes in turn.
+fn Archive.attempt(
+  self,
+  substitute: Substitute,
+  rules: PaperRules,
+  paper: Paper,
+  wedding: Wedding,
+) -> Attempt {
+  claim result.substitute == substitute and @bears_out(result, rules, paper, wedding)
+
+  Attempt {
+    substitute,
+    missing_certificates: substitute.certificates.filter(kind => {
+      not @has_certificate(rules, kind, paper.about, wedding.day)
+    }),
+    witnesses: @witnesses(paper, substitute.statements_valid_months, wedding),
+  }
+}
+
+// `rules` has to have the paper's kind, and each kind that its substitutes name.
+pub fn Archive.review(self, rules: PaperRules, paper: Paper, wedding: Wedding) -> Review {
+  require rules.has(paper.kind)
+
+  claim result.paper == paper
+  claim result.has_certificate == @certifies(rules, paper.kind, paper.about, wedding.day)
+
+  // Only the diocese's substitutes are tried, and those for a lost record only if it's lost.
+  claim every attempt in result.attempts {
+    rules[paper.kind].substitutes.has(attempt.substitute)
+      and (@lost.has(paper) or not attempt.substitute.only_if_lost)
+      and @bears_out(attempt, rules, paper, wedding)
+  }
+
+  // And each of those is tried.
+  claim every substitute in rules[paper.kind].substitutes {
+    if @lost.has(paper) or not substitute.only_if_lost {
+      any attempt in result.attempts { attempt.substitute == substitute }
+    }
+  }
+
+  rule = rules[paper.kind]
+  is_lost = @lost.has(paper)
+  Review {
+    paper,
+    has_certificate: @has_certificate(rules, paper.kind, paper.about, wedding.day),
+    out_of_date: @certificates
+      .filter(certificate => certificate.about == paper.about and certificate.kind == paper.kind)
+      .map(certificate => certificate.issued)
+      .filter(issued => not is_in_date(issued, rule.valid_months, wedding.day)),
+    is_lost,
+    attempts: rule.substitutes
+      .filter(substitute => is_lost or not substitute.only_if_lost)
+      .map(substitute => @attempt(substitute, rules, paper, wedding)),
+  }
+}

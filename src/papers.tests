@@ -1,0 +1,87 @@
+import ./samples { date }
+
+fn baptism_rules(only_if_lost: Bool = true) -> PaperRules {
+  substitutes: List<Substitute> = [
+    Substitute { certificates: ["communion"], witnesses: 1 },
+    Substitute { witnesses: 2, statements_valid_months: 12, only_if_lost },
+  ]
+  Map.of_pairs([
+    ("baptism", PaperRule { valid_months: 6, substitutes }),
+    ("communion", PaperRule { valid_months: 120 }),
+  ])
+}
+
+fn certificate(kind: Str, issued: Str, about: Str = "a") -> Certificate {
+  Certificate { kind, about, issued: date(issued) }
+}
+
+fn statement(witness: Str, given: Str = "2027-01-01") -> Statement {
+  Statement { kind: "baptism", about: "a", witness, given: date(given) }
+}
+
+// Whether a's baptism is shown for a wedding with b.
+fn is_met(
+  certificates: [Certificate] = [],
+  statements: [Statement] = [],
+  lost: Str = "a",
+  rules: PaperRules = baptism_rules(),
+) -> Bool {
+  archive = Archive {
+    certificates: copy certificates,
+    statements: copy statements,
+    lost: [Paper { kind: "baptism", about: lost }],
+  }
+
+  wedding = Wedding { day: date("2027-03-10"), partners: ["a", "b"] }
+  archive.review(rules, Paper { kind: "baptism", about: "a" }, wedding).is_met()
+}
+
+test "a certificate has to be in date on the day of the wedding" {
+  expect is_met([certificate("baptism", "2026-09-10")])
+  expect is_met([certificate("baptism", "2027-03-10")])
+  expect not is_met([certificate("baptism", "2026-09-09")])
+  expect not is_met([certificate("baptism", "2027-03-11")])
+  expect is_met([certificate("baptism", "2020-01-01"), certificate("baptism", "2027-01-01")])
+}
+
+test "months end where the calendar's do" {
+  expect is_in_date(date("2026-08-31"), 6, date("2027-02-28"))
+  expect not is_in_date(date("2026-08-31"), 6, date("2027-03-01"))
+  expect is_in_date(date("9999-12-01"), Int.max_value(), date("9999-12-31"))
+}
+
+test "a certificate of another kind, or for someone else, doesn't count" {
+  expect not is_met([certificate("communion", "2027-01-01")])
+  expect not is_met([certificate("baptism", "2027-01-01", about: "b")])
+}
+
+test "a substitute counts only when the record is lost, unless the diocese says otherwise" {
+  two = [statement("v"), statement("w")]
+  expect is_met(statements: two)
+  expect not is_met(statements: two, lost: "b")
+  expect is_met(statements: two, lost: "b", rules: baptism_rules(only_if_lost: false))
+}
+
+test "a substitute needs all of its parts" {
+  expect not is_met()
+  expect not is_met(statements: [statement("v")])
+  expect is_met([certificate("communion", "2020-01-01")], [statement("v")])
+  expect not is_met([certificate("communion", "2010-01-01")], [statement("v")])
+}
+
+test "witnesses are different people, other than the couple, who speak of this record" {
+  second = each(
+    statement("v", "2027-02-02"),
+    statement("a"),
+    statement("b"),
+    statement("w", "2026-03-09"),
+    statement("w", "2027-03-11"),
+    Statement { ..statement("w"), about: "b" },
+    Statement { ..statement("w"), kind: "communion" },
+  )
+  expect not is_met(statements: [statement("v"), second])
+}
+
+test "a substitute that asks for nothing is refused" {
+  expect json.decode_strict<PaperRule>(`{"substitutes": [{}]}`) fails json.Error { .. }
+}
