@@ -17,6 +17,10 @@ pub type Mistake =
   | same_father_and_mother(child: Text)
   | own_ancestor(Text)
   | paired_with_self(Text)
+  | unknown_subject(Text)
+  | repeated_visit(village: Text)
+  | no_visit(village: Text)
+  | in_two_couples(Text)
 
 pub fn Mistake.message(self) -> Text {
   match self {
@@ -25,5 +29,9 @@ pub fn Mistake.message(self) -> Text {
     :same_father_and_mother(child) => "\"{child}\" has the same person as father and mother"
     :own_ancestor(id) => "\"{id}\" is their own ancestor"
     :paired_with_self(id) => "\"{id}\" is named twice where two people are needed"
+    :unknown_subject(id) => "a paper is about \"{id}\", but no person or marriage has that id"
+    :repeated_visit(village) => "\"{village}\" has two visits, and only the next one belongs here"
+    :no_visit(village) => "no visit to \"{village}\" is entered"
+    :in_two_couples(id) => "\"{id}\" is in two couples"
   }
 }

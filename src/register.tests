@@ -10,3 +10,41 @@ test "a marriage needs two known people and an id of its own" {
   expect with_marriages([marriage("a", "b"), marriage("a", "b")]) fails Mistake.repeated_id("a-b")
   expect with_marriages([marriage("a", "c")]) fails Mistake.repeated_id("a-c")
 }
+
+// Reads a register of a, b and c, with these further members.
+fn read_with(members: Str) -> Register {
+  read("\{\"people\": {json.encode(samples.person_entries("a b c"))}, {members}}")
+}
+
+const visit = `{"village": "Tefé", "date": "2027-03-10"}`
+const couple = `{"partners": ["a", "b"], "village": "Tefé"}`
+
+test "a couple's wedding is at the visit to their village" {
+  other = `{"village": "Coari", "date": "2027-02-01"}`
+  register = read_with("\"visits\": [{other}, {visit}], \"couples\": [{couple}]")
+  expect register.couples.map(couple_read => couple_read.wedding.day)
+    == [samples.date("2027-03-10")]
+}
+
+test "a couple needs one visit, and nobody is in two couples" {
+  expect read_with("\"couples\": [{couple}]") fails Mistake.no_visit("Tefé")
+  expect read_with("\"visits\": [{visit}, {visit}]") fails Mistake.repeated_visit("Tefé")
+  rival = `{"partners": ["c", "b"], "village": "Tefé"}`
+  expect read_with(
+    "\"visits\": [{visit}], \"couples\": [{couple}, {rival}]"
+  ) fails Mistake.in_two_couples("b")
+}
+
+test "papers have to be about, and from, someone in the register" {
+  members = each(
+    `"certificates": [{"kind": "k", "about": "x", "issued": "2027-01-01"}]`,
+    `"statements": [{"kind": "k", "about": "x", "witness": "c", "given": "2027-01-01"}]`,
+    `"lost_records": [{"kind": "k", "about": "x"}]`,
+  )
+  expect read_with(members) fails Mistake.unknown_subject("x")
+  expect read_with(
+    `"statements": [{"kind": "k", "about": "a", "witness": "x", "given": "2027-01-01"}]`
+  ) fails Mistake.unknown_person("x")
+}
+
+test "a misspelled name is refused" { expect read_with(`"mariages": []`) fails json.Error { .. } }

@@ -3,6 +3,8 @@ import json { Json }
 import ./degrees { Distance, Line, Method }
 import ./entries { Label }
 import ./kinship { Kind }
+import ./marriages { Ending }
+import ./papers { PaperRules }
 
 // No permission can clear what's `forbidden`.
 pub type Ruling = allowed | permission | forbidden
@@ -22,7 +24,37 @@ fn covers_every_tie(rules: [KinshipRule]) -> Bool {
   )
 }
 
-pub data Rules { diocese: Label, counting: Method, kinship: KinshipRules }
+// How many generations above each partner have to be known, and what follows if they aren't.
+pub data AncestryRule { generations: Size, if_unknown: Ruling }
+
+// A way for a marriage to end that leaves a spouse free, and the kind of paper that shows it.
+pub data AcceptedEnding { ending: Ending, paper: Label }
+
+pub data Rules {
+  diocese: Label,
+  counting: Method,
+  kinship: KinshipRules,
+  ancestry: AncestryRule,
+  papers: PaperRules,
+  required_papers: List<Label>,  // Each partner needs each of these.
+  accepted_endings: List<AcceptedEnding>,
+}
+  where defines_all(papers, required_papers, accepted_endings),
+    "names a kind of paper that isn't in \"papers\"",
+    has_no_repeats(accepted_endings), "has the same ending twice in \"accepted_endings\""
+
+// A misspelled kind would otherwise have no rule, and so never go out of date.
+fn defines_all(papers: PaperRules, required: [Label], endings: [AcceptedEnding]) -> Bool {
+  required.all(kind => papers.has(kind))
+    and endings.all(accepted => papers.has(accepted.paper))
+    and papers.all((_, rule) => rule.substitutes.all(substitute => {
+      substitute.certificates.all(kind => papers.has(kind))
+    }))
+}
+
+fn has_no_repeats(endings: [AcceptedEnding]) -> Bool {
+  Ending.all.all(ending => endings.count(accepted => accepted.ending == ending) <= 1)
+}
 
 pub Rules is Json
 

@@ -34,3 +34,16 @@ test "rules that are misspelled or incomplete are refused" {
     ..,
   }
 }
+
+test "each kind of paper that a rule names has to be defined" {
+  (piece, misspelled) = each(
+    (`["baptism"]`, `["batism"]`),
+    (`"paper": "nullity"`, `"paper": "nulity"`),
+    (`["first communion"]`, `["communion"]`),
+  )
+  expect read_with(piece, misspelled) fails json.Error { .. }
+}
+
+test "an ending has one paper" {
+  expect read_with(`"ending": "annulment"`, `"ending": "death"`) fails json.Error { .. }
+}
