@@ -2,7 +2,8 @@
 import time { Date }
 import ./marriages { Ending, MarriageEntry }
 import ./people { PersonEntry }
-import ./register { Entries }
+import ./papers { Certificate }
+import ./register { CoupleEntry, Entries, Visit }
 import ./rules { Rules }
 
 pub const rules_json: [u8] = embed "../example/rules.json"
@@ -40,3 +41,22 @@ pub fn marriage(one: Str, other: Str, ending: Ending? = none) -> MarriageEntry {
 }
 
 pub fn date(text: Str) -> Date { Date.parse(text) else panic("a test's dates are valid") }
+
+// Trees in which the grandparents of a and b are all known.
+pub const strangers = "a:af,am b:bf,bm af:p,q am:r,s bf:t,u bm:v,w"
+pub const cousins = "a:af,am b:bf,bm af:p,q am:r,s bf:p,q bm:v,w"
+pub const siblings = "a:af,am b:af,am af:p,q am:r,s"
+
+pub fn certificate(kind: Str, about: Str) -> Certificate {
+  Certificate { kind, about, issued: date("2027-01-05") }
+}
+
+// A register in which a and b are engaged, and have their baptism certificates.
+pub fn engaged(tree: Str) -> Entries {
+  Entries {
+    people: person_entries(tree),
+    visits: [Visit { village: "Tefé", date: date("2027-03-10") }],
+    couples: [CoupleEntry { partners: ["a", "b"], village: "Tefé" }],
+    certificates: [certificate("baptism", "a"), certificate("baptism", "b")],
+  }
+}

@@ -1,0 +1,67 @@
+import ./register { Entries }
+import ./rules { AncestryRule }
+import ./samples { certificate, cousins, engaged, example_rules, marriage, siblings, strangers }
+
+// Describes each obstacle of the first couple, with its remedy.
+fn obstacles_in(entries: Entries, rules: Rules = example_rules()) -> List<Text> {
+  register = Register(entries)
+  find(rules, facts_about(rules, register, register.couples[0])).map(obstacle => {
+    cause = match obstacle.cause {
+      :tie(tie) => "{tie.kind.name} {tie.distance.degree(rules.counting)}"
+      :unknown_parents(person, unknown) => "{unknown.name} of {register.people.id(person)}"
+      :earlier_marriage(earlier) => "marriage {earlier.id}"
+      :paper(review) => "{review.paper.kind} of {review.paper.about}"
+    }
+
+    "{cause}: {obstacle.remedy.name}"
+  })
+}
+
+test "a tie is an obstacle only if the rules say so" {
+  expect obstacles_in(engaged(strangers)).is_empty()
+  expect obstacles_in(engaged("{strangers} p:x t:x")).is_empty()
+  expect obstacles_in(engaged(cousins)) == ["blood 4: permission"]
+  expect obstacles_in(engaged(siblings)) == ["blood 2: nothing"]
+}
+
+test "unknown ancestry is an obstacle within the generations that the diocese asks for" {
+  entries = engaged("{strangers} bm:,w")
+  expect obstacles_in(entries) == ["father of bm: permission"]
+  ancestry = each(
+    AncestryRule { generations: 1, if_unknown: :permission },
+    AncestryRule { generations: 2, if_unknown: :allowed },
+  )
+  expect obstacles_in(entries, Rules { ..example_rules(), ancestry }).is_empty()
+}
+
+test "a gap that both partners share is one obstacle" {
+  expect obstacles_in(engaged("{siblings} af:p"))
+    == ["blood 2: nothing", "mother of af: permission"]
+}
+
+test "an earlier marriage stands unless it ended in a way that the diocese accepts" {
+  var entries = engaged("{strangers} x")
+  entries.marriages = [each(marriage("x", "b"), marriage("x", "b", :divorce))]
+  entries.certificates.push(certificate("death", "x"))
+  expect obstacles_in(entries) == ["marriage x-b: nothing"]
+}
+
+test "each accepted ending needs its own paper" {
+  var entries = engaged("{strangers} x y")
+  entries.marriages = [marriage("a", "x", :death), marriage("a", "y", :annulment)]
+  entries.certificates.append([certificate("death", "y"), certificate("nullity", "a-x")])
+  expect obstacles_in(entries) == ["death of x: paper", "nullity of a-y: paper"]
+  entries.certificates.append([certificate("death", "x"), certificate("nullity", "a-y")])
+  expect obstacles_in(entries).is_empty()
+}
+
+test "a lost record that has no substitute goes to the diocese" {
+  var entries = engaged("{strangers} x")
+  entries.marriages = [marriage("a", "x", :annulment)]
+  entries.certificates = [certificate("baptism", "a")]
+  entries.lost_records = [
+    Paper { kind: "baptism", about: "b" },
+    Paper { kind: "nullity", about: "a-x" },
+  ]
+  expect obstacles_in(entries) == ["baptism of b: paper", "nullity of a-x: permission"]
+}
