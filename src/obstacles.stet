@@ -29,11 +29,7 @@ pub data Obstacle { cause: Cause, remedy: Remedy }
 // death's is about the spouse, so the partner's own papers can't be taken for it.
 fn ending_paper(rules: Rules, register: Register, marriage: Earlier) -> Paper? {
   accepted = try rules.accepted_endings.first_where(accepted => accepted.ending == marriage.ending)
-  about = if accepted.ending == :death {
-    register.people.id(marriage.spouse)
-  } else {
-    marriage.id[..]
-  }
+  about = if accepted.ending == :death { register.people.id(marriage.spouse) } else { marriage.id }
 
   Paper { kind: accepted.paper, about }
 }

@@ -94,6 +94,6 @@ pub fn People.find_two(self, ids: [Id; 2]) -> (Person, Person) {
   (@find(ids[0]), @find(ids[1]))
 }
 
-pub fn People.id(self, person: Person) -> Str { @ids.key_at(person) }
+pub fn People.id(self, person: Person) -> Id { @ids.key_at(person) }
 
 pub fn People.name(self, person: Person) -> Str { @names[person] }

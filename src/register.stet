@@ -7,6 +7,7 @@ import ./kinship { Kinship }
 import ./marriages { Marriage, MarriageEntry }
 import ./papers { Archive, Certificate, Paper, Statement, Wedding }
 import ./people { People, PersonEntry }
+import ./permissions { Permission }
 
 // The priest's next visit to a village.
 pub data Visit { village: Label, date: Date }
@@ -21,6 +22,7 @@ pub data Entries {
   certificates: List<Certificate> = [],
   statements: List<Statement> = [],
   lost_records: List<Paper> = [],
+  permissions: List<Permission> = [],
 }
 
 pub Entries is Json
@@ -33,6 +35,7 @@ pub type Register {
   pub readonly marriages: List<Marriage>,
   pub readonly couples: List<Couple>,
   pub readonly archive: Archive,
+  pub readonly permissions: List<Permission>,
 }
 
 pub fn Register.new(entries: Entries) -> Register {
@@ -41,6 +44,7 @@ pub fn Register.new(entries: Entries) -> Register {
     marriages: checked_marriages(people, entries.marriages),
     couples: checked_couples(people, entries),
     archive: checked_archive(people, entries),
+    permissions: checked_permissions(people, entries.permissions),
     people,
   }
 }
@@ -99,6 +103,11 @@ fn checked_archive(people: People, entries: Entries) -> Archive {
     statements: entries.statements,
     lost: entries.lost_records,
   }
+}
+
+fn checked_permissions(people: People, entries: [Permission]) -> List<Permission> {
+  for permission in entries { _ = people.find_two(permission.partners) }
+  entries.map(permission => permission.normalized())
 }
 
 pub fn Register.kinship(self, one: Person, other: Person) -> Kinship {

@@ -1,0 +1,82 @@
+// Permissions that the diocese has granted, and the names by which they refer to obstacles.
+import json { Json }
+import time { Date }
+import ./entries { Id, Label }
+import ./family { Unknown }
+import ./kinship { Kind }
+import ./papers { Paper, Wedding }
+
+// This has the generations and not the degree, since one degree can be two different ties: by the
+// Germanic method, first cousins are as close as an uncle and his niece.
+pub data TieName {
+  kind: Kind,
+  marriage: Id? = none,  // This is for in-laws.
+  through: List<Id>,     // These are the common ancestors.
+  generations: [Size; 2],
+}
+
+pub data GapName { person: Id, unknown: Unknown }
+pub data MarriageName { id: Id }
+
+pub type ObstacleName =
+  | tie(TieName)
+  | unknown_parents(GapName)
+  | earlier_marriage(MarriageName)
+  | paper(Paper)
+
+pub ObstacleName is Json { tag = :member("type") }
+
+pub data Permission {
+  reference: Label,
+  partners: [Id; 2],
+  obstacle: ObstacleName,
+  granted: Date,
+  expires: Date? = none,
+}
+
+pub Permission is Json
+
+// Puts the parts of a name whose order means nothing into the order that obstacles use.
+pub fn Permission.normalized(self) -> Permission {
+  :tie(name) = @obstacle else return self
+  [one, other] = name.generations
+  Permission {
+    ..self,
+    obstacle: :tie(TieName {
+      ..name,
+      through: name.through.sorted(),
+      generations: [min(one, other), max(one, other)],
+    }),
+  }
+}
+
+pub fn Permission.is_for(self, wedding: Wedding) -> Bool {
+  wedding.partners == @partners or wedding.partners == [@partners[1], @partners[0]]
+}
+
+pub fn Permission.is_in_force(self, day: Date) -> Bool {
+  if @expires is some(last_day) and day > last_day { return false }
+  @granted <= day
+}
+
+// Whether a permission was granted to this couple, for this very obstacle, and holds on their day.
+pub spec fn Permission.grants(self, name: ObstacleName, wedding: Wedding) -> Bool {
+  @obstacle == name
+    and ((@partners[0] == wedding.partners[0] and @partners[1] == wedding.partners[1])
+      or (@partners[0] == wedding.partners[1] and @partners[1] == wedding.partners[0]))
+    and @granted <= wedding.day
+    and (if @expires is some(last_day) { wedding.day <= last_day })
+}
+
+pub fn find(permissions: [Permission], name: ObstacleName, wedding: Wedding) -> Permission? {
+  claim if result is some(found) { permissions.has(found) and found.grants(name, wedding) }
+  claim if result is none {
+    every permission in permissions { not permission.grants(name, wedding) }
+  }
+
+  permissions.first_where(permission => {
+    permission.is_for(wedding)
+      and permission.obstacle == name
+      and permission.is_in_force(wedding.day)
+  })
+}
