@@ -1,0 +1,101 @@
+import json
+import ./entries { Id }
+import ./marriages { Ending, MarriageEntry }
+import ./permissions { ObstacleName, Permission }
+import ./register { CoupleEntry, Entries, Visit }
+import ./samples { cousins, date, engaged, example_rules }
+
+test "one list has every village's requests, with the earliest visit first" {
+  var entries = engaged("{cousins} c:af,am d:x,y x:h,i y:j,k")
+  entries.visits.push(Visit { village: "Coari", date: date("2027-02-01") })
+  entries.couples.push(CoupleEntry { partners: ["c", "d"], village: "Coari" })
+  plan = Plan(example_rules(), Register(entries))
+  expect plan.couples.map(assessed => assessed.status) == [:needs_papers, :needs_referral]
+  expect plan.requests.map(request => json.encode(request.finding.name)) == [
+    `{"type":"paper","kind":"baptism","about":"c"}`,
+    `{"type":"paper","kind":"baptism","about":"d"}`,
+    `{"type":"tie","kind":"blood","through":["p","q"],"generations":[2,2]}`,
+  ]
+}
+
+test "a register with no couples has no requests" {
+  plan = Plan(example_rules(), Register(samples.entries_of("")))
+  expect plan.couples.is_empty() and plan.requests.is_empty()
+}
+
+// Each number picks one of the people who came before.
+data Birth { father: u8?, mother: u8?, adoptive: u8? }
+type Births = List<Birth> where it.size <= 10
+type Weddings = List<(u8, u8, Ending?)> where it.size <= 3
+
+// The last two people are the couple, and have no papers.
+fn generated(births: [Birth], weddings: [(u8, u8, Ending?)], last: [Birth; 2]) -> Entries {
+  var ids: List<Text> = ["p0"], tree = "p0"
+  for at, birth in births + last {
+    id = if at < births.size { "p{ids.size}" } else if at == births.size { "a" } else { "b" }
+    parents = [birth.father, birth.mother, birth.adoptive].map(pick => {
+      if pick is some(n) { "{ids[Int(n) % ids.size]}" } else { "" }
+    })
+
+    mother = if parents[1] == parents[0] { "" } else { "{parents[1]}" }
+    tree.add(" {id}:{parents[0]},{mother},{parents[2]}")
+    ids.push(id)
+  }
+
+  var entries = Entries { ..engaged(tree), certificates: [] }
+  for at, (one, other, ending) in weddings {
+    spouses: [Id; 2] = [ids[ids.size - 1 - Int(one) % 3], ids[Int(other) % ids.size]]
+    if spouses[0] != spouses[1] {
+      entries.marriages.push(MarriageEntry { id: "m{at}", spouses, ending })
+    }
+  }
+
+  entries
+}
+
+fn requested(entries: Entries) -> Set<ObstacleName> {
+  requests = Plan(example_rules(), Register(entries)).requests
+  names = Set.of(requests.map(request => copy request.finding.name))
+  expect names.size == requests.size
+  names
+}
+
+test "granting a request takes that one off the list, and no other" (
+  births: Births,
+  weddings: Weddings,
+  last: [Birth; 2],
+) {
+  entries = generated(births, weddings, last)
+  before = requested(entries)
+  for request in Plan(example_rules(), Register(entries)).requests {
+    name = request.finding.name
+    permission = Permission {
+      reference: "1",
+      partners: ["b", "a"],
+      obstacle: name,
+      granted: date("2027-02-01"),
+    }
+
+    after = requested(Entries { ..entries, permissions: [permission] })
+    if request.finding.obstacle.remedy == :nothing {
+      expect after == before
+    } else {
+      expect after == before.filter(other => other != name)
+    }
+  }
+}
+
+test "names and the order of entries make no difference" (
+  births: Births,
+  weddings: Weddings,
+  last: [Birth; 2],
+) {
+  entries = generated(births, weddings, last)
+  var changed = copy entries
+  changed.people.reverse()
+  changed.marriages.reverse()
+  changed.couples[0].partners = ["b", "a"]
+  for edit person in changed.people { person.name = "Someone {person.id}" }
+  for edit marriage in changed.marriages { marriage.spouses.reverse() }
+  expect requested(changed) == requested(entries)
+}
