@@ -5,6 +5,7 @@ import json
 import scan
 import system
 import ./entries { Mistake }
+import ./plan { Plan }
 import ./register
 import ./report
 import ./rules
@@ -17,6 +18,7 @@ data Options {
 }
 
 type Command =
+  | requests                           // print the request list for the diocese
   | kinship(id: Text, other_id: Text)  // show how two people are related
 
 Options is cli.Cli {
@@ -44,6 +46,7 @@ fn run(options: Options) -> Text {
   diocese = read_rules(options.rules)
   records = read_register(options.register)
   match options.command {
+    :requests => report.requests(diocese, records, Plan(diocese, records))
     :kinship(id, other_id) => {
       if id == other_id { fail Refusal { message: "name two different people" } }
       report.relationship(diocese, records, records.people.find(id), records.people.find(other_id))

@@ -1,10 +1,19 @@
 // Puts what the library found into words.
 import ./degrees { Distance, Method }
-import ./family { Gap, Meeting, Person, Unknown }
-import ./kinship { Ancestry, Kind, Tie }
+import ./family { Meeting, Person, Unknown }
+import ./kinship { Kind, Kinship, Tie }
+import ./marriages { Earlier }
+import ./obstacles { Cause, Obstacle, Remedy }
+import ./papers { Attempt, Paper, Review, Substitute }
 import ./people { People }
-import ./register { Register }
+import ./plan { Plan }
+import ./register { Couple, Register }
 import ./rules { Rules, Ruling }
+
+table method_words(method: Method) -> Str {
+  :roman    => "Roman"
+  :germanic => "Germanic"
+}
 
 table kind_words(kind: Kind) -> Str {
   :blood    => "related by blood"
@@ -22,6 +31,10 @@ table unknown_words(unknown: Unknown) -> Str {
   :father => "the father of"
   :mother => "the mother of"
   :both   => "both parents of"
+}
+
+fn indented(lines: [Text], width: Size) -> Text {
+  lines.map(line => "{" ".repeat(width)}{line}\n").join("")
 }
 
 fn names(people: People, persons: [Person]) -> List<Text> {
@@ -54,13 +67,15 @@ fn path_lines(people: People, tie: Tie) -> List<Text> {
   wed + paths
 }
 
-fn gap_words(people: People, gap: Gap) -> Text {
-  "{unknown_words(gap.unknown)} {people.name(gap.person)}"
+fn gap_words(people: People, person: Person, unknown: Unknown) -> Text {
+  "{unknown_words(unknown)} {people.name(person)}"
 }
 
-fn ancestry_line(people: People, ancestry: Ancestry) -> Text {
-  places = ancestry.gaps.map(gap => gap_words(people, gap)).join("; ")
-  "Unknown in the ancestry of {people.name(ancestry.person)}: {places}."
+fn ancestry_lines(people: People, kinship: Kinship) -> List<Text> {
+  kinship.ancestries().map(ancestry => {
+    places = ancestry.gaps.map(gap => gap_words(people, gap.person, gap.unknown)).join("; ")
+    "Unknown in the ancestry of {people.name(ancestry.person)}: {places}."
+  })
 }
 
 // The records can't show that two people are unrelated, so no report says that they are.
@@ -74,9 +89,126 @@ pub fn relationship(rules: Rules, register: Register, one: Person, other: Person
   for tie in found.ties {
     ruling = ruling_words(rules.ruling_on(tie.kind, tie.distance))
     text.add("They are {tie_words(tie, rules.counting)}: {ruling}.\n")
-    for line in path_lines(register.people, tie) { text.add("  {line}\n") }
+    text.add(indented(path_lines(register.people, tie), 2))
   }
 
-  for ancestry in found.ancestries() { text.add("{ancestry_line(register.people, ancestry)}\n") }
+  text + indented(ancestry_lines(register.people, found), 0)
+}
+
+fn couple_words(people: People, couple: Couple) -> Text {
+  partners = "{people.name(couple.first)} and {people.name(couple.second)}"
+  "{partners} ({couple.village}, {couple.wedding.day})"
+}
+
+fn marriage_words(people: People, marriage: Earlier) -> Text {
+  ending = if marriage.ending is some(how) { "ended by {how.name}" } else { "with no recorded end" }
+  "marriage of {people.name(marriage.partner)} to {people.name(marriage.spouse)}, {ending}"
+}
+
+fn paper_words(register: Register, paper: Paper) -> Text {
+  people = register.people
+  if register.marriages.first_where(marriage => marriage.id == paper.about) is some(marriage) {
+    spouses = "{people.name(marriage.first)} and {people.name(marriage.second)}"
+    return "{paper.kind} record for the marriage of {spouses}"
+  }
+
+  person = people.find(paper.about) catch _ { panic("a paper is about a person or a marriage") }
+  "{paper.kind} record for {people.name(person)}"
+}
+
+fn substitute_words(substitute: Substitute) -> Text {
+  var parts = substitute.certificates.map(kind => "the {kind} certificate")
+  if substitute.witnesses > 0 {
+    witnesses = substitute.witnesses.with_noun("witness", "witnesses")
+    recent = if substitute.statements_valid_months is some(months) {
+      " heard within {months.with_noun("month", "months")}"
+    } else {
+      ""
+    }
+
+    parts.push("{witnesses}{recent}")
+  }
+
+  parts.join(" and ")
+}
+
+fn attempt_line(attempt: Attempt) -> Text {
+  lacking = Substitute {
+    certificates: attempt.missing_certificates,
+    witnesses: max(attempt.substitute.witnesses - attempt.witnesses.size, 0),
+  }
+
+  line = "The rules would take {substitute_words(attempt.substitute)}"
+  if attempt.missing_certificates == attempt.substitute.certificates
+      and attempt.witnesses.is_empty() {
+    return "{line}."
+  }
+
+  "{line}. Still needed: {substitute_words(lacking)}."
+}
+
+// Says why a paper isn't met, and what else would do.
+fn shortfall_lines(review: Review) -> List<Text> {
+  var lines =
+    review.out_of_date.map(issued => "The certificate dated {issued} isn't in date at the visit.")
+  if review.is_lost { lines.push("The record is lost.") }
+  if review.is_lost and review.attempts.is_empty() {
+    lines.push("The rules have no substitute for it.")
+  }
+
+  lines + review.attempts.map(attempt_line)
+}
+
+fn cause_words(rules: Rules, register: Register, cause: Cause) -> Text {
+  match cause {
+    :tie(tie) => tie_words(tie, rules.counting)
+    :unknown_parents(person, unknown) =>
+      "unknown ancestry, {gap_words(register.people, person, unknown)}"
+    :earlier_marriage(marriage) => marriage_words(register.people, marriage)
+    :paper(review) => paper_words(register, review.paper)
+  }
+}
+
+fn cause_details(people: People, cause: Cause) -> List<Text> {
+  match cause {
+    :tie(tie) => path_lines(people, tie)
+    :paper(review) => shortfall_lines(review)
+    :unknown_parents(_, _) | :earlier_marriage(_) => []
+  }
+}
+
+table remedy_words(remedy: Remedy) -> Str {
+  :paper      => "Paper needed"
+  :permission => "Permission needed"
+  :nothing    => "For judgment, as no permission can clear it"
+}
+
+fn obstacle_words(rules: Rules, register: Register, obstacle: Obstacle) -> Text {
+  "{remedy_words(obstacle.remedy)}: {cause_words(rules, register, obstacle.cause)}"
+}
+
+// The one list of everything that's asked of the diocese.
+pub fn requests(rules: Rules, register: Register, plan: Plan) -> Text {
+  var text = "REQUESTS TO {rules.diocese} ({plan.requests.size})\n"
+  text.add("Degrees are counted by the {method_words(rules.counting)} method.\n")
+  var number = 0
+  for assessed in plan.couples {
+    obstacles = plan.requests
+      .filter(request => request.couple == assessed.couple)
+      .map(request => copy request.finding.obstacle)
+    if obstacles.is_empty() { continue }
+    text.add("\n{couple_words(register.people, assessed.couple)}\n")
+    for obstacle in obstacles {
+      number += 1
+      text.add("  {number}. {obstacle_words(rules, register, obstacle)}.\n")
+      text.add(indented(cause_details(register.people, obstacle.cause), 6))
+    }
+
+    // Whoever rules on a tie should see where another could be hidden.
+    if obstacles.any(obstacle => obstacle.cause is :tie(_)) {
+      text.add(indented(ancestry_lines(register.people, assessed.facts.kinship), 2))
+    }
+  }
+
   text
 }
