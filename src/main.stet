@@ -18,6 +18,7 @@ data Options {
 }
 
 type Command =
+  | check                              // list every couple, and then the requests
   | requests                           // print the request list for the diocese
   | kinship(id: Text, other_id: Text)  // show how two people are related
 
@@ -46,6 +47,7 @@ fn run(options: Options) -> Text {
   diocese = read_rules(options.rules)
   records = read_register(options.register)
   match options.command {
+    :check => report.everything(diocese, records, Plan(diocese, records))
     :requests => report.requests(diocese, records, Plan(diocese, records))
     :kinship(id, other_id) => {
       if id == other_id { fail Refusal { message: "name two different people" } }

@@ -3,8 +3,10 @@ import server/scenarios { CommandResult, run_command, start_command, write_file 
 import ./samples
 
 const files = "--rules rules.json --register register.json"
+const example_register: [u8] = embed "../example/register.json"
+const example_report: [u8] = embed "../example/check.txt"
 
-fn with_register(source: Str, scene: fn()) {
+fn with_register(source: [u8], scene: fn()) {
   scenarios.run(main, autostart: false, () => {
     write_file("rules.json", samples.rules_json)
     write_file("register.json", source)
@@ -61,4 +63,31 @@ test "a report that can't be written ends the command with 3" with scenarios {
     process.close_output()
     expect process.wait_for_exit(1m) == 3
   })
+}
+
+test "the example's report ends with the request list that's printed alone" with scenarios {
+  with_register(example_register, () => {
+    expect run_command("{files} check") == CommandResult { stdout: example_report.utf8_lossy() }
+    requests = run_command("{files} requests").stdout
+    expect requests.starts_with("REQUESTS") and example_report.ends_with(requests)
+  })
+}
+
+// Swapping two of a file's quoted words mostly leaves it valid JSON, with its entries mixed up.
+fn with_words_swapped(source: [u8], one: u16, other: u16) -> Text {
+  var parts = source.utf8_lossy().split('"').map(part => "{part}")
+  words = parts.size / 2
+  parts.swap(Int(one) % words * 2 + 1, Int(other) % words * 2 + 1)
+  parts.join("\"")
+}
+
+test "mixed-up files are refused or reported on, without a panic" (
+  one: u16,
+  other: u16,
+  in_rules: Bool,
+) {
+  (in_diocese, in_records) = if in_rules { (other, one) } else { (one, other) }
+  diocese = rules.read(with_words_swapped(samples.rules_json, one, in_diocese)) catch _ { return }
+  records = register.read(with_words_swapped(example_register, one, in_records)) catch _ { return }
+  expect report.everything(diocese, records, Plan(diocese, records)).contains("REQUESTS TO")
 }

@@ -1,11 +1,15 @@
 // Puts what the library found into words.
-import ./degrees { Distance, Method }
+import json
+import ./assessment { Assessment, Finding, Status }
+import ./degrees { Method }
+import ./entries { Label }
 import ./family { Meeting, Person, Unknown }
 import ./kinship { Kind, Kinship, Tie }
 import ./marriages { Earlier }
 import ./obstacles { Cause, Obstacle, Remedy }
-import ./papers { Attempt, Paper, Review, Substitute }
+import ./papers { Archive, Attempt, Paper, Review, Substitute }
 import ./people { People }
+import ./permissions { Permission }
 import ./plan { Plan }
 import ./register { Couple, Register }
 import ./rules { Rules, Ruling }
@@ -211,4 +215,93 @@ pub fn requests(rules: Rules, register: Register, plan: Plan) -> Text {
   }
 
   text
+}
+
+table status_words(status: Status) -> Str {
+  :ready          => "READY"
+  :needs_papers   => "NEEDING PAPERS"
+  :needs_referral => "NEEDING REFERRAL"
+}
+
+fn finding_words(rules: Rules, register: Register, finding: Finding) -> Text {
+  cause = finding.obstacle.cause
+  var details = cause_details(register.people, cause)
+  heading = if finding.cleared_by is some(permission) {
+    "Cleared by permission {permission.reference}: {cause_words(rules, register, cause)}"
+  } else {
+    obstacle_words(rules, register, finding.obstacle)
+  }
+
+  if finding.is_open() and finding.obstacle.remedy == :permission {
+    details.push("Once it's granted, enter its obstacle as {json.encode(finding.name)}")
+  }
+
+  "  {heading}.\n{indented(details, 6)}"
+}
+
+// Where cousins have married for generations there are hundreds of these, so most are only counted.
+fn allowed_tie_lines(rules: Rules, people: People, ties: [Tie]) -> List<Text> {
+  if ties.is_empty() { return [no_tie] }
+  allowed = ties.filter(tie => rules.ruling_on(tie.kind, tie.distance) == :allowed)
+  closest = allowed.first() else return []
+  var lines: List<Text> = ["No obstacle: {tie_words(closest, rules.counting)}."]
+  for line in path_lines(people, closest) { lines.push("    {line}") }
+  if allowed.size > 1 {
+    others = (allowed.size - 1).with_noun("other tie", "other ties")
+    lines.push("No obstacle: {others}, which the kinship command shows.")
+  }
+
+  lines
+}
+
+// Returns none if the paper isn't met.
+fn paper_in_hand_line(register: Register, review: Review) -> Text? {
+  paper = paper_words(register, review.paper)
+  if review.has_certificate { return "In hand: {paper}." }
+  attempt = try review.attempts.first_where(attempt => attempt.is_complete())
+  "Accepted in place of the {paper}: {substitute_words(attempt.substitute)}."
+}
+
+fn unused_permission_line(permission: Permission, couple: Couple) -> Text {
+  reason = if permission.is_in_force(couple.wedding.day) {
+    "it names no obstacle that it could clear"
+  } else {
+    "it isn't in force at the visit"
+  }
+
+  "Permission {permission.reference} isn't used, as {reason}."
+}
+
+fn assessment_words(rules: Rules, register: Register, assessed: Assessment) -> Text {
+  facts = assessed.facts
+  findings = assessed.findings.map(finding => finding_words(rules, register, finding))
+  lines = assessed.unused_permissions.map(unused => unused_permission_line(unused, assessed.couple))
+    + facts.reviews.filter_map(review => paper_in_hand_line(register, review))
+    + allowed_tie_lines(rules, register.people, facts.kinship.ties)
+    + ancestry_lines(register.people, facts.kinship)
+  "{couple_words(register.people, assessed.couple)}\n{findings.join("")}{indented(lines, 2)}"
+}
+
+// These may be misspelled, and would then have the priest ask for a paper that he already has.
+fn unmentioned_kinds(rules: Rules, archive: Archive) -> List<Label> {
+  kinds = archive.certificates.map(certificate => copy certificate.kind)
+    + archive.statements.map(statement => copy statement.kind)
+    + archive.lost.map(paper => copy paper.kind)
+  Set.of(kinds).keys().filter(kind => not rules.papers.has(kind))
+}
+
+// Every couple under their status, and then the request list.
+pub fn everything(rules: Rules, register: Register, plan: Plan) -> Text {
+  var text = ""
+  for kind in unmentioned_kinds(rules, register.archive) {
+    text.add("The rules don't mention \"{kind}\" papers, so those count for nothing.\n\n")
+  }
+
+  for status in Status.all {
+    couples = plan.couples.filter(assessed => assessed.status == status)
+    text.add("{status_words(status)} ({couples.size})\n\n")
+    for assessed in couples { text.add("{assessment_words(rules, register, assessed)}\n") }
+  }
+
+  text + requests(rules, register, plan)
 }

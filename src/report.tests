@@ -46,3 +46,45 @@ test "a request for a lost record says what each substitute still needs" {
     """
   expect requests_for(entries).ends_with(expected)
 }
+
+fn everything_for(entries: Entries) -> Text {
+  register = Register(entries)
+  everything(example_rules(), register, Plan(example_rules(), register))
+}
+
+test "a ready couple's unknown ancestry is shown too" {
+  text = everything_for(engaged(strangers))
+  expect text.starts_with("READY (1)\n")
+  expect text.contains("No tie is recorded, but unknown ancestry may hide one.")
+  for id in "p q r s t u v w".words() { expect text.contains("both parents of {id} Silva") }
+}
+
+test "the closest tie that's allowed is shown, and the others are counted" {
+  expected = """
+      No obstacle: related by blood in degree 6 of the collateral line.
+          a Silva -> af Silva -> p Silva -> x Silva <- t Silva <- bf Silva <- b Silva
+      No obstacle: 1 other tie, which the kinship command shows.
+
+    """
+  expect everything_for(engaged("{strangers} p:x t:x r:y v:z z:y")).contains(expected)
+}
+
+test "entries that count for nothing are pointed out" {
+  var entries = engaged(strangers)
+  entries.certificates[1].kind = "batism"
+  permission = Permission {
+    reference: "7",
+    partners: ["a", "b"],
+    obstacle: :paper(Paper { kind: "baptism", about: "a" }),
+    granted: samples.date("2027-01-01"),
+  }
+
+  entries.permissions = [
+    permission,
+    Permission { ..permission, reference: "8", expires: permission.granted },
+  ]
+  text = everything_for(entries)
+  expect text.starts_with(`The rules don't mention "batism" papers, so those count for nothing.`)
+  expect text.contains("Permission 7 isn't used, as it names no obstacle that it could clear.")
+  expect text.contains("Permission 8 isn't used, as it isn't in force at the visit.")
+}
