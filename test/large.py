@@ -1,0 +1,55 @@
+#!/usr/bin/env python3
+# Runs the built program on six villages that have intermarried for as long as records go back.
+import json
+import os
+import pathlib
+import random
+import re
+import subprocess
+import sys
+
+GENERATIONS, VILLAGE_SIZE, COUPLES_PER_VILLAGE = map(int, sys.argv[1:] or (8, 400, 50))
+RULES = pathlib.Path(__file__).resolve().parent.parent / "example" / "rules.json"
+
+rng = random.Random(1)
+people, couples, visits, parents = [], [], [], {}
+for village in range(6):
+    visits.append({"village": f"Village {village}", "date": f"2027-03-{10 + village}"})
+    older = []
+    for generation in range(GENERATIONS):
+        ids = [f"{village}-{generation}-{n}" for n in range(VILLAGE_SIZE)]
+        households = list(zip(older[0::2], older[1::2]))
+        for id in ids:
+            person = {"id": id, "name": f"Person {id} Silva"}
+            parents[id] = set()
+            if households:
+                person["father"], person["mother"] = rng.choice(households)
+                parents[id] = {person["father"], person["mother"]}
+            people.append(person)
+        older = ids
+    for n in range(COUPLES_PER_VILLAGE):
+        couples.append({"partners": older[2 * n : 2 * n + 2], "village": f"Village {village}"})
+
+rng.shuffle(people)
+certificates = [{"kind": "baptism", "about": p["id"], "issued": "2027-01-05"} for p in people]
+register = {"people": people, "visits": visits, "couples": couples, "certificates": certificates}
+pathlib.Path("register.json").write_text(json.dumps(register))
+
+command = [os.environ["PROGRAM"], "--rules", RULES, "--register", "register.json", "check"]
+report = subprocess.run(command, check=True, capture_output=True, text=True).stdout
+
+
+def grandparents(id):
+    return {grandparent for parent in parents[id] for grandparent in parents[parent]}
+
+
+# Generations don't overlap here, so the rules stop just those who share a grandparent.
+expected = {
+    frozenset(couple["partners"])
+    for couple in couples
+    if set.intersection(*map(grandparents, couple["partners"]))
+}
+referrals = report.split("NEEDING REFERRAL")[1].split("REQUESTS TO")[0]
+found = {frozenset(pair) for pair in re.findall(r"^Person (\S+) Silva and Person (\S+)", referrals, re.M)}
+assert expected and found == expected, (found, expected)
+assert report.startswith(f"READY ({len(couples) - len(expected)})\n")
