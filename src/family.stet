@@ -2,6 +2,8 @@
 // module finds can depend on a name.
 import json { Json }
 
+part proofs/family
+
 // A person's position in the tree.
 pub type Person = Size
 
@@ -24,6 +26,24 @@ pub fn Family.add(edit self, take links: List<Link>) -> Person {
 
   @links.push(links)
   @links.size - 1
+}
+
+// Whether just so many recorded links lead up from a person to an ancestor. With `by_birth`, none
+// of them may be an adoption.
+pub spec fn Family.descends(
+  self,
+  person: Int,
+  ancestor: Int,
+  generations: Int,
+  by_birth: Bool,
+) -> Bool {
+  decreases generations
+
+  if generations <= 0 { return generations == 0 and person == ancestor }
+  0 <= person < @links.size and any link in @links[person] {
+    (if by_birth { link.role != :adoptive })
+      and @descends(link.parent, ancestor, generations - 1, by_birth)
+  }
 }
 
 // A line of descent that's being followed upward: whom it has reached, and in how many generations.
@@ -55,13 +75,33 @@ type Trail = Map<Pair, Pair?>
 // Visiting each pair once keeps this quick where cousins have married for generations, though the
 // number of lines doubles with each one.
 fn Family.climb(self, start: Pair) -> Trail {
+  require start.first.generations == 0, start.second.generations == 0
+
+  claim result.has(start)
+  claim every pair, _ in result { @is_reached(start, pair) }
+  claim every pair, _ in result { @is_followed(pair, result) }
+
   var trail = Trail(), done = 0
   trail[start] = none
   while done < trail.size {
+    invariant 0 <= done <= trail.size and trail.has(start)
+    invariant every reached, _ in trail { @is_reached(start, reached) }
+    invariant every at in 0..done { @is_followed(trail.key_at(at), trail) }
+
     pair = copy trail.key_at(done)
     if not pair.has_met() {
-      for link in @links[pair.climber()] {
+      spec before = trail
+      for followed, link in @links[pair.climber()] {
+        invariant before.size <= trail.size
+        invariant every at in 0..before.size { trail.key_at(at) == before.key_at(at) }
+        invariant every reached, _ in before { trail.has(reached) }
+        invariant every reached, _ in trail { @is_reached(start, reached) }
+        invariant every earlier in @links[pair.climber()][..followed] {
+          has_step(trail, pair, earlier)
+        }
+
         next = pair.after(link)
+        proof step_is_reached(self, start, pair, link, next)
         if not trail.has(next) { trail[next] = pair }
       }
     }
@@ -97,19 +137,65 @@ fn path_to(trail: Trail, met: Pair) -> List<Person> {
   down_to_first.reversed() + down_to_second
 }
 
+fn meetings_in(trail: Trail) -> List<Meeting> {
+  claim every meeting in result {
+    any met: Pair { trail.has(met) and describes(meeting, met) }
+  }
+
+  claim every met, _ in trail {
+    if met.has_met() {
+      any meeting in result { describes(meeting, met) }
+    }
+  }
+
+  var meetings = List<Meeting>()
+  for met, _ in trail {
+    if not met.has_met() { continue }
+    meetings.push(Meeting {
+      ancestor: met.first.person,
+      first_generations: met.first.generations,
+      second_generations: met.second.generations,
+      is_adoptive: met.is_adoptive,
+      path: path_to(trail, met),
+    })
+  }
+
+  meetings
+}
+
 // Returns each way in which two people descend from one person, who may be one of the two. Ways
 // that differ only in their `path` are returned once.
 pub fn Family.meetings(self, first: Person, second: Person) -> List<Meeting> {
   require first < @links.size, second < @links.size
 
-  trail = @climb(Pair { first: Climb { person: first }, second: Climb { person: second } })
-  trail.keys().filter(pair => pair.has_met()).map(met => Meeting {
-    ancestor: met.first.person,
-    first_generations: met.first.generations,
-    second_generations: met.second.generations,
-    is_adoptive: met.is_adoptive,
-    path: path_to(trail, met),
-  })
+  // Every meeting is made of recorded links.
+  claim every meeting in result {
+    @descends(first, meeting.ancestor, meeting.first_generations, not meeting.is_adoptive)
+      and @descends(second, meeting.ancestor, meeting.second_generations, not meeting.is_adoptive)
+  }
+
+  // If the two share an ancestor, there's a meeting at least that close. It's by birth if they do.
+  claim every ancestor: Person, up: Size, down: Size, by_birth: Bool {
+    if @descends(first, ancestor, up, by_birth) and @descends(second, ancestor, down, by_birth) {
+      any meeting in result {
+        meeting.first_generations <= up
+          and meeting.second_generations <= down
+          and (if by_birth { not meeting.is_adoptive })
+      }
+    }
+  }
+
+  start = Pair { first: Climb { person: first }, second: Climb { person: second } }
+  trail = @climb(start)
+  prove every ancestor: Person, up: Size, down: Size, by_birth: Bool {
+    if @descends(first, ancestor, up, by_birth) and @descends(second, ancestor, down, by_birth) {
+      meets_within(trail, up, down, by_birth)
+    }
+  } by {
+    lines_meet(self, trail, start, ancestor, up, down, by_birth)
+  }
+
+  meetings_in(trail)
 }
 
 // Which of a person's birth parents aren't recorded. An adoptive parent doesn't stand in for one.
