@@ -221,11 +221,25 @@ pub data Gap { person: Person, generations: Size, unknown: Unknown }
 
 // Returns the fewest generations from a person up to each ancestor, and none for everyone else.
 fn Family.generations_above(self, person: Person) -> List<Size?> {
+  require person < @links.size
+
+  claim result.size == person + 1 and result[person] == 0
+  claim every child in 0..result.size { @is_settled(result, child) }
+
   var above = List<Size?>.filled(person + 1, none)
   above[person] = 0
   for child in reverse 0..person + 1 {
+    invariant above.size == person + 1 and above[person] == 0
+    invariant every later in child..above.size { @is_settled(above, later) }
+
     generations = above[child] else continue
-    for link in @links[child] {
+    for followed, link in @links[child] {
+      invariant above.size == person + 1 and above[person] == 0 and above[child] == generations
+      invariant every later in child + 1..above.size { @is_settled(above, later) }
+      invariant every earlier in @links[child][..followed] {
+        above[earlier.parent] is some(known) and known <= generations + 1
+      }
+
       if above[link.parent] is some(known) and known <= generations + 1 { continue }
       above[link.parent] = generations + 1
     }
@@ -238,8 +252,28 @@ fn Family.generations_above(self, person: Person) -> List<Size?> {
 pub fn Family.gaps(self, person: Person) -> List<Gap> {
   require person < @links.size
 
+  // No unknown parent is left out, or shown as farther up than they are.
+  claim every ancestor: Person, up: Size {
+    if @descends(person, ancestor, up, false)
+        and ancestor < @links.size
+        and unknown_parents(@links[ancestor]) is some(unknown) {
+      any gap in result {
+        gap.person == ancestor and gap.unknown == unknown and gap.generations <= up
+      }
+    }
+  }
+
+  above = @generations_above(person)
+  prove every ancestor: Person, up: Size {
+    if @descends(person, ancestor, up, false) {
+      ancestor < above.size and above[ancestor] is some(known) and known <= up
+    }
+  } by {
+    line_is_counted(self, above, person, 0, ancestor, up)
+  }
+
   var gaps = List<Gap>()
-  for ancestor, distance in @generations_above(person) {
+  for ancestor, distance in above {
     if distance is some(generations) and unknown_parents(@links[ancestor]) is some(unknown) {
       gaps.push(Gap { person: ancestor, generations, unknown })
     }

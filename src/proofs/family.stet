@@ -167,3 +167,36 @@ proof fn lines_meet(
     lines_meet(tree, trail, next, ancestor, next_up, next_down, by_birth)
   }
 }
+
+// Each of this child's parents is counted as at most one generation farther up.
+spec fn Family.is_settled(self, above: [Size?], child: Int) -> Bool {
+  0 <= child < above.size
+    and child < @links.size
+    and if above[child] is some(generations) {
+      every link in @links[child] {
+        link.parent < above.size and above[link.parent] is some(known) and known <= generations + 1
+      }
+    }
+}
+
+proof fn line_is_counted(
+  tree: Family,
+  above: [Size?],
+  child: Int,
+  counted: Int,
+  ancestor: Int,
+  generations: Int,
+) {
+  require every person in 0..above.size { tree.is_settled(above, person) }
+  require 0 <= child < above.size, above[child] is some(known) and known <= counted
+  require tree.descends(child, ancestor, generations, false)
+
+  claim 0 <= ancestor < above.size
+    and above[ancestor] is some(known)
+    and known <= counted + generations
+  decreases generations
+
+  if tree.first_link(child, ancestor, generations, false) is some(link) {
+    line_is_counted(tree, above, link.parent, counted + 1, ancestor, generations - 1)
+  }
+}
