@@ -37,7 +37,22 @@ fn name_of(people: People, cause: Cause) -> ObstacleName {
   }
 }
 
+// A finding is cleared if, and only if, it can be and the couple holds a permission that names it.
+spec fn is_cleared_rightly(finding: Finding, register: Register, couple: Couple) -> Bool {
+  if finding.cleared_by is some(permission) {
+    finding.obstacle.remedy != :nothing
+      and register.permissions.has(permission)
+      and permission.grants(finding.name, couple.wedding)
+  } else {
+    finding.obstacle.remedy == :nothing or every permission in register.permissions {
+      not permission.grants(finding.name, couple.wedding)
+    }
+  }
+}
+
 fn finding_for(register: Register, couple: Couple, obstacle: Obstacle) -> Finding {
+  claim identical(result.obstacle, obstacle) and is_cleared_rightly(result, register, couple)
+
   name = name_of(register.people, obstacle.cause)
   if obstacle.remedy == :nothing { return Finding { obstacle, name, cleared_by: none } }
   Finding {
@@ -58,6 +73,29 @@ fn status_of(findings: [Finding]) -> Status {
 }
 
 pub fn assess(rules: Rules, register: Register, couple: Couple) -> Assessment {
+  claim result.couple == couple
+
+  // Nothing that the rules object to in the facts is left out of the findings.
+  claim obstacles.covers(result.findings.map(finding => finding.obstacle), rules, result.facts)
+  claim every finding in result.findings { is_cleared_rightly(finding, register, couple) }
+
+  // A couple is ready just when all is cleared, and is referred just when papers alone won't do.
+  claim (result.status == :ready)
+    == every finding in result.findings { finding.cleared_by is not none }
+  claim (result.status == :needs_referral) == any finding in result.findings {
+    finding.cleared_by is none and finding.obstacle.remedy != :paper
+  }
+
+  // Whatever permissions they hold, a couple with a forbidden tie is referred, and so is a partner
+  // whose earlier marriage hasn't ended.
+  claim every tie in result.facts.kinship.ties {
+    if rules.says(:forbidden, tie.kind, tie.distance) { result.status == :needs_referral }
+  }
+
+  claim every marriage in result.facts.earlier_marriages {
+    if marriage.ending is none { result.status == :needs_referral }
+  }
+
   facts = obstacles.facts_about(rules, register, couple)
   findings = obstacles.find(rules, facts).map(obstacle => finding_for(register, couple, obstacle))
   unused_permissions = register.permissions.filter(permission => {

@@ -40,6 +40,13 @@ fn needed_papers(
   couple: Couple,
   earlier: [Earlier],
 ) -> List<Paper> {
+  // Each partner needs each required paper.
+  claim every partner in couple.wedding.partners {
+    every kind in rules.required_papers {
+      any paper in result { paper.kind == kind and paper.about == partner }
+    }
+  }
+
   var needed = List<Paper>()
   for partner in couple.wedding.partners {
     for kind in rules.required_papers { needed.push_unique(Paper { kind, about: partner }) }
@@ -62,6 +69,61 @@ pub fn facts_about(rules: Rules, register: Register, couple: Couple) -> Facts {
   }
 }
 
+// The obstacles leave out no tie that the rules restrict, and offer no remedy for a forbidden one.
+pub spec fn covers_ties(found: [Obstacle], rules: Rules, ties: [Tie]) -> Bool {
+  every tie in ties {
+    if rules.says(:forbidden, tie.kind, tie.distance) {
+      any obstacle in found { obstacle.cause == :tie(tie) and obstacle.remedy == :nothing }
+    } else if rules.says(:permission, tie.kind, tie.distance) {
+      any obstacle in found {
+        obstacle.cause == :tie(tie) and obstacle.remedy == :permission
+      }
+    }
+  }
+}
+
+spec fn accepts(rules: Rules, marriage: Earlier) -> Bool {
+  any accepted in rules.accepted_endings { marriage.ending == accepted.ending }
+}
+
+// They leave out no marriage that hasn't ended in an accepted way, and offer no remedy for one.
+pub spec fn covers_marriages(found: [Obstacle], rules: Rules, earlier: [Earlier]) -> Bool {
+  every marriage in earlier {
+    accepts(rules, marriage) or any obstacle in found {
+      obstacle.cause == :earlier_marriage(marriage) and obstacle.remedy == :nothing
+    }
+  }
+}
+
+// They leave out no gap within the generations that have to be known.
+pub spec fn covers_gaps(found: [Obstacle], rules: Rules, partners: [Ancestry]) -> Bool {
+  every ancestry in partners {
+    every gap in ancestry.gaps {
+      if gap.generations < rules.ancestry.generations and rules.ancestry.if_unknown != :allowed {
+        any obstacle in found {
+          obstacle.cause == :unknown_parents(gap.person, gap.unknown) and obstacle.remedy != :paper
+        }
+      }
+    }
+  }
+}
+
+// They leave out no paper that has neither a certificate nor a complete substitute.
+pub spec fn covers_papers(found: [Obstacle], reviews: [Review]) -> Bool {
+  every review in reviews {
+    review.is_met() or any obstacle in found {
+      obstacle.cause is :paper(unmet) and unmet.paper == review.paper
+    }
+  }
+}
+
+pub spec fn covers(found: [Obstacle], rules: Rules, facts: Facts) -> Bool {
+  covers_ties(found, rules, facts.kinship.ties)
+    and covers_marriages(found, rules, facts.earlier_marriages)
+    and covers_gaps(found, rules, facts.kinship.partners)
+    and covers_papers(found, facts.reviews)
+}
+
 table remedy_for(ruling: Ruling) -> Remedy? {
   :allowed    => none
   :permission => :permission
@@ -69,25 +131,43 @@ table remedy_for(ruling: Ruling) -> Remedy? {
 }
 
 fn from_ties(rules: Rules, ties: [Tie]) -> List<Obstacle> {
+  claim covers_ties(result, rules, ties)
+
   ties.filter_map(tie => {
     Obstacle { cause: :tie(tie), remedy: try remedy_for(rules.ruling_on(tie.kind, tie.distance)) }
   })
 }
 
-fn from_ancestry(rules: Rules, partners: [Ancestry]) -> List<Obstacle> {
-  remedy = remedy_for(rules.ancestry.if_unknown) else return []
-  var obstacles = List<Obstacle>()
-  for gap in partners.flat_map(ancestry => copy ancestry.gaps) {
-    if gap.generations >= rules.ancestry.generations { continue }
-
-    // Partners who are kin can share a gap.
-    obstacles.push_unique(Obstacle { cause: :unknown_parents(gap.person, gap.unknown), remedy })
+// This is a Set because partners who are kin can share a gap.
+fn gaps_within(generations: Size, partners: [Ancestry]) -> Set<(Person, Unknown)> {
+  claim every ancestry in partners {
+    every gap in ancestry.gaps {
+      if gap.generations < generations { result.has((gap.person, gap.unknown)) }
+    }
   }
 
-  obstacles
+  var gaps = Set<(Person, Unknown)>()
+  for ancestry in partners {
+    for gap in ancestry.gaps {
+      if gap.generations < generations { gaps.add((gap.person, gap.unknown)) }
+    }
+  }
+
+  gaps
+}
+
+fn from_ancestry(rules: Rules, partners: [Ancestry]) -> List<Obstacle> {
+  claim covers_gaps(result, rules, partners)
+
+  remedy = remedy_for(rules.ancestry.if_unknown) else return []
+  gaps_within(rules.ancestry.generations, partners).keys().map(((person, unknown)) => {
+    Obstacle { cause: :unknown_parents(person, unknown), remedy }
+  })
 }
 
 fn from_marriages(rules: Rules, earlier: [Earlier]) -> List<Obstacle> {
+  claim covers_marriages(result, rules, earlier)
+
   earlier
     .filter(
       marriage => not rules.accepted_endings.any(accepted => accepted.ending == marriage.ending)
@@ -97,6 +177,8 @@ fn from_marriages(rules: Rules, earlier: [Earlier]) -> List<Obstacle> {
 
 // No paper can help if the record is lost and the rules have no substitute for it.
 fn from_papers(reviews: [Review]) -> List<Obstacle> {
+  claim covers_papers(result, reviews)
+
   reviews.filter(review => not review.is_met()).map(review => Obstacle {
     cause: :paper(review),
     remedy: if review.is_lost and review.attempts.is_empty() { :permission } else { :paper },
@@ -104,6 +186,8 @@ fn from_papers(reviews: [Review]) -> List<Obstacle> {
 }
 
 pub fn find(rules: Rules, facts: Facts) -> List<Obstacle> {
+  claim covers(result, rules, facts)
+
   from_ties(rules, facts.kinship.ties)
     + from_marriages(rules, facts.earlier_marriages)
     + from_ancestry(rules, facts.kinship.partners)

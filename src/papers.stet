@@ -74,6 +74,13 @@ pub data Review {
 }
 
 pub fn Review.is_met(self) -> Bool {
+  // A substitute counts only with all of its certificates and enough different witnesses.
+  claim result
+    == (@has_certificate or any attempt in @attempts {
+      attempt.missing_certificates.size == 0
+        and attempt.witnesses.size >= attempt.substitute.witnesses
+    })
+
   @has_certificate or @attempts.any(attempt => attempt.is_complete())
 }
 

@@ -10,7 +10,20 @@ pub data Request { couple: Couple, finding: Finding }
 // Both lists have the earliest visit first.
 pub data Plan { couples: List<Assessment>, requests: List<Request> }
 
+// The requests are just the findings that are still open, each with its own couple.
+spec fn lists_what_is_open(requests: [Request], couples: [Assessment]) -> Bool {
+  (every assessed in couples {
+    every finding in assessed.findings {
+      finding.cleared_by is not none or any request in requests {
+        request.couple == assessed.couple and identical(request.finding, finding)
+      }
+    }
+  }) and every request in requests { request.finding.cleared_by is none }
+}
+
 fn requests_for(couples: [Assessment]) -> List<Request> {
+  claim lists_what_is_open(result, couples)
+
   couples.flat_map(assessed => {
     assessed.findings
       .filter(finding => finding.is_open())
@@ -19,6 +32,12 @@ fn requests_for(couples: [Assessment]) -> List<Request> {
 }
 
 pub fn Plan.new(rules: Rules, register: Register) -> Plan {
+  claim every couple in register.couples {
+    any assessed in result.couples { assessed.couple == couple }
+  }
+
+  claim lists_what_is_open(result.requests, result.couples)
+
   couples = register.couples
     .sorted_by(couple => (couple.wedding.day, couple.village[..]))
     .map(couple => assessment.assess(rules, register, couple))
