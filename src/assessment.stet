@@ -75,6 +75,9 @@ fn status_of(findings: [Finding]) -> Status {
 pub fn assess(rules: Rules, register: Register, couple: Couple) -> Assessment {
   claim result.couple == couple
 
+  // The facts have the couple's kinship, their earlier marriages and their required papers.
+  claim obstacles.are_complete(result.facts, rules, register, couple)
+
   // Nothing that the rules object to in the facts is left out of the findings.
   claim obstacles.covers(result.findings.map(finding => finding.obstacle), rules, result.facts)
   claim every finding in result.findings { is_cleared_rightly(finding, register, couple) }

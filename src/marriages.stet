@@ -19,16 +19,25 @@ fn Marriage.spouse_of(self, person: Person) -> Person? {
   if @first == person { @second } else if @second == person { @first } else { none }
 }
 
+// No marriage of this partner to a third person is overlooked, whichever spouse was entered first.
+pub spec fn misses_none(
+  listed: [Earlier],
+  marriages: [Marriage],
+  partner: Person,
+  other: Person,
+) -> Bool {
+  every marriage in marriages {
+    if (marriage.first == partner and marriage.second != other)
+        or (marriage.second == partner and marriage.first != other) {
+      any found in listed { found.id == marriage.id and found.ending == marriage.ending }
+    }
+  }
+}
+
 // Returns a partner's marriages to anyone but the other partner. A couple's own civil or customary
 // marriage doesn't stand in their way.
 pub fn earlier(marriages: [Marriage], partner: Person, other: Person) -> List<Earlier> {
-  // None is overlooked, whichever spouse was entered first.
-  claim every marriage in marriages {
-    if (marriage.first == partner and marriage.second != other)
-        or (marriage.second == partner and marriage.first != other) {
-      any found in result { found.id == marriage.id and found.ending == marriage.ending }
-    }
-  }
+  claim misses_none(result, marriages, partner, other)
 
   marriages.filter_map(marriage => {
     spouse = try marriage.spouse_of(partner)
@@ -39,6 +48,8 @@ pub fn earlier(marriages: [Marriage], partner: Person, other: Person) -> List<Ea
 
 // Returns both partners' earlier marriages, in an order that's the same from either.
 pub fn of_couple(marriages: [Marriage], one: Person, other: Person) -> List<Earlier> {
+  claim misses_none(result, marriages, one, other) and misses_none(result, marriages, other, one)
+
   (first, second) = (min(one, other), max(one, other))
   earlier(marriages, first, second) + earlier(marriages, second, first)
 }

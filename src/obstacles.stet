@@ -59,7 +59,26 @@ fn needed_papers(
   needed
 }
 
+pub spec fn are_complete(facts: Facts, rules: Rules, register: Register, couple: Couple) -> Bool {
+  kinship.misses_no_ancestor(
+    facts.kinship.ties, register.people.family, couple.first, couple.second,
+  )
+    and marriages.misses_none(
+      facts.earlier_marriages, register.marriages, couple.first, couple.second,
+    )
+    and marriages.misses_none(
+      facts.earlier_marriages, register.marriages, couple.second, couple.first,
+    )
+    and every partner in couple.wedding.partners {
+      every kind in rules.required_papers {
+        any review in facts.reviews { review.paper.kind == kind and review.paper.about == partner }
+      }
+    }
+}
+
 pub fn facts_about(rules: Rules, register: Register, couple: Couple) -> Facts {
+  claim are_complete(result, rules, register, couple)
+
   earlier = marriages.of_couple(register.marriages, couple.first, couple.second)
   Facts {
     kinship: register.kinship(couple.first, couple.second),
