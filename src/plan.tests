@@ -1,7 +1,8 @@
 import json
 import ./entries { Id }
 import ./marriages { Ending, MarriageEntry }
-import ./permissions { ObstacleName, Permission }
+import ./papers { Paper }
+import ./permissions { MarriageName, ObstacleName, Permission }
 import ./register { CoupleEntry, Entries, Visit }
 import ./samples { cousins, date, engaged, example_rules }
 
@@ -98,4 +99,59 @@ test "names and the order of entries make no difference" (
   for edit person in changed.people { person.name = "Someone {person.id}" }
   for edit marriage in changed.marriages { marriage.spouses.reverse() }
   expect requested(changed) == requested(entries)
+}
+
+// Lists a person and their ancestors straight from the entries, once for each line to them.
+fn model_ancestors(entries: Entries, id: Str, by_birth: Bool) -> List<(Text, Int)> {
+  entry = entries.people.first_where(person => person.id == id) else panic("everyone is entered")
+  var parents = if by_birth { List<Id>() } else { copy entry.adopted_by }
+  if entry.father is some(father) { parents.push(father) }
+  if entry.mother is some(mother) { parents.push(mother) }
+  var ancestors: List<(Text, Int)> = [("{id}", 0)]
+  for parent in parents {
+    for (ancestor, up) in model_ancestors(entries, parent, by_birth) {
+      ancestors.push((ancestor, up + 1))
+    }
+  }
+
+  ancestors
+}
+
+fn model_is_direct(entries: Entries, one: Str, other: Str, by_birth: Bool) -> Bool {
+  model_ancestors(entries, one, by_birth).any(((id, _)) => id == other)
+    or model_ancestors(entries, other, by_birth).any(((id, _)) => id == one)
+}
+
+test "the requests agree with a plain reading of the example's rules" (
+  births: Births,
+  weddings: Weddings,
+  last: [Birth; 2],
+) {
+  entries = generated(births, weddings, last)
+  names = requested(entries)
+
+  var degrees = List<Int>()
+  for (ancestor, up) in model_ancestors(entries, "a", true) {
+    for (other, down) in model_ancestors(entries, "b", true) {
+      if ancestor == other { degrees.push(up + down) }
+    }
+  }
+
+  expect names.any(name => name is :tie(tie) and tie.kind == :blood)
+    == (model_is_direct(entries, "a", "b", true) or degrees.any(degree => degree <= 4))
+
+  for marriage in entries.marriages {
+    outsiders = marriage.spouses.filter(id => id != "a" and id != "b")
+    is_earlier = outsiders.size == 1
+    other = if marriage.spouses.has("a") { "b" } else { "a" }
+    expect names.any(name => name is :tie(tie) and tie.marriage == marriage.id)
+      == (is_earlier and model_is_direct(entries, outsiders[0], other, false))
+    expect names.has(:earlier_marriage(MarriageName { id: marriage.id }))
+      == (is_earlier and marriage.ending is not some(:death | :annulment))
+    expect names.has(:paper(Paper { kind: "nullity", about: marriage.id }))
+      == (is_earlier and marriage.ending == :annulment)
+    if is_earlier and marriage.ending == :death {
+      expect names.has(:paper(Paper { kind: "death", about: outsiders[0] }))
+    }
+  }
 }
