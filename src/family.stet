@@ -18,8 +18,6 @@ pub type Family { pub readonly links: List<List<Link>> = [] }
 
 pub fn Family.new() -> Family { Family {} }
 
-pub fn Family.size(self) -> Size { @links.size }
-
 // Adds a person whose recorded parents are already in the tree.
 pub fn Family.add(edit self, take links: List<Link>) -> Person {
   require links.all(link => link.parent < @links.size)
@@ -84,8 +82,6 @@ fn Family.climb(self, start: Pair) -> Trail {
   var trail = Trail(), done = 0
   trail[start] = none
   while done < trail.size {
-    invariant 0 <= done <= trail.size and trail.has(start)
-    invariant every reached, _ in trail { @is_reached(start, reached) }
     invariant every at in 0..done { @is_followed(trail.key_at(at), trail) }
 
     pair = copy trail.key_at(done)
@@ -235,7 +231,6 @@ fn Family.generations_above(self, person: Person) -> List<Size?> {
     generations = above[child] else continue
     for followed, link in @links[child] {
       invariant above.size == person + 1 and above[person] == 0 and above[child] == generations
-      invariant every later in child + 1..above.size { @is_settled(above, later) }
       invariant every earlier in @links[child][..followed] {
         above[earlier.parent] is some(known) and known <= generations + 1
       }

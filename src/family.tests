@@ -17,7 +17,9 @@ fn family_of(births: [Birth]) -> Family {
       (birth.adoptive, Role.adoptive),
     ]
     for (pick, role) in picks {
-      if pick is some(n) { links.push(Link { parent: Int(n) % family.size(), role }) }
+      if pick is some(n) {
+        links.push(Link { parent: Int(n) % family.links.size, role })
+      }
     }
 
     _ = family.add(links)
@@ -59,8 +61,8 @@ fn model_meetings(family: Family, first: Person, second: Person) -> List<Meeting
 
 test "meetings are those found by trying every two lines" (births: Births) {
   family = family_of(births)
-  for first in 0..family.size() {
-    for second in 0..family.size() {
+  for first in 0..family.links.size {
+    for second in 0..family.links.size {
       found = family.meetings(first, second)
       model = model_meetings(family, first, second)
       expect found.all(meeting => model.has(meeting))
@@ -95,10 +97,10 @@ test "a hundred generations of intermarriage don't multiply the work" {
 
 test "gaps are those found by following every line" (births: Births) {
   family = family_of(births)
-  for person in 0..family.size() {
+  for person in 0..family.links.size {
     lines = all_lines(family, person).map(((line, _)) => copy line)
     var model = List<Gap>()
-    for ancestor in 0..family.size() {
+    for ancestor in 0..family.links.size {
       shortest =
         lines.filter(line => line.last() == ancestor).map(line => line.size).min() else continue
       roles = family.links[ancestor].map(link => link.role)

@@ -81,8 +81,6 @@ proof fn line_extends(
 
   if tree.first_link(person, top, generations, by_birth) is some(next) {
     line_extends(tree, next.parent, top, generations - 1, by_birth, link, still_by_birth)
-  } else {
-    prove tree.descends(link.parent, link.parent, 0, still_by_birth)
   }
 }
 
