@@ -13,6 +13,7 @@ NEEDING PAPERS (1)
 Rita Souza and Caio Lima (São Tomé, 2027-03-14)
   Paper needed: baptism record for Caio Lima.
       The certificate dated 2026-06-20 isn't in date at the visit.
+      If the record is lost, enter that, since the rules then take a substitute.
   Paper needed: death record for Tito Alves.
       The record is lost.
       The rules would take 2 witnesses. Still needed: 1 witness.

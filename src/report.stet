@@ -236,6 +236,13 @@ fn finding_words(rules: Rules, register: Register, finding: Finding) -> Text {
     details.push("Once it's granted, enter its obstacle as {json.encode(finding.name)}")
   }
 
+  if finding.is_open()
+      and cause is :paper(review)
+      and not review.is_lost
+      and rules.papers[review.paper.kind].substitutes.any(substitute => substitute.only_if_lost) {
+    details.push("If the record is lost, enter that, since the rules then take a substitute.")
+  }
+
   "  {heading}.\n{indented(details, 6)}"
 }
 
