@@ -14,3 +14,22 @@
 5. Unknown ancestry is always shown as unknown.
 6. A substitute stands in for a record only if the diocese accepts it and it's complete.
 7. Everything that holds up a wedding is on the one request list, so nothing waits for another visit.
+
+## Other rules that a user would notice
+- A couple has one tie for each kind and distance, with all of its common ancestors. So double first cousins need one permission, which names all four grandparents.
+- A permission names a tie by its ancestors and generations. If new records change either, it no longer applies, and the report says that it's unused.
+- A tie is by adoption if any link in it is. An adoptive parent leaves the birth parents unknown, and their own ancestry has to be known as a birth parent's does.
+- An earlier spouse's relatives, by blood or adoption, are in-laws however the marriage ended. A parent's marriage makes no tie, so stepsiblings have none.
+- An earlier spouse's unknown ancestry is shown, but isn't an obstacle.
+- A couple's own earlier marriage to each other, such as a civil one, isn't an obstacle.
+- `check` shows every tie that's an obstacle, but only the closest of those that are allowed, and counts the rest.
+- The request list shows a couple's whole unknown ancestry only if it asks about a tie of theirs. `check` and `kinship` always show it.
+- The request list has every missing paper, including those that the priest may gather himself, and has the earliest visit first.
+- A paper that's valid for six months counts through the same day of the sixth month, or that month's last day. One that's dated after the visit doesn't count.
+- A witness counts once. Neither partner, nor the person whom the record is about, counts as one.
+- A substitute's certificates have to be in date, and can't have substitutes of their own.
+- A lost record that has no substitute in the rules needs the diocese's permission.
+- Today's date is never used, so a visit that has passed is checked like any other.
+- A register is refused whole, at its first mistake: an unknown or repeated id, someone who is their own ancestor, one person as both parents, a person in two couples, or a couple's village without just one visit. So is either file if it has a misspelled member.
+- A kind of paper that the rules don't mention counts for nothing, and `check` says so.
+- People who have the same name are shown with their ids.
