@@ -76,7 +76,7 @@ These hold for every input on which the library returns an answer.
 - A paper is met only by a certificate that's in date, or by a complete substitute that the diocese accepts. Its witnesses are different people, and neither is one of the couple.
 - Each partner's required papers and earlier marriages are all looked at. Which paper an ended marriage needs is only tested.
 - A couple is ready only when every obstacle in those facts is cleared. One with a forbidden tie, or an earlier marriage that hasn't ended, is referred whatever permissions they hold. That nothing else is made an obstacle is only tested.
-- An obstacle is cleared only by a permission that has its name, is for that couple and is in force at the visit. That different obstacles get different names is only tested.
+- An obstacle is cleared only by a permission that has its name, is for that couple and is in force at the visit. Giving each obstacle its name is only tested.
 - Every couple is assessed, and the request list has every obstacle that's still open and none that's cleared.
 
 ## What's only tested

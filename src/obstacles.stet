@@ -69,6 +69,9 @@ pub spec fn are_complete(facts: Facts, rules: Rules, register: Register, couple:
     and marriages.misses_none(
       facts.earlier_marriages, register.marriages, couple.second, couple.first,
     )
+    and (every review in facts.reviews {
+      register.archive.supports(review, rules.papers, couple.wedding)
+    })
     and every partner in couple.wedding.partners {
       every kind in rules.required_papers {
         any review in facts.reviews { review.paper.kind == kind and review.paper.about == partner }

@@ -175,21 +175,25 @@ fn Archive.attempt(
   }
 }
 
+// Whether a review says what's on file. It tries only the diocese's substitutes, and those for a
+// lost record only if it's lost.
+pub spec fn Archive.supports(self, review: Review, rules: PaperRules, wedding: Wedding) -> Bool {
+  review.has_certificate == @certifies(rules, review.paper.kind, review.paper.about, wedding.day)
+    and every attempt in review.attempts {
+      rules.get(review.paper.kind) is some(rule)
+        and rule.substitutes.has(attempt.substitute)
+        and (@lost.has(review.paper) or not attempt.substitute.only_if_lost)
+        and @bears_out(attempt, rules, review.paper, wedding)
+    }
+}
+
 // `rules` has to have the paper's kind, and each kind that its substitutes name.
 pub fn Archive.review(self, rules: PaperRules, paper: Paper, wedding: Wedding) -> Review {
   require rules.has(paper.kind)
 
-  claim result.paper == paper
-  claim result.has_certificate == @certifies(rules, paper.kind, paper.about, wedding.day)
+  claim result.paper == paper and @supports(result, rules, wedding)
 
-  // Only the diocese's substitutes are tried, and those for a lost record only if it's lost.
-  claim every attempt in result.attempts {
-    rules[paper.kind].substitutes.has(attempt.substitute)
-      and (@lost.has(paper) or not attempt.substitute.only_if_lost)
-      and @bears_out(attempt, rules, paper, wedding)
-  }
-
-  // And each of those is tried.
+  // Each substitute that's open to the record is tried.
   claim every substitute in rules[paper.kind].substitutes {
     if @lost.has(paper) or not substitute.only_if_lost {
       any attempt in result.attempts { attempt.substitute == substitute }
