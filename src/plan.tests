@@ -1,7 +1,9 @@
 import json
 import ./entries { Id }
 import ./marriages { Ending, MarriageEntry }
+import ./model
 import ./papers { Paper }
+import ./parishes { Parish, parish }
 import ./permissions { MarriageName, ObstacleName, Permission }
 import ./register { CoupleEntry, Entries, Visit }
 import ./samples { cousins, date, engaged, example_rules }
@@ -154,4 +156,67 @@ test "the requests agree with a plain reading of the example's rules" (
       expect names.has(:paper(Paper { kind: "death", about: outsiders[0] }))
     }
   }
+}
+
+fn checked_plan(drawn: Parish) -> Plan {
+  Parish { rules: diocese, entries } = drawn
+  plan = Plan(diocese, Register(entries))
+  in_order =
+    entries.couples.sorted_by(couple => { (model.visit_day(entries, couple), couple.village[..]) })
+
+  expect plan.couples.map(assessed => assessed.couple.wedding.partners)
+    == in_order.map(couple => couple.partners)
+  var listed = 0
+  for at, couple in in_order {
+    open = model.open_obstacles(diocese, entries, couple)
+    expect plan.couples[at].status == model.status(open)
+
+    requests = plan.requests[listed..].first_items(open.size)
+    expect requests.all(request => request.couple.wedding.partners == couple.partners)
+    expect Map.of(requests, request => (request.finding.name, request.finding.obstacle.remedy))
+      == open
+    listed += open.size
+  }
+
+  expect plan.requests.size == listed
+  plan
+}
+
+test "statuses and requests agree with a plain model, under any rules" (seed: Int) {
+  _ = checked_plan(parish(seed))
+}
+
+// Which of the rules' branches decided something for this couple.
+fn cases_in(diocese: Rules, assessed: Assessment) -> List<Text> {
+  var cases: List<Text> = ["{assessed.status.name}"]
+  for finding in assessed.findings {
+    state = if finding.is_open() { finding.obstacle.remedy.name } else { "cleared" }
+    cases.push(match finding.name {
+      :tie(tie) => "{diocese.counting.name} {tie.kind.name} {state}"
+      :unknown_parents(_) => "gap {state}"
+      :earlier_marriage(_) => "marriage {state}"
+      :paper(_) => "paper {state}"
+    })
+  }
+
+  for review in assessed.facts.reviews {
+    if review.is_met() {
+      cases.push("met, lost: {review.is_lost}, certified: {review.has_certificate}")
+    }
+  }
+
+  cases
+}
+
+// Without this, a change to the generator could leave the model with nothing to compare.
+test "the drawn parishes reach every status, obstacle and way to meet a paper" {
+  var reached = Set<Text>()
+  for seed in 0..300 {
+    drawn = parish(seed)
+    for assessed in checked_plan(drawn).couples { reached.extend(cases_in(drawn.rules, assessed)) }
+  }
+
+  // Three statuses, three states for each method and kind of tie, three each for a gap and a paper,
+  // one for a marriage, and four ways to meet a paper.
+  expect reached.size == 3 + 3 * 2 * 3 + 3 + 3 + 1 + 4
 }

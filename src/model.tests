@@ -1,0 +1,249 @@
+// A slow, plain reading of SPEC.md, NOTES.md and README.md, straight from the entries. It shares
+// the library's types, but calls none of its functions, so that one slip can't change both.
+import time { Date }
+import ./assessment { Status }
+import ./degrees { Line }
+import ./entries { Id }
+import ./family { Unknown }
+import ./kinship { Kind }
+import ./marriages { MarriageEntry }
+import ./obstacles { Remedy }
+import ./papers { Paper, Substitute }
+import ./people { PersonEntry }
+import ./permissions { GapName, MarriageName, ObstacleName, Permission, TieName }
+import ./register { CoupleEntry, Entries }
+import ./rules { Rules, Ruling }
+
+fn entry_of(entries: Entries, id: Str) -> PersonEntry {
+  entries.people.first_where(person => person.id == id) else panic("everyone is entered")
+}
+
+// A person, one of their parents, one of that parent's parents, and so on.
+data Descent { people: List<Id>, is_adoptive: Bool = false }
+
+fn descents(entries: Entries, id: Id) -> List<Descent> {
+  entry = entry_of(entries, id)
+  var parents = entry.adopted_by.map(parent => (copy parent, true))
+  if entry.father is some(father) { parents.push((father, false)) }
+  if entry.mother is some(mother) { parents.push((mother, false)) }
+  var found: List<Descent> = [Descent { people: [id] }]
+  for (parent, is_adoptive) in parents {
+    for above in descents(entries, parent) {
+      found.push(Descent {
+        people: found[0].people + above.people,
+        is_adoptive: is_adoptive or above.is_adoptive,
+      })
+    }
+  }
+
+  found
+}
+
+// Tries every two lines of descent, and keeps those that share their last person and no other.
+fn ties_between(entries: Entries, one: Id, other: Id, marriage: Id?) -> List<TieName> {
+  var ancestors = Map<(Kind, [Size; 2]), Set<Id>>()
+  downs = descents(entries, other)
+  for up in descents(entries, one) {
+    top = up.people[up.people.size - 1]
+    for down in downs {
+      if down.people.last() != top or up.people.count(id => down.people.has(id)) > 1 { continue }
+      kind: Kind = if marriage is not none {
+        :in_law
+      } else if up.is_adoptive or down.is_adoptive {
+        :adoption
+      } else {
+        :blood
+      }
+
+      var generations: [Size; 2] = [up.people.size - 1, down.people.size - 1]
+      generations.sort()
+      ancestors.get_or_insert((kind, generations), Set()).add(top)
+    }
+  }
+
+  ancestors.map(((kind, generations), through) => {
+    TieName { kind, marriage, through: through.keys().sorted(), generations }
+  })
+}
+
+data Former { marriage: MarriageEntry, spouse: Id, other_partner: Id }
+
+fn former_marriages(entries: Entries, couple: CoupleEntry) -> List<Former> {
+  entries.marriages.filter_map(marriage => {
+    [spouse] = marriage.spouses.filter(id => not couple.partners.has(id)) else return none
+    [other_partner] = couple.partners.filter(id => not marriage.spouses.has(id)) else return none
+    Former { marriage, spouse, other_partner }
+  })
+}
+
+pub fn earlier_spouses(entries: Entries, couple: CoupleEntry) -> List<Id> {
+  former_marriages(entries, couple).map(former => copy former.spouse)
+}
+
+pub fn ties(entries: Entries, couple: CoupleEntry) -> List<TieName> {
+  ties_between(entries, couple.partners[0], couple.partners[1], none)
+    + former_marriages(entries, couple).flat_map(former => {
+      ties_between(entries, former.spouse, former.other_partner, former.marriage.id)
+    })
+}
+
+pub fn degree(rules: Rules, tie: TieName) -> Int {
+  [nearer, farther] = tie.generations
+  if rules.counting == :roman { nearer + farther } else { farther }
+}
+
+pub fn line(tie: TieName) -> Line {
+  if tie.generations.has(0) { :direct } else { :collateral }
+}
+
+pub fn ruling(rules: Rules, tie: TieName) -> Ruling {
+  reaching = rules.kinship.filter(rule => {
+    rule.kind == tie.kind and rule.line == line(tie) and degree(rules, tie) <= (rule.up_to else 99)
+  })
+
+  for strictest in [Ruling.forbidden, :permission] {
+    if reaching.any(rule => rule.ruling == strictest) { return strictest }
+  }
+
+  :allowed
+}
+
+// The unknown parents within so many generations above a person.
+pub fn gaps(entries: Entries, id: Id, generations: Int = 99) -> Set<GapName> {
+  Set.of(descents(entries, id).filter_map(descent => {
+    if descent.people.size > generations { return none }
+    top = entry_of(entries, descent.people[descent.people.size - 1])
+    unknown: Unknown = match (top.father, top.mother) {
+      (none, none) => :both
+      (none, some(_)) => :father
+      (some(_), none) => :mother
+      (some(_), some(_)) => return none
+    }
+
+    GapName { person: top.id, unknown }
+  }))
+}
+
+pub fn visit_day(entries: Entries, couple: CoupleEntry) -> Date {
+  visit = entries.visits.first_where(visit => visit.village == couple.village)
+  visit?.date else panic("every village has a visit")
+}
+
+fn is_fresh(dated: Date, months: Int?, day: Date) -> Bool {
+  started = (day.year - dated.year) * 12 + day.month - dated.month
+  age = if day.day > dated.day { started + 1 } else { started }
+  dated <= day and age <= (months else age)
+}
+
+fn has_certificate(rules: Rules, entries: Entries, paper: Paper, day: Date) -> Bool {
+  entries.certificates.any(held => {
+    Paper { kind: held.kind, about: held.about } == paper
+      and is_fresh(held.issued, rules.papers[paper.kind].valid_months, day)
+  })
+}
+
+fn is_complete(
+  rules: Rules,
+  entries: Entries,
+  couple: CoupleEntry,
+  paper: Paper,
+  substitute: Substitute,
+) -> Bool {
+  day = visit_day(entries, couple)
+  witnesses = entries.people.count(person => {
+    person.id != paper.about
+      and not couple.partners.has(person.id)
+      and entries.statements.any(s => {
+        s.witness == person.id
+          and Paper { kind: s.kind, about: s.about } == paper
+          and is_fresh(s.given, substitute.statements_valid_months, day)
+      })
+  })
+
+  witnesses >= substitute.witnesses and substitute.certificates.all(kind => {
+    has_certificate(rules, entries, Paper { kind, about: paper.about }, day)
+  })
+}
+
+// Returns none if the paper is in hand, or a substitute for it is.
+fn paper_remedy(rules: Rules, entries: Entries, couple: CoupleEntry, paper: Paper) -> Remedy? {
+  if has_certificate(rules, entries, paper, visit_day(entries, couple)) { return none }
+  is_lost = entries.lost_records.has(paper)
+  substitutes = rules.papers[paper.kind].substitutes
+  for substitute in substitutes {
+    if substitute.only_if_lost and not is_lost { continue }
+    if is_complete(rules, entries, couple, paper, substitute) { return none }
+  }
+
+  if is_lost and substitutes.is_empty() { :permission } else { :paper }
+}
+
+// Everything in a couple's way, before any permission is counted.
+pub fn obstacles_of(
+  rules: Rules,
+  entries: Entries,
+  couple: CoupleEntry,
+) -> Map<ObstacleName, Remedy> {
+  var ruled = ties(entries, couple).map(tie => (ObstacleName.tie(tie), ruling(rules, tie)))
+  var needed = List<Paper>()
+  for partner in couple.partners {
+    for gap in gaps(entries, partner, rules.ancestry.generations) {
+      ruled.push((:unknown_parents(gap), rules.ancestry.if_unknown))
+    }
+
+    for kind in rules.required_papers { needed.push(Paper { kind, about: partner }) }
+  }
+
+  for former in former_marriages(entries, couple) {
+    MarriageEntry { id, ending, .. } = former.marriage
+    if rules.accepted_endings.first_where(rule => rule.ending == ending) is some(rule) {
+      about = if ending == :death { former.spouse } else { id }
+      needed.push(Paper { kind: rule.paper, about })
+    } else {
+      ruled.push((:earlier_marriage(MarriageName { id }), :forbidden))
+    }
+  }
+
+  var found = Map<ObstacleName, Remedy>()
+  for (name, verdict) in ruled {
+    if verdict == :forbidden { found[name] = :nothing }
+    if verdict == :permission { found[name] = :permission }
+  }
+
+  for paper in needed {
+    if paper_remedy(rules, entries, couple, paper) is some(remedy) { found[:paper(paper)] = remedy }
+  }
+
+  found
+}
+
+fn names(permission: Permission, name: ObstacleName) -> Bool {
+  (:tie(granted), :tie(tie)) = (permission.obstacle, name) else return permission.obstacle == name
+  granted.kind == tie.kind
+    and granted.marriage == tie.marriage
+    and granted.through.sorted() == tie.through
+    and (granted.generations == tie.generations
+      or granted.generations == [tie.generations[1], tie.generations[0]])
+}
+
+// What a couple is still waiting for.
+pub fn open_obstacles(
+  rules: Rules,
+  entries: Entries,
+  couple: CoupleEntry,
+) -> Map<ObstacleName, Remedy> {
+  day = visit_day(entries, couple)
+  held = entries.permissions.filter(permission => {
+    couple.partners.all(id => permission.partners.has(id))
+      and permission.granted <= day <= (permission.expires else day)
+  })
+
+  var open = obstacles_of(rules, entries, couple)
+  open.retain((name, remedy) => remedy == :nothing or not held.any(one => names(one, name)))
+  open
+}
+
+pub fn status(open: Map<ObstacleName, Remedy>) -> Status {
+  if open.is_empty() { return :ready }
+  if open.all((_, remedy) => remedy == :paper) { :needs_papers } else { :needs_referral }
+}

@@ -1,0 +1,169 @@
+// Draws a diocese's rules and a whole register from a seed. There are few people, kinds of paper
+// and dates, so that entries often bear on each other.
+import random { Rng }
+import time { Date }
+import ./degrees { Line, Method }
+import ./entries { Id, Label }
+import ./kinship { Kind }
+import ./marriages { Ending, MarriageEntry }
+import ./model
+import ./papers { Certificate, Months, Paper, PaperRule, Statement, Substitute }
+import ./people { PersonEntry }
+import ./permissions { Permission }
+import ./register { CoupleEntry, Entries, Visit }
+import ./rules { AcceptedEnding, AncestryRule, KinshipRule, Rules, Ruling }
+import ./samples { date }
+
+pub data Parish { rules: Rules, entries: Entries }
+
+const paper_kinds: List<Label> = ["baptism", "communion", "decree"]
+
+type Dice { rng: Rng }
+
+fn Dice.pick<T: Copy>(edit self, items: [T]) -> T {
+  @rng.choice(items) else panic("there's a choice")
+}
+
+fn Dice.perhaps<T: Copy>(edit self, items: [T]) -> T? {
+  if @rng.chance(0.7) { @rng.choice(items) } else { none }
+}
+
+// These are on, or a day to either side of, the days on which a paper would run out.
+fn Dice.some_day(edit self) -> Date {
+  days = "2026-02-27 2026-08-27 2026-08-28 2026-08-31 2026-09-01 2027-01-31 2027-02-28 2027-03-01"
+  date(@pick(days.words().list()))
+}
+
+fn Dice.some_months(edit self) -> Months? { @perhaps<Months>([1, 6, 12]) }
+
+fn Dice.some_substitute(edit self) -> Substitute {
+  certificates = @rng.sample(paper_kinds, @rng.below(3))
+  Substitute {
+    witnesses: @rng.between(if certificates.is_empty() { 1 } else { 0 }, 2),
+    certificates,
+    statements_valid_months: @some_months(),
+    only_if_lost: @rng.chance(0.6),
+  }
+}
+
+fn Dice.some_rules(edit self) -> Rules {
+  rulings: List<Ruling> = [:allowed, :permission, :permission, :forbidden]
+  var kinship = List<KinshipRule>(), paper_rules = Map<Text, PaperRule>()
+  for kind in Kind.all {
+    for line in Line.all {
+      for _ in 0..@rng.between(1, 2) {
+        kinship.push(KinshipRule {
+          kind,
+          line,
+          up_to: @perhaps([1, 2, 3, 4]),
+          ruling: @pick(rulings),
+        })
+      }
+    }
+  }
+
+  for kind in paper_kinds {
+    substitutes = List.filled_by(@rng.below(3), _ => @some_substitute())
+    paper_rules[kind] = PaperRule { valid_months: @some_months(), substitutes }
+  }
+
+  Rules {
+    diocese: "Upper River",
+    counting: @pick(Method.all),
+    kinship,
+    ancestry: AncestryRule { generations: @rng.below(4), if_unknown: @pick(Ruling.all) },
+    papers: paper_rules,
+    required_papers: List.filled_by(@rng.below(3), _ => @pick(paper_kinds)),
+    accepted_endings: @rng.sample(Ending.all, @rng.between(1, 4))
+      .map(ending => AcceptedEnding { ending, paper: @pick(paper_kinds) }),
+  }
+}
+
+// Everyone has the same name.
+fn Dice.some_people(edit self, ids: [Id]) -> List<PersonEntry> {
+  var people = List<PersonEntry>()
+  for at, id in ids {
+    father = @perhaps(ids[..at])
+    mother = @perhaps(ids[..at].filter(other => other != father))
+    adopted_by = if @rng.chance(0.2) { @rng.sample(ids[..at], min(at, 2)) } else { [] }
+    people.push(PersonEntry { id, name: "José Silva", father, mother, adopted_by })
+  }
+
+  @rng.shuffle(edit people)
+  people
+}
+
+fn Dice.two_of(edit self, ids: [Id]) -> [Id; 2] {
+  two = @rng.sample(ids, 2)
+  [two[0], two[1]]
+}
+
+fn Dice.add_papers(edit self, edit entries: Entries, ids: [Id]) {
+  for about in ids + entries.marriages.map(marriage => copy marriage.id) {
+    for kind in paper_kinds {
+      if @rng.chance(0.4) { entries.lost_records.push(Paper { kind, about }) }
+      for _ in 0..@rng.below(3) {
+        entries.certificates.push(Certificate { kind, about, issued: @some_day() })
+      }
+
+      for _ in 0..@rng.below(4) {
+        entries.statements.push(Statement { kind, about, witness: @pick(ids), given: @some_day() })
+      }
+    }
+  }
+}
+
+// Most are for a real obstacle of the couple that they name, and are in force.
+fn Dice.some_permission(edit self, entries: Entries, take permission: Permission) -> Permission {
+  var drawn = permission
+  if @rng.chance(0.1) { drawn.partners = @pick(entries.couples).partners }
+  if @rng.chance(0.1) { drawn.granted = @some_day() }
+  if @rng.chance(0.1) { drawn.expires = @some_day() }
+  @rng.shuffle(edit drawn.partners)
+  if edit drawn.obstacle is :tie(tie) {
+    @rng.shuffle(edit tie.through)
+    @rng.shuffle(edit tie.generations)
+    if @rng.chance(0.05) { tie.kind = @pick(Kind.all) }
+    if @rng.chance(0.05) { _ = tie.through.pop() }
+  }
+
+  drawn
+}
+
+pub fn parish(seed: Int) -> Parish {
+  var dice = Dice { rng: random.new(seed) }
+  diocese = dice.some_rules()
+  ids = List<Id>.filled_by(dice.rng.between(6, 11), n => "p{n}")
+  var entries = Entries {
+    people: dice.some_people(ids),
+    marriages: List.filled_by(dice.rng.below(5), n => {
+      MarriageEntry { id: "m{n}", spouses: dice.two_of(ids), ending: dice.perhaps(Ending.all) }
+    }),
+    visits: [
+      Visit { village: "Coari", date: date("2027-03-01") },
+      Visit { village: "Tefé", date: date("2027-02-28") },
+    ],
+  }
+
+  for pair in dice.rng.sample(ids, 2 * dice.rng.between(1, 3)).chunks(2) {
+    village = dice.pick(entries.visits).village
+    entries.couples.push(CoupleEntry { partners: dice.two_of(pair), village })
+  }
+
+  dice.add_papers(edit entries, ids)
+  for couple in copy entries.couples {
+    for obstacle, _ in model.obstacles_of(diocese, entries, couple) {
+      if dice.rng.chance(0.3) { continue }
+      permission = dice.some_permission(entries, Permission {
+        reference: "{entries.permissions.size}/26",
+        partners: couple.partners,
+        obstacle,
+        granted: date("2026-01-01"),
+      })
+
+      entries.permissions.push(permission)
+    }
+  }
+
+  Parish { rules: diocese, entries }
+}
