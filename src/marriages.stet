@@ -19,7 +19,18 @@ fn Marriage.spouse_of(self, person: Person) -> Person? {
   if @first == person { @second } else if @second == person { @first } else { none }
 }
 
-// No marriage of this partner to a third person is overlooked, whichever spouse was entered first.
+// Whether this is that marriage as the partner sees it, and their spouse is a third person. Either
+// spouse may have been entered first.
+pub spec fn Earlier.is_view_of(self, marriage: Marriage, partner: Person, other: Person) -> Bool {
+  @id == marriage.id
+    and @ending == marriage.ending
+    and @partner == partner
+    and @spouse != other
+    and ((marriage.first == partner and marriage.second == @spouse)
+      or (marriage.second == partner and marriage.first == @spouse))
+}
+
+// No marriage of this partner to a third person is overlooked, or given the wrong spouse.
 pub spec fn misses_none(
   listed: [Earlier],
   marriages: [Marriage],
@@ -29,15 +40,34 @@ pub spec fn misses_none(
   every marriage in marriages {
     if (marriage.first == partner and marriage.second != other)
         or (marriage.second == partner and marriage.first != other) {
-      any found in listed { found.id == marriage.id and found.ending == marriage.ending }
+      any found in listed { found.is_view_of(marriage, partner, other) }
     }
   }
+}
+
+// Whether these are all of a couple's recorded marriages to third persons, and no others.
+pub spec fn are_of_couple(
+  listed: [Earlier],
+  marriages: [Marriage],
+  one: Person,
+  other: Person,
+) -> Bool {
+  misses_none(listed, marriages, one, other)
+    and misses_none(listed, marriages, other, one)
+    and every found in listed {
+      any marriage in marriages {
+        found.is_view_of(marriage, one, other) or found.is_view_of(marriage, other, one)
+      }
+    }
 }
 
 // Returns a partner's marriages to anyone but the other partner. A couple's own civil or customary
 // marriage doesn't stand in their way.
 pub fn earlier(marriages: [Marriage], partner: Person, other: Person) -> List<Earlier> {
   claim misses_none(result, marriages, partner, other)
+  claim every found in result {
+    any marriage in marriages { found.is_view_of(marriage, partner, other) }
+  }
 
   marriages.filter_map(marriage => {
     spouse = try marriage.spouse_of(partner)
@@ -48,7 +78,7 @@ pub fn earlier(marriages: [Marriage], partner: Person, other: Person) -> List<Ea
 
 // Returns both partners' earlier marriages, in an order that's the same from either.
 pub fn of_couple(marriages: [Marriage], one: Person, other: Person) -> List<Earlier> {
-  claim misses_none(result, marriages, one, other) and misses_none(result, marriages, other, one)
+  claim are_of_couple(result, marriages, one, other)
 
   (first, second) = (min(one, other), max(one, other))
   earlier(marriages, first, second) + earlier(marriages, second, first)

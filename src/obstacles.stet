@@ -63,11 +63,8 @@ pub spec fn are_complete(facts: Facts, rules: Rules, register: Register, couple:
   kinship.misses_no_ancestor(
     facts.kinship.ties, register.people.family, couple.first, couple.second,
   )
-    and marriages.misses_none(
+    and marriages.are_of_couple(
       facts.earlier_marriages, register.marriages, couple.first, couple.second,
-    )
-    and marriages.misses_none(
-      facts.earlier_marriages, register.marriages, couple.second, couple.first,
     )
     and (every review in facts.reviews {
       register.archive.supports(review, rules.papers, couple.wedding)
