@@ -2,7 +2,7 @@
 // module finds can depend on a name.
 import json { Json }
 
-part proofs/family
+part proofs/family, proofs/ways
 
 // A person's position in the tree.
 pub type Person = Size
@@ -44,6 +44,57 @@ pub spec fn Family.descends(
   }
 }
 
+// A line of descent, as the links that lead up from a person, one for each generation.
+pub spec data Descent { from: Int, links: List<Link> }
+
+pub spec fn Descent.person_at(self, generations: Int) -> Int {
+  if 0 < generations <= @links.size { @links[generations - 1].parent } else { @from }
+}
+
+pub spec fn Descent.top(self) -> Int { @person_at(@links.size) }
+
+pub spec fn Descent.is_adoptive(self) -> Bool { @links.any(link => link.role == :adoptive) }
+
+pub spec fn Family.records(self, line: Descent) -> Bool {
+  every at, link in line.links {
+    0 <= line.person_at(at) < @links.size and @links[line.person_at(at)].has(link)
+  }
+}
+
+// What it means to be kin: two recorded lines end at one ancestor, and share nobody below. That's
+// why siblings aren't also cousins through their grandparents.
+pub spec fn Family.joins(self, up: Descent, down: Descent) -> Bool {
+  @records(up) and @records(down) and every i in 0..=up.links.size {
+    every j in 0..=down.links.size {
+      (up.person_at(i) == down.person_at(j)) == (i == up.links.size and j == down.links.size)
+    }
+  }
+}
+
+// One way in which two people may be kin. The generations are from each of them up to the ancestor.
+pub data Way {
+  ancestor: Person,
+  first_generations: Size,
+  second_generations: Size,
+  is_adoptive: Bool,
+}
+
+pub spec fn Way.is_made_of(self, up: Descent, down: Descent) -> Bool {
+  @ancestor == up.top()
+    and @first_generations == up.links.size
+    and @second_generations == down.links.size
+    and @is_adoptive == (up.is_adoptive() or down.is_adoptive())
+}
+
+// Whether the records make two people kin in just this way.
+pub spec fn Family.relates(self, first: Person, second: Person, way: Way) -> Bool {
+  opaque
+
+  any up: Descent, down: Descent {
+    up.from == first and down.from == second and @joins(up, down) and way.is_made_of(up, down)
+  }
+}
+
 // A line of descent that's being followed upward: whom it has reached, and in how many generations.
 data Climb { person: Person, generations: Size = 0 }
 
@@ -73,15 +124,18 @@ type Trail = Map<Pair, Pair?>
 // Visiting each pair once keeps this quick where cousins have married for generations, though the
 // number of lines doubles with each one.
 fn Family.climb(self, start: Pair) -> Trail {
-  require start.first.generations == 0, start.second.generations == 0
+  require start.first.generations == 0, start.second.generations == 0, not start.is_adoptive
 
   claim result.has(start)
   claim every pair, _ in result { @is_reached(start, pair) }
+  claim every pair, _ in result { @is_traced(start, pair) }
   claim every pair, _ in result { @is_followed(pair, result) }
 
   var trail = Trail(), done = 0
   trail[start] = none
+  proof start_is_traced(self, start)
   while done < trail.size {
+    invariant every reached, _ in trail { @is_traced(start, reached) }
     invariant every at in 0..done { @is_followed(trail.key_at(at), trail) }
 
     pair = copy trail.key_at(done)
@@ -92,12 +146,14 @@ fn Family.climb(self, start: Pair) -> Trail {
         invariant every at in 0..before.size { trail.key_at(at) == before.key_at(at) }
         invariant every reached, _ in before { trail.has(reached) }
         invariant every reached, _ in trail { @is_reached(start, reached) }
+        invariant every reached, _ in trail { @is_traced(start, reached) }
         invariant every earlier in @links[pair.climber()][..followed] {
           has_step(trail, pair, earlier)
         }
 
         next = pair.after(link)
         proof step_is_reached(self, start, pair, link, next)
+        proof step_is_traced(self, start, pair, link, next)
         if not trail.has(next) { trail[next] = pair }
       }
     }
@@ -116,6 +172,15 @@ pub data Meeting {
   is_adoptive: Bool,
   // The people on the way, from the first person up to the ancestor and down to the second.
   path: List<Person>,
+}
+
+pub spec fn Meeting.way(self) -> Way {
+  Way {
+    ancestor: @ancestor,
+    first_generations: @first_generations,
+    second_generations: @second_generations,
+    is_adoptive: @is_adoptive,
+  }
 }
 
 fn path_to(trail: Trail, met: Pair) -> List<Person> {
@@ -164,6 +229,14 @@ fn meetings_in(trail: Trail) -> List<Meeting> {
 pub fn Family.meetings(self, first: Person, second: Person) -> List<Meeting> {
   require first < @links.size, second < @links.size
 
+  // The meetings are all of the ways in which the two are kin, and no others.
+  claim every meeting in result { @relates(first, second, meeting.way()) }
+  claim every way: Way {
+    if @relates(first, second, way) {
+      any meeting in result { meeting.way() == way }
+    }
+  }
+
   // Every meeting is made of recorded links.
   claim every meeting in result {
     @descends(first, meeting.ancestor, meeting.first_generations, not meeting.is_adoptive)
@@ -191,7 +264,18 @@ pub fn Family.meetings(self, first: Person, second: Person) -> List<Meeting> {
     lines_meet(self, trail, start, ancestor, up, down, by_birth)
   }
 
-  meetings_in(trail)
+  prove every way: Way {
+    if @relates(first, second, way) { has_way(trail, way) }
+  } by {
+    way_is_met(self, trail, start, way)
+  }
+
+  meetings = meetings_in(trail)
+  prove every meeting in meetings { @relates(first, second, meeting.way()) } by {
+    meeting_is_a_way(self, trail, start, meeting)
+  }
+
+  meetings
 }
 
 // Which of a person's birth parents aren't recorded. An adoptive parent doesn't stand in for one.
