@@ -1,7 +1,7 @@
 // Says how two people are related, and how much of that is unknown.
 import json { Json }
 import ./degrees { Distance }
-import ./family { Family, Gap, Meeting, Person }
+import ./family { Family, Gap, Meeting, Person, Way }
 import ./marriages { Earlier, Marriage }
 
 // A tie is by adoption if any link in it is. An in-law is a relative of an earlier spouse, by blood
@@ -57,6 +57,83 @@ pub spec fn misses_no_ancestor(ties: [Tie], tree: Family, one: Person, other: Pe
   }
 }
 
+// Whether the couple are related in this way. With a marriage, it's its spouse who is kin to the
+// partner who wasn't in it.
+pub spec fn are_related(
+  tree: Family,
+  first: Person,
+  second: Person,
+  marriage: Earlier?,
+  way: Way,
+) -> Bool {
+  earlier = marriage else return tree.relates(first, second, way)
+  tree.relates(earlier.spouse, if earlier.partner == first { second } else { first }, way)
+}
+
+// Whether a tie has the kind and the distance of this way.
+pub spec fn Tie.fits(self, way: Way) -> Bool {
+  @distance.nearer == min(way.first_generations, way.second_generations)
+    and @distance.farther == max(way.first_generations, way.second_generations)
+    and @kind
+      == (if @marriage is not none {
+        :in_law
+      } else if way.is_adoptive {
+        :adoption
+      } else {
+        :blood
+      })
+}
+
+// A tie has at least one meeting, and the records bear out each of them.
+pub spec fn Tie.is_recorded(self, tree: Family, first: Person, second: Person) -> Bool {
+  opaque
+
+  @meetings.size > 0 and every meeting in @meetings {
+    @fits(meeting.way()) and are_related(tree, first, second, @marriage, meeting.way())
+  }
+}
+
+pub spec fn Tie.has_way(self, way: Way) -> Bool {
+  opaque
+
+  any meeting in @meetings { meeting.way() == way }
+}
+
+// Every way in which the couple are related through this marriage, or through none, is in a tie.
+pub spec fn misses_no_way(
+  ties: [Tie],
+  tree: Family,
+  first: Person,
+  second: Person,
+  marriage: Earlier?,
+) -> Bool {
+  every way: Way {
+    if are_related(tree, first, second, marriage, way) {
+      any tie in ties { tie.marriage == marriage and tie.has_way(way) }
+    }
+  }
+}
+
+// Whether these are all of a couple's ties, their own and as in-laws, and no others.
+pub spec fn are_ties_of(
+  ties: [Tie],
+  tree: Family,
+  all: [Marriage],
+  first: Person,
+  second: Person,
+) -> Bool {
+  (every tie in ties {
+    tie.is_recorded(tree, first, second)
+      and (if tie.marriage is some(marriage) { marriage.is_of_couple(all, first, second) })
+  })
+    and misses_no_way(ties, tree, first, second, none)
+    and every marriage: Earlier {
+      if marriage.is_of_couple(all, first, second) {
+        misses_no_way(ties, tree, first, second, marriage)
+      }
+    }
+}
+
 fn grouped(meetings: [Meeting]) -> List<Tie> {
   claim every meeting in meetings {
     has_tie_within(
@@ -67,6 +144,10 @@ fn grouped(meetings: [Meeting]) -> List<Tie> {
     )
   }
 
+  claim every meeting in meetings {
+    any tie in result { tie.marriage is none and tie.has_way(meeting.way()) }
+  }
+
   meetings
     .group_by(meeting => (kind_of(meeting), distance_of(meeting)))
     .map(((kind, distance), group) => Tie { kind, distance, meetings: group })
@@ -74,11 +155,21 @@ fn grouped(meetings: [Meeting]) -> List<Tie> {
 
 fn own_ties(tree: Family, first: Person, second: Person) -> List<Tie> {
   claim misses_no_ancestor(result, tree, first, second)
+  claim misses_no_way(result, tree, first, second, none)
+  claim every tie in result {
+    tie.marriage is none and tie.is_recorded(tree, first, second)
+  }
 
   grouped(tree.meetings(first, second))
 }
 
-fn in_law_ties(tree: Family, marriage: Earlier, other: Person) -> List<Tie> {
+fn in_law_ties(tree: Family, first: Person, second: Person, marriage: Earlier) -> List<Tie> {
+  claim misses_no_way(result, tree, first, second, marriage)
+  claim every tie in result {
+    tie.marriage == marriage and tie.is_recorded(tree, first, second)
+  }
+
+  other = if marriage.partner == first { second } else { first }
   tree.meetings(marriage.spouse, other)
     .group_by(distance_of)
     .map((distance, meetings) => Tie { kind: :in_law, distance, meetings, marriage })
@@ -90,26 +181,38 @@ fn ancestry(tree: Family, person: Person) -> Ancestry {
 
 pub fn between(tree: Family, all_marriages: [Marriage], one: Person, other: Person) -> Kinship {
   claim misses_no_ancestor(result.ties, tree, one, other)
+  claim are_ties_of(result.ties, tree, all_marriages, min(one, other), max(one, other))
 
   // Always searching from the same side gives the same paths, in the same order, for both.
   search(tree, all_marriages, min(one, other), max(one, other))
 }
 
 fn closest_first(ties: [Tie]) -> List<Tie> {
+  claim is_permutation(result, ties)
+
   ties.sorted_by(tie => (tie.distance.degree(:roman), tie.distance.nearer, Int(tie.kind)))
 }
 
 fn search(tree: Family, all_marriages: [Marriage], first: Person, second: Person) -> Kinship {
   claim misses_no_ancestor(result.ties, tree, first, second)
+  claim are_ties_of(result.ties, tree, all_marriages, first, second)
 
   earlier = marriages.of_couple(all_marriages, first, second)
-  in_laws = earlier.flat_map(marriage => {
-    in_law_ties(tree, marriage, if marriage.partner == first { second } else { first })
-  })
+  in_laws = earlier.flat_map(marriage => in_law_ties(tree, first, second, marriage))
+  prove every tie in in_laws {
+    tie.is_recorded(tree, first, second) and any marriage in earlier { tie.marriage == marriage }
+  }
 
+  prove every marriage in earlier { misses_no_way(in_laws, tree, first, second, marriage) }
+  prove every marriage: Earlier {
+    if marriage.is_of_couple(all_marriages, first, second) { earlier.has(marriage) }
+  }
+
+  ties = own_ties(tree, first, second) + in_laws
+  prove are_ties_of(ties, tree, all_marriages, first, second)
   spouses = Set.of(earlier.map(marriage => marriage.spouse))
   Kinship {
-    ties: closest_first(own_ties(tree, first, second) + in_laws),
+    ties: closest_first(ties),
     partners: [ancestry(tree, first), ancestry(tree, second)],
     earlier_spouses: spouses.map(spouse => ancestry(tree, spouse)),
   }

@@ -30,6 +30,13 @@ pub spec fn Earlier.is_view_of(self, marriage: Marriage, partner: Person, other:
       or (marriage.second == partner and marriage.first == @spouse))
 }
 
+// Whether this is a recorded marriage of either partner to a third person.
+pub spec fn Earlier.is_of_couple(self, marriages: [Marriage], one: Person, other: Person) -> Bool {
+  any marriage in marriages {
+    @is_view_of(marriage, one, other) or @is_view_of(marriage, other, one)
+  }
+}
+
 // No marriage of this partner to a third person is overlooked, or given the wrong spouse.
 pub spec fn misses_none(
   listed: [Earlier],
@@ -54,11 +61,7 @@ pub spec fn are_of_couple(
 ) -> Bool {
   misses_none(listed, marriages, one, other)
     and misses_none(listed, marriages, other, one)
-    and every found in listed {
-      any marriage in marriages {
-        found.is_view_of(marriage, one, other) or found.is_view_of(marriage, other, one)
-      }
-    }
+    and every found in listed { found.is_of_couple(marriages, one, other) }
 }
 
 // Returns a partner's marriages to anyone but the other partner. A couple's own civil or customary

@@ -63,6 +63,13 @@ pub spec fn are_complete(facts: Facts, rules: Rules, register: Register, couple:
   kinship.misses_no_ancestor(
     facts.kinship.ties, register.people.family, couple.first, couple.second,
   )
+    and kinship.are_ties_of(
+      facts.kinship.ties,
+      register.people.family,
+      register.marriages,
+      min(couple.first, couple.second),
+      max(couple.first, couple.second),
+    )
     and marriages.are_of_couple(
       facts.earlier_marriages, register.marriages, couple.first, couple.second,
     )
