@@ -305,21 +305,25 @@ fn Family.generations_above(self, person: Person) -> List<Size?> {
 
   claim result.size == person + 1 and result[person] == 0
   claim every child in 0..result.size { @is_settled(result, child) }
+  claim @are_distances(result, person)
 
   var above = List<Size?>.filled(person + 1, none)
   above[person] = 0
   for child in reverse 0..person + 1 {
     invariant above.size == person + 1 and above[person] == 0
     invariant every later in child..above.size { @is_settled(above, later) }
+    invariant @are_distances(above, person)
 
     generations = above[child] else continue
     for followed, link in @links[child] {
       invariant above.size == person + 1 and above[person] == 0 and above[child] == generations
+      invariant @are_distances(above, person)
       invariant every earlier in @links[child][..followed] {
         above[earlier.parent] is some(known) and known <= generations + 1
       }
 
       if above[link.parent] is some(known) and known <= generations + 1 { continue }
+      proof line_extends(self, person, child, generations, false, link, false)
       above[link.parent] = generations + 1
     }
   }
@@ -327,20 +331,33 @@ fn Family.generations_above(self, person: Person) -> List<Size?> {
   above
 }
 
-// Returns every gap in a person's ancestry, by birth or by adoption, with the nearest first.
-pub fn Family.gaps(self, person: Person) -> List<Gap> {
-  require person < @links.size
-
-  // No unknown parent is left out, or shown as farther up than they are.
-  claim every ancestor: Person, up: Size {
+// No unknown parent is left out, or shown as farther up than they are.
+pub spec fn Family.misses_no_gap(self, gaps: [Gap], person: Person) -> Bool {
+  every ancestor: Person, up: Size {
     if @descends(person, ancestor, up, false)
         and ancestor < @links.size
         and unknown_parents(@links[ancestor]) is some(unknown) {
-      any gap in result {
+      any gap in gaps {
         gap.person == ancestor and gap.unknown == unknown and gap.generations <= up
       }
     }
   }
+}
+
+// Whether these are all of the gaps in a person's ancestry, and no others.
+pub spec fn Family.are_gaps_of(self, gaps: [Gap], person: Person) -> Bool {
+  @misses_no_gap(gaps, person) and every gap in gaps {
+    @descends(person, gap.person, gap.generations, false)
+      and gap.person < @links.size
+      and unknown_parents(@links[gap.person]) == gap.unknown
+  }
+}
+
+// Returns every gap in a person's ancestry, by birth or by adoption, with the nearest first.
+pub fn Family.gaps(self, person: Person) -> List<Gap> {
+  require person < @links.size
+
+  claim @are_gaps_of(result, person)
 
   above = @generations_above(person)
   prove every ancestor: Person, up: Size {

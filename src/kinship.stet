@@ -175,13 +175,48 @@ fn in_law_ties(tree: Family, first: Person, second: Person, marriage: Earlier) -
     .map((distance, meetings) => Tie { kind: :in_law, distance, meetings, marriage })
 }
 
+// Whether a kinship has the ancestry of both partners and of each earlier spouse, with all its
+// gaps.
+pub spec fn Kinship.shows_all_gaps(
+  self,
+  tree: Family,
+  all: [Marriage],
+  first: Person,
+  second: Person,
+) -> Bool {
+  @partners.size == 2
+    and @partners[0].person == first
+    and @partners[1].person == second
+    and (every shown in @partners { tree.are_gaps_of(shown.gaps, shown.person) })
+    and (every shown in @earlier_spouses { tree.are_gaps_of(shown.gaps, shown.person) })
+    and every marriage: Earlier {
+      if marriage.is_of_couple(all, first, second) {
+        any shown in @earlier_spouses { shown.person == marriage.spouse }
+      }
+    }
+}
+
 fn ancestry(tree: Family, person: Person) -> Ancestry {
+  claim result.person == person and tree.are_gaps_of(result.gaps, person)
+
   Ancestry { person, gaps: tree.gaps(person) }
+}
+
+fn spouses_ancestries(tree: Family, earlier: [Earlier]) -> List<Ancestry> {
+  claim every shown in result { tree.are_gaps_of(shown.gaps, shown.person) }
+  claim every marriage in earlier {
+    any shown in result { shown.person == marriage.spouse }
+  }
+
+  spouses = Set.of(earlier.map(marriage => marriage.spouse)).keys()
+  prove every marriage in earlier { spouses.has(marriage.spouse) }
+  spouses.map(spouse => ancestry(tree, spouse))
 }
 
 pub fn between(tree: Family, all_marriages: [Marriage], one: Person, other: Person) -> Kinship {
   claim misses_no_ancestor(result.ties, tree, one, other)
   claim are_ties_of(result.ties, tree, all_marriages, min(one, other), max(one, other))
+  claim result.shows_all_gaps(tree, all_marriages, min(one, other), max(one, other))
 
   // Always searching from the same side gives the same paths, in the same order, for both.
   search(tree, all_marriages, min(one, other), max(one, other))
@@ -196,6 +231,7 @@ fn closest_first(ties: [Tie]) -> List<Tie> {
 fn search(tree: Family, all_marriages: [Marriage], first: Person, second: Person) -> Kinship {
   claim misses_no_ancestor(result.ties, tree, first, second)
   claim are_ties_of(result.ties, tree, all_marriages, first, second)
+  claim result.shows_all_gaps(tree, all_marriages, first, second)
 
   earlier = marriages.of_couple(all_marriages, first, second)
   in_laws = earlier.flat_map(marriage => in_law_ties(tree, first, second, marriage))
@@ -210,11 +246,10 @@ fn search(tree: Family, all_marriages: [Marriage], first: Person, second: Person
 
   ties = own_ties(tree, first, second) + in_laws
   prove are_ties_of(ties, tree, all_marriages, first, second)
-  spouses = Set.of(earlier.map(marriage => marriage.spouse))
   Kinship {
     ties: closest_first(ties),
     partners: [ancestry(tree, first), ancestry(tree, second)],
-    earlier_spouses: spouses.map(spouse => ancestry(tree, spouse)),
+    earlier_spouses: spouses_ancestries(tree, earlier),
   }
 }
 

@@ -60,16 +60,11 @@ fn needed_papers(
 }
 
 pub spec fn are_complete(facts: Facts, rules: Rules, register: Register, couple: Couple) -> Bool {
-  kinship.misses_no_ancestor(
-    facts.kinship.ties, register.people.family, couple.first, couple.second,
-  )
-    and kinship.are_ties_of(
-      facts.kinship.ties,
-      register.people.family,
-      register.marriages,
-      min(couple.first, couple.second),
-      max(couple.first, couple.second),
-    )
+  tree = register.people.family
+  (first, second) = (min(couple.first, couple.second), max(couple.first, couple.second))
+  kinship.misses_no_ancestor(facts.kinship.ties, tree, couple.first, couple.second)
+    and kinship.are_ties_of(facts.kinship.ties, tree, register.marriages, first, second)
+    and facts.kinship.shows_all_gaps(tree, register.marriages, first, second)
     and marriages.are_of_couple(
       facts.earlier_marriages, register.marriages, couple.first, couple.second,
     )

@@ -166,6 +166,13 @@ proof fn lines_meet(
   }
 }
 
+// Whoever has been counted is that many generations above the person, by some line.
+spec fn Family.are_distances(self, above: [Size?], person: Int) -> Bool {
+  every ancestor, distance in above {
+    if distance is some(generations) { @descends(person, ancestor, generations, false) }
+  }
+}
+
 // Each of this child's parents is counted as at most one generation farther up.
 spec fn Family.is_settled(self, above: [Size?], child: Int) -> Bool {
   0 <= child < above.size
