@@ -25,13 +25,62 @@ pub type Remedy = paper | permission | nothing
 
 pub data Obstacle { cause: Cause, remedy: Remedy }
 
-// Returns the paper that would show that a marriage has ended, if the diocese accepts its ending. A
-// death's is about the spouse, so the partner's own papers can't be taken for it.
+// Whether the diocese accepts this paper as showing that a marriage has ended. A death's is about
+// the spouse, so the partner's own papers can't be taken for it.
+pub spec fn shows_ending(
+  paper: Paper,
+  rules: Rules,
+  register: Register,
+  marriage: Earlier,
+) -> Bool {
+  (any accepted in rules.accepted_endings {
+    marriage.ending == accepted.ending and paper.kind == accepted.paper
+  })
+    and if marriage.ending == :death {
+      register.people.is_id_of(paper.about, marriage.spouse)
+    } else {
+      paper.about == marriage.id
+    }
+}
+
+spec fn accepts(rules: Rules, marriage: Earlier) -> Bool {
+  any accepted in rules.accepted_endings { marriage.ending == accepted.ending }
+}
+
 fn ending_paper(rules: Rules, register: Register, marriage: Earlier) -> Paper? {
+  claim (result is not none) == accepts(rules, marriage)
+  claim if result is some(paper) { shows_ending(paper, rules, register, marriage) }
+
   accepted = try rules.accepted_endings.first_where(accepted => accepted.ending == marriage.ending)
   about = if accepted.ending == :death { register.people.id(marriage.spouse) } else { marriage.id }
 
   Paper { kind: accepted.paper, about }
+}
+
+// Whether these are just the papers that a couple needs, once each: each partner's required papers,
+// and one for each earlier marriage that ended in an accepted way.
+spec fn are_needed(
+  needed: [Paper],
+  rules: Rules,
+  register: Register,
+  couple: Couple,
+  earlier: [Earlier],
+) -> Bool {
+  needed.all_distinct(paper => paper)
+    and (every partner in couple.wedding.partners {
+      every kind in rules.required_papers {
+        any paper in needed { paper.kind == kind and paper.about == partner }
+      }
+    })
+    and (every marriage in earlier {
+      if accepts(rules, marriage) {
+        any paper in needed { shows_ending(paper, rules, register, marriage) }
+      }
+    })
+    and every paper in needed {
+      (rules.required_papers.has(paper.kind) and couple.wedding.partners.has(paper.about))
+        or any marriage in earlier { shows_ending(paper, rules, register, marriage) }
+    }
 }
 
 fn needed_papers(
@@ -40,12 +89,7 @@ fn needed_papers(
   couple: Couple,
   earlier: [Earlier],
 ) -> List<Paper> {
-  // Each partner needs each required paper.
-  claim every partner in couple.wedding.partners {
-    every kind in rules.required_papers {
-      any paper in result { paper.kind == kind and paper.about == partner }
-    }
-  }
+  claim are_needed(result, rules, register, couple, earlier)
 
   var needed = List<Paper>()
   for partner in couple.wedding.partners {
@@ -71,11 +115,13 @@ pub spec fn are_complete(facts: Facts, rules: Rules, register: Register, couple:
     and (every review in facts.reviews {
       register.archive.supports(review, rules.papers, couple.wedding)
     })
-    and every partner in couple.wedding.partners {
-      every kind in rules.required_papers {
-        any review in facts.reviews { review.paper.kind == kind and review.paper.about == partner }
-      }
-    }
+    and are_needed(
+      facts.reviews.map(review => review.paper),
+      rules,
+      register,
+      couple,
+      facts.earlier_marriages,
+    )
 }
 
 pub fn facts_about(rules: Rules, register: Register, couple: Couple) -> Facts {
@@ -101,10 +147,6 @@ pub spec fn covers_ties(found: [Obstacle], rules: Rules, ties: [Tie]) -> Bool {
       }
     }
   }
-}
-
-spec fn accepts(rules: Rules, marriage: Earlier) -> Bool {
-  any accepted in rules.accepted_endings { marriage.ending == accepted.ending }
 }
 
 // They leave out no marriage that hasn't ended in an accepted way, and offer no remedy for one.

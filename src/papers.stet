@@ -175,15 +175,21 @@ fn Archive.attempt(
   }
 }
 
-// Whether a review says what's on file. It tries only the diocese's substitutes, and those for a
-// lost record only if it's lost.
+// Whether a review says what's on file. It tries all of the diocese's substitutes that are open to
+// the record, and no others. Those for a lost record are open only if it's lost.
 pub spec fn Archive.supports(self, review: Review, rules: PaperRules, wedding: Wedding) -> Bool {
+  rule = rules.get(review.paper.kind) else return false
   review.has_certificate == @certifies(rules, review.paper.kind, review.paper.about, wedding.day)
-    and every attempt in review.attempts {
-      rules.get(review.paper.kind) is some(rule)
-        and rule.substitutes.has(attempt.substitute)
+    and review.is_lost == @lost.has(review.paper)
+    and (every attempt in review.attempts {
+      rule.substitutes.has(attempt.substitute)
         and (@lost.has(review.paper) or not attempt.substitute.only_if_lost)
         and @bears_out(attempt, rules, review.paper, wedding)
+    })
+    and every substitute in rule.substitutes {
+      if @lost.has(review.paper) or not substitute.only_if_lost {
+        any attempt in review.attempts { attempt.substitute == substitute }
+      }
     }
 }
 
@@ -192,13 +198,6 @@ pub fn Archive.review(self, rules: PaperRules, paper: Paper, wedding: Wedding) -
   require rules.has(paper.kind)
 
   claim result.paper == paper and @supports(result, rules, wedding)
-
-  // Each substitute that's open to the record is tried.
-  claim every substitute in rules[paper.kind].substitutes {
-    if @lost.has(paper) or not substitute.only_if_lost {
-      any attempt in result.attempts { attempt.substitute == substitute }
-    }
-  }
 
   rule = rules[paper.kind]
   is_lost = @lost.has(paper)

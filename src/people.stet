@@ -94,6 +94,15 @@ pub fn People.find_two(self, ids: [Id; 2]) -> (Person, Person) {
   (@find(ids[0]), @find(ids[1]))
 }
 
-pub fn People.id(self, person: Person) -> Id { @ids.key_at(person) }
+// Whether this is the id of the person at that place in the tree.
+pub spec fn People.is_id_of(self, id: Str, person: Int) -> Bool {
+  0 <= person < @ids.size and @ids.key_at(person) == id
+}
+
+pub fn People.id(self, person: Person) -> Id {
+  claim @is_id_of(result, person)
+
+  @ids.key_at(person)
+}
 
 pub fn People.name(self, person: Person) -> Str { @names[person] }
