@@ -78,8 +78,9 @@ pub fn assess(rules: Rules, register: Register, couple: Couple) -> Assessment {
   // The facts have the couple's kinship, their earlier marriages and their required papers.
   claim obstacles.are_complete(result.facts, rules, register, couple)
 
-  // Nothing that the rules object to in the facts is left out of the findings.
+  // The findings are all that the rules object to in the facts, and nothing else.
   claim obstacles.covers(result.findings.map(finding => finding.obstacle), rules, result.facts)
+  claim every finding in result.findings { finding.obstacle.is_warranted(rules, result.facts) }
   claim every finding in result.findings { is_cleared_rightly(finding, register, couple) }
 
   // A couple is ready just when all is cleared, and is referred just when papers alone won't do.

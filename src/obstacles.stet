@@ -187,6 +187,45 @@ pub spec fn covers(found: [Obstacle], rules: Rules, facts: Facts) -> Bool {
     and covers_papers(found, facts.reviews)
 }
 
+// Whether the rules do object to this in the facts, and offer just this remedy for it.
+pub spec fn Obstacle.is_warranted(self, rules: Rules, facts: Facts) -> Bool {
+  match @cause {
+    :tie(tie) => facts.kinship.ties.has(tie) and is_tie_remedy(@remedy, rules, tie)
+    :unknown_parents(person, unknown) => is_gap_within(
+      person, unknown, rules.ancestry.generations, facts.kinship.partners,
+    ) and is_gap_remedy(@remedy, rules)
+    :earlier_marriage(marriage) =>
+      facts.earlier_marriages.has(marriage) and not accepts(rules, marriage) and @remedy == :nothing
+    :paper(review) => (any listed in facts.reviews { identical(listed, review) })
+      and not review.is_met()
+      and @remedy
+        == (if review.is_lost and review.attempts.size == 0 { :permission } else { :paper })
+  }
+}
+
+spec fn is_tie_remedy(remedy: Remedy, rules: Rules, tie: Tie) -> Bool {
+  if rules.says(:forbidden, tie.kind, tie.distance) { return remedy == :nothing }
+  rules.says(:permission, tie.kind, tie.distance) and remedy == :permission
+}
+
+spec fn is_gap_remedy(remedy: Remedy, rules: Rules) -> Bool {
+  if rules.ancestry.if_unknown == :forbidden { return remedy == :nothing }
+  rules.ancestry.if_unknown == :permission and remedy == :permission
+}
+
+spec fn is_gap_within(
+  person: Person,
+  unknown: Unknown,
+  generations: Size,
+  partners: [Ancestry],
+) -> Bool {
+  any ancestry in partners {
+    any gap in ancestry.gaps {
+      gap.person == person and gap.unknown == unknown and gap.generations < generations
+    }
+  }
+}
+
 table remedy_for(ruling: Ruling) -> Remedy? {
   :allowed    => none
   :permission => :permission
@@ -195,6 +234,9 @@ table remedy_for(ruling: Ruling) -> Remedy? {
 
 fn from_ties(rules: Rules, ties: [Tie]) -> List<Obstacle> {
   claim covers_ties(result, rules, ties)
+  claim every obstacle in result {
+    obstacle.cause is :tie(tie) and ties.has(tie) and is_tie_remedy(obstacle.remedy, rules, tie)
+  }
 
   ties.filter_map(tie => {
     Obstacle { cause: :tie(tie), remedy: try remedy_for(rules.ruling_on(tie.kind, tie.distance)) }
@@ -209,6 +251,8 @@ fn gaps_within(generations: Size, partners: [Ancestry]) -> Set<(Person, Unknown)
     }
   }
 
+  claim every gap in result { is_gap_within(gap.0, gap.1, generations, partners) }
+
   var gaps = Set<(Person, Unknown)>()
   for ancestry in partners {
     for gap in ancestry.gaps {
@@ -221,6 +265,11 @@ fn gaps_within(generations: Size, partners: [Ancestry]) -> Set<(Person, Unknown)
 
 fn from_ancestry(rules: Rules, partners: [Ancestry]) -> List<Obstacle> {
   claim covers_gaps(result, rules, partners)
+  claim every obstacle in result {
+    obstacle.cause is :unknown_parents(person, unknown)
+      and is_gap_within(person, unknown, rules.ancestry.generations, partners)
+      and is_gap_remedy(obstacle.remedy, rules)
+  }
 
   remedy = remedy_for(rules.ancestry.if_unknown) else return []
   gaps_within(rules.ancestry.generations, partners).keys().map(((person, unknown)) => {
@@ -250,6 +299,7 @@ fn from_papers(reviews: [Review]) -> List<Obstacle> {
 
 pub fn find(rules: Rules, facts: Facts) -> List<Obstacle> {
   claim covers(result, rules, facts)
+  claim every obstacle in result { obstacle.is_warranted(rules, facts) }
 
   from_ties(rules, facts.kinship.ties)
     + from_marriages(rules, facts.earlier_marriages)
