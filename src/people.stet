@@ -16,7 +16,22 @@ pub data PersonEntry {
 
 pub PersonEntry is Json
 
+spec fn PersonEntry.has_parent(self, id: Str, role: Role) -> Bool {
+  match role {
+    :father => @father == id
+    :mother => @mother == id
+    :adoptive => any parent in @adopted_by { parent == id }
+  }
+}
+
 fn PersonEntry.parents(self) -> List<(Text, Role)> {
+  claim every parent in result { @has_parent(parent.0, parent.1) }
+  claim every id: Text, role: Role {
+    if @has_parent(id, role) {
+      any parent in result { parent.0 == id and parent.1 == role }
+    }
+  }
+
   var parents = List<(Text, Role)>()
   if @father is some(id) { parents.push((id, :father)) }
   if @mother is some(id) { parents.push((id, :mother)) }
@@ -31,21 +46,67 @@ pub type People {
   names: List<Text>,
 }
 
+// Whether these links lead to all of the parents that an entry names, and to nobody else.
+spec fn are_links_of(links: [Link], entry: PersonEntry, ids: Set<Text>) -> Bool {
+  opaque
+
+  (every link in links {
+    link.parent < ids.size and entry.has_parent(ids.items()[link.parent].key, link.role)
+  })
+    and every id: Text, role: Role {
+      if entry.has_parent(id, role) {
+        any link in links {
+          link.role == role and link.parent < ids.size and ids.items()[link.parent].key == id
+        }
+      }
+    }
+}
+
+fn links_of(entry: PersonEntry, ids: Set<Text>) -> List<Link> {
+  claim are_links_of(result, entry, ids)
+
+  entry.parents().map(((parent, role)) => Link {
+    parent: ids.position(parent) else panic("every parent has an entry"),
+    role,
+  })
+}
+
+// Whether everyone in the tree has just one entry, and is linked to just the parents that it names.
+pub spec fn People.are_as_entered(self, entries: [PersonEntry]) -> Bool {
+  entries.all_distinct(entry => entry.id)
+    and @family.links.size == @ids.size
+    and every person, links in @family.links {
+      any entry in entries {
+        @is_id_of(entry.id, person) and are_links_of(links, entry, @ids)
+      }
+    }
+}
+
 // The entries may be in any order.
 pub fn People.new(entries: [PersonEntry]) -> People {
+  claim if succeeds { result.are_as_entered(entries) }
+
   var by_id = Map<Text, PersonEntry>()
-  for entry in entries {
+  for at, entry in entries {
+    invariant entries[..at].all_distinct(earlier => earlier.id)
+    invariant every earlier in entries[..at] { by_id.has(earlier.id) }
+    invariant every id, kept in by_id { kept.id == id and entries.has(kept) }
+
     if by_id.put(entry.id, entry) is not none { fail Mistake.repeated_id(entry.id) }
   }
 
   ids = Set.of(parents_first(by_id))
   var tree = Family()
-  for id in ids {
+  for person in 0..ids.size {
+    invariant tree.links.size == person
+    invariant every added, links in tree.links {
+      any entry in entries {
+        ids.key_at(added) == entry.id and are_links_of(links, entry, ids)
+      }
+    }
+
     // allow(slow-guard): it looks at one person's parents.
-    _ = tree.add(by_id[id].parents().map(((parent, role)) => Link {
-      parent: ids.position(parent) else panic("every parent has an entry"),
-      role,
-    }))
+    _ = tree.add(links_of(by_id[ids.key_at(person)], ids))
   }
 
   People { family: tree, ids, names: distinct_names(ids.map(id => copy by_id[id])) }
@@ -86,17 +147,26 @@ fn distinct_names(entries: [PersonEntry]) -> List<Text> {
 pub fn People.has(self, id: Str) -> Bool { @ids.has(id) }
 
 pub fn People.find(self, id: Str) -> Person {
+  claim if succeeds { @is_id_of(id, result) }
+
   @ids.position(id) else fail Mistake.unknown_person(id)
 }
 
+// Whether two ids are those of these two different people.
+pub spec fn People.are_two(self, ids: [Id; 2], first: Person, second: Person) -> Bool {
+  @is_id_of(ids[0], first) and @is_id_of(ids[1], second) and first != second
+}
+
 pub fn People.find_two(self, ids: [Id; 2]) -> (Person, Person) {
+  claim if succeeds { @are_two(ids, result.0, result.1) }
+
   if ids[0] == ids[1] { fail Mistake.paired_with_self(ids[0]) }
   (@find(ids[0]), @find(ids[1]))
 }
 
 // Whether this is the id of the person at that place in the tree.
 pub spec fn People.is_id_of(self, id: Str, person: Int) -> Bool {
-  0 <= person < @ids.size and @ids.key_at(person) == id
+  0 <= person < @ids.size and @ids.items()[person].key == id
 }
 
 pub fn People.id(self, person: Person) -> Id {

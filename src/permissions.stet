@@ -36,8 +36,23 @@ pub data Permission {
 
 pub Permission is Json
 
+// Whether a permission says what was entered, but for the order of a tie's ancestors and
+// generations.
+pub spec fn Permission.is_as_entered(self, entry: Permission) -> Bool {
+  :tie(entered) = entry.obstacle else return self == entry
+  :tie(name) = @obstacle else return false
+  Permission { ..self, obstacle: entry.obstacle } == entry
+    and name.kind == entered.kind
+    and name.marriage == entered.marriage
+    and is_permutation(name.through, entered.through)
+    and name.generations[0] == min(entered.generations[0], entered.generations[1])
+    and name.generations[1] == max(entered.generations[0], entered.generations[1])
+}
+
 // Puts the parts of a name whose order means nothing into the order that obstacles use.
 pub fn Permission.normalized(self) -> Permission {
+  claim result.is_as_entered(self)
+
   :tie(name) = @obstacle else return self
   [one, other] = name.generations
   Permission {

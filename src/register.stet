@@ -37,8 +37,52 @@ pub type Register {
   pub readonly archive: Archive,
   pub readonly permissions: List<Permission>,
 }
+  claim @marriages.all_distinct(marriage => marriage.id)
+  claim @couples.all_distinct(couple => couple.wedding.partners)
+  claim every couple in @couples {
+    @people.are_two(couple.wedding.partners, couple.first, couple.second)
+  }
+
+spec fn are_marriages_of(listed: [Marriage], people: People, entries: [MarriageEntry]) -> Bool {
+  listed.size == entries.size and every at, entry in entries {
+    listed[at].id == entry.id
+      and listed[at].ending == entry.ending
+      and people.are_two(entry.spouses, listed[at].first, listed[at].second)
+  }
+}
+
+// Each couple's wedding is on the day of the visit to their own village.
+spec fn are_couples_of(
+  listed: [Couple],
+  people: People,
+  entries: [CoupleEntry],
+  visits: [Visit],
+) -> Bool {
+  listed.size == entries.size and every at, entry in entries {
+    listed[at].wedding.partners == entry.partners
+      and people.are_two(entry.partners, listed[at].first, listed[at].second)
+      and listed[at].village == entry.village
+      and any visit in visits {
+        visit.village == entry.village and visit.date == listed[at].wedding.day
+      }
+  }
+}
+
+// Whether the register says what the priest entered, with nothing added or changed.
+pub spec fn Register.is_as_entered(self, entries: Entries) -> Bool {
+  @people.are_as_entered(entries.people)
+    and are_marriages_of(@marriages, @people, entries.marriages)
+    and are_couples_of(@couples, @people, entries.couples, entries.visits)
+    and @archive.certificates == entries.certificates
+    and @archive.statements == entries.statements
+    and @archive.lost == entries.lost_records
+    and @permissions.size == entries.permissions.size
+    and every at, entry in entries.permissions { @permissions[at].is_as_entered(entry) }
+}
 
 pub fn Register.new(entries: Entries) -> Register {
+  claim if succeeds { result.is_as_entered(entries) }
+
   people = People(entries.people)
   Register {
     marriages: checked_marriages(people, entries.marriages),
@@ -53,6 +97,9 @@ pub fn Register.new(entries: Entries) -> Register {
 pub fn read(source: [u8]) -> Register { Register(json.decode_strict<Entries>(source)) }
 
 fn checked_marriages(people: People, entries: [MarriageEntry]) -> List<Marriage> {
+  claim if succeeds { are_marriages_of(result, people, entries) }
+  claim if succeeds { result.all_distinct(marriage => marriage.id) }
+
   var ids = Set<Text>()
   entries.map(entry => {
     // A paper may be about a person or a marriage, so they can't share an id.
@@ -62,28 +109,51 @@ fn checked_marriages(people: People, entries: [MarriageEntry]) -> List<Marriage>
   })
 }
 
-fn checked_couples(people: People, entries: Entries) -> List<Couple> {
-  var days = Map<Text, Date>(), engaged = Set<Text>()
-  for visit in entries.visits {
+fn visit_days(visits: [Visit]) -> Map<Text, Date> {
+  claim if succeeds {
+    every village, day in result {
+      any visit in visits { visit.village == village and visit.date == day }
+    }
+  }
+
+  var days = Map<Text, Date>()
+  for visit in visits {
     if days.put(visit.village, visit.date) is not none {
       fail Mistake.repeated_visit(visit.village)
     }
   }
 
-  entries.couples.map(entry => {
-    (first, second) = people.find_two(entry.partners)
-    for id in entry.partners {
-      if not engaged.add(id) { fail Mistake.in_two_couples(id) }
-    }
+  days
+}
 
+fn checked_couples(people: People, entries: Entries) -> List<Couple> {
+  claim if succeeds {
+    are_couples_of(result, people, entries.couples, entries.visits)
+  }
+
+  claim if succeeds { result.all_distinct(couple => couple.wedding.partners) }
+
+  days = visit_days(entries.visits)
+  var couples = List<Couple>(), engaged = Set<Text>()
+  for at, entry in entries.couples {
+    invariant are_couples_of(couples, people, entries.couples[..at], entries.visits)
+    invariant couples.all_distinct(couple => couple.wedding.partners)
+    invariant every couple in couples { engaged.has(couple.wedding.partners[0]) }
+
+    (first, second) = people.find_two(entry.partners)
+    [one, other] = entry.partners
+    if not engaged.add(one) { fail Mistake.in_two_couples(one) }
+    if not engaged.add(other) { fail Mistake.in_two_couples(other) }
     day = days.get(entry.village) else fail Mistake.no_visit(entry.village)
-    Couple {
+    couples.push(Couple {
       first,
       second,
       village: entry.village,
       wedding: Wedding { day, partners: entry.partners },
-    }
-  })
+    })
+  }
+
+  couples
 }
 
 fn checked_archive(people: People, entries: Entries) -> Archive {
