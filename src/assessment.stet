@@ -1,4 +1,6 @@
 // Decides whether a couple is ready, needs papers or needs referral.
+import ./entries { Id }
+import ./kinship { Tie }
 import ./obstacles { Cause, Facts, Obstacle }
 import ./people { People }
 import ./permissions { GapName, MarriageName, ObstacleName, Permission, TieName }
@@ -20,14 +22,68 @@ pub data Assessment {
   unused_permissions: List<Permission>,
 }
 
+// Whether these are the ids of all of a tie's common ancestors and of nobody else, in order.
+pub spec fn are_ancestors_in(ids: [Id], people: People, tie: Tie) -> Bool {
+  ids.is_sorted()
+    and ids.all_distinct(id => id)
+    and (every meeting in tie.meetings {
+      any id in ids { people.is_id_of(id, meeting.ancestor) }
+    })
+    and every id in ids {
+      any meeting in tie.meetings { people.is_id_of(id, meeting.ancestor) }
+    }
+}
+
+fn ancestor_ids(people: People, tie: Tie) -> List<Id> {
+  claim are_ancestors_in(result, people, tie)
+
+  var ids = Set<Id>()
+  for at, meeting in tie.meetings {
+    invariant every done in tie.meetings[..at] {
+      any id in ids { people.is_id_of(id, done.ancestor) }
+    }
+
+    invariant every id in ids {
+      any done in tie.meetings { people.is_id_of(id, done.ancestor) }
+    }
+
+    ids.add(people.id(meeting.ancestor))
+  }
+
+  listed = ids.keys()
+  prove listed.all_distinct(id => id)
+  prove every meeting in tie.meetings {
+    any id in listed { people.is_id_of(id, meeting.ancestor) }
+  }
+
+  listed.sorted()
+}
+
+// Whether this is the name that a permission has to have, to clear that obstacle.
+pub spec fn is_name_of(name: ObstacleName, people: People, cause: Cause) -> Bool {
+  match cause {
+    :tie(tie) => name is :tie(named)
+      and named.kind == tie.kind
+      and named.marriage == tie.marriage?.id
+      and named.generations[0] == tie.distance.nearer
+      and named.generations[1] == tie.distance.farther
+      and are_ancestors_in(named.through, people, tie)
+    :unknown_parents(person, unknown) => name is :unknown_parents(named)
+      and people.is_id_of(named.person, person)
+      and named.unknown == unknown
+    :earlier_marriage(marriage) => name is :earlier_marriage(named) and named.id == marriage.id
+    :paper(review) => name is :paper(named) and named == review.paper
+  }
+}
+
 fn name_of(people: People, cause: Cause) -> ObstacleName {
+  claim is_name_of(result, people, cause)
+
   match cause {
     :tie(tie) => :tie(TieName {
       kind: tie.kind,
       marriage: tie.marriage?.id,
-      through: Set.of(tie.meetings.map(meeting => meeting.ancestor))
-        .map(person => people.id(person))
-        .sorted(),
+      through: ancestor_ids(people, tie),
       generations: [tie.distance.nearer, tie.distance.farther],
     })
     :unknown_parents(person, unknown) =>
@@ -52,6 +108,7 @@ spec fn is_cleared_rightly(finding: Finding, register: Register, couple: Couple)
 
 fn finding_for(register: Register, couple: Couple, obstacle: Obstacle) -> Finding {
   claim identical(result.obstacle, obstacle) and is_cleared_rightly(result, register, couple)
+  claim is_name_of(result.name, register.people, obstacle.cause)
 
   name = name_of(register.people, obstacle.cause)
   if obstacle.remedy == :nothing { return Finding { obstacle, name, cleared_by: none } }
@@ -83,6 +140,13 @@ pub fn assess(rules: Rules, register: Register, couple: Couple) -> Assessment {
   claim every finding in result.findings { finding.obstacle.is_warranted(rules, result.facts) }
   claim every finding in result.findings { is_cleared_rightly(finding, register, couple) }
 
+  // Each obstacle has its name, and no two have the same one.
+  claim every finding in result.findings {
+    is_name_of(finding.name, register.people, finding.obstacle.cause)
+  }
+
+  claim if couple.first != couple.second { result.findings.all_distinct(finding => finding.name) }
+
   // A couple is ready just when all is cleared, and is referred just when papers alone won't do.
   claim (result.status == :ready)
     == every finding in result.findings { finding.cleared_by is not none }
@@ -102,6 +166,12 @@ pub fn assess(rules: Rules, register: Register, couple: Couple) -> Assessment {
 
   facts = obstacles.facts_about(rules, register, couple)
   findings = obstacles.find(rules, facts).map(obstacle => finding_for(register, couple, obstacle))
+  prove every one in findings {
+    every other in findings {
+      if one.name == other.name { one.obstacle.cause.key() == other.obstacle.cause.key() }
+    }
+  }
+
   unused_permissions = register.permissions.filter(permission => {
     permission.is_for(couple.wedding)
       and not findings.any(finding => finding.cleared_by == permission)

@@ -1,6 +1,7 @@
 // Says how two people are related, and how much of that is unknown.
 import json { Json }
 import ./degrees { Distance }
+import ./entries { Id }
 import ./family { Family, Gap, Meeting, Person, Way }
 import ./marriages { Earlier, Marriage }
 
@@ -18,6 +19,15 @@ pub data Tie {
   // For in-laws, the marriage that relates them. The meetings are then with its spouse.
   marriage: Earlier? = none,
 }
+
+// What tells a tie from the couple's other ties.
+pub spec data TieKey { kind: Kind, distance: Distance, marriage: Id? }
+
+pub spec fn Tie.key(self) -> TieKey {
+  TieKey { kind: @kind, distance: @distance, marriage: @marriage?.id }
+}
+
+pub spec fn are_different(ties: [Tie]) -> Bool { ties.all_distinct(tie => tie.key()) }
 
 pub data Ancestry { person: Person, gaps: List<Gap> }
 
@@ -148,6 +158,8 @@ fn grouped(meetings: [Meeting]) -> List<Tie> {
     any tie in result { tie.marriage is none and tie.has_way(meeting.way()) }
   }
 
+  claim are_different(result)
+
   meetings
     .group_by(meeting => (kind_of(meeting), distance_of(meeting)))
     .map(((kind, distance), group) => Tie { kind, distance, meetings: group })
@@ -173,6 +185,17 @@ fn in_law_ties(tree: Family, first: Person, second: Person, marriage: Earlier) -
   tree.meetings(marriage.spouse, other)
     .group_by(distance_of)
     .map((distance, meetings) => Tie { kind: :in_law, distance, meetings, marriage })
+}
+
+fn all_in_law_ties(tree: Family, first: Person, second: Person, earlier: [Earlier]) -> List<Tie> {
+  claim every marriage in earlier { misses_no_way(result, tree, first, second, marriage) }
+  claim every tie in result {
+    tie.is_recorded(tree, first, second) and any marriage in earlier { tie.marriage == marriage }
+  }
+
+  claim if earlier.all_distinct(marriage => marriage.id) { are_different(result) }
+
+  earlier.flat_map(marriage => in_law_ties(tree, first, second, marriage))
 }
 
 // Whether a kinship has the ancestry of both partners and of each earlier spouse, with all its
@@ -217,6 +240,7 @@ pub fn between(tree: Family, all_marriages: [Marriage], one: Person, other: Pers
   claim misses_no_ancestor(result.ties, tree, one, other)
   claim are_ties_of(result.ties, tree, all_marriages, min(one, other), max(one, other))
   claim result.shows_all_gaps(tree, all_marriages, min(one, other), max(one, other))
+  claim if marriages.have_own_ids(all_marriages) and one != other { are_different(result.ties) }
 
   // Always searching from the same side gives the same paths, in the same order, for both.
   search(tree, all_marriages, min(one, other), max(one, other))
@@ -232,14 +256,10 @@ fn search(tree: Family, all_marriages: [Marriage], first: Person, second: Person
   claim misses_no_ancestor(result.ties, tree, first, second)
   claim are_ties_of(result.ties, tree, all_marriages, first, second)
   claim result.shows_all_gaps(tree, all_marriages, first, second)
+  claim if marriages.have_own_ids(all_marriages) and first != second { are_different(result.ties) }
 
   earlier = marriages.of_couple(all_marriages, first, second)
-  in_laws = earlier.flat_map(marriage => in_law_ties(tree, first, second, marriage))
-  prove every tie in in_laws {
-    tie.is_recorded(tree, first, second) and any marriage in earlier { tie.marriage == marriage }
-  }
-
-  prove every marriage in earlier { misses_no_way(in_laws, tree, first, second, marriage) }
+  in_laws = all_in_law_ties(tree, first, second, earlier)
   prove every marriage: Earlier {
     if marriage.is_of_couple(all_marriages, first, second) { earlier.has(marriage) }
   }

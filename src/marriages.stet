@@ -12,6 +12,10 @@ pub MarriageEntry is Json
 
 pub data Marriage { id: Id, first: Person, second: Person, ending: Ending? }
 
+pub spec fn have_own_ids(marriages: [Marriage]) -> Bool {
+  marriages.all_distinct(marriage => marriage.id)
+}
+
 // A marriage as it's seen by a partner who now wants to marry someone else.
 pub data Earlier { id: Id, partner: Person, spouse: Person, ending: Ending? }
 
@@ -72,6 +76,8 @@ pub fn earlier(marriages: [Marriage], partner: Person, other: Person) -> List<Ea
     any marriage in marriages { found.is_view_of(marriage, partner, other) }
   }
 
+  claim if have_own_ids(marriages) { result.all_distinct(found => found.id) }
+
   marriages.filter_map(marriage => {
     spouse = try marriage.spouse_of(partner)
     if spouse == other { return none }
@@ -82,6 +88,7 @@ pub fn earlier(marriages: [Marriage], partner: Person, other: Person) -> List<Ea
 // Returns both partners' earlier marriages, in an order that's the same from either.
 pub fn of_couple(marriages: [Marriage], one: Person, other: Person) -> List<Earlier> {
   claim are_of_couple(result, marriages, one, other)
+  claim if have_own_ids(marriages) and one != other { result.all_distinct(found => found.id) }
 
   (first, second) = (min(one, other), max(one, other))
   earlier(marriages, first, second) + earlier(marriages, second, first)

@@ -1,6 +1,7 @@
 // Sets the facts about a couple against the diocese's rules, to find what stands in their way.
+import ./entries { Id }
 import ./family { Person, Unknown }
-import ./kinship { Ancestry, Kinship, Tie }
+import ./kinship { Ancestry, Kinship, Tie, TieKey }
 import ./marriages { Earlier }
 import ./papers { Paper, Review }
 import ./register { Couple, Register }
@@ -19,11 +20,37 @@ pub type Cause =
   | earlier_marriage(Earlier)
   | paper(Review)
 
+// What tells an obstacle from the couple's other obstacles.
+pub spec type CauseKey =
+  | tie(TieKey)
+  | unknown_parents(Person, Unknown)
+  | earlier_marriage(Id)
+  | paper(Paper)
+
+pub spec fn Cause.key(self) -> CauseKey {
+  match self {
+    :tie(tie) => :tie(tie.key())
+    :unknown_parents(person, unknown) => :unknown_parents(person, unknown)
+    :earlier_marriage(marriage) => :earlier_marriage(marriage.id)
+    :paper(review) => :paper(review.paper)
+  }
+}
+
 // What it takes to clear an obstacle. Where the rules offer `nothing`, the case can only be
 // referred.
 pub type Remedy = paper | permission | nothing
 
 pub data Obstacle { cause: Cause, remedy: Remedy }
+
+pub spec fn are_different(found: [Obstacle]) -> Bool {
+  found.all_distinct(obstacle => obstacle.cause.key())
+}
+
+pub spec fn Facts.has_no_repeats(self) -> Bool {
+  kinship.are_different(@kinship.ties)
+    and @earlier_marriages.all_distinct(marriage => marriage.id)
+    and @reviews.all_distinct(review => review.paper)
+}
 
 // Whether the diocese accepts this paper as showing that a marriage has ended. A death's is about
 // the spouse, so the partner's own papers can't be taken for it.
@@ -126,6 +153,7 @@ pub spec fn are_complete(facts: Facts, rules: Rules, register: Register, couple:
 
 pub fn facts_about(rules: Rules, register: Register, couple: Couple) -> Facts {
   claim are_complete(result, rules, register, couple)
+  claim if couple.first != couple.second { result.has_no_repeats() }
 
   earlier = marriages.of_couple(register.marriages, couple.first, couple.second)
   Facts {
@@ -238,6 +266,8 @@ fn from_ties(rules: Rules, ties: [Tie]) -> List<Obstacle> {
     obstacle.cause is :tie(tie) and ties.has(tie) and is_tie_remedy(obstacle.remedy, rules, tie)
   }
 
+  claim if kinship.are_different(ties) { are_different(result) }
+
   ties.filter_map(tie => {
     Obstacle { cause: :tie(tie), remedy: try remedy_for(rules.ruling_on(tie.kind, tie.distance)) }
   })
@@ -271,6 +301,8 @@ fn from_ancestry(rules: Rules, partners: [Ancestry]) -> List<Obstacle> {
       and is_gap_remedy(obstacle.remedy, rules)
   }
 
+  claim are_different(result)
+
   remedy = remedy_for(rules.ancestry.if_unknown) else return []
   gaps_within(rules.ancestry.generations, partners).keys().map(((person, unknown)) => {
     Obstacle { cause: :unknown_parents(person, unknown), remedy }
@@ -279,6 +311,7 @@ fn from_ancestry(rules: Rules, partners: [Ancestry]) -> List<Obstacle> {
 
 fn from_marriages(rules: Rules, earlier: [Earlier]) -> List<Obstacle> {
   claim covers_marriages(result, rules, earlier)
+  claim if earlier.all_distinct(marriage => marriage.id) { are_different(result) }
 
   earlier
     .filter(
@@ -290,6 +323,7 @@ fn from_marriages(rules: Rules, earlier: [Earlier]) -> List<Obstacle> {
 // No paper can help if the record is lost and the rules have no substitute for it.
 fn from_papers(reviews: [Review]) -> List<Obstacle> {
   claim covers_papers(result, reviews)
+  claim if reviews.all_distinct(review => review.paper) { are_different(result) }
 
   reviews.filter(review => not review.is_met()).map(review => Obstacle {
     cause: :paper(review),
@@ -300,6 +334,7 @@ fn from_papers(reviews: [Review]) -> List<Obstacle> {
 pub fn find(rules: Rules, facts: Facts) -> List<Obstacle> {
   claim covers(result, rules, facts)
   claim every obstacle in result { obstacle.is_warranted(rules, facts) }
+  claim if facts.has_no_repeats() { are_different(result) }
 
   from_ties(rules, facts.kinship.ties)
     + from_marriages(rules, facts.earlier_marriages)

@@ -37,7 +37,7 @@ pub type Register {
   pub readonly archive: Archive,
   pub readonly permissions: List<Permission>,
 }
-  claim @marriages.all_distinct(marriage => marriage.id)
+  claim marriages.have_own_ids(@marriages)
   claim @couples.all_distinct(couple => couple.wedding.partners)
   claim every couple in @couples {
     @people.are_two(couple.wedding.partners, couple.first, couple.second)
@@ -98,7 +98,7 @@ pub fn read(source: [u8]) -> Register { Register(json.decode_strict<Entries>(sou
 
 fn checked_marriages(people: People, entries: [MarriageEntry]) -> List<Marriage> {
   claim if succeeds { are_marriages_of(result, people, entries) }
-  claim if succeeds { result.all_distinct(marriage => marriage.id) }
+  claim if succeeds { marriages.have_own_ids(result) }
 
   var ids = Set<Text>()
   entries.map(entry => {
