@@ -129,30 +129,33 @@ fn status_of(findings: [Finding]) -> Status {
   }
 }
 
+pub spec fn Assessment.is_right(self, rules: Rules, register: Register) -> Bool {
+  opaque
+
+  // The facts have the couple's ties, their ancestry, their earlier marriages and their papers.
+  obstacles.are_complete(@facts, rules, register, @couple)
+    // The findings are all that the rules object to in the facts, and nothing else.
+    and obstacles.covers(@findings.map(finding => finding.obstacle), rules, @facts)
+    and (every finding in @findings {
+      finding.obstacle.is_warranted(rules, @facts)
+        and is_name_of(finding.name, register.people, finding.obstacle.cause)
+        and is_cleared_rightly(finding, register, @couple)
+    })
+    // A couple is ready just when all is cleared, and is referred just when papers alone won't do.
+    and (@status == :ready) == (every finding in @findings { finding.cleared_by is not none })
+    and (@status == :needs_referral) == any finding in @findings {
+      finding.cleared_by is none and finding.obstacle.remedy != :paper
+    }
+}
+
+// No two obstacles share a name, so no permission can clear two.
+pub spec fn Assessment.has_distinct_names(self) -> Bool {
+  @findings.all_distinct(finding => finding.name)
+}
+
 pub fn assess(rules: Rules, register: Register, couple: Couple) -> Assessment {
-  claim result.couple == couple
-
-  // The facts have the couple's kinship, their earlier marriages and their required papers.
-  claim obstacles.are_complete(result.facts, rules, register, couple)
-
-  // The findings are all that the rules object to in the facts, and nothing else.
-  claim obstacles.covers(result.findings.map(finding => finding.obstacle), rules, result.facts)
-  claim every finding in result.findings { finding.obstacle.is_warranted(rules, result.facts) }
-  claim every finding in result.findings { is_cleared_rightly(finding, register, couple) }
-
-  // Each obstacle has its name, and no two have the same one.
-  claim every finding in result.findings {
-    is_name_of(finding.name, register.people, finding.obstacle.cause)
-  }
-
-  claim if couple.first != couple.second { result.findings.all_distinct(finding => finding.name) }
-
-  // A couple is ready just when all is cleared, and is referred just when papers alone won't do.
-  claim (result.status == :ready)
-    == every finding in result.findings { finding.cleared_by is not none }
-  claim (result.status == :needs_referral) == any finding in result.findings {
-    finding.cleared_by is none and finding.obstacle.remedy != :paper
-  }
+  claim result.couple == couple and result.is_right(rules, register)
+  claim if couple.first != couple.second { result.has_distinct_names() }
 
   // Whatever permissions they hold, a couple with a forbidden tie is referred, and so is a partner
   // whose earlier marriage hasn't ended.

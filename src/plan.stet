@@ -18,28 +18,57 @@ spec fn lists_what_is_open(requests: [Request], couples: [Assessment]) -> Bool {
         request.couple == assessed.couple and identical(request.finding, finding)
       }
     }
-  }) and every request in requests { request.finding.cleared_by is none }
+  })
+    and every request in requests {
+      request.finding.cleared_by is none and any assessed in couples {
+        request.couple == assessed.couple
+          and any finding in assessed.findings { identical(request.finding, finding) }
+      }
+    }
+}
+
+spec fn has_no_repeats(requests: [Request]) -> Bool {
+  requests.all_distinct(request => (request.couple.wedding.partners, request.finding.name))
+}
+
+spec fn are_in_visit_order(couples: [Couple]) -> Bool {
+  every later in 0..couples.size {
+    every earlier in 0..later { couples[earlier].wedding.day <= couples[later].wedding.day }
+  }
+}
+
+fn requests_of(assessed: Assessment) -> List<Request> {
+  claim if assessed.has_distinct_names() { has_no_repeats(result) }
+
+  assessed.findings
+    .filter(finding => finding.is_open())
+    .map(finding => Request { couple: assessed.couple, finding })
 }
 
 fn requests_for(couples: [Assessment]) -> List<Request> {
-  claim lists_what_is_open(result, couples)
+  proved require couples.all_distinct(assessed => assessed.couple.wedding.partners)
+  proved require every assessed in couples { assessed.has_distinct_names() }
 
-  couples.flat_map(assessed => {
-    assessed.findings
-      .filter(finding => finding.is_open())
-      .map(finding => Request { couple: assessed.couple, finding })
-  })
+  claim lists_what_is_open(result, couples)
+  claim has_no_repeats(result)
+
+  couples.flat_map(requests_of)
 }
 
 pub fn Plan.new(rules: Rules, register: Register) -> Plan {
-  claim every couple in register.couples {
-    any assessed in result.couples { assessed.couple == couple }
+  // Each couple in the register is assessed once, and nobody else is.
+  claim is_permutation(result.couples.map(assessed => assessed.couple), register.couples)
+  claim are_in_visit_order(result.couples.map(assessed => assessed.couple))
+  claim every assessed in result.couples {
+    assessed.is_right(rules, register) and assessed.has_distinct_names()
   }
 
   claim lists_what_is_open(result.requests, result.couples)
+  claim has_no_repeats(result.requests)
 
-  couples = register.couples
-    .sorted_by(couple => (couple.wedding.day, couple.village[..]))
-    .map(couple => assessment.assess(rules, register, couple))
+  in_order = register.couples.sorted_by(couple => (couple.wedding.day, couple.village[..]))
+  couples = in_order.map(couple => assessment.assess(rules, register, couple))
+  prove couples.map(assessed => assessed.couple) == in_order
+  prove in_order.all_distinct(couple => couple.wedding.partners)
   Plan { requests: requests_for(couples), couples }
 }
