@@ -193,6 +193,48 @@ pub spec fn Archive.supports(self, review: Review, rules: PaperRules, wedding: W
     }
 }
 
+// Whether the certificate is on file, or all of a substitute that's open to the record is.
+pub spec fn Archive.shows(self, paper: Paper, rules: PaperRules, wedding: Wedding) -> Bool {
+  opaque
+
+  @certifies(rules, paper.kind, paper.about, wedding.day)
+    or (rules.get(paper.kind) is some(rule) and any substitute in rule.substitutes {
+      (@lost.has(paper) or not substitute.only_if_lost)
+        and (every kind in substitute.certificates {
+          @certifies(rules, kind, paper.about, wedding.day)
+        })
+        and any witnesses: Set<Text> {
+          witnesses.size >= substitute.witnesses and every witness in witnesses {
+            @attests(witness, paper, substitute.statements_valid_months, wedding)
+          }
+        }
+    })
+}
+
+pub proof fn met_just_when_shown(
+  archive: Archive,
+  review: Review,
+  rules: PaperRules,
+  wedding: Wedding,
+) {
+  require archive.supports(review, rules, wedding)
+
+  claim review.is_met() == archive.shows(review.paper, rules, wedding)
+
+  // An attempt has every witness who counts, so no set of them is larger.
+  prove every attempt in review.attempts {
+    every witnesses: Set<Text> {
+      if every witness in witnesses {
+        archive.attests(witness, review.paper, attempt.substitute.statements_valid_months, wedding)
+      } {
+        witnesses.size <= attempt.witnesses.size
+      }
+    }
+  } by {
+    pigeonhole(witnesses.keys(), witness => witness, attempt.witnesses.keys())
+  }
+}
+
 // `rules` has to have the paper's kind, and each kind that its substitutes name.
 pub fn Archive.review(self, rules: PaperRules, paper: Paper, wedding: Wedding) -> Review {
   require rules.has(paper.kind)

@@ -1,5 +1,6 @@
 // The library's entry point: where every couple stands, and what to ask of the diocese.
 import ./assessment { Assessment, Finding }
+import ./readiness
 import ./register { Couple, Register }
 import ./rules { Rules }
 
@@ -61,6 +62,14 @@ pub fn Plan.new(rules: Rules, register: Register) -> Plan {
   claim are_in_visit_order(result.couples.map(assessed => assessed.couple))
   claim every assessed in result.couples {
     assessed.is_right(rules, register) and assessed.has_distinct_names()
+  }
+
+  claim every assessed in result.couples {
+    if assessed.status == :ready {
+      readiness.nothing_stands_in_the_way(rules, register, assessed.couple)
+    }
+  } by {
+    readiness.ready_means_free_to_marry(rules, register, assessed)
   }
 
   claim lists_what_is_open(result.requests, result.couples)

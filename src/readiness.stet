@@ -1,0 +1,166 @@
+// The harm that must never happen: calling a couple ready while something stands in their way. It's
+// stated here from the register and the rules alone, without the facts or findings that the library
+// works out, so it would also catch something that was dropped between two of its steps.
+import ./assessment { Assessment }
+import ./degrees { Distance }
+import ./entries { Id }
+import ./family { Person, Unknown, Way }
+import ./kinship { Kind }
+import ./marriages { Earlier }
+import ./papers { Paper }
+import ./register { Couple, Register }
+import ./rules { Rules }
+import ./obstacles
+
+part proofs/readiness
+
+// The couple hold a permission, in force on their day, for a tie of this kind and distance through
+// this ancestor.
+spec fn is_tie_permitted(
+  register: Register,
+  couple: Couple,
+  kind: Kind,
+  distance: Distance,
+  marriage: Id?,
+  ancestor: Person,
+) -> Bool {
+  any permission in register.permissions {
+    permission.grants(permission.obstacle, couple.wedding)
+      and permission.obstacle is :tie(name)
+      and name.kind == kind
+      and name.marriage == marriage
+      and name.generations[0] == distance.nearer
+      and name.generations[1] == distance.farther
+      and any id in name.through { register.people.is_id_of(id, ancestor) }
+  }
+}
+
+spec fn is_way_clear(
+  rules: Rules,
+  register: Register,
+  couple: Couple,
+  marriage: Earlier?,
+  way: Way,
+) -> Bool {
+  kind: Kind = if marriage is not none {
+    :in_law
+  } else if way.is_adoptive {
+    :adoption
+  } else {
+    :blood
+  }
+
+  distance = Distance(way.first_generations, way.second_generations)
+  not rules.says(:forbidden, kind, distance)
+    and if rules.says(:permission, kind, distance) {
+      is_tie_permitted(register, couple, kind, distance, marriage?.id, way.ancestor)
+    }
+}
+
+// However the records relate the couple, through this marriage or through none, it's no obstacle.
+spec fn are_ties_clear(
+  rules: Rules,
+  register: Register,
+  couple: Couple,
+  marriage: Earlier?,
+) -> Bool {
+  (first, second) = (min(couple.first, couple.second), max(couple.first, couple.second))
+  every way: Way {
+    if kinship.are_related(register.people.family, first, second, marriage, way) {
+      is_way_clear(rules, register, couple, marriage, way)
+    }
+  }
+}
+
+// The record is on file, or a whole substitute for it is, or the diocese has waived it.
+spec fn is_paper_clear(rules: Rules, register: Register, couple: Couple, paper: Paper) -> Bool {
+  register.archive.shows(paper, rules.papers, couple.wedding)
+    or any permission in register.permissions { permission.grants(:paper(paper), couple.wedding) }
+}
+
+spec fn is_marriage_clear(
+  rules: Rules,
+  register: Register,
+  couple: Couple,
+  marriage: Earlier,
+) -> Bool {
+  are_ties_clear(rules, register, couple, marriage) and any paper: Paper {
+    obstacles.shows_ending(paper, rules, register, marriage)
+      and is_paper_clear(rules, register, couple, paper)
+  }
+}
+
+spec fn is_gap_clear(
+  rules: Rules,
+  register: Register,
+  couple: Couple,
+  person: Person,
+  unknown: Unknown,
+) -> Bool {
+  if rules.ancestry.if_unknown == :allowed { return true }
+  rules.ancestry.if_unknown == :permission and any permission in register.permissions {
+    permission.grants(permission.obstacle, couple.wedding)
+      and permission.obstacle is :unknown_parents(name)
+      and register.people.is_id_of(name.person, person)
+      and name.unknown == unknown
+  }
+}
+
+spec fn is_ancestry_clear(
+  rules: Rules,
+  register: Register,
+  couple: Couple,
+  partner: Person,
+) -> Bool {
+  tree = register.people.family
+  every ancestor: Person, up: Size {
+    if up < rules.ancestry.generations
+        and tree.descends(partner, ancestor, up, false)
+        and ancestor < tree.links.size
+        and family.unknown_parents(tree.links[ancestor]) is some(unknown) {
+      is_gap_clear(rules, register, couple, ancestor, unknown)
+    }
+  }
+}
+
+pub spec fn nothing_stands_in_the_way(rules: Rules, register: Register, couple: Couple) -> Bool {
+  opaque
+
+  are_ties_clear(rules, register, couple, none)
+    and (every marriage: Earlier {
+      if marriage.is_of_couple(register.marriages, couple.first, couple.second) {
+        is_marriage_clear(rules, register, couple, marriage)
+      }
+    })
+    and is_ancestry_clear(rules, register, couple, couple.first)
+    and is_ancestry_clear(rules, register, couple, couple.second)
+    and every partner in couple.wedding.partners {
+      every kind in rules.required_papers {
+        is_paper_clear(rules, register, couple, Paper { kind, about: partner })
+      }
+    }
+}
+
+pub proof fn ready_means_free_to_marry(rules: Rules, register: Register, assessed: Assessment) {
+  require is_ready(assessed, rules, register)
+
+  claim nothing_stands_in_the_way(rules, register, assessed.couple)
+
+  couple = assessed.couple
+  ties_are_clear(rules, register, assessed, none)
+  prove every marriage: Earlier {
+    if marriage.is_of_couple(register.marriages, couple.first, couple.second) {
+      is_marriage_clear(rules, register, couple, marriage)
+    }
+  } by {
+    marriage_is_clear(rules, register, assessed, marriage)
+  }
+
+  ancestry_is_clear(rules, register, assessed, couple.first)
+  ancestry_is_clear(rules, register, assessed, couple.second)
+  papers_are_clear(rules, register, assessed)
+}
+
+pub spec fn is_ready(assessed: Assessment, rules: Rules, register: Register) -> Bool {
+  assessed.is_right(rules, register) and assessed.status == :ready
+}
