@@ -1,4 +1,7 @@
-import ./register { Entries }
+import ./model
+import ./parishes { Parish, parish }
+import ./permissions { ObstacleName, TieName }
+import ./register { CoupleEntry, Entries }
 import ./samples { certificate, engaged, example_rules, marriage, strangers }
 
 fn requests_for(entries: Entries) -> Text {
@@ -87,4 +90,134 @@ test "entries that count for nothing are pointed out" {
   expect text.starts_with(`The rules don't mention "batism" papers, so those count for nothing.`)
   expect text.contains("Permission 7 isn't used, as it names no obstacle that it could clear.")
   expect text.contains("Permission 8 isn't used, as it isn't in force at the visit.")
+}
+
+// Everyone in a drawn parish has one name, so the reports add their ids.
+fn shown(id: Str) -> Text { "José Silva ({id})" }
+
+// The lines under a couple's heading, or none if the text has no such heading.
+fn lines_about(text: Str, entries: Entries, couple: CoupleEntry) -> List<Text>? {
+  partners = couple.partners.map(id => shown(id)).join(" and ")
+  heading = "\n{partners} ({couple.village}, {model.visit_day(entries, couple)})\n"
+  expect text.count(heading) <= 1
+  rest = try text.cut_text(heading).1
+  rest.cut_text("\n\n").0.lines().map(line => "{line.trim()}")
+}
+
+fn expect_all_gaps(lines: [Text], entries: Entries, couple: CoupleEntry) {
+  for id in model.earlier_spouses(entries, couple) + couple.partners {
+    start = "Unknown in the ancestry of {shown(id)}: "
+    expect lines.count(line => line.starts_with(start)) == 1
+    line = lines.first_where(line => line.starts_with(start)) else continue
+    expected = model.gaps(entries, id).map(gap => {
+      whom = if gap.unknown == :both { "both parents" } else { "the {gap.unknown.name}" }
+      "{whom} of {shown(gap.person)}"
+    })
+
+    places = line.trim_prefix(start).trim_suffix(".").split_text("; ").map(place => "{place}")
+    expect places.sorted() == expected.sorted()
+  }
+}
+
+fn model_tie_words(diocese: Rules, tie: TieName) -> Text {
+  how = if tie.kind == :in_law { "an earlier marriage" } else { tie.kind.name }
+  "related by {how} in degree {model.degree(diocese, tie)} of the {model.line(tie).name} line"
+}
+
+test "check lists each couple under their status alone, with all that's unknown" (seed: Int) {
+  Parish { rules: diocese, entries } = parish(seed)
+  records = Register(entries)
+  text = everything(diocese, records, Plan(diocese, records))
+  for couple in entries.couples {
+    expected = model.status(model.open_obstacles(diocese, entries, couple))
+    sections = [
+      (Status.ready, "READY", "NEEDING PAPERS"),
+      (Status.needs_papers, "NEEDING PAPERS", "NEEDING REFERRAL"),
+      (Status.needs_referral, "NEEDING REFERRAL", "REQUESTS TO"),
+    ]
+    for (status, title, next_title) in sections {
+      section = (text.cut_text(title).1 else "").cut_text(next_title).0
+      lines = lines_about(section, entries, couple)
+      expect (lines is not none) == (status == expected)
+      if lines is some(found) { expect_all_gaps(found, entries, couple) }
+    }
+  }
+}
+
+test "kinship prints every tie and every gap, the same from either partner" (seed: Int) {
+  Parish { rules: diocese, entries } = parish(seed)
+  records = Register(entries)
+  for couple in entries.couples {
+    (one, other) = records.people.find_two(couple.partners)
+    text = relationship(diocese, records, one, other)
+    expect text == relationship(diocese, records, other, one)
+
+    lines = text.lines().map(line => "{line}")
+    expect_all_gaps(lines, entries, couple)
+    expected = model.ties(entries, couple).map(tie => {
+      ruling = ["no obstacle", "needs permission", "forbidden by the rules"][Int(
+        model.ruling(diocese, tie)
+      )]
+      "They are {model_tie_words(diocese, tie)}: {ruling}."
+    })
+
+    expect lines.filter(line => line.starts_with("They are")).sorted() == expected.sorted()
+  }
+}
+
+// How the line of a request begins, after its number.
+fn model_request_start(diocese: Rules, name: ObstacleName, remedy: Remedy) -> Text {
+  need = match remedy {
+    :paper => "Paper needed"
+    :permission => "Permission needed"
+    :nothing => "For judgment, as no permission can clear it"
+  }
+
+  match name {
+    :tie(tie) => "{need}: {model_tie_words(diocese, tie)}."
+    :unknown_parents(_) => "{need}: unknown ancestry, "
+    :earlier_marriage(_) => "{need}: marriage of "
+    :paper(paper) => "{need}: {paper.kind} record for "
+  }
+}
+
+test "the printed list has each open obstacle once, under its own couple" (seed: Int) {
+  Parish { rules: diocese, entries } = parish(seed)
+  records = Register(entries)
+  text = requests(diocese, records, Plan(diocese, records))
+  for couple in entries.couples {
+    open = model.open_obstacles(diocese, entries, couple)
+    lines = lines_about(text, entries, couple) else []
+    asked = lines.filter(line => line[0].is_digit()).map(line => "{line.cut(' ').1 else ""}")
+    starts = open.map((name, remedy) => model_request_start(diocese, name, remedy))
+    expect asked.size == starts.size
+    for start in starts {
+      expect asked.count(line => line.starts_with(start)) == starts.count(other => other == start)
+    }
+
+    if open.any((name, _) => name is :tie(_)) { expect_all_gaps(lines, entries, couple) }
+  }
+}
+
+test "entering the obstacles that check prints leaves no permission needed" (seed: Int) {
+  Parish { rules: diocese, entries } = parish(seed)
+  records = Register(entries)
+  text = everything(diocese, records, Plan(diocese, records)).cut_text("REQUESTS TO").0
+  var granted = copy entries
+  for couple in entries.couples {
+    for line in lines_about(text, entries, couple) else [] {
+      printed = line.strip_prefix("Once it's granted, enter its obstacle as ") else continue
+      granted.permissions.push(Permission {
+        reference: "new",
+        partners: couple.partners,
+        obstacle: json.decode_strict<ObstacleName>(printed),
+        granted: samples.date("2027-01-01"),
+      })
+    }
+  }
+
+  before = Plan(diocese, records).requests.map(request => request.finding.obstacle.remedy)
+  after = Plan(diocese, register.read(json.encode(granted))).requests
+  expect after.map(request => request.finding.obstacle.remedy)
+    == before.filter(remedy => remedy != :permission)
 }
