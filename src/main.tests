@@ -57,6 +57,15 @@ test "a mistake is reported with its file" with scenarios {
   })
 }
 
+test "rules with a mistake give no report at all" with scenarios {
+  with_register(example_register, () => {
+    write_file("rules.json", samples.rules_json.replace(`"up_to": 4`, `"up_to": 0`))
+    refused = run_command("{files} {each("check", "requests")}")
+    expect refused.exit_code == 2 and refused.stdout == ""
+    expect refused.stderr.starts_with(`marriage-papers: rules.json:7: "kinship[2].up_to"`)
+  })
+}
+
 test "a report that can't be written ends the command with 3" with scenarios {
   with_register(register_of("a b"), () => {
     process = start_command("{files} kinship a b")

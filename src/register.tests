@@ -48,3 +48,31 @@ test "papers have to be about, and from, someone in the register" {
 }
 
 test "a misspelled name is refused" { expect read_with(`"mariages": []`) fails json.Error { .. } }
+
+test "a member that's given twice is refused, since one of the two would be dropped" {
+  expect read_with(`"marriages": [], "marriages": []`) fails json.Error { .. }
+  expect read(
+    `{"people": [{"id": "a", "name": "A", "father": "b", "father": null}, {"id": "b", "name": "B"}]}`
+  ) fails json.Error { path: "people[0].father", .. }
+}
+
+fn with_permission(partners: Str, more: Str = "") -> Register {
+  obstacle = `{"type": "paper", "kind": "baptism", "about": "a"}`
+  members = `"reference": "1", "granted": "2027-01-01", "obstacle": ` + obstacle
+  read_with("\"permissions\": [\{{members}, \"partners\": {partners}{more}}]")
+}
+
+test "a permission needs two known people, and a misspelled expiry can't make it last" {
+  expect with_permission(`["a", "b"]`, `, "expires": "2027-02-01"`).permissions.size == 1
+  expect with_permission(`["a", "b"]`, `, "expire": "2027-02-01"`) fails json.Error { .. }
+  expect with_permission(`["a", "x"]`) fails Mistake.unknown_person("x")
+  expect with_permission(`["a", "a"]`) fails Mistake.paired_with_self("a")
+}
+
+test "either partner of a second couple may be the one who is engaged already" {
+  (partners, engaged) = each((`["a", "c"]`, "a"), (`["b", "c"]`, "b"), (`["c", "a"]`, "a"))
+  rival = "\{\"partners\": {partners}, \"village\": \"Tefé\"}"
+  expect read_with(
+    "\"visits\": [{visit}], \"couples\": [{couple}, {rival}]"
+  ) fails Mistake.in_two_couples(id) and id == engaged
+}
