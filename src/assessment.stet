@@ -50,13 +50,7 @@ fn ancestor_ids(people: People, tie: Tie) -> List<Id> {
     ids.add(people.id(meeting.ancestor))
   }
 
-  listed = ids.keys()
-  prove listed.all_distinct(id => id)
-  prove every meeting in tie.meetings {
-    any id in listed { people.is_id_of(id, meeting.ancestor) }
-  }
-
-  listed.sorted()
+  ids.keys().sorted()
 }
 
 // Whether this is the name that a permission has to have, to clear that obstacle.

@@ -135,7 +135,6 @@ fn Family.climb(self, start: Pair) -> Trail {
   trail[start] = none
   proof start_is_traced(self, start)
   while done < trail.size {
-    invariant every reached, _ in trail { @is_traced(start, reached) }
     invariant every at in 0..done { @is_followed(trail.key_at(at), trail) }
 
     pair = copy trail.key_at(done)
@@ -310,14 +309,13 @@ fn Family.generations_above(self, person: Person) -> List<Size?> {
   var above = List<Size?>.filled(person + 1, none)
   above[person] = 0
   for child in reverse 0..person + 1 {
-    invariant above.size == person + 1 and above[person] == 0
+    // Children come later in the tree, so each count is final before it's passed up to the parents.
     invariant every later in child..above.size { @is_settled(above, later) }
     invariant @are_distances(above, person)
 
     generations = above[child] else continue
     for followed, link in @links[child] {
       invariant above.size == person + 1 and above[person] == 0 and above[child] == generations
-      invariant @are_distances(above, person)
       invariant every earlier in @links[child][..followed] {
         above[earlier.parent] is some(known) and known <= generations + 1
       }

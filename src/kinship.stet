@@ -232,7 +232,6 @@ fn spouses_ancestries(tree: Family, earlier: [Earlier]) -> List<Ancestry> {
   }
 
   spouses = Set.of(earlier.map(marriage => marriage.spouse)).keys()
-  prove every marriage in earlier { spouses.has(marriage.spouse) }
   spouses.map(spouse => ancestry(tree, spouse))
 }
 

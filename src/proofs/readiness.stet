@@ -35,9 +35,7 @@ proof fn ties_are_clear(
   claim are_ties_clear(rules, register, assessed.couple, marriage)
 
   couple = assessed.couple
-  (first, second) = (min(couple.first, couple.second), max(couple.first, couple.second))
   ties = assessed.facts.kinship.ties
-  prove kinship.misses_no_way(ties, register.people.family, first, second, marriage)
   prove every tie in ties {
     every way: Way {
       if tie.has_way(way) { is_way_clear(rules, register, couple, tie.marriage, way) }

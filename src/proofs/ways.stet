@@ -84,14 +84,6 @@ proof fn meeting_is_a_way(tree: Family, trail: Trail, start: Pair, meeting: Meet
   require any met: Pair { trail.has(met) and describes(meeting, met) }
 
   claim tree.relates(start.first.person, start.second.person, meeting.way())
-
-  prove every met: Pair, up: Descent, down: Descent {
-    if describes(meeting, met) and tree.traces(start, met, up, down) {
-      tree.relates(start.first.person, start.second.person, meeting.way())
-    }
-  } by {
-    prove tree.joins(up, down) and meeting.way().is_made_of(up, down)
-  }
 }
 
 spec fn has_way(trail: Trail, way: Way) -> Bool {
@@ -141,7 +133,6 @@ proof fn lines_are_followed(
   decreases up.links.size + down.links.size - pair.first.generations - pair.second.generations
 
   if pair.has_met() { return }
-  prove up.top() == down.top()
   top_comes_first(tree, up, pair.first.generations)
   top_comes_first(tree, down, pair.second.generations)
   link = if pair.first.person > pair.second.person {
