@@ -5,6 +5,7 @@
 - **Does unknown ancestry stop a wedding?** Every family tree ends somewhere, so it can't always. It's always shown, and the diocese's rules say how many generations have to be known, and what follows if they aren't.
 - **Should "ready" cover age, religion, vows or consent?** The spec gives no such input, so it doesn't. It covers family ties, earlier marriages and papers.
 - **Can a permission clear anything that it names?** Here it can't clear what the diocese's own rules forbid, or an earlier marriage that hasn't ended in a way that they accept. That's the safer reading.
+- **Does a second line to the same ancestors, at the same distance, need a permission of its own?** Here it doesn't, since it's part of the same tie. If cousins have permission, and it then comes out that both of one partner's parents are children of the grandparents whom it names, they stay ready.
 
 ## Rules that must always hold
 1. No couple is called ready while a family tie, an earlier marriage or a missing paper still stands in their way.

@@ -72,6 +72,10 @@ test "a second cousinship that comes to light needs a new permission" {
   expect status_with(granted(:tie(cousin_tie())), engaged("{cousins} bm:r,s")) == :needs_referral
 }
 
+test "a second line to the same ancestors, at the same distance, is part of the same tie" {
+  expect status_with(granted(:tie(cousin_tie())), engaged("{cousins} bm:p,q")) == :ready
+}
+
 test "no permission clears what's forbidden, or a marriage that stands" {
   for entries in [
     engaged(siblings),
