@@ -67,17 +67,36 @@ fn main() {
 A `Plan` also has the `requests`. `Register(entries)` takes entries that were built in code, `records.kinship(one, other)` relates any two people, and src/report.stet puts results into words.
 
 ## What's proved
-These hold for every input on which the library returns an answer.
-- Degrees follow the supplied method, and two people's kinship is the same whichever is named first.
-- Every common ancestor that the search reports is reached from both people by recorded links, in the generations that it gives. The search is never given a name.
-- If a couple share a recorded ancestor, they're found to have a tie at least that close. That every further tie is found too, and that in-laws are, is only tested.
-- The search for gaps in a person's ancestry leaves out no unknown parent. That the gaps reach the report is only tested.
+These hold for every input on which the library returns an answer. That it does return one, and doesn't refuse a sound register, is only tested.
+
+**Of `Register(entries)`**
+- Everyone in the family tree is linked to just the parents that their entry names. The marriages, couples, visit dates, papers and permissions are those that were entered.
+
+**Of the kinship between any two people**
+- They're given every tie that the records make, by blood, by adoption or as in-laws, and no other. Two people are kin just when two recorded lines of descent end at one ancestor and share nobody below. The search is never given a name.
+- Degrees follow the supplied method, and the kinship is the same whichever of the two is named first.
+- It has every unknown parent in the ancestry of both, and of their earlier spouses, and calls no recorded parent unknown.
+
+**Of `Plan(rules, register)`,** which `check` and `requests` print
+- **Nothing stands in a ready couple's way.** Each way in which they're related is allowed, or is open to permission and has one. So is each unknown parent within the generations that have to be known. Each earlier marriage ended in an accepted way. Each paper that they need is on file, has a complete substitute or was waived. src/readiness.stet says this from the register and the rules alone.
+- Each couple is assessed once, with the earliest visit first, and has the kinship above and just their earlier marriages to other people, each with its recorded spouse.
+- They need each partner's required papers, and the diocese's paper for each marriage that ended in an accepted way, and no others. A death's paper is about the spouse.
+- A paper is met just when there's a certificate that's in date, or a complete substitute that the diocese accepts. Its witnesses are different people, and none is one of the couple or the person whom it's about.
 - The strictest rule that reaches a tie decides it, so closer kin in a line are never treated more leniently.
-- A paper is met only by a certificate that's in date, or by a complete substitute that the diocese accepts. Its witnesses are different people, and neither is one of the couple.
-- Each partner's required papers and earlier marriages are all looked at. Which paper an ended marriage needs is only tested.
-- A couple is ready only when every obstacle in those facts is cleared. One with a forbidden tie, or an earlier marriage that hasn't ended, is referred whatever permissions they hold. That nothing else is made an obstacle is only tested.
-- An obstacle is cleared only by a permission that has its name, is for that couple and is in force at the visit. Giving each obstacle its name is only tested.
-- Every couple is assessed, and the request list has every obstacle that's still open and none that's cleared.
+- Their obstacles are all that the rules object to and nothing else, and each has the remedy that the rules give it.
+- No two of a couple's obstacles have the same name. An obstacle is cleared just when a permission has its name, is for that couple and is in force at the visit, except that none clears what's forbidden, or a marriage that hasn't ended in an accepted way.
+- A couple is ready just when every obstacle is cleared, and is referred just when papers alone won't clear the rest.
+- The request list has each open obstacle once, with its own couple, and nothing else.
 
 ## What's only tested
-Besides the above: reading and checking the two files, the paths that are drawn, the wording of the reports, and the command. The searches and the requests are compared with plain models on generated families. test/large.py checks 300 couples among 19,200 people in six intermarried villages, which takes less than a second.
+The proofs begin with entries and rules that have been read, and end with the `Plan`. So these are only tested:
+- Reading the two files, which mistakes are refused, and that someone whom no other entry names is in the tree too.
+- That a permission may list a tie's ancestors in any order, and which permissions are called unused.
+- The order of the requests, ties and gaps, and the paths that are drawn.
+- The reports, and so that each status, tie, gap and request reaches the page, with its degree and what a substitute still needs.
+- The command.
+
+src/model.tests is a plain model that calls none of the library's code. The statuses, the requests and the printed reports are compared with it on drawn registers, under drawn rules, with both methods, papers and permissions. The paths are compared with another model on generated families. test/large.py checks 300 couples among 19,200 people in six intermarried villages, which takes less than a second.
+
+## What's checked as it runs
+Rules that are built in code are held to the same conditions as a rules file, and the program panics if they break one. It also panics if it's given a person's position that's past the end of the family tree.
