@@ -65,3 +65,20 @@ test "a lost record that has no substitute goes to the diocese" {
   ]
   expect obstacles_in(entries) == ["baptism of b: paper", "nullity of a-x: permission"]
 }
+
+test "a lost record goes to the diocese if each substitute needs another that's lost" {
+  var diocese = example_rules(), entries = engaged(strangers)
+  entries.certificates = [certificate("baptism", "a")]
+  entries.lost_records = [
+    Paper { kind: "baptism", about: "b" },
+    Paper { kind: "first communion", about: "b" },
+  ]
+  expect obstacles_in(entries, diocese) == ["baptism of b: paper"]  // Two witnesses would do.
+
+  diocese.papers["baptism"].substitutes.truncate(1)
+  expect obstacles_in(entries, diocese) == ["baptism of b: permission"]
+
+  // A certificate that was issued before its record was lost still counts.
+  entries.certificates.push(certificate("first communion", "b"))
+  expect obstacles_in(entries, diocese) == ["baptism of b: paper"]
+}
