@@ -211,6 +211,18 @@ pub spec fn Archive.shows(self, paper: Paper, rules: PaperRules, wedding: Weddin
     })
 }
 
+// Whether gathering more papers could show this record. New witnesses can always be sought, but no
+// new certificate can be had of a record that's lost.
+pub spec fn Archive.could_show(self, paper: Paper, rules: PaperRules, day: Date) -> Bool {
+  not @lost.has(paper)
+    or (rules.get(paper.kind) is some(rule) and any substitute in rule.substitutes {
+      every kind in substitute.certificates {
+        @certifies(rules, kind, paper.about, day)
+          or not @lost.has(Paper { kind, about: paper.about })
+      }
+    })
+}
+
 pub proof fn met_just_when_shown(
   archive: Archive,
   review: Review,

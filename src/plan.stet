@@ -72,6 +72,15 @@ pub fn Plan.new(rules: Rules, register: Register) -> Plan {
     readiness.ready_means_free_to_marry(rules, register, assessed)
   }
 
+  // Nobody is sent to look for a paper that can't be had, or referred for one that can.
+  claim every assessed in result.couples {
+    every finding in assessed.findings {
+      (finding.obstacle.remedy == :paper)
+        == (finding.name is :paper(paper)
+          and register.archive.could_show(paper, rules.papers, assessed.couple.wedding.day))
+    }
+  }
+
   claim lists_what_is_open(result.requests, result.couples)
   claim has_no_repeats(result.requests)
 

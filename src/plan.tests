@@ -1,8 +1,10 @@
 import json
+import time
 import ./entries { Id }
 import ./marriages { Ending, MarriageEntry }
 import ./model
-import ./papers { Paper }
+import ./papers { Certificate, Paper, Statement }
+import ./people { PersonEntry }
 import ./parishes { Parish, parish }
 import ./permissions { MarriageName, ObstacleName, Permission }
 import ./register { CoupleEntry, Entries, Visit }
@@ -184,6 +186,41 @@ fn checked_plan(drawn: Parish) -> Plan {
 
 test "statuses and requests agree with a plain model, under any rules" (seed: Int) {
   _ = checked_plan(parish(seed))
+}
+
+// Adds all that the priest could gather by that day: a fresh certificate of every record that isn't
+// lost, and as many new witnesses to every record as any drawn rule asks for.
+fn with_all_gathered(drawn: Parish, day: time.Date) -> Entries {
+  var entries = copy drawn.entries
+  witnesses: List<Id> = ["w1", "w2"]
+  for id in witnesses { entries.people.push(PersonEntry { id, name: id }) }
+  subjects = drawn.entries.people.map(person => copy person.id)
+    + drawn.entries.marriages.map(marriage => copy marriage.id)
+  for about in subjects {
+    for kind, _ in drawn.rules.papers {
+      if not entries.lost_records.has(Paper { kind, about }) {
+        entries.certificates.push(Certificate { kind, about, issued: day })
+      }
+
+      for witness in witnesses {
+        entries.statements.push(Statement { kind, about, witness, given: day })
+      }
+    }
+  }
+
+  entries
+}
+
+test "gathering papers takes just the requests for papers off the list" (seed: Int) {
+  drawn = parish(seed)
+  before = Plan(drawn.rules, Register(drawn.entries))
+  after = Plan(drawn.rules, Register(with_all_gathered(drawn, date("2027-02-28"))))
+  expect after.requests.map(request => copy request.finding.name)
+    == before.requests
+      .filter(request => request.finding.obstacle.remedy != :paper)
+      .map(request => copy request.finding.name)
+  expect after.couples.map(assessed => assessed.status == :ready)
+    == before.couples.map(assessed => assessed.status != :needs_referral)
 }
 
 // Which of the rules' branches decided something for this couple.
