@@ -29,7 +29,7 @@
 - A paper that's valid for six months counts through the same day of the sixth month, or that month's last day. One that's dated after the visit doesn't count.
 - A witness counts once. Neither partner, nor the person whom the record is about, counts as one.
 - A substitute's certificates have to be in date, and can't have substitutes of their own.
-- A lost record that has no substitute in the rules needs the diocese's permission.
+- A lost record needs the diocese's permission if it has no substitute in the rules, or if each one lacks a certificate whose record is lost too.
 - Today's date is never used, so a visit that has passed is checked like any other.
 - A register is refused whole, at its first mistake: an unknown or repeated id, someone who is their own ancestor, one person as both parents, a person in two couples, or a couple's village without just one visit. So is either file if it has a misspelled member.
 - A kind of paper that the rules don't mention counts for nothing, and `check` says so.

@@ -85,7 +85,7 @@ These hold for every input on which the library returns an answer. That it does 
 - The strictest rule that reaches a tie decides it, so closer kin in a line are never treated more leniently.
 - Their obstacles are all that the rules object to and nothing else, and each has the remedy that the rules give it.
 - No two of a couple's obstacles have the same name. An obstacle is cleared just when a permission has its name, is for that couple and is in force at the visit, except that none clears what's forbidden, or a marriage that hasn't ended in an accepted way.
-- A couple is ready just when every obstacle is cleared, and is referred just when papers alone won't clear the rest.
+- A couple is ready just when every obstacle is cleared, and is referred just when papers alone won't clear the rest. Papers can clear a lost record only if some substitute lacks nothing that's lost too. It's assumed that witnesses can be found.
 - The request list has each open obstacle once, with its own couple, and nothing else.
 
 ## What's only tested

@@ -147,6 +147,26 @@ pub spec fn Assessment.has_distinct_names(self) -> Bool {
   @findings.all_distinct(finding => finding.name)
 }
 
+// A paper is the remedy just where gathering more papers could clear the obstacle.
+pub spec fn Assessment.asks_for_what_can_be_had(self, rules: Rules, register: Register) -> Bool {
+  every finding in @findings {
+    (finding.obstacle.remedy == :paper)
+      == (finding.name is :paper(paper)
+        and register.archive.could_show(paper, rules.papers, @couple.wedding.day))
+  }
+}
+
+pub proof fn papers_asked_for_can_be_had(rules: Rules, register: Register, assessed: Assessment) {
+  require assessed.is_right(rules, register)
+
+  claim assessed.asks_for_what_can_be_had(rules, register)
+
+  prove every review in assessed.facts.reviews {
+    review.can_be_met()
+      == register.archive.could_show(review.paper, rules.papers, assessed.couple.wedding.day)
+  }
+}
+
 pub fn assess(rules: Rules, register: Register, couple: Couple) -> Assessment {
   claim result.couple == couple and result.is_right(rules, register)
   claim if couple.first != couple.second { result.has_distinct_names() }

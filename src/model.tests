@@ -175,7 +175,13 @@ fn paper_remedy(rules: Rules, entries: Entries, couple: CoupleEntry, paper: Pape
     if is_complete(rules, entries, couple, paper, substitute) { return none }
   }
 
-  if is_lost and substitutes.is_empty() { :permission } else { :paper }
+  is_hopeless = substitutes.all(substitute => substitute.certificates.any(kind => {
+    part_of_it = Paper { kind, about: paper.about }
+    entries.lost_records.has(part_of_it)
+      and not has_certificate(rules, entries, part_of_it, visit_day(entries, couple))
+  }))
+
+  if is_lost and is_hopeless { :permission } else { :paper }
 }
 
 // Everything in a couple's way, before any permission is counted.

@@ -226,8 +226,7 @@ pub spec fn Obstacle.is_warranted(self, rules: Rules, facts: Facts) -> Bool {
       facts.earlier_marriages.has(marriage) and not accepts(rules, marriage) and @remedy == :nothing
     :paper(review) => (any listed in facts.reviews { identical(listed, review) })
       and not review.is_met()
-      and @remedy
-        == (if review.is_lost and review.attempts.size == 0 { :permission } else { :paper })
+      and @remedy == (if review.can_be_met() { :paper } else { :permission })
   }
 }
 
@@ -320,14 +319,14 @@ fn from_marriages(rules: Rules, earlier: [Earlier]) -> List<Obstacle> {
     .map(marriage => Obstacle { cause: :earlier_marriage(marriage), remedy: :nothing })
 }
 
-// No paper can help if the record is lost and the rules have no substitute for it.
+// Where no paper can help, the diocese has to waive the record.
 fn from_papers(reviews: [Review]) -> List<Obstacle> {
   claim covers_papers(result, reviews)
   claim if reviews.all_distinct(review => review.paper) { are_different(result) }
 
   reviews.filter(review => not review.is_met()).map(review => Obstacle {
     cause: :paper(review),
-    remedy: if review.is_lost and review.attempts.is_empty() { :permission } else { :paper },
+    remedy: if review.can_be_met() { :paper } else { :permission },
   })
 }
 

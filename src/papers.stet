@@ -57,7 +57,13 @@ pub fn is_in_date(dated: Date, valid_months: Months?, day: Date) -> Bool {
 pub data Wedding { day: Date, partners: [Id; 2] }
 
 // How far one substitute has got.
-pub data Attempt { substitute: Substitute, missing_certificates: List<Label>, witnesses: Set<Text> }
+pub data Attempt {
+  substitute: Substitute,
+  missing_certificates: List<Label>,
+  // Those of the missing certificates that can't be had, since their records are lost.
+  lost_certificates: List<Label>,
+  witnesses: Set<Text>,
+}
 
 pub fn Attempt.is_complete(self) -> Bool {
   @missing_certificates.is_empty() and @witnesses.size >= @substitute.witnesses
@@ -82,6 +88,11 @@ pub fn Review.is_met(self) -> Bool {
     })
 
   @has_certificate or @attempts.any(attempt => attempt.is_complete())
+}
+
+// Whether the record can still be had, or all that some substitute lacks can.
+pub fn Review.can_be_met(self) -> Bool {
+  not @is_lost or @attempts.any(attempt => attempt.lost_certificates.is_empty())
 }
 
 // Whether a certificate of this kind, about this person or marriage, is on file and in date.
@@ -138,8 +149,8 @@ fn Archive.witnesses(self, paper: Paper, months: Months?, wedding: Wedding) -> S
   witnesses
 }
 
-// Whether an attempt lists just the certificates that are missing, and just the witnesses who
-// count.
+// Whether an attempt is right about whether any certificate is missing or lost, and lists just the
+// witnesses who count.
 pub spec fn Archive.bears_out(
   self,
   attempt: Attempt,
@@ -150,6 +161,8 @@ pub spec fn Archive.bears_out(
   attempt.missing_certificates.is_empty() == (every kind in attempt.substitute.certificates {
     @certifies(rules, kind, paper.about, wedding.day)
   })
+    and attempt.lost_certificates.is_empty()
+      == @could_complete(attempt.substitute, rules, paper.about, wedding.day)
     and every witness: Text {
       attempt.witnesses.has(witness)
         == @attests(witness, paper, attempt.substitute.statements_valid_months, wedding)
@@ -166,11 +179,17 @@ fn Archive.attempt(
 ) -> Attempt {
   claim result.substitute == substitute and @bears_out(result, rules, paper, wedding)
 
+  missing_certificates = substitute.certificates.filter(kind => {
+    not @has_certificate(rules, kind, paper.about, wedding.day)
+  })
+
   Attempt {
     substitute,
-    missing_certificates: substitute.certificates.filter(kind => {
-      not @has_certificate(rules, kind, paper.about, wedding.day)
-    }),
+    lost_certificates: missing_certificates.filter(kind => @lost.has(Paper {
+      kind,
+      about: paper.about,
+    })),
+    missing_certificates,
     witnesses: @witnesses(paper, substitute.statements_valid_months, wedding),
   }
 }
@@ -211,15 +230,24 @@ pub spec fn Archive.shows(self, paper: Paper, rules: PaperRules, wedding: Weddin
     })
 }
 
-// Whether gathering more papers could show this record. New witnesses can always be sought, but no
-// new certificate can be had of a record that's lost.
+// New witnesses can always be sought, but no new certificate can be had of a record that's lost.
+pub spec fn Archive.could_complete(
+  self,
+  substitute: Substitute,
+  rules: PaperRules,
+  about: Id,
+  day: Date,
+) -> Bool {
+  every kind in substitute.certificates {
+    @certifies(rules, kind, about, day) or not @lost.has(Paper { kind, about })
+  }
+}
+
+// Whether gathering more papers could show this record.
 pub spec fn Archive.could_show(self, paper: Paper, rules: PaperRules, day: Date) -> Bool {
   not @lost.has(paper)
     or (rules.get(paper.kind) is some(rule) and any substitute in rule.substitutes {
-      every kind in substitute.certificates {
-        @certifies(rules, kind, paper.about, day)
-          or not @lost.has(Paper { kind, about: paper.about })
-      }
+      @could_complete(substitute, rules, paper.about, day)
     })
 }
 

@@ -73,12 +73,8 @@ pub fn Plan.new(rules: Rules, register: Register) -> Plan {
   }
 
   // Nobody is sent to look for a paper that can't be had, or referred for one that can.
-  claim every assessed in result.couples {
-    every finding in assessed.findings {
-      (finding.obstacle.remedy == :paper)
-        == (finding.name is :paper(paper)
-          and register.archive.could_show(paper, rules.papers, assessed.couple.wedding.day))
-    }
+  claim every assessed in result.couples { assessed.asks_for_what_can_be_had(rules, register) } by {
+    assessment.papers_asked_for_can_be_had(rules, register, assessed)
   }
 
   claim lists_what_is_open(result.requests, result.couples)

@@ -137,15 +137,20 @@ fn substitute_words(substitute: Substitute) -> Text {
 }
 
 fn attempt_line(attempt: Attempt) -> Text {
-  lacking = Substitute {
-    certificates: attempt.missing_certificates,
-    witnesses: max(attempt.substitute.witnesses - attempt.witnesses.size, 0),
+  line = "The rules would take {substitute_words(attempt.substitute)}"
+  if not attempt.lost_certificates.is_empty() {
+    lost = attempt.lost_certificates.map(kind => "the {kind} record is lost")
+    return "{line}, but {lost.join(" and ")}."
   }
 
-  line = "The rules would take {substitute_words(attempt.substitute)}"
   if attempt.missing_certificates == attempt.substitute.certificates
       and attempt.witnesses.is_empty() {
     return "{line}."
+  }
+
+  lacking = Substitute {
+    certificates: attempt.missing_certificates,
+    witnesses: max(attempt.substitute.witnesses - attempt.witnesses.size, 0),
   }
 
   "{line}. Still needed: {substitute_words(lacking)}."

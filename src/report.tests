@@ -50,6 +50,23 @@ test "a request for a lost record says what each substitute still needs" {
   expect requests_for(entries).ends_with(expected)
 }
 
+test "a request says when a substitute's own record is lost" {
+  var entries = engaged(strangers)
+  entries.certificates = [certificate("baptism", "a")]
+  entries.lost_records = [
+    Paper { kind: "baptism", about: "b" },
+    Paper { kind: "first communion", about: "b" },
+  ]
+  expected = """
+      1. Paper needed: baptism record for b Silva.
+          The record is lost.
+          The rules would take the first communion certificate and 1 witness, but the first communion record is lost.
+          The rules would take 2 witnesses.
+
+    """
+  expect requests_for(entries).ends_with(expected)
+}
+
 fn everything_for(entries: Entries) -> Text {
   register = Register(entries)
   everything(example_rules(), register, Plan(example_rules(), register))
