@@ -76,3 +76,12 @@ test "either partner of a second couple may be the one who is engaged already" {
     "\"visits\": [{visit}], \"couples\": [{couple}, {rival}]"
   ) fails Mistake.in_two_couples(id) and id == engaged
 }
+
+test "a widow's husband can't be engaged himself" {
+  var entries = samples.engaged("a b x y")
+  entries.marriages = [marriage("a", "x", :death)]
+  expect Register(entries).couples.size == 1
+
+  entries.couples.push(CoupleEntry { partners: ["x", "y"], village: "Tefé" })
+  expect Register(entries) fails Mistake(_)
+}
