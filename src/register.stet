@@ -42,6 +42,20 @@ pub type Register {
   claim every couple in @couples {
     @people.are_two(couple.wedding.partners, couple.first, couple.second)
   }
+  claim no_dead_spouse_is_engaged(@marriages, @couples)
+
+spec fn is_engaged(couples: [Couple], person: Person) -> Bool {
+  any couple in couples { couple.first == person or couple.second == person }
+}
+
+// Someone who is about to marry is alive, so nobody can be free to marry by their death.
+spec fn no_dead_spouse_is_engaged(listed: [Marriage], couples: [Couple]) -> Bool {
+  every marriage in listed {
+    if marriage.ending == :death {
+      not (is_engaged(couples, marriage.first) and is_engaged(couples, marriage.second))
+    }
+  }
+}
 
 spec fn are_marriages_of(listed: [Marriage], people: People, entries: [MarriageEntry]) -> Bool {
   listed.size == entries.size and every at, entry in entries {
@@ -157,6 +171,12 @@ fn checked_couples(people: People, entries: Entries) -> List<Couple> {
 }
 
 fn checked_archive(people: People, entries: Entries) -> Archive {
+  claim if succeeds {
+    result.certificates == entries.certificates
+      and result.statements == entries.statements
+      and result.lost == entries.lost_records
+  }
+
   marriage_ids = Set.of(entries.marriages.map(marriage => copy marriage.id))
   subjects = entries.certificates.map(certificate => copy certificate.about)
     + entries.statements.map(statement => copy statement.about)
@@ -176,6 +196,10 @@ fn checked_archive(people: People, entries: Entries) -> Archive {
 }
 
 fn checked_permissions(people: People, entries: [Permission]) -> List<Permission> {
+  claim if succeeds {
+    result.size == entries.size and every at, entry in entries { result[at].is_as_entered(entry) }
+  }
+
   for permission in entries { _ = people.find_two(permission.partners) }
   entries.map(permission => permission.normalized())
 }
