@@ -71,6 +71,7 @@ These hold for every input on which the library returns an answer. That it does 
 
 **Of `Register(entries)`**
 - Everyone in the family tree is linked to just the parents that their entry names. The marriages, couples, visit dates, papers and permissions are those that were entered.
+- No marriage ended by death if both of its spouses are about to marry. Such a register is refused.
 
 **Of the kinship between any two people**
 - They're given every tie that the records make, by blood, by adoption or as in-laws, and no other. Two people are kin just when two recorded lines of descent end at one ancestor and share nobody below. The search is never given a name.

@@ -21,6 +21,7 @@ pub type Mistake =
   | repeated_visit(village: Text)
   | no_visit(village: Text)
   | in_two_couples(Text)
+  | dead_spouse_is_engaged(marriage: Text)
 
 pub fn Mistake.message(self) -> Text {
   match self {
@@ -33,5 +34,7 @@ pub fn Mistake.message(self) -> Text {
     :repeated_visit(village) => "\"{village}\" has two visits, and only the next one belongs here"
     :no_visit(village) => "no visit to \"{village}\" is entered"
     :in_two_couples(id) => "\"{id}\" is in two couples"
+    :dead_spouse_is_engaged(marriage) =>
+      "the marriage \"{marriage}\" ended by death, but both of its spouses are in \"couples\""
   }
 }

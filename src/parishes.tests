@@ -150,6 +150,7 @@ pub fn parish(seed: Int) -> Parish {
     entries.couples.push(CoupleEntry { partners: dice.two_of(pair), village })
   }
 
+  samples.annul_impossible_deaths(edit entries)
   dice.add_papers(edit entries, ids)
   for couple in copy entries.couples {
     for obstacle, _ in model.obstacles_of(diocese, entries, couple) {

@@ -55,6 +55,7 @@ fn generated(births: [Birth], weddings: [(u8, u8, Ending?)], last: [Birth; 2]) -
     }
   }
 
+  samples.annul_impossible_deaths(edit entries)
   entries
 }
 

@@ -98,9 +98,12 @@ pub fn Register.new(entries: Entries) -> Register {
   claim if succeeds { result.is_as_entered(entries) }
 
   people = People(entries.people)
+  wed = checked_marriages(people, entries.marriages)
+  couples = checked_couples(people, entries)
+  check_deaths(wed, couples)
   Register {
-    marriages: checked_marriages(people, entries.marriages),
-    couples: checked_couples(people, entries),
+    marriages: wed,
+    couples,
     archive: checked_archive(people, entries),
     permissions: checked_permissions(people, entries.permissions),
     people,
@@ -168,6 +171,17 @@ fn checked_couples(people: People, entries: Entries) -> List<Couple> {
   }
 
   couples
+}
+
+fn check_deaths(wed: [Marriage], couples: [Couple]) {
+  claim succeeds == no_dead_spouse_is_engaged(wed, couples)
+
+  engaged = Set.of(couples.map(couple => couple.first) + couples.map(couple => couple.second))
+  for marriage in wed {
+    if marriage.ending == :death and engaged.has(marriage.first) and engaged.has(marriage.second) {
+      fail Mistake.dead_spouse_is_engaged(marriage.id)
+    }
+  }
 }
 
 fn checked_archive(people: People, entries: Entries) -> Archive {

@@ -82,6 +82,12 @@ test "a widow's husband can't be engaged himself" {
   entries.marriages = [marriage("a", "x", :death)]
   expect Register(entries).couples.size == 1
 
-  entries.couples.push(CoupleEntry { partners: ["x", "y"], village: "Tefé" })
-  expect Register(entries) fails Mistake(_)
+  entries.couples.push(CoupleEntry { partners: each(["x", "y"], ["y", "x"]), village: "Tefé" })
+  expect Register(entries) fails Mistake.dead_spouse_is_engaged("a-x")
+
+  entries.marriages = [marriage("a", "x", :annulment)]
+  expect Register(entries).couples.size == 2
+
+  entries.marriages = [marriage("a", "b", :death)]
+  expect Register(entries) fails Mistake.dead_spouse_is_engaged("a-b")
 }

@@ -40,6 +40,14 @@ pub fn marriage(one: Str, other: Str, ending: Ending? = none) -> MarriageEntry {
   MarriageEntry { id: "{one}-{other}", spouses: [one, other], ending }
 }
 
+// A drawn marriage can't have ended by death if both of its spouses are engaged, so it's annulled.
+pub fn annul_impossible_deaths(edit entries: Entries) {
+  partners = entries.couples.flat_map(couple => copy couple.partners[..])
+  for edit wed in entries.marriages {
+    if wed.ending == :death and wed.spouses.all(id => partners.has(id)) { wed.ending = :annulment }
+  }
+}
+
 pub fn date(text: Str) -> Date { Date.parse(text) else panic("a test's dates are valid") }
 
 // Trees in which the grandparents of a and b are all known.
