@@ -1,3 +1,4 @@
+import ./marriages { MarriageEntry }
 import ./model
 import ./parishes { Parish, parish }
 import ./permissions { ObstacleName, TieName }
@@ -70,6 +71,22 @@ test "a request says when a substitute's own record is lost" {
 fn everything_for(entries: Entries) -> Text {
   register = Register(entries)
   everything(example_rules(), register, Plan(example_rules(), register))
+}
+
+test "a request says which marriage it means, if the same two people married twice" {
+  var entries = engaged("{strangers} x")
+  entries.marriages = [
+    MarriageEntry { id: "civil", spouses: ["a", "x"], ending: :annulment },
+    MarriageEntry { id: "church", spouses: ["a", "x"], ending: :annulment },
+  ]
+  entries.certificates.push(certificate("nullity", "civil"))
+  text = everything_for(entries)
+  expect text.contains(
+    "In hand: nullity record for the marriage of a Silva and x Silva (marriage civil)."
+  )
+  expect text.contains(
+    "1. Paper needed: nullity record for the marriage of a Silva and x Silva (marriage church)."
+  )
 }
 
 test "a ready couple's unknown ancestry is shown too" {
