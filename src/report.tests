@@ -233,6 +233,26 @@ test "the printed list has each open obstacle once, under its own couple" (seed:
   }
 }
 
+// Everyone has one name already, and here each marriage has a twin too.
+test "no two of a couple's requests read alike" (seed: Int) {
+  Parish { rules: diocese, entries } = parish(seed)
+  twins = entries.marriages.map(wed => MarriageEntry { ..wed, id: "{wed.id}-again" })
+  records = Register(Entries { ..entries, marriages: entries.marriages + twins })
+  text = requests(diocese, records, Plan(diocese, records))
+  for couple in entries.couples {
+    var asked = List<Text>()
+    for line in lines_about(text, entries, couple) else [] {
+      if line[0].is_digit() {
+        asked.push(line.cut(' ').1 else "")
+      } else if not line.starts_with("Unknown in the ancestry") {
+        asked[asked.size - 1].add(line)
+      }
+    }
+
+    expect Set.of(asked).keys() == asked
+  }
+}
+
 test "entering the obstacles that check prints leaves no permission needed" (seed: Int) {
   Parish { rules: diocese, entries } = parish(seed)
   records = Register(entries)
