@@ -33,4 +33,4 @@
 - Today's date is never used, so a visit that has passed is checked like any other.
 - A register is refused whole, at its first mistake: an unknown or repeated id, someone who is their own ancestor, one person as both parents, a person in two couples, a marriage that ended by death though both spouses are in couples, or a couple's village without just one visit. So is either file if it has a misspelled member.
 - A kind of paper that the rules don't mention counts for nothing, and `check` says so.
-- People who have the same name are shown with their ids.
+- People who have the same name are shown with their ids, and so are two marriages of the same two people.

@@ -2,7 +2,7 @@
 import json
 import ./assessment { Assessment, Finding, Status }
 import ./degrees { Method }
-import ./entries { Label }
+import ./entries { Id, Label }
 import ./family { Meeting, Person, Unknown }
 import ./kinship { Kind, Kinship, Tie }
 import ./marriages { Earlier }
@@ -49,6 +49,17 @@ fn tie_words(tie: Tie, method: Method) -> Text {
   "{kind_words(tie.kind)} in degree {tie.distance.degree(method)} of the {tie.distance.line().name} line"
 }
 
+// Two people may have married twice, as in a civil and a church wedding, and then the id tells
+// which.
+fn which_marriage(register: Register, id: Id, one: Person, other: Person) -> Text {
+  times = register.marriages.count(marriage => {
+    (marriage.first, marriage.second) == (one, other)
+      or (marriage.second, marriage.first) == (one, other)
+  })
+
+  if times > 1 { " (marriage {id})" } else { "" }
+}
+
 // The people on each side of the common ancestor.
 fn sides(meeting: Meeting) -> (List<Person>, List<Person>) {
   at = meeting.first_generations
@@ -57,7 +68,8 @@ fn sides(meeting: Meeting) -> (List<Person>, List<Person>) {
 
 // Draws each path with its arrows pointing from child to parent. Ancestors who are reached through
 // the same children share a line.
-fn path_lines(people: People, tie: Tie) -> List<Text> {
+fn path_lines(register: Register, tie: Tie) -> List<Text> {
+  people = register.people
   paths = tie.meetings.group_by(sides).map(((up, down), meetings) => {
     var line = ""
     for person in up { line.add("{people.name(person)} -> ") }
@@ -67,7 +79,10 @@ fn path_lines(people: People, tie: Tie) -> List<Text> {
   })
 
   marriage = tie.marriage else return paths
-  wed: List<Text> = ["{people.name(marriage.partner)} married {people.name(marriage.spouse)}"]
+  which = which_marriage(register, marriage.id, marriage.partner, marriage.spouse)
+  wed: List<Text> = [
+    "{people.name(marriage.partner)} married {people.name(marriage.spouse)}{which}",
+  ]
   wed + paths
 }
 
@@ -93,7 +108,7 @@ pub fn relationship(rules: Rules, register: Register, one: Person, other: Person
   for tie in found.ties {
     ruling = ruling_words(rules.ruling_on(tie.kind, tie.distance))
     text.add("They are {tie_words(tie, rules.counting)}: {ruling}.\n")
-    text.add(indented(path_lines(register.people, tie), 2))
+    text.add(indented(path_lines(register, tie), 2))
   }
 
   text + indented(ancestry_lines(register.people, found), 0)
@@ -104,16 +119,19 @@ fn couple_words(people: People, couple: Couple) -> Text {
   "{partners} ({couple.village}, {couple.wedding.day})"
 }
 
-fn marriage_words(people: People, marriage: Earlier) -> Text {
+fn marriage_words(register: Register, marriage: Earlier) -> Text {
+  people = register.people
+  which = which_marriage(register, marriage.id, marriage.partner, marriage.spouse)
   ending = if marriage.ending is some(how) { "ended by {how.name}" } else { "with no recorded end" }
-  "marriage of {people.name(marriage.partner)} to {people.name(marriage.spouse)}, {ending}"
+  "marriage of {people.name(marriage.partner)} to {people.name(marriage.spouse)}{which}, {ending}"
 }
 
 fn paper_words(register: Register, paper: Paper) -> Text {
   people = register.people
   if register.marriages.first_where(marriage => marriage.id == paper.about) is some(marriage) {
     spouses = "{people.name(marriage.first)} and {people.name(marriage.second)}"
-    return "{paper.kind} record for the marriage of {spouses}"
+    which = which_marriage(register, marriage.id, marriage.first, marriage.second)
+    return "{paper.kind} record for the marriage of {spouses}{which}"
   }
 
   person = people.find(paper.about) catch _ { panic("a paper is about a person or a marriage") }
@@ -173,14 +191,14 @@ fn cause_words(rules: Rules, register: Register, cause: Cause) -> Text {
     :tie(tie) => tie_words(tie, rules.counting)
     :unknown_parents(person, unknown) =>
       "unknown ancestry, {gap_words(register.people, person, unknown)}"
-    :earlier_marriage(marriage) => marriage_words(register.people, marriage)
+    :earlier_marriage(marriage) => marriage_words(register, marriage)
     :paper(review) => paper_words(register, review.paper)
   }
 }
 
-fn cause_details(people: People, cause: Cause) -> List<Text> {
+fn cause_details(register: Register, cause: Cause) -> List<Text> {
   match cause {
-    :tie(tie) => path_lines(people, tie)
+    :tie(tie) => path_lines(register, tie)
     :paper(review) => shortfall_lines(review)
     :unknown_parents(_, _) | :earlier_marriage(_) => []
   }
@@ -210,7 +228,7 @@ pub fn requests(rules: Rules, register: Register, plan: Plan) -> Text {
     for obstacle in obstacles {
       number += 1
       text.add("  {number}. {obstacle_words(rules, register, obstacle)}.\n")
-      text.add(indented(cause_details(register.people, obstacle.cause), 6))
+      text.add(indented(cause_details(register, obstacle.cause), 6))
     }
 
     // Whoever rules on a tie should see where another could be hidden.
@@ -230,7 +248,7 @@ table status_words(status: Status) -> Str {
 
 fn finding_words(rules: Rules, register: Register, finding: Finding) -> Text {
   cause = finding.obstacle.cause
-  var details = cause_details(register.people, cause)
+  var details = cause_details(register, cause)
   heading = if finding.cleared_by is some(permission) {
     "Cleared by permission {permission.reference}: {cause_words(rules, register, cause)}"
   } else {
@@ -252,12 +270,12 @@ fn finding_words(rules: Rules, register: Register, finding: Finding) -> Text {
 }
 
 // Where cousins have married for generations there are hundreds of these, so most are only counted.
-fn allowed_tie_lines(rules: Rules, people: People, ties: [Tie]) -> List<Text> {
+fn allowed_tie_lines(rules: Rules, register: Register, ties: [Tie]) -> List<Text> {
   if ties.is_empty() { return [no_tie] }
   allowed = ties.filter(tie => rules.ruling_on(tie.kind, tie.distance) == :allowed)
   closest = allowed.first() else return []
   var lines: List<Text> = ["No obstacle: {tie_words(closest, rules.counting)}."]
-  for line in path_lines(people, closest) { lines.push("    {line}") }
+  for line in path_lines(register, closest) { lines.push("    {line}") }
   if allowed.size > 1 {
     others = (allowed.size - 1).with_noun("other tie", "other ties")
     lines.push("No obstacle: {others}, which the kinship command shows.")
@@ -289,7 +307,7 @@ fn assessment_words(rules: Rules, register: Register, assessed: Assessment) -> T
   findings = assessed.findings.map(finding => finding_words(rules, register, finding))
   lines = assessed.unused_permissions.map(unused => unused_permission_line(unused, assessed.couple))
     + facts.reviews.filter_map(review => paper_in_hand_line(register, review))
-    + allowed_tie_lines(rules, register.people, facts.kinship.ties)
+    + allowed_tie_lines(rules, register, facts.kinship.ties)
     + ancestry_lines(register.people, facts.kinship)
   "{couple_words(register.people, assessed.couple)}\n{findings.join("")}{indented(lines, 2)}"
 }
