@@ -106,6 +106,19 @@ test "the closest tie that's allowed is shown, and the others are counted" {
   expect everything_for(engaged("{strangers} p:x t:x r:y v:z z:y")).contains(expected)
 }
 
+test "the diocese's method decides which tie is the closest" {
+  // They're three generations below x on both sides, and one and four below af.
+  diocese = Rules {
+    ..example_rules(),
+    counting: :germanic,
+    kinship: example_rules().kinship.filter(rule => rule.up_to != 4),
+  }
+
+  records = Register(engaged("{strangers} r:x t:x v:y y:af"))
+  text = everything(diocese, records, Plan(diocese, records))
+  expect text.contains("No obstacle: related by blood in degree 3 of the collateral line.")
+}
+
 test "entries that count for nothing are pointed out" {
   var entries = engaged(strangers)
   entries.certificates[1].kind = "batism"
