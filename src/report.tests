@@ -212,6 +212,29 @@ test "kinship prints every tie and every gap, the same from either partner" (see
   }
 }
 
+// The degrees that are printed in the lines which begin this way.
+fn degrees_in(lines: [Text], start: Str) -> List<Int> {
+  lines
+    .filter(line => line.starts_with(start))
+    .filter_map(line => { (try line.cut_text(" in degree ").1).cut(' ').0.to_int() })
+}
+
+test "the closest ties come first, by the diocese's method" (seed: Int) {
+  Parish { rules: diocese, entries } = parish(seed)
+  records = Register(entries)
+  text = everything(diocese, records, Plan(diocese, records)).cut_text("REQUESTS TO").0
+  for couple in entries.couples {
+    ties = model.ties(entries, couple).sorted_by(tie => model.degree(diocese, tie))
+    allowed = ties.filter(tie => model.ruling(diocese, tie) == :allowed)
+    expect degrees_in(lines_about(text, entries, couple) else [], "No obstacle")
+      == allowed.first_items(1).map(tie => model.degree(diocese, tie))
+
+    (one, other) = records.people.find_two(couple.partners)
+    lines = relationship(diocese, records, one, other).lines().map(line => "{line}")
+    expect degrees_in(lines, "They are") == ties.map(tie => model.degree(diocese, tie))
+  }
+}
+
 // How the line of a request begins, after its number.
 fn model_request_start(diocese: Rules, name: ObstacleName, remedy: Remedy) -> Text {
   need = match remedy {
