@@ -23,7 +23,7 @@
 - An earlier spouse's relatives, by blood or adoption, are in-laws however the marriage ended. A parent's marriage makes no tie, so stepsiblings have none.
 - An earlier spouse's unknown ancestry is shown, but isn't an obstacle.
 - A couple's own earlier marriage to each other, such as a civil one, isn't an obstacle.
-- `check` shows every tie that's an obstacle, but only the closest of those that are allowed, and counts the rest.
+- `check` shows every tie that's an obstacle, but only the closest of those that are allowed, by the diocese's method, and counts the rest.
 - The request list shows a couple's whole unknown ancestry only if it asks about a tie of theirs. `check` and `kinship` always show it.
 - The request list has every missing paper, including those that the priest may gather himself, and has the earliest visit first.
 - A paper that's valid for six months counts through the same day of the sixth month, or that month's last day. One that's dated after the visit doesn't count.

@@ -1,6 +1,6 @@
 // Says how two people are related, and how much of that is unknown.
 import json { Json }
-import ./degrees { Distance }
+import ./degrees { Distance, Method }
 import ./entries { Id }
 import ./family { Family, Gap, Meeting, Person, Way }
 import ./marriages { Earlier, Marriage }
@@ -32,12 +32,17 @@ pub spec fn are_different(ties: [Tie]) -> Bool { ties.all_distinct(tie => tie.ke
 pub data Ancestry { person: Person, gaps: List<Gap> }
 
 pub data Kinship {
-  ties: List<Tie>,  // The closest is first.
+  ties: List<Tie>,  // The fewest links are first. For the order of degrees, see `ties_by_degree`.
   partners: List<Ancestry>,
   earlier_spouses: List<Ancestry>,
 }
 
 pub fn Kinship.ancestries(self) -> List<Ancestry> { @partners + @earlier_spouses }
+
+// Which tie is the closest depends on how degrees are counted.
+pub fn Kinship.ties_by_degree(self, method: Method) -> List<Tie> {
+  @ties.sorted_by(tie => tie.distance.degree(method))
+}
 
 fn distance_of(meeting: Meeting) -> Distance {
   Distance(meeting.first_generations, meeting.second_generations)
@@ -245,7 +250,7 @@ pub fn between(tree: Family, all_marriages: [Marriage], one: Person, other: Pers
   search(tree, all_marriages, min(one, other), max(one, other))
 }
 
-fn closest_first(ties: [Tie]) -> List<Tie> {
+fn fewest_links_first(ties: [Tie]) -> List<Tie> {
   claim is_permutation(result, ties)
 
   ties.sorted_by(tie => (tie.distance.degree(:roman), tie.distance.nearer, Int(tie.kind)))
@@ -266,7 +271,7 @@ fn search(tree: Family, all_marriages: [Marriage], first: Person, second: Person
   ties = own_ties(tree, first, second) + in_laws
   prove are_ties_of(ties, tree, all_marriages, first, second)
   Kinship {
-    ties: closest_first(ties),
+    ties: fewest_links_first(ties),
     partners: [ancestry(tree, first), ancestry(tree, second)],
     earlier_spouses: spouses_ancestries(tree, earlier),
   }

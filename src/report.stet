@@ -105,7 +105,7 @@ pub fn relationship(rules: Rules, register: Register, one: Person, other: Person
   var text = ""
   found = register.kinship(one, other)
   if found.ties.is_empty() { text.add("{no_tie}\n") }
-  for tie in found.ties {
+  for tie in found.ties_by_degree(rules.counting) {
     ruling = ruling_words(rules.ruling_on(tie.kind, tie.distance))
     text.add("They are {tie_words(tie, rules.counting)}: {ruling}.\n")
     text.add(indented(path_lines(register, tie), 2))
@@ -270,7 +270,8 @@ fn finding_words(rules: Rules, register: Register, finding: Finding) -> Text {
 }
 
 // Where cousins have married for generations there are hundreds of these, so most are only counted.
-fn allowed_tie_lines(rules: Rules, register: Register, ties: [Tie]) -> List<Text> {
+fn allowed_tie_lines(rules: Rules, register: Register, kinship: Kinship) -> List<Text> {
+  ties = kinship.ties_by_degree(rules.counting)
   if ties.is_empty() { return [no_tie] }
   allowed = ties.filter(tie => rules.ruling_on(tie.kind, tie.distance) == :allowed)
   closest = allowed.first() else return []
@@ -307,7 +308,7 @@ fn assessment_words(rules: Rules, register: Register, assessed: Assessment) -> T
   findings = assessed.findings.map(finding => finding_words(rules, register, finding))
   lines = assessed.unused_permissions.map(unused => unused_permission_line(unused, assessed.couple))
     + facts.reviews.filter_map(review => paper_in_hand_line(register, review))
-    + allowed_tie_lines(rules, register, facts.kinship.ties)
+    + allowed_tie_lines(rules, register, facts.kinship)
     + ancestry_lines(register.people, facts.kinship)
   "{couple_words(register.people, assessed.couple)}\n{findings.join("")}{indented(lines, 2)}"
 }
