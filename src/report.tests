@@ -139,6 +139,23 @@ test "entries that count for nothing are pointed out" {
   expect text.contains("Permission 8 isn't used, as it isn't in force at the visit.")
 }
 
+test "a permission that was renewed early isn't called mistaken" {
+  var entries = engaged(samples.cousins)
+  renewed = Permission {
+    reference: "8",
+    partners: ["a", "b"],
+    obstacle: :tie(TieName { kind: :blood, through: ["p", "q"], generations: [2, 2] }),
+    granted: samples.date("2027-01-01"),
+  }
+
+  entries.permissions = [
+    Permission { ..renewed, reference: "7", expires: samples.date("2027-04-01") },
+    renewed,
+  ]
+  expect everything_for(entries)
+    .contains("Permission 8 isn't used, as permission 7 clears the same obstacle.")
+}
+
 // Everyone in a drawn parish has one name, so the reports add their ids.
 fn shown(id: Str) -> Text { "José Silva ({id})" }
 
