@@ -223,7 +223,7 @@ pub fn obstacles_of(
   found
 }
 
-fn names(permission: Permission, name: ObstacleName) -> Bool {
+pub fn names(permission: Permission, name: ObstacleName) -> Bool {
   (:tie(granted), :tie(tie)) = (permission.obstacle, name) else return permission.obstacle == name
   granted.kind == tie.kind
     and granted.marriage == tie.marriage

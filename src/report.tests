@@ -306,6 +306,50 @@ test "no two of a couple's requests read alike" (seed: Int) {
   }
 }
 
+// How the one line about a permission begins. `held` has all of the couple's, in the order entered.
+fn model_permission_start(
+  drawn: Parish,
+  couple: CoupleEntry,
+  held: [Permission],
+  permission: Permission,
+) -> Text {
+  day = model.visit_day(drawn.entries, couple)
+  in_force = held.filter(other => other.granted <= day <= (other.expires else day))
+  unused = "Permission {permission.reference} isn't used, as"
+  if not in_force.has(permission) { return "{unused} it isn't in force at the visit." }
+  for name, remedy in model.obstacles_of(drawn.rules, drawn.entries, couple) {
+    if remedy == :nothing or not model.names(permission, name) { continue }
+    first = in_force.filter(other => model.names(other, name))[0]
+    if first == permission { return "Cleared by permission {permission.reference}: " }
+    return "{unused} permission {first.reference} clears the same obstacle."
+  }
+
+  "{unused} it names no obstacle that it could clear."
+}
+
+test "check says truly what became of each of a couple's permissions" (seed: Int) {
+  var drawn = parish(seed)
+  renewals = drawn.entries.permissions.map(old_one => Permission {
+    ..old_one,
+    reference: "{old_one.reference}b",
+    expires: none,
+  })
+
+  drawn.entries.permissions.append(renewals)
+  records = Register(drawn.entries)
+  text = everything(drawn.rules, records, Plan(drawn.rules, records)).cut_text("REQUESTS TO").0
+  for couple in drawn.entries.couples {
+    lines = lines_about(text, drawn.entries, couple) else []
+    held = drawn.entries.permissions.filter(one => couple.partners.all(id => one.partners.has(id)))
+    expect lines.count(line => line.starts_with("Cleared by") or line.contains("isn't used"))
+      == held.size
+    for permission in held {
+      start = model_permission_start(drawn, couple, held, permission)
+      expect lines.count(line => line.starts_with(start)) == 1
+    }
+  }
+}
+
 test "entering the obstacles that check prints leaves no permission needed" (seed: Int) {
   Parish { rules: diocese, entries } = parish(seed)
   records = Register(entries)
