@@ -19,6 +19,7 @@
 ## Other rules that a user would notice
 - A couple has one tie for each kind and distance, with all of its common ancestors. So double first cousins need one permission, which names all four grandparents.
 - A permission names a tie by its ancestors and generations. If new records change either, it no longer applies, and the report says that it's unused.
+- If two permissions are in force for one obstacle, the one that was entered first clears it, and the report says so of the other.
 - A tie is by adoption if any link in it is. An adoptive parent leaves the birth parents unknown, and their own ancestry has to be known as a birth parent's does.
 - An earlier spouse's relatives, by blood or adoption, are in-laws however the marriage ended. A parent's marriage makes no tie, so stepsiblings have none.
 - An earlier spouse's unknown ancestry is shown, but isn't an obstacle.

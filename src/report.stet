@@ -293,11 +293,14 @@ fn paper_in_hand_line(register: Register, review: Review) -> Text? {
   "Accepted in place of the {paper}: {substitute_words(attempt.substitute)}."
 }
 
-fn unused_permission_line(permission: Permission, couple: Couple) -> Text {
-  reason = if permission.is_in_force(couple.wedding.day) {
-    "it names no obstacle that it could clear"
-  } else {
+fn unused_permission_line(permission: Permission, assessed: Assessment) -> Text {
+  named = assessed.findings.first_where(finding => finding.name == permission.obstacle)
+  reason = if not permission.is_in_force(assessed.couple.wedding.day) {
     "it isn't in force at the visit"
+  } else if named?.cleared_by is some(other) {
+    "permission {other.reference} clears the same obstacle"
+  } else {
+    "it names no obstacle that it could clear"
   }
 
   "Permission {permission.reference} isn't used, as {reason}."
@@ -306,7 +309,7 @@ fn unused_permission_line(permission: Permission, couple: Couple) -> Text {
 fn assessment_words(rules: Rules, register: Register, assessed: Assessment) -> Text {
   facts = assessed.facts
   findings = assessed.findings.map(finding => finding_words(rules, register, finding))
-  lines = assessed.unused_permissions.map(unused => unused_permission_line(unused, assessed.couple))
+  lines = assessed.unused_permissions.map(unused => unused_permission_line(unused, assessed))
     + facts.reviews.filter_map(review => paper_in_hand_line(register, review))
     + allowed_tie_lines(rules, register, facts.kinship)
     + ancestry_lines(register.people, facts.kinship)
