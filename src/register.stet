@@ -154,6 +154,8 @@ fn checked_couples(people: People, entries: Entries) -> List<Couple> {
   var couples = List<Couple>(), engaged = Set<Text>()
   for at, entry in entries.couples {
     invariant are_couples_of(couples, people, entries.couples[..at], entries.visits)
+
+    // A new couple differs from those before, whose partners are all in `engaged` already.
     invariant couples.all_distinct(couple => couple.wedding.partners)
     invariant every couple in couples { engaged.has(couple.wedding.partners[0]) }
 
