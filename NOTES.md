@@ -5,7 +5,11 @@
 - **Does unknown ancestry stop a wedding?** Every family tree ends somewhere, so it can't always. It's always shown, and the diocese's rules say how many generations have to be known, and what follows if they aren't.
 - **Should "ready" cover age, religion, vows or consent?** The spec gives no such input, so it doesn't. It covers family ties, earlier marriages and papers.
 - **Can a permission clear anything that it names?** Here it can't clear what the diocese's own rules forbid, or an earlier marriage that hasn't ended in a way that they accept. That's the safer reading.
-- **Does a second line to the same ancestors, at the same distance, need a permission of its own?** Here it doesn't, since it's part of the same tie. If cousins have permission, and it then comes out that both of one partner's parents are children of the grandparents whom it names, they stay ready.
+- **Does a second line to the same ancestors, at the same distance, need a permission of its own?** Here it doesn't, since it's part of the same tie. If cousins have permission, and it then comes out that both of one partner's parents are children of the grandparents whom it names, they stay ready. The request draws only one of the two lines, so the diocese isn't told of the other. That's common among second cousins, where one partner's parents are cousins themselves. The alternative is to count the lines, and to put the count in the request and the permission.
+- **Should a visit whose date has passed be refused?** Here it's checked like any other, since today's date is never used. If the priest forgets to enter the new date, a couple is called ready on papers that have since run out. The heading shows the date that was used.
+- **Should an earlier spouse's unknown ancestry be an obstacle?** Here it's only shown. So under rules that restrict in-laws, a widow is ready though nothing is known of her husband's family, and her new partner could be his brother. The alternative is to hold that spouse to the same `ancestry` rule as a partner.
+- **Can the former spouse be a witness for a lost record about the marriage?** Here they can, though they have an interest in it. It matters only if the diocese takes witnesses in place of such a record.
+- **Does a spouse's death end every marriage to them?** Here each marriage has just the ending that's entered for it. One that's entered as a divorce is referred, even with the spouse's death record in hand.
 
 ## Rules that must always hold
 1. No couple is called ready while a family tie, an earlier marriage or a missing paper still stands in their way.
@@ -22,7 +26,6 @@
 - If two permissions are in force for one obstacle, the one that was entered first clears it, and the report says so of the other.
 - A tie is by adoption if any link in it is. An adoptive parent leaves the birth parents unknown, and their own ancestry has to be known as a birth parent's does.
 - An earlier spouse's relatives, by blood or adoption, are in-laws however the marriage ended. A parent's marriage makes no tie, so stepsiblings have none.
-- An earlier spouse's unknown ancestry is shown, but isn't an obstacle.
 - A couple's own earlier marriage to each other, such as a civil one, isn't an obstacle.
 - `check` shows every tie that's an obstacle, but only the closest of those that are allowed, by the diocese's method, and counts the rest.
 - The request list shows a couple's whole unknown ancestry only if it asks about a tie of theirs. `check` and `kinship` always show it.
@@ -31,7 +34,6 @@
 - A witness counts once. Neither partner, nor the person whom the record is about, counts as one.
 - A substitute's certificates have to be in date, and can't have substitutes of their own.
 - A lost record needs the diocese's permission if it has no substitute in the rules, or if each one lacks a certificate whose record is lost too.
-- Today's date is never used, so a visit that has passed is checked like any other.
 - A register is refused whole, at its first mistake: an unknown or repeated id, someone who is their own ancestor, one person as both parents, a person in two couples, a marriage that ended by death though both spouses are in couples, or a couple's village without just one visit. So is either file if it has a misspelled member.
 - A kind of paper that the rules don't mention counts for nothing, and `check` says so.
 - People who have the same name are shown with their ids, and so are two marriages of the same two people.

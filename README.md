@@ -10,7 +10,7 @@ A library, with a small command, for a priest who reaches each village only a fe
     tmp/main --rules example/rules.json --register example/register.json requests
     tmp/main --rules example/rules.json --register example/register.json kinship ana joao
 
-`check` prints every couple and then the request list, as in [example/check.txt](example/check.txt). `requests` prints just the list, to send. `kinship` prints every tie between any two people, with arrows that point from child to parent:
+`check` prints every couple and then the request list, as in [example/check.txt](example/check.txt). `requests` prints just the list, to send. `kinship` prints every tie between any two people, with arrows that point from child to parent. Where several lines reach one ancestor in the same number of generations, it draws only one:
 
     They are related by blood in degree 4 of the collateral line: needs permission.
       Ana Souza -> Maria Lima -> José Lima and Rosa Lima <- Pedro Lima <- João Lima
@@ -79,7 +79,7 @@ These hold for every input on which the library returns an answer. That it does 
 - It has every unknown parent in the ancestry of both, and of their earlier spouses, and calls no recorded parent unknown.
 
 **Of `Plan(rules, register)`,** which `check` and `requests` print
-- **Nothing stands in a ready couple's way.** Each way in which they're related is allowed, or is open to permission and has one. So is each unknown parent within the generations that have to be known. Each earlier marriage ended in an accepted way. Each paper that they need is on file, has a complete substitute or was waived. src/readiness.stet says this from the register and the rules alone.
+- **Nothing stands in a ready couple's way.** Each way in which they're related is allowed, or is open to permission and has one. So is each unknown parent within the generations that have to be known above the partners themselves. Each earlier marriage ended in an accepted way. Each paper that they need is on file, has a complete substitute or was waived. src/readiness.stet says this from the register and the rules alone.
 - Each couple is assessed once, with the earliest visit first, and has the kinship above and just their earlier marriages to other people, each with its recorded spouse.
 - They need each partner's required papers, and the diocese's paper for each marriage that ended in an accepted way, and no others. A death's paper is about the spouse.
 - A paper is met just when there's a certificate that's in date, or a complete substitute that the diocese accepts. Its witnesses are different people, and none is one of the couple or the person whom it's about.
@@ -93,8 +93,8 @@ These hold for every input on which the library returns an answer. That it does 
 The proofs begin with entries and rules that have been read, and end with the `Plan`. So these are only tested:
 - Reading the two files, which mistakes are refused, and that someone whom no other entry names is in the tree too.
 - That a permission may list a tie's ancestors in any order, and which permissions are called unused.
-- The order of the requests, ties and gaps, and the paths that are drawn.
-- The reports, and so that each status, tie, gap and request reaches the page, with its degree and what a substitute still needs.
+- The order of the requests, ties and gaps, which tie is shown as the closest, and the paths that are drawn.
+- The reports, and so that each status, tie, gap and request reaches the page, with its degree and what a substitute still needs, and that no two of a couple's requests read alike.
 - The command.
 
 src/model.tests is a plain model that calls none of the library's code. The statuses, the requests and the printed reports are compared with it on drawn registers, under drawn rules, with both methods, papers and permissions. The paths are compared with another model on generated families. test/large.py checks 300 couples among 19,200 people in six intermarried villages, which takes less than a second.
