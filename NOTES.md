@@ -1,13 +1,6 @@
 # Notes
 
 ## Open questions about the spec
-- **Is a couple who only lack a permission "needing papers" or "needing referral"?** Here they need referral, since the diocese has to decide and may say no. "Needing papers" means that documents alone will make them ready.
-- **Does unknown ancestry stop a wedding?** Every family tree ends somewhere, so it can't always. It's always shown, and the diocese's rules say how many generations have to be known, and what follows if they aren't.
-- **Should "ready" cover age, religion, vows or consent?** The spec gives no such input, so it doesn't. It covers family ties, earlier marriages and papers.
-- **Can a permission clear anything that it names?** Here it can't clear what the diocese's own rules forbid, or an earlier marriage that hasn't ended in a way that they accept. That's the safer reading.
-- **Does a second line to the same ancestors, at the same distance, need a permission of its own?** Here it doesn't, since it's part of the same tie. If cousins have permission, and it then comes out that both of one partner's parents are children of the grandparents whom it names, they stay ready. The request draws only one of the two lines, so the diocese isn't told of the other. That's common among second cousins, where one partner's parents are cousins themselves. The alternative is to count the lines, and to put the count in the request and the permission.
-- **Should a visit whose date has passed be refused?** Here it's checked like any other, since today's date is never used. If the priest forgets to enter the new date, a couple is called ready on papers that have since run out. The heading shows the date that was used.
-- **Should an earlier spouse's unknown ancestry be an obstacle?** Here it's only shown. So under rules that restrict in-laws, a widow is ready though nothing is known of her husband's family, and her new partner could be his brother. The alternative is to hold that spouse to the same `ancestry` rule as a partner.
 - **Can the former spouse be a witness for a lost record about the marriage?** Here they can, though they have an interest in it. It matters only if the diocese takes witnesses in place of such a record.
 - **Does a spouse's death end every marriage to them?** Here each marriage has just the ending that's entered for it. One that's entered as a divorce is referred, even with the spouse's death record in hand.
 
@@ -21,7 +14,14 @@
 7. Everything that holds up a wedding is on the one request list, so nothing waits for another visit.
 
 ## Other rules that a user would notice
+- "Ready" covers family ties, earlier marriages and papers, and not age, religion, vows or consent.
+- A couple who lack only a permission need referral, since the diocese may say no. "Needing papers" means that documents alone will make them ready.
+- No permission clears what the diocese's rules forbid, or an earlier marriage that hasn't ended in a way that they accept.
+- Unknown ancestry stops a wedding only within the generations that the rules ask for.
+- An earlier spouse's unknown ancestry is only shown, even under rules that restrict in-laws.
+- The clock is never read, so a visit whose date has passed is checked like any other.
 - A couple has one tie for each kind and distance, with all of its common ancestors. So double first cousins need one permission, which names all four grandparents.
+- A second line to the same ancestors, at the same distance, is part of the same tie. It needs no permission of its own, and the request draws only one of the lines.
 - A permission names a tie by its ancestors and generations. If new records change either, it no longer applies, and the report says that it's unused.
 - If two permissions are in force for one obstacle, the one that was entered first clears it, and the report says so of the other.
 - A tie is by adoption if any link in it is. An adoptive parent leaves the birth parents unknown, and their own ancestry has to be known as a birth parent's does.

@@ -82,6 +82,13 @@ test "the example's report ends with the request list that's printed alone" with
   })
 }
 
+test "a visit whose date has passed is checked like any other" with scenarios {
+  with_register(example_register.replace("2026", "1996").replace("2027", "1997"), () => {
+    expected = example_report.utf8_lossy().replace("2026", "1996").replace("2027", "1997")
+    expect run_command("{files} check") == CommandResult { stdout: expected }
+  })
+}
+
 // Swapping two of a file's quoted words mostly leaves it valid JSON, with its entries mixed up.
 fn with_words_swapped(source: [u8], one: u16, other: u16) -> Text {
   var parts = source.utf8_lossy().split('"').map(part => "{part}")
