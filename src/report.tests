@@ -1,13 +1,16 @@
-import ./marriages { MarriageEntry }
+import ./marriages { Ending, MarriageEntry }
 import ./model
 import ./parishes { Parish, parish }
 import ./permissions { ObstacleName, TieName }
 import ./register { CoupleEntry, Entries }
-import ./samples { certificate, engaged, example_rules, marriage, strangers }
+import ./samples {
+  certificate, engaged, example_rules, marriage, rita_and_caio, rules_without_ancestry, statement,
+  strangers,
+}
 
-fn requests_for(entries: Entries) -> Text {
+fn requests_for(entries: Entries, diocese: Rules = example_rules()) -> Text {
   register = Register(entries)
-  requests(example_rules(), register, Plan(example_rules(), register))
+  requests(diocese, register, Plan(diocese, register))
 }
 
 test "a request about a tie shows its path, and all that's unknown" {
@@ -68,9 +71,9 @@ test "a request says when a substitute's own record is lost" {
   expect requests_for(entries).ends_with(expected)
 }
 
-fn everything_for(entries: Entries) -> Text {
+fn everything_for(entries: Entries, diocese: Rules = example_rules()) -> Text {
   register = Register(entries)
-  everything(example_rules(), register, Plan(example_rules(), register))
+  everything(diocese, register, Plan(diocese, register))
 }
 
 test "a request says which marriage it means, if the same two people married twice" {
@@ -154,6 +157,152 @@ test "a permission that was renewed early isn't called mistaken" {
   ]
   expect everything_for(entries)
     .contains("Permission 8 isn't used, as permission 7 clears the same obstacle.")
+}
+
+// All that check prints when Rita and Caio are ready, with this line about her marriage to Tito.
+fn ready_report(line: Str) -> Text {
+  """
+    READY (1)
+
+    Rita and Caio (Boa Vista, 2027-03-10)
+      In hand: baptism record for Rita.
+      In hand: baptism record for Caio.
+      {line}
+      No tie is recorded, but unknown ancestry may hide one.
+      Unknown in the ancestry of Rita: both parents of Rita.
+      Unknown in the ancestry of Caio: both parents of Caio.
+      Unknown in the ancestry of Tito: both parents of Tito.
+
+    NEEDING PAPERS (0)
+
+    NEEDING REFERRAL (0)
+
+    REQUESTS TO Prelature of the Upper River (0)
+    Degrees are counted by the Roman method.
+
+    """
+}
+
+test "a former spouse's death certificate ends the marriage, whatever was entered" {
+  var entries = rita_and_caio(each<Ending?>(none, :divorce, :annulment, :dissolution, :death))
+  entries.certificates.push(certificate("death", "tito"))
+  expect everything_for(entries, rules_without_ancestry())
+    == ready_report("In hand: death record for Tito.")
+}
+
+test "a substitute for a former spouse's death record ends the marriage too" {
+  var entries = rita_and_caio(none)
+  entries.lost_records = [Paper { kind: "death", about: "tito" }]
+  entries.statements = [statement("death", "tito", "bento"), statement("death", "tito", "clara")]
+  expect everything_for(entries, rules_without_ancestry())
+    == ready_report("Accepted in place of the death record for Tito: 2 witnesses.")
+}
+
+test "an annulment whose paper is in hand stays an annulment after the spouse's death" {
+  var entries = rita_and_caio(:annulment)
+  entries.certificates.append([certificate("death", "tito"), certificate("nullity", "m1")])
+  expect everything_for(entries, rules_without_ancestry())
+    == ready_report("In hand: nullity record for the marriage of Rita and Tito.")
+}
+
+test "a dead former spouse's kin are still in-laws" {
+  var entries = rita_and_caio(:annulment)
+  entries.people[1].father = "tito"
+  entries.certificates.push(certificate("death", "tito"))
+  expected = """
+    READY (0)
+
+    NEEDING PAPERS (0)
+
+    NEEDING REFERRAL (1)
+
+    Rita and Caio (Boa Vista, 2027-03-10)
+      Permission needed: related by an earlier marriage in degree 1 of the direct line.
+          Rita married Tito
+          Tito <- Caio
+          Once it's granted, enter its obstacle as \{"type":"tie","kind":"in_law","marriage":"m1","through":["tito"],"generations":[0,1]}
+      In hand: baptism record for Rita.
+      In hand: baptism record for Caio.
+      In hand: death record for Tito.
+      Unknown in the ancestry of Rita: both parents of Rita.
+      Unknown in the ancestry of Caio: the mother of Caio; both parents of Tito.
+      Unknown in the ancestry of Tito: both parents of Tito.
+
+    REQUESTS TO Prelature of the Upper River (1)
+    Degrees are counted by the Roman method.
+
+    Rita and Caio (Boa Vista, 2027-03-10)
+      1. Permission needed: related by an earlier marriage in degree 1 of the direct line.
+          Rita married Tito
+          Tito <- Caio
+      Unknown in the ancestry of Rita: both parents of Rita.
+      Unknown in the ancestry of Caio: the mother of Caio; both parents of Tito.
+      Unknown in the ancestry of Tito: both parents of Tito.
+
+    """
+  expect everything_for(entries, rules_without_ancestry()) == expected
+}
+
+test "neither a waiver nor an incomplete substitute shows a former spouse's death" {
+  var entries = rita_and_caio(:divorce)
+  death = Paper { kind: "death", about: "tito" }
+  entries.lost_records = [death]
+  entries.statements = [statement("death", "tito", "bento"), statement("death", "tito", "rita")]
+  entries.permissions = [
+    Permission {
+      reference: "3/2027",
+      partners: ["rita", "caio"],
+      obstacle: :paper(death),
+      granted: samples.date("2027-01-04"),
+    },
+  ]
+  expected = """
+    READY (0)
+
+    NEEDING PAPERS (0)
+
+    NEEDING REFERRAL (1)
+
+    Rita and Caio (Boa Vista, 2027-03-10)
+      For judgment, as no permission can clear it: marriage of Rita to Tito, ended by divorce.
+      Permission 3/2027 isn't used, as it names no obstacle that it could clear.
+      In hand: baptism record for Rita.
+      In hand: baptism record for Caio.
+      No tie is recorded, but unknown ancestry may hide one.
+      Unknown in the ancestry of Rita: both parents of Rita.
+      Unknown in the ancestry of Caio: both parents of Caio.
+      Unknown in the ancestry of Tito: both parents of Tito.
+
+    REQUESTS TO Prelature of the Upper River (1)
+    Degrees are counted by the Roman method.
+
+    Rita and Caio (Boa Vista, 2027-03-10)
+      1. For judgment, as no permission can clear it: marriage of Rita to Tito, ended by divorce.
+
+    """
+  expect everything_for(entries, rules_without_ancestry()) == expected
+}
+
+test "a former spouse who is engaged is alive, whatever paper is on file" {
+  var entries = rita_and_caio(:divorce)
+  entries.couples.push(CoupleEntry { partners: ["tito", "clara"], village: "Boa Vista" })
+  entries.certificates.append([
+    certificate("death", "tito"),
+    certificate("baptism", "tito"),
+    certificate("baptism", "clara"),
+  ])
+  expected = """
+    REQUESTS TO Prelature of the Upper River (2)
+    Degrees are counted by the Roman method.
+
+    Rita and Caio (Boa Vista, 2027-03-10)
+      1. For judgment, as no permission can clear it: marriage of Rita to Tito, ended by divorce.
+
+    Tito and Clara (Boa Vista, 2027-03-10)
+      2. For judgment, as no permission can clear it: marriage of Tito to Rita, ended by divorce.
+
+    """
+  expect requests_for(entries, rules_without_ancestry()) == expected
 }
 
 // Everyone in a drawn parish has one name, so the reports add their ids.

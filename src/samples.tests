@@ -2,9 +2,9 @@
 import time { Date }
 import ./marriages { Ending, MarriageEntry }
 import ./people { PersonEntry }
-import ./papers { Certificate }
+import ./papers { Certificate, Statement }
 import ./register { CoupleEntry, Entries, Visit }
-import ./rules { Rules }
+import ./rules { AncestryRule, Rules }
 
 pub const rules_json: [u8] = embed "../example/rules.json"
 
@@ -66,5 +66,26 @@ pub fn engaged(tree: Str) -> Entries {
     visits: [Visit { village: "Tefé", date: date("2027-03-10") }],
     couples: [CoupleEntry { partners: ["a", "b"], village: "Tefé" }],
     certificates: [certificate("baptism", "a"), certificate("baptism", "b")],
+  }
+}
+
+pub fn statement(kind: Str, about: Str, witness: Str) -> Statement {
+  Statement { kind, about, witness, given: date("2027-01-05") }
+}
+
+// The example's rules, but no ancestry has to be known.
+pub fn rules_without_ancestry() -> Rules {
+  Rules { ..example_rules(), ancestry: AncestryRule { generations: 0, if_unknown: :allowed } }
+}
+
+// Rita and Caio are engaged, and have their baptism certificates. She was married to Tito.
+pub fn rita_and_caio(ending: Ending?) -> Entries {
+  Entries {
+    people: "Rita Caio Tito Bento Clara".words()
+      .map(name => PersonEntry { id: name.lower_ascii(), name }),
+    marriages: [MarriageEntry { id: "m1", spouses: ["rita", "tito"], ending }],
+    visits: [Visit { village: "Boa Vista", date: date("2027-03-10") }],
+    couples: [CoupleEntry { partners: ["rita", "caio"], village: "Boa Vista" }],
+    certificates: [certificate("baptism", "rita"), certificate("baptism", "caio")],
   }
 }
