@@ -1,6 +1,7 @@
 // Decides whether a couple is ready, needs papers or needs referral.
 import ./entries { Id }
 import ./kinship { Tie }
+import ./marriages { Earlier }
 import ./obstacles { Cause, Facts, Obstacle }
 import ./people { People }
 import ./permissions { GapName, MarriageName, ObstacleName, Permission, TieName }
@@ -164,6 +165,25 @@ pub proof fn papers_asked_for_can_be_had(rules: Rules, register: Register, asses
   prove every review in assessed.facts.reviews {
     review.can_be_met()
       == register.archive.could_show(review.paper, rules.papers, assessed.couple.wedding.day)
+  }
+}
+
+// An earlier marriage, or the paper for its ending, is an obstacle only while the spouse may be
+// alive.
+pub spec fn Assessment.waits_on_no_dead_spouse(self, rules: Rules, register: Register) -> Bool {
+  every finding in @findings {
+    match finding.obstacle.cause {
+      :earlier_marriage(marriage) =>
+        not obstacles.is_spouse_shown_dead(rules, register, @couple, marriage)
+      :paper(review) => (rules.required_papers.has(review.paper.kind)
+          and @couple.wedding.partners.has(review.paper.about))
+        or any marriage: Earlier {
+          marriage.is_of_couple(register.marriages, @couple.first, @couple.second)
+            and obstacles.shows_ending(review.paper, rules, register, marriage)
+            and not obstacles.is_spouse_shown_dead(rules, register, @couple, marriage)
+        }
+      :tie(_) | :unknown_parents(_, _) => true
+    }
   }
 }
 

@@ -6,7 +6,7 @@ import ./degrees { Line }
 import ./entries { Id }
 import ./family { Unknown }
 import ./kinship { Kind }
-import ./marriages { MarriageEntry }
+import ./marriages { Ending, MarriageEntry }
 import ./obstacles { Remedy }
 import ./papers { Paper, Substitute }
 import ./people { PersonEntry }
@@ -184,6 +184,30 @@ fn paper_remedy(rules: Rules, entries: Entries, couple: CoupleEntry, paper: Pape
   if is_lost and is_hopeless { :permission } else { :paper }
 }
 
+// Returns none if the rules don't accept that ending.
+fn ending_paper(rules: Rules, former: Former, ending: Ending?) -> Paper? {
+  rule = try rules.accepted_endings.first_where(rule => rule.ending == ending)
+  Paper {
+    kind: rule.paper,
+    about: if ending == :death { former.spouse } else { former.marriage.id },
+  }
+}
+
+// The couple's earlier marriages that count as ended by death, whatever ending was entered.
+pub fn ended_by_shown_death(rules: Rules, entries: Entries, couple: CoupleEntry) -> List<Id> {
+  former_marriages(entries, couple).filter_map(former => {
+    if entries.couples.any(other => other.partners.has(former.spouse)) { return none }
+    death = try ending_paper(rules, former, :death)
+    if paper_remedy(rules, entries, couple, death) is not none { return none }
+    if ending_paper(rules, former, former.marriage.ending) is some(own)
+        and paper_remedy(rules, entries, couple, own) is none {
+      return none
+    }
+
+    copy former.marriage.id
+  })
+}
+
 // Everything in a couple's way, before any permission is counted.
 pub fn obstacles_of(
   rules: Rules,
@@ -200,11 +224,12 @@ pub fn obstacles_of(
     for kind in rules.required_papers { needed.push(Paper { kind, about: partner }) }
   }
 
+  widowed = ended_by_shown_death(rules, entries, couple)
   for former in former_marriages(entries, couple) {
     MarriageEntry { id, ending, .. } = former.marriage
-    if rules.accepted_endings.first_where(rule => rule.ending == ending) is some(rule) {
-      about = if ending == :death { former.spouse } else { id }
-      needed.push(Paper { kind: rule.paper, about })
+    if widowed.has(id) { continue }
+    if ending_paper(rules, former, ending) is some(paper) {
+      needed.push(paper)
     } else {
       ruled.push((:earlier_marriage(MarriageName { id }), :forbidden))
     }

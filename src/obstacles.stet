@@ -4,7 +4,7 @@ import ./family { Person, Unknown }
 import ./kinship { Ancestry, Kinship, Tie, TieKey }
 import ./marriages { Earlier }
 import ./papers { Paper, Review }
-import ./register { Couple, Register }
+import ./register { Couple, Register, is_engaged }
 import ./rules { Rules, Ruling }
 
 pub data Facts {
@@ -82,6 +82,31 @@ fn ending_paper(rules: Rules, register: Register, marriage: Earlier) -> Paper? {
   about = if accepted.ending == :death { register.people.id(marriage.spouse) } else { marriage.id }
 
   Paper { kind: accepted.paper, about }
+}
+
+// Whether the marriage ended in an accepted way, and the paper for that is on file or has a whole
+// substitute. A waiver shows nothing.
+pub spec fn is_ending_shown(
+  rules: Rules,
+  register: Register,
+  couple: Couple,
+  marriage: Earlier,
+) -> Bool {
+  any paper: Paper {
+    shows_ending(paper, rules, register, marriage)
+      and register.archive.shows(paper, rules.papers, couple.wedding)
+  }
+}
+
+// Someone who is about to marry is alive, whatever paper is on file.
+pub spec fn is_spouse_shown_dead(
+  rules: Rules,
+  register: Register,
+  couple: Couple,
+  marriage: Earlier,
+) -> Bool {
+  not is_engaged(register.couples, marriage.spouse)
+    and is_ending_shown(rules, register, couple, Earlier { ..marriage, ending: :death })
 }
 
 // Whether these are just the papers that a couple needs, once each: each partner's required papers,

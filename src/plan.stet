@@ -77,6 +77,9 @@ pub fn Plan.new(rules: Rules, register: Register) -> Plan {
     assessment.papers_asked_for_can_be_had(rules, register, assessed)
   }
 
+  // Nobody is held up by a marriage to someone whose death is shown.
+  claim every assessed in result.couples { assessed.waits_on_no_dead_spouse(rules, register) }
+
   claim lists_what_is_open(result.requests, result.couples)
   claim has_no_repeats(result.requests)
 

@@ -44,7 +44,7 @@ pub type Register {
   }
   claim no_dead_spouse_is_engaged(@marriages, @couples)
 
-spec fn is_engaged(couples: [Couple], person: Person) -> Bool {
+pub spec fn is_engaged(couples: [Couple], person: Person) -> Bool {
   any couple in couples { couple.first == person or couple.second == person }
 }
 

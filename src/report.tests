@@ -455,6 +455,19 @@ test "no two of a couple's requests read alike" (seed: Int) {
   }
 }
 
+test "a marriage to someone whose death is shown reads as if it was entered as ended by death" (
+  seed: Int,
+) {
+  Parish { rules: diocese, entries } = parish(seed)
+  widowed = entries.couples.flat_map(couple => model.ended_by_shown_death(diocese, entries, couple))
+  var corrected = copy entries
+  for edit wed in corrected.marriages {
+    if widowed.has(wed.id) { wed.ending = :death }
+  }
+
+  expect everything_for(entries, diocese) == everything_for(corrected, diocese)
+}
+
 // How the one line about a permission begins. `held` has all of the couple's, in the order entered.
 fn model_permission_start(
   drawn: Parish,
