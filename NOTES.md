@@ -2,7 +2,6 @@
 
 ## Open questions about the spec
 - **Can the former spouse be a witness for a lost record about the marriage?** Here they can, though they have an interest in it. It matters only if the diocese takes witnesses in place of such a record.
-- **Does a spouse's death end every marriage to them?** Here each marriage has just the ending that's entered for it. One that's entered as a divorce is referred, even with the spouse's death record in hand.
 
 ## Rules that must always hold
 1. No couple is called ready while a family tie, an earlier marriage or a missing paper still stands in their way.
@@ -12,6 +11,8 @@
 5. Unknown ancestry is always shown as unknown.
 6. A substitute stands in for a record only if the diocese accepts it and it's complete.
 7. Everything that holds up a wedding is on the one request list, so nothing waits for another visit.
+8. An earlier marriage stops holding a couple up only when it ended in a way that the diocese accepts, and the paper for that is met or, for the ending that was entered, waived.
+9. Nobody is freed by the death of someone who is about to marry.
 
 ## Other rules that a user would notice
 - "Ready" covers family ties, earlier marriages and papers, and not age, religion, vows or consent.
@@ -26,6 +27,8 @@
 - If two permissions are in force for one obstacle, the one that was entered first clears it, and the report says so of the other.
 - A tie is by adoption if any link in it is. An adoptive parent leaves the birth parents unknown, and their own ancestry has to be known as a birth parent's does.
 - An earlier spouse's relatives, by blood or adoption, are in-laws however the marriage ended. A parent's marriage makes no tie, so stepsiblings have none.
+- A former spouse's death record is asked for only if the marriage was entered as ended by death. Otherwise one that's out of date, an incomplete substitute or a record of someone who is engaged isn't mentioned.
+- A death that's shown replaces an entered ending whose paper was only waived, and the report then calls that waiver unused.
 - A couple's own earlier marriage to each other, such as a civil one, isn't an obstacle.
 - `check` shows every tie that's an obstacle, but only the closest of those that are allowed, by the diocese's method, and counts the rest.
 - The request list shows a couple's whole unknown ancestry only if it asks about a tie of theirs. `check` and `kinship` always show it.

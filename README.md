@@ -46,6 +46,8 @@ See [example/register.json](example/register.json). Only `people` is required, a
 | `statements` | The `kind` of record that it vouches for, whom or what that's `about`, the `witness` (one of the people) and the date it was `given`. |
 | `permissions` | A `reference`, the two `partners`, the `obstacle`, the date it was `granted`, and perhaps `expires`, the last day on which it holds. |
 
+**When a former spouse has died,** enter the paper for their death. If the rules accept death as an ending, and there's a certificate that's in date or a complete substitute, every earlier marriage to that spouse is checked and reported as if it had been entered as ended by death. In-law ties remain, and a waiver doesn't show a death. A marriage keeps the ending that was entered if that's accepted and its own paper is met, or if the spouse is in one of the `couples`, and so is alive.
+
 `check` prints the `obstacle` to enter for each permission that's needed. If the diocese waives a paper, its obstacle is as in `{"type": "paper", "kind": "baptism", "about": "caio"}`.
 
 ## Using the library
@@ -81,14 +83,15 @@ These hold for every input on which the library returns an answer. That it does 
 - It has every unknown parent in the ancestry of both, and of their earlier spouses, and calls no recorded parent unknown.
 
 **Of `Plan(rules, register)`,** which `check` and `requests` print
-- **Nothing stands in a ready couple's way.** Each way in which they're related is allowed, or is open to permission and has one. So is each unknown parent within the generations that have to be known above the partners themselves. Each earlier marriage ended in an accepted way. Each paper that they need is on file, has a complete substitute or was waived. src/readiness.stet says this from the register and the rules alone.
-- Each couple is assessed once, with the earliest visit first, and has the kinship above and just their earlier marriages to other people, each with its recorded spouse.
+- **Nothing stands in a ready couple's way.** Each way in which they're related is allowed, or is open to permission and has one. So is each unknown parent within the generations that have to be known above the partners themselves. Each earlier marriage was entered as ended in an accepted way, or the spouse's death is accepted and is shown without a waiver. Each paper that they need is on file, has a complete substitute or was waived. src/readiness.stet says this from the register and the rules alone.
+- Each couple is assessed once, with the earliest visit first, and has the kinship above and just their earlier marriages to other people, each with its recorded spouse. Each marriage has the ending that was entered, unless the spouse's death is shown and that ending isn't, and then it ended by death.
+- No marriage to someone whose death is shown is an obstacle, and no paper is asked for it, though its in-law ties remain. No earlier marriage counts as ended by death if the spouse is about to marry.
 - They need each partner's required papers, and the diocese's paper for each marriage that ended in an accepted way, and no others. A death's paper is about the spouse.
 - A paper is met just when there's a certificate that's in date, or a complete substitute that the diocese accepts. Its witnesses are different people, and none is one of the couple or the person whom it's about.
 - The strictest rule that reaches a tie decides it, so closer kin in a line are never treated more leniently.
 - Their obstacles are all that the rules object to and nothing else, and each has the remedy that the rules give it.
 - No two of a couple's obstacles have the same name. An obstacle is cleared just when a permission has its name, is for that couple and is in force at the visit, except that none clears what's forbidden, or a marriage that hasn't ended in an accepted way.
-- A couple is ready just when every obstacle is cleared, and is referred just when papers alone won't clear the rest. Papers can clear a lost record only if some substitute lacks nothing that's lost too. It's assumed that witnesses can be found.
+- A couple is ready just when every obstacle is cleared, and is referred just when papers alone won't clear the rest. Papers can clear a lost record only if some substitute lacks nothing that's lost too. It's assumed that witnesses can be found, and that a former spouse is alive until their death is entered or shown.
 - The request list has each open obstacle once, with its own couple, and nothing else.
 
 ## What's only tested

@@ -3,6 +3,7 @@ import ./entries { Id }
 import ./kinship { Tie }
 import ./marriages { Earlier }
 import ./obstacles { Cause, Facts, Obstacle }
+import ./papers
 import ./people { People }
 import ./permissions { GapName, MarriageName, ObstacleName, Permission, TieName }
 import ./register { Couple, Register }
@@ -148,7 +149,7 @@ pub spec fn Assessment.has_distinct_names(self) -> Bool {
   @findings.all_distinct(finding => finding.name)
 }
 
-// A paper is the remedy just where gathering more papers could clear the obstacle.
+// A paper is the remedy just where the obstacle is a record that gathering more papers could show.
 pub spec fn Assessment.asks_for_what_can_be_had(self, rules: Rules, register: Register) -> Bool {
   every finding in @findings {
     (finding.obstacle.remedy == :paper)
@@ -184,6 +185,35 @@ pub spec fn Assessment.waits_on_no_dead_spouse(self, rules: Rules, register: Reg
         }
       :tie(_) | :unknown_parents(_, _) => true
     }
+  }
+}
+
+pub proof fn dead_spouses_hold_nobody_up(rules: Rules, register: Register, assessed: Assessment) {
+  require assessed.is_right(rules, register)
+
+  claim assessed.waits_on_no_dead_spouse(rules, register)
+
+  couple = assessed.couple
+  prove every review in assessed.facts.reviews {
+    review.is_met() == register.archive.shows(review.paper, rules.papers, couple.wedding)
+  } by {
+    papers.met_just_when_shown(register.archive, review, rules.papers, couple.wedding)
+  }
+
+  prove every review in assessed.facts.reviews {
+    every marriage in assessed.facts.earlier_marriages {
+      if obstacles.shows_ending(review.paper, rules, register, marriage) {
+        review.is_met() == obstacles.is_ending_shown(rules, register, couple, marriage)
+      }
+    }
+  } by {
+    obstacles.only_its_paper_shows_an_ending(rules, register, couple, marriage, review.paper)
+  }
+
+  prove every marriage in assessed.facts.earlier_marriages {
+    obstacles.is_ending_shown(rules, register, couple, marriage)
+      or (marriage.is_of_couple(register.marriages, couple.first, couple.second)
+        and not obstacles.is_spouse_shown_dead(rules, register, couple, marriage))
   }
 }
 

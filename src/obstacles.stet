@@ -9,6 +9,7 @@ import ./rules { Rules, Ruling }
 
 pub data Facts {
   kinship: Kinship,
+  // A spouse's death may have replaced the ending that was entered. See `as_it_ended`.
   earlier_marriages: List<Earlier>,
   // There's one for each paper that the couple needs.
   reviews: List<Review>,
@@ -76,7 +77,9 @@ spec fn accepts(rules: Rules, marriage: Earlier) -> Bool {
 
 fn ending_paper(rules: Rules, register: Register, marriage: Earlier) -> Paper? {
   claim (result is not none) == accepts(rules, marriage)
-  claim if result is some(paper) { shows_ending(paper, rules, register, marriage) }
+  claim every paper: Paper {
+    (result == paper) == shows_ending(paper, rules, register, marriage)
+  }
 
   accepted = try rules.accepted_endings.first_where(accepted => accepted.ending == marriage.ending)
   about = if accepted.ending == :death { register.people.id(marriage.spouse) } else { marriage.id }
@@ -98,6 +101,20 @@ pub spec fn is_ending_shown(
   }
 }
 
+// The rules name one paper for each ending, so no other can show it.
+pub proof fn only_its_paper_shows_an_ending(
+  rules: Rules,
+  register: Register,
+  couple: Couple,
+  marriage: Earlier,
+  paper: Paper,
+) {
+  require shows_ending(paper, rules, register, marriage)
+
+  claim is_ending_shown(rules, register, couple, marriage)
+    == register.archive.shows(paper, rules.papers, couple.wedding)
+}
+
 // Someone who is about to marry is alive, whatever paper is on file.
 pub spec fn is_spouse_shown_dead(
   rules: Rules,
@@ -107,6 +124,73 @@ pub spec fn is_spouse_shown_dead(
 ) -> Bool {
   not is_engaged(register.couples, marriage.spouse)
     and is_ending_shown(rules, register, couple, Earlier { ..marriage, ending: :death })
+}
+
+fn has_ending_paper(rules: Rules, register: Register, couple: Couple, marriage: Earlier) -> Bool {
+  claim result == is_ending_shown(rules, register, couple, marriage)
+
+  paper = ending_paper(rules, register, marriage) else return false
+  review = register.archive.review(rules.papers, paper, couple.wedding)
+  proof papers.met_just_when_shown(register.archive, review, rules.papers, couple.wedding)
+  review.is_met()
+}
+
+// A spouse's death, once it's shown, ends every marriage to them whose own ending isn't.
+pub spec fn true_ending(
+  rules: Rules,
+  register: Register,
+  couple: Couple,
+  marriage: Earlier,
+) -> Earlier {
+  if is_spouse_shown_dead(rules, register, couple, marriage)
+      and not is_ending_shown(rules, register, couple, marriage) {
+    Earlier { ..marriage, ending: :death }
+  } else {
+    marriage
+  }
+}
+
+fn as_it_ended(rules: Rules, register: Register, couple: Couple, marriage: Earlier) -> Earlier {
+  claim result == true_ending(rules, register, couple, marriage)
+
+  widowed = Earlier { ..marriage, ending: :death }
+  if has_ending_paper(rules, register, couple, marriage)
+      or not has_ending_paper(rules, register, couple, widowed)
+      or register.couples.any(
+        other => other.first == marriage.spouse or other.second == marriage.spouse
+      ) {
+    return marriage
+  }
+
+  widowed
+}
+
+// Whether these are all of a couple's marriages to third persons and no others, each as it ended.
+spec fn are_as_they_ended(
+  listed: [Earlier],
+  rules: Rules,
+  register: Register,
+  couple: Couple,
+) -> Bool {
+  (every entered: Earlier {
+    if entered.is_of_couple(register.marriages, couple.first, couple.second) {
+      listed.has(true_ending(rules, register, couple, entered))
+    }
+  })
+    and every marriage in listed {
+      any entered: Earlier {
+        entered.is_of_couple(register.marriages, couple.first, couple.second)
+          and marriage == true_ending(rules, register, couple, entered)
+      }
+    }
+}
+
+fn earlier_marriages(rules: Rules, register: Register, couple: Couple) -> List<Earlier> {
+  claim are_as_they_ended(result, rules, register, couple)
+  claim if couple.first != couple.second { result.all_distinct(marriage => marriage.id) }
+
+  marriages.of_couple(register.marriages, couple.first, couple.second)
+    .map(marriage => as_it_ended(rules, register, couple, marriage))
 }
 
 // Whether these are just the papers that a couple needs, once each: each partner's required papers,
@@ -161,9 +245,7 @@ pub spec fn are_complete(facts: Facts, rules: Rules, register: Register, couple:
   kinship.misses_no_ancestor(facts.kinship.ties, tree, couple.first, couple.second)
     and kinship.are_ties_of(facts.kinship.ties, tree, register.marriages, first, second)
     and facts.kinship.shows_all_gaps(tree, register.marriages, first, second)
-    and marriages.are_of_couple(
-      facts.earlier_marriages, register.marriages, couple.first, couple.second,
-    )
+    and are_as_they_ended(facts.earlier_marriages, rules, register, couple)
     and (every review in facts.reviews {
       register.archive.supports(review, rules.papers, couple.wedding)
     })
@@ -180,7 +262,7 @@ pub fn facts_about(rules: Rules, register: Register, couple: Couple) -> Facts {
   claim are_complete(result, rules, register, couple)
   claim if couple.first != couple.second { result.has_no_repeats() }
 
-  earlier = marriages.of_couple(register.marriages, couple.first, couple.second)
+  earlier = earlier_marriages(rules, register, couple)
   Facts {
     kinship: register.kinship(couple.first, couple.second),
     reviews: needed_papers(rules, register, couple, earlier)

@@ -40,16 +40,44 @@ test "a gap that both partners share is one obstacle" {
 }
 
 test "an earlier marriage stands unless it ended in a way that the diocese accepts" {
-  var entries = engaged("{strangers} x")
+  var entries = engaged("{strangers} x y")
   entries.marriages = [each(marriage("x", "b"), marriage("x", "b", :divorce))]
-  entries.certificates.push(certificate("death", "x"))
+  entries.certificates.push(certificate("death", each("y", "b", "x-b")))
   expect obstacles_in(entries) == ["marriage x-b: nothing"]
+  entries.certificates.push(certificate("death", "x"))
+  expect obstacles_in(entries).is_empty()
+}
+
+test "a death ends no marriage unless the rules accept it, and its certificate is in date" {
+  var diocese = example_rules(), entries = engaged("{strangers} x")
+  entries.marriages = [marriage("x", "b", :divorce)]
+  entries.certificates.push(certificate("death", "x"))
+  if each(true, false) {
+    diocese.accepted_endings.retain(accepted => accepted.ending != :death)
+  } else {
+    diocese.papers["death"].valid_months = 1
+  }
+
+  expect obstacles_in(entries, diocese) == ["marriage x-b: nothing"]
+}
+
+test "one death ends every marriage to that spouse, of either partner" {
+  var entries = engaged("{strangers} x")
+  entries.marriages = [
+    marriage("a", "x", :death),
+    marriage("x", "a", :annulment),
+    marriage("b", "x"),
+  ]
+  expect obstacles_in(entries)
+    == ["marriage b-x: nothing", "death of x: paper", "nullity of x-a: paper"]
+  entries.certificates.push(certificate("death", "x"))
+  expect obstacles_in(entries).is_empty()
 }
 
 test "each accepted ending needs its own paper" {
-  var entries = engaged("{strangers} x y")
+  var entries = engaged("{strangers} x y z")
   entries.marriages = [marriage("a", "x", :death), marriage("a", "y", :annulment)]
-  entries.certificates.append([certificate("death", "y"), certificate("nullity", "a-x")])
+  entries.certificates.append([certificate("death", "z"), certificate("nullity", "a-x")])
   expect obstacles_in(entries) == ["death of x: paper", "nullity of a-y: paper"]
   entries.certificates.append([certificate("death", "x"), certificate("nullity", "a-y")])
   expect obstacles_in(entries).is_empty()

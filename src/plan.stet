@@ -1,7 +1,7 @@
 // The library's entry point: where every couple stands, and what to ask of the diocese.
 import ./assessment { Assessment, Finding }
 import ./readiness
-import ./register { Couple, Register }
+import ./register { Couple, Register, is_engaged }
 import ./rules { Rules }
 
 // Something that a couple is still waiting for. The finding's remedy says whether that's a paper, a
@@ -78,7 +78,16 @@ pub fn Plan.new(rules: Rules, register: Register) -> Plan {
   }
 
   // Nobody is held up by a marriage to someone whose death is shown.
-  claim every assessed in result.couples { assessed.waits_on_no_dead_spouse(rules, register) }
+  claim every assessed in result.couples { assessed.waits_on_no_dead_spouse(rules, register) } by {
+    assessment.dead_spouses_hold_nobody_up(rules, register, assessed)
+  }
+
+  // Nobody is freed by the death of someone who is about to marry.
+  claim every assessed in result.couples {
+    every marriage in assessed.facts.earlier_marriages {
+      if marriage.ending == :death { not is_engaged(register.couples, marriage.spouse) }
+    }
+  }
 
   claim lists_what_is_open(result.requests, result.couples)
   claim has_no_repeats(result.requests)

@@ -212,16 +212,23 @@ fn with_all_gathered(drawn: Parish, day: time.Date) -> Entries {
   entries
 }
 
-test "gathering papers takes just the requests for papers off the list" (seed: Int) {
+test "gathering papers clears just the requests for papers, and marriages to the dead" (seed: Int) {
   drawn = parish(seed)
+  gathered = with_all_gathered(drawn, date("2027-02-28"))
+  widowed =
+    gathered.couples.flat_map(couple => model.ended_by_shown_death(drawn.rules, gathered, couple))
   before = Plan(drawn.rules, Register(drawn.entries))
-  after = Plan(drawn.rules, Register(with_all_gathered(drawn, date("2027-02-28"))))
+  after = Plan(drawn.rules, Register(gathered))
+  left = before.requests.filter(request => match request.finding.name {
+    :earlier_marriage(marriage) => not widowed.has(marriage.id)
+    :paper(paper) => request.finding.obstacle.remedy != :paper and not widowed.has(paper.about)
+    :tie(_) | :unknown_parents(_) => true
+  })
+
   expect after.requests.map(request => copy request.finding.name)
-    == before.requests
-      .filter(request => request.finding.obstacle.remedy != :paper)
-      .map(request => copy request.finding.name)
+    == left.map(request => copy request.finding.name)
   expect after.couples.map(assessed => assessed.status == :ready)
-    == before.couples.map(assessed => assessed.status != :needs_referral)
+    == before.couples.map(assessed => not left.any(request => request.couple == assessed.couple))
 }
 
 // Which of the rules' branches decided something for this couple.
@@ -251,10 +258,19 @@ test "the drawn parishes reach every status, obstacle and way to meet a paper" {
   var reached = Set<Text>()
   for seed in 0..300 {
     drawn = parish(seed)
-    for assessed in checked_plan(drawn).couples { reached.extend(cases_in(drawn.rules, assessed)) }
+    for assessed in checked_plan(drawn).couples {
+      reached.extend(cases_in(drawn.rules, assessed))
+      for wed in drawn.entries.marriages {
+        if assessed.facts.earlier_marriages.any(
+          found => found.id == wed.id and found.ending != wed.ending
+        ) {
+          reached.add("widowed after {wed.ending?.name else "no ending"}")
+        }
+      }
+    }
   }
 
   // Three statuses, three states for each method and kind of tie, three each for a gap and a paper,
-  // one for a marriage, and four ways to meet a paper.
-  expect reached.size == 3 + 3 * 2 * 3 + 3 + 3 + 1 + 4
+  // one for a marriage, four ways to meet a paper, and four entries that a death can replace.
+  expect reached.size == 3 + 3 * 2 * 3 + 3 + 3 + 1 + 4 + 4
 }

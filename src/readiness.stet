@@ -78,16 +78,18 @@ spec fn is_paper_clear(rules: Rules, register: Register, couple: Couple, paper: 
     or any permission in register.permissions { permission.grants(:paper(paper), couple.wedding) }
 }
 
+// Only the paper for the ending that was entered can be waived.
 spec fn is_marriage_clear(
   rules: Rules,
   register: Register,
   couple: Couple,
   marriage: Earlier,
 ) -> Bool {
-  are_ties_clear(rules, register, couple, marriage) and any paper: Paper {
-    obstacles.shows_ending(paper, rules, register, marriage)
-      and is_paper_clear(rules, register, couple, paper)
-  }
+  are_ties_clear(rules, register, couple, marriage)
+    and (obstacles.is_spouse_shown_dead(rules, register, couple, marriage) or any paper: Paper {
+      obstacles.shows_ending(paper, rules, register, marriage)
+        and is_paper_clear(rules, register, couple, paper)
+    })
 }
 
 spec fn is_gap_clear(

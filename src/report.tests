@@ -205,6 +205,22 @@ test "an annulment whose paper is in hand stays an annulment after the spouse's 
     == ready_report("In hand: nullity record for the marriage of Rita and Tito.")
 }
 
+test "a death that's shown takes the place of an annulment whose paper was only waived" {
+  var entries = rita_and_caio(:annulment)
+  entries.certificates.push(certificate("death", "tito"))
+  entries.permissions = [
+    Permission {
+      reference: "7",
+      partners: ["rita", "caio"],
+      obstacle: :paper(Paper { kind: "nullity", about: "m1" }),
+      granted: samples.date("2027-01-04"),
+    },
+  ]
+  text = everything_for(entries, rules_without_ancestry())
+  expect text.starts_with("READY (1)") and text.contains("In hand: death record for Tito.")
+  expect text.contains("Permission 7 isn't used, as it names no obstacle that it could clear.")
+}
+
 test "a dead former spouse's kin are still in-laws" {
   var entries = rita_and_caio(:annulment)
   entries.people[1].father = "tito"

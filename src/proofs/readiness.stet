@@ -74,9 +74,10 @@ proof fn marriage_is_clear(
 
   ties_are_clear(rules, register, assessed, marriage)
   papers_are_clear(rules, register, assessed)
-  prove assessed.facts.earlier_marriages.has(marriage)
+  ended = obstacles.true_ending(rules, register, assessed.couple, marriage)
+  prove assessed.facts.earlier_marriages.has(ended)
   prove any review in assessed.facts.reviews {
-    obstacles.shows_ending(review.paper, rules, register, marriage)
+    obstacles.shows_ending(review.paper, rules, register, ended)
   }
 }
 
