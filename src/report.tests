@@ -321,6 +321,37 @@ test "a former spouse who is engaged is alive, whatever paper is on file" {
   expect requests_for(entries, rules_without_ancestry()) == expected
 }
 
+test "a former spouse is no witness for a record about their own marriage" {
+  var diocese = rules_without_ancestry(), entries = rita_and_caio(:annulment)
+  diocese.papers["nullity"].substitutes = [Substitute { witnesses: 2 }]
+  entries.lost_records = [Paper { kind: "nullity", about: "m1" }]
+  entries.statements = [statement("nullity", "m1", "tito"), statement("nullity", "m1", "bento")]
+  expected = """
+    REQUESTS TO Prelature of the Upper River (1)
+    Degrees are counted by the Roman method.
+
+    Rita and Caio (Boa Vista, 2027-03-10)
+      1. Paper needed: nullity record for the marriage of Rita and Tito.
+          The record is lost.
+          The rules would take 2 witnesses. Still needed: 1 witness.
+
+    """
+  expect requests_for(entries, diocese) == expected
+
+  entries.statements.push(statement("nullity", "m1", "clara"))
+  expect everything_for(entries, diocese) == ready_report(
+    "Accepted in place of the nullity record for the marriage of Rita and Tito: 2 witnesses."
+  )
+}
+
+test "a former spouse can be a witness for a record about something else" {
+  var entries = rita_and_caio(:annulment)
+  entries.certificates = [certificate("baptism", "caio"), certificate("nullity", "m1")]
+  entries.lost_records = [Paper { kind: "baptism", about: "rita" }]
+  entries.statements = [statement("baptism", "rita", "tito"), statement("baptism", "rita", "bento")]
+  expect everything_for(entries, rules_without_ancestry()).starts_with("READY (1)")
+}
+
 // Everyone in a drawn parish has one name, so the reports add their ids.
 fn shown(id: Str) -> Text { "José Silva ({id})" }
 
