@@ -217,6 +217,25 @@ pub proof fn dead_spouses_hold_nobody_up(rules: Rules, register: Register, asses
   }
 }
 
+// Nobody counts as a witness for their own wedding, their own record or their own marriage.
+pub spec fn Assessment.has_impartial_witnesses(self, register: Register) -> Bool {
+  every review in @facts.reviews {
+    every attempt in review.attempts {
+      every witness in attempt.witnesses {
+        not register.people.is_id_of(witness, @couple.first)
+          and not register.people.is_id_of(witness, @couple.second)
+          and witness != review.paper.about
+          and every marriage in register.marriages {
+            if marriage.id == review.paper.about {
+              not register.people.is_id_of(witness, marriage.first)
+                and not register.people.is_id_of(witness, marriage.second)
+            }
+          }
+      }
+    }
+  }
+}
+
 pub fn assess(rules: Rules, register: Register, couple: Couple) -> Assessment {
   claim result.couple == couple and result.is_right(rules, register)
   claim if couple.first != couple.second { result.has_distinct_names() }

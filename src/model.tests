@@ -153,6 +153,7 @@ fn is_complete(
   witnesses = entries.people.count(person => {
     person.id != paper.about
       and not couple.partners.has(person.id)
+      and not entries.marriages.any(wed => wed.id == paper.about and wed.spouses.has(person.id))
       and entries.statements.any(s => {
         s.witness == person.id
           and Paper { kind: s.kind, about: s.about } == paper

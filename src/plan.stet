@@ -89,6 +89,8 @@ pub fn Plan.new(rules: Rules, register: Register) -> Plan {
     }
   }
 
+  claim every assessed in result.couples { assessed.has_impartial_witnesses(register) }
+
   claim lists_what_is_open(result.requests, result.couples)
   claim has_no_repeats(result.requests)
 

@@ -1,5 +1,6 @@
 import ./marriages { Ending, MarriageEntry }
 import ./model
+import ./papers { Statement }
 import ./parishes { Parish, parish }
 import ./permissions { ObstacleName, TieName }
 import ./register { CoupleEntry, Entries }
@@ -513,6 +514,25 @@ test "a marriage to someone whose death is shown reads as if it was entered as e
   }
 
   expect everything_for(entries, diocese) == everything_for(corrected, diocese)
+}
+
+test "what spouses say of their own marriage changes nothing that check prints" (seed: Int) {
+  Parish { rules: diocese, entries } = parish(seed)
+  var vouched = copy entries
+  for wed in entries.marriages {
+    for witness in wed.spouses {
+      for kind, _ in diocese.papers {
+        vouched.statements.push(Statement {
+          kind,
+          about: wed.id,
+          witness,
+          given: samples.date("2027-02-28"),
+        })
+      }
+    }
+  }
+
+  expect everything_for(vouched, diocese) == everything_for(entries, diocese)
 }
 
 // How the one line about a permission begins. `held` has all of the couple's, in the order entered.
