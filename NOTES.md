@@ -1,7 +1,7 @@
 # Notes
 
 ## Open questions about the spec
-- **Can the former spouse be a witness for a lost record about the marriage?** Here they can, though they have an interest in it. It matters only if the diocese takes witnesses in place of such a record.
+None.
 
 ## Rules that must always hold
 1. No couple is called ready while a family tie, an earlier marriage or a missing paper still stands in their way.
@@ -13,6 +13,7 @@
 7. Everything that holds up a wedding is on the one request list, so nothing waits for another visit.
 8. An earlier marriage stops holding a couple up only when it ended in a way that the diocese accepts, and the paper for that is met or, for the ending that was entered, waived.
 9. Nobody is freed by the death of someone who is about to marry.
+10. Nobody counts as a witness for their own wedding, their own record or their own marriage.
 
 ## Other rules that a user would notice
 - "Ready" covers family ties, earlier marriages and papers, and not age, religion, vows or consent.
@@ -34,7 +35,7 @@
 - The request list shows a couple's whole unknown ancestry only if it asks about a tie of theirs. `check` and `kinship` always show it.
 - The request list has every missing paper, including those that the priest may gather himself, and has the earliest visit first.
 - A paper that's valid for six months counts through the same day of the sixth month, or that month's last day. One that's dated after the visit doesn't count.
-- A witness counts once. Neither partner, nor the person whom the record is about, counts as one.
+- A witness counts once. Neither partner counts as one, nor the person whom the record is about, nor either spouse of the marriage that it's about. A death record is about a person, so their other former spouses do count.
 - A substitute's certificates have to be in date, and can't have substitutes of their own.
 - A lost record needs the diocese's permission if it has no substitute in the rules, or if each one lacks a certificate whose record is lost too.
 - A register is refused whole, at its first mistake: an unknown or repeated id, someone who is their own ancestor, one person as both parents, a person in two couples, a marriage that ended by death though both spouses are in couples, or a couple's village without just one visit. So is either file if it has a misspelled member.

@@ -236,6 +236,31 @@ pub spec fn Assessment.has_impartial_witnesses(self, register: Register) -> Bool
   }
 }
 
+pub proof fn witnesses_are_impartial(rules: Rules, register: Register, assessed: Assessment) {
+  require assessed.is_right(rules, register), register.couples.has(assessed.couple)
+
+  claim assessed.has_impartial_witnesses(register)
+
+  couple = assessed.couple
+  prove register.people.are_two(couple.wedding.partners, couple.first, couple.second)
+  prove every review in assessed.facts.reviews {
+    every attempt in review.attempts {
+      every witness in attempt.witnesses {
+        register.archive.attests(
+          witness, review.paper, attempt.substitute.statements_valid_months, couple.wedding,
+        )
+      }
+    }
+  }
+
+  prove every marriage in register.marriages {
+    any entry in register.archive.marriages {
+      entry.id == marriage.id
+        and register.people.are_two(entry.spouses, marriage.first, marriage.second)
+    }
+  }
+}
+
 pub fn assess(rules: Rules, register: Register, couple: Couple) -> Assessment {
   claim result.couple == couple and result.is_right(rules, register)
   claim if couple.first != couple.second { result.has_distinct_names() }

@@ -2,6 +2,7 @@
 import json { Json }
 import time { Date }
 import ./entries { Id, Label }
+import ./marriages { MarriageEntry }
 
 // A record of some kind, such as "baptism", about a person or a marriage.
 pub data Paper { kind: Label, about: Id }
@@ -11,7 +12,13 @@ pub data Certificate { kind: Label, about: Id, issued: Date }
 // A witness's word for what a record of this kind would show.
 pub data Statement { kind: Label, about: Id, witness: Id, given: Date }
 
-pub data Archive { certificates: List<Certificate>, statements: List<Statement>, lost: List<Paper> }
+pub data Archive {
+  certificates: List<Certificate>,
+  statements: List<Statement>,
+  lost: List<Paper>,
+  // These say whose marriage a record is about, since neither spouse can be its witness.
+  marriages: List<MarriageEntry>,
+}
 
 pub type Months = Int where it >= 1
 
@@ -115,7 +122,8 @@ fn Archive.has_certificate(self, rules: PaperRules, kind: Str, about: Str, day: 
   })
 }
 
-// Whether someone other than the couple has given a statement for this very record, that's in date.
+// Whether someone has given a statement for this very record, that's in date, and it isn't for
+// their own wedding, their own record or their own marriage.
 pub spec fn Archive.attests(
   self,
   witness: Str,
@@ -126,6 +134,11 @@ pub spec fn Archive.attests(
   witness != wedding.partners[0]
     and witness != wedding.partners[1]
     and witness != paper.about
+    and (every marriage in @marriages {
+      if marriage.id == paper.about {
+        witness != marriage.spouses[0] and witness != marriage.spouses[1]
+      }
+    })
     and any statement in @statements {
       statement.witness == witness
         and statement.kind == paper.kind
@@ -143,6 +156,10 @@ fn Archive.witnesses(self, paper: Paper, months: Months?, wedding: Wedding) -> S
   for statement in @statements {
     if statement.about != paper.about or statement.kind != paper.kind { continue }
     if wedding.partners.has(statement.witness) or statement.witness == paper.about { continue }
+    if @marriages.any(wed => wed.id == paper.about and wed.spouses.has(statement.witness)) {
+      continue
+    }
+
     if is_in_date(statement.given, months, wedding.day) { witnesses.add(statement.witness) }
   }
 

@@ -30,6 +30,7 @@ fn is_met(
     certificates: copy certificates,
     statements: copy statements,
     lost: [Paper { kind: "baptism", about: lost }],
+    marriages: [],
   }
 
   wedding = Wedding { day: date("2027-03-10"), partners: ["a", "b"] }

@@ -89,7 +89,9 @@ pub fn Plan.new(rules: Rules, register: Register) -> Plan {
     }
   }
 
-  claim every assessed in result.couples { assessed.has_impartial_witnesses(register) }
+  claim every assessed in result.couples { assessed.has_impartial_witnesses(register) } by {
+    assessment.witnesses_are_impartial(rules, register, assessed)
+  }
 
   claim lists_what_is_open(result.requests, result.couples)
   claim has_no_repeats(result.requests)

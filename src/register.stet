@@ -38,6 +38,7 @@ pub type Register {
   pub readonly permissions: List<Permission>,
 }
   claim marriages.have_own_ids(@marriages)
+  claim are_marriages_of(@marriages, @people, @archive.marriages)
   claim @couples.all_distinct(couple => couple.wedding.partners)
   claim every couple in @couples {
     @people.are_two(couple.wedding.partners, couple.first, couple.second)
@@ -90,6 +91,7 @@ pub spec fn Register.is_as_entered(self, entries: Entries) -> Bool {
     and @archive.certificates == entries.certificates
     and @archive.statements == entries.statements
     and @archive.lost == entries.lost_records
+    and @archive.marriages == entries.marriages
     and @permissions.size == entries.permissions.size
     and every at, entry in entries.permissions { @permissions[at].is_as_entered(entry) }
 }
@@ -191,6 +193,7 @@ fn checked_archive(people: People, entries: Entries) -> Archive {
     result.certificates == entries.certificates
       and result.statements == entries.statements
       and result.lost == entries.lost_records
+      and result.marriages == entries.marriages
   }
 
   marriage_ids = Set.of(entries.marriages.map(marriage => copy marriage.id))
@@ -208,6 +211,7 @@ fn checked_archive(people: People, entries: Entries) -> Archive {
     certificates: entries.certificates,
     statements: entries.statements,
     lost: entries.lost_records,
+    marriages: entries.marriages,
   }
 }
 
