@@ -1,6 +1,6 @@
 import ./marriages { Ending, MarriageEntry }
 import ./model
-import ./papers { Statement }
+import ./papers { PaperRule, Statement }
 import ./parishes { Parish, parish }
 import ./permissions { ObstacleName, TieName }
 import ./register { CoupleEntry, Entries }
@@ -70,6 +70,89 @@ test "a request says when a substitute's own record is lost" {
 
     """
   expect requests_for(entries).ends_with(expected)
+}
+
+const three_kinds: List<Label> = ["birth", "confirmation", "first communion"]
+
+// The requests when Caio's baptism record is lost, and its one substitute asks for the three kinds
+// of certificate and so many witnesses. The other arguments say what there is about him.
+fn requests_for_lost_baptism(
+  on_file: [Label],
+  lost: [Label],
+  witnesses: Size = 0,
+  heard: [Id] = [],
+) -> Text {
+  var diocese = rules_without_ancestry(), entries = rita_and_caio(none)
+  for kind in three_kinds { diocese.papers[kind] = PaperRule {} }
+  diocese.papers["baptism"].substitutes = [Substitute { certificates: three_kinds, witnesses }]
+  entries.marriages = []
+  entries.certificates = on_file.map(kind => certificate(kind, "caio"))
+  entries.certificates.push(certificate("baptism", "rita"))
+  entries.lost_records = lost.map(kind => Paper { kind, about: "caio" })
+  entries.lost_records.push(Paper { kind: "baptism", about: "caio" })
+  entries.statements = heard.map(witness => statement("baptism", "caio", witness))
+  requests_for(entries, diocese)
+}
+
+test "a request names every certificate that a substitute still lacks" {
+  expected = """
+    REQUESTS TO Prelature of the Upper River (1)
+    Degrees are counted by the Roman method.
+
+    Rita and Caio (Boa Vista, 2027-03-10)
+      1. Paper needed: baptism record for Caio.
+          The record is lost.
+          The rules would take the birth certificate and the confirmation certificate and the first communion certificate. Still needed: the birth certificate and the first communion certificate.
+
+    """
+  expect requests_for_lost_baptism(on_file: ["confirmation"], lost: []) == expected
+}
+
+test "a request doesn't call a record lost when its certificate is only missing" {
+  expected = """
+    REQUESTS TO Prelature of the Upper River (1)
+    Degrees are counted by the Roman method.
+
+    Rita and Caio (Boa Vista, 2027-03-10)
+      1. Permission needed: baptism record for Caio.
+          The record is lost.
+          The rules would take the birth certificate and the confirmation certificate and the first communion certificate, but the confirmation record is lost.
+
+    """
+  expect requests_for_lost_baptism(on_file: [], lost: ["confirmation"]) == expected
+}
+
+test "a request names just what's lacking, or just what's lost, in every state of a substitute" {
+  on_file = three_kinds.filter(_ => each(false, true))
+  lost = three_kinds.filter(_ => each(false, true))
+  witnesses = each(0, 2)
+  everyone: List<Id> = ["bento", "clara", "tito"]
+  heard = everyone.first_items(each(0..=3))
+  text = requests_for_lost_baptism(on_file, lost, witnesses, heard)
+
+  missing = three_kinds.filter(kind => not on_file.has(kind))
+  gone = missing.filter(kind => lost.has(kind)).map(kind => "the {kind} record is lost")
+  var lacking = missing.map(kind => "the {kind} certificate")
+  if witnesses > heard.size {
+    lacking.push(if heard.is_empty() { "2 witnesses" } else { "1 witness" })
+  }
+
+  if lacking.is_empty() {
+    expect text.starts_with("REQUESTS TO Prelature of the Upper River (0)")
+    return
+  }
+
+  var whole = three_kinds.map(kind => "the {kind} certificate").join(" and ")
+  if witnesses > 0 { whole.add(" and 2 witnesses") }
+  rest = if not gone.is_empty() {
+    ", but {gone.join(" and ")}."
+  } else if on_file.is_empty() and heard.is_empty() {
+    "."
+  } else {
+    ". Still needed: {lacking.join(" and ")}."
+  }
+
+  expect text.ends_with("The record is lost.\n      The rules would take {whole}{rest}\n")
 }
 
 fn everything_for(entries: Entries, diocese: Rules = example_rules()) -> Text {
