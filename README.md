@@ -88,6 +88,7 @@ These hold for every input on which the library returns an answer. That it does 
 - No marriage to someone whose death is shown is an obstacle, and no paper is asked for it, though its in-law ties remain. No earlier marriage counts as ended by death if the spouse is about to marry.
 - They need each partner's required papers, and the diocese's paper for each marriage that ended in an accepted way, and no others. A death's paper is about the spouse.
 - A paper is met just when there's a certificate that's in date, or a complete substitute that the diocese accepts. Its witnesses are different people, and none is one of the couple, the person whom it's about, or a spouse in the marriage that it's about.
+- Each substitute that's open to a record lists just the certificates that it lacks, and just those of them whose records are lost.
 - The strictest rule that reaches a tie decides it, so closer kin in a line are never treated more leniently.
 - Their obstacles are all that the rules object to and nothing else, and each has the remedy that the rules give it.
 - No two of a couple's obstacles have the same name. An obstacle is cleared just when a permission has its name, is for that couple and is in force at the visit, except that none clears what's forbidden, or a marriage that hasn't ended in an accepted way.

@@ -166,8 +166,8 @@ fn Archive.witnesses(self, paper: Paper, months: Months?, wedding: Wedding) -> S
   witnesses
 }
 
-// Whether an attempt is right about whether any certificate is missing or lost, and lists just the
-// witnesses who count.
+// Whether an attempt lists just the certificates that are missing, just those of them that are
+// lost, and just the witnesses who count.
 pub spec fn Archive.bears_out(
   self,
   attempt: Attempt,
@@ -175,9 +175,19 @@ pub spec fn Archive.bears_out(
   paper: Paper,
   wedding: Wedding,
 ) -> Bool {
-  attempt.missing_certificates.is_empty() == (every kind in attempt.substitute.certificates {
-    @certifies(rules, kind, paper.about, wedding.day)
+  (every kind: Label {
+    attempt.missing_certificates.has(kind)
+      == (attempt.substitute.certificates.has(kind)
+        and not @certifies(rules, kind, paper.about, wedding.day))
   })
+    and (every kind: Label {
+      attempt.lost_certificates.has(kind)
+        == (attempt.missing_certificates.has(kind)
+          and @lost.has(Paper { kind, about: paper.about }))
+    })
+    and attempt.missing_certificates.is_empty() == (every kind in attempt.substitute.certificates {
+      @certifies(rules, kind, paper.about, wedding.day)
+    })
     and attempt.lost_certificates.is_empty()
       == @could_complete(attempt.substitute, rules, paper.about, wedding.day)
     and every witness: Text {
