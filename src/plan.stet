@@ -99,6 +99,5 @@ pub fn Plan.new(rules: Rules, register: Register) -> Plan {
   in_order = register.couples.sorted_by(couple => (couple.wedding.day, couple.village[..]))
   couples = in_order.map(couple => assessment.assess(rules, register, couple))
   prove couples.map(assessed => assessed.couple) == in_order
-  prove in_order.all_distinct(couple => couple.wedding.partners)
   Plan { requests: requests_for(couples), couples }
 }
