@@ -85,7 +85,7 @@ These hold for every input on which the library returns an answer. That it does 
 **Of `Plan(rules, register)`,** which `check` and `requests` print
 - **Nothing stands in a ready couple's way.** Each way in which they're related is allowed, or is open to permission and has one. So is each unknown parent within the generations that have to be known above the partners themselves. Each earlier marriage was entered as ended in an accepted way, or the spouse's death is accepted and is shown without a waiver. Each paper that they need is on file, has a complete substitute or was waived. src/readiness.stet says this from the register and the rules alone.
 - Each couple is assessed once, with the earliest visit first, and has the kinship above and just their earlier marriages to other people, each with its recorded spouse. Each marriage has the ending that was entered, unless the spouse's death is shown and that ending isn't, and then it ended by death.
-- No marriage to someone whose death is shown is an obstacle, and no paper is asked for it, though its in-law ties remain. No earlier marriage counts as ended by death if the spouse is about to marry.
+- No marriage to someone whose death is shown is an obstacle, and no paper is asked for it, though its in-law ties remain. No paper shows the death of someone who is about to marry, and no earlier marriage to them counts as ended by death.
 - They need each partner's required papers, and the diocese's paper for each marriage that ended in an accepted way, and no others. A death's paper is about the spouse.
 - A paper is met just when there's a certificate that's in date, or a complete substitute that the diocese accepts. Its witnesses are different people, and none is one of the couple, the person whom it's about, or a spouse in the marriage that it's about.
 - Each substitute that's open to a record lists just the certificates that it lacks, and just those of them whose records are lost.

@@ -9,7 +9,8 @@ import ./rules { Rules, Ruling }
 
 pub data Facts {
   kinship: Kinship,
-  // A spouse's death may have replaced the ending that was entered. See `as_it_ended`.
+  // A spouse's death may have replaced the ending that was entered. See `as_it_ended`. An in-law
+  // tie doesn't depend on the ending, so its marriage is always as entered.
   earlier_marriages: List<Earlier>,
   // There's one for each paper that the couple needs.
   reviews: List<Review>,
@@ -136,7 +137,7 @@ fn has_ending_paper(rules: Rules, register: Register, couple: Couple, marriage: 
 }
 
 // A spouse's death, once it's shown, ends every marriage to them whose own ending isn't.
-pub spec fn true_ending(
+pub spec fn with_true_ending(
   rules: Rules,
   register: Register,
   couple: Couple,
@@ -151,7 +152,7 @@ pub spec fn true_ending(
 }
 
 fn as_it_ended(rules: Rules, register: Register, couple: Couple, marriage: Earlier) -> Earlier {
-  claim result == true_ending(rules, register, couple, marriage)
+  claim result == with_true_ending(rules, register, couple, marriage)
 
   widowed = Earlier { ..marriage, ending: :death }
   if has_ending_paper(rules, register, couple, marriage)
@@ -174,13 +175,13 @@ spec fn are_as_they_ended(
 ) -> Bool {
   (every entered: Earlier {
     if entered.is_of_couple(register.marriages, couple.first, couple.second) {
-      listed.has(true_ending(rules, register, couple, entered))
+      listed.has(with_true_ending(rules, register, couple, entered))
     }
   })
     and every marriage in listed {
       any entered: Earlier {
         entered.is_of_couple(register.marriages, couple.first, couple.second)
-          and marriage == true_ending(rules, register, couple, entered)
+          and marriage == with_true_ending(rules, register, couple, entered)
       }
     }
 }

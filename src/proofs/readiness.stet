@@ -74,7 +74,7 @@ proof fn marriage_is_clear(
 
   ties_are_clear(rules, register, assessed, marriage)
   papers_are_clear(rules, register, assessed)
-  ended = obstacles.true_ending(rules, register, assessed.couple, marriage)
+  ended = obstacles.with_true_ending(rules, register, assessed.couple, marriage)
   prove assessed.facts.earlier_marriages.has(ended)
   prove any review in assessed.facts.reviews {
     obstacles.shows_ending(review.paper, rules, register, ended)
