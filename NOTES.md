@@ -1,7 +1,8 @@
 # Notes
 
 ## Open questions about the spec
-None.
+1. Should a paper be `Send now.` while today is too early for it? That happens when the diocese takes longer to answer than the certificate lasts. For now the ticket's steps are followed, so the couple has no date, and the paper stays in every letter, even once it's sent, until a sending is no longer too early.
+2. Should a sent entry for a lost record say which certificates were asked for? For now it's taken to cover all that the substitute lacks at the visit in question. If the date slips to a visit by which another of them has lapsed, that one isn't asked for until the first request is overdue.
 
 ## Rules that must always hold
 1. No couple is called ready while a family tie, an earlier marriage or a missing paper still stands in their way.
@@ -14,6 +15,9 @@ None.
 8. An earlier marriage stops holding a couple up only when it ended in a way that the diocese accepts, and the paper for that is met or, for the ending that was entered, waived.
 9. Nobody is freed by the death of someone who is about to marry.
 10. Nobody counts as a witness for their own wedding, their own record or their own marriage.
+11. If each request is sent when the schedule says and granted within its days, and the witnesses are heard, the couple is ready on the date that it gives.
+12. Everything that holds a couple up at that visit is in their schedule, with a step.
+13. Sending a request clears nothing, and changes nothing that `check` or `requests` prints.
 
 ## Other rules that a user would notice
 - "Ready" covers family ties, earlier marriages and papers, and not age, religion, vows or consent.
@@ -21,7 +25,10 @@ None.
 - No permission clears what the diocese's rules forbid, or an earlier marriage that hasn't ended in a way that they accept.
 - Unknown ancestry stops a wedding only within the generations that the rules ask for.
 - An earlier spouse's unknown ancestry is only shown, even under rules that restrict in-laws.
-- The clock is never read, so a visit whose date has passed is checked like any other.
+- The clock is never read, so without `--today` a visit whose date has passed is checked like any other.
+- A visit before `--today` counts as not entered, so it may be there twice, and a couple whose village has no other is refused, even by `kinship`.
+- A sent request's partners are checked whatever its date. One that names no request of a couple is ignored without a word.
+- Any permission for an obstacle that's dated on or after its last sending answers that sending, even if it's dated after today, has expired or can't clear the obstacle.
 - A couple has one tie for each kind and distance, with all of its common ancestors. So double first cousins need one permission, which names all four grandparents.
 - A second line to the same ancestors, at the same distance, is part of the same tie. It needs no permission of its own, and the request draws only one of the lines.
 - A permission names a tie by its ancestors and generations. If new records change either, it no longer applies, and the report says that it's unused.
@@ -38,6 +45,6 @@ None.
 - A witness counts once. Neither partner counts as one, nor the person whom the record is about, nor either spouse of the marriage that it's about. A death record is about a person, so their other former spouses do count.
 - A substitute's certificates have to be in date, and can't have substitutes of their own.
 - A lost record needs the diocese's permission if it has no substitute in the rules, or if each one lacks a certificate whose record is lost too.
-- A register is refused whole, at its first mistake: an unknown or repeated id, someone who is their own ancestor, one person as both parents, a person in two couples, a marriage that ended by death though both spouses are in couples, or a couple's village without just one visit. So is either file if it has a misspelled member.
+- A register is refused whole, at its first mistake: an unknown or repeated id, someone who is their own ancestor, one person as both parents, a person in two couples, a marriage that ended by death though both spouses are in couples, a village with two visits on one date, or a couple's village with none. So is either file if it has a misspelled member.
 - A kind of paper that the rules don't mention counts for nothing, and `check` says so.
 - People who have the same name are shown with their ids, and so are two marriages of the same two people.
