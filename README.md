@@ -39,7 +39,7 @@ See [example/register.json](example/register.json). Only `people` is required, a
 |-|-|
 | `people` | An `id` and a `name`, and the ids of the `father`, the `mother` and those they were `adopted_by`. Leave out a parent who is unknown. |
 | `marriages` | An `id`, two `spouses`, and any `ending`: `death`, `annulment`, `dissolution` or `divorce`. |
-| `visits` | A `village`, and the `date` of the next visit. Papers and permissions have to be in date on that day. |
+| `visits` | A `village`, and the `date` of a visit. A village may have several, on different dates, and `check` and `requests` use its earliest. Papers and permissions have to be in date on that day. |
 | `couples` | Two `partners` and their `village`. |
 | `certificates` | A `kind`, whom or what it's `about`, and the date it was `issued`. A death's paper is about the spouse who died, and any other ending's is about the marriage. |
 | `lost_records` | A `kind`, and whom or what it's `about`. |

@@ -1,4 +1,5 @@
 // What all of the priest's entries share: the text that they may hold, and the mistakes in them.
+import time { Date }
 
 // Text is printed in reports, where a line break or an escape could pass for another entry.
 pub type Label = Text where is_label(it), "can't be blank or have control characters"
@@ -18,7 +19,7 @@ pub type Mistake =
   | own_ancestor(Text)
   | paired_with_self(Text)
   | unknown_subject(Text)
-  | repeated_visit(village: Text)
+  | repeated_visit(village: Text, date: Date)
   | no_visit(village: Text)
   | in_two_couples(Text)
   | dead_spouse_is_engaged(marriage: Text)
@@ -31,7 +32,7 @@ pub fn Mistake.message(self) -> Text {
     :own_ancestor(id) => "\"{id}\" is their own ancestor"
     :paired_with_self(id) => "\"{id}\" is named twice where two people are needed"
     :unknown_subject(id) => "a paper is about \"{id}\", but no person or marriage has that id"
-    :repeated_visit(village) => "\"{village}\" has two visits, and only the next one belongs here"
+    :repeated_visit(village, date) => "\"{village}\" has two visits on {date}"
     :no_visit(village) => "no visit to \"{village}\" is entered"
     :in_two_couples(id) => "\"{id}\" is in two couples"
     :dead_spouse_is_engaged(marriage) =>

@@ -125,8 +125,8 @@ pub fn gaps(entries: Entries, id: Id, generations: Int = 99) -> Set<GapName> {
 }
 
 pub fn visit_day(entries: Entries, couple: CoupleEntry) -> Date {
-  visit = entries.visits.first_where(visit => visit.village == couple.village)
-  visit?.date else panic("every village has a visit")
+  visits = entries.visits.filter(visit => visit.village == couple.village)
+  visits.map(visit => visit.date).min() else panic("every village has a visit")
 }
 
 fn is_fresh(dated: Date, months: Int?, day: Date) -> Bool {

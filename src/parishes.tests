@@ -130,6 +130,18 @@ fn Dice.some_permission(edit self, entries: Entries, take permission: Permission
   drawn
 }
 
+// These are at the ends of months of every length, where it's hardest to count months back.
+fn Dice.add_later_visits(edit self, edit entries: Entries) {
+  days = "2027-03-31 2027-04-30 2027-08-28 2027-08-31 2028-02-29".words().map(day => date(day))
+  for first in copy entries.visits {
+    for day in @rng.sample(days, @rng.below(4)) {
+      entries.visits.push(Visit { ..first, date: day })
+    }
+  }
+
+  @rng.shuffle(edit entries.visits)
+}
+
 pub fn parish(seed: Int) -> Parish {
   var dice = Dice { rng: random.new(seed) }
   diocese = dice.some_rules()
@@ -166,5 +178,6 @@ pub fn parish(seed: Int) -> Parish {
     }
   }
 
+  dice.add_later_visits(edit entries)
   Parish { rules: diocese, entries }
 }

@@ -9,7 +9,7 @@ import ./papers { Archive, Certificate, Paper, Statement, Wedding }
 import ./people { People, PersonEntry }
 import ./permissions { Permission }
 
-// The priest's next visit to a village.
+// One of the priest's visits to a village.
 pub data Visit { village: Label, date: Date }
 
 pub data CoupleEntry { partners: [Id; 2], village: Label }
@@ -27,7 +27,7 @@ pub data Entries {
 
 pub Entries is Json
 
-// A couple who hope to marry at the next visit to their village.
+// A couple who hope to marry at a visit to their village. In a register, that's its earliest.
 pub data Couple { first: Person, second: Person, village: Label, wedding: Wedding }
 
 pub type Register {
@@ -66,7 +66,17 @@ spec fn are_marriages_of(listed: [Marriage], people: People, entries: [MarriageE
   }
 }
 
-// Each couple's wedding is on the day of the visit to their own village.
+pub spec fn has_visit(visits: [Visit], village: Str, day: Date) -> Bool {
+  any visit in visits { visit.village == village and visit.date == day }
+}
+
+spec fn is_earliest_visit(visits: [Visit], village: Str, day: Date) -> Bool {
+  has_visit(visits, village, day) and every visit in visits {
+    if visit.village == village { day <= visit.date }
+  }
+}
+
+// Each couple's wedding is on the day of the earliest visit to their own village.
 spec fn are_couples_of(
   listed: [Couple],
   people: People,
@@ -77,9 +87,7 @@ spec fn are_couples_of(
     listed[at].wedding.partners == entry.partners
       and people.are_two(entry.partners, listed[at].first, listed[at].second)
       and listed[at].village == entry.village
-      and any visit in visits {
-        visit.village == entry.village and visit.date == listed[at].wedding.day
-      }
+      and is_earliest_visit(visits, entry.village, listed[at].wedding.day)
   }
 }
 
@@ -128,18 +136,16 @@ fn checked_marriages(people: People, entries: [MarriageEntry]) -> List<Marriage>
   })
 }
 
-fn visit_days(visits: [Visit]) -> Map<Text, Date> {
+fn earliest_visits(visits: [Visit]) -> Map<Text, Date> {
   claim if succeeds {
-    every village, day in result {
-      any visit in visits { visit.village == village and visit.date == day }
-    }
+    every village, day in result { is_earliest_visit(visits, village, day) }
   }
 
-  var days = Map<Text, Date>()
+  var days = Map<Text, Date>(), seen = Set<Visit>()
   for visit in visits {
-    if days.put(visit.village, visit.date) is not none {
-      fail Mistake.repeated_visit(visit.village)
-    }
+    if not seen.add(visit) { fail Mistake.repeated_visit(visit.village, visit.date) }
+    if days.get(visit.village) is some(day) and day < visit.date { continue }
+    days[visit.village] = visit.date
   }
 
   days
@@ -152,7 +158,7 @@ fn checked_couples(people: People, entries: Entries) -> List<Couple> {
 
   claim if succeeds { result.all_distinct(couple => couple.wedding.partners) }
 
-  days = visit_days(entries.visits)
+  days = earliest_visits(entries.visits)
   var couples = List<Couple>(), engaged = Set<Text>()
   for at, entry in entries.couples {
     invariant are_couples_of(couples, people, entries.couples[..at], entries.visits)

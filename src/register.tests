@@ -26,9 +26,24 @@ test "a couple's wedding is at the visit to their village" {
     == [samples.date("2027-03-10")]
 }
 
-test "a couple needs one visit, and nobody is in two couples" {
+const later_visit = `{"village": "Tefé", "date": "2027-07-01"}`
+
+test "a village may have several visits, and its couples' weddings are at the earliest" {
+  visits = each("{visit}, {later_visit}", "{later_visit}, {visit}")
+  register = read_with("\"visits\": [{visits}], \"couples\": [{couple}]")
+  expect register.couples[0].wedding.day == samples.date("2027-03-10")
+}
+
+test "a village can't have the same date twice, though two villages can share one" {
+  expect read_with(
+    "\"visits\": [{later_visit}, {visit}, {later_visit}]"
+  ) fails Mistake.repeated_visit("Tefé", day) and day == samples.date("2027-07-01")
+  expect read_with("\"visits\": [{visit}, {visit.replace("Tefé", "Coari")}]").couples.is_empty()
+}
+
+test "a couple needs a visit, and nobody is in two couples" {
   expect read_with("\"couples\": [{couple}]") fails Mistake.no_visit("Tefé")
-  expect read_with("\"visits\": [{visit}, {visit}]") fails Mistake.repeated_visit("Tefé")
+  expect read_with("\"visits\": [{visit}, {visit}]") fails Mistake.repeated_visit("Tefé", _)
   rival = `{"partners": ["c", "b"], "village": "Tefé"}`
   expect read_with(
     "\"visits\": [{visit}], \"couples\": [{couple}, {rival}]"
