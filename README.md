@@ -15,7 +15,7 @@ A library, with a small command, for a priest who reaches each village only a fe
     They are related by blood in degree 4 of the collateral line: needs permission.
       Ana Souza -> Maria Lima -> José Lima and Rosa Lima <- Pedro Lima <- João Lima
 
-**Enter the date of the next visit before you run it.** The program never reads the clock, so a visit whose date has passed is checked like any other, and a couple may be called ready on papers that have since run out. Each couple's heading shows the date that was used.
+**Give today's date, as in `--today 2027-01-09`.** With any command, visits before that date then count as not entered. The program never reads the clock, so without it a visit whose date has passed is checked like any other, and a couple may be called ready on papers that have since run out. Each couple's heading shows the date that was used.
 
 The command exits with 0 when it has printed its report, whatever the couples need, with 2 for a mistake in the command line or a file, and with 3 if the report couldn't be written. It changes no file.
 

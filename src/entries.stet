@@ -20,7 +20,7 @@ pub type Mistake =
   | paired_with_self(Text)
   | unknown_subject(Text)
   | repeated_visit(village: Text, date: Date)
-  | no_visit(village: Text)
+  | no_visit(village: Text, today: Date?)
   | in_two_couples(Text)
   | dead_spouse_is_engaged(marriage: Text)
 
@@ -33,7 +33,8 @@ pub fn Mistake.message(self) -> Text {
     :paired_with_self(id) => "\"{id}\" is named twice where two people are needed"
     :unknown_subject(id) => "a paper is about \"{id}\", but no person or marriage has that id"
     :repeated_visit(village, date) => "\"{village}\" has two visits on {date}"
-    :no_visit(village) => "no visit to \"{village}\" is entered"
+    :no_visit(village, none) => "no visit to \"{village}\" is entered"
+    :no_visit(village, some(today)) => "no visit to \"{village}\" is entered for {today} or later"
     :in_two_couples(id) => "\"{id}\" is in two couples"
     :dead_spouse_is_engaged(marriage) =>
       "the marriage \"{marriage}\" ended by death, but both of its spouses are in \"couples\""

@@ -4,6 +4,7 @@ import io
 import json
 import scan
 import system
+import time { Date }
 import ./entries { Mistake }
 import ./plan { Plan }
 import ./register
@@ -14,6 +15,7 @@ import ./rules
 data Options {
   rules: cli.File,     // the diocese's rules, in JSON
   register: cli.File,  // the priest's register, in JSON
+  today: Date?,        // leave out the visits before this date
   command: Command,
 }
 
@@ -23,7 +25,10 @@ type Command =
   | kinship(id: Text, other_id: Text)  // show how two people are related
 
 Options is cli.Cli {
-  rules as "--rules FILE", register as "--register FILE", command as "COMMAND"
+  rules as "--rules FILE",
+  register as "--register FILE",
+  today as "--today DATE",
+  command as "COMMAND"
 }
 
 data Refusal { message: Text }
@@ -38,14 +43,14 @@ fn read_rules(file: cli.File) -> rules.Rules {
   rules.read(source) catch e { fail json_refusal(file, source, e) }
 }
 
-fn read_register(file: cli.File) -> register.Register {
+fn read_register(file: cli.File, today: Date?) -> register.Register {
   source = io.read_text(file.path())
-  register.read(source) catch json.Error(e) { fail json_refusal(file, source, e) }
+  register.read(source, today) catch json.Error(e) { fail json_refusal(file, source, e) }
 }
 
 fn run(options: Options) -> Text {
   diocese = read_rules(options.rules)
-  records = read_register(options.register)
+  records = read_register(options.register, options.today)
   match options.command {
     :check => report.everything(diocese, records, Plan(diocese, records))
     :requests => report.requests(diocese, records, Plan(diocese, records))

@@ -89,6 +89,26 @@ test "a visit whose date has passed is checked like any other" with scenarios {
   })
 }
 
+test "with --today, every command reads as if earlier visits weren't entered" with scenarios {
+  command = each("check", "requests", "kinship ana joao")
+  past = `"visits": [{"village": "Nazaré", "date": "2026-11-20"},`
+  with_register(example_register, () => {
+    expected = run_command("{files} {command}")
+    write_file("register.json", example_register.replace(`"visits": [`, past))
+    expect run_command("{files} --today 2026-11-21 {command}") == expected
+    expect run_command("{files} {command} --today 2027-03-10") == expected
+    expect run_command("{files} --today 2027-03-11 {command}")
+      == refusal(`register.json: no visit to "Boa Vista" is entered for 2027-03-11 or later`)
+  })
+}
+
+test "--today has to be a date" with scenarios {
+  with_register(example_register, () => {
+    refused = run_command("{files} --today {each("2027-02-29", "9/1/2027")} check")
+    expect refused.exit_code == 2 and refused.stdout == "" and refused.stderr.contains("--today")
+  })
+}
+
 // Swapping two of a file's quoted words mostly leaves it valid JSON, with its entries mixed up.
 fn with_words_swapped(source: [u8], one: u16, other: u16) -> Text {
   var parts = source.utf8_lossy().split('"').map(part => "{part}")

@@ -33,6 +33,9 @@ pub data Couple { first: Person, second: Person, village: Label, wedding: Weddin
 pub type Register {
   pub readonly people: People,
   pub readonly marriages: List<Marriage>,
+  pub readonly today: Date?,
+  // Those before today are left out.
+  pub readonly visits: List<Visit>,
   pub readonly couples: List<Couple>,
   pub readonly archive: Archive,
   pub readonly permissions: List<Permission>,
@@ -44,6 +47,10 @@ pub type Register {
     @people.are_two(couple.wedding.partners, couple.first, couple.second)
   }
   claim no_dead_spouse_is_engaged(@marriages, @couples)
+  claim every visit in @visits { not is_past(visit, @today) }
+  claim every couple in @couples { has_visit(@visits, couple.village, couple.wedding.day) }
+
+pub spec fn is_past(visit: Visit, today: Date?) -> Bool { today is some(day) and visit.date < day }
 
 pub spec fn is_engaged(couples: [Couple], person: Person) -> Bool {
   any couple in couples { couple.first == person or couple.second == person }
@@ -95,7 +102,10 @@ spec fn are_couples_of(
 pub spec fn Register.is_as_entered(self, entries: Entries) -> Bool {
   @people.are_as_entered(entries.people)
     and are_marriages_of(@marriages, @people, entries.marriages)
-    and are_couples_of(@couples, @people, entries.couples, entries.visits)
+    and (every visit: Visit {
+      @visits.has(visit) == (entries.visits.has(visit) and not is_past(visit, @today))
+    })
+    and are_couples_of(@couples, @people, entries.couples, @visits)
     and @archive.certificates == entries.certificates
     and @archive.statements == entries.statements
     and @archive.lost == entries.lost_records
@@ -104,15 +114,19 @@ pub spec fn Register.is_as_entered(self, entries: Entries) -> Bool {
     and every at, entry in entries.permissions { @permissions[at].is_as_entered(entry) }
 }
 
-pub fn Register.new(entries: Entries) -> Register {
-  claim if succeeds { result.is_as_entered(entries) }
+// Visits before `today` count as not entered.
+pub fn Register.new(entries: Entries, today: Date? = none) -> Register {
+  claim if succeeds { result.today == today and result.is_as_entered(entries) }
 
   people = People(entries.people)
   wed = checked_marriages(people, entries.marriages)
-  couples = checked_couples(people, entries)
+  visits = entries.visits.filter(visit => not (today is some(day) and visit.date < day))
+  couples = checked_couples(people, entries.couples, visits, today)
   check_deaths(wed, couples)
   Register {
     marriages: wed,
+    today,
+    visits,
     couples,
     archive: checked_archive(people, entries),
     permissions: checked_permissions(people, entries.permissions),
@@ -121,7 +135,9 @@ pub fn Register.new(entries: Entries) -> Register {
 }
 
 // A misspelled name is refused, since skipping it could drop a family link.
-pub fn read(source: [u8]) -> Register { Register(json.decode_strict<Entries>(source)) }
+pub fn read(source: [u8], today: Date? = none) -> Register {
+  Register(json.decode_strict<Entries>(source), today)
+}
 
 fn checked_marriages(people: People, entries: [MarriageEntry]) -> List<Marriage> {
   claim if succeeds { are_marriages_of(result, people, entries) }
@@ -151,17 +167,19 @@ fn earliest_visits(visits: [Visit]) -> Map<Text, Date> {
   days
 }
 
-fn checked_couples(people: People, entries: Entries) -> List<Couple> {
-  claim if succeeds {
-    are_couples_of(result, people, entries.couples, entries.visits)
-  }
-
+fn checked_couples(
+  people: People,
+  entries: [CoupleEntry],
+  visits: [Visit],
+  today: Date?,
+) -> List<Couple> {
+  claim if succeeds { are_couples_of(result, people, entries, visits) }
   claim if succeeds { result.all_distinct(couple => couple.wedding.partners) }
 
-  days = earliest_visits(entries.visits)
+  days = earliest_visits(visits)
   var couples = List<Couple>(), engaged = Set<Text>()
-  for at, entry in entries.couples {
-    invariant are_couples_of(couples, people, entries.couples[..at], entries.visits)
+  for at, entry in entries {
+    invariant are_couples_of(couples, people, entries[..at], visits)
 
     // A new couple differs from those before, whose partners are all in `engaged` already.
     invariant couples.all_distinct(couple => couple.wedding.partners)
@@ -171,7 +189,7 @@ fn checked_couples(people: People, entries: Entries) -> List<Couple> {
     [one, other] = entry.partners
     if not engaged.add(one) { fail Mistake.in_two_couples(one) }
     if not engaged.add(other) { fail Mistake.in_two_couples(other) }
-    day = days.get(entry.village) else fail Mistake.no_visit(entry.village)
+    day = days.get(entry.village) else fail Mistake.no_visit(entry.village, today)
     couples.push(Couple {
       first,
       second,

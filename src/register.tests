@@ -12,8 +12,8 @@ test "a marriage needs two known people and an id of its own" {
 }
 
 // Reads a register of a, b and c, with these further members.
-fn read_with(members: Str) -> Register {
-  read("\{\"people\": {json.encode(samples.person_entries("a b c"))}, {members}}")
+fn read_with(members: Str, today: Date? = none) -> Register {
+  read("\{\"people\": {json.encode(samples.person_entries("a b c"))}, {members}}", today)
 }
 
 const visit = `{"village": "Tefé", "date": "2027-03-10"}`
@@ -41,8 +41,16 @@ test "a village can't have the same date twice, though two villages can share on
   expect read_with("\"visits\": [{visit}, {visit.replace("Tefé", "Coari")}]").couples.is_empty()
 }
 
+test "a visit before today counts as not entered, and today's still counts" {
+  members = "\"visits\": [{visit}, {later_visit}], \"couples\": [{couple}]"
+  (today, day) = each(("2027-03-10", "2027-03-10"), ("2027-03-11", "2027-07-01"))
+  expect read_with(members, samples.date(today)).couples[0].wedding.day == samples.date(day)
+  expect read_with(members, samples.date("2027-07-02")) fails Mistake.no_visit("Tefé", some(_))
+  expect read_with("\"visits\": [{visit}, {visit}]", samples.date("2027-03-11")).visits.is_empty()
+}
+
 test "a couple needs a visit, and nobody is in two couples" {
-  expect read_with("\"couples\": [{couple}]") fails Mistake.no_visit("Tefé")
+  expect read_with("\"couples\": [{couple}]") fails Mistake.no_visit("Tefé", none)
   expect read_with("\"visits\": [{visit}, {visit}]") fails Mistake.repeated_visit("Tefé", _)
   rival = `{"partners": ["c", "b"], "village": "Tefé"}`
   expect read_with(
