@@ -20,7 +20,7 @@ A library, with a small command, for a priest who reaches each village only a fe
 The command exits with 0 when it has printed its report, whatever the couples need, with 2 for a mistake in the command line or a file, and with 3 if the report couldn't be written. It changes no file.
 
 ## The diocese's rules
-[example/rules.json](example/rules.json) is an illustration, and isn't any diocese's law. Every member is required.
+[example/rules.json](example/rules.json) is an illustration, and isn't any diocese's law. Every member but `days_to_answer` is required.
 
 | Member | What it says |
 |-|-|
@@ -31,6 +31,7 @@ The command exits with 0 when it has printed its report, whatever the couples ne
 | `required_papers` | The kinds of paper that each partner needs. |
 | `accepted_endings` | Each `ending` of an earlier marriage that leaves a spouse free, and the kind of `paper` that shows it. |
 | `papers` | Each kind of paper, perhaps with `valid_months` and `substitutes`. A substitute asks for other `certificates`, a number of `witnesses`, or both. It may set `statements_valid_months`, and `"only_if_lost": false` if it will do for a record that isn't lost. |
+| `days_to_answer` | How many days the diocese takes over a `paper` and over a `permission`, each from 0 to 1000. A judgment takes a permission's days. |
 
 ## The priest's register
 See [example/register.json](example/register.json). Only `people` is required, and entries may be in any order.
@@ -45,6 +46,7 @@ See [example/register.json](example/register.json). Only `people` is required, a
 | `lost_records` | A `kind`, and whom or what it's `about`. |
 | `statements` | The `kind` of record that it vouches for, whom or what that's `about`, the `witness` (one of the people) and the date it was `given`. |
 | `permissions` | A `reference`, the two `partners`, the `obstacle`, the date it was `granted`, and perhaps `expires`, the last day on which it holds. |
+| `sent` | The two `partners`, the `obstacle` and the `date` of a request that has gone to the diocese. It clears nothing. |
 
 **When a former spouse has died,** enter the paper for their death. If the rules accept death as an ending, and there's a certificate that's in date or a complete substitute, every earlier marriage to that spouse is checked and reported as if it had been entered as ended by death. In-law ties remain, and a waiver doesn't show a death. A marriage keeps the ending that was entered if that's accepted and its own paper is met, or if the spouse is in one of the `couples`, and so is alive.
 

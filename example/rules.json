@@ -24,5 +24,6 @@
     "first communion": {},
     "death": {"substitutes": [{"witnesses": 2}]},
     "nullity": {}
-  }
+  },
+  "days_to_answer": {"paper": 30, "permission": 60}
 }

@@ -63,6 +63,10 @@ pub fn is_in_date(dated: Date, valid_months: Months?, day: Date) -> Bool {
 // The day on which papers have to be in date, and the couple, who can't be their own witnesses.
 pub data Wedding { day: Date, partners: [Id; 2] }
 
+pub fn Wedding.is_of(self, partners: [Id; 2]) -> Bool {
+  @partners == partners or @partners == [partners[1], partners[0]]
+}
+
 // How far one substitute has got.
 pub data Attempt {
   substitute: Substitute,

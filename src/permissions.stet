@@ -1,4 +1,5 @@
-// Permissions that the diocese has granted, and the names by which they refer to obstacles.
+// Requests that were sent, permissions that the diocese has granted, and the names by which both
+// refer to obstacles.
 import json { Json }
 import time { Date }
 import ./entries { Id, Label }
@@ -36,38 +37,45 @@ pub data Permission {
 
 pub Permission is Json
 
-// Whether a permission says what was entered, but for the order of a tie's ancestors and
-// generations.
-pub spec fn Permission.is_as_entered(self, entry: Permission) -> Bool {
-  :tie(entered) = entry.obstacle else return self == entry
-  :tie(name) = @obstacle else return false
-  Permission { ..self, obstacle: entry.obstacle } == entry
-    and name.kind == entered.kind
+// A request that has gone to the diocese. It clears nothing.
+pub data SentRequest { partners: [Id; 2], obstacle: ObstacleName, date: Date }
+
+pub SentRequest is Json
+
+// Whether a name says what was entered, but for the order of a tie's ancestors and generations.
+pub spec fn ObstacleName.is_as_entered(self, entry: ObstacleName) -> Bool {
+  :tie(entered) = entry else return self == entry
+  :tie(name) = self else return false
+  name.kind == entered.kind
     and name.marriage == entered.marriage
     and is_permutation(name.through, entered.through)
     and name.generations[0] == min(entered.generations[0], entered.generations[1])
     and name.generations[1] == max(entered.generations[0], entered.generations[1])
 }
 
+pub spec fn Permission.is_as_entered(self, entry: Permission) -> Bool {
+  Permission { ..self, obstacle: entry.obstacle } == entry
+    and @obstacle.is_as_entered(entry.obstacle)
+}
+
+pub spec fn SentRequest.is_as_entered(self, entry: SentRequest) -> Bool {
+  @partners == entry.partners and @date == entry.date and @obstacle.is_as_entered(entry.obstacle)
+}
+
 // Puts the parts of a name whose order means nothing into the order that obstacles use.
-pub fn Permission.normalized(self) -> Permission {
+pub fn ObstacleName.normalized(self) -> ObstacleName {
   claim result.is_as_entered(self)
 
-  :tie(name) = @obstacle else return self
+  :tie(name) = self else return self
   [one, other] = name.generations
-  Permission {
-    ..self,
-    obstacle: :tie(TieName {
-      ..name,
-      through: name.through.sorted(),
-      generations: [min(one, other), max(one, other)],
-    }),
-  }
+  :tie(TieName {
+    ..name,
+    through: name.through.sorted(),
+    generations: [min(one, other), max(one, other)],
+  })
 }
 
-pub fn Permission.is_for(self, wedding: Wedding) -> Bool {
-  wedding.partners == @partners or wedding.partners == [@partners[1], @partners[0]]
-}
+pub fn Permission.is_for(self, wedding: Wedding) -> Bool { wedding.is_of(@partners) }
 
 pub fn Permission.is_in_force(self, day: Date) -> Bool {
   if @expires is some(last_day) and day > last_day { return false }

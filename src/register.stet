@@ -7,7 +7,7 @@ import ./kinship { Kinship }
 import ./marriages { Marriage, MarriageEntry }
 import ./papers { Archive, Certificate, Paper, Statement, Wedding }
 import ./people { People, PersonEntry }
-import ./permissions { Permission }
+import ./permissions { Permission, SentRequest }
 
 // One of the priest's visits to a village.
 pub data Visit { village: Label, date: Date }
@@ -23,6 +23,7 @@ pub data Entries {
   statements: List<Statement> = [],
   lost_records: List<Paper> = [],
   permissions: List<Permission> = [],
+  sent: List<SentRequest> = [],
 }
 
 pub Entries is Json
@@ -39,6 +40,7 @@ pub type Register {
   pub readonly couples: List<Couple>,
   pub readonly archive: Archive,
   pub readonly permissions: List<Permission>,
+  pub readonly sent: List<SentRequest>,
 }
   claim marriages.have_own_ids(@marriages)
   claim are_marriages_of(@marriages, @people, @archive.marriages)
@@ -111,7 +113,9 @@ pub spec fn Register.is_as_entered(self, entries: Entries) -> Bool {
     and @archive.lost == entries.lost_records
     and @archive.marriages == entries.marriages
     and @permissions.size == entries.permissions.size
-    and every at, entry in entries.permissions { @permissions[at].is_as_entered(entry) }
+    and (every at, entry in entries.permissions { @permissions[at].is_as_entered(entry) })
+    and @sent.size == entries.sent.size
+    and every at, entry in entries.sent { @sent[at].is_as_entered(entry) }
 }
 
 // Visits before `today` count as not entered.
@@ -130,6 +134,7 @@ pub fn Register.new(entries: Entries, today: Date? = none) -> Register {
     couples,
     archive: checked_archive(people, entries),
     permissions: checked_permissions(people, entries.permissions),
+    sent: checked_sent(people, entries.sent),
     people,
   }
 }
@@ -245,7 +250,16 @@ fn checked_permissions(people: People, entries: [Permission]) -> List<Permission
   }
 
   for permission in entries { _ = people.find_two(permission.partners) }
-  entries.map(permission => permission.normalized())
+  entries.map(permission => Permission { ..permission, obstacle: permission.obstacle.normalized() })
+}
+
+fn checked_sent(people: People, entries: [SentRequest]) -> List<SentRequest> {
+  claim if succeeds {
+    result.size == entries.size and every at, entry in entries { result[at].is_as_entered(entry) }
+  }
+
+  for request in entries { _ = people.find_two(request.partners) }
+  entries.map(request => SentRequest { ..request, obstacle: request.obstacle.normalized() })
 }
 
 pub fn Register.kinship(self, one: Person, other: Person) -> Kinship {

@@ -92,6 +92,20 @@ test "a permission needs two known people, and a misspelled expiry can't make it
   expect with_permission(`["a", "a"]`) fails Mistake.paired_with_self("a")
 }
 
+fn with_sent(partners: Str, obstacle: Str = `{"type": "earlier_marriage", "id": "m"}`) -> Register {
+  read_with(
+    "\"sent\": [\{\"partners\": {partners}, \"obstacle\": {obstacle}, \"date\": \"2027-01-10\"}]",
+    samples.date("2027-01-09"),
+  )
+}
+
+test "a sent request is checked as a permission is, even if it's dated after today" {
+  expect with_sent(`["a", "c"]`).sent.size == 1
+  expect with_sent(`["a", "x"]`) fails Mistake.unknown_person("x")
+  expect with_sent(`["a", "a"]`) fails Mistake.paired_with_self("a")
+  expect with_sent(`["a", "b"]`, `{"type": "earlier_marriage", "di": "m"}`) fails json.Error { .. }
+}
+
 test "either partner of a second couple may be the one who is engaged already" {
   (partners, engaged) = each((`["a", "c"]`, "a"), (`["b", "c"]`, "b"), (`["c", "a"]`, "a"))
   rival = "\{\"partners\": {partners}, \"village\": \"Tefé\"}"

@@ -2,7 +2,7 @@ import ./marriages { Ending, MarriageEntry }
 import ./model
 import ./papers { PaperRule, Statement }
 import ./parishes { Parish, parish }
-import ./permissions { ObstacleName, TieName }
+import ./permissions { ObstacleName, SentRequest, TieName }
 import ./register { CoupleEntry, Entries }
 import ./samples {
   certificate, engaged, example_rules, marriage, rita_and_caio, rules_without_ancestry, statement,
@@ -683,4 +683,16 @@ test "entering the obstacles that check prints leaves no permission needed" (see
   after = Plan(diocese, register.read(json.encode(granted))).requests
   expect after.map(request => request.finding.obstacle.remedy)
     == before.filter(remedy => remedy != :permission)
+}
+
+test "sending requests changes nothing that check or requests prints" (seed: Int) {
+  Parish { rules: diocese, entries } = parish(seed)
+  sent = Plan(diocese, Register(entries)).requests.map(request => SentRequest {
+    partners: request.couple.wedding.partners,
+    obstacle: request.finding.name,
+    date: samples.date("2026-09-01"),
+  })
+
+  expect everything_for(Entries { ..entries, sent }, diocese) == everything_for(entries, diocese)
+  expect requests_for(Entries { ..entries, sent }, diocese) == requests_for(entries, diocese)
 }

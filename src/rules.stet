@@ -30,6 +30,11 @@ pub data AncestryRule { generations: Size, if_unknown: Ruling }
 // A way for a marriage to end that leaves a spouse free, and the kind of paper that shows it.
 pub data AcceptedEnding { ending: Ending, paper: Label }
 
+pub type Days = Int where 0 <= it <= 1000
+
+// How long the diocese takes over a request.
+pub data DaysToAnswer { paper: Days, permission: Days }
+
 pub data Rules {
   diocese: Label,
   counting: Method,
@@ -38,6 +43,7 @@ pub data Rules {
   papers: PaperRules,
   required_papers: List<Label>,  // Each partner needs each of these.
   accepted_endings: List<AcceptedEnding>,
+  days_to_answer: DaysToAnswer? = none,  // Only a schedule needs these.
 }
   where defines_all(papers, required_papers, accepted_endings),
     "names a kind of paper that isn't in \"papers\"",

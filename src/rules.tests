@@ -47,3 +47,16 @@ test "each kind of paper that a rule names has to be defined" {
 test "an ending has one paper" {
   expect read_with(`"ending": "annulment"`, `"ending": "death"`) fails json.Error { .. }
 }
+
+test "the days to answer are both given, each from 0 to 1000" {
+  days = `"paper": 30, "permission": 60`
+  expect read_with(days, `"paper": 0, "permission": 1000`).days_to_answer
+    == DaysToAnswer { paper: 0, permission: 1000 }
+  wrong = each(
+    `"paper": -1, "permission": 60`,
+    `"paper": 30, "permission": 1001`,
+    `"paper": 30`,
+    days + `, "judgment": 90`,
+  )
+  expect read_with(days, wrong) fails json.Error { .. }
+}
