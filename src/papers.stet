@@ -60,6 +60,15 @@ pub fn is_in_date(dated: Date, valid_months: Months?, day: Date) -> Bool {
   day <= last_day
 }
 
+// The earliest date that a paper can have and still count on this day. Returns none if even one
+// from the calendar's first day would.
+pub fn earliest_in_date(months: Months, day: Date) -> Date? {
+  earlier = try day.plus_months(-months)
+
+  // That month may be too short: six months from February 28 don't reach August 31.
+  if earlier.day == day.day { earlier } else { earlier.with_day(1).plus_months(1) }
+}
+
 // The day on which papers have to be in date, and the couple, who can't be their own witnesses.
 pub data Wedding { day: Date, partners: [Id; 2] }
 

@@ -86,3 +86,9 @@ test "witnesses are different people, other than the couple, who speak of this r
 test "a substitute that asks for nothing is refused" {
   expect json.decode_strict<PaperRule>(`{"substitutes": [{}]}`) fails json.Error { .. }
 }
+
+test "the earliest date in date is, and the day before it isn't" (months: Months, day: Date) {
+  earliest = earliest_in_date(months, day) else date("0000-01-01")
+  expect is_in_date(earliest, months, day)
+  if earliest.plus_days(-1) is some(before) { expect not is_in_date(before, months, day) }
+}
