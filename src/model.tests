@@ -11,8 +11,9 @@ import ./obstacles { Remedy }
 import ./papers { Paper, Substitute }
 import ./people { PersonEntry }
 import ./permissions { GapName, MarriageName, ObstacleName, Permission, TieName }
-import ./register { CoupleEntry, Entries }
+import ./register { CoupleEntry, Entries, Visit }
 import ./rules { Rules, Ruling }
+import ./steps { Step }
 
 fn entry_of(entries: Entries, id: Str) -> PersonEntry {
   entries.people.first_where(person => person.id == id) else panic("everyone is entered")
@@ -250,7 +251,11 @@ pub fn obstacles_of(
 }
 
 pub fn names(permission: Permission, name: ObstacleName) -> Bool {
-  (:tie(granted), :tie(tie)) = (permission.obstacle, name) else return permission.obstacle == name
+  is_same(permission.obstacle, name)
+}
+
+fn is_same(entered: ObstacleName, name: ObstacleName) -> Bool {
+  (:tie(granted), :tie(tie)) = (entered, name) else return entered == name
   granted.kind == tie.kind
     and granted.marriage == tie.marriage
     and granted.through.sorted() == tie.through
@@ -278,4 +283,130 @@ pub fn open_obstacles(
 pub fn status(open: Map<ObstacleName, Remedy>) -> Status {
   if open.is_empty() { return :ready }
   if open.all((_, remedy) => remedy == :paper) { :needs_papers } else { :needs_referral }
+}
+
+pub fn visit_days(entries: Entries, couple: CoupleEntry, today: Date) -> List<Date> {
+  entries.visits
+    .filter(visit => visit.village == couple.village and visit.date >= today)
+    .map(visit => visit.date)
+    .sorted()
+}
+
+pub fn with_one_visit(entries: Entries, day: Date) -> Entries {
+  villages = Set.of(entries.visits.map(visit => copy visit.village))
+  Entries { ..entries, visits: villages.map(village => Visit { village, date: day }) }
+}
+
+pub fn days_after(day: Date, days: Int) -> Date {
+  day.plus_days(days) else panic("it's this century")
+}
+
+// The certificates that each substitute that's open to a record lacks, in the rules' order.
+fn lacking(rules: Rules, entries: Entries, paper: Paper, day: Date) -> List<List<Paper>> {
+  rules.papers[paper.kind].substitutes
+    .filter(substitute => entries.lost_records.has(paper) or not substitute.only_if_lost)
+    .map(
+      substitute => substitute.certificates
+        .map(kind => Paper { kind, about: paper.about })
+        .filter(part_of_it => not has_certificate(rules, entries, part_of_it, day))
+    )
+}
+
+// The certificates that a "Paper needed" asks for.
+pub fn asked_for(rules: Rules, entries: Entries, paper: Paper, day: Date) -> List<Paper> {
+  if not entries.lost_records.has(paper) { return [paper] }
+  lacking(rules, entries, paper, day)
+    .filter(parts => not parts.any(one => entries.lost_records.has(one)))[0]
+}
+
+pub fn days_to_answer(rules: Rules, remedy: Remedy) -> Size {
+  days = rules.days_to_answer else panic("the rules give the days")
+  if remedy == :paper { days.paper } else { days.permission }
+}
+
+// Returns a request's step, and the day on which it was last sent. The entries have one visit.
+fn step_for(
+  rules: Rules,
+  entries: Entries,
+  couple: CoupleEntry,
+  today: Date,
+  name: ObstacleName,
+  remedy: Remedy,
+) -> (Step, Date?) {
+  visit = visit_day(entries, couple)
+  days = days_to_answer(rules, remedy)
+  latest = entries.sent
+    .filter(
+      sent => sent.partners.sorted() == couple.partners.sorted() and is_same(sent.obstacle, name)
+    )
+    .map(sent => sent.date)
+    .sorted()
+    .last_where(day => day <= today)
+
+  var lifetimes = List<Int?>()
+  if remedy == :paper and name is :paper(paper) {
+    if lacking(rules, entries, paper, visit).has([]) { return (:hear_witnesses, latest) }
+    lifetimes =
+      asked_for(rules, entries, paper, visit).map(one => rules.papers[one.kind].valid_months)
+  }
+
+  if latest is some(sent)
+      and days_after(sent, days) >= today
+      and lifetimes.all(months => is_fresh(sent, months, visit))
+      and not entries.permissions.any(one => {
+        one.partners.sorted() == couple.partners.sorted()
+          and names(one, name)
+          and one.granted >= sent
+      }) {
+    return (:wait(sent, days), latest)
+  }
+
+  usable = today.through(days_after(visit, -days))
+    .filter(day => lifetimes.all(months => is_fresh(day, months, visit)))
+  if remedy == :nothing or usable.is_empty() { return (:send_now, latest) }
+  (:send(usable[0], usable[usable.size - 1]), latest)
+}
+
+pub data Scheduled {
+  couple: CoupleEntry,
+  visit: Date,
+  has_date: Bool,
+  steps: Map<ObstacleName, (Step, Date?)>,
+}
+
+fn scheduled_at(
+  rules: Rules,
+  entries: Entries,
+  couple: CoupleEntry,
+  today: Date,
+  visit: Date,
+) -> Scheduled {
+  alone = with_one_visit(entries, visit)
+  var scheduled = Scheduled { couple, visit, has_date: true, steps: Map() }
+  for name, remedy in open_obstacles(rules, alone, couple) {
+    (step, latest) = step_for(rules, alone, couple, today, name, remedy)
+    scheduled.steps[name] = (step, latest)
+    if remedy == :nothing
+        or step == :send_now
+        or (step is :wait(sent, days) and days_after(sent, days) > visit) {
+      scheduled.has_date = false
+    }
+  }
+
+  scheduled
+}
+
+pub fn schedule(rules: Rules, entries: Entries, today: Date) -> List<Scheduled> {
+  var dated = List<Scheduled>(), undated = List<Scheduled>()
+  for couple in entries.couples.sorted_by(couple => couple.village[..]) {
+    tried = visit_days(entries, couple, today)
+      .map(visit => scheduled_at(rules, entries, couple, today, visit))
+    if tried.first_where(one => one.has_date) is some(first) {
+      dated.push(first)
+    } else {
+      undated.push(tried[tried.size - 1])
+    }
+  }
+
+  dated.sorted_by(one => one.visit) + undated
 }

@@ -9,9 +9,9 @@ import ./marriages { Ending, MarriageEntry }
 import ./model
 import ./papers { Certificate, Months, Paper, PaperRule, Statement, Substitute }
 import ./people { PersonEntry }
-import ./permissions { Permission }
+import ./permissions { Permission, SentRequest }
 import ./register { CoupleEntry, Entries, Visit }
-import ./rules { AcceptedEnding, AncestryRule, KinshipRule, Rules, Ruling }
+import ./rules { AcceptedEnding, AncestryRule, DaysToAnswer, KinshipRule, Rules, Ruling }
 import ./samples { date }
 
 pub data Parish { rules: Rules, entries: Entries }
@@ -180,4 +180,48 @@ pub fn parish(seed: Int) -> Parish {
 
   dice.add_later_visits(edit entries)
   Parish { rules: diocese, entries }
+}
+
+// A parish with days to answer, a past visit and requests that were sent, and today's date. Some of
+// its permissions are taken back, so that more is left to ask for.
+pub fn parish_on_a_day(seed: Int) -> (Parish, Date) {
+  var drawn = parish(seed), dice = Dice { rng: random.new(~seed) }
+  today = date(dice.pick(["2026-08-28", "2026-09-01", "2027-01-29", "2027-02-28"]))
+  lengths = [0, 1, 30, 31, 181]
+  drawn.rules.days_to_answer = DaysToAnswer {
+    paper: dice.pick(lengths),
+    permission: dice.pick(lengths),
+  }
+
+  drawn.entries.visits.push(Visit { village: "Coari", date: model.days_after(today, -1) })
+  drawn.entries.permissions.retain(_ => dice.rng.chance(0.5))
+  for couple in copy drawn.entries.couples {
+    late = model.with_one_visit(drawn.entries, date("2027-08-31"))
+    for obstacle, _ in model.obstacles_of(drawn.rules, late, couple) {
+      for _ in 0..dice.rng.below(3) {
+        day = model.days_after(today, 1 - dice.pick(lengths) - dice.rng.below(3))
+
+        // This is a permission for now, so that it's entered with the same slips as those are.
+        entered = dice.some_permission(drawn.entries, Permission {
+          reference: "lapsed",
+          partners: couple.partners,
+          obstacle,
+          granted: day,
+        })
+
+        drawn.entries.sent.push(SentRequest {
+          partners: entered.partners,
+          obstacle: entered.obstacle,
+          date: day,
+        })
+
+        if dice.rng.chance(0.2) {
+          granted = model.days_after(day, dice.rng.between(-1, 1))
+          drawn.entries.permissions.push(Permission { ..entered, granted, expires: granted })
+        }
+      }
+    }
+  }
+
+  (drawn, today)
 }

@@ -31,6 +31,11 @@ pub Entries is Json
 // A couple who hope to marry at a visit to their village. In a register, that's its earliest.
 pub data Couple { first: Person, second: Person, village: Label, wedding: Wedding }
 
+// The same couple, with their wedding on another day.
+pub fn Couple.at(self, day: Date) -> Couple {
+  Couple { ..self, wedding: Wedding { ..@wedding, day } }
+}
+
 pub type Register {
   pub readonly people: People,
   pub readonly marriages: List<Marriage>,
