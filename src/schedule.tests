@@ -1,8 +1,10 @@
+import random { Rng }
 import ./model
-import ./papers { Certificate, Statement }
+import ./papers { Certificate, Paper, Statement }
 import ./parishes { Parish, parish_on_a_day }
 import ./people { PersonEntry }
 import ./permissions { Permission }
+import ./plan { Plan }
 import ./register { CoupleEntry, Entries, Visit }
 import ./samples { cousins, date, engaged, example_rules }
 
@@ -85,4 +87,86 @@ test "the drawn parishes reach every kind of date, and every step of every remed
   // Four for the date. Each step but waiting comes sent and unsent, and a paper has five steps, a
   // permission three and a judgment two.
   expect reached.size == 4 + 9 + 5 + 3
+}
+
+// The day on which a request is answered, which is mostly the first or the last that it could be.
+fn answer_day(task: Task, days: Size, edit rng: Rng) -> Date {
+  (first, last) = match task.step {
+    :wait(sent, _) => (sent, sent)
+    :send(from, to) => (from, to)
+    :hear_witnesses | :send_now => panic("it isn't sent for a date that was promised")
+  }
+
+  span = last.day_number() - first.day_number() + days
+  model.days_after(
+    first,
+    rng.choice([0, span, rng.between(0, span)]) else panic("there's a choice"),
+  )
+}
+
+// Adds just what the schedule has the priest gather for one couple, to entries with their one
+// visit.
+fn follow(outlook: Outlook, diocese: Rules, edit entries: Entries, edit rng: Rng) {
+  wedding = outlook.assessed.couple.wedding
+  before = copy entries
+  witnesses = ["w1", "w2"]
+  for id in witnesses { entries.people.push(PersonEntry { id, name: id }) }
+  for task in outlook.tasks {
+    remedy = task.finding.obstacle.remedy
+    days = model.days_to_answer(diocese, remedy)
+    if remedy == :paper and task.finding.name is :paper(paper) {
+      if task.step != :hear_witnesses {
+        for Paper { kind, about } in model.asked_for(diocese, before, paper, wedding.day) {
+          entries.certificates.push(Certificate {
+            kind,
+            about,
+            issued: answer_day(task, days, edit rng),
+          })
+        }
+      }
+
+      if task.step == :hear_witnesses or before.lost_records.has(paper) {
+        for witness in witnesses {
+          entries.statements.push(Statement {
+            kind: paper.kind,
+            about: paper.about,
+            witness,
+            given: wedding.day,
+          })
+        }
+      }
+    } else {
+      entries.permissions.push(Permission {
+        reference: "new",
+        partners: wedding.partners,
+        obstacle: task.finding.name,
+        granted: answer_day(task, days, edit rng),
+      })
+    }
+  }
+}
+
+test "a couple whose schedule is followed is ready on their date" (seed: Int) {
+  (Parish { rules: diocese, entries }, today) = parish_on_a_day(seed)
+  var rng = random.new(seed)
+  for outlook in Schedule(diocese, Register(entries, today)).couples {
+    visit = outlook.date() else continue
+    var followed = model.with_one_visit(entries, visit)
+    follow(outlook, diocese, edit followed, edit rng)
+    after = Plan(diocese, Register(followed)).couples
+      .filter(assessed => assessed.couple == outlook.assessed.couple)
+    expect after.map(assessed => assessed.status) == [:ready]
+  }
+}
+
+test "a couple's tasks are the requests that their visit would have alone, in order" (seed: Int) {
+  (Parish { rules: diocese, entries }, today) = parish_on_a_day(seed)
+  for outlook in Schedule(diocese, Register(entries, today)).couples {
+    couple = outlook.assessed.couple
+    alone = Plan(diocese, Register(model.with_one_visit(entries, couple.wedding.day)))
+    expect outlook.tasks.map(task => copy task.finding)
+      == alone.requests
+        .filter(request => request.couple == couple)
+        .map(request => copy request.finding)
+  }
 }
