@@ -2,7 +2,9 @@
   "visits": [
     {"village": "Boa Vista", "date": "2027-03-10"},
     {"village": "São Tomé", "date": "2027-03-14"},
-    {"village": "Nazaré", "date": "2027-03-19"}
+    {"village": "Nazaré", "date": "2027-03-19"},
+    {"village": "São Tomé", "date": "2027-07-18"},
+    {"village": "Nazaré", "date": "2027-07-23"}
   ],
   "couples": [
     {"partners": ["ana", "joao"], "village": "Boa Vista"},

@@ -10,6 +10,7 @@ import ./plan { Plan }
 import ./register
 import ./report
 import ./rules
+import ./schedule { Missing, Schedule }
 
 // Checks couples' family ties and documents against a diocese's marriage rules.
 data Options {
@@ -22,6 +23,7 @@ data Options {
 type Command =
   | check                              // list every couple, and then the requests
   | requests                           // print the request list for the diocese
+  | schedule                           // say when each couple could marry, and what to send when
   | kinship(id: Text, other_id: Text)  // show how two people are related
 
 Options is cli.Cli {
@@ -48,12 +50,19 @@ fn read_register(file: cli.File, today: Date?) -> register.Register {
   register.read(source, today) catch json.Error(e) { fail json_refusal(file, source, e) }
 }
 
+table missing_words(missing: Missing) -> Str {
+  :today          => "--today DATE"
+  :days_to_answer => `"days_to_answer" in the rules`
+  :both           => `--today DATE, and "days_to_answer" in the rules`
+}
+
 fn run(options: Options) -> Text {
   diocese = read_rules(options.rules)
   records = read_register(options.register, options.today)
   match options.command {
     :check => report.everything(diocese, records, Plan(diocese, records))
     :requests => report.requests(diocese, records, Plan(diocese, records))
+    :schedule => report.whole_schedule(diocese, records, Schedule(diocese, records))
     :kinship(id, other_id) => {
       if id == other_id { fail Refusal { message: "name two different people" } }
       report.relationship(diocese, records, records.people.find(id), records.people.find(other_id))
@@ -68,6 +77,7 @@ fn main() -> u8 {
       io.Error(error) => "{error.unquoted()}"
       Refusal(refusal) => copy refusal.message
       Mistake(mistake) => "{options.register.text()}: {mistake.message()}"
+      Missing(missing) => "a schedule needs {missing_words(missing)}"
     }
 
     return io.report(2, "marriage-papers: {system.unquoted_line(message)}")

@@ -5,6 +5,7 @@ import ./samples
 const files = "--rules rules.json --register register.json"
 const example_register: [u8] = embed "../example/register.json"
 const example_report: [u8] = embed "../example/check.txt"
+const example_schedule: [u8] = embed "../example/schedule.txt"
 
 fn with_register(source: [u8], scene: fn()) {
   scenarios.run(main, autostart: false, () => {
@@ -106,6 +107,30 @@ test "--today has to be a date" with scenarios {
   with_register(example_register, () => {
     refused = run_command("{files} --today {each("2027-02-29", "9/1/2027")} check")
     expect refused.exit_code == 2 and refused.stdout == "" and refused.stderr.contains("--today")
+  })
+}
+
+test "the example's schedule, with a visit that has passed" with scenarios {
+  past = `"visits": [{"village": "Nazaré", "date": "2026-11-20"},`
+  with_register(example_register.replace(`"visits": [`, past), () => {
+    expect run_command("{files} --today 2027-01-09 schedule")
+      == CommandResult { stdout: example_schedule.utf8_lossy() }
+  })
+}
+
+test "a schedule is refused without today's date or the days to answer" with scenarios {
+  with_register(example_register, () => {
+    expect run_command("{files} schedule") == refusal("a schedule needs --today DATE")
+    write_file("rules.json", json.encode(rules.Rules {
+      ..samples.example_rules(),
+      days_to_answer: none,
+    }))
+
+    expect run_command("{files} --today 2027-01-09 schedule")
+      == refusal(`a schedule needs "days_to_answer" in the rules`)
+    expect run_command("{files} schedule")
+      == refusal(`a schedule needs --today DATE, and "days_to_answer" in the rules`)
+    expect run_command("{files} check") == CommandResult { stdout: example_report.utf8_lossy() }
   })
 }
 

@@ -1,5 +1,6 @@
 // Puts what the library found into words.
 import json
+import time { Date }
 import ./assessment { Assessment, Finding, Status }
 import ./degrees { Method }
 import ./entries { Id, Label }
@@ -12,7 +13,9 @@ import ./people { People }
 import ./permissions { Permission }
 import ./plan { Plan }
 import ./register { Couple, Register }
-import ./rules { Rules, Ruling }
+import ./rules { Days, Rules, Ruling }
+import ./schedule { Schedule }
+import ./steps { Step, Task }
 
 table method_words(method: Method) -> Str {
   :roman    => "Roman"
@@ -114,9 +117,10 @@ pub fn relationship(rules: Rules, register: Register, one: Person, other: Person
   text + indented(ancestry_lines(register.people, found), 0)
 }
 
-fn couple_words(people: People, couple: Couple) -> Text {
+fn couple_words(people: People, couple: Couple, date: Date?) -> Text {
   partners = "{people.name(couple.first)} and {people.name(couple.second)}"
-  "{partners} ({couple.village}, {couple.wedding.day})"
+  when = if date is some(day) { "{day}" } else { "no date" }
+  "{partners} ({couple.village}, {when})"
 }
 
 fn marriage_words(register: Register, marriage: Earlier) -> Text {
@@ -214,17 +218,16 @@ fn obstacle_words(rules: Rules, register: Register, obstacle: Obstacle) -> Text 
   "{remedy_words(obstacle.remedy)}: {cause_words(rules, register, obstacle.cause)}"
 }
 
-// The one list of everything that's asked of the diocese.
-pub fn requests(rules: Rules, register: Register, plan: Plan) -> Text {
-  var text = "REQUESTS TO {rules.diocese} ({plan.requests.size})\n"
+// One couple's part of a request list.
+data Section { heading: Text, kinship: read Kinship, obstacles: List<Obstacle> }
+
+fn request_list(rules: Rules, register: Register, sections: [Section]) -> Text {
+  var text = "REQUESTS TO {rules.diocese} ({sections.sum(section => section.obstacles.size)})\n"
   text.add("Degrees are counted by the {method_words(rules.counting)} method.\n")
   var number = 0
-  for assessed in plan.couples {
-    obstacles = plan.requests
-      .filter(request => request.couple == assessed.couple)
-      .map(request => copy request.finding.obstacle)
+  for Section { heading, kinship, obstacles } in sections {
     if obstacles.is_empty() { continue }
-    text.add("\n{couple_words(register.people, assessed.couple)}\n")
+    text.add("\n{heading}\n")
     for obstacle in obstacles {
       number += 1
       text.add("  {number}. {obstacle_words(rules, register, obstacle)}.\n")
@@ -233,11 +236,22 @@ pub fn requests(rules: Rules, register: Register, plan: Plan) -> Text {
 
     // Whoever rules on a tie should see where another could be hidden.
     if obstacles.any(obstacle => obstacle.cause is :tie(_)) {
-      text.add(indented(ancestry_lines(register.people, assessed.facts.kinship), 2))
+      text.add(indented(ancestry_lines(register.people, kinship), 2))
     }
   }
 
   text
+}
+
+// The one list of everything that's asked of the diocese.
+pub fn requests(rules: Rules, register: Register, plan: Plan) -> Text {
+  request_list(rules, register, plan.couples.map(assessed => Section {
+    heading: couple_words(register.people, assessed.couple, assessed.couple.wedding.day),
+    kinship: assessed.facts.kinship,
+    obstacles: plan.requests
+      .filter(request => request.couple == assessed.couple)
+      .map(request => copy request.finding.obstacle),
+  }))
 }
 
 table status_words(status: Status) -> Str {
@@ -313,7 +327,8 @@ fn assessment_words(rules: Rules, register: Register, assessed: Assessment) -> T
     + facts.reviews.filter_map(review => paper_in_hand_line(register, review))
     + allowed_tie_lines(rules, register, facts.kinship)
     + ancestry_lines(register.people, facts.kinship)
-  "{couple_words(register.people, assessed.couple)}\n{findings.join("")}{indented(lines, 2)}"
+  heading = couple_words(register.people, assessed.couple, assessed.couple.wedding.day)
+  "{heading}\n{findings.join("")}{indented(lines, 2)}"
 }
 
 // These may be misspelled, and would then have the priest ask for a paper that he already has.
@@ -338,4 +353,56 @@ pub fn everything(rules: Rules, register: Register, plan: Plan) -> Text {
   }
 
   text + requests(rules, register, plan)
+}
+
+// The calendar repeats itself every 400 years.
+const days_in_400_years = 146_097
+
+// An answer may be due after the year 9999, where Dates end.
+fn due_words(sent: Date, days: Days) -> Text {
+  if sent.plus_days(days) is some(due) { return "{due}" }
+  earlier = Date.from_day_number(sent.day_number() + days - days_in_400_years)
+  "{earlier.year + 400}-{earlier.month.zero_pad(2)}-{earlier.day.zero_pad(2)}"
+}
+
+fn step_line(step: Step) -> Text {
+  match step {
+    :hear_witnesses => "Hear the witnesses at the visit."
+    :wait(sent, days) => "Sent on {sent}, and due by {due_words(sent, days)}."
+    :send(first, last) => "Send from {first} to {last}."
+    :send_now => "Send now."
+  }
+}
+
+fn task_words(rules: Rules, register: Register, task: Task) -> Text {
+  Finding { obstacle, name, .. } = task.finding
+  var details = cause_details(register, obstacle.cause)
+  details.push(step_line(task.step))
+  if task.step is :send(_, _) | :send_now {
+    if task.last_sent is some(sent) { details.push("Last sent on {sent}.") }
+    details.push("Once it's sent, enter its obstacle as {json.encode(name)}")
+  }
+
+  "  {obstacle_words(rules, register, obstacle)}.\n{indented(details, 6)}"
+}
+
+// Every couple with their date and their steps, and then today's letter.
+pub fn whole_schedule(rules: Rules, register: Register, schedule: Schedule) -> Text {
+  var text = "SCHEDULE FROM {schedule.today}\n\n", letter = List<Section>()
+  for outlook in schedule.couples {
+    heading = couple_words(register.people, outlook.assessed.couple, outlook.date())
+    text.add("{heading}\n")
+    if outlook.tasks.is_empty() { text.add("  Ready.\n") }
+    for task in outlook.tasks { text.add(task_words(rules, register, task)) }
+    text.add("\n")
+    letter.push(Section {
+      heading,
+      kinship: outlook.assessed.facts.kinship,
+      obstacles: outlook.tasks
+        .filter(task => task.goes_out(schedule.today))
+        .map(task => copy task.finding.obstacle),
+    })
+  }
+
+  text + request_list(rules, register, letter)
 }

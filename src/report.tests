@@ -1,7 +1,7 @@
 import ./marriages { Ending, MarriageEntry }
 import ./model
 import ./papers { PaperRule, Statement }
-import ./parishes { Parish, parish }
+import ./parishes { Parish, parish, parish_on_a_day }
 import ./permissions { ObstacleName, SentRequest, TieName }
 import ./register { CoupleEntry, Entries }
 import ./samples {
@@ -695,4 +695,98 @@ test "sending requests changes nothing that check or requests prints" (seed: Int
 
   expect everything_for(Entries { ..entries, sent }, diocese) == everything_for(entries, diocese)
   expect requests_for(Entries { ..entries, sent }, diocese) == requests_for(entries, diocese)
+}
+
+fn schedule_for(entries: Entries, today: Date, diocese: Rules = example_rules()) -> Text {
+  register = Register(entries, today)
+  whole_schedule(diocese, register, Schedule(diocese, register))
+}
+
+test "a schedule with no couples has an empty letter" {
+  expected = """
+    SCHEDULE FROM 2027-01-09
+
+    REQUESTS TO Prelature of the Upper River (0)
+    Degrees are counted by the Roman method.
+
+    """
+  expect schedule_for(samples.entries_of(""), samples.date("2027-01-09")) == expected
+}
+
+test "a schedule works at both ends of the calendar" {
+  (today, due) = each(("0000-01-01", "0000-01-31"), ("9999-12-31", "10000-01-30"))
+  day = samples.date(today)
+  var entries = Entries { ..model.with_one_visit(engaged(strangers), day), certificates: [] }
+  entries.sent = [
+    SentRequest {
+      partners: ["a", "b"],
+      obstacle: :paper(Paper { kind: "baptism", about: "a" }),
+      date: day,
+    },
+  ]
+  text = schedule_for(entries, day)
+  expect text.contains("for a Silva.\n      Sent on {today}, and due by {due}.\n")
+  expect text.contains("for b Silva.\n      Send now.\n")
+}
+
+// The lines that follow a request in a schedule.
+fn model_step_lines(name: ObstacleName, step: Step, last_sent: Date?) -> List<Text> {
+  var lines: List<Text> = match step {
+    :hear_witnesses => return ["Hear the witnesses at the visit."]
+    :wait(sent, days) => return ["Sent on {sent}, and due by {model.days_after(sent, days)}."]
+    :send(first, last) => ["Send from {first} to {last}."]
+    :send_now => ["Send now."]
+  }
+
+  if last_sent is some(sent) { lines.push("Last sent on {sent}.") }
+  lines + ["Once it's sent, enter its obstacle as {json.encode(name)}"]
+}
+
+test "a schedule prints each request as requests does, with its step, and then today's letter" (
+  seed: Int,
+) {
+  (Parish { rules: diocese, entries }, today) = parish_on_a_day(seed)
+  var expected = "SCHEDULE FROM {today}\n\n", letter = "", count = 0
+  for model.Scheduled { couple, visit, has_date, steps } in model.schedule(
+    diocese, entries, today,
+  ) {
+    alone = model.with_one_visit(entries, visit)
+    names = Plan(diocese, Register(alone)).requests
+      .filter(request => request.couple.wedding.partners == couple.partners)
+      .map(request => copy request.finding.name)
+    listed = lines_about(requests_for(alone, diocese), alone, couple) else []
+    var asked = List<Text>(), ancestries = ""
+    for line in listed {
+      if line[0].is_digit() {
+        asked.push("{line.cut(' ').1 else ""}\n")
+      } else if line.starts_with("Unknown in the ancestry") {
+        ancestries.add("  {line}\n")
+      } else {
+        asked[asked.size - 1].add("      {line}\n")
+      }
+    }
+
+    when = if has_date { "{visit}" } else { "no date" }
+    heading = "{couple.partners.map(id => shown(id)).join(" and ")} ({couple.village}, {when})\n"
+    expected.add(if steps.is_empty() { "{heading}  Ready.\n" } else { heading })
+    var going = "", has_tie = false
+    for at, name in names {
+      (step, last_sent) = steps[name]
+      expected.add("  {asked[at]}")
+      for line in model_step_lines(name, step, last_sent) { expected.add("      {line}\n") }
+      if step == :send_now or (step is :send(first, _) and first == today) {
+        count += 1
+        going.add("  {count}. {asked[at]}")
+        if name is :tie(_) { has_tie = true }
+      }
+    }
+
+    expected.add("\n")
+    if not going.is_empty() { letter.add("\n{heading}{going}") }
+    if has_tie { letter.add(ancestries) }
+  }
+
+  method = if diocese.counting == :roman { "Roman" } else { "Germanic" }
+  expected.add("REQUESTS TO Upper River ({count})\nDegrees are counted by the {method} method.\n")
+  expect schedule_for(entries, today, diocese) == expected + letter
 }
