@@ -1,9 +1,10 @@
 import ./marriages { Ending, MarriageEntry }
 import ./model
-import ./papers { PaperRule, Statement }
+import ./papers { Certificate, PaperRule, Statement }
+import ./people { PersonEntry }
 import ./parishes { Parish, parish, parish_on_a_day }
 import ./permissions { ObstacleName, SentRequest, TieName }
-import ./register { CoupleEntry, Entries }
+import ./register { CoupleEntry, Entries, Visit }
 import ./samples {
   certificate, engaged, example_rules, marriage, rita_and_caio, rules_without_ancestry, statement,
   strangers,
@@ -789,4 +790,319 @@ test "a schedule prints each request as requests does, with its step, and then t
   method = if diocese.counting == :roman { "Roman" } else { "Germanic" }
   expected.add("REQUESTS TO Upper River ({count})\nDegrees are counted by the {method} method.\n")
   expect schedule_for(entries, today, diocese) == expected + letter
+}
+
+const january_9 = samples.date("2027-01-09")
+
+const cousins_tie: ObstacleName =
+  :tie(TieName { kind: :blood, through: ["rosa", "jose"], generations: [2, 2] })
+
+fn baptism_of(about: Str) -> ObstacleName { :paper(Paper { kind: "baptism", about }) }
+
+fn issued(kind: Str, about: Str, day: Str) -> Certificate {
+  Certificate { kind, about, issued: samples.date(day) }
+}
+
+fn sent_on(day: Str, partners: [Id; 2], obstacle: ObstacleName) -> SentRequest {
+  SentRequest { partners, obstacle, date: samples.date(day) }
+}
+
+// Ana and Joao are first cousins, and nobody else is related. The couples and the visits are given
+// with their villages, and those who are `baptized` have a certificate of December 2.
+fn river(couples: [(Str, Str, Str)], visits: [(Str, Str)], baptized: Str) -> Entries {
+  tree = "maria:jose,rosa pedro:jose,rosa ana:,maria joao:pedro rita caio tito lia davi nina"
+  Entries {
+    people: samples.person_entries(tree)
+      .map(person => PersonEntry { ..person, name: person.id[..1].upper_ascii() + person.id[1..] }),
+    couples: couples.map(((one, other, village)) => CoupleEntry {
+      partners: [one, other],
+      village,
+    }),
+    visits: visits.map(((village, day)) => Visit { village, date: samples.date(day) }),
+    certificates: baptized.words().map(id => issued("baptism", id, "2026-12-02")),
+  }
+}
+
+fn boa_vista() -> Entries {
+  river(
+    couples: [("ana", "joao", "Boa Vista"), ("rita", "caio", "Boa Vista")],
+    visits: [("Boa Vista", "2027-08-31"), ("Boa Vista", "2027-03-09"), ("Boa Vista", "2027-12-05")],
+    baptized: "ana joao rita",
+  )
+}
+
+test "certificates that lapse while a permission is awaited are asked for again, later" {
+  expected = """
+    SCHEDULE FROM 2027-01-09
+
+    Rita and Caio (Boa Vista, 2027-03-09)
+      Paper needed: baptism record for Caio.
+          Send from 2027-01-09 to 2027-02-07.
+          Once it's sent, enter its obstacle as \{"type":"paper","kind":"baptism","about":"caio"}
+
+    Ana and Joao (Boa Vista, 2027-08-31)
+      Permission needed: related by blood in degree 4 of the collateral line.
+          Ana -> Maria -> Jose and Rosa <- Pedro <- Joao
+          Send from 2027-01-09 to 2027-07-02.
+          Once it's sent, enter its obstacle as \{"type":"tie","kind":"blood","through":["jose","rosa"],"generations":[2,2]}
+      Paper needed: baptism record for Ana.
+          The certificate dated 2026-12-02 isn't in date at the visit.
+          Send from 2027-03-01 to 2027-08-01.
+          Once it's sent, enter its obstacle as \{"type":"paper","kind":"baptism","about":"ana"}
+      Paper needed: baptism record for Joao.
+          The certificate dated 2026-12-02 isn't in date at the visit.
+          Send from 2027-03-01 to 2027-08-01.
+          Once it's sent, enter its obstacle as \{"type":"paper","kind":"baptism","about":"joao"}
+
+    REQUESTS TO Prelature of the Upper River (2)
+    Degrees are counted by the Roman method.
+
+    Rita and Caio (Boa Vista, 2027-03-09)
+      1. Paper needed: baptism record for Caio.
+
+    Ana and Joao (Boa Vista, 2027-08-31)
+      2. Permission needed: related by blood in degree 4 of the collateral line.
+          Ana -> Maria -> Jose and Rosa <- Pedro <- Joao
+      Unknown in the ancestry of Ana: the father of Ana; both parents of Jose; both parents of Rosa.
+      Unknown in the ancestry of Joao: the mother of Joao; both parents of Jose; both parents of Rosa.
+
+    """
+  expect schedule_for(boa_vista(), january_9, rules_without_ancestry()) == expected
+}
+
+test "requests that were sent in time keep the first visit, and aren't sent again" {
+  var entries = boa_vista()
+  entries.sent = [
+    sent_on("2027-01-08", ["joao", "ana"], cousins_tie),
+    sent_on("2026-09-01", ["joao", "ana"], cousins_tie),
+    sent_on("2026-12-10", ["rita", "caio"], baptism_of("caio")),
+  ]
+  expected = """
+    SCHEDULE FROM 2027-01-09
+
+    Ana and Joao (Boa Vista, 2027-03-09)
+      Permission needed: related by blood in degree 4 of the collateral line.
+          Ana -> Maria -> Jose and Rosa <- Pedro <- Joao
+          Sent on 2027-01-08, and due by 2027-03-09.
+
+    Rita and Caio (Boa Vista, 2027-03-09)
+      Paper needed: baptism record for Caio.
+          Sent on 2026-12-10, and due by 2027-01-09.
+
+    REQUESTS TO Prelature of the Upper River (0)
+    Degrees are counted by the Roman method.
+
+    """
+  expect schedule_for(entries, january_9, rules_without_ancestry()) == expected
+}
+
+test "a sending doesn't count if it's overdue, too early, answered, in the future or another couple's" {
+  var entries = river(
+    couples: [("ana", "joao", "Boa Vista"), ("rita", "caio", "Nazare")],
+    visits: [("Boa Vista", "2027-07-01"), ("Nazare", "2027-02-08")],
+    baptized: "",
+  )
+  entries.certificates = [issued("baptism", "joao", "2027-01-01")]
+  entries.permissions = [
+    Permission {
+      reference: "2/2027",
+      partners: ["ana", "joao"],
+      obstacle: cousins_tie,
+      granted: samples.date("2027-01-04"),
+      expires: samples.date("2027-06-30"),
+    },
+  ]
+  entries.sent = [
+    sent_on("2026-12-20", ["ana", "joao"], cousins_tie),
+    sent_on("2026-12-31", ["ana", "joao"], baptism_of("ana")),
+    sent_on("2026-12-09", ["rita", "caio"], baptism_of("rita")),
+    sent_on("2027-01-10", ["rita", "caio"], baptism_of("caio")),
+    sent_on("2027-01-05", ["ana", "joao"], baptism_of("caio")),
+  ]
+  expected = """
+    SCHEDULE FROM 2027-01-09
+
+    Rita and Caio (Nazare, 2027-02-08)
+      Paper needed: baptism record for Rita.
+          Send from 2027-01-09 to 2027-01-09.
+          Last sent on 2026-12-09.
+          Once it's sent, enter its obstacle as \{"type":"paper","kind":"baptism","about":"rita"}
+      Paper needed: baptism record for Caio.
+          Send from 2027-01-09 to 2027-01-09.
+          Once it's sent, enter its obstacle as \{"type":"paper","kind":"baptism","about":"caio"}
+
+    Ana and Joao (Boa Vista, 2027-07-01)
+      Permission needed: related by blood in degree 4 of the collateral line.
+          Ana -> Maria -> Jose and Rosa <- Pedro <- Joao
+          Send from 2027-01-09 to 2027-05-02.
+          Last sent on 2026-12-20.
+          Once it's sent, enter its obstacle as \{"type":"tie","kind":"blood","through":["jose","rosa"],"generations":[2,2]}
+      Paper needed: baptism record for Ana.
+          Send from 2027-01-09 to 2027-06-01.
+          Last sent on 2026-12-31.
+          Once it's sent, enter its obstacle as \{"type":"paper","kind":"baptism","about":"ana"}
+
+    REQUESTS TO Prelature of the Upper River (4)
+    Degrees are counted by the Roman method.
+
+    Rita and Caio (Nazare, 2027-02-08)
+      1. Paper needed: baptism record for Rita.
+      2. Paper needed: baptism record for Caio.
+
+    Ana and Joao (Boa Vista, 2027-07-01)
+      3. Permission needed: related by blood in degree 4 of the collateral line.
+          Ana -> Maria -> Jose and Rosa <- Pedro <- Joao
+      4. Paper needed: baptism record for Ana.
+      Unknown in the ancestry of Ana: the father of Ana; both parents of Jose; both parents of Rosa.
+      Unknown in the ancestry of Joao: the mother of Joao; both parents of Jose; both parents of Rosa.
+
+    """
+  expect schedule_for(entries, january_9, rules_without_ancestry()) == expected
+}
+
+test "a couple has no date if an answer is due too late, can't come in time or is a judgment" {
+  var entries = river(
+    couples: [("lia", "davi", "Tefe"), ("rita", "caio", "Nazare"), ("ana", "joao", "Boa Vista")],
+    visits: [
+      ("Nazare", "2027-02-07"),
+      ("Boa Vista", "2027-01-09"),
+      ("Boa Vista", "2027-03-01"),
+      ("Tefe", "2027-04-01"),
+    ],
+    baptized: "ana joao rita lia davi",
+  )
+  entries.marriages = [marriage("davi", "nina")]
+  entries.sent = [
+    sent_on("2027-01-01", ["ana", "joao"], cousins_tie),
+    sent_on("2026-12-15", ["lia", "davi"], :earlier_marriage(permissions.MarriageName {
+      id: "davi-nina",
+    })),
+  ]
+  expected = """
+    SCHEDULE FROM 2027-01-09
+
+    Ana and Joao (Boa Vista, no date)
+      Permission needed: related by blood in degree 4 of the collateral line.
+          Ana -> Maria -> Jose and Rosa <- Pedro <- Joao
+          Sent on 2027-01-01, and due by 2027-03-02.
+
+    Rita and Caio (Nazare, no date)
+      Paper needed: baptism record for Caio.
+          Send now.
+          Once it's sent, enter its obstacle as \{"type":"paper","kind":"baptism","about":"caio"}
+
+    Lia and Davi (Tefe, no date)
+      For judgment, as no permission can clear it: marriage of Davi to Nina, with no recorded end.
+          Sent on 2026-12-15, and due by 2027-02-13.
+
+    REQUESTS TO Prelature of the Upper River (1)
+    Degrees are counted by the Roman method.
+
+    Rita and Caio (Nazare, no date)
+      1. Paper needed: baptism record for Caio.
+
+    """
+  expect schedule_for(entries, january_9, rules_without_ancestry()) == expected
+}
+
+test "a lost record is scheduled by its substitutes" {
+  var diocese = rules_without_ancestry()
+  for (kind, months) in [("confirmation", 1), ("first communion", 3), ("birth", 12)] {
+    diocese.papers[kind] = PaperRule { valid_months: months }
+  }
+
+  diocese.papers["baptism"].substitutes = [
+    Substitute { certificates: ["confirmation"] },
+    Substitute { certificates: ["birth", "first communion"], witnesses: 1 },
+  ]
+  var entries = river(
+    couples: [("rita", "caio", "Boa Vista"), ("lia", "davi", "Boa Vista")],
+    visits: [("Boa Vista", "2027-01-09"), ("Boa Vista", "2027-02-20"), ("Boa Vista", "2027-06-15")],
+    baptized: "lia",
+  )
+  entries.marriages = [marriage("rita", "tito", :annulment)]
+  entries.certificates += [
+    issued("baptism", "rita", "2027-01-02"),
+    issued("birth", "davi", "2026-12-02"),
+    issued("first communion", "davi", "2026-12-02"),
+  ]
+  entries.lost_records = [
+    Paper { kind: "baptism", about: "caio" },
+    Paper { kind: "confirmation", about: "caio" },
+    Paper { kind: "nullity", about: "rita-tito" },
+    Paper { kind: "baptism", about: "davi" },
+  ]
+  expected = """
+    SCHEDULE FROM 2027-01-09
+
+    Lia and Davi (Boa Vista, 2027-01-09)
+      Paper needed: baptism record for Davi.
+          The record is lost.
+          The rules would take the confirmation certificate.
+          The rules would take the birth certificate and the first communion certificate and 1 witness. Still needed: 1 witness.
+          Hear the witnesses at the visit.
+
+    Rita and Caio (Boa Vista, 2027-06-15)
+      Paper needed: baptism record for Caio.
+          The record is lost.
+          The rules would take the confirmation certificate, but the confirmation record is lost.
+          The rules would take the birth certificate and the first communion certificate and 1 witness.
+          Send from 2027-03-15 to 2027-05-16.
+          Once it's sent, enter its obstacle as \{"type":"paper","kind":"baptism","about":"caio"}
+      Permission needed: nullity record for the marriage of Rita and Tito.
+          The record is lost.
+          The rules have no substitute for it.
+          Send from 2027-01-09 to 2027-04-16.
+          Once it's sent, enter its obstacle as \{"type":"paper","kind":"nullity","about":"rita-tito"}
+
+    REQUESTS TO Prelature of the Upper River (1)
+    Degrees are counted by the Roman method.
+
+    Rita and Caio (Boa Vista, 2027-06-15)
+      1. Permission needed: nullity record for the marriage of Rita and Tito.
+          The record is lost.
+          The rules have no substitute for it.
+
+    """
+  expect schedule_for(entries, january_9, diocese) == expected
+}
+
+test "check uses the earliest visit from today on, and lists a request that was sent" {
+  var entries = river(
+    couples: [("rita", "caio", "Boa Vista")],
+    visits: [("Boa Vista", "2027-08-31"), ("Boa Vista", "2026-11-20"), ("Boa Vista", "2027-03-09")],
+    baptized: "",
+  )
+  entries.certificates = [
+    issued("baptism", "rita", "2026-10-01"),
+    issued("baptism", "caio", "2026-06-20"),
+  ]
+  entries.sent = [sent_on("2027-01-05", ["rita", "caio"], baptism_of("caio"))]
+  expected = """
+    READY (0)
+
+    NEEDING PAPERS (1)
+
+    Rita and Caio (Boa Vista, 2027-03-09)
+      Paper needed: baptism record for Caio.
+          The certificate dated 2026-06-20 isn't in date at the visit.
+          If the record is lost, enter that, since the rules then take a substitute.
+      In hand: baptism record for Rita.
+      No tie is recorded, but unknown ancestry may hide one.
+      Unknown in the ancestry of Rita: both parents of Rita.
+      Unknown in the ancestry of Caio: both parents of Caio.
+
+    NEEDING REFERRAL (0)
+
+    REQUESTS TO Prelature of the Upper River (1)
+    Degrees are counted by the Roman method.
+
+    Rita and Caio (Boa Vista, 2027-03-09)
+      1. Paper needed: baptism record for Caio.
+          The certificate dated 2026-06-20 isn't in date at the visit.
+
+    """
+  diocese = Rules { ..rules_without_ancestry(), days_to_answer: none }
+  records = Register(entries, january_9)
+  expect everything(diocese, records, Plan(diocese, records)) == expected
 }
