@@ -53,3 +53,33 @@ referrals = report.split("NEEDING REFERRAL")[1].split("REQUESTS TO")[0]
 found = {frozenset(pair) for pair in re.findall(r"^Person (\S+) Silva and Person (\S+)", referrals, re.M)}
 assert expected and found == expected, (found, expected)
 assert report.startswith(f"READY ({len(couples) - len(expected)})\n")
+
+# With a visit every month for a year, a permission that takes 60 days misses just the first. The
+# couples who have an earlier marriage have no date, so every visit is tried for them.
+register["visits"] = [
+    {"village": f"Village {village}", "date": f"{2027 + month // 12}-{month % 12 + 1:02}-{10 + village}"}
+    for village in range(6)
+    for month in range(2, 14)
+]
+married = {frozenset(couple["partners"]) for couple in couples[::2]}
+people += [{"id": f"spouse-{n}", "name": f"Spouse {n}"} for n in range(len(couples[::2]))]
+register["marriages"] = [
+    {"id": f"marriage-{n}", "spouses": [couple["partners"][0], f"spouse-{n}"]}
+    for n, couple in enumerate(couples[::2])
+]
+pathlib.Path("register.json").write_text(json.dumps(register))
+
+command[-1:] = ["--today", "2027-02-01", "schedule"]
+schedule = subprocess.run(command, check=True, capture_output=True, text=True).stdout
+headings = re.findall(
+    r"^Person (\S+) Silva and Person (\S+) Silva \(.*, (no date|\d+-\d+)",
+    schedule.split("REQUESTS TO")[0],
+    re.M,
+)
+assert len(headings) == len(couples)
+for one, other, month in headings:
+    pair = frozenset([one, other])
+    if pair in married or (pair in expected and parents[one] & parents[other]):
+        assert month == "no date", pair
+    else:
+        assert month == ("2027-04" if pair in expected else "2027-03"), pair
