@@ -60,9 +60,17 @@ pub fn is_in_date(dated: Date, valid_months: Months?, day: Date) -> Bool {
   day <= last_day
 }
 
+pub spec fn has_lapsed(dated: Date, valid_months: Months?, day: Date) -> Bool {
+  dated <= day and not is_in_date(dated, valid_months, day)
+}
+
 // The earliest date that a paper can have and still count on this day. Returns none if even one
 // from the calendar's first day would.
 pub fn earliest_in_date(months: Months, day: Date) -> Date? {
+  claim every dated: Date {
+    has_lapsed(dated, months, day) == (result is some(earliest) and dated < earliest)
+  }
+
   earlier = try day.plus_months(-months)
 
   // That month may be too short: six months from February 28 don't reach August 31.

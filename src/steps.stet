@@ -1,7 +1,7 @@
 // Decides what the priest should do about one request, with one visit in view.
 import time { Date }
 import ./assessment { Finding }
-import ./entries { Label }
+import ./entries { Id, Label }
 import ./obstacles { Obstacle, Remedy }
 import ./papers { PaperRules, Review, Wedding }
 import ./permissions { ObstacleName }
@@ -37,7 +37,7 @@ fn lacks_only_witnesses(obstacle: Obstacle) -> Bool {
 }
 
 // The kinds of certificate that would answer a request. There are none unless it's for a paper.
-fn certificates_wanted(obstacle: Obstacle) -> List<Label> {
+pub fn certificates_wanted(obstacle: Obstacle) -> List<Label> {
   :paper(review) = obstacle.cause else return []
   if not review.is_lost { return [review.paper.kind] }
   attempt =
@@ -45,14 +45,53 @@ fn certificates_wanted(obstacle: Obstacle) -> List<Label> {
   attempt.missing_certificates
 }
 
+// Whether a certificate that's wanted, if it was issued on this day, would have lapsed by the
+// visit.
+spec fn is_too_early(day: Date, rules: PaperRules, obstacle: Obstacle, visit: Date) -> Bool {
+  any kind in certificates_wanted(obstacle) {
+    rules.get(kind) is some(rule) and papers.has_lapsed(day, rule.valid_months, visit)
+  }
+}
+
 // The first day that isn't too early to send a request, or none if no day is too early.
 fn opening_day(rules: PaperRules, obstacle: Obstacle, visit: Date) -> Date? {
+  claim every day: Date {
+    is_too_early(day, rules, obstacle, visit) == (result is some(opening) and day < opening)
+  }
+
   certificates_wanted(obstacle)
     .filter_map(kind => papers.earliest_in_date(try rules[kind].valid_months, visit))
     .max()
 }
 
+spec fn is_couple(partners: [Id; 2], wedding: Wedding) -> Bool {
+  (partners[0] == wedding.partners[0] and partners[1] == wedding.partners[1])
+    or (partners[0] == wedding.partners[1] and partners[1] == wedding.partners[0])
+}
+
+// Whether this is the latest day, up to today, on which that couple's request was sent.
+spec fn is_last_sent(
+  latest: Date?,
+  register: Register,
+  name: ObstacleName,
+  wedding: Wedding,
+  today: Date,
+) -> Bool {
+  (every sent in register.sent {
+    if is_couple(sent.partners, wedding) and sent.obstacle == name and sent.date <= today {
+      latest is some(day) and sent.date <= day
+    }
+  })
+    and if latest is some(day) {
+      day <= today and any sent in register.sent {
+        is_couple(sent.partners, wedding) and sent.obstacle == name and sent.date == day
+      }
+    }
+}
+
 fn last_sent(register: Register, name: ObstacleName, wedding: Wedding, today: Date) -> Date? {
+  claim is_last_sent(result, register, name, wedding, today)
+
   register.sent
     .filter(sent => wedding.is_of(sent.partners) and sent.obstacle == name and sent.date <= today)
     .map(sent => sent.date)
@@ -66,6 +105,62 @@ fn was_answered(register: Register, name: ObstacleName, wedding: Wedding, sent: 
   })
 }
 
+pub spec fn Task.days(self, timing: Timing) -> Int {
+  days = timing.days_to_answer
+  if @finding.obstacle.remedy == :paper { days.paper } else { days.permission }
+}
+
+// Whether the last sending isn't overdue, wasn't too early and hasn't been answered.
+spec fn Task.is_awaited(
+  self,
+  rules: PaperRules,
+  register: Register,
+  timing: Timing,
+  wedding: Wedding,
+) -> Bool {
+  @last_sent is some(sent)
+    and sent.day_number() + @days(timing) >= timing.today.day_number()
+    and not is_too_early(sent, rules, @finding.obstacle, wedding.day)
+    and every permission in register.permissions {
+      if is_couple(permission.partners, wedding) and permission.obstacle == @finding.name {
+        permission.granted < sent
+      }
+    }
+}
+
+// Whether sending it on this day would bring an answer by the visit, that still counts then.
+spec fn Task.can_go_on(self, day: Date, rules: PaperRules, timing: Timing, visit: Date) -> Bool {
+  @finding.obstacle.remedy != :nothing
+    and timing.today <= day
+    and day.day_number() + @days(timing) <= visit.day_number()
+    and not is_too_early(day, rules, @finding.obstacle, visit)
+}
+
+// Whether the task has the first step that fits it.
+pub spec fn Task.is_right(
+  self,
+  rules: PaperRules,
+  register: Register,
+  timing: Timing,
+  wedding: Wedding,
+) -> Bool {
+  opaque
+
+  is_last_sent(@last_sent, register, @finding.name, wedding, timing.today)
+    and if @finding.obstacle.cause is :paper(review)
+        and any attempt in review.attempts { attempt.missing_certificates.size == 0 } {
+          @step == :hear_witnesses
+        } else if @is_awaited(rules, register, timing, wedding) {
+          @step is :wait(sent, days) and @last_sent == sent and days == @days(timing)
+        } else if @step is :send(first, last) {
+          first <= last and every day: Date {
+            @can_go_on(day, rules, timing, wedding.day) == (first <= day <= last)
+          }
+        } else {
+          @step == :send_now and every day: Date { not @can_go_on(day, rules, timing, wedding.day) }
+        }
+}
+
 // Gives an open finding the first step that fits it.
 pub fn Task.new(
   rules: PaperRules,
@@ -74,6 +169,8 @@ pub fn Task.new(
   wedding: Wedding,
   finding: Finding,
 ) -> Task {
+  claim identical(result.finding, finding) and result.is_right(rules, register, timing, wedding)
+
   Finding { obstacle, name, .. } = finding
   days = days_for(obstacle.remedy, timing.days_to_answer)
   opening = opening_day(rules, obstacle, wedding.day)
