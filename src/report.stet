@@ -388,7 +388,8 @@ fn task_words(rules: Rules, register: Register, task: Task) -> Text {
 
 // Every couple with their date and their steps, and then today's letter.
 pub fn whole_schedule(rules: Rules, register: Register, schedule: Schedule) -> Text {
-  var text = "SCHEDULE FROM {schedule.today}\n\n", letter = List<Section>()
+  today = schedule.timing.today
+  var text = "SCHEDULE FROM {today}\n\n", letter = List<Section>()
   for outlook in schedule.couples {
     heading = couple_words(register.people, outlook.assessed.couple, outlook.date())
     text.add("{heading}\n")
@@ -399,7 +400,7 @@ pub fn whole_schedule(rules: Rules, register: Register, schedule: Schedule) -> T
       heading,
       kinship: outlook.assessed.facts.kinship,
       obstacles: outlook.tasks
-        .filter(task => task.goes_out(schedule.today))
+        .filter(task => task.goes_out(today))
         .map(task => copy task.finding.obstacle),
     })
   }

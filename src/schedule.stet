@@ -1,7 +1,7 @@
 // Finds the first visit at which each couple could marry, and what has to be done by then.
 import time { Date }
 import ./assessment { Assessment }
-import ./register { Couple, Register }
+import ./register { Couple, Register, has_visit }
 import ./rules { Rules }
 import ./steps { Task, Timing }
 
@@ -10,12 +10,16 @@ pub data Outlook { assessed: Assessment, tasks: List<Task> }
 
 // Returns none if they can't be expected to be ready at that visit.
 pub fn Outlook.date(self) -> Date? {
+  claim (result is not none)
+    == every task in @tasks { task.is_in_time(@assessed.couple.wedding.day) }
+  claim if result is some(day) { day == @assessed.couple.wedding.day }
+
   visit = @assessed.couple.wedding.day
   if @tasks.all(task => task.is_in_time(visit)) { visit } else { none }
 }
 
 // Each couple is shown at their date, or at their village's last visit if they have none.
-pub data Schedule { today: Date, couples: List<Outlook> }
+pub data Schedule { timing: Timing, couples: List<Outlook> }
 
 // What a schedule needs and wasn't given: the register's `today`, or the rules' `days_to_answer`.
 pub type Missing = today | days_to_answer | both
@@ -29,7 +33,21 @@ fn timing_of(rules: Rules, register: Register) -> Timing {
   }
 }
 
+// Whether the couple is assessed rightly, and the tasks are just what's open, each with its step.
+pub spec fn Outlook.is_right(self, rules: Rules, register: Register, timing: Timing) -> Bool {
+  @assessed.is_right(rules, register)
+    and identical(
+      @tasks.map(task => task.finding),
+      @assessed.findings.filter(finding => finding.cleared_by is none),
+    )
+    and every task in @tasks {
+      task.is_right(rules.papers, register, timing, @assessed.couple.wedding)
+    }
+}
+
 fn outlook_at(rules: Rules, register: Register, timing: Timing, couple: Couple) -> Outlook {
+  claim result.assessed.couple == couple and result.is_right(rules, register, timing)
+
   assessed = assessment.assess(rules, register, couple)
   Outlook {
     tasks: assessed.findings
@@ -39,7 +57,28 @@ fn outlook_at(rules: Rules, register: Register, timing: Timing, couple: Couple) 
   }
 }
 
+// Whether it's at the village's first visit that gives a date, or at its last if none does.
+spec fn Outlook.is_at_best_visit(self, rules: Rules, register: Register, timing: Timing) -> Bool {
+  couple = @assessed.couple
+  has_visit(register.visits, couple.village, couple.wedding.day)
+    and every visit in register.visits {
+      if visit.village == couple.village and visit.date < couple.wedding.day {
+        any other: Outlook {
+          other.assessed.couple == couple.at(visit.date)
+            and other.is_right(rules, register, timing)
+            and other.date() is none
+        }
+      } else if visit.village == couple.village and visit.date > couple.wedding.day {
+        @date() is not none
+      }
+    }
+}
+
 fn best_outlook(rules: Rules, register: Register, timing: Timing, couple: Couple) -> Outlook {
+  claim result.assessed.couple.at(couple.wedding.day) == couple
+  claim result.is_right(rules, register, timing)
+    and result.is_at_best_visit(rules, register, timing)
+
   days = register.visits
     .filter(visit => visit.village == couple.village)
     .map(visit => visit.date)
@@ -53,6 +92,26 @@ fn best_outlook(rules: Rules, register: Register, timing: Timing, couple: Couple
 }
 
 pub fn Schedule.new(rules: Rules, register: Register) -> Schedule {
+  claim succeeds == (register.today is not none and rules.days_to_answer is not none)
+  claim if succeeds {
+    register.today == result.timing.today and rules.days_to_answer == result.timing.days_to_answer
+  }
+
+  // Each couple in the register is there once, and nobody else is.
+  claim if succeeds {
+    is_permutation(
+      result.couples.map(outlook => outlook.assessed.couple.at(result.timing.today)),
+      register.couples.map(couple => couple.at(result.timing.today)),
+    )
+  }
+
+  claim if succeeds {
+    every outlook in result.couples {
+      outlook.is_right(rules, register, result.timing)
+        and outlook.is_at_best_visit(rules, register, result.timing)
+    }
+  }
+
   timing = timing_of(rules, register)
   var couples = register.couples.map(couple => best_outlook(rules, register, timing, couple))
   couples.sort_by(outlook => {
@@ -60,5 +119,5 @@ pub fn Schedule.new(rules: Rules, register: Register) -> Schedule {
     (date is none, date else timing.today, outlook.assessed.couple.village[..])
   })
 
-  Schedule { today: timing.today, couples }
+  Schedule { timing, couples }
 }

@@ -196,6 +196,11 @@ pub fn Task.new(
 
 // Whether the request can be expected to be met by the visit that its step was chosen for.
 pub fn Task.is_in_time(self, visit: Date) -> Bool {
+  claim result
+    == not (@finding.obstacle.remedy == :nothing
+      or @step == :send_now
+      or (@step is :wait(sent, days) and sent.day_number() + days > visit.day_number()))
+
   @finding.obstacle.remedy != :nothing and match @step {
     :hear_witnesses | :send(_, _) => true
     :wait(sent, days) => sent.day_number() + days <= visit.day_number()
