@@ -1,13 +1,13 @@
 // The harm that must never happen: calling a couple ready while something stands in their way. It's
 // stated here from the register and the rules alone, without the facts or findings that the library
 // works out, so it would also catch something that was dropped between two of its steps.
-import ./assessment { Assessment }
+import ./assessment { Assessment, Finding }
 import ./degrees { Distance }
 import ./entries { Id }
 import ./family { Person, Unknown, Way }
 import ./kinship { Kind }
 import ./marriages { Earlier }
-import ./papers { Paper }
+import ./papers { Paper, Wedding }
 import ./register { Couple, Register }
 import ./rules { Rules }
 import ./obstacles
@@ -143,26 +143,74 @@ pub spec fn nothing_stands_in_the_way(rules: Rules, register: Register, couple: 
     }
 }
 
+// Whether `later` is this register with more certificates, statements or permissions.
+pub spec fn has_grown(register: Register, later: Register) -> Bool {
+  identical(later.people, register.people)
+    and later.marriages == register.marriages
+    and later.couples == register.couples
+    and later.archive.lost == register.archive.lost
+    and later.archive.marriages == register.archive.marriages
+    and (every one in register.archive.certificates { later.archive.certificates.has(one) })
+    and (every one in register.archive.statements { later.archive.statements.has(one) })
+    and every one in register.permissions { later.permissions.has(one) }
+}
+
+// Whether a register has the permission or the paper that clears this finding.
+pub spec fn settles(register: Register, finding: Finding, rules: Rules, wedding: Wedding) -> Bool {
+  (finding.obstacle.remedy != :nothing
+      and any permission in register.permissions { permission.grants(finding.name, wedding) })
+    or (finding.name is :paper(paper) and register.archive.shows(paper, rules.papers, wedding))
+}
+
+// Whether all that was found in a couple's way is settled once the register has grown.
+pub spec fn is_settled(
+  assessed: Assessment,
+  rules: Rules,
+  register: Register,
+  later: Register,
+) -> Bool {
+  assessed.is_right(rules, register)
+    and has_grown(register, later)
+    and every finding in assessed.findings {
+      settles(later, finding, rules, assessed.couple.wedding)
+    }
+}
+
+pub proof fn settled_means_free_to_marry(
+  rules: Rules,
+  register: Register,
+  later: Register,
+  assessed: Assessment,
+) {
+  require is_settled(assessed, rules, register, later)
+
+  claim nothing_stands_in_the_way(rules, later, assessed.couple)
+
+  couple = assessed.couple
+  ties_are_clear(rules, register, later, assessed, none)
+  prove every marriage: Earlier {
+    if marriage.is_of_couple(register.marriages, couple.first, couple.second) {
+      is_marriage_clear(rules, later, couple, marriage)
+    }
+  } by {
+    marriage_is_clear(rules, register, later, assessed, marriage)
+  }
+
+  ancestry_is_clear(rules, register, later, assessed, couple.first)
+  ancestry_is_clear(rules, register, later, assessed, couple.second)
+  prove every partner in couple.wedding.partners {
+    every kind in rules.required_papers {
+      is_paper_clear(rules, later, couple, Paper { kind, about: partner })
+    }
+  } by {
+    required_paper_is_clear(rules, register, later, assessed, Paper { kind, about: partner })
+  }
+}
+
 pub proof fn ready_means_free_to_marry(rules: Rules, register: Register, assessed: Assessment) {
-  require is_ready(assessed, rules, register)
+  require assessed.is_right(rules, register), assessed.status == :ready
 
   claim nothing_stands_in_the_way(rules, register, assessed.couple)
 
-  couple = assessed.couple
-  ties_are_clear(rules, register, assessed, none)
-  prove every marriage: Earlier {
-    if marriage.is_of_couple(register.marriages, couple.first, couple.second) {
-      is_marriage_clear(rules, register, couple, marriage)
-    }
-  } by {
-    marriage_is_clear(rules, register, assessed, marriage)
-  }
-
-  ancestry_is_clear(rules, register, assessed, couple.first)
-  ancestry_is_clear(rules, register, assessed, couple.second)
-  papers_are_clear(rules, register, assessed)
-}
-
-pub spec fn is_ready(assessed: Assessment, rules: Rules, register: Register) -> Bool {
-  assessed.is_right(rules, register) and assessed.status == :ready
+  settled_means_free_to_marry(rules, register, register, assessed)
 }

@@ -1,18 +1,19 @@
-// Why nothing stands in the way of a couple who are called ready.
+// Why nothing stands in a couple's way, once all that was found is settled.
 part of readiness
 
 proof fn tie_is_clear(
   rules: Rules,
   register: Register,
+  later: Register,
   assessed: Assessment,
   tie: kinship.Tie,
   way: Way,
 ) {
-  require is_ready(assessed, rules, register),
+  require is_settled(assessed, rules, register, later),
     assessed.facts.kinship.ties.has(tie),
     tie.has_way(way)
 
-  claim is_way_clear(rules, register, assessed.couple, tie.marriage, way)
+  claim is_way_clear(rules, later, assessed.couple, tie.marriage, way)
 
   prove tie.fits(way)
   prove not rules.says(:forbidden, tie.kind, tie.distance)
@@ -24,56 +25,96 @@ proof fn tie_is_clear(
 proof fn ties_are_clear(
   rules: Rules,
   register: Register,
+  later: Register,
   assessed: Assessment,
   marriage: Earlier?,
 ) {
-  require is_ready(assessed, rules, register)
+  require is_settled(assessed, rules, register, later)
   require if marriage is some(earlier) {
     earlier.is_of_couple(register.marriages, assessed.couple.first, assessed.couple.second)
   }
 
-  claim are_ties_clear(rules, register, assessed.couple, marriage)
+  claim are_ties_clear(rules, later, assessed.couple, marriage)
 
   couple = assessed.couple
   ties = assessed.facts.kinship.ties
   prove every tie in ties {
     every way: Way {
-      if tie.has_way(way) { is_way_clear(rules, register, couple, tie.marriage, way) }
+      if tie.has_way(way) { is_way_clear(rules, later, couple, tie.marriage, way) }
     }
   } by {
-    tie_is_clear(rules, register, assessed, tie, way)
+    tie_is_clear(rules, register, later, assessed, tie, way)
   }
 }
 
-proof fn papers_are_clear(rules: Rules, register: Register, assessed: Assessment) {
-  require is_ready(assessed, rules, register)
+proof fn stays_shown(
+  rules: Rules,
+  register: Register,
+  later: Register,
+  paper: Paper,
+  wedding: Wedding,
+) {
+  require has_grown(register, later), register.archive.shows(paper, rules.papers, wedding)
+
+  claim later.archive.shows(paper, rules.papers, wedding)
+}
+
+proof fn papers_are_clear(rules: Rules, register: Register, later: Register, assessed: Assessment) {
+  require is_settled(assessed, rules, register, later)
 
   claim every review in assessed.facts.reviews {
-    is_paper_clear(rules, register, assessed.couple, review.paper)
+    is_paper_clear(rules, later, assessed.couple, review.paper)
   }
 
   prove every review in assessed.facts.reviews {
     if review.is_met() {
-      register.archive.shows(review.paper, rules.papers, assessed.couple.wedding)
+      later.archive.shows(review.paper, rules.papers, assessed.couple.wedding)
     }
   } by {
     papers.met_just_when_shown(register.archive, review, rules.papers, assessed.couple.wedding)
+    stays_shown(rules, register, later, review.paper, assessed.couple.wedding)
   }
+}
+
+proof fn required_paper_is_clear(
+  rules: Rules,
+  register: Register,
+  later: Register,
+  assessed: Assessment,
+  paper: Paper,
+) {
+  require is_settled(assessed, rules, register, later)
+  require assessed.couple.wedding.partners.has(paper.about), rules.required_papers.has(paper.kind)
+
+  claim is_paper_clear(rules, later, assessed.couple, paper)
+
+  prove any review in assessed.facts.reviews { review.paper == paper }
+
+  papers_are_clear(rules, register, later, assessed)
 }
 
 proof fn marriage_is_clear(
   rules: Rules,
   register: Register,
+  later: Register,
   assessed: Assessment,
   marriage: Earlier,
 ) {
-  require is_ready(assessed, rules, register)
+  require is_settled(assessed, rules, register, later)
   require marriage.is_of_couple(register.marriages, assessed.couple.first, assessed.couple.second)
 
-  claim is_marriage_clear(rules, register, assessed.couple, marriage)
+  claim is_marriage_clear(rules, later, assessed.couple, marriage)
 
-  ties_are_clear(rules, register, assessed, marriage)
-  papers_are_clear(rules, register, assessed)
+  ties_are_clear(rules, register, later, assessed, marriage)
+  papers_are_clear(rules, register, later, assessed)
+  prove every paper: Paper {
+    if register.archive.shows(paper, rules.papers, assessed.couple.wedding) {
+      later.archive.shows(paper, rules.papers, assessed.couple.wedding)
+    }
+  } by {
+    stays_shown(rules, register, later, paper, assessed.couple.wedding)
+  }
+
   ended = obstacles.with_true_ending(rules, register, assessed.couple, marriage)
   prove assessed.facts.earlier_marriages.has(ended)
   prove any review in assessed.facts.reviews {
@@ -84,20 +125,21 @@ proof fn marriage_is_clear(
 proof fn ancestry_is_clear(
   rules: Rules,
   register: Register,
+  later: Register,
   assessed: Assessment,
   partner: Person,
 ) {
-  require is_ready(assessed, rules, register)
+  require is_settled(assessed, rules, register, later)
   require partner == assessed.couple.first or partner == assessed.couple.second
 
-  claim is_ancestry_clear(rules, register, assessed.couple, partner)
+  claim is_ancestry_clear(rules, later, assessed.couple, partner)
 
   partners = assessed.facts.kinship.partners
   prove any shown in partners { register.people.family.misses_no_gap(shown.gaps, partner) }
   prove every shown in partners {
     every gap in shown.gaps {
       if gap.generations < rules.ancestry.generations {
-        is_gap_clear(rules, register, assessed.couple, gap.person, gap.unknown)
+        is_gap_clear(rules, later, assessed.couple, gap.person, gap.unknown)
       }
     }
   }
