@@ -1,6 +1,7 @@
 // Finds the first visit at which each couple could marry, and what has to be done by then.
 import time { Date }
 import ./assessment { Assessment }
+import ./promises
 import ./register { Couple, Register, has_visit }
 import ./rules { Rules }
 import ./steps { Task, Timing }
@@ -110,6 +111,17 @@ pub fn Schedule.new(rules: Rules, register: Register) -> Schedule {
       outlook.is_right(rules, register, result.timing)
         and outlook.is_at_best_visit(rules, register, result.timing)
     }
+  }
+
+  // A couple whose schedule is followed can marry on the date that it gives.
+  claim if succeeds {
+    every outlook in result.couples {
+      if outlook.date() is not none {
+        promises.can_be_kept(outlook, rules, register, result.timing)
+      }
+    }
+  } by {
+    promises.dates_can_be_kept(rules, register, result.timing, outlook)
   }
 
   timing = timing_of(rules, register)

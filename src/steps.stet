@@ -38,6 +38,20 @@ fn lacks_only_witnesses(obstacle: Obstacle) -> Bool {
 
 // The kinds of certificate that would answer a request. There are none unless it's for a paper.
 pub fn certificates_wanted(obstacle: Obstacle) -> List<Label> {
+  claim if obstacle.cause is :paper(review) and review.can_be_met() {
+    if review.is_lost {
+      any at, attempt in review.attempts {
+        result == attempt.missing_certificates
+          and attempt.lost_certificates.size == 0
+          and every earlier in review.attempts[..at] { earlier.lost_certificates.size > 0 }
+      }
+    } else {
+      result == [review.paper.kind]
+    }
+  } else {
+    result.size == 0
+  }
+
   :paper(review) = obstacle.cause else return []
   if not review.is_lost { return [review.paper.kind] }
   attempt =
