@@ -196,6 +196,7 @@ pub proof fn settled_means_free_to_marry(
     marriage_is_clear(rules, register, later, assessed, marriage)
   }
 
+  // Each partner's ancestry has to be known.
   ancestry_is_clear(rules, register, later, assessed, couple.first)
   ancestry_is_clear(rules, register, later, assessed, couple.second)
   prove every partner in couple.wedding.partners {

@@ -99,7 +99,8 @@ proof fn done_means_settled(
     }
 
     lacking_kinds_have_rules(rules, register, wedding, review)
-    prove every kind in wanted { rules.papers.has(kind) }
+
+    // Each certificate that was asked for has come, and is in date.
     prove every kind in wanted {
       later.archive.certifies(rules.papers, kind, review.paper.about, wedding.day)
     }

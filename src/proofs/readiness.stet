@@ -111,8 +111,6 @@ proof fn marriage_is_clear(
     if register.archive.shows(paper, rules.papers, assessed.couple.wedding) {
       later.archive.shows(paper, rules.papers, assessed.couple.wedding)
     }
-  } by {
-    stays_shown(rules, register, later, paper, assessed.couple.wedding)
   }
 
   ended = obstacles.with_true_ending(rules, register, assessed.couple, marriage)
