@@ -1,6 +1,6 @@
 # Marriage papers for the visit
 
-A library, with a small command, for a priest who reaches each village only a few times a year. It checks couples' family ties and documents against the rules that his diocese supplies. It lists each couple as ready, needing papers or needing referral, and makes one request list for the diocese.
+A library, with a small command, for a priest who reaches each village only a few times a year. It checks couples' family ties and documents against the rules that his diocese supplies. It lists each couple as ready, needing papers or needing referral, makes one request list for the diocese, and schedules when each couple could marry and what to send when.
 
 "Ready" covers family ties, earlier marriages and papers. It says nothing about age, religion or consent.
 
@@ -8,6 +8,7 @@ A library, with a small command, for a priest who reaches each village only a fe
     stet build
     tmp/main --rules example/rules.json --register example/register.json check
     tmp/main --rules example/rules.json --register example/register.json requests
+    tmp/main --rules example/rules.json --register example/register.json --today 2027-01-09 schedule
     tmp/main --rules example/rules.json --register example/register.json kinship ana joao
 
 `check` prints every couple and then the request list, as in [example/check.txt](example/check.txt). `requests` prints just the list, to send. `kinship` prints every tie between any two people, with arrows that point from child to parent. Where several lines reach one ancestor in the same number of generations, it draws only one:
@@ -18,6 +19,24 @@ A library, with a small command, for a priest who reaches each village only a fe
 **Give today's date, as in `--today 2027-01-09`.** With any command, visits before that date then count as not entered. The program never reads the clock, so without it a visit whose date has passed is checked like any other, and a couple may be called ready on papers that have since run out. Each couple's heading shows the date that was used.
 
 The command exits with 0 when it has printed its report, whatever the couples need, with 2 for a mistake in the command line or a file, and with 3 if the report couldn't be written. It changes no file.
+
+## The schedule
+`schedule` needs `--today`, and `days_to_answer` in the rules. It prints each couple with their date and what's left to do, as in [example/schedule.txt](example/schedule.txt). Each request has the first of these steps that fits:
+
+| Step | When |
+|-|-|
+| `Hear the witnesses at the visit.` | A substitute that's open to the record lacks only witnesses. |
+| `Sent on S, and due by D.` | Its latest sending, up to today, isn't overdue and wasn't too early, and no permission for it has been granted on or after that day. |
+| `Send from F to L.` | It isn't for judgment, and on those days it's neither too early nor too late for an answer by the visit. |
+| `Send now.` | It's for judgment, or no day would do for that visit. |
+
+A day is too early for a paper if a certificate issued then would have lapsed by the visit. For a lost record, that goes by every certificate that's lacking from its first substitute that lacks nothing lost. A lost record's substitute may need witnesses as well, whatever the step, and the request says how many.
+
+A couple's date is their village's first visit at which nothing is for judgment, at `Send now.` or due after the visit. If there's none, they have `no date`, and are shown with the last visit's requests.
+
+The schedule ends with today's letter, which has just what's to be sent now, or from today. `requests` still lists everything, sent or not.
+
+**Once you've sent a request,** enter it under `sent`, with the obstacle that the schedule prints. **Remove that entry if the answer is no, or is that the record is lost.** Otherwise the schedule goes on waiting for it, and may give a date that can't be kept. Enter a lost record under `lost_records` too.
 
 ## The diocese's rules
 [example/rules.json](example/rules.json) is an illustration, and isn't any diocese's law. Every member but `days_to_answer` is required.
@@ -70,13 +89,13 @@ fn main() {
 }
 ```
 
-A `Plan` also has the `requests`. `Register(entries)` takes entries that were built in code, `records.kinship(one, other)` relates any two people, and src/report.stet puts results into words.
+A `Plan` also has the `requests`. `Register(entries)` takes entries that were built in code, and both it and `register.read` may be given `today`, which `Schedule(rules, register)` needs. `records.kinship(one, other)` relates any two people, and src/report.stet puts results into words.
 
 ## What's proved
 These hold for every input on which the library returns an answer. That it does return one, and doesn't refuse a sound register, is only tested.
 
 **Of `Register(entries)`**
-- Everyone in the family tree is linked to just the parents that their entry names. The marriages, couples, visit dates, papers and permissions are those that were entered.
+- Everyone in the family tree is linked to just the parents that their entry names. The marriages, couples, papers, permissions and sent requests are those that were entered, and so are the visits, but for those before today. Each couple has their village's earliest.
 - No marriage ended by death if both of its spouses are about to marry. Such a register is refused.
 
 **Of the kinship between any two people**
@@ -97,15 +116,23 @@ These hold for every input on which the library returns an answer. That it does 
 - A couple is ready just when every obstacle is cleared, and is referred just when papers alone won't clear the rest. Papers can clear a lost record only if some substitute lacks nothing that's lost too. It's assumed that witnesses can be found, and that a former spouse is alive until their death is entered or shown.
 - The request list has each open obstacle once, with its own couple, and nothing else.
 
+**Of `Schedule(rules, register)`,** which `schedule` prints
+- **A date can be kept.** Suppose that each request is sent when its step says and is granted within its days, that the witnesses are heard, and that nothing is entered but certificates, statements and permissions. Then nothing stands in the couple's way on their date, in the sense above. "Granted" means a permission that doesn't expire before the visit, or each certificate that was asked for, dated within those days. src/promises.stet says this.
+- Each couple is there once, at their village's first visit that gives them a date, or at its last if none does.
+- They have each obstacle that's open at that visit, and no other, with the first step that fits it and the last day on which it was sent. Only a permission or a paper clears one, and never a sending.
+- It's refused just when there's no `today` or no `days_to_answer`.
+
 ## What's only tested
-The proofs begin with entries and rules that have been read, and end with the `Plan`. So these are only tested:
+The proofs begin with entries and rules that have been read, and end with the `Plan` or the `Schedule`. So these are only tested:
 - Reading the two files, which mistakes are refused, and that someone whom no other entry names is in the tree too.
-- That a permission may list a tie's ancestors in any order, and which permissions are called unused.
-- The order of the requests, ties and gaps, which tie is shown as the closest, and the paths that are drawn.
-- The reports, and so that each status, tie, gap and request reaches the page, with its degree and what a substitute still needs, and that no two of a couple's requests read alike.
+- That a permission or a sent request may list a tie's ancestors in any order, and which permissions are called unused.
+- That `check` does call a couple ready once their schedule has been followed, and that sending a request changes nothing that `check` or `requests` prints.
+- What goes in today's letter, and that a lost record's substitutes are tried in the rules' order.
+- The order of the schedule's couples, and of the requests, ties and gaps, which tie is shown as the closest, and the paths that are drawn.
+- The reports, and so that each status, tie, gap, request, date and step reaches the page, with its degree and what a substitute still needs, and that no two of a couple's requests read alike.
 - The command.
 
-src/model.tests is a plain model that calls none of the library's code. The statuses, the requests and the printed reports are compared with it on drawn registers, under drawn rules, with both methods, papers and permissions. What a request says of a substitute with three certificates is checked with every mix of those on file and those lost. The paths are compared with another model on generated families. test/large.py checks 300 couples among 19,200 people in six intermarried villages, which takes less than a second.
+src/model.tests is a plain model that calls none of the library's code. The statuses, the requests, the schedule and the printed reports are compared with it on drawn registers, under drawn rules, with both methods, papers and permissions. What a request says of a substitute with three certificates is checked with every mix of those on file and those lost. The paths are compared with another model on generated families. test/large.py checks 300 couples among 19,200 people in six intermarried villages, and schedules them over twelve visits to each. Each takes about a second or less.
 
 ## What's checked as it runs
 Rules that are built in code are held to the same conditions as a rules file, and the program panics if they break one. It also panics if it's given a person's position that's past the end of the family tree.
