@@ -1,8 +1,7 @@
 # Notes
 
 ## Open questions about the spec
-1. Should a paper be `Send now.` while today is too early for it? That happens when the diocese takes longer to answer than the certificate lasts. For now the ticket's steps are followed, so the couple has no date, and the paper stays in every letter, even once it's sent, until a sending is no longer too early.
-2. Should a sent entry for a lost record say which certificates were asked for? For now it's taken to cover all that the substitute lacks at the visit in question. If the date slips to a visit by which another of them has lapsed, that one isn't asked for until the first request is overdue.
+1. What should a tie's short form stand for if the couple has two ties of that kind, line and degree? They may be first cousins and also a great-uncle and his great-niece, or be in-laws alike through two marriages. Clearing both would break rule 4, and choosing one would be a guess. So for now it names neither, in `permissions` or in `sent`, even if the other has a permission of its own. `check` says why the permission isn't used, and the priest enters the full name.
 
 ## Rules that must always hold
 1. No couple is called ready while a family tie, an earlier marriage or a missing paper still stands in their way.
@@ -18,6 +17,8 @@
 11. If each request is sent when the schedule says and granted within its days, and the witnesses are heard, the couple is ready on the date that it gives.
 12. Everything that holds a couple up at that visit is in their schedule, with a step.
 13. Sending a request clears nothing, and changes nothing that `check` or `requests` prints.
+14. Entering a tie in the short form gives the same reports as entering its full name, unless it fits another of the couple's ties too.
+15. A register that has no short form gives the same reports as it did before there was one.
 
 ## Other rules that a user would notice
 - "Ready" covers family ties, earlier marriages and papers, and not age, religion, vows or consent.
@@ -29,9 +30,12 @@
 - A visit before `--today` counts as not entered, so it may be there twice, and a couple whose village has no other is refused, even by `kinship`.
 - A sent request's partners are checked whatever its date. One that names no request of a couple is ignored without a word.
 - Any permission for an obstacle that's dated on or after its last sending answers that sending, even if it's dated after today, has expired or can't clear the obstacle.
-- A couple has one tie for each kind and distance, with all of its common ancestors. So double first cousins need one permission, which names all four grandparents.
+- A paper stays at `Send now.` even while today is too early for it, as when the diocese takes longer to answer than the certificate lasts. The couple then has no date, and the paper is in every letter, even once it's sent, until a sending is no longer too early.
+- A sent entry for a lost record covers all that its substitute lacks at the visit in question, whichever certificates were asked for.
+- A couple has one tie for each kind and distance, with all of its common ancestors. So double first cousins need one permission, which names all four grandparents or is in the short form.
 - A second line to the same ancestors, at the same distance, is part of the same tie. It needs no permission of its own, and the request draws only one of the lines.
-- A permission names a tie by its ancestors and generations. If new records change either, it no longer applies, and the report says that it's unused.
+- A tie's full name has its ancestors and generations. If new records change either, a permission in that form no longer applies, and the report says that it's unused. One in the short form applies for as long as the couple has just one tie of that kind, line and degree, by the method that's now in the rules.
+- A tie's `line` or `degree` that's `null` is a bad value, and a short form can't have a `marriage` even if that's `null`.
 - If two permissions are in force for one obstacle, the one that was entered first clears it, and the report says so of the other.
 - A tie is by adoption if any link in it is. An adoptive parent leaves the birth parents unknown, and their own ancestry has to be known as a birth parent's does.
 - An earlier spouse's relatives, by blood or adoption, are in-laws however the marriage ended. A parent's marriage makes no tie, so stepsiblings have none.
