@@ -2,10 +2,12 @@
 // refer to obstacles.
 import json { Json }
 import time { Date }
+import ./degrees { Line }
 import ./entries { Id, Label }
 import ./family { Unknown }
 import ./kinship { Kind }
 import ./papers { Paper, Wedding }
+import ./rules { Degree }
 
 // This has the generations and not the degree, since one degree can be two different ties: by the
 // Germanic method, first cousins are as close as an uncle and his niece.
@@ -16,16 +18,18 @@ pub data TieName {
   generations: [Size; 2],
 }
 
+// A tie as the diocese's letter gives it, by the rules' method of counting.
+pub data ShortTieName { kind: Kind, line: Line, degree: Degree }
+
 pub data GapName { person: Id, unknown: Unknown }
 pub data MarriageName { id: Id }
 
 pub type ObstacleName =
   | tie(TieName)
+  | short_tie(ShortTieName)  // This is only ever entered. What's found has its full name.
   | unknown_parents(GapName)
   | earlier_marriage(MarriageName)
   | paper(Paper)
-
-pub ObstacleName is Json { tag = :member("type") }
 
 pub data Permission {
   reference: Label,
@@ -102,4 +106,58 @@ pub fn find(permissions: [Permission], name: ObstacleName, wedding: Wedding) -> 
       and permission.obstacle == name
       and permission.is_in_force(wedding.day)
   })
+}
+
+// In a file, both forms of a tie have the type "tie", and their members tell them apart.
+pub type WrittenName =
+  | tie(WrittenTie)
+  | unknown_parents(GapName)
+  | earlier_marriage(MarriageName)
+  | paper(Paper)
+
+pub WrittenName is Json { tag = :member("type") }
+
+pub data WrittenTie {
+  kind: Kind,
+  marriage: Id?? = none,  // This alone may be null.
+  through: List<Id>? = none,
+  generations: [Size; 2]? = none,
+  line: Line? = none,
+  degree: Degree? = none,
+}
+  where (line is none) == (degree is none), "has just one of \"line\" and \"degree\"",
+    line is none or (marriage is none and through is none and generations is none),
+    "can't have \"line\" and \"degree\" with \"through\", \"generations\" or \"marriage\"",
+    line is not none or (through is not none and generations is not none),
+    "needs \"through\" and \"generations\", or \"line\" and \"degree\""
+
+pub WrittenTie is Json { null_is_none = false }
+
+pub ObstacleName is StandIn {
+  fn stand_in(self) -> WrittenName {
+    match self {
+      :tie(TieName { kind, marriage, through, generations }) =>
+        :tie(WrittenTie { kind, marriage: marriage.map(id => some(id)), through, generations })
+      :short_tie(ShortTieName { kind, line, degree }) => :tie(WrittenTie { kind, line, degree })
+      :unknown_parents(gap) => :unknown_parents(gap)
+      :earlier_marriage(marriage) => :earlier_marriage(marriage)
+      :paper(paper) => :paper(paper)
+    }
+  }
+
+  fn from_stand_in(take written: WrittenName) -> ObstacleName? {
+    match written {
+      :tie(WrittenTie { kind, line: some(line), degree: some(degree), .. }) =>
+        :short_tie(ShortTieName { kind, line, degree })
+      :tie(tie) => :tie(TieName {
+        kind: tie.kind,
+        marriage: tie.marriage else none,
+        through: try tie.through,
+        generations: try tie.generations,
+      })
+      :unknown_parents(gap) => :unknown_parents(gap)
+      :earlier_marriage(marriage) => :earlier_marriage(marriage)
+      :paper(paper) => :paper(paper)
+    }
+  }
 }

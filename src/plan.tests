@@ -223,6 +223,7 @@ test "gathering papers clears just the requests for papers, and marriages to the
     :earlier_marriage(marriage) => not widowed.has(marriage.id)
     :paper(paper) => request.finding.obstacle.remedy != :paper and not widowed.has(paper.about)
     :tie(_) | :unknown_parents(_) => true
+    :short_tie(_) => panic("what's found has its full name")
   })
 
   expect after.requests.map(request => copy request.finding.name)
@@ -238,6 +239,7 @@ fn cases_in(diocese: Rules, assessed: Assessment) -> List<Text> {
     state = if finding.is_open() { finding.obstacle.remedy.name } else { "cleared" }
     cases.push(match finding.name {
       :tie(tie) => "{diocese.counting.name} {tie.kind.name} {state}"
+      :short_tie(_) => panic("what's found has its full name")
       :unknown_parents(_) => "gap {state}"
       :earlier_marriage(_) => "marriage {state}"
       :paper(_) => "paper {state}"

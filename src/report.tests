@@ -543,6 +543,7 @@ fn model_request_start(diocese: Rules, name: ObstacleName, remedy: Remedy) -> Te
 
   match name {
     :tie(tie) => "{need}: {model_tie_words(diocese, tie)}."
+    :short_tie(_) => panic("what's found has its full name")
     :unknown_parents(_) => "{need}: unknown ancestry, "
     :earlier_marriage(_) => "{need}: marriage of "
     :paper(paper) => "{need}: {paper.kind} record for "
