@@ -1,19 +1,37 @@
 // Decides whether a couple is ready, needs papers or needs referral.
+import ./degrees { Method }
 import ./entries { Id }
 import ./kinship { Tie }
 import ./marriages { Earlier }
 import ./obstacles { Cause, Facts, Obstacle }
 import ./papers
 import ./people { People }
-import ./permissions { GapName, MarriageName, ObstacleName, Permission, TieName }
+import ./permissions { GapName, MarriageName, ObstacleName, Permission, ShortTieName, TieName }
 import ./register { Couple, Register }
-import ./rules { Rules }
+import ./rules { Degree, Rules }
 
 pub type Status = ready | needs_papers | needs_referral
 
-pub data Finding { obstacle: Obstacle, name: ObstacleName, cleared_by: Permission? }
+pub data Finding {
+  obstacle: Obstacle,
+  name: ObstacleName,
+  // Only a tie has one, and only if it fits no other tie of the couple's.
+  short_name: ShortTieName?,
+  cleared_by: Permission?,
+}
 
 pub fn Finding.is_open(self) -> Bool { @cleared_by is none }
+
+pub fn Finding.is_named(self, entered: ObstacleName) -> Bool {
+  entered.is_either(@name, @short_name)
+}
+
+// A permission that was entered twice is still one permission, whichever form each entry has.
+fn Finding.is_cleared_by(self, permission: Permission) -> Bool {
+  @cleared_by is some(used)
+    and @is_named(permission.obstacle)
+    and Permission { ..used, obstacle: permission.obstacle } == permission
+}
 
 pub data Assessment {
   couple: Couple,
@@ -55,7 +73,7 @@ fn ancestor_ids(people: People, tie: Tie) -> List<Id> {
   ids.keys().sorted()
 }
 
-// Whether this is the name that a permission has to have, to clear that obstacle.
+// Whether this is that obstacle's full name.
 pub spec fn is_name_of(name: ObstacleName, people: People, cause: Cause) -> Bool {
   match cause {
     :tie(tie) => name is :tie(named)
@@ -89,29 +107,76 @@ fn name_of(people: People, cause: Cause) -> ObstacleName {
   }
 }
 
+// Whether a short form stands for this tie: it has the tie's kind, line and degree, and no other of
+// the couple's ties has all three.
+pub spec fn stands_for(short: ShortTieName, tie: Tie, ties: [Tie], method: Method) -> Bool {
+  short.kind == tie.kind
+    and short.line == tie.distance.line()
+    and short.degree == tie.distance.degree(method)
+    and every other in ties {
+      other == tie
+        or other.kind != short.kind
+        or other.distance.line() != short.line
+        or other.distance.degree(method) != short.degree
+    }
+}
+
+pub spec fn is_short_name_of(
+  name: ShortTieName?,
+  cause: Cause,
+  ties: [Tie],
+  method: Method,
+) -> Bool {
+  every short: ShortTieName {
+    (name == short) == (cause is :tie(tie) and stands_for(short, tie, ties, method))
+  }
+}
+
+// A permission is for one tie, so a short form that fits two of them can't be taken for either.
+fn short_name_of(cause: Cause, ties: [Tie], method: Method) -> ShortTieName? {
+  claim is_short_name_of(result, cause, ties, method)
+
+  :tie(tie) = cause else return none
+  degree = try Degree.of(tie.distance.degree(method))
+  short = ShortTieName { kind: tie.kind, line: tie.distance.line(), degree }
+  if ties.any(other => short.fits(other, method) and other != tie) { none } else { short }
+}
+
 // A finding is cleared if, and only if, it can be and the couple holds a permission that names it.
 spec fn is_cleared_rightly(finding: Finding, register: Register, couple: Couple) -> Bool {
   if finding.cleared_by is some(permission) {
     finding.obstacle.remedy != :nothing
       and register.permissions.has(permission)
-      and permission.grants(finding.name, couple.wedding)
+      and permission.grants_either(finding.name, finding.short_name, couple.wedding)
   } else {
     finding.obstacle.remedy == :nothing or every permission in register.permissions {
-      not permission.grants(finding.name, couple.wedding)
+      not permission.grants_either(finding.name, finding.short_name, couple.wedding)
     }
   }
 }
 
-fn finding_for(register: Register, couple: Couple, obstacle: Obstacle) -> Finding {
+fn finding_for(
+  rules: Rules,
+  register: Register,
+  couple: Couple,
+  ties: [Tie],
+  obstacle: Obstacle,
+) -> Finding {
   claim identical(result.obstacle, obstacle) and is_cleared_rightly(result, register, couple)
   claim is_name_of(result.name, register.people, obstacle.cause)
+  claim is_short_name_of(result.short_name, obstacle.cause, ties, rules.counting)
 
   name = name_of(register.people, obstacle.cause)
-  if obstacle.remedy == :nothing { return Finding { obstacle, name, cleared_by: none } }
+  short_name = short_name_of(obstacle.cause, ties, rules.counting)
+  if obstacle.remedy == :nothing {
+    return Finding { obstacle, name, short_name, cleared_by: none }
+  }
+
   Finding {
     obstacle,
-    cleared_by: permissions.find(register.permissions, name, couple.wedding),
+    cleared_by: permissions.find(register.permissions, name, short_name, couple.wedding),
     name,
+    short_name,
   }
 }
 
@@ -135,6 +200,9 @@ pub spec fn Assessment.is_right(self, rules: Rules, register: Register) -> Bool 
     and (every finding in @findings {
       finding.obstacle.is_warranted(rules, @facts)
         and is_name_of(finding.name, register.people, finding.obstacle.cause)
+        and is_short_name_of(
+          finding.short_name, finding.obstacle.cause, @facts.kinship.ties, rules.counting,
+        )
         and is_cleared_rightly(finding, register, @couple)
     })
     // A couple is ready just when all is cleared, and is referred just when papers alone won't do.
@@ -276,7 +344,8 @@ pub fn assess(rules: Rules, register: Register, couple: Couple) -> Assessment {
   }
 
   facts = obstacles.facts_about(rules, register, couple)
-  findings = obstacles.find(rules, facts).map(obstacle => finding_for(register, couple, obstacle))
+  findings = obstacles.find(rules, facts)
+    .map(obstacle => finding_for(rules, register, couple, facts.kinship.ties, obstacle))
   prove every one in findings {
     every other in findings {
       if one.name == other.name { one.obstacle.cause.key() == other.obstacle.cause.key() }
@@ -285,7 +354,7 @@ pub fn assess(rules: Rules, register: Register, couple: Couple) -> Assessment {
 
   unused_permissions = register.permissions.filter(permission => {
     permission.is_for(couple.wedding)
-      and not findings.any(finding => finding.cleared_by == permission)
+      and not findings.any(finding => finding.is_cleared_by(permission))
   })
 
   Assessment { couple, status: status_of(findings), facts, findings, unused_permissions }

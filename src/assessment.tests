@@ -103,3 +103,54 @@ test "ancestry stays unknown after a permission to go ahead" {
   expect before.status == :needs_referral and after.status == :ready
   expect after.facts.kinship == before.facts.kinship
 }
+
+fn short_tie(kind: kinship.Kind, line: degrees.Line, degree: Degree) -> ObstacleName {
+  :short_tie(ShortTieName { kind, line, degree })
+}
+
+test "a short form clears its tie, whoever the common ancestors are" {
+  entries = engaged(each(cousins, "{cousins} bm:r,s", "{strangers} bm:r,w"))
+  expect assessed(entries).status == :needs_referral
+  expect status_with(granted(short_tie(:blood, :collateral, 4)), entries) == :ready
+}
+
+test "a short form of another kind, line or degree clears nothing" {
+  permission = granted(
+    each(
+      short_tie(:adoption, :collateral, 4),
+      short_tie(:in_law, :collateral, 4),
+      short_tie(:blood, :direct, 4),
+      short_tie(:blood, :collateral, 2),
+      short_tie(:blood, :collateral, 5),
+    )
+  )
+  assessment = assessed(Entries { ..engaged(cousins), permissions: [permission] })
+  expect assessment.status == :needs_referral and assessment.unused_permissions == [permission]
+}
+
+test "a short form that fits two ties clears neither, even once the other is cleared" {
+  var entries = engaged(samples.twice_in_degree_4)
+  short = granted(short_tie(:blood, :collateral, 4))
+  entries.permissions = [short]
+  expect assessed(entries).findings.map(finding => finding.is_open()) == [true, true]
+
+  entries.permissions.push(Permission { ..granted(:tie(cousin_tie())), reference: "2/27" })
+  expect assessed(entries).findings.map(finding => finding.is_open()) == [true, false]
+  expect assessed(entries).unused_permissions == [short]
+}
+
+test "an in-law's short form needs no marriage, unless two marriages make such a tie" {
+  var entries = engaged(strangers)
+  permission = granted(short_tie(:in_law, :direct, 2))
+  for (spouse, status) in [("t", Status.ready), ("v", :needs_referral)] {
+    entries.marriages.push(marriage("a", spouse, :annulment))
+    entries.certificates.push(samples.certificate("nullity", "a-{spouse}"))
+    expect status_with(permission, entries) == status
+  }
+}
+
+test "a permission that's entered once in each form isn't called unused" {
+  permissions = [granted(:tie(cousin_tie())), granted(short_tie(:blood, :collateral, 4))]
+  entries = Entries { ..engaged(cousins), permissions: each(permissions, permissions.reversed()) }
+  expect assessed(entries).status == :ready and assessed(entries).unused_permissions.is_empty()
+}

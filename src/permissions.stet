@@ -2,10 +2,10 @@
 // refer to obstacles.
 import json { Json }
 import time { Date }
-import ./degrees { Line }
+import ./degrees { Line, Method }
 import ./entries { Id, Label }
 import ./family { Unknown }
-import ./kinship { Kind }
+import ./kinship { Kind, Tie }
 import ./papers { Paper, Wedding }
 import ./rules { Degree }
 
@@ -20,6 +20,10 @@ pub data TieName {
 
 // A tie as the diocese's letter gives it, by the rules' method of counting.
 pub data ShortTieName { kind: Kind, line: Line, degree: Degree }
+
+pub fn ShortTieName.fits(self, tie: Tie, method: Method) -> Bool {
+  @kind == tie.kind and @line == tie.distance.line() and @degree == tie.distance.degree(method)
+}
 
 pub data GapName { person: Id, unknown: Unknown }
 pub data MarriageName { id: Id }
@@ -79,6 +83,13 @@ pub fn ObstacleName.normalized(self) -> ObstacleName {
   })
 }
 
+// Whether what was entered is an obstacle's full name or, if it has one, its short name.
+pub fn ObstacleName.is_either(self, name: ObstacleName, short_name: ShortTieName?) -> Bool {
+  claim result == (self == name or (short_name is some(short) and self == :short_tie(short)))
+
+  self == name or (self is :short_tie(entered) and entered == short_name)
+}
+
 pub fn Permission.is_for(self, wedding: Wedding) -> Bool { wedding.is_of(@partners) }
 
 pub fn Permission.is_in_force(self, day: Date) -> Bool {
@@ -95,15 +106,32 @@ pub spec fn Permission.grants(self, name: ObstacleName, wedding: Wedding) -> Boo
     and (if @expires is some(last_day) { wedding.day <= last_day })
 }
 
-pub fn find(permissions: [Permission], name: ObstacleName, wedding: Wedding) -> Permission? {
-  claim if result is some(found) { permissions.has(found) and found.grants(name, wedding) }
+pub spec fn Permission.grants_either(
+  self,
+  name: ObstacleName,
+  short_name: ShortTieName?,
+  wedding: Wedding,
+) -> Bool {
+  @grants(name, wedding) or (short_name is some(short) and @grants(:short_tie(short), wedding))
+}
+
+pub fn find(
+  permissions: [Permission],
+  name: ObstacleName,
+  short_name: ShortTieName?,
+  wedding: Wedding,
+) -> Permission? {
+  claim if result is some(found) {
+    permissions.has(found) and found.grants_either(name, short_name, wedding)
+  }
+
   claim if result is none {
-    every permission in permissions { not permission.grants(name, wedding) }
+    every permission in permissions { not permission.grants_either(name, short_name, wedding) }
   }
 
   permissions.first_where(permission => {
     permission.is_for(wedding)
-      and permission.obstacle == name
+      and permission.obstacle.is_either(name, short_name)
       and permission.is_in_force(wedding.day)
   })
 }

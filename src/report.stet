@@ -10,7 +10,7 @@ import ./marriages { Earlier }
 import ./obstacles { Cause, Obstacle, Remedy }
 import ./papers { Archive, Attempt, Paper, Review, Substitute }
 import ./people { People }
-import ./permissions { Permission }
+import ./permissions { ObstacleName, Permission }
 import ./plan { Plan }
 import ./register { Couple, Register }
 import ./rules { Days, Rules, Ruling }
@@ -307,12 +307,26 @@ fn paper_in_hand_line(register: Register, review: Review) -> Text? {
   "Accepted in place of the {paper}: {substitute_words(attempt.substitute)}."
 }
 
-fn unused_permission_line(permission: Permission, assessed: Assessment) -> Text {
-  named = assessed.findings.first_where(finding => finding.name == permission.obstacle)
+// Whether it's a short form that fits several ties, any of which a permission could clear.
+fn is_ambiguous(entered: ObstacleName, findings: [Finding], method: Method) -> Bool {
+  :short_tie(short) = entered else return false
+  fitting = findings.count(finding => {
+    finding.obstacle.remedy == :permission
+      and finding.obstacle.cause is :tie(tie)
+      and short.fits(tie, method)
+  })
+
+  fitting > 1
+}
+
+fn unused_permission_line(rules: Rules, permission: Permission, assessed: Assessment) -> Text {
+  named = assessed.findings.first_where(finding => finding.is_named(permission.obstacle))
   reason = if not permission.is_in_force(assessed.couple.wedding.day) {
     "it isn't in force at the visit"
   } else if named?.cleared_by is some(other) {
     "permission {other.reference} clears the same obstacle"
+  } else if is_ambiguous(permission.obstacle, assessed.findings, rules.counting) {
+    "it fits more than one tie, and needs the full name of the one that it's for"
   } else {
     "it names no obstacle that it could clear"
   }
@@ -323,7 +337,7 @@ fn unused_permission_line(permission: Permission, assessed: Assessment) -> Text 
 fn assessment_words(rules: Rules, register: Register, assessed: Assessment) -> Text {
   facts = assessed.facts
   findings = assessed.findings.map(finding => finding_words(rules, register, finding))
-  lines = assessed.unused_permissions.map(unused => unused_permission_line(unused, assessed))
+  lines = assessed.unused_permissions.map(unused => unused_permission_line(rules, unused, assessed))
     + facts.reviews.filter_map(review => paper_in_hand_line(register, review))
     + allowed_tie_lines(rules, register, facts.kinship)
     + ancestry_lines(register.people, facts.kinship)

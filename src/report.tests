@@ -3,7 +3,7 @@ import ./model
 import ./papers { Certificate, PaperRule, Statement }
 import ./people { PersonEntry }
 import ./parishes { Parish, parish, parish_on_a_day }
-import ./permissions { ObstacleName, SentRequest, TieName }
+import ./permissions { SentRequest, ShortTieName, TieName }
 import ./register { CoupleEntry, Entries, Visit }
 import ./samples {
   certificate, engaged, example_rules, marriage, rita_and_caio, rules_without_ancestry, statement,
@@ -242,6 +242,28 @@ test "a permission that was renewed early isn't called mistaken" {
   ]
   expect everything_for(entries)
     .contains("Permission 8 isn't used, as permission 7 clears the same obstacle.")
+}
+
+const fourth_degree: ObstacleName =
+  :short_tie(ShortTieName { kind: :blood, line: :collateral, degree: 4 })
+
+test "a short form that fits two ties is pointed out, if a full name would help" {
+  var entries = engaged(samples.twice_in_degree_4), diocese = example_rules()
+  entries.permissions = [
+    Permission {
+      reference: "7",
+      partners: ["a", "b"],
+      obstacle: fourth_degree,
+      granted: samples.date("2027-01-01"),
+    },
+  ]
+  text = everything_for(entries)
+  expect text.contains("Permission 7 isn't used, as it fits more than one tie, and needs the full")
+  expect text.count("Once it's granted, enter its obstacle as") == 2
+
+  diocese.kinship[2].ruling = each(Ruling.allowed, Ruling.forbidden)
+  expect everything_for(entries, diocese)
+    .contains("Permission 7 isn't used, as it names no obstacle that it could clear.")
 }
 
 // All that check prints when Rita and Caio are ready, with this line about her marriage to Tito.

@@ -55,6 +55,9 @@ pub const strangers = "a:af,am b:bf,bm af:p,q am:r,s bf:t,u bm:v,w"
 pub const cousins = "a:af,am b:bf,bm af:p,q am:r,s bf:p,q bm:v,w"
 pub const siblings = "a:af,am b:af,am af:p,q am:r,s"
 
+// These first cousins are also a great-uncle and his great-niece.
+pub const twice_in_degree_4 = "{cousins} v:af,am"
+
 pub fn certificate(kind: Str, about: Str) -> Certificate {
   Certificate { kind, about, issued: date("2027-01-05") }
 }
