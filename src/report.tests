@@ -3,7 +3,7 @@ import ./model
 import ./papers { Certificate, PaperRule, Statement }
 import ./people { PersonEntry }
 import ./parishes { Parish, parish, parish_on_a_day }
-import ./permissions { SentRequest, ShortTieName, TieName }
+import ./permissions { SentRequest, TieName }
 import ./register { CoupleEntry, Entries, Visit }
 import ./samples {
   certificate, engaged, example_rules, marriage, rita_and_caio, rules_without_ancestry, statement,
@@ -244,16 +244,13 @@ test "a permission that was renewed early isn't called mistaken" {
     .contains("Permission 8 isn't used, as permission 7 clears the same obstacle.")
 }
 
-const fourth_degree: ObstacleName =
-  :short_tie(ShortTieName { kind: :blood, line: :collateral, degree: 4 })
-
 test "a short form that fits two ties is pointed out, if a full name would help" {
   var entries = engaged(samples.twice_in_degree_4), diocese = example_rules()
   entries.permissions = [
     Permission {
       reference: "7",
       partners: ["a", "b"],
-      obstacle: fourth_degree,
+      obstacle: samples.fourth_degree,
       granted: samples.date("2027-01-01"),
     },
   ]

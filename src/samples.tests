@@ -3,6 +3,7 @@ import time { Date }
 import ./marriages { Ending, MarriageEntry }
 import ./people { PersonEntry }
 import ./papers { Certificate, Statement }
+import ./permissions { ObstacleName, ShortTieName }
 import ./register { CoupleEntry, Entries, Visit }
 import ./rules { AncestryRule, Rules }
 
@@ -57,6 +58,9 @@ pub const siblings = "a:af,am b:af,am af:p,q am:r,s"
 
 // These first cousins are also a great-uncle and his great-niece.
 pub const twice_in_degree_4 = "{cousins} v:af,am"
+
+pub const fourth_degree: ObstacleName =
+  :short_tie(ShortTieName { kind: :blood, line: :collateral, degree: 4 })
 
 pub fn certificate(kind: Str, about: Str) -> Certificate {
   Certificate { kind, about, issued: date("2027-01-05") }

@@ -4,7 +4,6 @@ import ./assessment { Finding }
 import ./entries { Id, Label }
 import ./obstacles { Obstacle, Remedy }
 import ./papers { PaperRules, Review, Wedding }
-import ./permissions { ObstacleName }
 import ./register { Register }
 import ./rules { Days, DaysToAnswer }
 
@@ -87,35 +86,43 @@ spec fn is_couple(partners: [Id; 2], wedding: Wedding) -> Bool {
 spec fn is_last_sent(
   latest: Date?,
   register: Register,
-  name: ObstacleName,
+  finding: Finding,
   wedding: Wedding,
   today: Date,
 ) -> Bool {
   (every sent in register.sent {
-    if is_couple(sent.partners, wedding) and sent.obstacle == name and sent.date <= today {
+    if is_couple(sent.partners, wedding)
+        and finding.is_named(sent.obstacle)
+        and sent.date <= today {
       latest is some(day) and sent.date <= day
     }
   })
     and if latest is some(day) {
       day <= today and any sent in register.sent {
-        is_couple(sent.partners, wedding) and sent.obstacle == name and sent.date == day
+        is_couple(sent.partners, wedding) and finding.is_named(sent.obstacle) and sent.date == day
       }
     }
 }
 
-fn last_sent(register: Register, name: ObstacleName, wedding: Wedding, today: Date) -> Date? {
-  claim is_last_sent(result, register, name, wedding, today)
+fn last_sent(register: Register, finding: Finding, wedding: Wedding, today: Date) -> Date? {
+  claim is_last_sent(result, register, finding, wedding, today)
 
   register.sent
-    .filter(sent => wedding.is_of(sent.partners) and sent.obstacle == name and sent.date <= today)
+    .filter(
+      sent => wedding.is_of(sent.partners)
+        and finding.is_named(sent.obstacle)
+        and sent.date <= today
+    )
     .map(sent => sent.date)
     .max()
 }
 
 // The request is still open, so such a permission won't do, and no other answer is coming.
-fn was_answered(register: Register, name: ObstacleName, wedding: Wedding, sent: Date) -> Bool {
+fn was_answered(register: Register, finding: Finding, wedding: Wedding, sent: Date) -> Bool {
   register.permissions.any(permission => {
-    permission.is_for(wedding) and permission.obstacle == name and permission.granted >= sent
+    permission.is_for(wedding)
+      and finding.is_named(permission.obstacle)
+      and permission.granted >= sent
   })
 }
 
@@ -136,7 +143,7 @@ spec fn Task.is_awaited(
     and sent.day_number() + @days(timing) >= timing.today.day_number()
     and not is_too_early(sent, rules, @finding.obstacle, wedding.day)
     and every permission in register.permissions {
-      if is_couple(permission.partners, wedding) and permission.obstacle == @finding.name {
+      if is_couple(permission.partners, wedding) and @finding.is_named(permission.obstacle) {
         permission.granted < sent
       }
     }
@@ -160,7 +167,7 @@ pub spec fn Task.is_right(
 ) -> Bool {
   opaque
 
-  is_last_sent(@last_sent, register, @finding.name, wedding, timing.today)
+  is_last_sent(@last_sent, register, @finding, wedding, timing.today)
     and if @finding.obstacle.cause is :paper(review)
         and any attempt in review.attempts { attempt.missing_certificates.size == 0 } {
           @step == :hear_witnesses
@@ -185,17 +192,17 @@ pub fn Task.new(
 ) -> Task {
   claim identical(result.finding, finding) and result.is_right(rules, register, timing, wedding)
 
-  Finding { obstacle, name, .. } = finding
+  obstacle = finding.obstacle
   days = days_for(obstacle.remedy, timing.days_to_answer)
   opening = opening_day(rules, obstacle, wedding.day)
   first = max(timing.today, opening else timing.today)
-  latest = last_sent(register, name, wedding, timing.today)
+  latest = last_sent(register, finding, wedding, timing.today)
   step: Step = if lacks_only_witnesses(obstacle) {
     :hear_witnesses
   } else if latest is some(sent)
       and not is_due_before(sent, days, timing.today)
       and sent >= (opening else sent)
-      and not was_answered(register, name, wedding, sent) {
+      and not was_answered(register, finding, wedding, sent) {
     :wait(sent, days)
   } else if obstacle.remedy != :nothing
       and wedding.day.plus_days(-days) is some(last)

@@ -1,5 +1,5 @@
 import ./papers { Paper, PaperRule, Substitute }
-import ./permissions { Permission, SentRequest }
+import ./permissions { ObstacleName, Permission, SentRequest, TieName }
 import ./plan { Plan }
 import ./register { Entries }
 import ./rules { Rules }
@@ -78,6 +78,41 @@ test "a permission that runs out too soon has answered what was sent by its date
   ]
   expect task_for(entries, "2027-04-01", ["2027-01-05"]).step == send(today, "2027-01-31")
   expect task_for(entries, "2027-04-01", ["2027-01-06"]).step == :wait(date("2027-01-06"), 60)
+}
+
+const cousin_tie: ObstacleName =
+  :tie(TieName { kind: :blood, through: ["p", "q"], generations: [2, 2] })
+
+fn sending(obstacle: ObstacleName, day: Str) -> SentRequest {
+  SentRequest { partners: ["a", "b"], obstacle, date: date(day) }
+}
+
+test "a tie's sendings and answers count together, whichever form each has" {
+  forms = [cousin_tie, samples.fourth_degree]
+  var entries = engaged(cousins)
+  entries.sent = [sending(each(forms), "2027-01-05"), sending(each(forms), "2027-01-02")]
+  expect task_for(entries, "2027-04-01").step == :wait(date("2027-01-05"), 60)
+
+  entries.permissions = [
+    Permission {
+      reference: "1",
+      partners: ["a", "b"],
+      obstacle: each(forms),
+      granted: date("2027-01-05"),
+      expires: date("2027-03-31"),
+    },
+  ]
+  expect task_for(entries, "2027-04-01").step == send(today, "2027-01-31")
+}
+
+test "a short form that fits two ties isn't taken as the sending of either" {
+  var entries = engaged(samples.twice_in_degree_4)
+  entries.sent = [sending(samples.fourth_degree, today)]
+  entries.permissions = [
+    Permission { reference: "1", partners: ["a", "b"], obstacle: cousin_tie, granted: date(today) },
+  ]
+  task = task_for(entries, "2027-04-01")
+  expect task.step == send(today, "2027-01-31") and task.last_sent is none
 }
 
 test "a judgment is sent now, takes a permission's days and is never in time" {
