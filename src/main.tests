@@ -58,6 +58,33 @@ test "a mistake is reported with its file" with scenarios {
   })
 }
 
+const full_tie = `"through": ["jose", "rosa"], "generations": [2, 2]`
+const short_tie = `"line": "collateral", "degree": 4`
+
+test "the example reads the same with its permission in the short form" with scenarios {
+  expect example_register.contains(full_tie)
+  with_register(example_register.replace(full_tie, short_tie), () => {
+    expect run_command("{files} check") == CommandResult { stdout: example_report.utf8_lossy() }
+  })
+}
+
+test "a register is refused if a tie has both forms, or half of the short one" with scenarios {
+  with_register(example_register.replace(full_tie, "{short_tie}, {full_tie}"), () => {
+    mixed = `can't have "line" and "degree" with "through", "generations" or "marriage"`
+    expect run_command("{files} check")
+      == refusal(`register.json:62: "permissions[0].obstacle": ` + mixed)
+
+    half = `{"type": "tie", "kind": "blood", "degree": 4}`
+    sent = `{"partners": ["ana", "joao"], "date": "2026-12-01", "obstacle": ` + half + "}"
+    write_file(
+      "register.json",
+      example_register.replace(`"visits":`, "\"sent\": [{sent}], \"visits\":"),
+    )
+    expect run_command("{files} check")
+      == refusal(`register.json:2: "sent[0].obstacle": has just one of "line" and "degree"`)
+  })
+}
+
 test "rules with a mistake give no report at all" with scenarios {
   with_register(example_register, () => {
     write_file("rules.json", samples.rules_json.replace(`"up_to": 4`, `"up_to": 0`))

@@ -3,11 +3,11 @@ import ./model
 import ./papers { Certificate, PaperRule, Statement }
 import ./people { PersonEntry }
 import ./parishes { Parish, parish, parish_on_a_day }
-import ./permissions { SentRequest, TieName }
+import ./permissions { SentRequest, ShortTieName, TieName }
 import ./register { CoupleEntry, Entries, Visit }
 import ./samples {
-  certificate, engaged, example_rules, marriage, rita_and_caio, rules_without_ancestry, statement,
-  strangers,
+  certificate, engaged, example_rules, fourth_degree, marriage, rita_and_caio,
+  rules_without_ancestry, statement, strangers,
 }
 
 fn requests_for(entries: Entries, diocese: Rules = example_rules()) -> Text {
@@ -250,7 +250,7 @@ test "a short form that fits two ties is pointed out, if a full name would help"
     Permission {
       reference: "7",
       partners: ["a", "b"],
-      obstacle: samples.fourth_degree,
+      obstacle: fourth_degree,
       granted: samples.date("2027-01-01"),
     },
   ]
@@ -827,13 +827,17 @@ fn sent_on(day: Str, partners: [Id; 2], obstacle: ObstacleName) -> SentRequest {
   SentRequest { partners, obstacle, date: samples.date(day) }
 }
 
+fn named_people(tree: Str) -> List<PersonEntry> {
+  samples.person_entries(tree)
+    .map(person => PersonEntry { ..person, name: person.id[..1].upper_ascii() + person.id[1..] })
+}
+
 // Ana and Joao are first cousins, and nobody else is related. The couples and the visits are given
 // with their villages, and those who are `baptized` have a certificate of December 2.
 fn river(couples: [(Str, Str, Str)], visits: [(Str, Str)], baptized: Str) -> Entries {
   tree = "maria:jose,rosa pedro:jose,rosa ana:,maria joao:pedro rita caio tito lia davi nina"
   Entries {
-    people: samples.person_entries(tree)
-      .map(person => PersonEntry { ..person, name: person.id[..1].upper_ascii() + person.id[1..] }),
+    people: named_people(tree),
     couples: couples.map(((one, other, village)) => CoupleEntry {
       partners: [one, other],
       village,
@@ -1125,4 +1129,259 @@ test "check uses the earliest visit from today on, and lists a request that was 
   diocese = Rules { ..rules_without_ancestry(), days_to_answer: none }
   records = Register(entries, january_9)
   expect everything(diocese, records, Plan(diocese, records)) == expected
+}
+
+fn letter_rules() -> Rules {
+  var diocese = Rules { ..rules_without_ancestry(), diocese: "Upper River", required_papers: [] }
+  diocese.kinship.push(rules.KinshipRule {
+    kind: :in_law,
+    line: :collateral,
+    up_to: 2,
+    ruling: :permission,
+  })
+
+  diocese
+}
+
+// The couples marry in Boa Vista. Maria's children and Pedro's are first cousins.
+fn letter_entries(couples: [(Str, Str)], more_people: Str = "") -> Entries {
+  children = "ana:,maria joao:pedro rita:,maria caio:pedro ines:,maria nuno:pedro"
+  Entries {
+    people: named_people("maria:jose,rosa pedro:jose,rosa {children} {more_people}"),
+    couples: couples.map(((one, other)) => CoupleEntry {
+      partners: [one, other],
+      village: "Boa Vista",
+    }),
+    visits: [Visit { village: "Boa Vista", date: samples.date("2027-03-10") }],
+  }
+}
+
+fn short_tie(kind: Kind, line: degrees.Line, degree: rules.Degree) -> ObstacleName {
+  :short_tie(ShortTieName { kind, line, degree })
+}
+
+fn permit(
+  reference: Label,
+  partners: [Id; 2],
+  obstacle: ObstacleName,
+  granted: Str = "2026-12-15",
+  expires: Str? = none,
+) -> Permission {
+  Permission {
+    reference,
+    partners,
+    obstacle,
+    granted: samples.date(granted),
+    expires: expires.map(day => samples.date(day)),
+  }
+}
+
+test "a short form clears its own couple's tie, and check still prints the full name" {
+  var entries = letter_entries([("ana", "joao"), ("rita", "caio")])
+  entries.permissions = [permit("14/2026", ["joao", "ana"], fourth_degree)]
+  expected = """
+    READY (1)
+
+    Ana and Joao (Boa Vista, 2027-03-10)
+      Cleared by permission 14/2026: related by blood in degree 4 of the collateral line.
+          Ana -> Maria -> Jose and Rosa <- Pedro <- Joao
+      Unknown in the ancestry of Ana: the father of Ana; both parents of Jose; both parents of Rosa.
+      Unknown in the ancestry of Joao: the mother of Joao; both parents of Jose; both parents of Rosa.
+
+    NEEDING PAPERS (0)
+
+    NEEDING REFERRAL (1)
+
+    Rita and Caio (Boa Vista, 2027-03-10)
+      Permission needed: related by blood in degree 4 of the collateral line.
+          Rita -> Maria -> Jose and Rosa <- Pedro <- Caio
+          Once it's granted, enter its obstacle as \{"type":"tie","kind":"blood","through":["jose","rosa"],"generations":[2,2]}
+      Unknown in the ancestry of Rita: the father of Rita; both parents of Jose; both parents of Rosa.
+      Unknown in the ancestry of Caio: the mother of Caio; both parents of Jose; both parents of Rosa.
+
+    REQUESTS TO Upper River (1)
+    Degrees are counted by the Roman method.
+
+    Rita and Caio (Boa Vista, 2027-03-10)
+      1. Permission needed: related by blood in degree 4 of the collateral line.
+          Rita -> Maria -> Jose and Rosa <- Pedro <- Caio
+      Unknown in the ancestry of Rita: the father of Rita; both parents of Jose; both parents of Rosa.
+      Unknown in the ancestry of Caio: the mother of Caio; both parents of Jose; both parents of Rosa.
+
+    """
+  expect everything_for(entries, letter_rules()) == expected
+}
+
+test "a short form's degree is counted by the rules' method" {
+  var diocese = letter_rules(), entries = letter_entries([("ana", "joao")])
+  diocese.counting = :germanic
+  diocese.kinship[1].up_to = 1
+  diocese.kinship[2].up_to = 3
+  entries.permissions = [
+    permit("14/2026", ["ana", "joao"], fourth_degree),
+    permit("15/2026", ["ana", "joao"], short_tie(:blood, :collateral, 2)),
+  ]
+  expected = """
+    READY (1)
+
+    Ana and Joao (Boa Vista, 2027-03-10)
+      Cleared by permission 15/2026: related by blood in degree 2 of the collateral line.
+          Ana -> Maria -> Jose and Rosa <- Pedro <- Joao
+      Permission 14/2026 isn't used, as it names no obstacle that it could clear.
+      Unknown in the ancestry of Ana: the father of Ana; both parents of Jose; both parents of Rosa.
+      Unknown in the ancestry of Joao: the mother of Joao; both parents of Jose; both parents of Rosa.
+
+    NEEDING PAPERS (0)
+
+    NEEDING REFERRAL (0)
+
+    REQUESTS TO Upper River (0)
+    Degrees are counted by the Germanic method.
+
+    """
+  expect everything_for(entries, diocese) == expected
+}
+
+test "an in-law's short form needs the kind and the line, but no marriage" {
+  var entries = letter_entries([("lia", "davi")], "nina:bento,clara lia:bento,clara davi")
+  entries.marriages = [marriage("davi", "nina", :death)]
+  entries.certificates = [issued("death", "nina", "2025-05-02")]
+  entries.permissions = [
+    permit("1/2027", ["lia", "davi"], short_tie(:blood, :collateral, 2)),
+    permit("2/2027", ["lia", "davi"], short_tie(:in_law, :direct, 2)),
+    permit("3/2027", ["lia", "davi"], short_tie(:in_law, :collateral, 2)),
+  ]
+  expected = """
+    READY (1)
+
+    Lia and Davi (Boa Vista, 2027-03-10)
+      Cleared by permission 3/2027: related by an earlier marriage in degree 2 of the collateral line.
+          Davi married Nina
+          Nina -> Bento and Clara <- Lia
+      Permission 1/2027 isn't used, as it names no obstacle that it could clear.
+      Permission 2/2027 isn't used, as it names no obstacle that it could clear.
+      In hand: death record for Nina.
+      Unknown in the ancestry of Lia: both parents of Bento; both parents of Clara.
+      Unknown in the ancestry of Davi: both parents of Davi.
+      Unknown in the ancestry of Nina: both parents of Bento; both parents of Clara.
+
+    NEEDING PAPERS (0)
+
+    NEEDING REFERRAL (0)
+
+    REQUESTS TO Upper River (0)
+    Degrees are counted by the Roman method.
+
+    """
+  expect everything_for(entries, letter_rules()) == expected
+}
+
+test "the first permission in force clears a tie, whichever form it has" {
+  var entries = letter_entries([("ana", "joao"), ("rita", "caio")])
+  entries.permissions = [
+    permit("1/2026", ["ana", "joao"], fourth_degree, "2026-03-09", "2027-03-09"),
+    permit("2/2026", ["ana", "joao"], fourth_degree),
+    permit("3/2026", ["ana", "joao"], cousins_tie),
+    permit("4/2026", ["rita", "caio"], cousins_tie),
+    permit("5/2026", ["rita", "caio"], fourth_degree),
+  ]
+  expected = """
+    READY (2)
+
+    Ana and Joao (Boa Vista, 2027-03-10)
+      Cleared by permission 2/2026: related by blood in degree 4 of the collateral line.
+          Ana -> Maria -> Jose and Rosa <- Pedro <- Joao
+      Permission 1/2026 isn't used, as it isn't in force at the visit.
+      Permission 3/2026 isn't used, as permission 2/2026 clears the same obstacle.
+      Unknown in the ancestry of Ana: the father of Ana; both parents of Jose; both parents of Rosa.
+      Unknown in the ancestry of Joao: the mother of Joao; both parents of Jose; both parents of Rosa.
+
+    Rita and Caio (Boa Vista, 2027-03-10)
+      Cleared by permission 4/2026: related by blood in degree 4 of the collateral line.
+          Rita -> Maria -> Jose and Rosa <- Pedro <- Caio
+      Permission 5/2026 isn't used, as permission 4/2026 clears the same obstacle.
+      Unknown in the ancestry of Rita: the father of Rita; both parents of Jose; both parents of Rosa.
+      Unknown in the ancestry of Caio: the mother of Caio; both parents of Jose; both parents of Rosa.
+
+    NEEDING PAPERS (0)
+
+    NEEDING REFERRAL (0)
+
+    REQUESTS TO Upper River (0)
+    Degrees are counted by the Roman method.
+
+    """
+  expect everything_for(entries, letter_rules()) == expected
+}
+
+test "a short form doesn't clear what's forbidden" {
+  var entries = letter_entries([("maria", "pedro")], "maria:jose pedro:jose")
+  entries.permissions = [permit("9/2026", ["maria", "pedro"], short_tie(:blood, :collateral, 2))]
+  expected = """
+    READY (0)
+
+    NEEDING PAPERS (0)
+
+    NEEDING REFERRAL (1)
+
+    Maria and Pedro (Boa Vista, 2027-03-10)
+      For judgment, as no permission can clear it: related by blood in degree 2 of the collateral line.
+          Maria -> Jose <- Pedro
+      Permission 9/2026 isn't used, as it names no obstacle that it could clear.
+      Unknown in the ancestry of Maria: the mother of Maria; both parents of Jose.
+      Unknown in the ancestry of Pedro: the mother of Pedro; both parents of Jose.
+
+    REQUESTS TO Upper River (1)
+    Degrees are counted by the Roman method.
+
+    Maria and Pedro (Boa Vista, 2027-03-10)
+      1. For judgment, as no permission can clear it: related by blood in degree 2 of the collateral line.
+          Maria -> Jose <- Pedro
+      Unknown in the ancestry of Maria: the mother of Maria; both parents of Jose.
+      Unknown in the ancestry of Pedro: the mother of Pedro; both parents of Jose.
+
+    """
+  expect everything_for(entries, letter_rules()) == expected
+}
+
+test "a schedule takes short forms as sendings and as answers, and prints the full name" {
+  var entries = letter_entries([("ana", "joao"), ("rita", "caio"), ("ines", "nuno")])
+  entries.visits.push(Visit { village: "Boa Vista", date: samples.date("2027-07-14") })
+  entries.permissions = [
+    permit("20/2026", ["rita", "caio"], fourth_degree, "2026-12-20", "2027-02-28"),
+    permit("21/2026", ["ines", "nuno"], fourth_degree, "2026-12-20"),
+  ]
+  entries.sent = [
+    sent_on("2026-12-01", ["ana", "joao"], fourth_degree),
+    sent_on("2026-12-01", ["rita", "caio"], cousins_tie),
+  ]
+  expected = """
+    SCHEDULE FROM 2027-01-09
+
+    Ana and Joao (Boa Vista, 2027-03-10)
+      Permission needed: related by blood in degree 4 of the collateral line.
+          Ana -> Maria -> Jose and Rosa <- Pedro <- Joao
+          Sent on 2026-12-01, and due by 2027-01-30.
+
+    Rita and Caio (Boa Vista, 2027-03-10)
+      Permission needed: related by blood in degree 4 of the collateral line.
+          Rita -> Maria -> Jose and Rosa <- Pedro <- Caio
+          Send from 2027-01-09 to 2027-01-09.
+          Last sent on 2026-12-01.
+          Once it's sent, enter its obstacle as \{"type":"tie","kind":"blood","through":["jose","rosa"],"generations":[2,2]}
+
+    Ines and Nuno (Boa Vista, 2027-03-10)
+      Ready.
+
+    REQUESTS TO Upper River (1)
+    Degrees are counted by the Roman method.
+
+    Rita and Caio (Boa Vista, 2027-03-10)
+      1. Permission needed: related by blood in degree 4 of the collateral line.
+          Rita -> Maria -> Jose and Rosa <- Pedro <- Caio
+      Unknown in the ancestry of Rita: the father of Rita; both parents of Jose; both parents of Rosa.
+      Unknown in the ancestry of Caio: the mother of Caio; both parents of Jose; both parents of Rosa.
+
+    """
+  expect schedule_for(entries, january_9, letter_rules()) == expected
 }
