@@ -10,7 +10,7 @@ import ./marriages { Ending, MarriageEntry }
 import ./obstacles { Remedy }
 import ./papers { Paper, Substitute }
 import ./people { PersonEntry }
-import ./permissions { GapName, MarriageName, ObstacleName, Permission, TieName }
+import ./permissions { GapName, MarriageName, ObstacleName, ShortTieName, TieName }
 import ./register { CoupleEntry, Entries, Visit }
 import ./rules { Rules, Ruling }
 import ./steps { Step }
@@ -89,8 +89,8 @@ pub fn ties(entries: Entries, couple: CoupleEntry) -> List<TieName> {
 }
 
 pub fn degree(rules: Rules, tie: TieName) -> Int {
-  [nearer, farther] = tie.generations
-  if rules.counting == :roman { nearer + farther } else { farther }
+  [one, other] = tie.generations
+  if rules.counting == :roman { one + other } else { max(one, other) }
 }
 
 pub fn line(tie: TieName) -> Line {
@@ -250,12 +250,41 @@ pub fn obstacles_of(
   found
 }
 
-pub fn names(permission: Permission, name: ObstacleName) -> Bool {
-  is_same(permission.obstacle, name)
+pub fn short_form(rules: Rules, tie: TieName) -> ObstacleName {
+  :short_tie(ShortTieName { kind: tie.kind, line: line(tie), degree: degree(rules, tie) })
 }
 
-fn is_same(entered: ObstacleName, name: ObstacleName) -> Bool {
-  (:tie(granted), :tie(tie)) = (entered, name) else return entered == name
+// The couple's ties whose short form this is.
+pub fn fitting(
+  rules: Rules,
+  entries: Entries,
+  couple: CoupleEntry,
+  entered: ObstacleName,
+) -> List<TieName> {
+  if entered is not :short_tie(_) { return [] }
+  ties(entries, couple).filter(tie => short_form(rules, tie) == entered)
+}
+
+// Writes out a short form that fits just one of the couple's ties, and leaves any other name alone.
+pub fn in_full(
+  rules: Rules,
+  entries: Entries,
+  couple: CoupleEntry,
+  entered: ObstacleName,
+) -> ObstacleName {
+  [tie] = fitting(rules, entries, couple, entered) else return entered
+  :tie(tie)
+}
+
+pub fn names(
+  rules: Rules,
+  entries: Entries,
+  couple: CoupleEntry,
+  entered: ObstacleName,
+  name: ObstacleName,
+) -> Bool {
+  meant = in_full(rules, entries, couple, entered)
+  (:tie(granted), :tie(tie)) = (meant, name) else return meant == name
   granted.kind == tie.kind
     and granted.marriage == tie.marriage
     and granted.through.sorted() == tie.through
@@ -276,7 +305,10 @@ pub fn open_obstacles(
   })
 
   var open = obstacles_of(rules, entries, couple)
-  open.retain((name, remedy) => remedy == :nothing or not held.any(one => names(one, name)))
+  open.retain(
+    (name, remedy) => remedy == :nothing
+      or not held.any(one => names(rules, entries, couple, one.obstacle, name))
+  )
   open
 }
 
@@ -337,7 +369,8 @@ fn step_for(
   days = days_to_answer(rules, remedy)
   latest = entries.sent
     .filter(
-      sent => sent.partners.sorted() == couple.partners.sorted() and is_same(sent.obstacle, name)
+      sent => sent.partners.sorted() == couple.partners.sorted()
+        and names(rules, entries, couple, sent.obstacle, name)
     )
     .map(sent => sent.date)
     .sorted()
@@ -355,7 +388,7 @@ fn step_for(
       and lifetimes.all(months => is_fresh(sent, months, visit))
       and not entries.permissions.any(one => {
         one.partners.sorted() == couple.partners.sorted()
-          and names(one, name)
+          and names(rules, entries, couple, one.obstacle, name)
           and one.granted >= sent
       }) {
     return (:wait(sent, days), latest)

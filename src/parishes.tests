@@ -9,7 +9,7 @@ import ./marriages { Ending, MarriageEntry }
 import ./model
 import ./papers { Certificate, Months, Paper, PaperRule, Statement, Substitute }
 import ./people { PersonEntry }
-import ./permissions { Permission, SentRequest }
+import ./permissions { ObstacleName, Permission, SentRequest }
 import ./register { CoupleEntry, Entries, Visit }
 import ./rules { AcceptedEnding, AncestryRule, DaysToAnswer, KinshipRule, Rules, Ruling }
 import ./samples { date }
@@ -130,6 +130,13 @@ fn Dice.some_permission(edit self, entries: Entries, take permission: Permission
   drawn
 }
 
+// Puts some ties in the short form, and counts a few of those by the wrong method.
+fn Dice.shorten(edit self, diocese: Rules, edit name: ObstacleName) {
+  if @rng.chance(0.6) { return }
+  counting = if @rng.chance(0.2) { @pick(Method.all) } else { diocese.counting }
+  if name is :tie(tie) { name = model.short_form(Rules { ..diocese, counting }, tie) }
+}
+
 // These are at the ends of months of every length, where it's hardest to count months back.
 fn Dice.add_later_visits(edit self, edit entries: Entries) {
   days = "2027-03-31 2027-04-30 2027-08-28 2027-08-31 2028-02-29".words().map(day => date(day))
@@ -179,6 +186,7 @@ pub fn parish(seed: Int) -> Parish {
   }
 
   dice.add_later_visits(edit entries)
+  for edit permission in entries.permissions { dice.shorten(diocese, edit permission.obstacle) }
   Parish { rules: diocese, entries }
 }
 
@@ -223,5 +231,7 @@ pub fn parish_on_a_day(seed: Int) -> (Parish, Date) {
     }
   }
 
+  for edit sent in drawn.entries.sent { dice.shorten(drawn.rules, edit sent.obstacle) }
+  for edit held in drawn.entries.permissions { dice.shorten(drawn.rules, edit held.obstacle) }
   (drawn, today)
 }

@@ -189,6 +189,42 @@ test "statuses and requests agree with a plain model, under any rules" (seed: In
   _ = checked_plan(parish(seed))
 }
 
+test "no short form takes two requests off the list, or one for another tie" (seed: Int) {
+  var drawn = parish(seed)
+  drawn.entries.permissions = []
+  couple = drawn.entries.couples[0]
+  before = Plan(drawn.rules, Register(drawn.entries)).requests
+  for tie in model.ties(drawn.entries, couple) {
+    permission = Permission {
+      reference: "1",
+      partners: couple.partners,
+      obstacle: model.short_form(drawn.rules, tie),
+      granted: date("2027-02-01"),
+    }
+
+    after =
+      Plan(drawn.rules, Register(Entries { ..drawn.entries, permissions: [permission] })).requests
+    gone = before.filter(request => not after.has(request))
+    expect gone.size <= 1 and gone.all(request => request.finding.name == :tie(tie))
+  }
+}
+
+test "the drawn parishes have short forms that fit no tie, one and several, by each method" {
+  var reached = Set<Text>()
+  for seed in 0..300 {
+    Parish { rules: diocese, entries } = parishes.parish_on_a_day(seed).0
+    named = entries.permissions.map(held => ("permission", held.partners, held.obstacle))
+      + entries.sent.map(sent => ("sent", sent.partners, sent.obstacle))
+    for (entry, partners, name) in named {
+      if name is not :short_tie(_) { continue }
+      fitting = model.fitting(diocese, entries, CoupleEntry { partners, village: "Coari" }, name)
+      reached.add("{diocese.counting.name} {entry} {min(fitting.size, 2)}")
+    }
+  }
+
+  expect reached.size == 2 * 2 * 3
+}
+
 // Adds all that the priest could gather by that day: a fresh certificate of every record that isn't
 // lost, and as many new witnesses to every record as any drawn rule asks for.
 fn with_all_gathered(drawn: Parish, day: time.Date) -> Entries {

@@ -650,9 +650,16 @@ fn model_permission_start(
   in_force = held.filter(other => other.granted <= day <= (other.expires else day))
   unused = "Permission {permission.reference} isn't used, as"
   if not in_force.has(permission) { return "{unused} it isn't in force at the visit." }
-  for name, remedy in model.obstacles_of(drawn.rules, drawn.entries, couple) {
-    if remedy == :nothing or not model.names(permission, name) { continue }
-    first = in_force.filter(other => model.names(other, name))[0]
+  Parish { rules: diocese, entries } = drawn
+  fitting = model.fitting(diocese, entries, couple, permission.obstacle)
+  if fitting.size > 1 and model.ruling(diocese, fitting[0]) == :permission {
+    return "{unused} it fits more than one tie, and needs the full name of the one that it's for."
+  }
+
+  for name, remedy in model.obstacles_of(diocese, entries, couple) {
+    naming = in_force.filter(other => model.names(diocese, entries, couple, other.obstacle, name))
+    if remedy == :nothing or not naming.has(permission) { continue }
+    first = naming[0]
     if first == permission { return "Cleared by permission {permission.reference}: " }
     return "{unused} permission {first.reference} clears the same obstacle."
   }
@@ -721,6 +728,36 @@ test "sending requests changes nothing that check or requests prints" (seed: Int
 fn schedule_for(entries: Entries, today: Date, diocese: Rules = example_rules()) -> Text {
   register = Register(entries, today)
   whole_schedule(diocese, register, Schedule(diocese, register))
+}
+
+// The same entries, with the full name for each short form that fits just one tie.
+fn written_in_full(diocese: Rules, entries: Entries) -> Entries {
+  var full = copy entries
+  for couple in entries.couples {
+    for edit held in full.permissions {
+      if held.partners.sorted() != couple.partners.sorted() { continue }
+      held.obstacle = model.in_full(diocese, entries, couple, held.obstacle)
+    }
+
+    for edit sent in full.sent {
+      if sent.partners.sorted() != couple.partners.sorted() { continue }
+      sent.obstacle = model.in_full(diocese, entries, couple, sent.obstacle)
+    }
+  }
+
+  full
+}
+
+test "a short form gives the same reports as its tie's full name" (seed: Int) {
+  (Parish { rules: diocese, entries }, today) = parish_on_a_day(seed)
+  full = written_in_full(diocese, entries)
+  expect schedule_for(entries, today, diocese) == schedule_for(full, today, diocese)
+
+  // Here each permission is entered twice, and the second time in full.
+  expect everything_for(
+    Entries { ..entries, permissions: entries.permissions + full.permissions },
+    diocese,
+  ) == everything_for(Entries { ..full, permissions: full.permissions + full.permissions }, diocese)
 }
 
 test "a schedule with no couples has an empty letter" {
