@@ -127,9 +127,8 @@ pub spec fn is_short_name_of(
   ties: [Tie],
   method: Method,
 ) -> Bool {
-  every short: ShortTieName {
-    (name == short) == (cause is :tie(tie) and stands_for(short, tie, ties, method))
-  }
+  :tie(tie) = cause else return name is none
+  every short: ShortTieName { (name == short) == stands_for(short, tie, ties, method) }
 }
 
 // A permission is for one tie, so a short form that fits two of them can't be taken for either.
@@ -212,9 +211,15 @@ pub spec fn Assessment.is_right(self, rules: Rules, register: Register) -> Bool 
     }
 }
 
-// No two obstacles share a name, so no permission can clear two.
+// No two obstacles share a name, in either form, so no permission can clear two.
 pub spec fn Assessment.has_distinct_names(self) -> Bool {
-  @findings.all_distinct(finding => finding.name)
+  @findings.all_distinct(finding => finding.name) and every entered: ObstacleName {
+    every one in @findings {
+      every other in @findings {
+        if one.is_named(entered) and other.is_named(entered) { one.name == other.name }
+      }
+    }
+  }
 }
 
 // A paper is the remedy just where the obstacle is a record that gathering more papers could show.

@@ -8,6 +8,7 @@ import ./family { Person, Unknown, Way }
 import ./kinship { Kind }
 import ./marriages { Earlier }
 import ./papers { Paper, Wedding }
+import ./permissions { ShortTieName }
 import ./register { Couple, Register }
 import ./rules { Rules }
 import ./obstacles
@@ -35,6 +36,59 @@ spec fn is_tie_permitted(
   }
 }
 
+spec fn kind_of(marriage: Earlier?, way: Way) -> Kind {
+  if marriage is not none { :in_law } else if way.is_adoptive { :adoption } else { :blood }
+}
+
+spec fn distance_of(way: Way) -> Distance {
+  Distance(way.first_generations, way.second_generations)
+}
+
+spec fn describes(short: ShortTieName, rules: Rules, marriage: Earlier?, way: Way) -> Bool {
+  short.kind == kind_of(marriage, way)
+    and short.line == distance_of(way).line()
+    and short.degree == distance_of(way).degree(rules.counting)
+}
+
+// Whether the records relate the couple in this way, through a marriage of theirs or through none.
+spec fn is_way_of(register: Register, couple: Couple, marriage: Earlier?, way: Way) -> Bool {
+  (first, second) = (min(couple.first, couple.second), max(couple.first, couple.second))
+  kinship.are_related(register.people.family, first, second, marriage, way)
+    and if marriage is some(earlier) { earlier.is_of_couple(register.marriages, first, second) }
+}
+
+// A short form describes this way, and couldn't be meant for one at another distance or through
+// another marriage.
+spec fn can_only_mean(
+  short: ShortTieName,
+  rules: Rules,
+  register: Register,
+  couple: Couple,
+  marriage: Earlier?,
+  way: Way,
+) -> Bool {
+  describes(short, rules, marriage, way) and every other_marriage: Earlier?, other: Way {
+    if is_way_of(register, couple, other_marriage, other)
+        and describes(short, rules, other_marriage, other) {
+      other_marriage == marriage and distance_of(other) == distance_of(way)
+    }
+  }
+}
+
+spec fn is_permitted_in_short(
+  rules: Rules,
+  register: Register,
+  couple: Couple,
+  marriage: Earlier?,
+  way: Way,
+) -> Bool {
+  any permission in register.permissions {
+    permission.grants(permission.obstacle, couple.wedding)
+      and permission.obstacle is :short_tie(short)
+      and can_only_mean(short, rules, register, couple, marriage, way)
+  }
+}
+
 spec fn is_way_clear(
   rules: Rules,
   register: Register,
@@ -42,18 +96,11 @@ spec fn is_way_clear(
   marriage: Earlier?,
   way: Way,
 ) -> Bool {
-  kind: Kind = if marriage is not none {
-    :in_law
-  } else if way.is_adoptive {
-    :adoption
-  } else {
-    :blood
-  }
-
-  distance = Distance(way.first_generations, way.second_generations)
+  (kind, distance) = (kind_of(marriage, way), distance_of(way))
   not rules.says(:forbidden, kind, distance)
     and if rules.says(:permission, kind, distance) {
       is_tie_permitted(register, couple, kind, distance, marriage?.id, way.ancestor)
+        or is_permitted_in_short(rules, register, couple, marriage, way)
     }
 }
 
@@ -157,9 +204,9 @@ pub spec fn has_grown(register: Register, later: Register) -> Bool {
 
 // Whether a register has the permission or the paper that clears this finding.
 pub spec fn settles(register: Register, finding: Finding, rules: Rules, wedding: Wedding) -> Bool {
-  (finding.obstacle.remedy != :nothing
-      and any permission in register.permissions { permission.grants(finding.name, wedding) })
-    or (finding.name is :paper(paper) and register.archive.shows(paper, rules.papers, wedding))
+  (finding.obstacle.remedy != :nothing and any permission in register.permissions {
+    permission.grants_either(finding.name, finding.short_name, wedding)
+  }) or (finding.name is :paper(paper) and register.archive.shows(paper, rules.papers, wedding))
 }
 
 // Whether all that was found in a couple's way is settled once the register has grown.

@@ -1,6 +1,28 @@
 // Why nothing stands in a couple's way, once all that was found is settled.
 part of readiness
 
+// Any other way that the short form describes would be in another tie that it fits.
+proof fn short_name_has_one_meaning(
+  rules: Rules,
+  register: Register,
+  later: Register,
+  assessed: Assessment,
+  tie: kinship.Tie,
+  way: Way,
+  short: ShortTieName,
+) {
+  require assessed.is_right(rules, register), has_grown(register, later), tie.fits(way)
+  require assessment.stands_for(short, tie, assessed.facts.kinship.ties, rules.counting)
+
+  claim can_only_mean(short, rules, later, assessed.couple, tie.marriage, way)
+
+  prove every marriage: Earlier?, other: Way {
+    if is_way_of(later, assessed.couple, marriage, other) {
+      any found in assessed.facts.kinship.ties { found.marriage == marriage and found.fits(other) }
+    }
+  }
+}
+
 proof fn tie_is_clear(
   rules: Rules,
   register: Register,
@@ -19,6 +41,14 @@ proof fn tie_is_clear(
   prove not rules.says(:forbidden, tie.kind, tie.distance)
   prove if rules.says(:permission, tie.kind, tie.distance) {
     any finding in assessed.findings { finding.obstacle.cause == :tie(tie) }
+  }
+
+  prove every short: ShortTieName {
+    if assessment.stands_for(short, tie, assessed.facts.kinship.ties, rules.counting) {
+      can_only_mean(short, rules, later, assessed.couple, tie.marriage, way)
+    }
+  } by {
+    short_name_has_one_meaning(rules, register, later, assessed, tie, way, short)
   }
 }
 
