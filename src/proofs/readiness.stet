@@ -137,11 +137,6 @@ proof fn marriage_is_clear(
 
   ties_are_clear(rules, register, later, assessed, marriage)
   papers_are_clear(rules, register, later, assessed)
-  prove every paper: Paper {
-    if register.archive.shows(paper, rules.papers, assessed.couple.wedding) {
-      later.archive.shows(paper, rules.papers, assessed.couple.wedding)
-    }
-  }
 
   ended = obstacles.with_true_ending(rules, register, assessed.couple, marriage)
   prove assessed.facts.earlier_marriages.has(ended)
