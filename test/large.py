@@ -54,6 +54,17 @@ found = {frozenset(pair) for pair in re.findall(r"^Person (\S+) Silva and Person
 assert expected and found == expected, (found, expected)
 assert report.startswith(f"READY ({len(couples) - len(expected)})\n")
 
+# A permission for first cousins, in the short form, leaves just the siblings to be referred.
+cousins = {"type": "tie", "kind": "blood", "line": "collateral", "degree": 4}
+permissions = [
+    {"reference": f"{n}/2027", "partners": couple["partners"], "obstacle": cousins, "granted": "2027-01-05"}
+    for n, couple in enumerate(couples)
+]
+pathlib.Path("register.json").write_text(json.dumps(register | {"permissions": permissions}))
+report = subprocess.run(command, check=True, capture_output=True, text=True).stdout
+siblings = {pair for pair in expected if set.intersection(*(parents[id] for id in pair))}
+assert siblings != expected and report.startswith(f"READY ({len(couples) - len(siblings)})\n")
+
 # With a visit every month for a year, a permission that takes 60 days misses just the first. The
 # couples who have an earlier marriage have no date, so every visit is tried for them.
 register["visits"] = [
