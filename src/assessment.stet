@@ -23,6 +23,9 @@ pub data Finding {
 pub fn Finding.is_open(self) -> Bool { @cleared_by is none }
 
 pub fn Finding.is_named(self, entered: ObstacleName) -> Bool {
+  claim result
+    == (entered == @name or (@short_name is some(short) and entered == :short_tie(short)))
+
   entered.is_either(@name, @short_name)
 }
 
