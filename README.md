@@ -36,7 +36,9 @@ A couple's date is their village's first visit at which nothing is for judgment,
 
 The schedule ends with today's letter, which has just what's to be sent now, or from today. `requests` still lists everything, sent or not.
 
-**Once you've sent a request,** enter it under `sent`, with the obstacle that the schedule prints. **Remove that entry if the answer is no, or is that the record is lost.** Otherwise the schedule goes on waiting for it, and may give a date that can't be kept. Enter a lost record under `lost_records` too.
+**Once you've sent a request,** enter it under `sent`, with the obstacle that the schedule prints, or a tie's short form. **Remove that entry if the answer is no, or is that the record is lost.** Otherwise the schedule goes on waiting for it, and may give a date that can't be kept. Enter a lost record under `lost_records` too.
+
+**Remove a lost record's `sent` entry once it's answered, whatever the answer.** The entry doesn't say which certificates were asked for, so it covers all that the substitute lacks. If the date slips and another of them lapses, that one isn't asked for until the entry is removed or overdue.
 
 ## The diocese's rules
 [example/rules.json](example/rules.json) is an illustration, and isn't any diocese's law. Every member but `days_to_answer` is required.
@@ -71,6 +73,14 @@ See [example/register.json](example/register.json). Only `people` is required, a
 
 `check` prints the `obstacle` to enter for each permission that's needed. If the diocese waives a paper, its obstacle is as in `{"type": "paper", "kind": "baptism", "about": "caio"}`.
 
+**A tie can be entered as the diocese's letter gives it,** in `permissions` or in `sent`. For "blood, collateral line, fourth degree", the short form is:
+
+    {"type": "tie", "kind": "blood", "line": "collateral", "degree": 4}
+
+It stands for that couple's tie of that kind, line and degree, whoever the common ancestors are. The `line` is `direct` or `collateral`, and the `degree` is a whole number from 1, counted by the rules' method, as the reports print it. It needs both, and can't have `through`, `generations` or `marriage`, even for in-laws. It works as the full name that `check` and `schedule` print does, so a permission in one form answers a request that was sent in the other.
+
+**If a couple has two ties of the same kind, line and degree, enter their full names.** They may be in-laws alike through two marriages, for example. Each tie needs its own permission, and the short form doesn't say which is meant, so it counts for neither. `check` says so of such a permission, and the schedule goes on asking you to send such a request.
+
 ## Using the library
 Only src/main.stet reads or prints anything. A program beside it can do the same job, and use the results as data:
 
@@ -104,7 +114,7 @@ These hold for every input on which the library returns an answer. That it does 
 - It has every unknown parent in the ancestry of both, and of their earlier spouses, and calls no recorded parent unknown.
 
 **Of `Plan(rules, register)`,** which `check` and `requests` print
-- **Nothing stands in a ready couple's way.** Each way in which they're related is allowed, or is open to permission and has one. So is each unknown parent within the generations that have to be known above the partners themselves. Each earlier marriage was entered as ended in an accepted way, or the spouse's death is accepted and is shown without a waiver. Each paper that they need is on file, has a complete substitute or was waived. src/readiness.stet says this from the register and the rules alone.
+- **Nothing stands in a ready couple's way.** Each way in which they're related is allowed, or is open to permission and has one. A short form counts only if the records relate them in no way that it could also mean, at another distance or through another marriage. Each unknown parent within the generations that have to be known above the partners themselves is allowed or has a permission too. Each earlier marriage was entered as ended in an accepted way, or the spouse's death is accepted and is shown without a waiver. Each paper that they need is on file, has a complete substitute or was waived. src/readiness.stet says this from the register and the rules alone.
 - Each couple is assessed once, with the earliest visit first, and has the kinship above and just their earlier marriages to other people, each with its recorded spouse. Each marriage has the ending that was entered, unless the spouse's death is shown and that ending isn't, and then it ended by death.
 - No marriage to someone whose death is shown is an obstacle, and no paper is asked for it, though its in-law ties remain. No paper shows the death of someone who is about to marry, and no earlier marriage to them counts as ended by death.
 - They need each partner's required papers, and the diocese's paper for each marriage that ended in an accepted way, and no others. A death's paper is about the spouse.
@@ -112,27 +122,29 @@ These hold for every input on which the library returns an answer. That it does 
 - Each substitute that's open to a record lists just the certificates that it lacks, and just those of them whose records are lost.
 - The strictest rule that reaches a tie decides it, so closer kin in a line are never treated more leniently.
 - Their obstacles are all that the rules object to and nothing else, and each has the remedy that the rules give it.
-- No two of a couple's obstacles have the same name. An obstacle is cleared just when a permission has its name, is for that couple and is in force at the visit, except that none clears what's forbidden, or a marriage that hasn't ended in an accepted way.
+- A short form is a name of a tie that's an obstacle just when it has that tie's kind, line and degree, and no other tie of the couple's does.
+- No two of a couple's obstacles have the same name, in either form. An obstacle is cleared just when a permission has one of its names, is for that couple and is in force at the visit, except that none clears what's forbidden, or a marriage that hasn't ended in an accepted way.
 - A couple is ready just when every obstacle is cleared, and is referred just when papers alone won't clear the rest. Papers can clear a lost record only if some substitute lacks nothing that's lost too. It's assumed that witnesses can be found, and that a former spouse is alive until their death is entered or shown.
 - The request list has each open obstacle once, with its own couple, and nothing else.
 
 **Of `Schedule(rules, register)`,** which `schedule` prints
-- **A date can be kept.** Suppose that each request is sent when its step says and is granted within its days, that the witnesses are heard, and that nothing is entered but certificates, statements and permissions. Then nothing stands in the couple's way on their date, in the sense above. "Granted" means a permission that doesn't expire before the visit, or each certificate that was asked for, dated within those days. src/promises.stet says this.
+- **A date can be kept.** Suppose that each request is sent when its step says and is granted within its days, that the witnesses are heard, and that nothing is entered but certificates, statements and permissions. Then nothing stands in the couple's way on their date, in the sense above. "Granted" means a permission under one of the obstacle's names that doesn't expire before the visit, or each certificate that was asked for, dated within those days. src/promises.stet says this.
 - Each couple is there once, at their village's first visit that gives them a date, or at its last if none does.
-- They have each obstacle that's open at that visit, and no other, with the first step that fits it and the last day on which it was sent. Only a permission or a paper clears one, and never a sending.
+- They have each obstacle that's open at that visit, and no other, with the first step that fits it and the last day on which it was sent. A tie's sendings and answers count under either of its names. Only a permission or a paper clears one, and never a sending.
 - It's refused just when there's no `today` or no `days_to_answer`.
 
 ## What's only tested
 The proofs begin with entries and rules that have been read, and end with the `Plan` or the `Schedule`. So these are only tested:
 - Reading the two files, which mistakes are refused, and that someone whom no other entry names is in the tree too.
 - That a permission or a sent request may list a tie's ancestors in any order, and which permissions are called unused.
+- That the reports read the same for a tie's short form as for its full name.
 - That `check` does call a couple ready once their schedule has been followed, and that sending a request changes nothing that `check` or `requests` prints.
 - What goes in today's letter, and that a lost record's substitutes are tried in the rules' order.
 - The order of the schedule's couples, and of the requests, ties and gaps, which tie is shown as the closest, and the paths that are drawn.
 - The reports, and so that each status, tie, gap, request, date and step reaches the page, with its degree and what a substitute still needs, and that no two of a couple's requests read alike.
 - The command.
 
-src/model.tests is a plain model that calls none of the library's code. The statuses, the requests, the schedule and the printed reports are compared with it on drawn registers, under drawn rules, with both methods, papers and permissions. What a request says of a substitute with three certificates is checked with every mix of those on file and those lost. The paths are compared with another model on generated families. test/large.py checks 300 couples among 19,200 people in six intermarried villages, and schedules them over twelve visits to each. Each takes about a second or less.
+src/model.tests is a plain model that calls none of the library's code. The statuses, the requests, the schedule and the printed reports are compared with it on drawn registers, under drawn rules, with both methods, papers and permissions, and ties in both forms. What a request says of a substitute with three certificates is checked with every mix of those on file and those lost. The paths are compared with another model on generated families. test/large.py checks 300 couples among 19,200 people in six intermarried villages, with and without permissions in the short form, and schedules them over twelve visits to each. Each takes about a second or less.
 
 ## What's checked as it runs
 Rules that are built in code are held to the same conditions as a rules file, and the program panics if they break one. It also panics if it's given a person's position that's past the end of the family tree.
