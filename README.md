@@ -104,34 +104,55 @@ A `Plan` also has the `requests`. `Register(entries)` takes entries that were bu
 ## What's proved
 These hold for every input on which the library returns an answer. That it does return one, and doesn't refuse a sound register, is only tested.
 
-**Of `Register(entries)`**
-- Everyone in the family tree is linked to just the parents that their entry names. The marriages, couples, papers, permissions and sent requests are those that were entered, and so are the visits, but for those before today. Each couple has their village's earliest.
-- No marriage ended by death if both of its spouses are about to marry. Such a register is refused.
+**The register,** from `Register(entries)`
+- Everyone in the family tree has just the parents that their entry names.
+- The marriages, couples, papers, permissions and sent requests are those that were entered. So are the visits, but for those before today, and each couple is given their village's earliest.
+- A register is refused if a marriage ended by death and both of its spouses are about to marry.
 
-**Of the kinship between any two people**
-- They're given every tie that the records make, by blood, by adoption or as in-laws, and no other. Two people are kin just when two recorded lines of descent end at one ancestor and share nobody below. The search is never given a name.
+**The kinship of any two people**
+- They're given every tie that the records make, by blood, by adoption or as in-laws, and no other. They're kin just when two recorded lines of descent end at one ancestor and share nobody below. Names play no part.
 - Degrees follow the supplied method, and the kinship is the same whichever of the two is named first.
-- It has every unknown parent in the ancestry of both, and of their earlier spouses, and calls no recorded parent unknown.
+- Every unknown parent in their ancestry, or in an earlier spouse's, is listed, and no recorded parent is.
 
-**Of `Plan(rules, register)`,** which `check` and `requests` print
-- **Nothing stands in a ready couple's way.** Each way in which they're related is allowed, or is open to permission and has one. A short form counts only if the records relate them in no way that it could also mean, at another distance or through another marriage. Each unknown parent within the generations that have to be known above the partners themselves is allowed or has a permission too. Each earlier marriage was entered as ended in an accepted way, or the spouse's death is accepted and is shown without a waiver. Each paper that they need is on file, has a complete substitute or was waived. src/readiness.stet says this from the register and the rules alone.
-- Each couple is assessed once, with the earliest visit first, and has the kinship above and just their earlier marriages to other people, each with its recorded spouse. Each marriage has the ending that was entered, unless the spouse's death is shown and that ending isn't, and then it ended by death.
-- No marriage to someone whose death is shown is an obstacle, and no paper is asked for it, though its in-law ties remain. No paper shows the death of someone who is about to marry, and no earlier marriage to them counts as ended by death.
-- They need each partner's required papers, and the diocese's paper for each marriage that ended in an accepted way, and no others. A death's paper is about the spouse.
-- A paper is met just when there's a certificate that's in date, or a complete substitute that the diocese accepts. Its witnesses are different people, and none is one of the couple, the person whom it's about, or a spouse in the marriage that it's about.
-- Each substitute that's open to a record lists just the certificates that it lacks, and just those of them whose records are lost.
+**Who is ready,** from `Plan(rules, register)`, which `check` and `requests` print
+- **Nothing stands in a ready couple's way.** src/readiness.stet says this from the register and the rules alone:
+  - Each of their ties is allowed, or needs a permission and has one. A short form counts only if it can mean no other tie of theirs.
+  - Each unknown parent, within the generations that the rules ask for, is allowed, or needs a permission and has one. This covers the partners' ancestry, and not an earlier spouse's.
+  - Each earlier marriage ended in a way that the diocese accepts.
+  - Each paper that they need is met or was waived.
+- Each couple is assessed once, with the earliest visit first, on the kinship above and all of their earlier marriages to other people.
+- Their obstacles are all that the rules object to and nothing else. Each asks for a paper, a permission or a judgment, as the rules say.
 - The strictest rule that reaches a tie decides it, so closer kin in a line are never treated more leniently.
-- Their obstacles are all that the rules object to and nothing else, and each has the remedy that the rules give it.
-- A short form is a name of a tie that's an obstacle just when it has that tie's kind, line and degree, and no other tie of the couple's does.
-- No two of a couple's obstacles have the same name, in either form. An obstacle is cleared just when a permission has one of its names, is for that couple and is in force at the visit, except that none clears what's forbidden, or a marriage that hasn't ended in an accepted way.
-- A couple is ready just when every obstacle is cleared, and is referred just when papers alone won't clear the rest. Papers can clear a lost record only if some substitute lacks nothing that's lost too. It's assumed that witnesses can be found, and that a former spouse is alive until their death is entered or shown.
+- A couple is ready just when every obstacle is cleared. They're referred just when one that's left needs a permission or a judgment.
 - The request list has each open obstacle once, with its own couple, and nothing else.
 
-**Of `Schedule(rules, register)`,** which `schedule` prints
-- **A date can be kept.** Suppose that each request is sent when its step says and is granted within its days, that the witnesses are heard, and that nothing is entered but certificates, statements and permissions. Then nothing stands in the couple's way on their date, in the sense above. "Granted" means a permission under one of the obstacle's names that doesn't expire before the visit, or each certificate that was asked for, dated within those days. src/promises.stet says this.
+**Papers,** in a `Plan`
+- A couple needs each partner's required papers, and the diocese's paper for each marriage that ended in an accepted way, and no others. A death's paper is about the spouse.
+- A paper is met just when there's a certificate that's in date, or a complete substitute that the diocese accepts.
+- A substitute's witnesses are different people. None is one of the couple, the person whom the record is about, or a spouse in the marriage that it's about.
+- Each substitute that's open to a record lists just the certificates that it lacks, and which of those are lost.
+- A missing paper needs a permission just when its record is lost, and no substitute could be completed without another lost record. It's assumed that witnesses can be found.
+
+**A former spouse's death,** in a `Plan`
+- A death is *shown* when the rules accept death as an ending and its paper is met. A waiver doesn't show it.
+- Once it's shown, no marriage to that spouse is an obstacle or needs another paper, though the in-law ties remain. Each counts as ended by death, unless it has another accepted ending whose paper is met.
+- Until then, each marriage goes by the ending that was entered for it. So a couple may be referred, and have no date, though a death certificate alone would make them ready. That's so even if another marriage to the same spouse was entered as ended by death.
+- A former spouse who is about to marry never counts as dead, whatever paper is on file.
+
+**Permissions,** in a `Plan`
+- A permission clears an obstacle just when it names it, is for that couple and is in force at the visit. But none clears what's forbidden, or a marriage that hasn't ended in an accepted way.
+- No name, full or short, fits two of a couple's obstacles, so no permission clears two.
+- A short form names a tie just when it has that tie's kind, line and degree, and no other tie of the couple's does.
+
+**The schedule,** from `Schedule(rules, register)`, which `schedule` prints
+- **A date can be kept.** Nothing stands in a couple's way on their date, in the sense above, if all of these hold (src/promises.stet):
+  - Each request is sent when its step says, and the witnesses are heard.
+  - Each is granted in full, and the answer is dated within its days. That means a permission that doesn't expire before the visit, or every certificate that the request now lacks.
+  - Nothing is entered meanwhile but certificates, statements and permissions.
+- **A `sent` entry is taken on trust,** as having asked for all that the request now needs. For a lost record it may have asked for less, and then the date isn't assured, even if the diocese grants all that it was asked.
 - Each couple is there once, at their village's first visit that gives them a date, or at its last if none does.
-- They have each obstacle that's open at that visit, and no other, with the first step that fits it and the last day on which it was sent. A tie's sendings and answers count under either of its names. Only a permission or a paper clears one, and never a sending.
-- It's refused just when there's no `today` or no `days_to_answer`.
+- They have each obstacle that's open at that visit, and no other, with the first step that fits it and the last day on which it was sent. A tie's sendings and answers count in either form. Sending a request never clears it.
+- A schedule is refused just when there's no `today` or no `days_to_answer`.
 
 ## What's only tested
 The proofs begin with entries and rules that have been read, and end with the `Plan` or the `Schedule`. So these are only tested:
