@@ -19,3 +19,25 @@ Each of these was seen, and is as a ticket, NOTES.md or README.md has it, or isn
 7. **One village with no visit to come stops every report.** On the example, `--today 2027-03-11` refuses the register, even for `kinship`, until he removes Boa Vista's couple or enters another visit.
 8. **Learning more can undo a permission.** A couple has one for "both parents of A". Once A's father is entered, they're referred again for the mother.
 9. **A paper can be at `Send now.` for good.** If it lasts one month and the diocese takes 45 days, the couple has no date at any visit, and the report doesn't say why.
+
+## 2027-01-09, a second look
+**No bug was found.** This review went where the one above didn't, on the built program:
+- **Whole parishes:** 3,000 drawn registers with 30,210 couples were compared with a model that was written for this review. Each had up to 25 couples in three villages, drawn rules, and many dates at a month's end, leap days among them. The statuses, dates, steps, names to enter, order of the couples and today's letter all agreed. So did the degree of every path that was printed, whose links were all in the records.
+- **Deep records:** small communities that intermarried for centuries. With 3,750 people in 15 overlapping generations, 30 couples took 6 s and 170 MB. With 12 generations or fewer it was about a second at most. One line of 20,000 generations worked too.
+- **Families and papers:** adoption by grandparents or a stepfather, entries that contradict each other, papers entered about the wrong subject, and answers from the diocese that don't help.
+- **The command and the library:** ids that look like options or commands, malformed dates, repeated options, and README.md's library example.
+
+### For the owner to decide
+These are besides the nine above, and on the same terms. The worst are first. Each starts on 2027-01-09, with visits on 03-20, 07-20 and 11-20, and under rules that allow unknown ancestry.
+
+10. **Someone is freed by the death of a spouse who has since been a witness.** A's marriage to T has no ending. T's death record is lost, and two witnesses vouched for it in 2020. On 2026-12-01, T is one of the two witnesses for A's lost baptism record. The couple is ready, with no warning, because T counts both as dead and as a witness. Likewise, a statement of 2026 counts from someone whose death certificate is of 2010. One of the entries has to be wrong. Should the report say so?
+11. **A couple who were refused are given a date again.** First cousins sent for permission on 01-09, and the answer on 02-20 is no. The priest removes the `sent` entry, as README.md says. The schedule then gives them 07-20, and the refused request is in today's letter. Nothing can record a refusal, so that goes on until he removes the couple, which README.md doesn't tell him to do.
+12. **Waiting for a judgment can cost a couple a visit that they could have made.** A is divorced, so the couple has no date, and their baptism records are timed for the last visit: `Send from 2027-05-20`. The annulment and its paper come on 03-10, within the 60 days. It's then too late for the baptism records, and they get 07-20. Had those gone in the first letter, they'd be ready on 03-20.
+13. **An answer that's out of date is still awaited.** He sends for a baptism record on 01-25, and on 02-01 gets and enters a certificate dated 2026-08-01. The schedule says that it isn't in date, but keeps 03-20 and `due by 2027-02-24`, and has nothing to send. On 02-25 the date slips to 07-20. He could have asked again until 02-18, but README.md doesn't list this among the times to remove a `sent` entry.
+14. **Some slips in entering a paper or a permission get no warning.** Each makes him ask for what he already has, and can cost a visit.
+    - `schedule` has none of `check`'s warnings. On 02-01, cousins whose permission was typed with degree 3 for 4 are just given 07-20.
+    - No report mentions a permission whose partners aren't a couple, as when one id is a namesake's.
+    - Nor does any mention a death certificate that's entered as about the marriage, or an annulment's as about the partner.
+15. **With `--register` twice, the first file is ignored without a word.** A priest who keeps a file for each village would get a request list for just the last one.
+16. **A substitute for a marriage's record can't use a person's certificate.** Say that the rules take the baptism certificate for a lost nullity record, since an annulment is noted on it. `check` asks for "the baptism certificate" though both spouses' are on file. It counts only if it's entered as about the marriage, and neither the report nor README.md says so.
+17. **A birth parent who is also in `adopted_by` doubles a tie.** A is adopted by her stepfather and her mother together. She and her first cousin are then shown as related by adoption as well as by blood, along the same path. If an earlier spouse T was adopted by their own mother B, the in-law path in the letter reads `T -> B and B`.
