@@ -1,6 +1,8 @@
 // These tests run the real main on a simulated machine.
 import server/scenarios { CommandResult, run_command, start_command, write_file }
-import ./samples
+import ./papers { Paper }
+import ./register { CoupleEntry, Entries }
+import ./samples { ana_and_beto, given, issued, marriage }
 
 const files = "--rules rules.json --register register.json"
 const example_register: [u8] = embed "../example/register.json"
@@ -178,4 +180,65 @@ test "mixed-up files are refused or reported on, without a panic" (
   diocese = rules.read(with_words_swapped(samples.rules_json, one, in_diocese)) catch _ { return }
   records = register.read(with_words_swapped(example_register, one, in_records)) catch _ { return }
   expect report.everything(diocese, records, Plan(diocese, records)).contains("REQUESTS TO")
+}
+
+// Runs a command on these entries, under rules that ask for no ancestry.
+fn expect_result(entries: Entries, command: Str, expected: CommandResult) {
+  with_register(json.encode(entries), () => {
+    write_file("rules.json", json.encode(samples.rules_without_ancestry()))
+    expect run_command("{files} {command}") == expected
+  })
+}
+
+const commands: List<Text> = ["check", "requests", "schedule", "kinship ana beto"]
+
+// Two witnesses vouch for Tito's death on this day, and he vouches for Ana's baptism on December 1.
+fn with_tito_as_witness(day: Str) -> Entries {
+  Entries {
+    ..ana_and_beto(),
+    marriages: [marriage("ana", "tito")],
+    certificates: [issued("baptism", "beto", "2026-12-01")],
+    lost_records: [Paper { kind: "death", about: "tito" }, Paper { kind: "baptism", about: "ana" }],
+    statements: [
+      given("death", "tito", "wal", day),
+      given("death", "tito", "xavi", day),
+      given("baptism", "ana", "tito", "2026-12-01"),
+      given("baptism", "ana", "wal", "2026-12-01"),
+    ],
+  }
+}
+
+test "every command refuses a register in which someone is a witness after their death"
+    with scenarios {
+  message = `"tito" has a death paper dated 2020-05-01, but gave a statement on 2026-12-01`
+  expect_result(
+    with_tito_as_witness("2020-05-01"),
+    "--today 2027-01-09 {each(commands)}",
+    refusal("register.json: {message}"),
+  )
+}
+
+test "every command refuses a register in which a partner has a death paper" with scenarios {
+  var entries = ana_and_beto()
+  entries.certificates = [
+    issued("baptism", "ana", "2026-12-01"),
+    issued("baptism", "beto", "2026-12-01"),
+    issued("death", "beto", "2020-01-01"),
+  ]
+  expect_result(
+    entries,
+    "{each("", "--today 2027-01-09 ")}{each(commands)}",
+    refusal(`register.json: "beto" has a death paper dated 2020-01-01, but is in "couples"`),
+  )
+}
+
+test "a register is refused if a former spouse with a death paper is engaged" with scenarios {
+  var entries = samples.rita_and_caio(:divorce)
+  entries.couples.push(CoupleEntry { partners: ["tito", "clara"], village: "Boa Vista" })
+  entries.certificates.push(issued("death", "tito", "2026-12-02"))
+  expect_result(
+    entries,
+    "requests",
+    refusal(`register.json: "tito" has a death paper dated 2026-12-02, but is in "couples"`),
+  )
 }

@@ -1,12 +1,12 @@
 import ./marriages { Ending, MarriageEntry }
 import ./model
-import ./papers { Certificate, PaperRule, Statement }
+import ./papers { PaperRule, Statement }
 import ./people { PersonEntry }
 import ./parishes { Parish, parish, parish_on_a_day }
 import ./permissions { SentRequest, ShortTieName, TieName }
 import ./register { CoupleEntry, Entries, Visit }
 import ./samples {
-  certificate, engaged, example_rules, fourth_degree, marriage, rita_and_caio,
+  certificate, engaged, example_rules, fourth_degree, issued, marriage, rita_and_caio,
   rules_without_ancestry, statement, strangers,
 }
 
@@ -855,10 +855,6 @@ const cousins_tie: ObstacleName =
   :tie(TieName { kind: :blood, through: ["rosa", "jose"], generations: [2, 2] })
 
 fn baptism_of(about: Str) -> ObstacleName { :paper(Paper { kind: "baptism", about }) }
-
-fn issued(kind: Str, about: Str, day: Str) -> Certificate {
-  Certificate { kind, about, issued: samples.date(day) }
-}
 
 fn sent_on(day: Str, partners: [Id; 2], obstacle: ObstacleName) -> SentRequest {
   SentRequest { partners, obstacle, date: samples.date(day) }

@@ -96,3 +96,24 @@ pub fn rita_and_caio(ending: Ending?) -> Entries {
     certificates: [certificate("baptism", "rita"), certificate("baptism", "caio")],
   }
 }
+
+// Ana and Beto are engaged, and have no papers. The priest comes to Nazaré three times.
+pub fn ana_and_beto() -> Entries {
+  Entries {
+    people: "Ana Beto Tito Wal Xavi".words()
+      .map(name => PersonEntry { id: name.lower_ascii(), name }),
+    visits: ["03-20", "07-20", "11-20"].map(day => Visit {
+      village: "Nazaré",
+      date: date("2027-{day}"),
+    }),
+    couples: [CoupleEntry { partners: ["ana", "beto"], village: "Nazaré" }],
+  }
+}
+
+pub fn issued(kind: Str, about: Str, day: Str) -> Certificate {
+  Certificate { kind, about, issued: date(day) }
+}
+
+pub fn given(kind: Str, about: Str, witness: Str, day: Str) -> Statement {
+  Statement { kind, about, witness, given: date(day) }
+}
