@@ -3,7 +3,7 @@
 import time { Date }
 import ./assessment { Status }
 import ./degrees { Line }
-import ./entries { Id }
+import ./entries { Id, Label }
 import ./family { Unknown }
 import ./kinship { Kind }
 import ./marriages { Ending, MarriageEntry }
@@ -193,6 +193,29 @@ fn ending_paper(rules: Rules, former: Former, ending: Ending?) -> Paper? {
     kind: rule.paper,
     about: if ending == :death { former.spouse } else { former.marriage.id },
   }
+}
+
+// The kind that death papers have, if the rules make any.
+pub fn death_kind(rules: Rules) -> Label? {
+  rule = try rules.accepted_endings.first_where(rule => rule.ending == :death)
+  if rules.required_papers.has(rule.paper) { none } else { rule.paper }
+}
+
+// The dates of a person's death papers.
+pub fn death_dates(rules: Rules, entries: Entries, id: Str) -> List<Date> {
+  kind = death_kind(rules)
+  entries.certificates.filter(one => one.about == id and one.kind == kind).map(one => one.issued)
+    + entries.statements.filter(one => one.about == id and one.kind == kind).map(one => one.given)
+}
+
+// Everyone with a death paper who is engaged, or is a witness afterwards.
+pub fn dead_and_alive(rules: Rules, entries: Entries) -> List<Id> {
+  entries.people.map(person => copy person.id).filter(id => {
+    death_dates(rules, entries, id).any(dated => {
+      entries.couples.any(couple => couple.partners.has(id))
+        or entries.statements.any(one => one.witness == id and one.given > dated)
+    })
+  })
 }
 
 // The couple's earlier marriages that count as ended by death, whatever ending was entered.

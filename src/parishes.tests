@@ -113,6 +113,22 @@ fn Dice.add_papers(edit self, edit entries: Entries, ids: [Id]) {
   }
 }
 
+// A register is refused if someone is both dead and alive. So the living lose their death papers,
+// and take the place of any witness who had died.
+fn Dice.part_living_from_dead(edit self, diocese: Rules, edit entries: Entries, ids: [Id]) {
+  living =
+    ids.filter(id => entries.couples.any(couple => couple.partners.has(id)) or @rng.chance(0.4))
+  kind = model.death_kind(diocese)
+  entries.certificates.retain(one => one.kind != kind or not living.has(one.about))
+  entries.statements.retain(one => one.kind != kind or not living.has(one.about))
+  before = copy entries
+  for edit statement in entries.statements {
+    if model.death_dates(diocese, before, statement.witness).any(dated => dated < statement.given) {
+      statement.witness = @pick(living)
+    }
+  }
+}
+
 // Most are for a real obstacle of the couple that they name, and are in force.
 fn Dice.some_permission(edit self, entries: Entries, take permission: Permission) -> Permission {
   var drawn = permission
@@ -171,6 +187,7 @@ pub fn parish(seed: Int) -> Parish {
 
   samples.annul_impossible_deaths(edit entries)
   dice.add_papers(edit entries, ids)
+  dice.part_living_from_dead(diocese, edit entries, ids)
   for couple in copy entries.couples {
     for obstacle, _ in model.obstacles_of(diocese, entries, couple) {
       if dice.rng.chance(0.3) { continue }
@@ -234,4 +251,20 @@ pub fn parish_on_a_day(seed: Int) -> (Parish, Date) {
   for edit sent in drawn.entries.sent { dice.shorten(drawn.rules, edit sent.obstacle) }
   for edit held in drawn.entries.permissions { dice.shorten(drawn.rules, edit held.obstacle) }
   (drawn, today)
+}
+
+// A parish with one more certificate or statement, which may be about anyone and from anyone.
+pub fn parish_with_stray_paper(seed: Int) -> Parish {
+  var drawn = parish(seed), dice = Dice { rng: random.new(~seed) }
+  ids = drawn.entries.people.map(person => copy person.id)
+  kind = dice.pick(paper_kinds)
+  about = dice.pick(ids + drawn.entries.marriages.map(marriage => copy marriage.id))
+  day = dice.some_day()
+  if dice.rng.chance(0.4) {
+    drawn.entries.certificates.push(Certificate { kind, about, issued: day })
+  } else {
+    drawn.entries.statements.push(Statement { kind, about, witness: dice.pick(ids), given: day })
+  }
+
+  drawn
 }

@@ -1,5 +1,6 @@
 // The library's entry point: where every couple stands, and what to ask of the diocese.
 import ./assessment { Assessment, Finding }
+import ./deaths
 import ./readiness
 import ./register { Couple, Register, is_engaged }
 import ./rules { Rules }
@@ -57,6 +58,8 @@ fn requests_for(couples: [Assessment]) -> List<Request> {
 }
 
 pub fn Plan.new(rules: Rules, register: Register) -> Plan {
+  claim succeeds == deaths.are_believable(rules, register)
+
   // Each couple in the register is assessed once, and nobody else is.
   claim is_permutation(result.couples.map(assessed => assessed.couple), register.couples)
   claim are_in_visit_order(result.couples.map(assessed => assessed.couple))

@@ -1,6 +1,7 @@
 // Finds the first visit at which each couple could marry, and what has to be done by then.
 import time { Date }
 import ./assessment { Assessment }
+import ./deaths
 import ./promises
 import ./register { Couple, Register, has_visit }
 import ./rules { Rules }
@@ -93,7 +94,10 @@ fn best_outlook(rules: Rules, register: Register, timing: Timing, couple: Couple
 }
 
 pub fn Schedule.new(rules: Rules, register: Register) -> Schedule {
-  claim succeeds == (register.today is not none and rules.days_to_answer is not none)
+  claim succeeds
+    == (register.today is not none
+      and rules.days_to_answer is not none
+      and deaths.are_believable(rules, register))
   claim if succeeds {
     register.today == result.timing.today and rules.days_to_answer == result.timing.days_to_answer
   }
