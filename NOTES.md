@@ -2,6 +2,7 @@
 
 ## Open questions about the spec
 1. What should a tie's short form stand for if the couple has two ties of that kind, line and degree? They may be first cousins and also a great-uncle and his great-niece, or be in-laws alike through two marriages. Clearing both would break rule 4, and choosing one would be a guess. So for now it names neither, in `permissions` or in `sent`, even if the other has a permission of its own. `check` says why the permission isn't used, and the priest enters the full name.
+2. Is a partner's certificate a death paper if the rules also take its kind in place of a required record of theirs that's lost? One kind, such as a civil extract, could both show a death and stand in for a baptism. The schedule then asks for it, and refusing the register once it came would break rule 11. So for now that certificate isn't a death paper, though the ticket excepts only the kinds in `required_papers`. A statement of that kind still is one, and so is the certificate if no such record is lost.
 
 ## Rules that must always hold
 1. No couple is called ready while a family tie, an earlier marriage or a missing paper still stands in their way.
@@ -14,11 +15,12 @@
 8. An earlier marriage stops holding a couple up only when it ended in a way that the diocese accepts, and the paper for that is met or, for the ending that was entered, waived.
 9. Nobody is freed by the death of someone who is about to marry.
 10. Nobody counts as a witness for their own wedding, their own record or their own marriage.
-11. If each request is sent when the schedule says and granted within its days, and the witnesses are heard, the couple is ready on the date that it gives.
+11. If each request is sent when the schedule says and granted within its days, and the witnesses are heard, the couple is ready on the date that it gives, unless rule 16 then refuses the register because a former spouse was a witness after the date of the death record that came.
 12. Everything that holds a couple up at that visit is in their schedule, with a step.
 13. Sending a request clears nothing, and changes nothing that `check` or `requests` prints.
 14. Entering a tie in the short form gives the same reports as entering its full name, unless it fits another of the couple's ties too.
 15. A register that has no short form gives the same reports as it did before there was one.
+16. No report is made from a register in which someone with a death paper is engaged, or is a witness afterwards.
 
 ## Other rules that a user would notice
 - "Ready" covers family ties, earlier marriages and papers, and not age, religion, vows or consent.
@@ -39,7 +41,7 @@
 - If two permissions are in force for one obstacle, the one that was entered first clears it, and the report says so of the other.
 - A tie is by adoption if any link in it is. An adoptive parent leaves the birth parents unknown, and their own ancestry has to be known as a birth parent's does.
 - An earlier spouse's relatives, by blood or adoption, are in-laws however the marriage ended. A parent's marriage makes no tie, so stepsiblings have none.
-- A former spouse's death record is asked for only if the marriage was entered as ended by death. Otherwise one that's out of date, an incomplete substitute or a record of someone who is engaged isn't mentioned.
+- A former spouse's death record is asked for only if the marriage was entered as ended by death. Otherwise one that's out of date, or an incomplete substitute, isn't mentioned.
 - A death that's shown replaces an entered ending whose paper was only waived, and the report then calls that waiver unused.
 - A couple's own earlier marriage to each other, such as a civil one, isn't an obstacle.
 - `check` shows every tie that's an obstacle, but only the closest of those that are allowed, by the diocese's method, and counts the rest.

@@ -71,6 +71,10 @@ See [example/register.json](example/register.json). Only `people` is required, a
 
 **When a former spouse has died,** enter the paper for their death. If the rules accept death as an ending, and there's a certificate that's in date or a complete substitute, every earlier marriage to that spouse is checked and reported as if it had been entered as ended by death. In-law ties remain, and a waiver doesn't show a death. A marriage keeps the ending that was entered if that's accepted and its own paper is met, or if the spouse is in one of the `couples`, and so is alive.
 
+**Nobody can be both dead and alive.** A *death paper* is a certificate or a statement about a person, of the kind that the rules accept for a death, unless that kind is in `required_papers`. It needn't be in date, or be enough. Every command refuses the register, and gives the person's id, if someone with a death paper is in a couple, or gave any statement on a later day than that paper's. A partner's certificate isn't a death paper if the rules take it in place of a required record of theirs that's lost.
+
+Only those papers and their dates are compared. The register has no day of death, so someone who was a witness after dying, but no later than their first death paper, isn't noticed. Nor is a witness whose death is only entered as a marriage's `ending`, as a lost record or as a waiver.
+
 `check` prints the `obstacle` to enter for each permission that's needed. If the diocese waives a paper, its obstacle is as in `{"type": "paper", "kind": "baptism", "about": "caio"}`.
 
 **A tie can be entered as the diocese's letter gives it,** in `permissions` or in `sent`. For "blood, collateral line, fourth degree", the short form is:
@@ -99,7 +103,7 @@ fn main() {
 }
 ```
 
-A `Plan` also has the `requests`. `Register(entries)` takes entries that were built in code, and both it and `register.read` may be given `today`, which `Schedule(rules, register)` needs. `records.kinship(one, other)` relates any two people, and src/report.stet puts results into words.
+A `Plan` also has the `requests`. `Register(entries)` takes entries that were built in code, and both it and `register.read` may be given `today`, which `Schedule(rules, register)` needs. A `Plan`, a `Schedule` and the kinship report fail with a `Mistake` if someone is both dead and alive, since that depends on the rules. `records.kinship(one, other)` relates any two people, and src/report.stet puts results into words.
 
 ## What's proved
 These hold for every input on which the library returns an answer. That it does return one, and doesn't refuse a sound register, is only tested.
@@ -108,6 +112,9 @@ These hold for every input on which the library returns an answer. That it does 
 - Everyone in the family tree has just the parents that their entry names.
 - The marriages, couples, papers, permissions and sent requests are those that were entered. So are the visits, but for those before today, and each couple is given their village's earliest.
 - A register is refused if a marriage ended by death and both of its spouses are about to marry.
+
+**The dead and the living**
+- No `Plan`, `Schedule` or kinship report is made if someone with a death paper is in a couple, or gave a statement on a later day. A `Plan` or a kinship report is refused for no other reason.
 
 **The kinship of any two people**
 - They're given every tie that the records make, by blood, by adoption or as in-laws, and no other. They're kin just when two recorded lines of descent end at one ancestor and share nobody below. Names play no part.
@@ -152,14 +159,14 @@ These hold for every input on which the library returns an answer. That it does 
 - **A `sent` entry is taken on trust,** as having asked for all that the request now needs. For a lost record it may have asked for less, and then the date isn't assured, even if the diocese grants all that it was asked.
 - Each couple is there once, at their village's first visit that gives them a date, or at its last if none does.
 - They have each obstacle that's open at that visit, and no other, with the first step that fits it and the last day on which it was sent. A tie's sendings and answers count in either form. Sending a request never clears it.
-- A schedule is refused just when there's no `today` or no `days_to_answer`.
+- A schedule is refused just when there's no `today` or no `days_to_answer`, or someone is both dead and alive.
 
 ## What's only tested
 The proofs begin with entries and rules that have been read, and end with the `Plan` or the `Schedule`. So these are only tested:
 - Reading the two files, which mistakes are refused, and that someone whom no other entry names is in the tree too.
 - That a permission or a sent request may list a tie's ancestors in any order, and which permissions are called unused.
 - That the reports read the same for a tie's short form as for its full name.
-- That `check` does call a couple ready once their schedule has been followed, and that sending a request changes nothing that `check` or `requests` prints.
+- That `check` does call a couple ready once their schedule has been followed, unless a death record came that's dated before that person's own statement, and that sending a request changes nothing that `check` or `requests` prints.
 - What goes in today's letter, and that a lost record's substitutes are tried in the rules' order.
 - The order of the schedule's couples, and of the requests, ties and gaps, which tie is shown as the closest, and the paths that are drawn.
 - The reports, and so that each status, tie, gap, request, date and step reaches the page, with its degree and what a substitute still needs, and that no two of a couple's requests read alike.

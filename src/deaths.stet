@@ -1,5 +1,7 @@
 // Compares the papers that say someone has died with the entries that show them alive.
 import time { Date }
+import ./entries { Mistake }
+import ./papers { Certificate, Paper, Statement }
 import ./register { Register }
 import ./rules { Rules }
 
@@ -10,19 +12,34 @@ spec fn is_for_the_dead(rules: Rules, kind: Str) -> Bool {
   }
 }
 
-spec fn is_alive_after(register: Register, id: Str, day: Date) -> Bool {
-  (any couple in register.couples {
+spec fn is_partner(register: Register, id: Str) -> Bool {
+  any couple in register.couples {
     any partner in couple.wedding.partners { partner == id }
-  })
-    or any statement in register.archive.statements {
-      statement.witness == id and statement.given > day
-    }
+  }
+}
+
+// A schedule may ask for such a certificate, and its date has to be kept once that has come.
+spec fn is_partners_substitute(rules: Rules, register: Register, certificate: Certificate) -> Bool {
+  is_partner(register, certificate.about) and any kind in rules.required_papers {
+    register.archive.lost.has(Paper { kind, about: certificate.about })
+      and rules.papers.get(kind) is some(rule)
+      and any substitute in rule.substitutes { substitute.certificates.has(certificate.kind) }
+  }
+}
+
+spec fn is_alive_after(register: Register, id: Str, day: Date) -> Bool {
+  is_partner(register, id) or any statement in register.archive.statements {
+    statement.witness == id and statement.given > day
+  }
 }
 
 // Whether nobody with a death paper is engaged, or is a witness afterwards.
 pub spec fn are_believable(rules: Rules, register: Register) -> Bool {
+  opaque
+
   (every certificate in register.archive.certificates {
-    if is_for_the_dead(rules, certificate.kind) {
+    if is_for_the_dead(rules, certificate.kind)
+        and not is_partners_substitute(rules, register, certificate) {
       not is_alive_after(register, certificate.about, certificate.issued)
     }
   })
@@ -31,4 +48,71 @@ pub spec fn are_believable(rules: Rules, register: Register) -> Bool {
         not is_alive_after(register, statement.about, statement.given)
       }
     }
+}
+
+fn partner_ids(register: Register) -> Set<Text> {
+  claim every id: Text { result.has(id) == is_partner(register, id) }
+
+  var ids = Set<Text>()
+  for couple in register.couples {
+    for partner in couple.wedding.partners { ids.add(partner) }
+  }
+
+  ids
+}
+
+// The last day on which each witness gave a statement.
+fn last_heard(statements: [Statement]) -> Map<Text, Date> {
+  claim every statement in statements {
+    result.get(statement.witness) is some(day) and statement.given <= day
+  }
+
+  claim every witness, day in result {
+    any statement in statements { statement.witness == witness and statement.given == day }
+  }
+
+  var days = Map<Text, Date>()
+  for statement in statements {
+    if days.get(statement.witness) is some(day) and day > statement.given { continue }
+    days[statement.witness] = statement.given
+  }
+
+  days
+}
+
+fn replaces_lost_record(rules: Rules, register: Register, certificate: Certificate) -> Bool {
+  rules.required_papers.any(kind => {
+    rules.papers[kind].substitutes.any(substitute => substitute.certificates.has(certificate.kind))
+      and register.archive.lost.has(Paper { kind, about: certificate.about })
+  })
+}
+
+fn check_paper(about: Str, dated: Date, engaged: Set<Text>, heard: Map<Text, Date>) {
+  if engaged.has(about) { fail Mistake.engaged_after_death(about, dated) }
+  if heard.get(about) is some(given) and given > dated {
+    fail Mistake.witness_after_death(about, dated, given)
+  }
+}
+
+// Which papers show a death depends on the rules, so a register can't check this alone.
+pub fn check(rules: Rules, register: Register) {
+  claim succeeds == are_believable(rules, register)
+
+  accepted = rules.accepted_endings.first_where(accepted => accepted.ending == :death) else return
+  if rules.required_papers.has(accepted.paper) { return }
+  engaged = partner_ids(register)
+  heard = last_heard(register.archive.statements)
+  for certificate in register.archive.certificates {
+    if certificate.kind != accepted.paper { continue }
+    if engaged.has(certificate.about) and replaces_lost_record(rules, register, certificate) {
+      continue
+    }
+
+    check_paper(certificate.about, certificate.issued, engaged, heard)
+  }
+
+  for statement in register.archive.statements {
+    if statement.kind != accepted.paper { continue }
+    check_paper(statement.about, statement.given, engaged, heard)
+  }
 }

@@ -2,6 +2,66 @@ import ./entries { Mistake }
 import ./model
 import ./parishes { Parish, parish_with_stray_paper }
 import ./plan { Plan }
+import ./register { Entries }
+import ./samples { ana_and_beto, example_rules, given, issued }
+
+fn check_entries(entries: Entries, diocese: Rules = example_rules()) {
+  check(diocese, Register(entries))
+}
+
+test "a witness may speak until the day of their earliest death paper, of either sort" {
+  var entries = ana_and_beto()
+  (certified, vouched) = each(("2020-05-01", "2026-01-01"), ("2026-01-01", "2020-05-01"))
+  entries.certificates = [issued("death", "tito", certified)]
+  entries.statements = [
+    given("death", "tito", "wal", vouched),
+    given("baptism", "ana", "tito", "2020-05-01"),
+  ]
+  expect check_entries(entries) succeeds
+
+  entries.statements.insert(each(0, 2), given("unheard of", "wal", "tito", "2020-05-02"))
+  expect check_entries(entries) fails Mistake.witness_after_death("tito", _, _)
+}
+
+test "a death paper needn't be in date, or be enough" {
+  var diocese = example_rules(), entries = ana_and_beto()
+  diocese.papers["death"].valid_months = 1
+  if each(true, false) {
+    entries.certificates = [issued("death", "beto", each("1990-01-01", "2999-01-01"))]
+  } else {
+    entries.statements = [given("death", "beto", each("wal", "ana", "beto"), "2020-01-01")]
+  }
+
+  expect check_entries(entries, diocese) fails Mistake.engaged_after_death("beto", _)
+}
+
+test "a kind makes no death papers if it's required, or if the rules don't accept it for a death" {
+  var diocese = example_rules(), entries = ana_and_beto()
+  entries.certificates = [issued("death", "beto", "2020-01-01")]
+  match each("required", "another kind", "not accepted") {
+    "required" => diocese.required_papers.push("death")
+    "another kind" => diocese.accepted_endings[0].paper = "nullity"
+    else => diocese.accepted_endings[0].ending = :divorce
+  }
+
+  expect check_entries(entries, diocese) succeeds
+}
+
+test "a certificate that stands in for a partner's lost record isn't a death paper" {
+  var diocese = example_rules(), entries = ana_and_beto()
+  diocese.papers["civil extract"] = papers.PaperRule {}
+  diocese.accepted_endings[0].paper = "civil extract"
+  diocese.papers["baptism"].substitutes = [papers.Substitute { certificates: ["civil extract"] }]
+  entries.certificates = [issued("civil extract", "beto", "2027-01-05")]
+  entries.lost_records = [Paper { kind: "baptism", about: "ana" }]
+  expect check_entries(entries, diocese) fails Mistake.engaged_after_death("beto", _)
+
+  entries.lost_records.push(Paper { kind: "baptism", about: "beto" })
+  expect check_entries(entries, diocese) succeeds
+
+  entries.statements = [given("civil extract", "beto", "wal", "2027-01-05")]
+  expect check_entries(entries, diocese) fails Mistake.engaged_after_death("beto", _)
+}
 
 // Returns whether the parish is refused, once that's been compared with the model.
 fn is_refused(seed: Int) -> Bool {
@@ -19,4 +79,8 @@ fn is_refused(seed: Int) -> Bool {
 
 test "a parish is refused just if someone is both dead and alive, under any rules" (seed: Int) {
   _ = is_refused(seed)
+}
+
+test "some drawn parishes are refused, and most aren't" {
+  expect 10 <= List.filled_by(300, seed => is_refused(seed)).count(refused => refused) < 150
 }

@@ -23,6 +23,8 @@ pub type Mistake =
   | no_visit(village: Text, today: Date?)
   | in_two_couples(Text)
   | dead_spouse_is_engaged(marriage: Text)
+  | engaged_after_death(id: Text, dated: Date)
+  | witness_after_death(id: Text, dated: Date, given: Date)
 
 pub fn Mistake.message(self) -> Text {
   match self {
@@ -38,5 +40,9 @@ pub fn Mistake.message(self) -> Text {
     :in_two_couples(id) => "\"{id}\" is in two couples"
     :dead_spouse_is_engaged(marriage) =>
       "the marriage \"{marriage}\" ended by death, but both of its spouses are in \"couples\""
+    :engaged_after_death(id, dated) =>
+      "\"{id}\" has a death paper dated {dated}, but is in \"couples\""
+    :witness_after_death(id, dated, given) =>
+      "\"{id}\" has a death paper dated {dated}, but gave a statement on {given}"
   }
 }

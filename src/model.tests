@@ -201,10 +201,27 @@ pub fn death_kind(rules: Rules) -> Label? {
   if rules.required_papers.has(rule.paper) { none } else { rule.paper }
 }
 
+// Whether a certificate of this paper would be a death paper. A partner's isn't if it can stand in
+// for a lost record that they need.
+pub fn certifies_death(rules: Rules, entries: Entries, paper: Paper) -> Bool {
+  is_engaged = entries.couples.any(couple => couple.partners.has(paper.about))
+  stand_ins = entries.lost_records
+    .filter(
+      lost => is_engaged and lost.about == paper.about and rules.required_papers.has(lost.kind)
+    )
+    .flat_map(lost => rules.papers[lost.kind].substitutes.flat_map(one => copy one.certificates))
+  paper.kind == death_kind(rules) and not stand_ins.has(paper.kind)
+}
+
 // The dates of a person's death papers.
 pub fn death_dates(rules: Rules, entries: Entries, id: Str) -> List<Date> {
   kind = death_kind(rules)
-  entries.certificates.filter(one => one.about == id and one.kind == kind).map(one => one.issued)
+  entries.certificates
+      .filter(
+        one => one.about == id
+          and certifies_death(rules, entries, Paper { kind: one.kind, about: one.about })
+      )
+      .map(one => one.issued)
     + entries.statements.filter(one => one.about == id and one.kind == kind).map(one => one.given)
 }
 

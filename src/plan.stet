@@ -61,44 +61,63 @@ pub fn Plan.new(rules: Rules, register: Register) -> Plan {
   claim succeeds == deaths.are_believable(rules, register)
 
   // Each couple in the register is assessed once, and nobody else is.
-  claim is_permutation(result.couples.map(assessed => assessed.couple), register.couples)
-  claim are_in_visit_order(result.couples.map(assessed => assessed.couple))
-  claim every assessed in result.couples {
-    assessed.is_right(rules, register) and assessed.has_distinct_names()
+  claim if succeeds {
+    is_permutation(result.couples.map(assessed => assessed.couple), register.couples)
   }
 
-  claim every assessed in result.couples {
-    if assessed.status == :ready {
-      readiness.nothing_stands_in_the_way(rules, register, assessed.couple)
+  claim if succeeds {
+    are_in_visit_order(result.couples.map(assessed => assessed.couple))
+  }
+
+  claim if succeeds {
+    every assessed in result.couples {
+      assessed.is_right(rules, register) and assessed.has_distinct_names()
+    }
+  }
+
+  claim if succeeds {
+    every assessed in result.couples {
+      if assessed.status == :ready {
+        readiness.nothing_stands_in_the_way(rules, register, assessed.couple)
+      }
     }
   } by {
     readiness.ready_means_free_to_marry(rules, register, assessed)
   }
 
   // Nobody is sent to look for a paper that can't be had, or referred for one that can.
-  claim every assessed in result.couples { assessed.asks_for_what_can_be_had(rules, register) } by {
+  claim if succeeds {
+    every assessed in result.couples { assessed.asks_for_what_can_be_had(rules, register) }
+  } by {
     assessment.papers_asked_for_can_be_had(rules, register, assessed)
   }
 
   // Nobody is held up by a marriage to someone whose death is shown.
-  claim every assessed in result.couples { assessed.waits_on_no_dead_spouse(rules, register) } by {
+  claim if succeeds {
+    every assessed in result.couples { assessed.waits_on_no_dead_spouse(rules, register) }
+  } by {
     assessment.dead_spouses_hold_nobody_up(rules, register, assessed)
   }
 
   // Nobody is freed by the death of someone who is about to marry.
-  claim every assessed in result.couples {
-    every marriage in assessed.facts.earlier_marriages {
-      if marriage.ending == :death { not is_engaged(register.couples, marriage.spouse) }
+  claim if succeeds {
+    every assessed in result.couples {
+      every marriage in assessed.facts.earlier_marriages {
+        if marriage.ending == :death { not is_engaged(register.couples, marriage.spouse) }
+      }
     }
   }
 
-  claim every assessed in result.couples { assessed.has_impartial_witnesses(register) } by {
+  claim if succeeds {
+    every assessed in result.couples { assessed.has_impartial_witnesses(register) }
+  } by {
     assessment.witnesses_are_impartial(rules, register, assessed)
   }
 
-  claim lists_what_is_open(result.requests, result.couples)
-  claim has_no_repeats(result.requests)
+  claim if succeeds { lists_what_is_open(result.requests, result.couples) }
+  claim if succeeds { has_no_repeats(result.requests) }
 
+  deaths.check(rules, register)
   in_order = register.couples.sorted_by(couple => (couple.wedding.day, couple.village[..]))
   couples = in_order.map(couple => assessment.assess(rules, register, couple))
   prove couples.map(assessed => assessed.couple) == in_order

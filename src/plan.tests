@@ -226,19 +226,25 @@ test "the drawn parishes have short forms that fit no tie, one and several, by e
 }
 
 // Adds all that the priest could gather by that day: a fresh certificate of every record that isn't
-// lost, and as many new witnesses to every record as any drawn rule asks for.
+// lost, and as many new witnesses to every record as any drawn rule asks for. There are no death
+// papers to be had for a partner, and nobody has been heard after that day.
 fn with_all_gathered(drawn: Parish, day: time.Date) -> Entries {
   var entries = copy drawn.entries
   witnesses: List<Id> = ["w1", "w2"]
   for id in witnesses { entries.people.push(PersonEntry { id, name: id }) }
   subjects = drawn.entries.people.map(person => copy person.id)
     + drawn.entries.marriages.map(marriage => copy marriage.id)
+  for edit statement in entries.statements { statement.given = min(statement.given, day) }
   for about in subjects {
+    is_partner = entries.couples.any(couple => couple.partners.has(about))
     for kind, _ in drawn.rules.papers {
-      if not entries.lost_records.has(Paper { kind, about }) {
+      paper = Paper { kind, about }
+      if not entries.lost_records.has(paper)
+          and not (is_partner and model.certifies_death(drawn.rules, entries, paper)) {
         entries.certificates.push(Certificate { kind, about, issued: day })
       }
 
+      if is_partner and kind == model.death_kind(drawn.rules) { continue }
       for witness in witnesses {
         entries.statements.push(Statement { kind, about, witness, given: day })
       }

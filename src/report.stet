@@ -108,6 +108,7 @@ const no_tie = "No tie is recorded, but unknown ancestry may hide one."
 pub fn relationship(rules: Rules, register: Register, one: Person, other: Person) -> Text {
   claim succeeds == deaths.are_believable(rules, register)
 
+  deaths.check(rules, register)
   var text = ""
   found = register.kinship(one, other)
   if found.ties.is_empty() { text.add("{no_tie}\n") }

@@ -403,14 +403,11 @@ test "neither a waiver nor an incomplete substitute shows a former spouse's deat
   expect everything_for(entries, rules_without_ancestry()) == expected
 }
 
-test "a former spouse who is engaged is alive, whatever paper is on file" {
-  var entries = rita_and_caio(:divorce)
+test "a former spouse who is engaged is alive, though a required paper would show their death" {
+  var diocese = rules_without_ancestry(), entries = rita_and_caio(:divorce)
+  diocese.accepted_endings = [rules.AcceptedEnding { ending: :death, paper: "baptism" }]
   entries.couples.push(CoupleEntry { partners: ["tito", "clara"], village: "Boa Vista" })
-  entries.certificates.append([
-    certificate("death", "tito"),
-    certificate("baptism", "tito"),
-    certificate("baptism", "clara"),
-  ])
+  entries.certificates.append([certificate("baptism", "tito"), certificate("baptism", "clara")])
   expected = """
     REQUESTS TO Prelature of the Upper River (2)
     Degrees are counted by the Roman method.
@@ -422,7 +419,7 @@ test "a former spouse who is engaged is alive, whatever paper is on file" {
       2. For judgment, as no permission can clear it: marriage of Tito to Rita, ended by divorce.
 
     """
-  expect requests_for(entries, rules_without_ancestry()) == expected
+  expect requests_for(entries, diocese) == expected
 }
 
 test "a former spouse is no witness for a record about their own marriage" {
@@ -625,13 +622,10 @@ test "what spouses say of their own marriage changes nothing that check prints" 
   var vouched = copy entries
   for wed in entries.marriages {
     for witness in wed.spouses {
+      // A spouse who has died speaks on the last day that they could have.
+      given = model.death_dates(diocese, entries, witness).min() else samples.date("2027-02-28")
       for kind, _ in diocese.papers {
-        vouched.statements.push(Statement {
-          kind,
-          about: wed.id,
-          witness,
-          given: samples.date("2027-02-28"),
-        })
+        vouched.statements.push(Statement { kind, about: wed.id, witness, given })
       }
     }
   }

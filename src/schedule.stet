@@ -128,8 +128,11 @@ pub fn Schedule.new(rules: Rules, register: Register) -> Schedule {
     promises.dates_can_be_kept(rules, register, result.timing, outlook)
   }
 
+  deaths.check(rules, register)
   timing = timing_of(rules, register)
   var couples = register.couples.map(couple => best_outlook(rules, register, timing, couple))
+  prove couples.map(outlook => outlook.assessed.couple.at(timing.today))
+    == register.couples.map(couple => couple.at(timing.today))
   couples.sort_by(outlook => {
     date = outlook.date()
     (date is none, date else timing.today, outlook.assessed.couple.village[..])

@@ -1,4 +1,5 @@
 import random { Rng }
+import ./entries { Mistake }
 import ./model
 import ./papers { Certificate, Paper, Statement }
 import ./parishes { Parish, parish_on_a_day }
@@ -153,6 +154,14 @@ test "a couple whose schedule is followed is ready on their date" (seed: Int) {
     visit = outlook.date() else continue
     var followed = model.with_one_visit(entries, visit)
     follow(outlook, diocese, edit followed, edit rng)
+
+    // A death record that comes may be dated before a statement by the one who is said to be dead.
+    partners = entries.couples.flat_map(couple => copy couple.partners[..])
+    if model.dead_and_alive(diocese, followed).any(id => not partners.has(id)) {
+      expect Plan(diocese, Register(followed)) fails Mistake.witness_after_death(_, _, _)
+      continue
+    }
+
     after = Plan(diocese, Register(followed)).couples
       .filter(assessed => assessed.couple == outlook.assessed.couple)
     expect after.map(assessed => assessed.status) == [:ready]
