@@ -1,8 +1,9 @@
 // These tests run the real main on a simulated machine.
 import server/scenarios { CommandResult, run_command, start_command, write_file }
 import ./papers { Paper }
+import ./permissions { Permission, SentRequest }
 import ./register { CoupleEntry, Entries }
-import ./samples { ana_and_beto, given, issued, marriage }
+import ./samples { ana_and_beto, date, given, issued, marriage }
 
 const files = "--rules rules.json --register register.json"
 const example_register: [u8] = embed "../example/register.json"
@@ -241,4 +242,66 @@ test "a register is refused if a former spouse with a death paper is engaged" wi
     "requests",
     refusal(`register.json: "tito" has a death paper dated 2026-12-02, but is in "couples"`),
   )
+}
+
+fn fourth_degree_permission(granted: Str) -> Permission {
+  Permission {
+    reference: "1/26",
+    partners: ["ana", "beto"],
+    obstacle: samples.fourth_degree,
+    granted: date(granted),
+  }
+}
+
+test "every command refuses a permission or a paper that's dated after today" with scenarios {
+  var entries = ana_and_beto()
+  entries.people = samples.person_entries("ana:,m beto:f m:gf,gm f:gf,gm")
+  entries.certificates = ["ana", "beto"].map(id => issued("baptism", id, "2026-12-01"))
+  entries.permissions = [fourth_degree_permission("2026-12-15")]
+  entry = match each("permission", "certificate", "statement") {
+    "permission" => {
+      entries.permissions[0].granted = date("2027-03-01")
+      `the permission "1/26"`
+    }
+    "certificate" => {
+      entries.certificates[1].issued = date("2027-03-01")
+      `a certificate about "beto"`
+    }
+    else => {
+      entries.statements = [given("baptism", "ana", "gm", "2027-03-01")]
+      `a statement about "ana"`
+    }
+  }
+
+  expect_result(
+    entries,
+    "--today 2027-01-09 {each(commands)}",
+    refusal("register.json: {entry} is dated 2027-03-01, which is after today"),
+  )
+}
+
+test "today's papers count, and an expiry or a sending may be later" with scenarios {
+  var entries = with_tito_as_witness("2026-12-01")
+  entries.certificates = [issued("baptism", "beto", "2027-01-09")]
+  entries.permissions = [
+    Permission { ..fourth_degree_permission("2027-01-09"), expires: date("2027-12-31") },
+  ]
+  entries.sent = [
+    SentRequest {
+      partners: ["ana", "beto"],
+      obstacle: :paper(Paper { kind: "baptism", about: "ana" }),
+      date: date("2027-02-01"),
+    },
+  ]
+  expected = """
+    SCHEDULE FROM 2027-01-09
+
+    Ana and Beto (Nazaré, 2027-03-20)
+      Ready.
+
+    REQUESTS TO Prelature of the Upper River (0)
+    Degrees are counted by the Roman method.
+
+    """
+  expect_result(entries, "--today 2027-01-09 schedule", CommandResult { stdout: expected })
 }
