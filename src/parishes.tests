@@ -207,6 +207,13 @@ pub fn parish(seed: Int) -> Parish {
   Parish { rules: diocese, entries }
 }
 
+// A register is refused if anything was issued, given or granted after today.
+fn date_by(edit entries: Entries, today: Date) {
+  for edit one in entries.certificates { one.issued = min(one.issued, today) }
+  for edit one in entries.statements { one.given = min(one.given, today) }
+  for edit one in entries.permissions { one.granted = min(one.granted, today) }
+}
+
 // A parish with days to answer, a past visit and requests that were sent, and today's date. Some of
 // its permissions are taken back, so that more is left to ask for.
 pub fn parish_on_a_day(seed: Int) -> (Parish, Date) {
@@ -220,6 +227,7 @@ pub fn parish_on_a_day(seed: Int) -> (Parish, Date) {
 
   drawn.entries.visits.push(Visit { village: "Coari", date: model.days_after(today, -1) })
   drawn.entries.permissions.retain(_ => dice.rng.chance(0.5))
+  date_by(edit drawn.entries, today)
   for couple in copy drawn.entries.couples {
     late = model.with_one_visit(drawn.entries, date("2027-08-31"))
     for obstacle, _ in model.obstacles_of(drawn.rules, late, couple) {
@@ -241,7 +249,7 @@ pub fn parish_on_a_day(seed: Int) -> (Parish, Date) {
         })
 
         if dice.rng.chance(0.2) {
-          granted = model.days_after(day, dice.rng.between(-1, 1))
+          granted = min(model.days_after(day, dice.rng.between(-1, 1)), today)
           drawn.entries.permissions.push(Permission { ..entered, granted, expires: granted })
         }
       }

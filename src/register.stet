@@ -56,8 +56,16 @@ pub type Register {
   claim no_dead_spouse_is_engaged(@marriages, @couples)
   claim every visit in @visits { not is_past(visit, @today) }
   claim every couple in @couples { has_visit(@visits, couple.village, couple.wedding.day) }
+  claim if @today is some(day) { are_dated_by(@archive, @permissions, day) }
 
 pub spec fn is_past(visit: Visit, today: Date?) -> Bool { today is some(day) and visit.date < day }
+
+// Whether all that could make a couple ready had been issued, given or granted by this day.
+spec fn are_dated_by(archive: Archive, held: [Permission], day: Date) -> Bool {
+  (every certificate in archive.certificates { certificate.issued <= day })
+    and (every statement in archive.statements { statement.given <= day })
+    and every permission in held { permission.granted <= day }
+}
 
 pub spec fn is_engaged(couples: [Couple], person: Person) -> Bool {
   any couple in couples { couple.first == person or couple.second == person }
