@@ -21,6 +21,7 @@
 14. Entering a tie in the short form gives the same reports as entering its full name, unless it fits another of the couple's ties too.
 15. A register that has no short form gives the same reports as it did before there was one.
 16. No report is made from a register in which someone with a death paper is engaged, or is a witness afterwards.
+17. No paper or permission dated after `--today` makes a couple ready.
 
 ## Other rules that a user would notice
 - "Ready" covers family ties, earlier marriages and papers, and not age, religion, vows or consent.
@@ -31,7 +32,7 @@
 - The clock is never read, so without `--today` a visit whose date has passed is checked like any other.
 - A visit before `--today` counts as not entered, so it may be there twice, and a couple whose village has no other is refused, even by `kinship`.
 - A sent request's partners are checked whatever its date. One that names no request of a couple is ignored without a word.
-- Any permission for an obstacle that's dated on or after its last sending answers that sending, even if it's dated after today, has expired or can't clear the obstacle.
+- Any permission for an obstacle that's dated on or after its last sending answers that sending, even if it has expired or can't clear the obstacle.
 - A paper stays at `Send now.` even while today is too early for it, as when the diocese takes longer to answer than the certificate lasts. The couple then has no date, and the paper is in every letter, even once it's sent, until a sending is no longer too early.
 - A sent entry for a lost record covers all that its substitute lacks at the visit in question, whichever certificates were asked for.
 - A couple has one tie for each kind and distance, with all of its common ancestors. So double first cousins need one permission, which names all four grandparents or is in the short form.

@@ -16,7 +16,7 @@ A library, with a small command, for a priest who reaches each village only a fe
     They are related by blood in degree 4 of the collateral line: needs permission.
       Ana Souza -> Maria Lima -> José Lima and Rosa Lima <- Pedro Lima <- João Lima
 
-**Give today's date, as in `--today 2027-01-09`.** With any command, visits before that date then count as not entered. The program never reads the clock, so without it a visit whose date has passed is checked like any other, and a couple may be called ready on papers that have since run out. Each couple's heading shows the date that was used.
+**Give today's date, as in `--today 2027-01-09`.** With any command, visits before that date then count as not entered, and the register is refused if a certificate, a statement or a permission is dated after it. A permission may expire later, and a later `sent` entry is ignored. The program never reads the clock, so without it a visit whose date has passed is checked like any other, and a couple may be called ready on papers that have since run out, or can't have been issued yet. Each couple's heading shows the date that was used.
 
 The command exits with 0 when it has printed its report, whatever the couples need, with 2 for a mistake in the command line or a file, and with 3 if the report couldn't be written. It changes no file.
 
@@ -112,6 +112,7 @@ These hold for every input on which the library returns an answer. That it does 
 - Everyone in the family tree has just the parents that their entry names.
 - The marriages, couples, papers, permissions and sent requests are those that were entered. So are the visits, but for those before today, and each couple is given their village's earliest.
 - A register is refused if a marriage ended by death and both of its spouses are about to marry.
+- A register that's given today's date has no certificate, statement or permission that's dated after it, so none can make a couple ready.
 
 **The dead and the living**
 - No `Plan`, `Schedule` or kinship report is made if someone with a death paper is in a couple, or gave a statement on a later day. A `Plan` or a kinship report is refused for no other reason.

@@ -25,6 +25,9 @@ pub type Mistake =
   | dead_spouse_is_engaged(marriage: Text)
   | engaged_after_death(id: Text, dated: Date)
   | witness_after_death(id: Text, dated: Date, given: Date)
+  | future_certificate(about: Text, issued: Date)
+  | future_statement(about: Text, given: Date)
+  | future_permission(reference: Text, granted: Date)
 
 pub fn Mistake.message(self) -> Text {
   match self {
@@ -44,5 +47,11 @@ pub fn Mistake.message(self) -> Text {
       "\"{id}\" has a death paper dated {dated}, but is in \"couples\""
     :witness_after_death(id, dated, given) =>
       "\"{id}\" has a death paper dated {dated}, but gave a statement on {given}"
+    :future_certificate(about, issued) =>
+      "a certificate about \"{about}\" is dated {issued}, which is after today"
+    :future_statement(about, given) =>
+      "a statement about \"{about}\" is dated {given}, which is after today"
+    :future_permission(reference, granted) =>
+      "the permission \"{reference}\" is dated {granted}, which is after today"
   }
 }

@@ -16,7 +16,7 @@ import ./schedule { Missing, Schedule }
 data Options {
   rules: cli.File,     // the diocese's rules, in JSON
   register: cli.File,  // the priest's register, in JSON
-  today: Date?,        // leave out the visits before this date
+  today: Date?,        // leave out earlier visits, and refuse later papers and permissions
   command: Command,
 }
 

@@ -122,11 +122,11 @@ test "a visit whose date has passed is checked like any other" with scenarios {
 
 test "with --today, every command reads as if earlier visits weren't entered" with scenarios {
   command = each("check", "requests", "kinship ana joao")
-  past = `"visits": [{"village": "Nazaré", "date": "2026-11-20"},`
+  past = `"visits": [{"village": "Nazaré", "date": "2026-12-14"},`
   with_register(example_register, () => {
     expected = run_command("{files} {command}")
     write_file("register.json", example_register.replace(`"visits": [`, past))
-    expect run_command("{files} --today 2026-11-21 {command}") == expected
+    expect run_command("{files} --today 2026-12-15 {command}") == expected
     expect run_command("{files} {command} --today 2027-03-10") == expected
     expect run_command("{files} --today 2027-03-11 {command}")
       == refusal(`register.json: no visit to "Boa Vista" is entered for 2027-03-11 or later`)

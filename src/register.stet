@@ -131,7 +131,7 @@ pub spec fn Register.is_as_entered(self, entries: Entries) -> Bool {
     and every at, entry in entries.sent { @sent[at].is_as_entered(entry) }
 }
 
-// Visits before `today` count as not entered.
+// Visits before `today` count as not entered, and a paper or a permission can't be dated after it.
 pub fn Register.new(entries: Entries, today: Date? = none) -> Register {
   claim if succeeds { result.today == today and result.is_as_entered(entries) }
 
@@ -140,16 +140,11 @@ pub fn Register.new(entries: Entries, today: Date? = none) -> Register {
   visits = entries.visits.filter(visit => not (today is some(day) and visit.date < day))
   couples = checked_couples(people, entries.couples, visits, today)
   check_deaths(wed, couples)
-  Register {
-    marriages: wed,
-    today,
-    visits,
-    couples,
-    archive: checked_archive(people, entries),
-    permissions: checked_permissions(people, entries.permissions),
-    sent: checked_sent(people, entries.sent),
-    people,
-  }
+  archive = checked_archive(people, entries)
+  held = checked_permissions(people, entries.permissions)
+  sent = checked_sent(people, entries.sent)
+  if today is some(day) { check_dates(archive, held, day) }
+  Register { people, marriages: wed, today, visits, couples, archive, permissions: held, sent }
 }
 
 // A misspelled name is refused, since skipping it could drop a family link.
@@ -273,6 +268,22 @@ fn checked_sent(people: People, entries: [SentRequest]) -> List<SentRequest> {
 
   for request in entries { _ = people.find_two(request.partners) }
   entries.map(request => SentRequest { ..request, obstacle: request.obstacle.normalized() })
+}
+
+fn check_dates(archive: Archive, held: [Permission], today: Date) {
+  claim succeeds == are_dated_by(archive, held, today)
+
+  if archive.certificates.first_where(one => one.issued > today) is some(found) {
+    fail Mistake.future_certificate(found.about, found.issued)
+  }
+
+  if archive.statements.first_where(one => one.given > today) is some(found) {
+    fail Mistake.future_statement(found.about, found.given)
+  }
+
+  if held.first_where(one => one.granted > today) is some(found) {
+    fail Mistake.future_permission(found.reference, found.granted)
+  }
 }
 
 pub fn Register.kinship(self, one: Person, other: Person) -> Kinship {
