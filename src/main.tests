@@ -1,5 +1,6 @@
 // These tests run the real main on a simulated machine.
 import server/scenarios { CommandResult, run_command, start_command, write_file }
+import ./marriages { MarriageEntry }
 import ./papers { Paper }
 import ./permissions { Permission, SentRequest }
 import ./register { CoupleEntry, Entries }
@@ -304,4 +305,80 @@ test "today's papers count, and an expiry or a sending may be later" with scenar
 
     """
   expect_result(entries, "--today 2027-01-09 schedule", CommandResult { stdout: expected })
+}
+
+// Ana married Tito twice, and just the church marriage is entered as ended by death.
+fn twice_married() -> Entries {
+  Entries {
+    ..ana_and_beto(),
+    marriages: [
+      MarriageEntry { id: "civil", spouses: ["ana", "tito"], ending: :divorce },
+      MarriageEntry { id: "church", spouses: ["tito", "ana"], ending: :death },
+    ],
+    certificates: ["ana", "beto"].map(id => issued("baptism", id, "2026-12-01")),
+  }
+}
+
+test "a widow who married her husband twice needs just his death record, and has a date"
+    with scenarios {
+  expected = """
+    SCHEDULE FROM 2027-01-09
+
+    Ana and Beto (Nazaré, 2027-03-20)
+      Paper needed: death record for Tito.
+          Send from 2027-01-09 to 2027-02-18.
+          Once it's sent, enter its obstacle as \{"type":"paper","kind":"death","about":"tito"}
+
+    REQUESTS TO Prelature of the Upper River (1)
+    Degrees are counted by the Roman method.
+
+    Ana and Beto (Nazaré, 2027-03-20)
+      1. Paper needed: death record for Tito.
+
+    """
+  expect_result(twice_married(), "--today 2027-01-09 schedule", CommandResult { stdout: expected })
+}
+
+test "a waived death covers the same two people's marriages, but for one whose own paper is met"
+    with scenarios {
+  var entries = twice_married()
+  entries.marriages += [
+    MarriageEntry { id: "first", spouses: ["ana", "tito"], ending: :annulment },
+    marriage("beto", "xavi", :divorce),
+    marriage("xavi", "wal", :death),
+  ]
+  entries.certificates.push(issued("nullity", "first", "2001-01-01"))
+  entries.permissions = [
+    Permission {
+      ..fourth_degree_permission("2026-12-15"),
+      obstacle: :paper(Paper { kind: "death", about: "tito" }),
+    },
+  ]
+  expected = """
+    READY (0)
+
+    NEEDING PAPERS (0)
+
+    NEEDING REFERRAL (1)
+
+    Ana and Beto (Nazaré, 2027-03-20)
+      For judgment, as no permission can clear it: marriage of Beto to Xavi, ended by divorce.
+      Cleared by permission 1/26: death record for Tito.
+      In hand: baptism record for Ana.
+      In hand: baptism record for Beto.
+      In hand: nullity record for the marriage of Ana and Tito (marriage first).
+      No tie is recorded, but unknown ancestry may hide one.
+      Unknown in the ancestry of Ana: both parents of Ana.
+      Unknown in the ancestry of Beto: both parents of Beto.
+      Unknown in the ancestry of Tito: both parents of Tito.
+      Unknown in the ancestry of Xavi: both parents of Xavi.
+
+    REQUESTS TO Prelature of the Upper River (1)
+    Degrees are counted by the Roman method.
+
+    Ana and Beto (Nazaré, 2027-03-20)
+      1. For judgment, as no permission can clear it: marriage of Beto to Xavi, ended by divorce.
+
+    """
+  expect_result(entries, "--today 2027-01-09 check", CommandResult { stdout: expected })
 }
