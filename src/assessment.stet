@@ -246,18 +246,21 @@ pub proof fn papers_asked_for_can_be_had(rules: Rules, register: Register, asses
 }
 
 // An earlier marriage, or the paper for its ending, is an obstacle only while the spouse may be
-// alive.
+// alive. Once their death is entered, that partner is asked for just its paper.
 pub spec fn Assessment.waits_on_no_dead_spouse(self, rules: Rules, register: Register) -> Bool {
   every finding in @findings {
     match finding.obstacle.cause {
-      :earlier_marriage(marriage) =>
-        not obstacles.is_spouse_shown_dead(rules, register, @couple, marriage)
+      :earlier_marriage(marriage) => not obstacles.is_spouse_shown_dead(
+        rules, register, @couple, marriage,
+      ) and not obstacles.is_death_entered(rules, register, marriage)
       :paper(review) => (rules.required_papers.has(review.paper.kind)
           and @couple.wedding.partners.has(review.paper.about))
         or any marriage: Earlier {
           marriage.is_of_couple(register.marriages, @couple.first, @couple.second)
             and obstacles.shows_ending(review.paper, rules, register, marriage)
             and not obstacles.is_spouse_shown_dead(rules, register, @couple, marriage)
+            and (marriage.ending == :death
+              or not obstacles.is_death_entered(rules, register, marriage))
         }
       :tie(_) | :unknown_parents(_, _) => true
     }

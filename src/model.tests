@@ -236,11 +236,16 @@ pub fn dead_and_alive(rules: Rules, entries: Entries) -> List<Id> {
 }
 
 // The couple's earlier marriages that count as ended by death, whatever ending was entered.
-pub fn ended_by_shown_death(rules: Rules, entries: Entries, couple: CoupleEntry) -> List<Id> {
+pub fn ended_by_death(rules: Rules, entries: Entries, couple: CoupleEntry) -> List<Id> {
   former_marriages(entries, couple).filter_map(former => {
-    if entries.couples.any(other => other.partners.has(former.spouse)) { return none }
     death = try ending_paper(rules, former, :death)
-    if paper_remedy(rules, entries, couple, death) is not none { return none }
+    is_shown = paper_remedy(rules, entries, couple, death) is none
+      and not entries.couples.any(other => other.partners.has(former.spouse))
+    is_entered = entries.marriages.any(wed => {
+      wed.ending == :death and wed.spouses.sorted() == former.marriage.spouses.sorted()
+    })
+
+    if not is_shown and not is_entered { return none }
     if ending_paper(rules, former, former.marriage.ending) is some(own)
         and paper_remedy(rules, entries, couple, own) is none {
       return none
@@ -266,11 +271,10 @@ pub fn obstacles_of(
     for kind in rules.required_papers { needed.push(Paper { kind, about: partner }) }
   }
 
-  widowed = ended_by_shown_death(rules, entries, couple)
+  widowed = ended_by_death(rules, entries, couple)
   for former in former_marriages(entries, couple) {
     MarriageEntry { id, ending, .. } = former.marriage
-    if widowed.has(id) { continue }
-    if ending_paper(rules, former, ending) is some(paper) {
+    if ending_paper(rules, former, if widowed.has(id) { :death } else { ending }) is some(paper) {
       needed.push(paper)
     } else {
       ruled.push((:earlier_marriage(MarriageName { id }), :forbidden))

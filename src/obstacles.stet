@@ -127,6 +127,15 @@ pub spec fn is_spouse_shown_dead(
     and is_ending_shown(rules, register, couple, Earlier { ..marriage, ending: :death })
 }
 
+// Whether the rules accept death, and a marriage of the same two people is entered as ended by it.
+pub spec fn is_death_entered(rules: Rules, register: Register, marriage: Earlier) -> Bool {
+  accepts(rules, Earlier { ..marriage, ending: :death }) and any wed in register.marriages {
+    wed.ending == :death
+      and ((wed.first == marriage.partner and wed.second == marriage.spouse)
+        or (wed.first == marriage.spouse and wed.second == marriage.partner))
+  }
+}
+
 fn has_ending_paper(rules: Rules, register: Register, couple: Couple, marriage: Earlier) -> Bool {
   claim result == is_ending_shown(rules, register, couple, marriage)
 

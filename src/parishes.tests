@@ -98,6 +98,15 @@ fn Dice.two_of(edit self, ids: [Id]) -> [Id; 2] {
   [two[0], two[1]]
 }
 
+// Some are of the same two people as the one before.
+fn Dice.some_marriages(edit self, ids: [Id]) -> List<MarriageEntry> {
+  var spouses = @two_of(ids)
+  List.filled_by(@rng.below(6), n => {
+    spouses = @two_of(if @rng.chance(0.4) { spouses[..] } else { ids })
+    MarriageEntry { id: "m{n}", spouses, ending: @perhaps(Ending.all) }
+  })
+}
+
 fn Dice.add_papers(edit self, edit entries: Entries, ids: [Id]) {
   for about in ids + entries.marriages.map(marriage => copy marriage.id) {
     for kind in paper_kinds {
@@ -171,9 +180,7 @@ pub fn parish(seed: Int) -> Parish {
   ids = List<Id>.filled_by(dice.rng.between(6, 11), n => "p{n}")
   var entries = Entries {
     people: dice.some_people(ids),
-    marriages: List.filled_by(dice.rng.below(5), n => {
-      MarriageEntry { id: "m{n}", spouses: dice.two_of(ids), ending: dice.perhaps(Ending.all) }
-    }),
+    marriages: dice.some_marriages(ids),
     visits: [
       Visit { village: "Coari", date: date("2027-03-01") },
       Visit { village: "Tefé", date: date("2027-02-28") },

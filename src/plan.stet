@@ -92,7 +92,8 @@ pub fn Plan.new(rules: Rules, register: Register) -> Plan {
     assessment.papers_asked_for_can_be_had(rules, register, assessed)
   }
 
-  // Nobody is held up by a marriage to someone whose death is shown.
+  // Nobody is held up by a marriage to someone whose death is shown, and one that's entered needs
+  // just its paper.
   claim if succeeds {
     every assessed in result.couples { assessed.waits_on_no_dead_spouse(rules, register) }
   } by {

@@ -257,8 +257,7 @@ fn with_all_gathered(drawn: Parish, day: time.Date) -> Entries {
 test "gathering papers clears just the requests for papers, and marriages to the dead" (seed: Int) {
   drawn = parish(seed)
   gathered = with_all_gathered(drawn, date("2027-02-28"))
-  widowed =
-    gathered.couples.flat_map(couple => model.ended_by_shown_death(drawn.rules, gathered, couple))
+  widowed = gathered.couples.flat_map(couple => model.ended_by_death(drawn.rules, gathered, couple))
   before = Plan(drawn.rules, Register(drawn.entries))
   after = Plan(drawn.rules, Register(gathered))
   left = before.requests.filter(request => match request.finding.name {
@@ -309,12 +308,20 @@ test "the drawn parishes reach every status, obstacle and way to meet a paper" {
           found => found.id == wed.id and found.ending != wed.ending
         ) {
           reached.add("widowed after {wed.ending?.name else "no ending"}")
+          if assessed.findings.any(finding => {
+            finding.name is :paper(paper)
+              and wed.spouses.has(paper.about)
+              and not assessed.couple.wedding.partners.has(paper.about)
+          }) {
+            reached.add("widowed by a death that's only entered")
+          }
         }
       }
     }
   }
 
   // Three statuses, three states for each method and kind of tie, three each for a gap and a paper,
-  // one for a marriage, four ways to meet a paper, and four entries that a death can replace.
-  expect reached.size == 3 + 3 * 2 * 3 + 3 + 3 + 1 + 4 + 4
+  // one for a marriage, four ways to meet a paper, four entries that a death can replace, and a
+  // death that replaces one before it's shown.
+  expect reached.size == 3 + 3 * 2 * 3 + 3 + 3 + 1 + 4 + 4 + 1
 }

@@ -604,11 +604,11 @@ test "no two of a couple's requests read alike" (seed: Int) {
   }
 }
 
-test "a marriage to someone whose death is shown reads as if it was entered as ended by death" (
+test "a marriage to someone whose death is shown or entered reads as if it had that ending" (
   seed: Int,
 ) {
   Parish { rules: diocese, entries } = parish(seed)
-  widowed = entries.couples.flat_map(couple => model.ended_by_shown_death(diocese, entries, couple))
+  widowed = entries.couples.flat_map(couple => model.ended_by_death(diocese, entries, couple))
   var corrected = copy entries
   for edit wed in corrected.marriages {
     if widowed.has(wed.id) { wed.ending = :death }
