@@ -12,7 +12,7 @@
 5. Unknown ancestry is always shown as unknown.
 6. A substitute stands in for a record only if the diocese accepts it and it's complete.
 7. Everything that holds up a wedding is on the one request list, so nothing waits for another visit.
-8. An earlier marriage stops holding a couple up only when it ended in a way that the diocese accepts, and the paper for that is met or, for the ending that was entered, waived.
+8. An earlier marriage stops holding a couple up only when it ended in a way that the diocese accepts, and the paper for that is met or, for an ending that was entered, waived. A death that's entered for one marriage of two people counts as entered for their others.
 9. Nobody is freed by the death of someone who is about to marry.
 10. Nobody counts as a witness for their own wedding, their own record or their own marriage.
 11. If each request is sent when the schedule says and granted within its days, and the witnesses are heard, the couple is ready on the date that it gives, unless rule 16 then refuses the register because a former spouse was a witness after the date of the death record that came.
@@ -42,8 +42,8 @@
 - If two permissions are in force for one obstacle, the one that was entered first clears it, and the report says so of the other.
 - A tie is by adoption if any link in it is. An adoptive parent leaves the birth parents unknown, and their own ancestry has to be known as a birth parent's does.
 - An earlier spouse's relatives, by blood or adoption, are in-laws however the marriage ended. A parent's marriage makes no tie, so stepsiblings have none.
-- A former spouse's death record is asked for only if the marriage was entered as ended by death. Otherwise one that's out of date, or an incomplete substitute, isn't mentioned.
-- A death that's shown replaces an entered ending whose paper was only waived, and the report then calls that waiver unused.
+- A former spouse's death record is asked for only if one of that partner's marriages to them was entered as ended by death. Otherwise one that's out of date, or an incomplete substitute, isn't mentioned.
+- A death that's shown, or entered for another marriage of the same two people, replaces an entered ending whose paper was only waived, and the report then calls that waiver unused.
 - A couple's own earlier marriage to each other, such as a civil one, isn't an obstacle.
 - `check` shows every tie that's an obstacle, but only the closest of those that are allowed, by the diocese's method, and counts the rest.
 - The request list shows a couple's whole unknown ancestry only if it asks about a tie of theirs. `check` and `kinship` always show it.

@@ -71,6 +71,8 @@ See [example/register.json](example/register.json). Only `people` is required, a
 
 **When a former spouse has died,** enter the paper for their death. If the rules accept death as an ending, and there's a certificate that's in date or a complete substitute, every earlier marriage to that spouse is checked and reported as if it had been entered as ended by death. In-law ties remain, and a waiver doesn't show a death. A marriage keeps the ending that was entered if that's accepted and its own paper is met, or if the spouse is in one of the `couples`, and so is alive.
 
+**If two people married more than once,** and the rules accept death, entering one of their marriages as ended by death is enough. Their others are checked and reported as if they had been entered so too, so the one paper, or a waiver of it, covers them all. Here too, a marriage keeps its own ending if that's accepted and its own paper is met.
+
 **Nobody can be both dead and alive.** A *death paper* is a certificate or a statement about a person, of the kind that the rules accept for a death, unless that kind is in `required_papers`. It needn't be in date, or be enough. Every command refuses the register, and gives the person's id, if someone with a death paper is in a couple, or gave any statement on a later day than that paper's. A partner's certificate isn't a death paper if the rules take it in place of a required record of theirs that's lost.
 
 Only those papers and their dates are compared. The register has no day of death, so someone who was a witness after dying, but no later than their first death paper, isn't noticed. Nor is a witness whose death is only entered as a marriage's `ending`, as a lost record or as a waiver.
@@ -144,7 +146,8 @@ These hold for every input on which the library returns an answer. That it does 
 **A former spouse's death,** in a `Plan`
 - A death is *shown* when the rules accept death as an ending and its paper is met. A waiver doesn't show it.
 - Once it's shown, no marriage to that spouse is an obstacle or needs another paper, though the in-law ties remain. Each counts as ended by death, unless it has another accepted ending whose paper is met.
-- Until then, each marriage goes by the ending that was entered for it. So a couple may be referred, and have no date, though a death certificate alone would make them ready. That's so even if another marriage to the same spouse was entered as ended by death.
+- If the rules accept death, and one marriage of two people is entered as ended by it, none of their marriages is for judgment or needs any paper but the death's. Each counts as ended by death, with the same exception.
+- With no death shown or entered, each marriage goes by the ending that was entered for it. So a couple may be referred, and have no date, though a death certificate alone would make them ready.
 - A former spouse who is about to marry never counts as dead, whatever paper is on file.
 
 **Permissions,** in a `Plan`

@@ -4,7 +4,7 @@ import ./entries { Id }
 import ./kinship { Tie }
 import ./marriages { Earlier }
 import ./obstacles { Cause, Facts, Obstacle }
-import ./papers
+import ./papers { Paper }
 import ./people { People }
 import ./permissions { GapName, MarriageName, ObstacleName, Permission, ShortTieName, TieName }
 import ./register { Couple, Register }
@@ -245,6 +245,21 @@ pub proof fn papers_asked_for_can_be_had(rules: Rules, register: Register, asses
   }
 }
 
+// Whether this paper is for an ending that was entered, and that no death has replaced.
+spec fn is_for_entered_ending(
+  paper: Paper,
+  rules: Rules,
+  register: Register,
+  couple: Couple,
+) -> Bool {
+  any marriage: Earlier {
+    marriage.is_of_couple(register.marriages, couple.first, couple.second)
+      and obstacles.shows_ending(paper, rules, register, marriage)
+      and not obstacles.is_spouse_shown_dead(rules, register, couple, marriage)
+      and (marriage.ending == :death or not obstacles.is_death_entered(rules, register, marriage))
+  }
+}
+
 // An earlier marriage, or the paper for its ending, is an obstacle only while the spouse may be
 // alive. Once their death is entered, that partner is asked for just its paper.
 pub spec fn Assessment.waits_on_no_dead_spouse(self, rules: Rules, register: Register) -> Bool {
@@ -255,14 +270,33 @@ pub spec fn Assessment.waits_on_no_dead_spouse(self, rules: Rules, register: Reg
       ) and not obstacles.is_death_entered(rules, register, marriage)
       :paper(review) => (rules.required_papers.has(review.paper.kind)
           and @couple.wedding.partners.has(review.paper.about))
-        or any marriage: Earlier {
-          marriage.is_of_couple(register.marriages, @couple.first, @couple.second)
-            and obstacles.shows_ending(review.paper, rules, register, marriage)
-            and not obstacles.is_spouse_shown_dead(rules, register, @couple, marriage)
-            and (marriage.ending == :death
-              or not obstacles.is_death_entered(rules, register, marriage))
-        }
+        or is_for_entered_ending(review.paper, rules, register, @couple)
       :tie(_) | :unknown_parents(_, _) => true
+    }
+  }
+}
+
+proof fn unshown_ending_was_entered(
+  rules: Rules,
+  register: Register,
+  couple: Couple,
+  entered: Earlier,
+  paper: Paper,
+) {
+  spec ended = obstacles.with_true_ending(rules, register, couple, entered)
+
+  require entered.is_of_couple(register.marriages, couple.first, couple.second)
+  require obstacles.shows_ending(paper, rules, register, ended)
+  require not obstacles.is_ending_shown(rules, register, couple, ended)
+
+  claim is_for_entered_ending(paper, rules, register, couple)
+
+  // A death that replaced this ending was entered for another of the couple's earlier marriages.
+  prove every wed in register.marriages {
+    if wed.ending == :death and wed.spouse_of(entered.partner) == entered.spouse {
+      Earlier { ..entered, id: wed.id, ending: :death }.is_of_couple(
+        register.marriages, couple.first, couple.second,
+      )
     }
   }
 }
@@ -289,10 +323,15 @@ pub proof fn dead_spouses_hold_nobody_up(rules: Rules, register: Register, asses
     obstacles.only_its_paper_shows_an_ending(rules, register, couple, marriage, review.paper)
   }
 
-  prove every marriage in assessed.facts.earlier_marriages {
-    obstacles.is_ending_shown(rules, register, couple, marriage)
-      or (marriage.is_of_couple(register.marriages, couple.first, couple.second)
-        and not obstacles.is_spouse_shown_dead(rules, register, couple, marriage))
+  prove every entered: Earlier, paper: Paper {
+    ended = obstacles.with_true_ending(rules, register, couple, entered)
+    if entered.is_of_couple(register.marriages, couple.first, couple.second)
+        and obstacles.shows_ending(paper, rules, register, ended)
+        and not obstacles.is_ending_shown(rules, register, couple, ended) {
+      is_for_entered_ending(paper, rules, register, couple)
+    }
+  } by {
+    unshown_ending_was_entered(rules, register, couple, entered, paper)
   }
 }
 

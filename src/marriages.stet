@@ -19,7 +19,7 @@ pub spec fn have_own_ids(marriages: [Marriage]) -> Bool {
 // A marriage as it's seen by a partner who now wants to marry someone else.
 pub data Earlier { id: Id, partner: Person, spouse: Person, ending: Ending? }
 
-fn Marriage.spouse_of(self, person: Person) -> Person? {
+pub fn Marriage.spouse_of(self, person: Person) -> Person? {
   if @first == person { @second } else if @second == person { @first } else { none }
 }
 

@@ -136,6 +136,15 @@ pub spec fn is_death_entered(rules: Rules, register: Register, marriage: Earlier
   }
 }
 
+fn has_death_entry(rules: Rules, register: Register, marriage: Earlier) -> Bool {
+  claim result == is_death_entered(rules, register, marriage)
+
+  rules.accepted_endings.any(accepted => accepted.ending == :death)
+    and register.marriages.any(wed => {
+      wed.ending == :death and wed.spouse_of(marriage.partner) == marriage.spouse
+    })
+}
+
 fn has_ending_paper(rules: Rules, register: Register, couple: Couple, marriage: Earlier) -> Bool {
   claim result == is_ending_shown(rules, register, couple, marriage)
 
@@ -145,14 +154,15 @@ fn has_ending_paper(rules: Rules, register: Register, couple: Couple, marriage: 
   review.is_met()
 }
 
-// A spouse's death, once it's shown, ends every marriage to them whose own ending isn't.
+// A spouse's death, once it's shown or entered, ends a marriage whose own ending isn't shown.
 pub spec fn with_true_ending(
   rules: Rules,
   register: Register,
   couple: Couple,
   marriage: Earlier,
 ) -> Earlier {
-  if is_spouse_shown_dead(rules, register, couple, marriage)
+  if (is_spouse_shown_dead(rules, register, couple, marriage)
+        or is_death_entered(rules, register, marriage))
       and not is_ending_shown(rules, register, couple, marriage) {
     Earlier { ..marriage, ending: :death }
   } else {
@@ -164,15 +174,12 @@ fn as_it_ended(rules: Rules, register: Register, couple: Couple, marriage: Earli
   claim result == with_true_ending(rules, register, couple, marriage)
 
   widowed = Earlier { ..marriage, ending: :death }
-  if has_ending_paper(rules, register, couple, marriage)
-      or not has_ending_paper(rules, register, couple, widowed)
-      or register.couples.any(
-        other => other.first == marriage.spouse or other.second == marriage.spouse
-      ) {
-    return marriage
-  }
-
-  widowed
+  if has_ending_paper(rules, register, couple, marriage) { return marriage }
+  is_shown_dead = has_ending_paper(rules, register, couple, widowed)
+    and not register.couples.any(
+      other => other.first == marriage.spouse or other.second == marriage.spouse
+    )
+  if is_shown_dead or has_death_entry(rules, register, marriage) { widowed } else { marriage }
 }
 
 // Whether these are all of a couple's marriages to third persons and no others, each as it ended.

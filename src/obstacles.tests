@@ -68,10 +68,16 @@ test "one death ends every marriage to that spouse, of either partner" {
     marriage("x", "a", :annulment),
     marriage("b", "x"),
   ]
-  expect obstacles_in(entries)
-    == ["marriage b-x: nothing", "death of x: paper", "nullity of x-a: paper"]
+  expect obstacles_in(entries) == ["marriage b-x: nothing", "death of x: paper"]
   entries.certificates.push(certificate("death", "x"))
   expect obstacles_in(entries).is_empty()
+}
+
+test "a death that's entered ends no other marriage unless the rules accept it" {
+  var diocese = example_rules(), entries = engaged("{strangers} x")
+  entries.marriages = [marriage("a", "x", :death), marriage("x", "a", :annulment)]
+  diocese.accepted_endings.retain(accepted => accepted.ending != :death)
+  expect obstacles_in(entries, diocese) == ["marriage a-x: nothing", "nullity of x-a: paper"]
 }
 
 test "each accepted ending needs its own paper" {

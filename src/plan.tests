@@ -151,11 +151,15 @@ test "the requests agree with a plain reading of the example's rules" (
     other = if marriage.spouses.has("a") { "b" } else { "a" }
     expect names.any(name => name is :tie(tie) and tie.marriage == marriage.id)
       == (is_earlier and model_is_direct(entries, outsiders[0], other, false))
+    is_widowed = entries.marriages.any(wed => {
+      wed.ending == :death and wed.spouses.sorted() == marriage.spouses.sorted()
+    })
+
     expect names.has(:earlier_marriage(MarriageName { id: marriage.id }))
-      == (is_earlier and marriage.ending is not some(:death | :annulment))
+      == (is_earlier and not is_widowed and marriage.ending != :annulment)
     expect names.has(:paper(Paper { kind: "nullity", about: marriage.id }))
-      == (is_earlier and marriage.ending == :annulment)
-    if is_earlier and marriage.ending == :death {
+      == (is_earlier and not is_widowed and marriage.ending == :annulment)
+    if is_earlier and is_widowed {
       expect names.has(:paper(Paper { kind: "death", about: outsiders[0] }))
     }
   }

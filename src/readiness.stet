@@ -125,7 +125,8 @@ spec fn is_paper_clear(rules: Rules, register: Register, couple: Couple, paper: 
     or any permission in register.permissions { permission.grants(:paper(paper), couple.wedding) }
 }
 
-// Only the paper for the ending that was entered can be waived.
+// Only the paper for an ending that was entered can be waived: the marriage's own, or a death that
+// ended another marriage of the same two people.
 spec fn is_marriage_clear(
   rules: Rules,
   register: Register,
@@ -134,7 +135,12 @@ spec fn is_marriage_clear(
 ) -> Bool {
   are_ties_clear(rules, register, couple, marriage)
     and (obstacles.is_spouse_shown_dead(rules, register, couple, marriage) or any paper: Paper {
-      obstacles.shows_ending(paper, rules, register, marriage)
+      (obstacles.shows_ending(paper, rules, register, marriage)
+          or (obstacles.is_death_entered(rules, register, marriage)
+            and obstacles.shows_ending(paper, rules, register, Earlier {
+              ..marriage,
+              ending: :death,
+            })))
         and is_paper_clear(rules, register, couple, paper)
     })
 }
