@@ -3,7 +3,7 @@ import server/scenarios { CommandResult, run_command, start_command, write_file 
 import ./marriages { MarriageEntry }
 import ./papers { Paper }
 import ./permissions { Permission, SentRequest }
-import ./register { CoupleEntry, Entries }
+import ./register { CoupleEntry, Entries, Visit }
 import ./samples { ana_and_beto, date, given, issued, marriage }
 
 const files = "--rules rules.json --register register.json"
@@ -381,4 +381,38 @@ test "a waived death covers the same two people's marriages, but for one whose o
 
     """
   expect_result(entries, "--today 2027-01-09 check", CommandResult { stdout: expected })
+}
+
+test "a schedule begins with each village that has a visit to come and no couple" with scenarios {
+  var entries = ana_and_beto()
+  entries.certificates = ["beto", "ana"].map(id => issued("baptism", id, "2026-12-01"))
+  entries.visits = [
+    Visit { village: "Boa Vista", date: date("2026-11-02") },
+    Visit { village: "São Tomé", date: date("2027-07-25") },
+    Visit { village: "Nazare", date: date("2027-03-20") },
+    Visit { village: "Nazaré", date: date("2027-07-20") },
+    Visit { village: "São Tomé", date: date("2027-03-14") },
+  ]
+  expected = """
+    No couple is entered for "São Tomé", which has a visit.
+
+    No couple is entered for "Nazare", which has a visit.
+
+    SCHEDULE FROM 2027-01-09
+
+    Ana and Beto (Nazaré, 2027-07-20)
+      Paper needed: baptism record for Ana.
+          The certificate dated 2026-12-01 isn't in date at the visit.
+          Send from 2027-01-20 to 2027-06-20.
+          Once it's sent, enter its obstacle as \{"type":"paper","kind":"baptism","about":"ana"}
+      Paper needed: baptism record for Beto.
+          The certificate dated 2026-12-01 isn't in date at the visit.
+          Send from 2027-01-20 to 2027-06-20.
+          Once it's sent, enter its obstacle as \{"type":"paper","kind":"baptism","about":"beto"}
+
+    REQUESTS TO Prelature of the Upper River (0)
+    Degrees are counted by the Roman method.
+
+    """
+  expect_result(entries, "--today 2027-01-09 schedule", CommandResult { stdout: expected })
 }

@@ -227,6 +227,14 @@ test "entries that count for nothing are pointed out" {
   expect text.contains("Permission 8 isn't used, as it isn't in force at the visit.")
 }
 
+test "check names a village with no couple before all else" {
+  var entries = engaged(strangers)
+  entries.certificates[1].kind = "batism"
+  entries.visits.push(Visit { village: "Tefe", date: samples.date("1999-01-01") })
+  expect everything_for(entries)
+    .starts_with("No couple is entered for \"Tefe\", which has a visit.\n\nThe rules don't mention")
+}
+
 test "a permission that was renewed early isn't called mistaken" {
   var entries = engaged(samples.cousins)
   renewed = Permission {
