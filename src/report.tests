@@ -1,3 +1,4 @@
+import random
 import ./marriages { Ending, MarriageEntry }
 import ./model
 import ./papers { PaperRule, Statement }
@@ -789,6 +790,42 @@ test "a schedule works at both ends of the calendar" {
   expect text.contains("for b Silva.\n      Send now.\n")
 }
 
+// How check and schedule begin.
+fn model_village_lines(entries: Entries, today: Date) -> Text {
+  coming = entries.visits.filter(visit => visit.date >= today).map(visit => copy visit.village)
+  var text = ""
+  for at, village in coming {
+    if coming[..at].has(village) or entries.couples.any(one => one.village == village) { continue }
+    text.add("No couple is entered for \"{village}\", which has a visit.\n\n")
+  }
+
+  text
+}
+
+test "every visit to come is to a couple's village, or check and schedule begin by naming it" (
+  seed: Int,
+) {
+  (Parish { rules: diocese, entries }, today) = parish_on_a_day(seed)
+  var misspelled = copy entries, rng = random.new(seed)
+  for village in ["Tefe", "tefé", "Tefe\u{301}", "Coari "] {
+    for days in rng.sample([-1, 0, 90], rng.below(4)) {
+      visit = Visit { village, date: model.days_after(today, days) }
+      misspelled.visits.insert(rng.between(0, misspelled.visits.size), visit)
+    }
+  }
+
+  // Here there's nothing to point out.
+  var tidy = copy entries
+  tidy.visits.retain(visit => entries.couples.any(couple => couple.village == visit.village))
+
+  lines = model_village_lines(misspelled, today)
+  (records, tidy_records) = (Register(misspelled, today), Register(tidy, today))
+  (plan, tidy_plan) = (Plan(diocese, records), Plan(diocese, tidy_records))
+  expect everything(diocese, records, plan) == lines + everything(diocese, tidy_records, tidy_plan)
+  expect schedule_for(misspelled, today, diocese) == lines + schedule_for(tidy, today, diocese)
+  expect requests(diocese, records, plan) == requests(diocese, tidy_records, tidy_plan)
+}
+
 // The lines that follow a request in a schedule.
 fn model_step_lines(name: ObstacleName, step: Step, last_sent: Date?) -> List<Text> {
   var lines: List<Text> = match step {
@@ -806,7 +843,8 @@ test "a schedule prints each request as requests does, with its step, and then t
   seed: Int,
 ) {
   (Parish { rules: diocese, entries }, today) = parish_on_a_day(seed)
-  var expected = "SCHEDULE FROM {today}\n\n", letter = "", count = 0
+  var expected = "{model_village_lines(entries, today)}SCHEDULE FROM {today}\n\n"
+  var letter = "", count = 0
   for model.Scheduled { couple, visit, has_date, steps } in model.schedule(
     diocese, entries, today,
   ) {
