@@ -18,6 +18,10 @@ A library, with a small command, for a priest who reaches each village only a fe
 
 **Give today's date, as in `--today 2027-01-09`.** With any command, visits before that date then count as not entered, and the register is refused if a certificate, a statement or a permission is dated after it. A permission may expire later, and a later `sent` entry is ignored. The program never reads the clock, so without it a visit whose date has passed is checked like any other, and a couple may be called ready on papers that have since run out, or can't have been issued yet. Each couple's heading shows the date that was used.
 
+**A village's name has to match exactly** in `visits` and `couples`. In case one is misspelled, `check` and `schedule` begin by naming each village that has a visit and no couple, once, in the order of `visits`. Visits before `--today` don't count.
+
+    No couple is entered for "Nazare", which has a visit.
+
 The command exits with 0 when it has printed its report, whatever the couples need, with 2 for a mistake in the command line or a file, and with 3 if the report couldn't be written. It changes no file.
 
 ## The schedule
@@ -171,6 +175,7 @@ The proofs begin with entries and rules that have been read, and end with the `P
 - That a permission or a sent request may list a tie's ancestors in any order, and which permissions are called unused.
 - That the reports read the same for a tie's short form as for its full name.
 - That `check` does call a couple ready once their schedule has been followed, unless a death record came that's dated before that person's own statement, and that sending a request changes nothing that `check` or `requests` prints.
+- Which villages are named as having no couple.
 - What goes in today's letter, and that a lost record's substitutes are tried in the rules' order.
 - The order of the schedule's couples, and of the requests, ties and gaps, which tie is shown as the closest, and the paths that are drawn.
 - The reports, and so that each status, tie, gap, request, date and step reaches the page, with its degree and what a substitute still needs, and that no two of a couple's requests read alike.

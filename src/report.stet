@@ -357,9 +357,18 @@ fn unmentioned_kinds(rules: Rules, archive: Archive) -> List<Label> {
   Set.of(kinds).keys().filter(kind => not rules.papers.has(kind))
 }
 
+// Such a village may be misspelled, and its couples would then miss that visit.
+fn village_warnings(register: Register) -> Text {
+  Set.of(register.visits.map(visit => copy visit.village))
+    .keys()
+    .filter(village => not register.couples.any(couple => couple.village == village))
+    .map(village => "No couple is entered for \"{village}\", which has a visit.\n\n")
+    .join("")
+}
+
 // Every couple under their status, and then the request list.
 pub fn everything(rules: Rules, register: Register, plan: Plan) -> Text {
-  var text = ""
+  var text = village_warnings(register)
   for kind in unmentioned_kinds(rules, register.archive) {
     text.add("The rules don't mention \"{kind}\" papers, so those count for nothing.\n\n")
   }
@@ -407,7 +416,7 @@ fn task_words(rules: Rules, register: Register, task: Task) -> Text {
 // Every couple with their date and their steps, and then today's letter.
 pub fn whole_schedule(rules: Rules, register: Register, schedule: Schedule) -> Text {
   today = schedule.timing.today
-  var text = "SCHEDULE FROM {today}\n\n", letter = List<Section>()
+  var text = "{village_warnings(register)}SCHEDULE FROM {today}\n\n", letter = List<Section>()
   for outlook in schedule.couples {
     heading = couple_words(register.people, outlook.assessed.couple, outlook.date())
     text.add("{heading}\n")
