@@ -1458,3 +1458,32 @@ test "a schedule takes short forms as sendings and as answers, and prints the fu
     """
   expect schedule_for(entries, january_9, letter_rules()) == expected
 }
+
+test "a birth parent who also adopted their child makes no second tie, and is drawn once" {
+  var diocese = rules_without_ancestry(), entries = samples.ana_and_beto()
+  diocese.kinship[4].up_to = 4
+  children = "ana:,maria,maria,wal beto:pedro tito:beto,,xavi,beto"
+  entries.people = named_people("ana beto tito wal xavi maria:jose,rosa pedro:jose,rosa {children}")
+  entries.marriages = [marriage("ana", "tito", :death)]
+  entries.certificates = [
+    issued("baptism", "ana", "2026-12-01"),
+    issued("baptism", "beto", "2026-12-01"),
+    issued("death", "tito", "2020-01-01"),
+  ]
+  expected = """
+    REQUESTS TO Prelature of the Upper River (2)
+    Degrees are counted by the Roman method.
+
+    Ana and Beto (Nazaré, 2027-03-20)
+      1. Permission needed: related by an earlier marriage in degree 1 of the direct line.
+          Ana married Tito
+          Tito -> Beto
+      2. Permission needed: related by blood in degree 4 of the collateral line.
+          Ana -> Maria -> Jose and Rosa <- Pedro <- Beto
+      Unknown in the ancestry of Ana: the father of Ana; both parents of Wal; both parents of Jose; both parents of Rosa.
+      Unknown in the ancestry of Beto: the mother of Beto; both parents of Jose; both parents of Rosa.
+      Unknown in the ancestry of Tito: the mother of Tito; the mother of Beto; both parents of Xavi; both parents of Jose; both parents of Rosa.
+
+    """
+  expect requests_for(entries, diocese) == expected
+}
