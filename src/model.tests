@@ -24,7 +24,9 @@ data Descent { people: List<Id>, is_adoptive: Bool = false }
 
 fn descents(entries: Entries, id: Id) -> List<Descent> {
   entry = entry_of(entries, id)
-  var parents = entry.adopted_by.map(parent => (copy parent, true))
+  var parents = entry.adopted_by
+    .filter(parent => parent != entry.father and parent != entry.mother)
+    .map(parent => (copy parent, true))
   if entry.father is some(father) { parents.push((father, false)) }
   if entry.mother is some(mother) { parents.push((mother, false)) }
   var found: List<Descent> = [Descent { people: [id] }]

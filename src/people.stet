@@ -45,6 +45,16 @@ pub type People {
   ids: Set<Text>,
   names: List<Text>,
 }
+  claim every links in @family.links { adopts_no_own_child(links) }
+
+// A birth link never counts as an adoption too.
+spec fn adopts_no_own_child(links: [Link]) -> Bool {
+  every adoption in links {
+    every link in links {
+      if adoption.role == :adoptive and link.parent == adoption.parent { link.role == :adoptive }
+    }
+  }
+}
 
 // Whether these links lead to all of the parents that an entry names, and to nobody else.
 spec fn are_links_of(links: [Link], entry: PersonEntry, ids: Set<Text>) -> Bool {

@@ -1487,3 +1487,23 @@ test "a birth parent who also adopted their child makes no second tie, and is dr
     """
   expect requests_for(entries, diocese) == expected
 }
+
+test "every report reads the same whether or not birth parents are in adopted_by" (seed: Int) {
+  (Parish { rules: diocese, entries }, today) = parish_on_a_day(seed)
+  var without = copy entries, doubled = copy entries
+  for at, person in entries.people {
+    birth_parents = [person.father, person.mother].filter_map(parent => copy parent)
+    without.people[at].adopted_by.retain(parent => not birth_parents.has(parent))
+    doubled.people[at].adopted_by = birth_parents + person.adopted_by
+  }
+
+  expect everything_for(doubled, diocese) == everything_for(without, diocese)
+  expect schedule_for(doubled, today, diocese) == schedule_for(without, today, diocese)
+  kinships = [doubled, without].map(changed => {
+    records = Register(changed)
+    (one, other) = records.people.find_two(entries.couples[0].partners)
+    relationship(diocese, records, one, other)
+  })
+
+  expect kinships[0] == kinships[1]
+}
