@@ -22,6 +22,7 @@
 15. A register that has no short form gives the same reports as it did before there was one.
 16. No report is made from a register in which someone with a death paper is engaged, or is a witness afterwards.
 17. No paper or permission dated after `--today` makes a couple ready.
+18. A birth link never counts as an adoption.
 
 ## Other rules that a user would notice
 - "Ready" covers family ties, earlier marriages and papers, and not age, religion, vows or consent.

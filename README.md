@@ -63,7 +63,7 @@ See [example/register.json](example/register.json). Only `people` is required, a
 
 | Member | Each entry has |
 |-|-|
-| `people` | An `id` and a `name`, and the ids of the `father`, the `mother` and those they were `adopted_by`. Leave out a parent who is unknown. |
+| `people` | An `id` and a `name`, and the ids of the `father`, the `mother` and those they were `adopted_by`. Leave out a parent who is unknown. Their own father or mother counts only as a birth parent, even if they're in `adopted_by` too. |
 | `marriages` | An `id`, two `spouses`, and any `ending`: `death`, `annulment`, `dissolution` or `divorce`. |
 | `visits` | A `village`, and the `date` of a visit. A village may have several, on different dates, and `check` and `requests` use its earliest. Papers and permissions have to be in date on that day. |
 | `couples` | Two `partners` and their `village`. |
@@ -115,7 +115,7 @@ A `Plan` also has the `requests`. `Register(entries)` takes entries that were bu
 These hold for every input on which the library returns an answer. That it does return one, and doesn't refuse a sound register, is only tested.
 
 **The register,** from `Register(entries)`
-- Everyone in the family tree has just the parents that their entry names.
+- Everyone in the family tree has just the parents that their entry names, and no birth parent is an adoptive one too.
 - The marriages, couples, papers, permissions and sent requests are those that were entered. So are the visits, but for those before today, and each couple is given their village's earliest.
 - A register is refused if a marriage ended by death and both of its spouses are about to marry.
 - A register that's given today's date has no certificate, statement or permission that's dated after it, so none can make a couple ready.

@@ -5,7 +5,8 @@ import unicode
 import ./entries { Id, Label, Mistake }
 import ./family { Family, Link, Person, Role }
 
-// A parent who is left out is unknown.
+// A parent who is left out is unknown. A father or mother who is in `adopted_by` too, as when they
+// adopt with a stepparent, counts only as a birth parent.
 pub data PersonEntry {
   id: Id,
   name: Label,
@@ -20,7 +21,7 @@ spec fn PersonEntry.has_parent(self, id: Str, role: Role) -> Bool {
   match role {
     :father => @father == id
     :mother => @mother == id
-    :adoptive => any parent in @adopted_by { parent == id }
+    :adoptive => @father != id and @mother != id and any parent in @adopted_by { parent == id }
   }
 }
 
@@ -35,7 +36,8 @@ fn PersonEntry.parents(self) -> List<(Text, Role)> {
   var parents = List<(Text, Role)>()
   if @father is some(id) { parents.push((id, :father)) }
   if @mother is some(id) { parents.push((id, :mother)) }
-  for id in @adopted_by { parents.push((id, :adoptive)) }
+  adopters = @adopted_by.filter(id => @father != id and @mother != id)
+  for id in adopters { parents.push((id, :adoptive)) }
   parents
 }
 
