@@ -1,8 +1,7 @@
 # Notes
 
 ## Open questions about the spec
-1. What should a tie's short form stand for if the couple has two ties of that kind, line and degree? They may be first cousins and also a great-uncle and his great-niece, or be in-laws alike through two marriages. Clearing both would break rule 4, and choosing one would be a guess. So for now it names neither, in `permissions` or in `sent`, even if the other has a permission of its own. `check` says why the permission isn't used, and the priest enters the full name.
-2. Is a partner's certificate a death paper if the rules also take its kind in place of a required record of theirs that's lost? One kind, such as a civil extract, could both show a death and stand in for a baptism. The schedule then asks for it, and refusing the register once it came would break rule 11. So for now that certificate isn't a death paper, though the ticket excepts only the kinds in `required_papers`. A statement of that kind still is one, and so is the certificate if no such record is lost.
+1. Is a partner's certificate a death paper if the rules also take its kind in place of a required record of theirs that's lost? One kind, such as a civil extract, could both show a death and stand in for a baptism. The schedule then asks for it, and refusing the register once it came would break rule 11. So for now that certificate isn't a death paper, though the ticket excepts only the kinds in `required_papers`. A statement of that kind still is one, and so is the certificate if no such record is lost.
 
 ## Rules that must always hold
 1. No couple is called ready while a family tie, an earlier marriage or a missing paper still stands in their way.
@@ -19,7 +18,7 @@
 12. Everything that holds a couple up at that visit is in their schedule, with a step.
 13. Sending a request clears nothing, and changes nothing that `check` or `requests` prints.
 14. Entering a tie in the short form gives the same reports as entering its full name, unless it fits another of the couple's ties too.
-15. A register that has no short form gives the same reports as it did before there was one.
+15. A short form that fits two of a couple's ties names neither, in `permissions` or in `sent`, even if one has its own permission.
 16. No report is made from a register in which someone with a death paper is engaged, or is a witness afterwards.
 17. No paper or permission dated after `--today` makes a couple ready.
 18. A birth link never counts as an adoption.

@@ -89,7 +89,7 @@ Only those papers and their dates are compared. The register has no day of death
 
 It stands for that couple's tie of that kind, line and degree, whoever the common ancestors are. The `line` is `direct` or `collateral`, and the `degree` is a whole number from 1, counted by the rules' method, as the reports print it. It needs both, and can't have `through`, `generations` or `marriage`, even for in-laws. It works as the full name that `check` and `schedule` print does, so a permission in one form answers a request that was sent in the other.
 
-**If a couple has two ties of the same kind, line and degree, enter their full names.** They may be in-laws alike through two marriages, for example. Each tie needs its own permission, and the short form doesn't say which is meant, so it counts for neither. `check` says so of such a permission, and the schedule goes on asking you to send such a request.
+**If a couple has two ties of the same kind, line and degree, enter their full names.** They may be in-laws alike through two marriages, for example. Each tie needs its own permission, and the short form doesn't say which is meant, so it counts for neither, even if one has its own permission. `check` says so of such a permission, and the schedule goes on asking you to send such a request.
 
 ## Using the library
 Only src/main.stet reads or prints anything. A program beside it can do the same job, and use the results as data:

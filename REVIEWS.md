@@ -1,5 +1,7 @@
 # Reviews
 
+A later ticket settled cases 1, 3, 6, 10 and 17 below, and made the open question that case 4 mentions a rule. The other cases stay as they are.
+
 ## 2027-01-09, after the short form
 **No bug was found.** These were tried on the built program:
 - **Files:** cut short, doubled, empty, swapped, in other encodings, with a byte order mark or a repeated member, through a link or a pipe, and a full disk. Odd names and ids, extreme numbers, and the years 0 and 9999. Each member of the two example files was dropped or given other values, in 2,619 runs with no panic, and an extra member was refused wherever it was put.
