@@ -4,7 +4,7 @@ import ./model
 import ./papers { Certificate, Paper, Statement }
 import ./parishes { Parish, parish_on_a_day }
 import ./people { PersonEntry }
-import ./permissions { Permission }
+import ./permissions { Permission, SentRequest }
 import ./plan { Plan }
 import ./register { CoupleEntry, Entries, Visit }
 import ./samples { cousins, date, engaged, example_rules }
@@ -147,9 +147,10 @@ fn follow(outlook: Outlook, diocese: Rules, edit entries: Entries, edit rng: Rng
   }
 }
 
-test "a couple whose schedule is followed is ready on their date" (seed: Int) {
-  (Parish { rules: diocese, entries }, today) = parish_on_a_day(seed)
-  var rng = random.new(seed)
+// Expects each couple to be ready on their date once their schedule is followed, and returns for
+// how many the register is refused instead.
+fn refusals_once_followed(diocese: Rules, entries: Entries, today: Date, seed: Int) -> Int {
+  var rng = random.new(seed), refusals = 0
   for outlook in Schedule(diocese, Register(entries, today)).couples {
     visit = outlook.date() else continue
     var followed = model.with_one_visit(entries, visit)
@@ -159,6 +160,7 @@ test "a couple whose schedule is followed is ready on their date" (seed: Int) {
     partners = entries.couples.flat_map(couple => copy couple.partners[..])
     if model.dead_and_alive(diocese, followed).any(id => not partners.has(id)) {
       expect Plan(diocese, Register(followed)) fails Mistake.witness_after_death(_, _, _)
+      refusals += 1
       continue
     }
 
@@ -166,6 +168,31 @@ test "a couple whose schedule is followed is ready on their date" (seed: Int) {
       .filter(assessed => assessed.couple == outlook.assessed.couple)
     expect after.map(assessed => assessed.status) == [:ready]
   }
+
+  refusals
+}
+
+test "a couple whose schedule is followed is ready on their date" (seed: Int) {
+  (Parish { rules: diocese, entries }, today) = parish_on_a_day(seed)
+  _ = refusals_once_followed(diocese, entries, today, seed)
+}
+
+test "a date isn't kept if the death record that comes is dated before the spouse's statement" {
+  var entries = samples.ana_and_beto()
+  entries.marriages = [samples.marriage("ana", "tito", :death)]
+  entries.statements = [samples.given("baptism", "wal", "tito", "2027-01-05")]
+  entries.sent = [
+    SentRequest {
+      partners: ["ana", "beto"],
+      obstacle: :paper(Paper { kind: "death", about: "tito" }),
+      date: date("2026-12-20"),
+    },
+  ]
+  outcomes = List.filled_by(20, seed => {
+    refusals_once_followed(samples.rules_without_ancestry(), entries, date("2027-01-09"), seed)
+  })
+
+  expect Set.of(outcomes) == Set.of([0, 1])
 }
 
 test "a couple's tasks are the requests that their visit would have alone, in order" (seed: Int) {
