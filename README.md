@@ -181,7 +181,7 @@ The proofs begin with entries and rules that have been read, and end with the `P
 - The reports, and so that each status, tie, gap, request, date and step reaches the page, with its degree and what a substitute still needs, and that no two of a couple's requests read alike.
 - The command.
 
-src/model.tests is a plain model that calls none of the library's code. The statuses, the requests, the schedule and the printed reports are compared with it on drawn registers, under drawn rules, with both methods, papers and permissions, and ties in both forms. What a request says of a substitute with three certificates is checked with every mix of those on file and those lost. The paths are compared with another model on generated families. test/large.py checks 300 couples among 19,200 people in six intermarried villages, with and without permissions in the short form, and schedules them over twelve visits to each. Each takes about a second or less.
+src/model.tests is a plain model that calls none of the library's code. The statuses, the requests, the schedule and the printed reports are compared with it on drawn registers, under drawn rules, with both methods, papers and permissions, and ties in both forms. What a request says of a substitute with three certificates is checked with every mix of those on file and those lost. The paths are compared with another model on generated families. test/large.py checks 300 couples among 19,200 people in six intermarried villages, with and without permissions in the short form, and schedules them over twelve visits to each, with and without death papers for 16,800 people. Each takes about a second or less.
 
 ## What's checked as it runs
 Rules that are built in code are held to the same conditions as a rules file, and the program panics if they break one. It also panics if it's given a person's position that's past the end of the family tree.

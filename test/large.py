@@ -94,3 +94,18 @@ for one, other, month in headings:
         assert month == "no date", pair
     else:
         assert month == ("2027-04" if pair in expected else "2027-03"), pair
+
+# Everyone in the older generations has died, and was a witness on the day of their own certificate.
+dead = [id for id in parents if int(id.split("-")[1]) < GENERATIONS - 1]
+certificates += [{"kind": "death", "about": id, "issued": "2020-05-01"} for id in dead]
+register["statements"] = [
+    {"kind": "death", "about": about, "witness": witness, "given": "2020-05-01"}
+    for about, witness in zip(dead, dead[1:])
+]
+pathlib.Path("register.json").write_text(json.dumps(register))
+assert subprocess.run(command, check=True, capture_output=True, text=True).stdout == schedule
+
+register["statements"][-1]["given"] = "2020-05-02"
+pathlib.Path("register.json").write_text(json.dumps(register))
+refused = subprocess.run(command, capture_output=True, text=True)
+assert refused.returncode == 2 and refused.stdout == "" and f'"{dead[-1]}"' in refused.stderr
