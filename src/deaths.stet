@@ -1,6 +1,6 @@
 // Compares the papers that say someone has died with the entries that show them alive.
 import time { Date }
-import ./entries { Mistake }
+import ./entries { Label, Mistake }
 import ./papers { Certificate, Paper, Statement }
 import ./register { Register }
 import ./rules { Rules }
@@ -81,6 +81,9 @@ fn last_heard(statements: [Statement]) -> Map<Text, Date> {
 }
 
 fn replaces_lost_record(rules: Rules, register: Register, certificate: Certificate) -> Bool {
+  claim is_partners_substitute(rules, register, certificate)
+    == (result and is_partner(register, certificate.about))
+
   rules.required_papers.any(kind => {
     rules.papers[kind].substitutes.any(substitute => substitute.certificates.has(certificate.kind))
       and register.archive.lost.has(Paper { kind, about: certificate.about })
@@ -102,7 +105,19 @@ pub fn check(rules: Rules, register: Register) {
   if rules.required_papers.has(accepted.paper) { return }
   engaged = partner_ids(register)
   heard = last_heard(register.archive.statements)
-  for certificate in register.archive.certificates {
+  prove every id: Text, dated: Date {
+    is_alive_after(register, id, dated)
+      == (engaged.has(id) or (heard.get(id) is some(given) and given > dated))
+  }
+
+  prove every kind: Label { is_for_the_dead(rules, kind) == (kind == accepted.paper) }
+  for at, certificate in register.archive.certificates {
+    invariant every done in register.archive.certificates[..at] {
+      if done.kind == accepted.paper and not is_partners_substitute(rules, register, done) {
+        not is_alive_after(register, done.about, done.issued)
+      }
+    }
+
     if certificate.kind != accepted.paper { continue }
     if engaged.has(certificate.about) and replaces_lost_record(rules, register, certificate) {
       continue
@@ -111,7 +126,11 @@ pub fn check(rules: Rules, register: Register) {
     check_paper(certificate.about, certificate.issued, engaged, heard)
   }
 
-  for statement in register.archive.statements {
+  for at, statement in register.archive.statements {
+    invariant every done in register.archive.statements[..at] {
+      if done.kind == accepted.paper { not is_alive_after(register, done.about, done.given) }
+    }
+
     if statement.kind != accepted.paper { continue }
     check_paper(statement.about, statement.given, engaged, heard)
   }
