@@ -1,6 +1,7 @@
 // These tests run the real main on a simulated machine.
 import server/scenarios { CommandResult, run_command, start_command, write_file }
 import ./marriages { MarriageEntry }
+import ./model
 import ./papers { Paper }
 import ./permissions { Permission, SentRequest }
 import ./register { CoupleEntry, Entries, Visit }
@@ -173,15 +174,29 @@ fn with_words_swapped(source: [u8], one: u16, other: u16) -> Text {
   parts.join("\"")
 }
 
+fn expect_refusal_or_report(one: u16, other: u16, in_rules: Bool) {
+  (in_diocese, in_records) = if in_rules { (other, one) } else { (one, other) }
+  diocese = rules.read(with_words_swapped(samples.rules_json, one, in_diocese)) catch _ { return }
+  source = with_words_swapped(example_register, one, in_records)
+  records = register.read(source) catch _ { return }
+  if model.dead_and_alive(diocese, json.decode_strict<Entries>(source)).is_empty() {
+    expect report.everything(diocese, records, Plan(diocese, records)).contains("REQUESTS TO")
+  } else {
+    expect Plan(diocese, records) fails Mistake(mistake)
+      and mistake.message().contains("death paper")
+  }
+}
+
 test "mixed-up files are refused or reported on, without a panic" (
   one: u16,
   other: u16,
   in_rules: Bool,
 ) {
-  (in_diocese, in_records) = if in_rules { (other, one) } else { (one, other) }
-  diocese = rules.read(with_words_swapped(samples.rules_json, one, in_diocese)) catch _ { return }
-  records = register.read(with_words_swapped(example_register, one, in_records)) catch _ { return }
-  expect report.everything(diocese, records, Plan(diocese, records)).contains("REQUESTS TO")
+  expect_refusal_or_report(one, other, in_rules)
+}
+
+test "mixed-up rules may turn the partners' baptism certificates into death papers" {
+  expect_refusal_or_report(47607, 22654, in_rules: true)
 }
 
 // Runs a command on these entries, under rules that ask for no ancestry.
