@@ -1,5 +1,6 @@
 // Decides whether a couple is ready, needs papers or needs referral.
 import ./degrees { Method }
+import ./endings
 import ./entries { Id }
 import ./kinship { Tie }
 import ./marriages { Earlier }
@@ -254,9 +255,9 @@ spec fn is_for_entered_ending(
 ) -> Bool {
   any marriage: Earlier {
     marriage.is_of_couple(register.marriages, couple.first, couple.second)
-      and obstacles.shows_ending(paper, rules, register, marriage)
-      and not obstacles.is_spouse_shown_dead(rules, register, couple, marriage)
-      and (marriage.ending == :death or not obstacles.is_death_entered(rules, register, marriage))
+      and endings.is_paper_for(paper, rules, register, marriage)
+      and not endings.is_death_shown(rules, register, couple, marriage)
+      and (marriage.ending == :death or not endings.is_death_entered(rules, register, marriage))
   }
 }
 
@@ -265,9 +266,8 @@ spec fn is_for_entered_ending(
 pub spec fn Assessment.waits_on_no_dead_spouse(self, rules: Rules, register: Register) -> Bool {
   every finding in @findings {
     match finding.obstacle.cause {
-      :earlier_marriage(marriage) => not obstacles.is_spouse_shown_dead(
-        rules, register, @couple, marriage,
-      ) and not obstacles.is_death_entered(rules, register, marriage)
+      :earlier_marriage(marriage) => not endings.is_death_shown(rules, register, @couple, marriage)
+        and not endings.is_death_entered(rules, register, marriage)
       :paper(review) => (rules.required_papers.has(review.paper.kind)
           and @couple.wedding.partners.has(review.paper.about))
         or is_for_entered_ending(review.paper, rules, register, @couple)
@@ -283,18 +283,18 @@ proof fn unshown_ending_was_entered(
   entered: Earlier,
   paper: Paper,
 ) {
-  spec ended = obstacles.with_true_ending(rules, register, couple, entered)
+  spec ended = endings.as_ended(rules, register, couple, entered)
 
   require entered.is_of_couple(register.marriages, couple.first, couple.second)
-  require obstacles.shows_ending(paper, rules, register, ended)
-  require not obstacles.is_ending_shown(rules, register, couple, ended)
+  require endings.is_paper_for(paper, rules, register, ended)
+  require not endings.is_shown(rules, register, couple, ended)
 
   claim is_for_entered_ending(paper, rules, register, couple)
 
   // A death that replaced this ending was entered for another of the couple's earlier marriages.
   prove every wed in register.marriages {
     if wed.ending == :death and wed.spouse_of(entered.partner) == entered.spouse {
-      Earlier { ..entered, id: wed.id, ending: :death }.is_of_couple(
+      Earlier { ..entered.ended_by_death(), id: wed.id }.is_of_couple(
         register.marriages, couple.first, couple.second,
       )
     }
@@ -315,19 +315,19 @@ pub proof fn dead_spouses_hold_nobody_up(rules: Rules, register: Register, asses
 
   prove every review in assessed.facts.reviews {
     every marriage in assessed.facts.earlier_marriages {
-      if obstacles.shows_ending(review.paper, rules, register, marriage) {
-        review.is_met() == obstacles.is_ending_shown(rules, register, couple, marriage)
+      if endings.is_paper_for(review.paper, rules, register, marriage) {
+        review.is_met() == endings.is_shown(rules, register, couple, marriage)
       }
     }
   } by {
-    obstacles.only_its_paper_shows_an_ending(rules, register, couple, marriage, review.paper)
+    endings.only_its_paper_shows_an_ending(rules, register, couple, marriage, review.paper)
   }
 
   prove every entered: Earlier, paper: Paper {
-    ended = obstacles.with_true_ending(rules, register, couple, entered)
+    ended = endings.as_ended(rules, register, couple, entered)
     if entered.is_of_couple(register.marriages, couple.first, couple.second)
-        and obstacles.shows_ending(paper, rules, register, ended)
-        and not obstacles.is_ending_shown(rules, register, couple, ended) {
+        and endings.is_paper_for(paper, rules, register, ended)
+        and not endings.is_shown(rules, register, couple, ended) {
       is_for_entered_ending(paper, rules, register, couple)
     }
   } by {

@@ -19,6 +19,14 @@ pub spec fn have_own_ids(marriages: [Marriage]) -> Bool {
 // A marriage as it's seen by a partner who now wants to marry someone else.
 pub data Earlier { id: Id, partner: Person, spouse: Person, ending: Ending? }
 
+// The same marriage as the spouse's death would have ended it, whatever ending was entered.
+pub fn Earlier.ended_by_death(self) -> Earlier {
+  // The claims about deaths use this too, so they wouldn't notice a slip in it.
+  claim result.ending == :death and Earlier { ..result, ending: @ending } == self
+
+  Earlier { ..self, ending: :death }
+}
+
 pub fn Marriage.spouse_of(self, person: Person) -> Person? {
   if @first == person { @second } else if @second == person { @first } else { none }
 }

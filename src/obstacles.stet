@@ -1,16 +1,17 @@
 // Sets the facts about a couple against the diocese's rules, to find what stands in their way.
+import ./endings
 import ./entries { Id }
 import ./family { Person, Unknown }
 import ./kinship { Ancestry, Kinship, Tie, TieKey }
 import ./marriages { Earlier }
 import ./papers { Paper, Review }
-import ./register { Couple, Register, is_engaged }
+import ./register { Couple, Register }
 import ./rules { Rules, Ruling }
 
 pub data Facts {
   kinship: Kinship,
-  // A spouse's death may have replaced the ending that was entered. See `as_it_ended`. An in-law
-  // tie doesn't depend on the ending, so its marriage is always as entered.
+  // A spouse's death may have replaced the ending that was entered. An in-law tie doesn't depend on
+  // the ending, so its marriage is always as entered.
   earlier_marriages: List<Earlier>,
   // There's one for each paper that the couple needs.
   reviews: List<Review>,
@@ -54,162 +55,6 @@ pub spec fn Facts.has_no_repeats(self) -> Bool {
     and @reviews.all_distinct(review => review.paper)
 }
 
-// Whether the diocese accepts this paper as showing that a marriage has ended. A death's is about
-// the spouse, so the partner's own papers can't be taken for it.
-pub spec fn shows_ending(
-  paper: Paper,
-  rules: Rules,
-  register: Register,
-  marriage: Earlier,
-) -> Bool {
-  (any accepted in rules.accepted_endings {
-    marriage.ending == accepted.ending and paper.kind == accepted.paper
-  })
-    and if marriage.ending == :death {
-      register.people.is_id_of(paper.about, marriage.spouse)
-    } else {
-      paper.about == marriage.id
-    }
-}
-
-spec fn accepts(rules: Rules, marriage: Earlier) -> Bool {
-  any accepted in rules.accepted_endings { marriage.ending == accepted.ending }
-}
-
-fn ending_paper(rules: Rules, register: Register, marriage: Earlier) -> Paper? {
-  claim (result is not none) == accepts(rules, marriage)
-  claim every paper: Paper {
-    (result == paper) == shows_ending(paper, rules, register, marriage)
-  }
-
-  accepted = try rules.accepted_endings.first_where(accepted => accepted.ending == marriage.ending)
-  about = if accepted.ending == :death { register.people.id(marriage.spouse) } else { marriage.id }
-
-  Paper { kind: accepted.paper, about }
-}
-
-// Whether the marriage ended in an accepted way, and the paper for that is on file or has a whole
-// substitute. A waiver shows nothing.
-pub spec fn is_ending_shown(
-  rules: Rules,
-  register: Register,
-  couple: Couple,
-  marriage: Earlier,
-) -> Bool {
-  any paper: Paper {
-    shows_ending(paper, rules, register, marriage)
-      and register.archive.shows(paper, rules.papers, couple.wedding)
-  }
-}
-
-// The rules name one paper for each ending, so no other can show it.
-pub proof fn only_its_paper_shows_an_ending(
-  rules: Rules,
-  register: Register,
-  couple: Couple,
-  marriage: Earlier,
-  paper: Paper,
-) {
-  require shows_ending(paper, rules, register, marriage)
-
-  claim is_ending_shown(rules, register, couple, marriage)
-    == register.archive.shows(paper, rules.papers, couple.wedding)
-}
-
-// Someone who is about to marry is alive, whatever paper is on file.
-pub spec fn is_spouse_shown_dead(
-  rules: Rules,
-  register: Register,
-  couple: Couple,
-  marriage: Earlier,
-) -> Bool {
-  not is_engaged(register.couples, marriage.spouse)
-    and is_ending_shown(rules, register, couple, Earlier { ..marriage, ending: :death })
-}
-
-// Whether the rules accept death, and a marriage of the same two people is entered as ended by it.
-pub spec fn is_death_entered(rules: Rules, register: Register, marriage: Earlier) -> Bool {
-  accepts(rules, Earlier { ..marriage, ending: :death }) and any wed in register.marriages {
-    wed.ending == :death
-      and ((wed.first == marriage.partner and wed.second == marriage.spouse)
-        or (wed.first == marriage.spouse and wed.second == marriage.partner))
-  }
-}
-
-fn has_death_entry(rules: Rules, register: Register, marriage: Earlier) -> Bool {
-  claim result == is_death_entered(rules, register, marriage)
-
-  rules.accepted_endings.any(accepted => accepted.ending == :death)
-    and register.marriages.any(wed => {
-      wed.ending == :death and wed.spouse_of(marriage.partner) == marriage.spouse
-    })
-}
-
-fn has_ending_paper(rules: Rules, register: Register, couple: Couple, marriage: Earlier) -> Bool {
-  claim result == is_ending_shown(rules, register, couple, marriage)
-
-  paper = ending_paper(rules, register, marriage) else return false
-  review = register.archive.review(rules.papers, paper, couple.wedding)
-  proof papers.met_just_when_shown(register.archive, review, rules.papers, couple.wedding)
-  review.is_met()
-}
-
-// A spouse's death, once it's shown or entered, ends a marriage whose own ending isn't shown.
-pub spec fn with_true_ending(
-  rules: Rules,
-  register: Register,
-  couple: Couple,
-  marriage: Earlier,
-) -> Earlier {
-  if (is_spouse_shown_dead(rules, register, couple, marriage)
-        or is_death_entered(rules, register, marriage))
-      and not is_ending_shown(rules, register, couple, marriage) {
-    Earlier { ..marriage, ending: :death }
-  } else {
-    marriage
-  }
-}
-
-fn as_it_ended(rules: Rules, register: Register, couple: Couple, marriage: Earlier) -> Earlier {
-  claim result == with_true_ending(rules, register, couple, marriage)
-
-  widowed = Earlier { ..marriage, ending: :death }
-  if has_ending_paper(rules, register, couple, marriage) { return marriage }
-  is_shown_dead = has_ending_paper(rules, register, couple, widowed)
-    and not register.couples.any(
-      other => other.first == marriage.spouse or other.second == marriage.spouse
-    )
-  if is_shown_dead or has_death_entry(rules, register, marriage) { widowed } else { marriage }
-}
-
-// Whether these are all of a couple's marriages to third persons and no others, each as it ended.
-spec fn are_as_they_ended(
-  listed: [Earlier],
-  rules: Rules,
-  register: Register,
-  couple: Couple,
-) -> Bool {
-  (every entered: Earlier {
-    if entered.is_of_couple(register.marriages, couple.first, couple.second) {
-      listed.has(with_true_ending(rules, register, couple, entered))
-    }
-  })
-    and every marriage in listed {
-      any entered: Earlier {
-        entered.is_of_couple(register.marriages, couple.first, couple.second)
-          and marriage == with_true_ending(rules, register, couple, entered)
-      }
-    }
-}
-
-fn earlier_marriages(rules: Rules, register: Register, couple: Couple) -> List<Earlier> {
-  claim are_as_they_ended(result, rules, register, couple)
-  claim if couple.first != couple.second { result.all_distinct(marriage => marriage.id) }
-
-  marriages.of_couple(register.marriages, couple.first, couple.second)
-    .map(marriage => as_it_ended(rules, register, couple, marriage))
-}
-
 // Whether these are just the papers that a couple needs, once each: each partner's required papers,
 // and one for each earlier marriage that ended in an accepted way.
 spec fn are_needed(
@@ -226,13 +71,13 @@ spec fn are_needed(
       }
     })
     and (every marriage in earlier {
-      if accepts(rules, marriage) {
-        any paper in needed { shows_ending(paper, rules, register, marriage) }
+      if endings.is_accepted(rules, marriage) {
+        any paper in needed { endings.is_paper_for(paper, rules, register, marriage) }
       }
     })
     and every paper in needed {
       (rules.required_papers.has(paper.kind) and couple.wedding.partners.has(paper.about))
-        or any marriage in earlier { shows_ending(paper, rules, register, marriage) }
+        or any marriage in earlier { endings.is_paper_for(paper, rules, register, marriage) }
     }
 }
 
@@ -250,7 +95,9 @@ fn needed_papers(
   }
 
   for marriage in earlier {
-    if ending_paper(rules, register, marriage) is some(paper) { needed.push_unique(paper) }
+    if endings.find_paper_for(rules, register, marriage) is some(paper) {
+      needed.push_unique(paper)
+    }
   }
 
   needed
@@ -262,7 +109,7 @@ pub spec fn are_complete(facts: Facts, rules: Rules, register: Register, couple:
   kinship.misses_no_ancestor(facts.kinship.ties, tree, couple.first, couple.second)
     and kinship.are_ties_of(facts.kinship.ties, tree, register.marriages, first, second)
     and facts.kinship.shows_all_gaps(tree, register.marriages, first, second)
-    and are_as_they_ended(facts.earlier_marriages, rules, register, couple)
+    and endings.are_all_as_ended(facts.earlier_marriages, rules, register, couple)
     and (every review in facts.reviews {
       register.archive.supports(review, rules.papers, couple.wedding)
     })
@@ -279,7 +126,7 @@ pub fn facts_about(rules: Rules, register: Register, couple: Couple) -> Facts {
   claim are_complete(result, rules, register, couple)
   claim if couple.first != couple.second { result.has_no_repeats() }
 
-  earlier = earlier_marriages(rules, register, couple)
+  earlier = endings.find_all_as_ended(rules, register, couple)
   Facts {
     kinship: register.kinship(couple.first, couple.second),
     reviews: needed_papers(rules, register, couple, earlier)
@@ -304,7 +151,7 @@ pub spec fn covers_ties(found: [Obstacle], rules: Rules, ties: [Tie]) -> Bool {
 // They leave out no marriage that hasn't ended in an accepted way, and offer no remedy for one.
 pub spec fn covers_marriages(found: [Obstacle], rules: Rules, earlier: [Earlier]) -> Bool {
   every marriage in earlier {
-    accepts(rules, marriage) or any obstacle in found {
+    endings.is_accepted(rules, marriage) or any obstacle in found {
       obstacle.cause == :earlier_marriage(marriage) and obstacle.remedy == :nothing
     }
   }
@@ -346,8 +193,9 @@ pub spec fn Obstacle.is_warranted(self, rules: Rules, facts: Facts) -> Bool {
     :unknown_parents(person, unknown) => is_gap_within(
       person, unknown, rules.ancestry.generations, facts.kinship.partners,
     ) and is_gap_remedy(@remedy, rules)
-    :earlier_marriage(marriage) =>
-      facts.earlier_marriages.has(marriage) and not accepts(rules, marriage) and @remedy == :nothing
+    :earlier_marriage(marriage) => facts.earlier_marriages.has(marriage)
+      and not endings.is_accepted(rules, marriage)
+      and @remedy == :nothing
     :paper(review) => (any listed in facts.reviews { identical(listed, review) })
       and not review.is_met()
       and @remedy == (if review.can_be_met() { :paper } else { :permission })

@@ -3,6 +3,7 @@
 // works out, so it would also catch something that was dropped between two of its steps.
 import ./assessment { Assessment, Finding }
 import ./degrees { Distance }
+import ./endings
 import ./entries { Id }
 import ./family { Person, Unknown, Way }
 import ./kinship { Kind }
@@ -11,7 +12,6 @@ import ./papers { Paper, Wedding }
 import ./permissions { ShortTieName }
 import ./register { Couple, Register }
 import ./rules { Rules }
-import ./obstacles
 
 part proofs/readiness
 
@@ -134,13 +134,10 @@ spec fn is_marriage_clear(
   marriage: Earlier,
 ) -> Bool {
   are_ties_clear(rules, register, couple, marriage)
-    and (obstacles.is_spouse_shown_dead(rules, register, couple, marriage) or any paper: Paper {
-      (obstacles.shows_ending(paper, rules, register, marriage)
-          or (obstacles.is_death_entered(rules, register, marriage)
-            and obstacles.shows_ending(paper, rules, register, Earlier {
-              ..marriage,
-              ending: :death,
-            })))
+    and (endings.is_death_shown(rules, register, couple, marriage) or any paper: Paper {
+      (endings.is_paper_for(paper, rules, register, marriage)
+          or (endings.is_death_entered(rules, register, marriage)
+            and endings.is_paper_for(paper, rules, register, marriage.ended_by_death())))
         and is_paper_clear(rules, register, couple, paper)
     })
 }

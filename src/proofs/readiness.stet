@@ -138,10 +138,10 @@ proof fn marriage_is_clear(
   ties_are_clear(rules, register, later, assessed, marriage)
   papers_are_clear(rules, register, later, assessed)
 
-  ended = obstacles.with_true_ending(rules, register, assessed.couple, marriage)
+  ended = endings.as_ended(rules, register, assessed.couple, marriage)
   prove assessed.facts.earlier_marriages.has(ended)
   prove any review in assessed.facts.reviews {
-    obstacles.shows_ending(review.paper, rules, register, ended)
+    endings.is_paper_for(review.paper, rules, register, ended)
   }
 }
 
