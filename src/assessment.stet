@@ -2,9 +2,10 @@
 import ./degrees { Method }
 import ./endings
 import ./entries { Id }
+import ./facts { Facts }
 import ./kinship { Tie }
 import ./marriages { Earlier }
-import ./obstacles { Cause, Facts, Obstacle }
+import ./obstacles { Cause, Obstacle }
 import ./papers { Paper }
 import ./people { People }
 import ./permissions { GapName, MarriageName, ObstacleName, Permission, ShortTieName, TieName }
@@ -197,7 +198,7 @@ pub spec fn Assessment.is_right(self, rules: Rules, register: Register) -> Bool 
   opaque
 
   // The facts have the couple's ties, their ancestry, their earlier marriages and their papers.
-  obstacles.are_complete(@facts, rules, register, @couple)
+  @facts.are_complete(rules, register, @couple)
     // The findings are all that the rules object to in the facts, and nothing else.
     and obstacles.covers(@findings.map(finding => finding.obstacle), rules, @facts)
     and (every finding in @findings {
@@ -393,7 +394,7 @@ pub fn assess(rules: Rules, register: Register, couple: Couple) -> Assessment {
     if marriage.ending is none { result.status == :needs_referral }
   }
 
-  facts = obstacles.facts_about(rules, register, couple)
+  facts = Facts(rules, register, couple)
   findings = obstacles.find(rules, facts)
     .map(obstacle => finding_for(rules, register, couple, facts.kinship.ties, obstacle))
   prove every one in findings {

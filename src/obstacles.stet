@@ -1,21 +1,12 @@
 // Sets the facts about a couple against the diocese's rules, to find what stands in their way.
 import ./endings
 import ./entries { Id }
+import ./facts { Facts }
 import ./family { Person, Unknown }
-import ./kinship { Ancestry, Kinship, Tie, TieKey }
+import ./kinship { Ancestry, Tie, TieKey }
 import ./marriages { Earlier }
 import ./papers { Paper, Review }
-import ./register { Couple, Register }
 import ./rules { Rules, Ruling }
-
-pub data Facts {
-  kinship: Kinship,
-  // A spouse's death may have replaced the ending that was entered. An in-law tie doesn't depend on
-  // the ending, so its marriage is always as entered.
-  earlier_marriages: List<Earlier>,
-  // There's one for each paper that the couple needs.
-  reviews: List<Review>,
-}
 
 pub type Cause =
   | tie(Tie)
@@ -47,92 +38,6 @@ pub data Obstacle { cause: Cause, remedy: Remedy }
 
 pub spec fn are_different(found: [Obstacle]) -> Bool {
   found.all_distinct(obstacle => obstacle.cause.key())
-}
-
-pub spec fn Facts.has_no_repeats(self) -> Bool {
-  kinship.are_different(@kinship.ties)
-    and @earlier_marriages.all_distinct(marriage => marriage.id)
-    and @reviews.all_distinct(review => review.paper)
-}
-
-// Whether these are just the papers that a couple needs, once each: each partner's required papers,
-// and one for each earlier marriage that ended in an accepted way.
-spec fn are_needed(
-  needed: [Paper],
-  rules: Rules,
-  register: Register,
-  couple: Couple,
-  earlier: [Earlier],
-) -> Bool {
-  needed.all_distinct(paper => paper)
-    and (every partner in couple.wedding.partners {
-      every kind in rules.required_papers {
-        any paper in needed { paper.kind == kind and paper.about == partner }
-      }
-    })
-    and (every marriage in earlier {
-      if endings.is_accepted(rules, marriage) {
-        any paper in needed { endings.is_paper_for(paper, rules, register, marriage) }
-      }
-    })
-    and every paper in needed {
-      (rules.required_papers.has(paper.kind) and couple.wedding.partners.has(paper.about))
-        or any marriage in earlier { endings.is_paper_for(paper, rules, register, marriage) }
-    }
-}
-
-fn needed_papers(
-  rules: Rules,
-  register: Register,
-  couple: Couple,
-  earlier: [Earlier],
-) -> List<Paper> {
-  claim are_needed(result, rules, register, couple, earlier)
-
-  var needed = List<Paper>()
-  for partner in couple.wedding.partners {
-    for kind in rules.required_papers { needed.push_unique(Paper { kind, about: partner }) }
-  }
-
-  for marriage in earlier {
-    if endings.find_paper_for(rules, register, marriage) is some(paper) {
-      needed.push_unique(paper)
-    }
-  }
-
-  needed
-}
-
-pub spec fn are_complete(facts: Facts, rules: Rules, register: Register, couple: Couple) -> Bool {
-  tree = register.people.family
-  (first, second) = (min(couple.first, couple.second), max(couple.first, couple.second))
-  kinship.misses_no_ancestor(facts.kinship.ties, tree, couple.first, couple.second)
-    and kinship.are_ties_of(facts.kinship.ties, tree, register.marriages, first, second)
-    and facts.kinship.shows_all_gaps(tree, register.marriages, first, second)
-    and endings.are_all_as_ended(facts.earlier_marriages, rules, register, couple)
-    and (every review in facts.reviews {
-      register.archive.supports(review, rules.papers, couple.wedding)
-    })
-    and are_needed(
-      facts.reviews.map(review => review.paper),
-      rules,
-      register,
-      couple,
-      facts.earlier_marriages,
-    )
-}
-
-pub fn facts_about(rules: Rules, register: Register, couple: Couple) -> Facts {
-  claim are_complete(result, rules, register, couple)
-  claim if couple.first != couple.second { result.has_no_repeats() }
-
-  earlier = endings.find_all_as_ended(rules, register, couple)
-  Facts {
-    kinship: register.kinship(couple.first, couple.second),
-    reviews: needed_papers(rules, register, couple, earlier)
-      .map(paper => { register.archive.review(rules.papers, paper, couple.wedding) }),
-    earlier_marriages: earlier,
-  }
 }
 
 // The obstacles leave out no tie that the rules restrict, and offer no remedy for a forbidden one.

@@ -1,11 +1,11 @@
-import ./register { Entries }
+import ./register { Entries, Register }
 import ./rules { AncestryRule }
 import ./samples { certificate, cousins, engaged, example_rules, marriage, siblings, strangers }
 
 // Describes each obstacle of the first couple, with its remedy.
 fn obstacles_in(entries: Entries, rules: Rules = example_rules()) -> List<Text> {
   register = Register(entries)
-  find(rules, facts_about(rules, register, register.couples[0])).map(obstacle => {
+  find(rules, Facts(rules, register, register.couples[0])).map(obstacle => {
     cause = match obstacle.cause {
       :tie(tie) => "{tie.kind.name} {tie.distance.degree(rules.counting)}"
       :unknown_parents(person, unknown) => "{unknown.name} of {register.people.id(person)}"
