@@ -1,6 +1,6 @@
 // The library's entry point: where every couple stands, and what to ask of the diocese.
 import ./assessment { Assessment, Finding }
-import ./deaths
+import ./death_papers
 import ./readiness
 import ./register { Couple, Register, is_engaged }
 import ./rules { Rules }
@@ -58,7 +58,7 @@ fn requests_for(couples: [Assessment]) -> List<Request> {
 }
 
 pub fn Plan.new(rules: Rules, register: Register) -> Plan {
-  claim succeeds == deaths.are_believable(rules, register)
+  claim succeeds == death_papers.are_believable(rules, register)
 
   // Each couple in the register is assessed once, and nobody else is.
   claim if succeeds {
@@ -118,7 +118,7 @@ pub fn Plan.new(rules: Rules, register: Register) -> Plan {
   claim if succeeds { lists_what_is_open(result.requests, result.couples) }
   claim if succeeds { has_no_repeats(result.requests) }
 
-  deaths.check(rules, register)
+  death_papers.check(rules, register)
   in_order = register.couples.sorted_by(couple => (couple.wedding.day, couple.village[..]))
   couples = in_order.map(couple => assessment.assess(rules, register, couple))
   prove couples.map(assessed => assessed.couple) == in_order

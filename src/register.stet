@@ -139,7 +139,7 @@ pub fn Register.new(entries: Entries, today: Date? = none) -> Register {
   wed = checked_marriages(people, entries.marriages)
   visits = entries.visits.filter(visit => not (today is some(day) and visit.date < day))
   couples = checked_couples(people, entries.couples, visits, today)
-  check_deaths(wed, couples)
+  check_no_dead_spouse_is_engaged(wed, couples)
   archive = checked_archive(people, entries)
   held = checked_permissions(people, entries.permissions)
   sent = checked_sent(people, entries.sent)
@@ -214,7 +214,7 @@ fn checked_couples(
   couples
 }
 
-fn check_deaths(wed: [Marriage], couples: [Couple]) {
+fn check_no_dead_spouse_is_engaged(wed: [Marriage], couples: [Couple]) {
   claim succeeds == no_dead_spouse_is_engaged(wed, couples)
 
   engaged = Set.of(couples.map(couple => couple.first) + couples.map(couple => couple.second))

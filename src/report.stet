@@ -2,7 +2,7 @@
 import json
 import time { Date }
 import ./assessment { Assessment, Finding, Status }
-import ./deaths
+import ./death_papers
 import ./degrees { Method }
 import ./entries { Id, Label }
 import ./family { Meeting, Person, Unknown }
@@ -106,9 +106,9 @@ const no_tie = "No tie is recorded, but unknown ancestry may hide one."
 
 // Describes every tie between two people, and where their ancestry is unknown.
 pub fn relationship(rules: Rules, register: Register, one: Person, other: Person) -> Text {
-  claim succeeds == deaths.are_believable(rules, register)
+  claim succeeds == death_papers.are_believable(rules, register)
 
-  deaths.check(rules, register)
+  death_papers.check(rules, register)
   var text = ""
   found = register.kinship(one, other)
   if found.ties.is_empty() { text.add("{no_tie}\n") }

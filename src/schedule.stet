@@ -1,7 +1,7 @@
 // Finds the first visit at which each couple could marry, and what has to be done by then.
 import time { Date }
 import ./assessment { Assessment }
-import ./deaths
+import ./death_papers
 import ./promises
 import ./register { Couple, Register, has_visit }
 import ./rules { Rules }
@@ -97,7 +97,7 @@ pub fn Schedule.new(rules: Rules, register: Register) -> Schedule {
   claim succeeds
     == (register.today is not none
       and rules.days_to_answer is not none
-      and deaths.are_believable(rules, register))
+      and death_papers.are_believable(rules, register))
   claim if succeeds {
     register.today == result.timing.today and rules.days_to_answer == result.timing.days_to_answer
   }
@@ -128,7 +128,7 @@ pub fn Schedule.new(rules: Rules, register: Register) -> Schedule {
     promises.dates_can_be_kept(rules, register, result.timing, outlook)
   }
 
-  deaths.check(rules, register)
+  death_papers.check(rules, register)
   timing = timing_of(rules, register)
   var couples = register.couples.map(couple => best_outlook(rules, register, timing, couple))
   prove couples.map(outlook => outlook.assessed.couple.at(timing.today))

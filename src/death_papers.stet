@@ -1,4 +1,5 @@
-// Compares the papers that say someone has died with the entries that show them alive.
+// Compares the papers that say someone has died with the entries that show them alive. Which papers
+// say so depends on the rules, so a register can't check this alone.
 import time { Date }
 import ./entries { Label, Mistake }
 import ./papers { Certificate, Paper, Statement }
@@ -18,7 +19,8 @@ spec fn is_partner(register: Register, id: Str) -> Bool {
   }
 }
 
-// A schedule may ask for such a certificate, and its date has to be kept once that has come.
+// Whether the rules take this certificate in place of a partner's required record that's lost. A
+// schedule may ask for one, and its date has to be kept once that has come.
 spec fn is_partners_substitute(rules: Rules, register: Register, certificate: Certificate) -> Bool {
   is_partner(register, certificate.about) and any kind in rules.required_papers {
     register.archive.lost.has(Paper { kind, about: certificate.about })
@@ -80,6 +82,14 @@ fn last_heard(statements: [Statement]) -> Map<Text, Date> {
   days
 }
 
+// The kind of paper that says someone has died, if the rules have one.
+fn death_kind(rules: Rules) -> Label? {
+  claim every kind: Label { (result == kind) == is_for_the_dead(rules, kind) }
+
+  accepted = try rules.accepted_endings.first_where(accepted => accepted.ending == :death)
+  if rules.required_papers.has(accepted.paper) { none } else { accepted.paper }
+}
+
 fn replaces_lost_record(rules: Rules, register: Register, certificate: Certificate) -> Bool {
   claim is_partners_substitute(rules, register, certificate)
     == (result and is_partner(register, certificate.about))
@@ -90,6 +100,19 @@ fn replaces_lost_record(rules: Rules, register: Register, certificate: Certifica
   })
 }
 
+// Every statement of the death kind is a death paper, but a certificate may be a partner's
+// substitute instead.
+fn is_death_certificate(
+  certificate: Certificate,
+  kind: Str,
+  rules: Rules,
+  register: Register,
+  engaged: Set<Text>,
+) -> Bool {
+  certificate.kind == kind
+    and not (engaged.has(certificate.about) and replaces_lost_record(rules, register, certificate))
+}
+
 fn check_paper(about: Str, dated: Date, engaged: Set<Text>, heard: Map<Text, Date>) {
   if engaged.has(about) { fail Mistake.engaged_after_death(about, dated) }
   if heard.get(about) is some(given) and given > dated {
@@ -97,12 +120,10 @@ fn check_paper(about: Str, dated: Date, engaged: Set<Text>, heard: Map<Text, Dat
   }
 }
 
-// Which papers show a death depends on the rules, so a register can't check this alone.
 pub fn check(rules: Rules, register: Register) {
   claim succeeds == are_believable(rules, register)
 
-  accepted = rules.accepted_endings.first_where(accepted => accepted.ending == :death) else return
-  if rules.required_papers.has(accepted.paper) { return }
+  kind = death_kind(rules) else return
   engaged = partner_ids(register)
   heard = last_heard(register.archive.statements)
   prove every id: Text, dated: Date {
@@ -110,28 +131,25 @@ pub fn check(rules: Rules, register: Register) {
       == (engaged.has(id) or (heard.get(id) is some(given) and given > dated))
   }
 
-  prove every kind: Label { is_for_the_dead(rules, kind) == (kind == accepted.paper) }
   for at, certificate in register.archive.certificates {
     invariant every done in register.archive.certificates[..at] {
-      if done.kind == accepted.paper and not is_partners_substitute(rules, register, done) {
+      if done.kind == kind and not is_partners_substitute(rules, register, done) {
         not is_alive_after(register, done.about, done.issued)
       }
     }
 
-    if certificate.kind != accepted.paper { continue }
-    if engaged.has(certificate.about) and replaces_lost_record(rules, register, certificate) {
-      continue
+    if is_death_certificate(certificate, kind, rules, register, engaged) {
+      check_paper(certificate.about, certificate.issued, engaged, heard)
     }
-
-    check_paper(certificate.about, certificate.issued, engaged, heard)
   }
 
   for at, statement in register.archive.statements {
     invariant every done in register.archive.statements[..at] {
-      if done.kind == accepted.paper { not is_alive_after(register, done.about, done.given) }
+      if done.kind == kind { not is_alive_after(register, done.about, done.given) }
     }
 
-    if statement.kind != accepted.paper { continue }
-    check_paper(statement.about, statement.given, engaged, heard)
+    if statement.kind == kind {
+      check_paper(statement.about, statement.given, engaged, heard)
+    }
   }
 }
