@@ -3,7 +3,7 @@ import ./model
 import ./parishes { Parish, parish_with_stray_paper }
 import ./plan { Plan }
 import ./register { Entries }
-import ./samples { ana_and_beto, example_rules, given, issued }
+import ./samples { ana_and_beto, certificate, example_rules, statement }
 
 fn check_entries(entries: Entries, diocese: Rules = example_rules()) {
   check(diocese, Register(entries))
@@ -12,14 +12,14 @@ fn check_entries(entries: Entries, diocese: Rules = example_rules()) {
 test "a witness may speak until the day of their earliest death paper, of either sort" {
   var entries = ana_and_beto()
   (certified, vouched) = each(("2020-05-01", "2026-01-01"), ("2026-01-01", "2020-05-01"))
-  entries.certificates = [issued("death", "tito", certified)]
+  entries.certificates = [certificate("death", "tito", certified)]
   entries.statements = [
-    given("death", "tito", "wal", vouched),
-    given("baptism", "ana", "tito", "2020-05-01"),
+    statement("death", "tito", "wal", vouched),
+    statement("baptism", "ana", "tito", "2020-05-01"),
   ]
   expect check_entries(entries) succeeds
 
-  entries.statements.insert(each(0, 2), given("unheard of", "wal", "tito", "2020-05-02"))
+  entries.statements.insert(each(0, 2), statement("unheard of", "wal", "tito", "2020-05-02"))
   expect check_entries(entries) fails Mistake.witness_after_death("tito", _, _)
 }
 
@@ -27,9 +27,9 @@ test "a death paper needn't be in date, or be enough" {
   var diocese = example_rules(), entries = ana_and_beto()
   diocese.papers["death"].valid_months = 1
   if each(true, false) {
-    entries.certificates = [issued("death", "beto", each("1990-01-01", "2999-01-01"))]
+    entries.certificates = [certificate("death", "beto", each("1990-01-01", "2999-01-01"))]
   } else {
-    entries.statements = [given("death", "beto", each("wal", "ana", "beto"), "2020-01-01")]
+    entries.statements = [statement("death", "beto", each("wal", "ana", "beto"), "2020-01-01")]
   }
 
   expect check_entries(entries, diocese) fails Mistake.engaged_after_death("beto", _)
@@ -37,7 +37,7 @@ test "a death paper needn't be in date, or be enough" {
 
 test "a kind makes no death papers if it's required, or if the rules don't accept it for a death" {
   var diocese = example_rules(), entries = ana_and_beto()
-  entries.certificates = [issued("death", "beto", "2020-01-01")]
+  entries.certificates = [certificate("death", "beto", "2020-01-01")]
   match each("required", "another kind", "not accepted") {
     "required" => diocese.required_papers.push("death")
     "another kind" => diocese.accepted_endings[0].paper = "nullity"
@@ -52,14 +52,14 @@ test "a certificate that stands in for a partner's lost record isn't a death pap
   diocese.papers["civil extract"] = papers.PaperRule {}
   diocese.accepted_endings[0].paper = "civil extract"
   diocese.papers["baptism"].substitutes = [papers.Substitute { certificates: ["civil extract"] }]
-  entries.certificates = [issued("civil extract", "beto", "2027-01-05")]
+  entries.certificates = [certificate("civil extract", "beto", "2027-01-05")]
   entries.lost_records = [Paper { kind: "baptism", about: "ana" }]
   expect check_entries(entries, diocese) fails Mistake.engaged_after_death("beto", _)
 
   entries.lost_records.push(Paper { kind: "baptism", about: "beto" })
   expect check_entries(entries, diocese) succeeds
 
-  entries.statements = [given("civil extract", "beto", "wal", "2027-01-05")]
+  entries.statements = [statement("civil extract", "beto", "wal", "2027-01-05")]
   expect check_entries(entries, diocese) fails Mistake.engaged_after_death("beto", _)
 }
 

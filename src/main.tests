@@ -1,11 +1,12 @@
 // These tests run the real main on a simulated machine.
 import server/scenarios { CommandResult, run_command, start_command, write_file }
-import ./marriages { MarriageEntry }
 import ./model
 import ./papers { Paper }
-import ./permissions { Permission, SentRequest }
 import ./register { CoupleEntry, Entries, Visit }
-import ./samples { ana_and_beto, date, given, issued, marriage }
+import ./samples {
+  ana_and_beto, certificate, couple, date, fourth_degree, marriage, paper_name, permission, sending,
+  statement, visit,
+}
 
 const files = "--rules rules.json --register register.json"
 const example_register: [u8] = embed "../example/register.json"
@@ -63,18 +64,18 @@ test "a mistake is reported with its file" with scenarios {
   })
 }
 
-const full_tie = `"through": ["jose", "rosa"], "generations": [2, 2]`
-const short_tie = `"line": "collateral", "degree": 4`
+const full_members = `"through": ["jose", "rosa"], "generations": [2, 2]`
+const short_members = `"line": "collateral", "degree": 4`
 
 test "the example reads the same with its permission in the short form" with scenarios {
-  expect example_register.contains(full_tie)
-  with_register(example_register.replace(full_tie, short_tie), () => {
+  expect example_register.contains(full_members)
+  with_register(example_register.replace(full_members, short_members), () => {
     expect run_command("{files} check") == CommandResult { stdout: example_report.utf8_lossy() }
   })
 }
 
 test "a register is refused if a tie has both forms, or half of the short one" with scenarios {
-  with_register(example_register.replace(full_tie, "{short_tie}, {full_tie}"), () => {
+  with_register(example_register.replace(full_members, "{short_members}, {full_members}"), () => {
     mixed = `can't have "line" and "degree" with "through", "generations" or "marriage"`
     expect run_command("{files} check")
       == refusal(`register.json:62: "permissions[0].obstacle": ` + mixed)
@@ -214,13 +215,13 @@ fn with_tito_as_witness(day: Str) -> Entries {
   Entries {
     ..ana_and_beto(),
     marriages: [marriage("ana", "tito")],
-    certificates: [issued("baptism", "beto", "2026-12-01")],
+    certificates: [certificate("baptism", "beto", "2026-12-01")],
     lost_records: [Paper { kind: "death", about: "tito" }, Paper { kind: "baptism", about: "ana" }],
     statements: [
-      given("death", "tito", "wal", day),
-      given("death", "tito", "xavi", day),
-      given("baptism", "ana", "tito", "2026-12-01"),
-      given("baptism", "ana", "wal", "2026-12-01"),
+      statement("death", "tito", "wal", day),
+      statement("death", "tito", "xavi", day),
+      statement("baptism", "ana", "tito", "2026-12-01"),
+      statement("baptism", "ana", "wal", "2026-12-01"),
     ],
   }
 }
@@ -238,9 +239,9 @@ test "every command refuses a register in which someone is a witness after their
 test "every command refuses a register in which a partner has a death paper" with scenarios {
   var entries = ana_and_beto()
   entries.certificates = [
-    issued("baptism", "ana", "2026-12-01"),
-    issued("baptism", "beto", "2026-12-01"),
-    issued("death", "beto", "2020-01-01"),
+    certificate("baptism", "ana", "2026-12-01"),
+    certificate("baptism", "beto", "2026-12-01"),
+    certificate("death", "beto", "2020-01-01"),
   ]
   expect_result(
     entries,
@@ -251,8 +252,8 @@ test "every command refuses a register in which a partner has a death paper" wit
 
 test "a register is refused if a former spouse with a death paper is engaged" with scenarios {
   var entries = samples.rita_and_caio(:divorce)
-  entries.couples.push(CoupleEntry { partners: ["tito", "clara"], village: "Boa Vista" })
-  entries.certificates.push(issued("death", "tito", "2026-12-02"))
+  entries.couples.push(couple("tito", "clara", "Boa Vista"))
+  entries.certificates.push(certificate("death", "tito", "2026-12-02"))
   expect_result(
     entries,
     "requests",
@@ -260,20 +261,11 @@ test "a register is refused if a former spouse with a death paper is engaged" wi
   )
 }
 
-fn fourth_degree_permission(granted: Str) -> Permission {
-  Permission {
-    reference: "1/26",
-    partners: ["ana", "beto"],
-    obstacle: samples.fourth_degree,
-    granted: date(granted),
-  }
-}
-
 test "every command refuses a permission or a paper that's dated after today" with scenarios {
   var entries = ana_and_beto()
   entries.people = samples.person_entries("ana:,m beto:f m:gf,gm f:gf,gm")
-  entries.certificates = ["ana", "beto"].map(id => issued("baptism", id, "2026-12-01"))
-  entries.permissions = [fourth_degree_permission("2026-12-15")]
+  entries.certificates = ["ana", "beto"].map(id => certificate("baptism", id, "2026-12-01"))
+  entries.permissions = [permission(fourth_degree, ["ana", "beto"], "1/26", "2026-12-15")]
   entry = match each("permission", "certificate", "statement") {
     "permission" => {
       entries.permissions[0].granted = date("2027-03-01")
@@ -284,7 +276,7 @@ test "every command refuses a permission or a paper that's dated after today" wi
       `a certificate about "beto"`
     }
     else => {
-      entries.statements = [given("baptism", "ana", "gm", "2027-03-01")]
+      entries.statements = [statement("baptism", "ana", "gm", "2027-03-01")]
       `a statement about "ana"`
     }
   }
@@ -298,17 +290,11 @@ test "every command refuses a permission or a paper that's dated after today" wi
 
 test "today's papers count, and an expiry or a sending may be later" with scenarios {
   var entries = with_tito_as_witness("2026-12-01")
-  entries.certificates = [issued("baptism", "beto", "2027-01-09")]
+  entries.certificates = [certificate("baptism", "beto", "2027-01-09")]
   entries.permissions = [
-    Permission { ..fourth_degree_permission("2027-01-09"), expires: date("2027-12-31") },
+    permission(fourth_degree, ["ana", "beto"], granted: "2027-01-09", expires: "2027-12-31"),
   ]
-  entries.sent = [
-    SentRequest {
-      partners: ["ana", "beto"],
-      obstacle: :paper(Paper { kind: "baptism", about: "ana" }),
-      date: date("2027-02-01"),
-    },
-  ]
+  entries.sent = [sending(paper_name("baptism", "ana"), "2027-02-01", ["ana", "beto"])]
   expected = """
     SCHEDULE FROM 2027-01-09
 
@@ -327,10 +313,10 @@ fn twice_married() -> Entries {
   Entries {
     ..ana_and_beto(),
     marriages: [
-      MarriageEntry { id: "civil", spouses: ["ana", "tito"], ending: :divorce },
-      MarriageEntry { id: "church", spouses: ["tito", "ana"], ending: :death },
+      marriage("ana", "tito", :divorce, id: "civil"),
+      marriage("tito", "ana", :death, id: "church"),
     ],
-    certificates: ["ana", "beto"].map(id => issued("baptism", id, "2026-12-01")),
+    certificates: ["ana", "beto"].map(id => certificate("baptism", id, "2026-12-01")),
   }
 }
 
@@ -358,17 +344,12 @@ test "a waived death covers the same two people's marriages, but for one whose o
     with scenarios {
   var entries = twice_married()
   entries.marriages += [
-    MarriageEntry { id: "first", spouses: ["ana", "tito"], ending: :annulment },
+    marriage("ana", "tito", :annulment, id: "first"),
     marriage("beto", "xavi", :divorce),
     marriage("xavi", "wal", :death),
   ]
-  entries.certificates.push(issued("nullity", "first", "2001-01-01"))
-  entries.permissions = [
-    Permission {
-      ..fourth_degree_permission("2026-12-15"),
-      obstacle: :paper(Paper { kind: "death", about: "tito" }),
-    },
-  ]
+  entries.certificates.push(certificate("nullity", "first", "2001-01-01"))
+  entries.permissions = [permission(paper_name("death", "tito"), ["ana", "beto"], "1/26")]
   expected = """
     READY (0)
 
@@ -400,13 +381,13 @@ test "a waived death covers the same two people's marriages, but for one whose o
 
 test "a schedule begins with each village that has a visit to come and no couple" with scenarios {
   var entries = ana_and_beto()
-  entries.certificates = ["beto", "ana"].map(id => issued("baptism", id, "2026-12-01"))
+  entries.certificates = ["beto", "ana"].map(id => certificate("baptism", id, "2026-12-01"))
   entries.visits = [
-    Visit { village: "Boa Vista", date: date("2026-11-02") },
-    Visit { village: "São Tomé", date: date("2027-07-25") },
-    Visit { village: "Nazare", date: date("2027-03-20") },
-    Visit { village: "Nazaré", date: date("2027-07-20") },
-    Visit { village: "São Tomé", date: date("2027-03-14") },
+    visit("Boa Vista", "2026-11-02"),
+    visit("São Tomé", "2027-07-25"),
+    visit("Nazare", "2027-03-20"),
+    visit("Nazaré", "2027-07-20"),
+    visit("São Tomé", "2027-03-14"),
   ]
   expected = """
     No couple is entered for "São Tomé", which has a visit.

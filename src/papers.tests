@@ -1,4 +1,4 @@
-import ./samples { date }
+import ./samples { certificate, date, statement }
 
 fn baptism_rules(only_if_lost: Bool = true) -> PaperRules {
   substitutes: List<Substitute> = [
@@ -11,12 +11,9 @@ fn baptism_rules(only_if_lost: Bool = true) -> PaperRules {
   ])
 }
 
-fn certificate(kind: Str, issued: Str, about: Str = "a") -> Certificate {
-  Certificate { kind, about, issued: date(issued) }
-}
-
-fn statement(witness: Str, given: Str = "2027-01-01") -> Statement {
-  Statement { kind: "baptism", about: "a", witness, given: date(given) }
+// A witness's word for the baptism of a.
+fn word_of(witness: Str, given: Str = "2027-01-01") -> Statement {
+  statement("baptism", "a", witness, given)
 }
 
 // Whether a's baptism is shown for a wedding with b.
@@ -38,11 +35,14 @@ fn is_met(
 }
 
 test "a certificate has to be in date on the day of the wedding" {
-  expect is_met([certificate("baptism", "2026-09-10")])
-  expect is_met([certificate("baptism", "2027-03-10")])
-  expect not is_met([certificate("baptism", "2026-09-09")])
-  expect not is_met([certificate("baptism", "2027-03-11")])
-  expect is_met([certificate("baptism", "2020-01-01"), certificate("baptism", "2027-01-01")])
+  expect is_met([certificate("baptism", "a", "2026-09-10")])
+  expect is_met([certificate("baptism", "a", "2027-03-10")])
+  expect not is_met([certificate("baptism", "a", "2026-09-09")])
+  expect not is_met([certificate("baptism", "a", "2027-03-11")])
+  expect is_met([
+    certificate("baptism", "a", "2020-01-01"),
+    certificate("baptism", "a", "2027-01-01"),
+  ])
 }
 
 test "months end where the calendar's do" {
@@ -52,12 +52,12 @@ test "months end where the calendar's do" {
 }
 
 test "a certificate of another kind, or for someone else, doesn't count" {
-  expect not is_met([certificate("communion", "2027-01-01")])
-  expect not is_met([certificate("baptism", "2027-01-01", about: "b")])
+  expect not is_met([certificate("communion", "a", "2027-01-01")])
+  expect not is_met([certificate("baptism", "b", "2027-01-01")])
 }
 
 test "a substitute counts only when the record is lost, unless the diocese says otherwise" {
-  two = [statement("v"), statement("w")]
+  two = [word_of("v"), word_of("w")]
   expect is_met(statements: two)
   expect not is_met(statements: two, lost: "b")
   expect is_met(statements: two, lost: "b", rules: baptism_rules(only_if_lost: false))
@@ -65,22 +65,22 @@ test "a substitute counts only when the record is lost, unless the diocese says 
 
 test "a substitute needs all of its parts" {
   expect not is_met()
-  expect not is_met(statements: [statement("v")])
-  expect is_met([certificate("communion", "2020-01-01")], [statement("v")])
-  expect not is_met([certificate("communion", "2010-01-01")], [statement("v")])
+  expect not is_met(statements: [word_of("v")])
+  expect is_met([certificate("communion", "a", "2020-01-01")], [word_of("v")])
+  expect not is_met([certificate("communion", "a", "2010-01-01")], [word_of("v")])
 }
 
 test "witnesses are different people, other than the couple, who speak of this record" {
   second = each(
-    statement("v", "2027-02-02"),
-    statement("a"),
-    statement("b"),
-    statement("w", "2026-03-09"),
-    statement("w", "2027-03-11"),
-    Statement { ..statement("w"), about: "b" },
-    Statement { ..statement("w"), kind: "communion" },
+    word_of("v", "2027-02-02"),
+    word_of("a"),
+    word_of("b"),
+    word_of("w", "2026-03-09"),
+    word_of("w", "2027-03-11"),
+    statement("baptism", "b", "w"),
+    statement("communion", "a", "w"),
   )
-  expect not is_met(statements: [statement("v"), second])
+  expect not is_met(statements: [word_of("v"), second])
 }
 
 test "a substitute that asks for nothing is refused" {

@@ -12,7 +12,7 @@ import ./people { PersonEntry }
 import ./permissions { ObstacleName, Permission, SentRequest }
 import ./register { CoupleEntry, Entries, Visit }
 import ./rules { AcceptedEnding, AncestryRule, DaysToAnswer, KinshipRule, Rules, Ruling }
-import ./samples { date }
+import ./samples { date, visit }
 
 pub data Parish { rules: Rules, entries: Entries }
 
@@ -181,10 +181,7 @@ pub fn parish(seed: Int) -> Parish {
   var entries = Entries {
     people: dice.some_people(ids),
     marriages: dice.some_marriages(ids),
-    visits: [
-      Visit { village: "Coari", date: date("2027-03-01") },
-      Visit { village: "Tefé", date: date("2027-02-28") },
-    ],
+    visits: [visit("Coari", "2027-03-01"), visit("Tefé", "2027-02-28")],
   }
 
   for pair in dice.rng.sample(ids, 2 * dice.rng.between(1, 3)).chunks(2) {

@@ -8,12 +8,12 @@ import ./people { PersonEntry }
 import ./parishes { Parish, parish }
 import ./permissions { MarriageName, ObstacleName, Permission }
 import ./register { CoupleEntry, Entries, Visit }
-import ./samples { cousins, date, engaged, example_rules }
+import ./samples { couple, cousins, date, engaged, example_rules, permission, visit }
 
 test "one list has every village's requests, with the earliest visit first" {
   var entries = engaged("{cousins} c:af,am d:x,y x:h,i y:j,k")
-  entries.visits.push(Visit { village: "Coari", date: date("2027-02-01") })
-  entries.couples.push(CoupleEntry { partners: ["c", "d"], village: "Coari" })
+  entries.visits.push(visit("Coari", "2027-02-01"))
+  entries.couples.push(couple("c", "d", "Coari"))
   plan = Plan(example_rules(), Register(entries))
   expect plan.couples.map(assessed => assessed.status) == [:needs_papers, :needs_referral]
   expect plan.requests.map(request => json.encode(request.finding.name)) == [
@@ -75,14 +75,7 @@ test "granting a request takes that one off the list, and no other" (
   before = requested(entries)
   for request in Plan(example_rules(), Register(entries)).requests {
     name = request.finding.name
-    permission = Permission {
-      reference: "1",
-      partners: ["b", "a"],
-      obstacle: name,
-      granted: date("2027-02-01"),
-    }
-
-    after = requested(Entries { ..entries, permissions: [permission] })
+    after = requested(Entries { ..entries, permissions: [permission(name, ["b", "a"])] })
     if request.finding.obstacle.remedy == :nothing {
       expect after == before
     } else {
@@ -199,15 +192,8 @@ test "no short form takes two requests off the list, or one for another tie" (se
   couple = drawn.entries.couples[0]
   before = Plan(drawn.rules, Register(drawn.entries)).requests
   for tie in model.ties(drawn.entries, couple) {
-    permission = Permission {
-      reference: "1",
-      partners: couple.partners,
-      obstacle: model.short_form(drawn.rules, tie),
-      granted: date("2027-02-01"),
-    }
-
-    after =
-      Plan(drawn.rules, Register(Entries { ..drawn.entries, permissions: [permission] })).requests
+    held = permission(model.short_form(drawn.rules, tie), couple.partners)
+    after = Plan(drawn.rules, Register(Entries { ..drawn.entries, permissions: [held] })).requests
     gone = before.filter(request => not after.has(request))
     expect gone.size <= 1 and gone.all(request => request.finding.name == :tie(tie))
   }

@@ -4,11 +4,12 @@ import ./model
 import ./papers { PaperRule, Statement }
 import ./people { PersonEntry }
 import ./parishes { Parish, parish, parish_on_a_day }
-import ./permissions { SentRequest, ShortTieName, TieName }
+import ./permissions { MarriageName, TieName }
 import ./register { CoupleEntry, Entries, Visit }
 import ./samples {
-  certificate, engaged, example_rules, fourth_degree, issued, marriage, rita_and_caio,
-  rules_without_ancestry, statement, strangers,
+  certificate, couple, cousin_tie, date, engaged, example_rules, fourth_degree, marriage,
+  paper_name, permission, rita_and_caio, rules_without_ancestry, sending, short_tie, statement,
+  strangers, visit,
 }
 
 fn requests_for(entries: Entries, diocese: Rules = example_rules()) -> Text {
@@ -165,8 +166,8 @@ fn everything_for(entries: Entries, diocese: Rules = example_rules()) -> Text {
 test "a request says which marriage it means, if the same two people married twice" {
   var entries = engaged("{strangers} x")
   entries.marriages = [
-    MarriageEntry { id: "civil", spouses: ["a", "x"], ending: :annulment },
-    MarriageEntry { id: "church", spouses: ["a", "x"], ending: :annulment },
+    marriage("a", "x", :annulment, id: "civil"),
+    marriage("a", "x", :annulment, id: "church"),
   ]
   entries.certificates.push(certificate("nullity", "civil"))
   text = everything_for(entries)
@@ -211,16 +212,9 @@ test "the diocese's method decides which tie is the closest" {
 test "entries that count for nothing are pointed out" {
   var entries = engaged(strangers)
   entries.certificates[1].kind = "batism"
-  permission = Permission {
-    reference: "7",
-    partners: ["a", "b"],
-    obstacle: :paper(Paper { kind: "baptism", about: "a" }),
-    granted: samples.date("2027-01-01"),
-  }
-
   entries.permissions = [
-    permission,
-    Permission { ..permission, reference: "8", expires: permission.granted },
+    permission(paper_name("baptism", "a"), reference: "7"),
+    permission(paper_name("baptism", "a"), reference: "8", expires: "2027-01-01"),
   ]
   text = everything_for(entries)
   expect text.starts_with(`The rules don't mention "batism" papers, so those count for nothing.`)
@@ -231,23 +225,16 @@ test "entries that count for nothing are pointed out" {
 test "check names a village with no couple before all else" {
   var entries = engaged(strangers)
   entries.certificates[1].kind = "batism"
-  entries.visits.push(Visit { village: "Tefe", date: samples.date("1999-01-01") })
+  entries.visits.push(visit("Tefe", "1999-01-01"))
   expect everything_for(entries)
     .starts_with("No couple is entered for \"Tefe\", which has a visit.\n\nThe rules don't mention")
 }
 
 test "a permission that was renewed early isn't called mistaken" {
   var entries = engaged(samples.cousins)
-  renewed = Permission {
-    reference: "8",
-    partners: ["a", "b"],
-    obstacle: :tie(TieName { kind: :blood, through: ["p", "q"], generations: [2, 2] }),
-    granted: samples.date("2027-01-01"),
-  }
-
   entries.permissions = [
-    Permission { ..renewed, reference: "7", expires: samples.date("2027-04-01") },
-    renewed,
+    permission(cousin_tie(), reference: "7", expires: "2027-04-01"),
+    permission(cousin_tie(), reference: "8"),
   ]
   expect everything_for(entries)
     .contains("Permission 8 isn't used, as permission 7 clears the same obstacle.")
@@ -255,14 +242,7 @@ test "a permission that was renewed early isn't called mistaken" {
 
 test "a short form that fits two ties is pointed out, if a full name would help" {
   var entries = engaged(samples.twice_in_degree_4), diocese = example_rules()
-  entries.permissions = [
-    Permission {
-      reference: "7",
-      partners: ["a", "b"],
-      obstacle: fourth_degree,
-      granted: samples.date("2027-01-01"),
-    },
-  ]
+  entries.permissions = [permission(fourth_degree, reference: "7")]
   text = everything_for(entries)
   expect text.contains("Permission 7 isn't used, as it fits more than one tie, and needs the full")
   expect text.count("Once it's granted, enter its obstacle as") == 2
@@ -321,14 +301,7 @@ test "an annulment whose paper is in hand stays an annulment after the spouse's 
 test "a death that's shown takes the place of an annulment whose paper was only waived" {
   var entries = rita_and_caio(:annulment)
   entries.certificates.push(certificate("death", "tito"))
-  entries.permissions = [
-    Permission {
-      reference: "7",
-      partners: ["rita", "caio"],
-      obstacle: :paper(Paper { kind: "nullity", about: "m1" }),
-      granted: samples.date("2027-01-04"),
-    },
-  ]
+  entries.permissions = [permission(paper_name("nullity", "m1"), ["rita", "caio"], "7")]
   text = everything_for(entries, rules_without_ancestry())
   expect text.starts_with("READY (1)") and text.contains("In hand: death record for Tito.")
   expect text.contains("Permission 7 isn't used, as it names no obstacle that it could clear.")
@@ -374,17 +347,9 @@ test "a dead former spouse's kin are still in-laws" {
 
 test "neither a waiver nor an incomplete substitute shows a former spouse's death" {
   var entries = rita_and_caio(:divorce)
-  death = Paper { kind: "death", about: "tito" }
-  entries.lost_records = [death]
+  entries.lost_records = [Paper { kind: "death", about: "tito" }]
   entries.statements = [statement("death", "tito", "bento"), statement("death", "tito", "rita")]
-  entries.permissions = [
-    Permission {
-      reference: "3/2027",
-      partners: ["rita", "caio"],
-      obstacle: :paper(death),
-      granted: samples.date("2027-01-04"),
-    },
-  ]
+  entries.permissions = [permission(paper_name("death", "tito"), ["rita", "caio"], "3/2027")]
   expected = """
     READY (0)
 
@@ -415,7 +380,7 @@ test "neither a waiver nor an incomplete substitute shows a former spouse's deat
 test "a former spouse who is engaged is alive, though a required paper would show their death" {
   var diocese = rules_without_ancestry(), entries = rita_and_caio(:divorce)
   diocese.accepted_endings = [rules.AcceptedEnding { ending: :death, paper: "baptism" }]
-  entries.couples.push(CoupleEntry { partners: ["tito", "clara"], village: "Boa Vista" })
+  entries.couples.push(couple("tito", "clara", "Boa Vista"))
   entries.certificates.append([certificate("baptism", "tito"), certificate("baptism", "clara")])
   expected = """
     REQUESTS TO Prelature of the Upper River (2)
@@ -632,7 +597,7 @@ test "what spouses say of their own marriage changes nothing that check prints" 
   for wed in entries.marriages {
     for witness in wed.spouses {
       // A spouse who has died speaks on the last day that they could have.
-      given = model.death_dates(diocese, entries, witness).min() else samples.date("2027-02-28")
+      given = model.death_dates(diocese, entries, witness).min() else date("2027-02-28")
       for kind, _ in diocese.papers {
         vouched.statements.push(Statement { kind, about: wed.id, witness, given })
       }
@@ -701,12 +666,8 @@ test "entering the obstacles that check prints leaves no permission needed" (see
   for couple in entries.couples {
     for line in lines_about(text, entries, couple) else [] {
       printed = line.strip_prefix("Once it's granted, enter its obstacle as ") else continue
-      granted.permissions.push(Permission {
-        reference: "new",
-        partners: couple.partners,
-        obstacle: json.decode_strict<ObstacleName>(printed),
-        granted: samples.date("2027-01-01"),
-      })
+      name = json.decode_strict<ObstacleName>(printed)
+      granted.permissions.push(permission(name, couple.partners, "new"))
     }
   }
 
@@ -718,10 +679,8 @@ test "entering the obstacles that check prints leaves no permission needed" (see
 
 test "sending requests changes nothing that check or requests prints" (seed: Int) {
   Parish { rules: diocese, entries } = parish(seed)
-  sent = Plan(diocese, Register(entries)).requests.map(request => SentRequest {
-    partners: request.couple.wedding.partners,
-    obstacle: request.finding.name,
-    date: samples.date("2026-09-01"),
+  sent = Plan(diocese, Register(entries)).requests.map(request => {
+    sending(request.finding.name, "2026-09-01", request.couple.wedding.partners)
   })
 
   expect everything_for(Entries { ..entries, sent }, diocese) == everything_for(entries, diocese)
@@ -771,20 +730,14 @@ test "a schedule with no couples has an empty letter" {
     Degrees are counted by the Roman method.
 
     """
-  expect schedule_for(samples.entries_of(""), samples.date("2027-01-09")) == expected
+  expect schedule_for(samples.entries_of(""), date("2027-01-09")) == expected
 }
 
 test "a schedule works at both ends of the calendar" {
   (today, due) = each(("0000-01-01", "0000-01-31"), ("9999-12-31", "10000-01-30"))
-  day = samples.date(today)
+  day = date(today)
   var entries = Entries { ..model.with_one_visit(engaged(strangers), day), certificates: [] }
-  entries.sent = [
-    SentRequest {
-      partners: ["a", "b"],
-      obstacle: :paper(Paper { kind: "baptism", about: "a" }),
-      date: day,
-    },
-  ]
+  entries.sent = [sending(paper_name("baptism", "a"), today)]
   text = schedule_for(entries, day)
   expect text.contains("for a Silva.\n      Sent on {today}, and due by {due}.\n")
   expect text.contains("for b Silva.\n      Send now.\n")
@@ -889,16 +842,7 @@ test "a schedule prints each request as requests does, with its step, and then t
   expect schedule_for(entries, today, diocese) == expected + letter
 }
 
-const january_9 = samples.date("2027-01-09")
-
-const cousins_tie: ObstacleName =
-  :tie(TieName { kind: :blood, through: ["rosa", "jose"], generations: [2, 2] })
-
-fn baptism_of(about: Str) -> ObstacleName { :paper(Paper { kind: "baptism", about }) }
-
-fn sent_on(day: Str, partners: [Id; 2], obstacle: ObstacleName) -> SentRequest {
-  SentRequest { partners, obstacle, date: samples.date(day) }
-}
+const january_9 = date("2027-01-09")
 
 fn named_people(tree: Str) -> List<PersonEntry> {
   samples.person_entries(tree)
@@ -911,12 +855,9 @@ fn river(couples: [(Str, Str, Str)], visits: [(Str, Str)], baptized: Str) -> Ent
   tree = "maria:jose,rosa pedro:jose,rosa ana:,maria joao:pedro rita caio tito lia davi nina"
   Entries {
     people: named_people(tree),
-    couples: couples.map(((one, other, village)) => CoupleEntry {
-      partners: [one, other],
-      village,
-    }),
-    visits: visits.map(((village, day)) => Visit { village, date: samples.date(day) }),
-    certificates: baptized.words().map(id => issued("baptism", id, "2026-12-02")),
+    couples: couples.map(((one, other, village)) => couple(one, other, village)),
+    visits: visits.map(((village, day)) => visit(village, day)),
+    certificates: baptized.words().map(id => certificate("baptism", id, "2026-12-02")),
   }
 }
 
@@ -970,9 +911,9 @@ test "certificates that lapse while a permission is awaited are asked for again,
 test "requests that were sent in time keep the first visit, and aren't sent again" {
   var entries = boa_vista()
   entries.sent = [
-    sent_on("2027-01-08", ["joao", "ana"], cousins_tie),
-    sent_on("2026-09-01", ["joao", "ana"], cousins_tie),
-    sent_on("2026-12-10", ["rita", "caio"], baptism_of("caio")),
+    sending(cousin_tie("rosa jose"), "2027-01-08", ["joao", "ana"]),
+    sending(cousin_tie("rosa jose"), "2026-09-01", ["joao", "ana"]),
+    sending(paper_name("baptism", "caio"), "2026-12-10", ["rita", "caio"]),
   ]
   expected = """
     SCHEDULE FROM 2027-01-09
@@ -999,22 +940,21 @@ test "a sending doesn't count if it's overdue, too early, answered, in the futur
     visits: [("Boa Vista", "2027-07-01"), ("Nazare", "2027-02-08")],
     baptized: "",
   )
-  entries.certificates = [issued("baptism", "joao", "2027-01-01")]
+  entries.certificates = [certificate("baptism", "joao", "2027-01-01")]
   entries.permissions = [
-    Permission {
-      reference: "2/2027",
-      partners: ["ana", "joao"],
-      obstacle: cousins_tie,
-      granted: samples.date("2027-01-04"),
-      expires: samples.date("2027-06-30"),
-    },
+    permission(
+      cousin_tie("rosa jose"),
+      ["ana", "joao"],
+      granted: "2027-01-04",
+      expires: "2027-06-30",
+    ),
   ]
   entries.sent = [
-    sent_on("2026-12-20", ["ana", "joao"], cousins_tie),
-    sent_on("2026-12-31", ["ana", "joao"], baptism_of("ana")),
-    sent_on("2026-12-09", ["rita", "caio"], baptism_of("rita")),
-    sent_on("2027-01-10", ["rita", "caio"], baptism_of("caio")),
-    sent_on("2027-01-05", ["ana", "joao"], baptism_of("caio")),
+    sending(cousin_tie("rosa jose"), "2026-12-20", ["ana", "joao"]),
+    sending(paper_name("baptism", "ana"), "2026-12-31", ["ana", "joao"]),
+    sending(paper_name("baptism", "rita"), "2026-12-09", ["rita", "caio"]),
+    sending(paper_name("baptism", "caio"), "2027-01-10", ["rita", "caio"]),
+    sending(paper_name("baptism", "caio"), "2027-01-05", ["ana", "joao"]),
   ]
   expected = """
     SCHEDULE FROM 2027-01-09
@@ -1070,10 +1010,8 @@ test "a couple has no date if an answer is due too late, can't come in time or i
   )
   entries.marriages = [marriage("davi", "nina")]
   entries.sent = [
-    sent_on("2027-01-01", ["ana", "joao"], cousins_tie),
-    sent_on("2026-12-15", ["lia", "davi"], :earlier_marriage(permissions.MarriageName {
-      id: "davi-nina",
-    })),
+    sending(cousin_tie("rosa jose"), "2027-01-01", ["ana", "joao"]),
+    sending(:earlier_marriage(MarriageName { id: "davi-nina" }), "2026-12-15", ["lia", "davi"]),
   ]
   expected = """
     SCHEDULE FROM 2027-01-09
@@ -1119,9 +1057,9 @@ test "a lost record is scheduled by its substitutes" {
   )
   entries.marriages = [marriage("rita", "tito", :annulment)]
   entries.certificates += [
-    issued("baptism", "rita", "2027-01-02"),
-    issued("birth", "davi", "2026-12-02"),
-    issued("first communion", "davi", "2026-12-02"),
+    certificate("baptism", "rita", "2027-01-02"),
+    certificate("birth", "davi", "2026-12-02"),
+    certificate("first communion", "davi", "2026-12-02"),
   ]
   entries.lost_records = [
     Paper { kind: "baptism", about: "caio" },
@@ -1171,10 +1109,10 @@ test "check uses the earliest visit from today on, and lists a request that was 
     baptized: "",
   )
   entries.certificates = [
-    issued("baptism", "rita", "2026-10-01"),
-    issued("baptism", "caio", "2026-06-20"),
+    certificate("baptism", "rita", "2026-10-01"),
+    certificate("baptism", "caio", "2026-06-20"),
   ]
-  entries.sent = [sent_on("2027-01-05", ["rita", "caio"], baptism_of("caio"))]
+  entries.sent = [sending(paper_name("baptism", "caio"), "2027-01-05", ["rita", "caio"])]
   expected = """
     READY (0)
 
@@ -1221,37 +1159,14 @@ fn letter_entries(couples: [(Str, Str)], more_people: Str = "") -> Entries {
   children = "ana:,maria joao:pedro rita:,maria caio:pedro ines:,maria nuno:pedro"
   Entries {
     people: named_people("maria:jose,rosa pedro:jose,rosa {children} {more_people}"),
-    couples: couples.map(((one, other)) => CoupleEntry {
-      partners: [one, other],
-      village: "Boa Vista",
-    }),
-    visits: [Visit { village: "Boa Vista", date: samples.date("2027-03-10") }],
-  }
-}
-
-fn short_tie(kind: Kind, line: degrees.Line, degree: rules.Degree) -> ObstacleName {
-  :short_tie(ShortTieName { kind, line, degree })
-}
-
-fn permit(
-  reference: Label,
-  partners: [Id; 2],
-  obstacle: ObstacleName,
-  granted: Str = "2026-12-15",
-  expires: Str? = none,
-) -> Permission {
-  Permission {
-    reference,
-    partners,
-    obstacle,
-    granted: samples.date(granted),
-    expires: expires.map(day => samples.date(day)),
+    couples: couples.map(((one, other)) => couple(one, other, "Boa Vista")),
+    visits: [visit("Boa Vista", "2027-03-10")],
   }
 }
 
 test "a short form clears its own couple's tie, and check still prints the full name" {
   var entries = letter_entries([("ana", "joao"), ("rita", "caio")])
-  entries.permissions = [permit("14/2026", ["joao", "ana"], fourth_degree)]
+  entries.permissions = [permission(fourth_degree, ["joao", "ana"], "14/2026")]
   expected = """
     READY (1)
 
@@ -1291,8 +1206,8 @@ test "a short form's degree is counted by the rules' method" {
   diocese.kinship[1].up_to = 1
   diocese.kinship[2].up_to = 3
   entries.permissions = [
-    permit("14/2026", ["ana", "joao"], fourth_degree),
-    permit("15/2026", ["ana", "joao"], short_tie(:blood, :collateral, 2)),
+    permission(fourth_degree, ["ana", "joao"], "14/2026"),
+    permission(short_tie(:blood, :collateral, 2), ["ana", "joao"], "15/2026"),
   ]
   expected = """
     READY (1)
@@ -1318,11 +1233,11 @@ test "a short form's degree is counted by the rules' method" {
 test "an in-law's short form needs the kind and the line, but no marriage" {
   var entries = letter_entries([("lia", "davi")], "nina:bento,clara lia:bento,clara davi")
   entries.marriages = [marriage("davi", "nina", :death)]
-  entries.certificates = [issued("death", "nina", "2025-05-02")]
+  entries.certificates = [certificate("death", "nina", "2025-05-02")]
   entries.permissions = [
-    permit("1/2027", ["lia", "davi"], short_tie(:blood, :collateral, 2)),
-    permit("2/2027", ["lia", "davi"], short_tie(:in_law, :direct, 2)),
-    permit("3/2027", ["lia", "davi"], short_tie(:in_law, :collateral, 2)),
+    permission(short_tie(:blood, :collateral, 2), ["lia", "davi"], "1/2027"),
+    permission(short_tie(:in_law, :direct, 2), ["lia", "davi"], "2/2027"),
+    permission(short_tie(:in_law, :collateral, 2), ["lia", "davi"], "3/2027"),
   ]
   expected = """
     READY (1)
@@ -1352,11 +1267,11 @@ test "an in-law's short form needs the kind and the line, but no marriage" {
 test "the first permission in force clears a tie, whichever form it has" {
   var entries = letter_entries([("ana", "joao"), ("rita", "caio")])
   entries.permissions = [
-    permit("1/2026", ["ana", "joao"], fourth_degree, "2026-03-09", "2027-03-09"),
-    permit("2/2026", ["ana", "joao"], fourth_degree),
-    permit("3/2026", ["ana", "joao"], cousins_tie),
-    permit("4/2026", ["rita", "caio"], cousins_tie),
-    permit("5/2026", ["rita", "caio"], fourth_degree),
+    permission(fourth_degree, ["ana", "joao"], "1/2026", "2026-03-09", "2027-03-09"),
+    permission(fourth_degree, ["ana", "joao"], "2/2026"),
+    permission(cousin_tie("rosa jose"), ["ana", "joao"], "3/2026"),
+    permission(cousin_tie("rosa jose"), ["rita", "caio"], "4/2026"),
+    permission(fourth_degree, ["rita", "caio"], "5/2026"),
   ]
   expected = """
     READY (2)
@@ -1389,7 +1304,9 @@ test "the first permission in force clears a tie, whichever form it has" {
 
 test "a short form doesn't clear what's forbidden" {
   var entries = letter_entries([("maria", "pedro")], "maria:jose pedro:jose")
-  entries.permissions = [permit("9/2026", ["maria", "pedro"], short_tie(:blood, :collateral, 2))]
+  entries.permissions = [
+    permission(short_tie(:blood, :collateral, 2), ["maria", "pedro"], "9/2026"),
+  ]
   expected = """
     READY (0)
 
@@ -1419,14 +1336,14 @@ test "a short form doesn't clear what's forbidden" {
 
 test "a schedule takes short forms as sendings and as answers, and prints the full name" {
   var entries = letter_entries([("ana", "joao"), ("rita", "caio"), ("ines", "nuno")])
-  entries.visits.push(Visit { village: "Boa Vista", date: samples.date("2027-07-14") })
+  entries.visits.push(visit("Boa Vista", "2027-07-14"))
   entries.permissions = [
-    permit("20/2026", ["rita", "caio"], fourth_degree, "2026-12-20", "2027-02-28"),
-    permit("21/2026", ["ines", "nuno"], fourth_degree, "2026-12-20"),
+    permission(fourth_degree, ["rita", "caio"], "20/2026", "2026-12-20", "2027-02-28"),
+    permission(fourth_degree, ["ines", "nuno"], "21/2026", "2026-12-20"),
   ]
   entries.sent = [
-    sent_on("2026-12-01", ["ana", "joao"], fourth_degree),
-    sent_on("2026-12-01", ["rita", "caio"], cousins_tie),
+    sending(fourth_degree, "2026-12-01", ["ana", "joao"]),
+    sending(cousin_tie("rosa jose"), "2026-12-01", ["rita", "caio"]),
   ]
   expected = """
     SCHEDULE FROM 2027-01-09
@@ -1466,9 +1383,9 @@ test "a birth parent who also adopted their child makes no second tie, and is dr
   entries.people = named_people("ana beto tito wal xavi maria:jose,rosa pedro:jose,rosa {children}")
   entries.marriages = [marriage("ana", "tito", :death)]
   entries.certificates = [
-    issued("baptism", "ana", "2026-12-01"),
-    issued("baptism", "beto", "2026-12-01"),
-    issued("death", "tito", "2020-01-01"),
+    certificate("baptism", "ana", "2026-12-01"),
+    certificate("baptism", "beto", "2026-12-01"),
+    certificate("death", "tito", "2020-01-01"),
   ]
   expected = """
     REQUESTS TO Prelature of the Upper River (2)

@@ -1,15 +1,25 @@
-// Builds the entries that the tests share.
+// The one way to build each kind of entry in a test, and the rules and registers that tests share.
 import time { Date }
+import ./degrees { Line }
+import ./entries { Id }
+import ./kinship { Kind }
 import ./marriages { Ending, MarriageEntry }
 import ./people { PersonEntry }
-import ./papers { Certificate, Statement }
-import ./permissions { ObstacleName, ShortTieName }
+import ./papers { Certificate, Paper, Statement }
+import ./permissions { ObstacleName, Permission, SentRequest, ShortTieName, TieName }
 import ./register { CoupleEntry, Entries, Visit }
-import ./rules { AncestryRule, Rules }
+import ./rules { AncestryRule, Degree, Rules }
 
 pub const rules_json: [u8] = embed "../example/rules.json"
 
 pub fn example_rules() -> Rules { rules.read(rules_json) }
+
+// The example's rules, but no ancestry has to be known.
+pub fn rules_without_ancestry() -> Rules {
+  Rules { ..example_rules(), ancestry: AncestryRule { generations: 0, if_unknown: :allowed } }
+}
+
+pub fn date(text: Str) -> Date { Date.parse(text) else panic("a test's dates are valid") }
 
 // Reads "ana:raul,rosa raul:,ines" as Ana, the child of Raul and Rosa, and Raul, whose father is
 // unknown. Any further parents are adoptive. A parent who has no word of their own is added too.
@@ -37,9 +47,71 @@ pub fn person_entries(tree: Str) -> List<PersonEntry> {
 
 pub fn entries_of(tree: Str) -> Entries { Entries { people: person_entries(tree) } }
 
-pub fn marriage(one: Str, other: Str, ending: Ending? = none) -> MarriageEntry {
-  MarriageEntry { id: "{one}-{other}", spouses: [one, other], ending }
+pub fn marriage(one: Str, other: Str, ending: Ending? = none, id: Str? = none) -> MarriageEntry {
+  MarriageEntry { id: id else "{one}-{other}", spouses: [one, other], ending }
 }
+
+pub fn visit(village: Str, day: Str) -> Visit { Visit { village, date: date(day) } }
+
+pub fn couple(one: Str, other: Str, village: Str) -> CoupleEntry {
+  CoupleEntry { partners: [one, other], village }
+}
+
+pub fn certificate(kind: Str, about: Str, issued: Str = "2027-01-05") -> Certificate {
+  Certificate { kind, about, issued: date(issued) }
+}
+
+pub fn statement(kind: Str, about: Str, witness: Str, given: Str = "2027-01-05") -> Statement {
+  Statement { kind, about, witness, given: date(given) }
+}
+
+pub fn permission(
+  obstacle: ObstacleName,
+  partners: [Id; 2] = ["a", "b"],
+  reference: Str = "1",
+  granted: Str = "2027-01-01",
+  expires: Str? = none,
+) -> Permission {
+  Permission {
+    reference,
+    partners,
+    obstacle,
+    granted: date(granted),
+    expires: expires.map(day => date(day)),
+  }
+}
+
+pub fn sending(obstacle: ObstacleName, day: Str, partners: [Id; 2] = ["a", "b"]) -> SentRequest {
+  SentRequest { partners, obstacle, date: date(day) }
+}
+
+// These name obstacles, for a permission or a sending.
+pub fn paper_name(kind: Str, about: Str) -> ObstacleName { :paper(Paper { kind, about }) }
+
+pub fn full_tie(
+  kind: Kind,
+  through: Str,
+  generations: [Size; 2],
+  by_marriage: Id? = none,
+) -> ObstacleName {
+  :tie(TieName {
+    kind,
+    marriage: by_marriage,
+    through: through.words().map(id => "{id}"),
+    generations,
+  })
+}
+
+pub fn short_tie(kind: Kind, line: Line, degree: Degree) -> ObstacleName {
+  :short_tie(ShortTieName { kind, line, degree })
+}
+
+// The tie of first cousins with these grandparents, in full and in the short form.
+pub fn cousin_tie(grandparents: Str = "p q") -> ObstacleName {
+  full_tie(:blood, grandparents, [2, 2])
+}
+
+pub const fourth_degree = short_tie(:blood, :collateral, 4)
 
 // A drawn marriage can't have ended by death if both of its spouses are engaged, so it's annulled.
 pub fn annul_impossible_deaths(edit entries: Entries) {
@@ -49,8 +121,6 @@ pub fn annul_impossible_deaths(edit entries: Entries) {
   }
 }
 
-pub fn date(text: Str) -> Date { Date.parse(text) else panic("a test's dates are valid") }
-
 // Trees in which the grandparents of a and b are all known.
 pub const strangers = "a:af,am b:bf,bm af:p,q am:r,s bf:t,u bm:v,w"
 pub const cousins = "a:af,am b:bf,bm af:p,q am:r,s bf:p,q bm:v,w"
@@ -59,30 +129,14 @@ pub const siblings = "a:af,am b:af,am af:p,q am:r,s"
 // These first cousins are also a great-uncle and his great-niece.
 pub const twice_in_degree_4 = "{cousins} v:af,am"
 
-pub const fourth_degree: ObstacleName =
-  :short_tie(ShortTieName { kind: :blood, line: :collateral, degree: 4 })
-
-pub fn certificate(kind: Str, about: Str) -> Certificate {
-  Certificate { kind, about, issued: date("2027-01-05") }
-}
-
 // A register in which a and b are engaged, and have their baptism certificates.
 pub fn engaged(tree: Str) -> Entries {
   Entries {
     people: person_entries(tree),
-    visits: [Visit { village: "Tefé", date: date("2027-03-10") }],
-    couples: [CoupleEntry { partners: ["a", "b"], village: "Tefé" }],
+    visits: [visit("Tefé", "2027-03-10")],
+    couples: [couple("a", "b", "Tefé")],
     certificates: [certificate("baptism", "a"), certificate("baptism", "b")],
   }
-}
-
-pub fn statement(kind: Str, about: Str, witness: Str) -> Statement {
-  Statement { kind, about, witness, given: date("2027-01-05") }
-}
-
-// The example's rules, but no ancestry has to be known.
-pub fn rules_without_ancestry() -> Rules {
-  Rules { ..example_rules(), ancestry: AncestryRule { generations: 0, if_unknown: :allowed } }
 }
 
 // Rita and Caio are engaged, and have their baptism certificates. She was married to Tito.
@@ -90,9 +144,9 @@ pub fn rita_and_caio(ending: Ending?) -> Entries {
   Entries {
     people: "Rita Caio Tito Bento Clara".words()
       .map(name => PersonEntry { id: name.lower_ascii(), name }),
-    marriages: [MarriageEntry { id: "m1", spouses: ["rita", "tito"], ending }],
-    visits: [Visit { village: "Boa Vista", date: date("2027-03-10") }],
-    couples: [CoupleEntry { partners: ["rita", "caio"], village: "Boa Vista" }],
+    marriages: [marriage("rita", "tito", ending, id: "m1")],
+    visits: [visit("Boa Vista", "2027-03-10")],
+    couples: [couple("rita", "caio", "Boa Vista")],
     certificates: [certificate("baptism", "rita"), certificate("baptism", "caio")],
   }
 }
@@ -102,18 +156,7 @@ pub fn ana_and_beto() -> Entries {
   Entries {
     people: "Ana Beto Tito Wal Xavi".words()
       .map(name => PersonEntry { id: name.lower_ascii(), name }),
-    visits: ["03-20", "07-20", "11-20"].map(day => Visit {
-      village: "Nazaré",
-      date: date("2027-{day}"),
-    }),
-    couples: [CoupleEntry { partners: ["ana", "beto"], village: "Nazaré" }],
+    visits: ["03-20", "07-20", "11-20"].map(day => visit("Nazaré", "2027-{day}")),
+    couples: [couple("ana", "beto", "Nazaré")],
   }
-}
-
-pub fn issued(kind: Str, about: Str, day: Str) -> Certificate {
-  Certificate { kind, about, issued: date(day) }
-}
-
-pub fn given(kind: Str, about: Str, witness: Str, day: Str) -> Statement {
-  Statement { kind, about, witness, given: date(day) }
 }

@@ -7,7 +7,9 @@ import ./people { PersonEntry }
 import ./permissions { Permission, SentRequest }
 import ./plan { Plan }
 import ./register { CoupleEntry, Entries, Visit }
-import ./samples { cousins, date, engaged, example_rules }
+import ./samples {
+  couple, cousins, date, engaged, example_rules, marriage, paper_name, sending, statement, visit,
+}
 
 test "a schedule needs today's date and the days to answer" {
   without_days = Rules { ..example_rules(), days_to_answer: none }
@@ -26,7 +28,7 @@ test "couples go by date with no date last, then by village, then as entered" {
     ("W", "02-01"),
     ("V", "02-07"),
   ] {
-    entries.visits.push(Visit { village, date: date("2027-{day}") })
+    entries.visits.push(visit(village, "2027-{day}"))
   }
 
   for (one, other, village) in [
@@ -37,7 +39,7 @@ test "couples go by date with no date last, then by village, then as entered" {
     ("g", "h", "Z"),
     ("i", "j", "Y"),
   ] {
-    entries.couples.push(CoupleEntry { partners: [one, other], village })
+    entries.couples.push(couple(one, other, village))
   }
 
   made = Schedule(samples.rules_without_ancestry(), Register(entries, date("2027-01-09")))
@@ -179,15 +181,9 @@ test "a couple whose schedule is followed is ready on their date" (seed: Int) {
 
 test "a date isn't kept if the death record that comes is dated before the spouse's statement" {
   var entries = samples.ana_and_beto()
-  entries.marriages = [samples.marriage("ana", "tito", :death)]
-  entries.statements = [samples.given("baptism", "wal", "tito", "2027-01-05")]
-  entries.sent = [
-    SentRequest {
-      partners: ["ana", "beto"],
-      obstacle: :paper(Paper { kind: "death", about: "tito" }),
-      date: date("2026-12-20"),
-    },
-  ]
+  entries.marriages = [marriage("ana", "tito", :death)]
+  entries.statements = [statement("baptism", "wal", "tito", "2027-01-05")]
+  entries.sent = [sending(paper_name("death", "tito"), "2026-12-20", ["ana", "beto"])]
   outcomes = List.filled_by(20, seed => {
     refusals_once_followed(samples.rules_without_ancestry(), entries, date("2027-01-09"), seed)
   })

@@ -1,9 +1,11 @@
 import ./papers { Paper, PaperRule, Substitute }
-import ./permissions { ObstacleName, Permission, SentRequest, TieName }
 import ./plan { Plan }
 import ./register { Entries }
 import ./rules { Rules }
-import ./samples { certificate, cousins, date, engaged, example_rules, siblings, strangers }
+import ./samples {
+  certificate, cousin_tie, cousins, date, engaged, example_rules, fourth_degree, permission,
+  sending, siblings, strangers,
+}
 
 const today = "2027-01-09"
 
@@ -18,11 +20,7 @@ fn task_for(
   changed.visits[0].date = date(visit)
   [request] = Plan(diocese, Register(changed)).requests else panic("there's one request")
   for day in sent_on {
-    changed.sent.push(SentRequest {
-      partners: ["b", "a"],
-      obstacle: request.finding.name,
-      date: date(day),
-    })
+    changed.sent.push(sending(request.finding.name, day, ["b", "a"]))
   }
 
   timing = Timing { today: date(today), days_to_answer: DaysToAnswer { paper: 30, permission: 60 } }
@@ -67,50 +65,25 @@ test "an answer that's due on the day of the visit is in time" {
 
 test "a permission that runs out too soon has answered what was sent by its date" {
   var entries = engaged(cousins)
-  entries.permissions = [
-    Permission {
-      reference: "1",
-      partners: ["a", "b"],
-      obstacle: task_for(entries, "2027-04-01").finding.name,
-      granted: date("2027-01-05"),
-      expires: date("2027-03-31"),
-    },
-  ]
+  entries.permissions = [permission(cousin_tie(), granted: "2027-01-05", expires: "2027-03-31")]
   expect task_for(entries, "2027-04-01", ["2027-01-05"]).step == send(today, "2027-01-31")
   expect task_for(entries, "2027-04-01", ["2027-01-06"]).step == :wait(date("2027-01-06"), 60)
 }
 
-const cousin_tie: ObstacleName =
-  :tie(TieName { kind: :blood, through: ["p", "q"], generations: [2, 2] })
-
-fn sending(obstacle: ObstacleName, day: Str) -> SentRequest {
-  SentRequest { partners: ["a", "b"], obstacle, date: date(day) }
-}
-
 test "a tie's sendings and answers count together, whichever form each has" {
-  forms = [cousin_tie, samples.fourth_degree]
+  forms = [cousin_tie(), fourth_degree]
   var entries = engaged(cousins)
   entries.sent = [sending(each(forms), "2027-01-05"), sending(each(forms), "2027-01-02")]
   expect task_for(entries, "2027-04-01").step == :wait(date("2027-01-05"), 60)
 
-  entries.permissions = [
-    Permission {
-      reference: "1",
-      partners: ["a", "b"],
-      obstacle: each(forms),
-      granted: date("2027-01-05"),
-      expires: date("2027-03-31"),
-    },
-  ]
+  entries.permissions = [permission(each(forms), granted: "2027-01-05", expires: "2027-03-31")]
   expect task_for(entries, "2027-04-01").step == send(today, "2027-01-31")
 }
 
 test "a short form that fits two ties isn't taken as the sending of either" {
   var entries = engaged(samples.twice_in_degree_4)
-  entries.sent = [sending(samples.fourth_degree, today)]
-  entries.permissions = [
-    Permission { reference: "1", partners: ["a", "b"], obstacle: cousin_tie, granted: date(today) },
-  ]
+  entries.sent = [sending(fourth_degree, today)]
+  entries.permissions = [permission(cousin_tie(), granted: today)]
   task = task_for(entries, "2027-04-01")
   expect task.step == send(today, "2027-01-31") and task.last_sent is none
 }
@@ -143,12 +116,7 @@ test "a lost record goes by what's lacking from the first substitute that can be
   entries.lost_records = [Paper { kind: "baptism", about: "b" }, Paper { kind: "k1", about: "b" }]
   expect task_for(entries, "2027-07-01", [], diocese).step == send("2027-04-01", "2027-06-01")
 
-  entries.certificates.push(papers.Certificate {
-    kind: "k3",
-    about: "b",
-    issued: date("2027-04-01"),
-  })
-
+  entries.certificates.push(certificate("k3", "b", "2027-04-01"))
   expect task_for(entries, "2027-07-01", [], diocese).step == send("2027-03-01", "2027-06-01")
 
   // No day is too early to ask for a waiver.
