@@ -1,7 +1,7 @@
 import ./register { CoupleEntry, Entries }
 import ./samples {
   certificate, cousin_tie, cousins, engaged, example_rules, fourth_degree, full_tie, marriage,
-  paper_name, permission, short_tie, siblings, strangers,
+  paper_name, permission, short_tie, siblings, strangers, twice_in_degree_4,
 }
 
 fn assessed(entries: Entries) -> Assessment {
@@ -117,7 +117,7 @@ test "a short form of another kind, line or degree clears nothing" {
 }
 
 test "a short form that fits two ties clears neither, even once the other is cleared" {
-  var entries = engaged(samples.twice_in_degree_4)
+  var entries = engaged(twice_in_degree_4)
   short = permission(fourth_degree)
   entries.permissions = [short]
   expect assessed(entries).findings.map(finding => finding.is_open()) == [true, true]

@@ -1,10 +1,10 @@
 import ./marriages { Ending, MarriageEntry }
 import ./register { Entries, Register }
-import ./samples { marriage }
+import ./samples { marriage, person_entries }
 
 // Describes each tie between a and b, after checking that it's the same from both sides.
 fn related(tree: Str, wed: [MarriageEntry] = []) -> List<Text> {
-  register = Register(Entries { ..samples.entries_of(tree), marriages: copy wed })
+  register = Register(Entries { people: person_entries(tree, "Silva"), marriages: copy wed })
   people = register.people
   found = register.kinship(people.find("a"), people.find("b"))
   expect found == register.kinship(people.find("b"), people.find("a"))
@@ -57,7 +57,7 @@ test "other people's marriages, and the couple's own, make no tie" {
 
 test "an earlier spouse's unknown ancestry is kept too, once" {
   wed = [marriage("a", "s"), marriage("s", "b")]
-  register = Register(Entries { ..samples.entries_of("a b s:f"), marriages: copy wed })
+  register = Register(Entries { people: person_entries("a b s:f"), marriages: copy wed })
   people = register.people
   found = register.kinship(people.find("a"), people.find("b"))
   expect found.ancestries().map(ancestry => people.id(ancestry.person)).sorted() == ["a", "b", "s"]

@@ -4,8 +4,8 @@ import ./model
 import ./papers { Paper }
 import ./register { CoupleEntry, Entries, Visit }
 import ./samples {
-  ana_and_beto, certificate, couple, date, fourth_degree, marriage, paper_name, permission, sending,
-  statement, visit,
+  ana_and_beto, baptisms, certificate, couple, date, example_rules, fourth_degree, marriage,
+  paper_name, permission, person_entries, rules_without_ancestry, sending, statement, visit,
 }
 
 const files = "--rules rules.json --register register.json"
@@ -21,7 +21,9 @@ fn with_register(source: [u8], scene: fn()) {
   })
 }
 
-fn register_of(tree: Str) -> Text { json.encode(samples.entries_of(tree)) }
+fn register_of(tree: Str) -> Text {
+  json.encode(Entries { people: person_entries(tree, "Silva") })
+}
 
 fn refusal(message: Str) -> CommandResult {
   CommandResult { exit_code: 2, stderr: "marriage-papers: {message}\n" }
@@ -31,9 +33,9 @@ test "kinship shows the degree, the ruling, the path and what's unknown" with sc
   with_register(register_of("a:f b:g,n f:p,q g:p,q"), () => {
     expected = """
       They are related by blood in degree 4 of the collateral line: needs permission.
-        a Silva -> f Silva -> p Silva and q Silva <- g Silva <- b Silva
-      Unknown in the ancestry of a Silva: the mother of a Silva; both parents of p Silva; both parents of q Silva.
-      Unknown in the ancestry of b Silva: both parents of n Silva; both parents of p Silva; both parents of q Silva.
+        A Silva -> F Silva -> P Silva and Q Silva <- G Silva <- B Silva
+      Unknown in the ancestry of A Silva: the mother of A Silva; both parents of P Silva; both parents of Q Silva.
+      Unknown in the ancestry of B Silva: both parents of N Silva; both parents of P Silva; both parents of Q Silva.
 
       """
     expect run_command("{files} kinship a b") == CommandResult { stdout: expected }
@@ -45,8 +47,8 @@ test "people with one surname and no recorded tie are called neither kin nor unr
   with_register(register_of("a b"), () => {
     expected = """
       No tie is recorded, but unknown ancestry may hide one.
-      Unknown in the ancestry of a Silva: both parents of a Silva.
-      Unknown in the ancestry of b Silva: both parents of b Silva.
+      Unknown in the ancestry of A Silva: both parents of A Silva.
+      Unknown in the ancestry of B Silva: both parents of B Silva.
 
       """
     expect run_command("{files} kinship a b") == CommandResult { stdout: expected }
@@ -154,10 +156,7 @@ test "the example's schedule, with a visit that has passed" with scenarios {
 test "a schedule is refused without today's date or the days to answer" with scenarios {
   with_register(example_register, () => {
     expect run_command("{files} schedule") == refusal("a schedule needs --today DATE")
-    write_file("rules.json", json.encode(rules.Rules {
-      ..samples.example_rules(),
-      days_to_answer: none,
-    }))
+    write_file("rules.json", json.encode(rules.Rules { ..example_rules(), days_to_answer: none }))
 
     expect run_command("{files} --today 2027-01-09 schedule")
       == refusal(`a schedule needs "days_to_answer" in the rules`)
@@ -203,7 +202,7 @@ test "mixed-up rules may turn the partners' baptism certificates into death pape
 // Runs a command on these entries, under rules that ask for no ancestry.
 fn expect_result(entries: Entries, command: Str, expected: CommandResult) {
   with_register(json.encode(entries), () => {
-    write_file("rules.json", json.encode(samples.rules_without_ancestry()))
+    write_file("rules.json", json.encode(rules_without_ancestry()))
     expect run_command("{files} {command}") == expected
   })
 }
@@ -213,8 +212,7 @@ const commands: List<Text> = ["check", "requests", "schedule", "kinship ana beto
 // Two witnesses vouch for Tito's death on this day, and he vouches for Ana's baptism on December 1.
 fn with_tito_as_witness(day: Str) -> Entries {
   Entries {
-    ..ana_and_beto(),
-    marriages: [marriage("ana", "tito")],
+    ..ana_and_beto([marriage("ana", "tito")]),
     certificates: [certificate("baptism", "beto", "2026-12-01")],
     lost_records: [Paper { kind: "death", about: "tito" }, Paper { kind: "baptism", about: "ana" }],
     statements: [
@@ -238,11 +236,7 @@ test "every command refuses a register in which someone is a witness after their
 
 test "every command refuses a register in which a partner has a death paper" with scenarios {
   var entries = ana_and_beto()
-  entries.certificates = [
-    certificate("baptism", "ana", "2026-12-01"),
-    certificate("baptism", "beto", "2026-12-01"),
-    certificate("death", "beto", "2020-01-01"),
-  ]
+  entries.certificates.push(certificate("death", "beto", "2020-01-01"))
   expect_result(
     entries,
     "{each("", "--today 2027-01-09 ")}{each(commands)}",
@@ -251,8 +245,8 @@ test "every command refuses a register in which a partner has a death paper" wit
 }
 
 test "a register is refused if a former spouse with a death paper is engaged" with scenarios {
-  var entries = samples.rita_and_caio(:divorce)
-  entries.couples.push(couple("tito", "clara", "Boa Vista"))
+  var entries = ana_and_beto([marriage("ana", "tito", :divorce)])
+  entries.couples.push(couple("tito", "xavi", "Nazaré"))
   entries.certificates.push(certificate("death", "tito", "2026-12-02"))
   expect_result(
     entries,
@@ -263,8 +257,7 @@ test "a register is refused if a former spouse with a death paper is engaged" wi
 
 test "every command refuses a permission or a paper that's dated after today" with scenarios {
   var entries = ana_and_beto()
-  entries.people = samples.person_entries("ana:,m beto:f m:gf,gm f:gf,gm")
-  entries.certificates = ["ana", "beto"].map(id => certificate("baptism", id, "2026-12-01"))
+  entries.people = person_entries("ana:,m beto:f m:gf,gm f:gf,gm")
   entries.permissions = [permission(fourth_degree, ["ana", "beto"], "1/26", "2026-12-15")]
   entry = match each("permission", "certificate", "statement") {
     "permission" => {
@@ -310,14 +303,10 @@ test "today's papers count, and an expiry or a sending may be later" with scenar
 
 // Ana married Tito twice, and just the church marriage is entered as ended by death.
 fn twice_married() -> Entries {
-  Entries {
-    ..ana_and_beto(),
-    marriages: [
-      marriage("ana", "tito", :divorce, id: "civil"),
-      marriage("tito", "ana", :death, id: "church"),
-    ],
-    certificates: ["ana", "beto"].map(id => certificate("baptism", id, "2026-12-01")),
-  }
+  ana_and_beto([
+    marriage("ana", "tito", :divorce, id: "civil"),
+    marriage("tito", "ana", :death, id: "church"),
+  ])
 }
 
 test "a widow who married her husband twice needs just his death record, and has a date"
@@ -381,7 +370,7 @@ test "a waived death covers the same two people's marriages, but for one whose o
 
 test "a schedule begins with each village that has a visit to come and no couple" with scenarios {
   var entries = ana_and_beto()
-  entries.certificates = ["beto", "ana"].map(id => certificate("baptism", id, "2026-12-01"))
+  entries.certificates = baptisms("beto ana", "2026-12-01")
   entries.visits = [
     visit("Boa Vista", "2026-11-02"),
     visit("São Tomé", "2027-07-25"),

@@ -174,6 +174,14 @@ fn Dice.add_later_visits(edit self, edit entries: Entries) {
   @rng.shuffle(edit entries.visits)
 }
 
+// A drawn marriage can't have ended by death if both of its spouses are engaged, so it's annulled.
+pub fn annul_impossible_deaths(edit entries: Entries) {
+  partners = entries.couples.flat_map(couple => copy couple.partners[..])
+  for edit wed in entries.marriages {
+    if wed.ending == :death and wed.spouses.all(id => partners.has(id)) { wed.ending = :annulment }
+  }
+}
+
 pub fn parish(seed: Int) -> Parish {
   var dice = Dice { rng: random.new(seed) }
   diocese = dice.some_rules()
@@ -189,7 +197,7 @@ pub fn parish(seed: Int) -> Parish {
     entries.couples.push(CoupleEntry { partners: dice.two_of(pair), village })
   }
 
-  samples.annul_impossible_deaths(edit entries)
+  annul_impossible_deaths(edit entries)
   dice.add_papers(edit entries, ids)
   dice.part_living_from_dead(diocese, edit entries, ids)
   for couple in copy entries.couples {

@@ -24,7 +24,7 @@ test "one list has every village's requests, with the earliest visit first" {
 }
 
 test "a register with no couples has no requests" {
-  plan = Plan(example_rules(), Register(samples.entries_of("")))
+  plan = Plan(example_rules(), Register(Entries { people: [] }))
   expect plan.couples.is_empty() and plan.requests.is_empty()
 }
 
@@ -55,7 +55,7 @@ fn generated(births: [Birth], weddings: [(u8, u8, Ending?)], last: [Birth; 2]) -
     }
   }
 
-  samples.annul_impossible_deaths(edit entries)
+  parishes.annul_impossible_deaths(edit entries)
   entries
 }
 

@@ -1,9 +1,9 @@
 import ./model
 import ./parishes
-import ./samples { marriage }
+import ./samples { date, engaged, marriage, person_entries }
 
 fn with_marriages(take marriages: List<MarriageEntry>) -> Register {
-  Register(Entries { ..samples.entries_of("a b a-c c"), marriages })
+  Register(Entries { people: person_entries("a b a-c c"), marriages })
 }
 
 test "a marriage needs two known people and an id of its own" {
@@ -15,7 +15,7 @@ test "a marriage needs two known people and an id of its own" {
 
 // Reads a register of a, b and c, with these further members.
 fn read_with(members: Str, today: Date? = none) -> Register {
-  read("\{\"people\": {json.encode(samples.person_entries("a b c"))}, {members}}", today)
+  read("\{\"people\": {json.encode(person_entries("a b c"))}, {members}}", today)
 }
 
 const visit = `{"village": "Tefé", "date": "2027-03-10"}`
@@ -24,8 +24,7 @@ const couple = `{"partners": ["a", "b"], "village": "Tefé"}`
 test "a couple's wedding is at the visit to their village" {
   other = `{"village": "Coari", "date": "2027-02-01"}`
   register = read_with("\"visits\": [{other}, {visit}], \"couples\": [{couple}]")
-  expect register.couples.map(couple_read => couple_read.wedding.day)
-    == [samples.date("2027-03-10")]
+  expect register.couples.map(couple_read => couple_read.wedding.day) == [date("2027-03-10")]
 }
 
 const later_visit = `{"village": "Tefé", "date": "2027-07-01"}`
@@ -33,22 +32,22 @@ const later_visit = `{"village": "Tefé", "date": "2027-07-01"}`
 test "a village may have several visits, and its couples' weddings are at the earliest" {
   visits = each("{visit}, {later_visit}", "{later_visit}, {visit}")
   register = read_with("\"visits\": [{visits}], \"couples\": [{couple}]")
-  expect register.couples[0].wedding.day == samples.date("2027-03-10")
+  expect register.couples[0].wedding.day == date("2027-03-10")
 }
 
 test "a village can't have the same date twice, though two villages can share one" {
   expect read_with(
     "\"visits\": [{later_visit}, {visit}, {later_visit}]"
-  ) fails Mistake.repeated_visit("Tefé", day) and day == samples.date("2027-07-01")
+  ) fails Mistake.repeated_visit("Tefé", day) and day == date("2027-07-01")
   expect read_with("\"visits\": [{visit}, {visit.replace("Tefé", "Coari")}]").couples.is_empty()
 }
 
 test "a visit before today counts as not entered, and today's still counts" {
   members = "\"visits\": [{visit}, {later_visit}], \"couples\": [{couple}]"
   (today, day) = each(("2027-03-10", "2027-03-10"), ("2027-03-11", "2027-07-01"))
-  expect read_with(members, samples.date(today)).couples[0].wedding.day == samples.date(day)
-  expect read_with(members, samples.date("2027-07-02")) fails Mistake.no_visit("Tefé", some(_))
-  expect read_with("\"visits\": [{visit}, {visit}]", samples.date("2027-03-11")).visits.is_empty()
+  expect read_with(members, date(today)).couples[0].wedding.day == date(day)
+  expect read_with(members, date("2027-07-02")) fails Mistake.no_visit("Tefé", some(_))
+  expect read_with("\"visits\": [{visit}, {visit}]", date("2027-03-11")).visits.is_empty()
 }
 
 test "a couple needs a visit, and nobody is in two couples" {
@@ -97,7 +96,7 @@ test "a permission needs two known people, and a misspelled expiry can't make it
 fn with_sent(partners: Str, obstacle: Str = `{"type": "earlier_marriage", "id": "m"}`) -> Register {
   read_with(
     "\"sent\": [\{\"partners\": {partners}, \"obstacle\": {obstacle}, \"date\": \"2027-01-10\"}]",
-    samples.date("2027-01-09"),
+    date("2027-01-09"),
   )
 }
 
@@ -117,7 +116,7 @@ test "either partner of a second couple may be the one who is engaged already" {
 }
 
 test "a widow's husband can't be engaged himself" {
-  var entries = samples.engaged("a b x y")
+  var entries = engaged("a b x y")
   entries.marriages = [marriage("a", "x", :death)]
   expect Register(entries).couples.size == 1
 

@@ -2,14 +2,13 @@ import random
 import ./marriages { Ending, MarriageEntry }
 import ./model
 import ./papers { PaperRule, Statement }
-import ./people { PersonEntry }
 import ./parishes { Parish, parish, parish_on_a_day }
 import ./permissions { MarriageName, TieName }
 import ./register { CoupleEntry, Entries, Visit }
 import ./samples {
-  certificate, couple, cousin_tie, date, engaged, example_rules, fourth_degree, marriage,
-  paper_name, permission, rita_and_caio, rules_without_ancestry, sending, short_tie, statement,
-  strangers, visit,
+  ana_and_beto, ana_and_joao, baptisms, certificate, couple, cousin_tie, cousins, date, engaged,
+  example_rules, fourth_degree, marriage, paper_name, permission, person_entries,
+  rules_without_ancestry, sending, short_tie, statement, strangers, twice_in_degree_4, visit,
 }
 
 fn requests_for(entries: Entries, diocese: Rules = example_rules()) -> Text {
@@ -25,20 +24,20 @@ test "a request about a tie shows its path, and all that's unknown" {
     REQUESTS TO Prelature of the Upper River (6)
     Degrees are counted by the Roman method.
 
-    a Silva and b Silva (Tefé, 2027-03-10)
+    A Silva and B Silva (Tefé, 2027-03-10)
       1. Permission needed: related by an earlier marriage in degree 1 of the direct line.
-          a Silva married x Silva
-          x Silva <- b Silva
-      2. Permission needed: unknown ancestry, both parents of f Silva.
-      3. Permission needed: unknown ancestry, both parents of m Silva.
-      4. Permission needed: unknown ancestry, the father of b Silva.
-      5. Permission needed: unknown ancestry, both parents of x Silva.
-      6. Permission needed: nullity record for the marriage of x Silva and a Silva.
+          A Silva married X Silva
+          X Silva <- B Silva
+      2. Permission needed: unknown ancestry, both parents of F Silva.
+      3. Permission needed: unknown ancestry, both parents of M Silva.
+      4. Permission needed: unknown ancestry, the father of B Silva.
+      5. Permission needed: unknown ancestry, both parents of X Silva.
+      6. Permission needed: nullity record for the marriage of X Silva and A Silva.
           The record is lost.
           The rules have no substitute for it.
-      Unknown in the ancestry of a Silva: both parents of f Silva; both parents of m Silva.
-      Unknown in the ancestry of b Silva: the father of b Silva; both parents of x Silva.
-      Unknown in the ancestry of x Silva: both parents of x Silva.
+      Unknown in the ancestry of A Silva: both parents of F Silva; both parents of M Silva.
+      Unknown in the ancestry of B Silva: the father of B Silva; both parents of X Silva.
+      Unknown in the ancestry of X Silva: both parents of X Silva.
 
     """
   expect requests_for(entries) == expected
@@ -49,7 +48,7 @@ test "a request for a lost record says what each substitute still needs" {
   entries.certificates = [certificate("baptism", "a"), certificate("first communion", "b")]
   entries.lost_records = [Paper { kind: "baptism", about: "b" }]
   expected = """
-      1. Paper needed: baptism record for b Silva.
+      1. Paper needed: baptism record for B Silva.
           The record is lost.
           The rules would take the first communion certificate and 1 witness. Still needed: 1 witness.
           The rules would take 2 witnesses.
@@ -66,7 +65,7 @@ test "a request says when a substitute's own record is lost" {
     Paper { kind: "first communion", about: "b" },
   ]
   expected = """
-      1. Paper needed: baptism record for b Silva.
+      1. Paper needed: baptism record for B Silva.
           The record is lost.
           The rules would take the first communion certificate and 1 witness, but the first communion record is lost.
           The rules would take 2 witnesses.
@@ -77,7 +76,7 @@ test "a request says when a substitute's own record is lost" {
 
 const three_kinds: List<Label> = ["birth", "confirmation", "first communion"]
 
-// The requests when Caio's baptism record is lost, and its one substitute asks for the three kinds
+// The requests when Beto's baptism record is lost, and its one substitute asks for the three kinds
 // of certificate and so many witnesses. The other arguments say what there is about him.
 fn requests_for_lost_baptism(
   on_file: [Label],
@@ -85,15 +84,14 @@ fn requests_for_lost_baptism(
   witnesses: Size = 0,
   heard: [Id] = [],
 ) -> Text {
-  var diocese = rules_without_ancestry(), entries = rita_and_caio(none)
+  var diocese = rules_without_ancestry(), entries = ana_and_beto()
   for kind in three_kinds { diocese.papers[kind] = PaperRule {} }
   diocese.papers["baptism"].substitutes = [Substitute { certificates: three_kinds, witnesses }]
-  entries.marriages = []
-  entries.certificates = on_file.map(kind => certificate(kind, "caio"))
-  entries.certificates.push(certificate("baptism", "rita"))
-  entries.lost_records = lost.map(kind => Paper { kind, about: "caio" })
-  entries.lost_records.push(Paper { kind: "baptism", about: "caio" })
-  entries.statements = heard.map(witness => statement("baptism", "caio", witness))
+  entries.certificates = on_file.map(kind => certificate(kind, "beto"))
+  entries.certificates.push(certificate("baptism", "ana"))
+  entries.lost_records = lost.map(kind => Paper { kind, about: "beto" })
+  entries.lost_records.push(Paper { kind: "baptism", about: "beto" })
+  entries.statements = heard.map(witness => statement("baptism", "beto", witness))
   requests_for(entries, diocese)
 }
 
@@ -102,8 +100,8 @@ test "a request names every certificate that a substitute still lacks" {
     REQUESTS TO Prelature of the Upper River (1)
     Degrees are counted by the Roman method.
 
-    Rita and Caio (Boa Vista, 2027-03-10)
-      1. Paper needed: baptism record for Caio.
+    Ana and Beto (Nazaré, 2027-03-20)
+      1. Paper needed: baptism record for Beto.
           The record is lost.
           The rules would take the birth certificate and the confirmation certificate and the first communion certificate. Still needed: the birth certificate and the first communion certificate.
 
@@ -116,8 +114,8 @@ test "a request doesn't call a record lost when its certificate is only missing"
     REQUESTS TO Prelature of the Upper River (1)
     Degrees are counted by the Roman method.
 
-    Rita and Caio (Boa Vista, 2027-03-10)
-      1. Permission needed: baptism record for Caio.
+    Ana and Beto (Nazaré, 2027-03-20)
+      1. Permission needed: baptism record for Beto.
           The record is lost.
           The rules would take the birth certificate and the confirmation certificate and the first communion certificate, but the confirmation record is lost.
 
@@ -129,7 +127,7 @@ test "a request names just what's lacking, or just what's lost, in every state o
   on_file = three_kinds.filter(_ => each(false, true))
   lost = three_kinds.filter(_ => each(false, true))
   witnesses = each(0, 2)
-  everyone: List<Id> = ["bento", "clara", "tito"]
+  everyone: List<Id> = ["wal", "xavi", "tito"]
   heard = everyone.first_items(each(0..=3))
   text = requests_for_lost_baptism(on_file, lost, witnesses, heard)
 
@@ -172,10 +170,10 @@ test "a request says which marriage it means, if the same two people married twi
   entries.certificates.push(certificate("nullity", "civil"))
   text = everything_for(entries)
   expect text.contains(
-    "In hand: nullity record for the marriage of a Silva and x Silva (marriage civil)."
+    "In hand: nullity record for the marriage of A Silva and X Silva (marriage civil)."
   )
   expect text.contains(
-    "1. Paper needed: nullity record for the marriage of a Silva and x Silva (marriage church)."
+    "1. Paper needed: nullity record for the marriage of A Silva and X Silva (marriage church)."
   )
 }
 
@@ -183,13 +181,13 @@ test "a ready couple's unknown ancestry is shown too" {
   text = everything_for(engaged(strangers))
   expect text.starts_with("READY (1)\n")
   expect text.contains("No tie is recorded, but unknown ancestry may hide one.")
-  for id in "p q r s t u v w".words() { expect text.contains("both parents of {id} Silva") }
+  for id in "P Q R S T U V W".words() { expect text.contains("both parents of {id} Silva") }
 }
 
 test "the closest tie that's allowed is shown, and the others are counted" {
   expected = """
       No obstacle: related by blood in degree 6 of the collateral line.
-          a Silva -> af Silva -> p Silva -> x Silva <- t Silva <- bf Silva <- b Silva
+          A Silva -> Af Silva -> P Silva -> X Silva <- T Silva <- Bf Silva <- B Silva
       No obstacle: 1 other tie, which the kinship command shows.
 
     """
@@ -231,7 +229,7 @@ test "check names a village with no couple before all else" {
 }
 
 test "a permission that was renewed early isn't called mistaken" {
-  var entries = engaged(samples.cousins)
+  var entries = engaged(cousins)
   entries.permissions = [
     permission(cousin_tie(), reference: "7", expires: "2027-04-01"),
     permission(cousin_tie(), reference: "8"),
@@ -241,7 +239,7 @@ test "a permission that was renewed early isn't called mistaken" {
 }
 
 test "a short form that fits two ties is pointed out, if a full name would help" {
-  var entries = engaged(samples.twice_in_degree_4), diocese = example_rules()
+  var entries = engaged(twice_in_degree_4), diocese = example_rules()
   entries.permissions = [permission(fourth_degree, reference: "7")]
   text = everything_for(entries)
   expect text.contains("Permission 7 isn't used, as it fits more than one tie, and needs the full")
@@ -252,18 +250,18 @@ test "a short form that fits two ties is pointed out, if a full name would help"
     .contains("Permission 7 isn't used, as it names no obstacle that it could clear.")
 }
 
-// All that check prints when Rita and Caio are ready, with this line about her marriage to Tito.
+// All that check prints when Ana and Beto are ready, with this line about her marriage to Tito.
 fn ready_report(line: Str) -> Text {
   """
     READY (1)
 
-    Rita and Caio (Boa Vista, 2027-03-10)
-      In hand: baptism record for Rita.
-      In hand: baptism record for Caio.
+    Ana and Beto (Nazaré, 2027-03-20)
+      In hand: baptism record for Ana.
+      In hand: baptism record for Beto.
       {line}
       No tie is recorded, but unknown ancestry may hide one.
-      Unknown in the ancestry of Rita: both parents of Rita.
-      Unknown in the ancestry of Caio: both parents of Caio.
+      Unknown in the ancestry of Ana: both parents of Ana.
+      Unknown in the ancestry of Beto: both parents of Beto.
       Unknown in the ancestry of Tito: both parents of Tito.
 
     NEEDING PAPERS (0)
@@ -277,38 +275,40 @@ fn ready_report(line: Str) -> Text {
 }
 
 test "a former spouse's death certificate ends the marriage, whatever was entered" {
-  var entries = rita_and_caio(each<Ending?>(none, :divorce, :annulment, :dissolution, :death))
+  var entries = ana_and_beto([
+    marriage("ana", "tito", each<Ending?>(none, :divorce, :annulment, :dissolution, :death)),
+  ])
   entries.certificates.push(certificate("death", "tito"))
   expect everything_for(entries, rules_without_ancestry())
     == ready_report("In hand: death record for Tito.")
 }
 
 test "a substitute for a former spouse's death record ends the marriage too" {
-  var entries = rita_and_caio(none)
+  var entries = ana_and_beto([marriage("ana", "tito")])
   entries.lost_records = [Paper { kind: "death", about: "tito" }]
-  entries.statements = [statement("death", "tito", "bento"), statement("death", "tito", "clara")]
+  entries.statements = [statement("death", "tito", "wal"), statement("death", "tito", "xavi")]
   expect everything_for(entries, rules_without_ancestry())
     == ready_report("Accepted in place of the death record for Tito: 2 witnesses.")
 }
 
 test "an annulment whose paper is in hand stays an annulment after the spouse's death" {
-  var entries = rita_and_caio(:annulment)
-  entries.certificates.append([certificate("death", "tito"), certificate("nullity", "m1")])
+  var entries = ana_and_beto([marriage("ana", "tito", :annulment)])
+  entries.certificates.append([certificate("death", "tito"), certificate("nullity", "ana-tito")])
   expect everything_for(entries, rules_without_ancestry())
-    == ready_report("In hand: nullity record for the marriage of Rita and Tito.")
+    == ready_report("In hand: nullity record for the marriage of Ana and Tito.")
 }
 
 test "a death that's shown takes the place of an annulment whose paper was only waived" {
-  var entries = rita_and_caio(:annulment)
+  var entries = ana_and_beto([marriage("ana", "tito", :annulment)])
   entries.certificates.push(certificate("death", "tito"))
-  entries.permissions = [permission(paper_name("nullity", "m1"), ["rita", "caio"], "7")]
+  entries.permissions = [permission(paper_name("nullity", "ana-tito"), ["ana", "beto"], "7")]
   text = everything_for(entries, rules_without_ancestry())
   expect text.starts_with("READY (1)") and text.contains("In hand: death record for Tito.")
   expect text.contains("Permission 7 isn't used, as it names no obstacle that it could clear.")
 }
 
 test "a dead former spouse's kin are still in-laws" {
-  var entries = rita_and_caio(:annulment)
+  var entries = ana_and_beto([marriage("ana", "tito", :annulment)])
   entries.people[1].father = "tito"
   entries.certificates.push(certificate("death", "tito"))
   expected = """
@@ -318,27 +318,27 @@ test "a dead former spouse's kin are still in-laws" {
 
     NEEDING REFERRAL (1)
 
-    Rita and Caio (Boa Vista, 2027-03-10)
+    Ana and Beto (Nazaré, 2027-03-20)
       Permission needed: related by an earlier marriage in degree 1 of the direct line.
-          Rita married Tito
-          Tito <- Caio
-          Once it's granted, enter its obstacle as \{"type":"tie","kind":"in_law","marriage":"m1","through":["tito"],"generations":[0,1]}
-      In hand: baptism record for Rita.
-      In hand: baptism record for Caio.
+          Ana married Tito
+          Tito <- Beto
+          Once it's granted, enter its obstacle as \{"type":"tie","kind":"in_law","marriage":"ana-tito","through":["tito"],"generations":[0,1]}
+      In hand: baptism record for Ana.
+      In hand: baptism record for Beto.
       In hand: death record for Tito.
-      Unknown in the ancestry of Rita: both parents of Rita.
-      Unknown in the ancestry of Caio: the mother of Caio; both parents of Tito.
+      Unknown in the ancestry of Ana: both parents of Ana.
+      Unknown in the ancestry of Beto: the mother of Beto; both parents of Tito.
       Unknown in the ancestry of Tito: both parents of Tito.
 
     REQUESTS TO Prelature of the Upper River (1)
     Degrees are counted by the Roman method.
 
-    Rita and Caio (Boa Vista, 2027-03-10)
+    Ana and Beto (Nazaré, 2027-03-20)
       1. Permission needed: related by an earlier marriage in degree 1 of the direct line.
-          Rita married Tito
-          Tito <- Caio
-      Unknown in the ancestry of Rita: both parents of Rita.
-      Unknown in the ancestry of Caio: the mother of Caio; both parents of Tito.
+          Ana married Tito
+          Tito <- Beto
+      Unknown in the ancestry of Ana: both parents of Ana.
+      Unknown in the ancestry of Beto: the mother of Beto; both parents of Tito.
       Unknown in the ancestry of Tito: both parents of Tito.
 
     """
@@ -346,10 +346,10 @@ test "a dead former spouse's kin are still in-laws" {
 }
 
 test "neither a waiver nor an incomplete substitute shows a former spouse's death" {
-  var entries = rita_and_caio(:divorce)
+  var entries = ana_and_beto([marriage("ana", "tito", :divorce)])
   entries.lost_records = [Paper { kind: "death", about: "tito" }]
-  entries.statements = [statement("death", "tito", "bento"), statement("death", "tito", "rita")]
-  entries.permissions = [permission(paper_name("death", "tito"), ["rita", "caio"], "3/2027")]
+  entries.statements = [statement("death", "tito", "wal"), statement("death", "tito", "ana")]
+  entries.permissions = [permission(paper_name("death", "tito"), ["ana", "beto"], "3/2027")]
   expected = """
     READY (0)
 
@@ -357,73 +357,78 @@ test "neither a waiver nor an incomplete substitute shows a former spouse's deat
 
     NEEDING REFERRAL (1)
 
-    Rita and Caio (Boa Vista, 2027-03-10)
-      For judgment, as no permission can clear it: marriage of Rita to Tito, ended by divorce.
+    Ana and Beto (Nazaré, 2027-03-20)
+      For judgment, as no permission can clear it: marriage of Ana to Tito, ended by divorce.
       Permission 3/2027 isn't used, as it names no obstacle that it could clear.
-      In hand: baptism record for Rita.
-      In hand: baptism record for Caio.
+      In hand: baptism record for Ana.
+      In hand: baptism record for Beto.
       No tie is recorded, but unknown ancestry may hide one.
-      Unknown in the ancestry of Rita: both parents of Rita.
-      Unknown in the ancestry of Caio: both parents of Caio.
+      Unknown in the ancestry of Ana: both parents of Ana.
+      Unknown in the ancestry of Beto: both parents of Beto.
       Unknown in the ancestry of Tito: both parents of Tito.
 
     REQUESTS TO Prelature of the Upper River (1)
     Degrees are counted by the Roman method.
 
-    Rita and Caio (Boa Vista, 2027-03-10)
-      1. For judgment, as no permission can clear it: marriage of Rita to Tito, ended by divorce.
+    Ana and Beto (Nazaré, 2027-03-20)
+      1. For judgment, as no permission can clear it: marriage of Ana to Tito, ended by divorce.
 
     """
   expect everything_for(entries, rules_without_ancestry()) == expected
 }
 
 test "a former spouse who is engaged is alive, though a required paper would show their death" {
-  var diocese = rules_without_ancestry(), entries = rita_and_caio(:divorce)
+  var diocese = rules_without_ancestry()
+  var entries = ana_and_beto([marriage("ana", "tito", :divorce)])
   diocese.accepted_endings = [rules.AcceptedEnding { ending: :death, paper: "baptism" }]
-  entries.couples.push(couple("tito", "clara", "Boa Vista"))
-  entries.certificates.append([certificate("baptism", "tito"), certificate("baptism", "clara")])
+  entries.couples.push(couple("tito", "xavi", "Nazaré"))
+  entries.certificates.append([certificate("baptism", "tito"), certificate("baptism", "xavi")])
   expected = """
     REQUESTS TO Prelature of the Upper River (2)
     Degrees are counted by the Roman method.
 
-    Rita and Caio (Boa Vista, 2027-03-10)
-      1. For judgment, as no permission can clear it: marriage of Rita to Tito, ended by divorce.
+    Ana and Beto (Nazaré, 2027-03-20)
+      1. For judgment, as no permission can clear it: marriage of Ana to Tito, ended by divorce.
 
-    Tito and Clara (Boa Vista, 2027-03-10)
-      2. For judgment, as no permission can clear it: marriage of Tito to Rita, ended by divorce.
+    Tito and Xavi (Nazaré, 2027-03-20)
+      2. For judgment, as no permission can clear it: marriage of Tito to Ana, ended by divorce.
 
     """
   expect requests_for(entries, diocese) == expected
 }
 
 test "a former spouse is no witness for a record about their own marriage" {
-  var diocese = rules_without_ancestry(), entries = rita_and_caio(:annulment)
+  var diocese = rules_without_ancestry()
+  var entries = ana_and_beto([marriage("ana", "tito", :annulment)])
   diocese.papers["nullity"].substitutes = [Substitute { witnesses: 2 }]
-  entries.lost_records = [Paper { kind: "nullity", about: "m1" }]
-  entries.statements = [statement("nullity", "m1", "tito"), statement("nullity", "m1", "bento")]
+  entries.lost_records = [Paper { kind: "nullity", about: "ana-tito" }]
+  entries.statements = [
+    statement("nullity", "ana-tito", "tito"),
+    statement("nullity", "ana-tito", "wal"),
+  ]
   expected = """
     REQUESTS TO Prelature of the Upper River (1)
     Degrees are counted by the Roman method.
 
-    Rita and Caio (Boa Vista, 2027-03-10)
-      1. Paper needed: nullity record for the marriage of Rita and Tito.
+    Ana and Beto (Nazaré, 2027-03-20)
+      1. Paper needed: nullity record for the marriage of Ana and Tito.
           The record is lost.
           The rules would take 2 witnesses. Still needed: 1 witness.
 
     """
   expect requests_for(entries, diocese) == expected
 
-  entries.statements.push(statement("nullity", "m1", "clara"))
+  entries.statements.push(statement("nullity", "ana-tito", "xavi"))
   expect everything_for(entries, diocese) == ready_report(
-    "Accepted in place of the nullity record for the marriage of Rita and Tito: 2 witnesses."
+    "Accepted in place of the nullity record for the marriage of Ana and Tito: 2 witnesses."
   )
 }
 
 test "a former spouse can be a witness for a record about something else" {
-  var entries = rita_and_caio(:annulment)
-  entries.certificates = [certificate("baptism", "caio"), certificate("nullity", "m1")]
-  entries.lost_records = [Paper { kind: "baptism", about: "rita" }]
-  entries.statements = [statement("baptism", "rita", "tito"), statement("baptism", "rita", "bento")]
+  var entries = ana_and_beto([marriage("ana", "tito", :annulment)])
+  entries.certificates = [certificate("baptism", "beto"), certificate("nullity", "ana-tito")]
+  entries.lost_records = [Paper { kind: "baptism", about: "ana" }]
+  entries.statements = [statement("baptism", "ana", "tito"), statement("baptism", "ana", "wal")]
   expect everything_for(entries, rules_without_ancestry()).starts_with("READY (1)")
 }
 
@@ -730,7 +735,7 @@ test "a schedule with no couples has an empty letter" {
     Degrees are counted by the Roman method.
 
     """
-  expect schedule_for(samples.entries_of(""), date("2027-01-09")) == expected
+  expect schedule_for(Entries { people: [] }, date("2027-01-09")) == expected
 }
 
 test "a schedule works at both ends of the calendar" {
@@ -739,8 +744,8 @@ test "a schedule works at both ends of the calendar" {
   var entries = Entries { ..model.with_one_visit(engaged(strangers), day), certificates: [] }
   entries.sent = [sending(paper_name("baptism", "a"), today)]
   text = schedule_for(entries, day)
-  expect text.contains("for a Silva.\n      Sent on {today}, and due by {due}.\n")
-  expect text.contains("for b Silva.\n      Send now.\n")
+  expect text.contains("for A Silva.\n      Sent on {today}, and due by {due}.\n")
+  expect text.contains("for B Silva.\n      Send now.\n")
 }
 
 // How check and schedule begin.
@@ -844,29 +849,20 @@ test "a schedule prints each request as requests does, with its step, and then t
 
 const january_9 = date("2027-01-09")
 
-fn named_people(tree: Str) -> List<PersonEntry> {
-  samples.person_entries(tree)
-    .map(person => PersonEntry { ..person, name: person.id[..1].upper_ascii() + person.id[1..] })
-}
-
-// Ana and Joao are first cousins, and nobody else is related. The couples and the visits are given
-// with their villages, and those who are `baptized` have a certificate of December 2.
-fn river(couples: [(Str, Str, Str)], visits: [(Str, Str)], baptized: Str) -> Entries {
-  tree = "maria:jose,rosa pedro:jose,rosa ana:,maria joao:pedro rita caio tito lia davi nina"
-  Entries {
-    people: named_people(tree),
-    couples: couples.map(((one, other, village)) => couple(one, other, village)),
-    visits: visits.map(((village, day)) => visit(village, day)),
-    certificates: baptized.words().map(id => certificate("baptism", id, "2026-12-02")),
-  }
-}
+// Ana and Joao are first cousins, and nobody else is related.
+const river_people = person_entries("{ana_and_joao} rita caio tito lia davi nina")
 
 fn boa_vista() -> Entries {
-  river(
-    couples: [("ana", "joao", "Boa Vista"), ("rita", "caio", "Boa Vista")],
-    visits: [("Boa Vista", "2027-08-31"), ("Boa Vista", "2027-03-09"), ("Boa Vista", "2027-12-05")],
-    baptized: "ana joao rita",
-  )
+  Entries {
+    people: river_people,
+    couples: [couple("ana", "joao", "Boa Vista"), couple("rita", "caio", "Boa Vista")],
+    visits: [
+      visit("Boa Vista", "2027-08-31"),
+      visit("Boa Vista", "2027-03-09"),
+      visit("Boa Vista", "2027-12-05"),
+    ],
+    certificates: baptisms("ana joao rita", "2026-12-02"),
+  }
 }
 
 test "certificates that lapse while a permission is awaited are asked for again, later" {
@@ -935,11 +931,12 @@ test "requests that were sent in time keep the first visit, and aren't sent agai
 }
 
 test "a sending doesn't count if it's overdue, too early, answered, in the future or another couple's" {
-  var entries = river(
-    couples: [("ana", "joao", "Boa Vista"), ("rita", "caio", "Nazare")],
-    visits: [("Boa Vista", "2027-07-01"), ("Nazare", "2027-02-08")],
-    baptized: "",
-  )
+  var entries = Entries {
+    people: river_people,
+    couples: [couple("ana", "joao", "Boa Vista"), couple("rita", "caio", "Nazare")],
+    visits: [visit("Boa Vista", "2027-07-01"), visit("Nazare", "2027-02-08")],
+  }
+
   entries.certificates = [certificate("baptism", "joao", "2027-01-01")]
   entries.permissions = [
     permission(
@@ -998,16 +995,22 @@ test "a sending doesn't count if it's overdue, too early, answered, in the futur
 }
 
 test "a couple has no date if an answer is due too late, can't come in time or is a judgment" {
-  var entries = river(
-    couples: [("lia", "davi", "Tefe"), ("rita", "caio", "Nazare"), ("ana", "joao", "Boa Vista")],
-    visits: [
-      ("Nazare", "2027-02-07"),
-      ("Boa Vista", "2027-01-09"),
-      ("Boa Vista", "2027-03-01"),
-      ("Tefe", "2027-04-01"),
+  var entries = Entries {
+    people: river_people,
+    couples: [
+      couple("lia", "davi", "Tefe"),
+      couple("rita", "caio", "Nazare"),
+      couple("ana", "joao", "Boa Vista"),
     ],
-    baptized: "ana joao rita lia davi",
-  )
+    visits: [
+      visit("Nazare", "2027-02-07"),
+      visit("Boa Vista", "2027-01-09"),
+      visit("Boa Vista", "2027-03-01"),
+      visit("Tefe", "2027-04-01"),
+    ],
+    certificates: baptisms("ana joao rita lia davi", "2026-12-02"),
+  }
+
   entries.marriages = [marriage("davi", "nina")]
   entries.sent = [
     sending(cousin_tie("rosa jose"), "2027-01-01", ["ana", "joao"]),
@@ -1050,11 +1053,17 @@ test "a lost record is scheduled by its substitutes" {
     Substitute { certificates: ["confirmation"] },
     Substitute { certificates: ["birth", "first communion"], witnesses: 1 },
   ]
-  var entries = river(
-    couples: [("rita", "caio", "Boa Vista"), ("lia", "davi", "Boa Vista")],
-    visits: [("Boa Vista", "2027-01-09"), ("Boa Vista", "2027-02-20"), ("Boa Vista", "2027-06-15")],
-    baptized: "lia",
-  )
+  var entries = Entries {
+    people: river_people,
+    couples: [couple("rita", "caio", "Boa Vista"), couple("lia", "davi", "Boa Vista")],
+    visits: [
+      visit("Boa Vista", "2027-01-09"),
+      visit("Boa Vista", "2027-02-20"),
+      visit("Boa Vista", "2027-06-15"),
+    ],
+    certificates: baptisms("lia", "2026-12-02"),
+  }
+
   entries.marriages = [marriage("rita", "tito", :annulment)]
   entries.certificates += [
     certificate("baptism", "rita", "2027-01-02"),
@@ -1103,11 +1112,16 @@ test "a lost record is scheduled by its substitutes" {
 }
 
 test "check uses the earliest visit from today on, and lists a request that was sent" {
-  var entries = river(
-    couples: [("rita", "caio", "Boa Vista")],
-    visits: [("Boa Vista", "2027-08-31"), ("Boa Vista", "2026-11-20"), ("Boa Vista", "2027-03-09")],
-    baptized: "",
-  )
+  var entries = Entries {
+    people: river_people,
+    couples: [couple("rita", "caio", "Boa Vista")],
+    visits: [
+      visit("Boa Vista", "2027-08-31"),
+      visit("Boa Vista", "2026-11-20"),
+      visit("Boa Vista", "2027-03-09"),
+    ],
+  }
+
   entries.certificates = [
     certificate("baptism", "rita", "2026-10-01"),
     certificate("baptism", "caio", "2026-06-20"),
@@ -1142,7 +1156,8 @@ test "check uses the earliest visit from today on, and lists a request that was 
   expect everything(diocese, records, Plan(diocese, records)) == expected
 }
 
-fn letter_rules() -> Rules {
+// These ask for no papers, and a brother- or sister-in-law needs a permission too.
+fn rules_for_ties() -> Rules {
   var diocese = Rules { ..rules_without_ancestry(), diocese: "Upper River", required_papers: [] }
   diocese.kinship.push(rules.KinshipRule {
     kind: :in_law,
@@ -1155,17 +1170,18 @@ fn letter_rules() -> Rules {
 }
 
 // The couples marry in Boa Vista. Maria's children and Pedro's are first cousins.
-fn letter_entries(couples: [(Str, Str)], more_people: Str = "") -> Entries {
-  children = "ana:,maria joao:pedro rita:,maria caio:pedro ines:,maria nuno:pedro"
+fn among_cousins(couples: [(Str, Str)], more_people: Str = "") -> Entries {
   Entries {
-    people: named_people("maria:jose,rosa pedro:jose,rosa {children} {more_people}"),
+    people: person_entries(
+      "{ana_and_joao} rita:,maria caio:pedro ines:,maria nuno:pedro {more_people}"
+    ),
     couples: couples.map(((one, other)) => couple(one, other, "Boa Vista")),
     visits: [visit("Boa Vista", "2027-03-10")],
   }
 }
 
 test "a short form clears its own couple's tie, and check still prints the full name" {
-  var entries = letter_entries([("ana", "joao"), ("rita", "caio")])
+  var entries = among_cousins([("ana", "joao"), ("rita", "caio")])
   entries.permissions = [permission(fourth_degree, ["joao", "ana"], "14/2026")]
   expected = """
     READY (1)
@@ -1197,11 +1213,11 @@ test "a short form clears its own couple's tie, and check still prints the full 
       Unknown in the ancestry of Caio: the mother of Caio; both parents of Jose; both parents of Rosa.
 
     """
-  expect everything_for(entries, letter_rules()) == expected
+  expect everything_for(entries, rules_for_ties()) == expected
 }
 
 test "a short form's degree is counted by the rules' method" {
-  var diocese = letter_rules(), entries = letter_entries([("ana", "joao")])
+  var diocese = rules_for_ties(), entries = among_cousins([("ana", "joao")])
   diocese.counting = :germanic
   diocese.kinship[1].up_to = 1
   diocese.kinship[2].up_to = 3
@@ -1231,7 +1247,7 @@ test "a short form's degree is counted by the rules' method" {
 }
 
 test "an in-law's short form needs the kind and the line, but no marriage" {
-  var entries = letter_entries([("lia", "davi")], "nina:bento,clara lia:bento,clara davi")
+  var entries = among_cousins([("lia", "davi")], "nina:bento,clara lia:bento,clara davi")
   entries.marriages = [marriage("davi", "nina", :death)]
   entries.certificates = [certificate("death", "nina", "2025-05-02")]
   entries.permissions = [
@@ -1261,11 +1277,11 @@ test "an in-law's short form needs the kind and the line, but no marriage" {
     Degrees are counted by the Roman method.
 
     """
-  expect everything_for(entries, letter_rules()) == expected
+  expect everything_for(entries, rules_for_ties()) == expected
 }
 
 test "the first permission in force clears a tie, whichever form it has" {
-  var entries = letter_entries([("ana", "joao"), ("rita", "caio")])
+  var entries = among_cousins([("ana", "joao"), ("rita", "caio")])
   entries.permissions = [
     permission(fourth_degree, ["ana", "joao"], "1/2026", "2026-03-09", "2027-03-09"),
     permission(fourth_degree, ["ana", "joao"], "2/2026"),
@@ -1299,11 +1315,11 @@ test "the first permission in force clears a tie, whichever form it has" {
     Degrees are counted by the Roman method.
 
     """
-  expect everything_for(entries, letter_rules()) == expected
+  expect everything_for(entries, rules_for_ties()) == expected
 }
 
 test "a short form doesn't clear what's forbidden" {
-  var entries = letter_entries([("maria", "pedro")], "maria:jose pedro:jose")
+  var entries = among_cousins([("maria", "pedro")], "maria:jose pedro:jose")
   entries.permissions = [
     permission(short_tie(:blood, :collateral, 2), ["maria", "pedro"], "9/2026"),
   ]
@@ -1331,11 +1347,11 @@ test "a short form doesn't clear what's forbidden" {
       Unknown in the ancestry of Pedro: the mother of Pedro; both parents of Jose.
 
     """
-  expect everything_for(entries, letter_rules()) == expected
+  expect everything_for(entries, rules_for_ties()) == expected
 }
 
 test "a schedule takes short forms as sendings and as answers, and prints the full name" {
-  var entries = letter_entries([("ana", "joao"), ("rita", "caio"), ("ines", "nuno")])
+  var entries = among_cousins([("ana", "joao"), ("rita", "caio"), ("ines", "nuno")])
   entries.visits.push(visit("Boa Vista", "2027-07-14"))
   entries.permissions = [
     permission(fourth_degree, ["rita", "caio"], "20/2026", "2026-12-20", "2027-02-28"),
@@ -1373,20 +1389,17 @@ test "a schedule takes short forms as sendings and as answers, and prints the fu
       Unknown in the ancestry of Caio: the mother of Caio; both parents of Jose; both parents of Rosa.
 
     """
-  expect schedule_for(entries, january_9, letter_rules()) == expected
+  expect schedule_for(entries, january_9, rules_for_ties()) == expected
 }
 
 test "a birth parent who also adopted their child makes no second tie, and is drawn once" {
-  var diocese = rules_without_ancestry(), entries = samples.ana_and_beto()
+  var diocese = rules_without_ancestry(), entries = ana_and_beto()
   diocese.kinship[4].up_to = 4
   children = "ana:,maria,maria,wal beto:pedro tito:beto,,xavi,beto"
-  entries.people = named_people("ana beto tito wal xavi maria:jose,rosa pedro:jose,rosa {children}")
+  entries.people =
+    person_entries("ana beto tito wal xavi maria:jose,rosa pedro:jose,rosa {children}")
   entries.marriages = [marriage("ana", "tito", :death)]
-  entries.certificates = [
-    certificate("baptism", "ana", "2026-12-01"),
-    certificate("baptism", "beto", "2026-12-01"),
-    certificate("death", "tito", "2020-01-01"),
-  ]
+  entries.certificates.push(certificate("death", "tito", "2020-01-01"))
   expected = """
     REQUESTS TO Prelature of the Upper River (2)
     Degrees are counted by the Roman method.

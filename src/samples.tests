@@ -21,17 +21,21 @@ pub fn rules_without_ancestry() -> Rules {
 
 pub fn date(text: Str) -> Date { Date.parse(text) else panic("a test's dates are valid") }
 
+fn person(id: Str, surname: Str) -> PersonEntry {
+  PersonEntry { id, name: "{id[..1].upper_ascii()}{id[1..]} {surname}".trim() }
+}
+
 // Reads "ana:raul,rosa raul:,ines" as Ana, the child of Raul and Rosa, and Raul, whose father is
 // unknown. Any further parents are adoptive. A parent who has no word of their own is added too.
-// Everyone has the same surname.
-pub fn person_entries(tree: Str) -> List<PersonEntry> {
+// Each is named after their id, and they all have any surname that's given.
+pub fn person_entries(tree: Str, surname: Str = "") -> List<PersonEntry> {
   var entries = Map<Text, PersonEntry>()
   for word in tree.words() {
     (id, rest) = word.cut(':')
-    var entry = PersonEntry { id, name: "{id} Silva" }
+    var entry = person(id, surname)
     for at, parent in (rest else "").split(',').list() {
       if parent.is_empty() { continue }
-      _ = entries.get_or_insert(parent, PersonEntry { id: parent, name: "{parent} Silva" })
+      _ = entries.get_or_insert(parent, person(parent, surname))
       match at {
         0 => entry.father = "{parent}"
         1 => entry.mother = "{parent}"
@@ -45,8 +49,6 @@ pub fn person_entries(tree: Str) -> List<PersonEntry> {
   entries.values()
 }
 
-pub fn entries_of(tree: Str) -> Entries { Entries { people: person_entries(tree) } }
-
 pub fn marriage(one: Str, other: Str, ending: Ending? = none, id: Str? = none) -> MarriageEntry {
   MarriageEntry { id: id else "{one}-{other}", spouses: [one, other], ending }
 }
@@ -59,6 +61,10 @@ pub fn couple(one: Str, other: Str, village: Str) -> CoupleEntry {
 
 pub fn certificate(kind: Str, about: Str, issued: Str = "2027-01-05") -> Certificate {
   Certificate { kind, about, issued: date(issued) }
+}
+
+pub fn baptisms(ids: Str, issued: Str = "2027-01-05") -> List<Certificate> {
+  ids.words().map(id => certificate("baptism", id, issued))
 }
 
 pub fn statement(kind: Str, about: Str, witness: Str, given: Str = "2027-01-05") -> Statement {
@@ -113,14 +119,6 @@ pub fn cousin_tie(grandparents: Str = "p q") -> ObstacleName {
 
 pub const fourth_degree = short_tie(:blood, :collateral, 4)
 
-// A drawn marriage can't have ended by death if both of its spouses are engaged, so it's annulled.
-pub fn annul_impossible_deaths(edit entries: Entries) {
-  partners = entries.couples.flat_map(couple => copy couple.partners[..])
-  for edit wed in entries.marriages {
-    if wed.ending == :death and wed.spouses.all(id => partners.has(id)) { wed.ending = :annulment }
-  }
-}
-
 // Trees in which the grandparents of a and b are all known.
 pub const strangers = "a:af,am b:bf,bm af:p,q am:r,s bf:t,u bm:v,w"
 pub const cousins = "a:af,am b:bf,bm af:p,q am:r,s bf:p,q bm:v,w"
@@ -129,34 +127,28 @@ pub const siblings = "a:af,am b:af,am af:p,q am:r,s"
 // These first cousins are also a great-uncle and his great-niece.
 pub const twice_in_degree_4 = "{cousins} v:af,am"
 
-// A register in which a and b are engaged, and have their baptism certificates.
+// Maria and Pedro are brother and sister, so Ana and Joao are first cousins.
+pub const ana_and_joao = "maria:jose,rosa pedro:jose,rosa ana:,maria joao:pedro"
+
+// For tests of a family tree: a and b are engaged, and have their baptism certificates. Everyone
+// has the same surname.
 pub fn engaged(tree: Str) -> Entries {
   Entries {
-    people: person_entries(tree),
+    people: person_entries(tree, "Silva"),
     visits: [visit("Tefé", "2027-03-10")],
     couples: [couple("a", "b", "Tefé")],
-    certificates: [certificate("baptism", "a"), certificate("baptism", "b")],
+    certificates: baptisms("a b"),
   }
 }
 
-// Rita and Caio are engaged, and have their baptism certificates. She was married to Tito.
-pub fn rita_and_caio(ending: Ending?) -> Entries {
+// For tests of papers and earlier marriages: Ana and Beto are engaged, and have their baptism
+// certificates. Nobody is kin, and the priest comes three times.
+pub fn ana_and_beto(take marriages: List<MarriageEntry> = []) -> Entries {
   Entries {
-    people: "Rita Caio Tito Bento Clara".words()
-      .map(name => PersonEntry { id: name.lower_ascii(), name }),
-    marriages: [marriage("rita", "tito", ending, id: "m1")],
-    visits: [visit("Boa Vista", "2027-03-10")],
-    couples: [couple("rita", "caio", "Boa Vista")],
-    certificates: [certificate("baptism", "rita"), certificate("baptism", "caio")],
-  }
-}
-
-// Ana and Beto are engaged, and have no papers. The priest comes to Nazaré three times.
-pub fn ana_and_beto() -> Entries {
-  Entries {
-    people: "Ana Beto Tito Wal Xavi".words()
-      .map(name => PersonEntry { id: name.lower_ascii(), name }),
+    people: person_entries("ana beto tito wal xavi"),
+    marriages,
     visits: ["03-20", "07-20", "11-20"].map(day => visit("Nazaré", "2027-{day}")),
     couples: [couple("ana", "beto", "Nazaré")],
+    certificates: baptisms("ana beto", "2026-12-01"),
   }
 }

@@ -8,7 +8,8 @@ import ./permissions { Permission, SentRequest }
 import ./plan { Plan }
 import ./register { CoupleEntry, Entries, Visit }
 import ./samples {
-  couple, cousins, date, engaged, example_rules, marriage, paper_name, sending, statement, visit,
+  ana_and_beto, couple, cousins, date, engaged, example_rules, marriage, paper_name, person_entries,
+  rules_without_ancestry, sending, statement, visit,
 }
 
 test "a schedule needs today's date and the days to answer" {
@@ -20,7 +21,7 @@ test "a schedule needs today's date and the days to answer" {
 }
 
 test "couples go by date with no date last, then by village, then as entered" {
-  var entries = samples.entries_of("a b c d e f g h i j k l")
+  var entries = Entries { people: person_entries("a b c d e f g h i j k l") }
   for (village, day) in [
     ("Z", "02-08"),
     ("Y", "02-08"),
@@ -42,7 +43,7 @@ test "couples go by date with no date last, then by village, then as entered" {
     entries.couples.push(couple(one, other, village))
   }
 
-  made = Schedule(samples.rules_without_ancestry(), Register(entries, date("2027-01-09")))
+  made = Schedule(rules_without_ancestry(), Register(entries, date("2027-01-09")))
   expect made.couples.map(outlook => outlook.assessed.couple.wedding.partners[0]).join("")
     == "ikgeca"
 }
@@ -180,12 +181,12 @@ test "a couple whose schedule is followed is ready on their date" (seed: Int) {
 }
 
 test "a date isn't kept if the death record that comes is dated before the spouse's statement" {
-  var entries = samples.ana_and_beto()
-  entries.marriages = [marriage("ana", "tito", :death)]
+  var entries = ana_and_beto([marriage("ana", "tito", :death)])
+  entries.certificates = []
   entries.statements = [statement("baptism", "wal", "tito", "2027-01-05")]
   entries.sent = [sending(paper_name("death", "tito"), "2026-12-20", ["ana", "beto"])]
   outcomes = List.filled_by(20, seed => {
-    refusals_once_followed(samples.rules_without_ancestry(), entries, date("2027-01-09"), seed)
+    refusals_once_followed(rules_without_ancestry(), entries, date("2027-01-09"), seed)
   })
 
   expect Set.of(outcomes) == Set.of([0, 1])

@@ -4,7 +4,7 @@ import ./register { Entries }
 import ./rules { Rules }
 import ./samples {
   certificate, cousin_tie, cousins, date, engaged, example_rules, fourth_degree, permission,
-  sending, siblings, strangers,
+  sending, siblings, strangers, twice_in_degree_4,
 }
 
 const today = "2027-01-09"
@@ -81,7 +81,7 @@ test "a tie's sendings and answers count together, whichever form each has" {
 }
 
 test "a short form that fits two ties isn't taken as the sending of either" {
-  var entries = engaged(samples.twice_in_degree_4)
+  var entries = engaged(twice_in_degree_4)
   entries.sent = [sending(fourth_degree, today)]
   entries.permissions = [permission(cousin_tie(), granted: today)]
   task = task_for(entries, "2027-04-01")
