@@ -2,7 +2,7 @@
 import server/scenarios { CommandResult, run_command, start_command, write_file }
 import ./model
 import ./papers { Paper }
-import ./register { CoupleEntry, Entries, Visit }
+import ./register { Entries }
 import ./samples {
   ana_and_beto, baptisms, certificate, couple, date, example_rules, fourth_degree, marriage,
   paper_name, permission, person_entries, rules_without_ancestry, sending, statement, visit,
@@ -200,7 +200,7 @@ test "mixed-up rules may turn the partners' baptism certificates into death pape
 }
 
 // Runs a command on these entries, under rules that ask for no ancestry.
-fn expect_result(entries: Entries, command: Str, expected: CommandResult) {
+pub fn expect_command(entries: Entries, command: Str, expected: CommandResult) {
   with_register(json.encode(entries), () => {
     write_file("rules.json", json.encode(rules_without_ancestry()))
     expect run_command("{files} {command}") == expected
@@ -227,7 +227,7 @@ fn with_tito_as_witness(day: Str) -> Entries {
 test "every command refuses a register in which someone is a witness after their death"
     with scenarios {
   message = `"tito" has a death paper dated 2020-05-01, but gave a statement on 2026-12-01`
-  expect_result(
+  expect_command(
     with_tito_as_witness("2020-05-01"),
     "--today 2027-01-09 {each(commands)}",
     refusal("register.json: {message}"),
@@ -237,7 +237,7 @@ test "every command refuses a register in which someone is a witness after their
 test "every command refuses a register in which a partner has a death paper" with scenarios {
   var entries = ana_and_beto()
   entries.certificates.push(certificate("death", "beto", "2020-01-01"))
-  expect_result(
+  expect_command(
     entries,
     "{each("", "--today 2027-01-09 ")}{each(commands)}",
     refusal(`register.json: "beto" has a death paper dated 2020-01-01, but is in "couples"`),
@@ -248,7 +248,7 @@ test "a register is refused if a former spouse with a death paper is engaged" wi
   var entries = ana_and_beto([marriage("ana", "tito", :divorce)])
   entries.couples.push(couple("tito", "xavi", "Nazaré"))
   entries.certificates.push(certificate("death", "tito", "2026-12-02"))
-  expect_result(
+  expect_command(
     entries,
     "requests",
     refusal(`register.json: "tito" has a death paper dated 2026-12-02, but is in "couples"`),
@@ -274,7 +274,7 @@ test "every command refuses a permission or a paper that's dated after today" wi
     }
   }
 
-  expect_result(
+  expect_command(
     entries,
     "--today 2027-01-09 {each(commands)}",
     refusal("register.json: {entry} is dated 2027-03-01, which is after today"),
@@ -298,74 +298,7 @@ test "today's papers count, and an expiry or a sending may be later" with scenar
     Degrees are counted by the Roman method.
 
     """
-  expect_result(entries, "--today 2027-01-09 schedule", CommandResult { stdout: expected })
-}
-
-// Ana married Tito twice, and just the church marriage is entered as ended by death.
-fn twice_married() -> Entries {
-  ana_and_beto([
-    marriage("ana", "tito", :divorce, id: "civil"),
-    marriage("tito", "ana", :death, id: "church"),
-  ])
-}
-
-test "a widow who married her husband twice needs just his death record, and has a date"
-    with scenarios {
-  expected = """
-    SCHEDULE FROM 2027-01-09
-
-    Ana and Beto (Nazaré, 2027-03-20)
-      Paper needed: death record for Tito.
-          Send from 2027-01-09 to 2027-02-18.
-          Once it's sent, enter its obstacle as \{"type":"paper","kind":"death","about":"tito"}
-
-    REQUESTS TO Prelature of the Upper River (1)
-    Degrees are counted by the Roman method.
-
-    Ana and Beto (Nazaré, 2027-03-20)
-      1. Paper needed: death record for Tito.
-
-    """
-  expect_result(twice_married(), "--today 2027-01-09 schedule", CommandResult { stdout: expected })
-}
-
-test "a waived death covers the same two people's marriages, but for one whose own paper is met"
-    with scenarios {
-  var entries = twice_married()
-  entries.marriages += [
-    marriage("ana", "tito", :annulment, id: "first"),
-    marriage("beto", "xavi", :divorce),
-    marriage("xavi", "wal", :death),
-  ]
-  entries.certificates.push(certificate("nullity", "first", "2001-01-01"))
-  entries.permissions = [permission(paper_name("death", "tito"), ["ana", "beto"], "1/26")]
-  expected = """
-    READY (0)
-
-    NEEDING PAPERS (0)
-
-    NEEDING REFERRAL (1)
-
-    Ana and Beto (Nazaré, 2027-03-20)
-      For judgment, as no permission can clear it: marriage of Beto to Xavi, ended by divorce.
-      Cleared by permission 1/26: death record for Tito.
-      In hand: baptism record for Ana.
-      In hand: baptism record for Beto.
-      In hand: nullity record for the marriage of Ana and Tito (marriage first).
-      No tie is recorded, but unknown ancestry may hide one.
-      Unknown in the ancestry of Ana: both parents of Ana.
-      Unknown in the ancestry of Beto: both parents of Beto.
-      Unknown in the ancestry of Tito: both parents of Tito.
-      Unknown in the ancestry of Xavi: both parents of Xavi.
-
-    REQUESTS TO Prelature of the Upper River (1)
-    Degrees are counted by the Roman method.
-
-    Ana and Beto (Nazaré, 2027-03-20)
-      1. For judgment, as no permission can clear it: marriage of Beto to Xavi, ended by divorce.
-
-    """
-  expect_result(entries, "--today 2027-01-09 check", CommandResult { stdout: expected })
+  expect_command(entries, "--today 2027-01-09 schedule", CommandResult { stdout: expected })
 }
 
 test "a schedule begins with each village that has a visit to come and no couple" with scenarios {
@@ -399,5 +332,5 @@ test "a schedule begins with each village that has a visit to come and no couple
     Degrees are counted by the Roman method.
 
     """
-  expect_result(entries, "--today 2027-01-09 schedule", CommandResult { stdout: expected })
+  expect_command(entries, "--today 2027-01-09 schedule", CommandResult { stdout: expected })
 }

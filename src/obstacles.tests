@@ -3,7 +3,7 @@ import ./rules { AncestryRule }
 import ./samples { certificate, cousins, engaged, example_rules, marriage, siblings, strangers }
 
 // Describes each obstacle of the first couple, with its remedy.
-fn obstacles_in(entries: Entries, rules: Rules = example_rules()) -> List<Text> {
+pub fn obstacles_in(entries: Entries, rules: Rules = example_rules()) -> List<Text> {
   register = Register(entries)
   find(rules, Facts(rules, register, register.couples[0])).map(obstacle => {
     cause = match obstacle.cause {
@@ -37,56 +37,6 @@ test "unknown ancestry is an obstacle within the generations that the diocese as
 test "a gap that both partners share is one obstacle" {
   expect obstacles_in(engaged("{siblings} af:p"))
     == ["blood 2: nothing", "mother of af: permission"]
-}
-
-test "an earlier marriage stands unless it ended in a way that the diocese accepts" {
-  var entries = engaged("{strangers} x y")
-  entries.marriages = [each(marriage("x", "b"), marriage("x", "b", :divorce))]
-  entries.certificates.push(certificate("death", each("y", "b", "x-b")))
-  expect obstacles_in(entries) == ["marriage x-b: nothing"]
-  entries.certificates.push(certificate("death", "x"))
-  expect obstacles_in(entries).is_empty()
-}
-
-test "a death ends no marriage unless the rules accept it, and its certificate is in date" {
-  var diocese = example_rules(), entries = engaged("{strangers} x")
-  entries.marriages = [marriage("x", "b", :divorce)]
-  entries.certificates.push(certificate("death", "x"))
-  if each(true, false) {
-    diocese.accepted_endings.retain(accepted => accepted.ending != :death)
-  } else {
-    diocese.papers["death"].valid_months = 1
-  }
-
-  expect obstacles_in(entries, diocese) == ["marriage x-b: nothing"]
-}
-
-test "one death ends every marriage to that spouse, of either partner" {
-  var entries = engaged("{strangers} x")
-  entries.marriages = [
-    marriage("a", "x", :death),
-    marriage("x", "a", :annulment),
-    marriage("b", "x"),
-  ]
-  expect obstacles_in(entries) == ["marriage b-x: nothing", "death of x: paper"]
-  entries.certificates.push(certificate("death", "x"))
-  expect obstacles_in(entries).is_empty()
-}
-
-test "a death that's entered ends no other marriage unless the rules accept it" {
-  var diocese = example_rules(), entries = engaged("{strangers} x")
-  entries.marriages = [marriage("a", "x", :death), marriage("x", "a", :annulment)]
-  diocese.accepted_endings.retain(accepted => accepted.ending != :death)
-  expect obstacles_in(entries, diocese) == ["marriage a-x: nothing", "nullity of x-a: paper"]
-}
-
-test "each accepted ending needs its own paper" {
-  var entries = engaged("{strangers} x y z")
-  entries.marriages = [marriage("a", "x", :death), marriage("a", "y", :annulment)]
-  entries.certificates.append([certificate("death", "z"), certificate("nullity", "a-x")])
-  expect obstacles_in(entries) == ["death of x: paper", "nullity of a-y: paper"]
-  entries.certificates.append([certificate("death", "x"), certificate("nullity", "a-y")])
-  expect obstacles_in(entries).is_empty()
 }
 
 test "a lost record that has no substitute goes to the diocese" {

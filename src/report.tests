@@ -1,5 +1,5 @@
 import random
-import ./marriages { Ending, MarriageEntry }
+import ./marriages { MarriageEntry }
 import ./model
 import ./papers { PaperRule, Statement }
 import ./parishes { Parish, parish, parish_on_a_day }
@@ -11,7 +11,7 @@ import ./samples {
   rules_without_ancestry, sending, short_tie, statement, strangers, twice_in_degree_4, visit,
 }
 
-fn requests_for(entries: Entries, diocese: Rules = example_rules()) -> Text {
+pub fn requests_for(entries: Entries, diocese: Rules = example_rules()) -> Text {
   register = Register(entries)
   requests(diocese, register, Plan(diocese, register))
 }
@@ -156,7 +156,7 @@ test "a request names just what's lacking, or just what's lost, in every state o
   expect text.ends_with("The record is lost.\n      The rules would take {whole}{rest}\n")
 }
 
-fn everything_for(entries: Entries, diocese: Rules = example_rules()) -> Text {
+pub fn check_for(entries: Entries, diocese: Rules = example_rules()) -> Text {
   register = Register(entries)
   everything(diocese, register, Plan(diocese, register))
 }
@@ -168,7 +168,7 @@ test "a request says which marriage it means, if the same two people married twi
     marriage("a", "x", :annulment, id: "church"),
   ]
   entries.certificates.push(certificate("nullity", "civil"))
-  text = everything_for(entries)
+  text = check_for(entries)
   expect text.contains(
     "In hand: nullity record for the marriage of A Silva and X Silva (marriage civil)."
   )
@@ -178,7 +178,7 @@ test "a request says which marriage it means, if the same two people married twi
 }
 
 test "a ready couple's unknown ancestry is shown too" {
-  text = everything_for(engaged(strangers))
+  text = check_for(engaged(strangers))
   expect text.starts_with("READY (1)\n")
   expect text.contains("No tie is recorded, but unknown ancestry may hide one.")
   for id in "P Q R S T U V W".words() { expect text.contains("both parents of {id} Silva") }
@@ -191,7 +191,7 @@ test "the closest tie that's allowed is shown, and the others are counted" {
       No obstacle: 1 other tie, which the kinship command shows.
 
     """
-  expect everything_for(engaged("{strangers} p:x t:x r:y v:z z:y")).contains(expected)
+  expect check_for(engaged("{strangers} p:x t:x r:y v:z z:y")).contains(expected)
 }
 
 test "the diocese's method decides which tie is the closest" {
@@ -214,7 +214,7 @@ test "entries that count for nothing are pointed out" {
     permission(paper_name("baptism", "a"), reference: "7"),
     permission(paper_name("baptism", "a"), reference: "8", expires: "2027-01-01"),
   ]
-  text = everything_for(entries)
+  text = check_for(entries)
   expect text.starts_with(`The rules don't mention "batism" papers, so those count for nothing.`)
   expect text.contains("Permission 7 isn't used, as it names no obstacle that it could clear.")
   expect text.contains("Permission 8 isn't used, as it isn't in force at the visit.")
@@ -224,7 +224,7 @@ test "check names a village with no couple before all else" {
   var entries = engaged(strangers)
   entries.certificates[1].kind = "batism"
   entries.visits.push(visit("Tefe", "1999-01-01"))
-  expect everything_for(entries)
+  expect check_for(entries)
     .starts_with("No couple is entered for \"Tefe\", which has a visit.\n\nThe rules don't mention")
 }
 
@@ -234,167 +234,20 @@ test "a permission that was renewed early isn't called mistaken" {
     permission(cousin_tie(), reference: "7", expires: "2027-04-01"),
     permission(cousin_tie(), reference: "8"),
   ]
-  expect everything_for(entries)
+  expect check_for(entries)
     .contains("Permission 8 isn't used, as permission 7 clears the same obstacle.")
 }
 
 test "a short form that fits two ties is pointed out, if a full name would help" {
   var entries = engaged(twice_in_degree_4), diocese = example_rules()
   entries.permissions = [permission(fourth_degree, reference: "7")]
-  text = everything_for(entries)
+  text = check_for(entries)
   expect text.contains("Permission 7 isn't used, as it fits more than one tie, and needs the full")
   expect text.count("Once it's granted, enter its obstacle as") == 2
 
   diocese.kinship[2].ruling = each(Ruling.allowed, Ruling.forbidden)
-  expect everything_for(entries, diocese)
+  expect check_for(entries, diocese)
     .contains("Permission 7 isn't used, as it names no obstacle that it could clear.")
-}
-
-// All that check prints when Ana and Beto are ready, with this line about her marriage to Tito.
-fn ready_report(line: Str) -> Text {
-  """
-    READY (1)
-
-    Ana and Beto (Nazaré, 2027-03-20)
-      In hand: baptism record for Ana.
-      In hand: baptism record for Beto.
-      {line}
-      No tie is recorded, but unknown ancestry may hide one.
-      Unknown in the ancestry of Ana: both parents of Ana.
-      Unknown in the ancestry of Beto: both parents of Beto.
-      Unknown in the ancestry of Tito: both parents of Tito.
-
-    NEEDING PAPERS (0)
-
-    NEEDING REFERRAL (0)
-
-    REQUESTS TO Prelature of the Upper River (0)
-    Degrees are counted by the Roman method.
-
-    """
-}
-
-test "a former spouse's death certificate ends the marriage, whatever was entered" {
-  var entries = ana_and_beto([
-    marriage("ana", "tito", each<Ending?>(none, :divorce, :annulment, :dissolution, :death)),
-  ])
-  entries.certificates.push(certificate("death", "tito"))
-  expect everything_for(entries, rules_without_ancestry())
-    == ready_report("In hand: death record for Tito.")
-}
-
-test "a substitute for a former spouse's death record ends the marriage too" {
-  var entries = ana_and_beto([marriage("ana", "tito")])
-  entries.lost_records = [Paper { kind: "death", about: "tito" }]
-  entries.statements = [statement("death", "tito", "wal"), statement("death", "tito", "xavi")]
-  expect everything_for(entries, rules_without_ancestry())
-    == ready_report("Accepted in place of the death record for Tito: 2 witnesses.")
-}
-
-test "an annulment whose paper is in hand stays an annulment after the spouse's death" {
-  var entries = ana_and_beto([marriage("ana", "tito", :annulment)])
-  entries.certificates.append([certificate("death", "tito"), certificate("nullity", "ana-tito")])
-  expect everything_for(entries, rules_without_ancestry())
-    == ready_report("In hand: nullity record for the marriage of Ana and Tito.")
-}
-
-test "a death that's shown takes the place of an annulment whose paper was only waived" {
-  var entries = ana_and_beto([marriage("ana", "tito", :annulment)])
-  entries.certificates.push(certificate("death", "tito"))
-  entries.permissions = [permission(paper_name("nullity", "ana-tito"), ["ana", "beto"], "7")]
-  text = everything_for(entries, rules_without_ancestry())
-  expect text.starts_with("READY (1)") and text.contains("In hand: death record for Tito.")
-  expect text.contains("Permission 7 isn't used, as it names no obstacle that it could clear.")
-}
-
-test "a dead former spouse's kin are still in-laws" {
-  var entries = ana_and_beto([marriage("ana", "tito", :annulment)])
-  entries.people[1].father = "tito"
-  entries.certificates.push(certificate("death", "tito"))
-  expected = """
-    READY (0)
-
-    NEEDING PAPERS (0)
-
-    NEEDING REFERRAL (1)
-
-    Ana and Beto (Nazaré, 2027-03-20)
-      Permission needed: related by an earlier marriage in degree 1 of the direct line.
-          Ana married Tito
-          Tito <- Beto
-          Once it's granted, enter its obstacle as \{"type":"tie","kind":"in_law","marriage":"ana-tito","through":["tito"],"generations":[0,1]}
-      In hand: baptism record for Ana.
-      In hand: baptism record for Beto.
-      In hand: death record for Tito.
-      Unknown in the ancestry of Ana: both parents of Ana.
-      Unknown in the ancestry of Beto: the mother of Beto; both parents of Tito.
-      Unknown in the ancestry of Tito: both parents of Tito.
-
-    REQUESTS TO Prelature of the Upper River (1)
-    Degrees are counted by the Roman method.
-
-    Ana and Beto (Nazaré, 2027-03-20)
-      1. Permission needed: related by an earlier marriage in degree 1 of the direct line.
-          Ana married Tito
-          Tito <- Beto
-      Unknown in the ancestry of Ana: both parents of Ana.
-      Unknown in the ancestry of Beto: the mother of Beto; both parents of Tito.
-      Unknown in the ancestry of Tito: both parents of Tito.
-
-    """
-  expect everything_for(entries, rules_without_ancestry()) == expected
-}
-
-test "neither a waiver nor an incomplete substitute shows a former spouse's death" {
-  var entries = ana_and_beto([marriage("ana", "tito", :divorce)])
-  entries.lost_records = [Paper { kind: "death", about: "tito" }]
-  entries.statements = [statement("death", "tito", "wal"), statement("death", "tito", "ana")]
-  entries.permissions = [permission(paper_name("death", "tito"), ["ana", "beto"], "3/2027")]
-  expected = """
-    READY (0)
-
-    NEEDING PAPERS (0)
-
-    NEEDING REFERRAL (1)
-
-    Ana and Beto (Nazaré, 2027-03-20)
-      For judgment, as no permission can clear it: marriage of Ana to Tito, ended by divorce.
-      Permission 3/2027 isn't used, as it names no obstacle that it could clear.
-      In hand: baptism record for Ana.
-      In hand: baptism record for Beto.
-      No tie is recorded, but unknown ancestry may hide one.
-      Unknown in the ancestry of Ana: both parents of Ana.
-      Unknown in the ancestry of Beto: both parents of Beto.
-      Unknown in the ancestry of Tito: both parents of Tito.
-
-    REQUESTS TO Prelature of the Upper River (1)
-    Degrees are counted by the Roman method.
-
-    Ana and Beto (Nazaré, 2027-03-20)
-      1. For judgment, as no permission can clear it: marriage of Ana to Tito, ended by divorce.
-
-    """
-  expect everything_for(entries, rules_without_ancestry()) == expected
-}
-
-test "a former spouse who is engaged is alive, though a required paper would show their death" {
-  var diocese = rules_without_ancestry()
-  var entries = ana_and_beto([marriage("ana", "tito", :divorce)])
-  diocese.accepted_endings = [rules.AcceptedEnding { ending: :death, paper: "baptism" }]
-  entries.couples.push(couple("tito", "xavi", "Nazaré"))
-  entries.certificates.append([certificate("baptism", "tito"), certificate("baptism", "xavi")])
-  expected = """
-    REQUESTS TO Prelature of the Upper River (2)
-    Degrees are counted by the Roman method.
-
-    Ana and Beto (Nazaré, 2027-03-20)
-      1. For judgment, as no permission can clear it: marriage of Ana to Tito, ended by divorce.
-
-    Tito and Xavi (Nazaré, 2027-03-20)
-      2. For judgment, as no permission can clear it: marriage of Tito to Ana, ended by divorce.
-
-    """
-  expect requests_for(entries, diocese) == expected
 }
 
 test "a former spouse is no witness for a record about their own marriage" {
@@ -419,7 +272,7 @@ test "a former spouse is no witness for a record about their own marriage" {
   expect requests_for(entries, diocese) == expected
 
   entries.statements.push(statement("nullity", "ana-tito", "xavi"))
-  expect everything_for(entries, diocese) == ready_report(
+  expect check_for(entries, diocese) == ready_report(
     "Accepted in place of the nullity record for the marriage of Ana and Tito: 2 witnesses."
   )
 }
@@ -429,7 +282,7 @@ test "a former spouse can be a witness for a record about something else" {
   entries.certificates = [certificate("baptism", "beto"), certificate("nullity", "ana-tito")]
   entries.lost_records = [Paper { kind: "baptism", about: "ana" }]
   entries.statements = [statement("baptism", "ana", "tito"), statement("baptism", "ana", "wal")]
-  expect everything_for(entries, rules_without_ancestry()).starts_with("READY (1)")
+  expect check_for(entries, rules_without_ancestry()).starts_with("READY (1)")
 }
 
 // Everyone in a drawn parish has one name, so the reports add their ids.
@@ -583,19 +436,6 @@ test "no two of a couple's requests read alike" (seed: Int) {
   }
 }
 
-test "a marriage to someone whose death is shown or entered reads as if it had that ending" (
-  seed: Int,
-) {
-  Parish { rules: diocese, entries } = parish(seed)
-  widowed = entries.couples.flat_map(couple => model.ended_by_death(diocese, entries, couple))
-  var corrected = copy entries
-  for edit wed in corrected.marriages {
-    if widowed.has(wed.id) { wed.ending = :death }
-  }
-
-  expect everything_for(entries, diocese) == everything_for(corrected, diocese)
-}
-
 test "what spouses say of their own marriage changes nothing that check prints" (seed: Int) {
   Parish { rules: diocese, entries } = parish(seed)
   var vouched = copy entries
@@ -609,7 +449,7 @@ test "what spouses say of their own marriage changes nothing that check prints" 
     }
   }
 
-  expect everything_for(vouched, diocese) == everything_for(entries, diocese)
+  expect check_for(vouched, diocese) == check_for(entries, diocese)
 }
 
 // How the one line about a permission begins. `held` has all of the couple's, in the order entered.
@@ -688,11 +528,11 @@ test "sending requests changes nothing that check or requests prints" (seed: Int
     sending(request.finding.name, "2026-09-01", request.couple.wedding.partners)
   })
 
-  expect everything_for(Entries { ..entries, sent }, diocese) == everything_for(entries, diocese)
+  expect check_for(Entries { ..entries, sent }, diocese) == check_for(entries, diocese)
   expect requests_for(Entries { ..entries, sent }, diocese) == requests_for(entries, diocese)
 }
 
-fn schedule_for(entries: Entries, today: Date, diocese: Rules = example_rules()) -> Text {
+pub fn schedule_for(entries: Entries, today: Date, diocese: Rules = example_rules()) -> Text {
   register = Register(entries, today)
   whole_schedule(diocese, register, Schedule(diocese, register))
 }
@@ -721,10 +561,10 @@ test "a short form gives the same reports as its tie's full name" (seed: Int) {
   expect schedule_for(entries, today, diocese) == schedule_for(full, today, diocese)
 
   // Here each permission is entered twice, and the second time in full.
-  expect everything_for(
+  expect check_for(
     Entries { ..entries, permissions: entries.permissions + full.permissions },
     diocese,
-  ) == everything_for(Entries { ..full, permissions: full.permissions + full.permissions }, diocese)
+  ) == check_for(Entries { ..full, permissions: full.permissions + full.permissions }, diocese)
 }
 
 test "a schedule with no couples has an empty letter" {
@@ -1213,7 +1053,7 @@ test "a short form clears its own couple's tie, and check still prints the full 
       Unknown in the ancestry of Caio: the mother of Caio; both parents of Jose; both parents of Rosa.
 
     """
-  expect everything_for(entries, rules_for_ties()) == expected
+  expect check_for(entries, rules_for_ties()) == expected
 }
 
 test "a short form's degree is counted by the rules' method" {
@@ -1243,7 +1083,7 @@ test "a short form's degree is counted by the rules' method" {
     Degrees are counted by the Germanic method.
 
     """
-  expect everything_for(entries, diocese) == expected
+  expect check_for(entries, diocese) == expected
 }
 
 test "an in-law's short form needs the kind and the line, but no marriage" {
@@ -1277,7 +1117,7 @@ test "an in-law's short form needs the kind and the line, but no marriage" {
     Degrees are counted by the Roman method.
 
     """
-  expect everything_for(entries, rules_for_ties()) == expected
+  expect check_for(entries, rules_for_ties()) == expected
 }
 
 test "the first permission in force clears a tie, whichever form it has" {
@@ -1315,7 +1155,7 @@ test "the first permission in force clears a tie, whichever form it has" {
     Degrees are counted by the Roman method.
 
     """
-  expect everything_for(entries, rules_for_ties()) == expected
+  expect check_for(entries, rules_for_ties()) == expected
 }
 
 test "a short form doesn't clear what's forbidden" {
@@ -1347,7 +1187,7 @@ test "a short form doesn't clear what's forbidden" {
       Unknown in the ancestry of Pedro: the mother of Pedro; both parents of Jose.
 
     """
-  expect everything_for(entries, rules_for_ties()) == expected
+  expect check_for(entries, rules_for_ties()) == expected
 }
 
 test "a schedule takes short forms as sendings and as answers, and prints the full name" {
@@ -1427,7 +1267,7 @@ test "every report reads the same whether or not birth parents are in adopted_by
     doubled.people[at].adopted_by = birth_parents + person.adopted_by
   }
 
-  expect everything_for(doubled, diocese) == everything_for(without, diocese)
+  expect check_for(doubled, diocese) == check_for(without, diocese)
   expect schedule_for(doubled, today, diocese) == schedule_for(without, today, diocese)
   kinships = [doubled, without].map(changed => {
     records = Register(changed)
@@ -1436,4 +1276,28 @@ test "every report reads the same whether or not birth parents are in adopted_by
   })
 
   expect kinships[0] == kinships[1]
+}
+
+// All that check prints when Ana and Beto are ready, with this line about her marriage to Tito.
+pub fn ready_report(line: Str) -> Text {
+  """
+    READY (1)
+
+    Ana and Beto (Nazaré, 2027-03-20)
+      In hand: baptism record for Ana.
+      In hand: baptism record for Beto.
+      {line}
+      No tie is recorded, but unknown ancestry may hide one.
+      Unknown in the ancestry of Ana: both parents of Ana.
+      Unknown in the ancestry of Beto: both parents of Beto.
+      Unknown in the ancestry of Tito: both parents of Tito.
+
+    NEEDING PAPERS (0)
+
+    NEEDING REFERRAL (0)
+
+    REQUESTS TO Prelature of the Upper River (0)
+    Degrees are counted by the Roman method.
+
+    """
 }
