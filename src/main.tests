@@ -8,12 +8,12 @@ import ./samples {
   paper_name, permission, person_entries, rules_without_ancestry, sending, statement, visit,
 }
 
-const files = "--rules rules.json --register register.json"
-const example_register: [u8] = embed "../example/register.json"
-const example_report: [u8] = embed "../example/check.txt"
+pub const files = "--rules rules.json --register register.json"
+pub const example_register: [u8] = embed "../example/register.json"
+pub const example_report: [u8] = embed "../example/check.txt"
 const example_schedule: [u8] = embed "../example/schedule.txt"
 
-fn with_register(source: [u8], scene: fn()) {
+pub fn with_register(source: [u8], scene: fn()) {
   scenarios.run(main, autostart: false, () => {
     write_file("rules.json", samples.rules_json)
     write_file("register.json", source)
@@ -25,7 +25,7 @@ fn register_of(tree: Str) -> Text {
   json.encode(Entries { people: person_entries(tree, "Silva") })
 }
 
-fn refusal(message: Str) -> CommandResult {
+pub fn refusal(message: Str) -> CommandResult {
   CommandResult { exit_code: 2, stderr: "marriage-papers: {message}\n" }
 }
 
@@ -63,33 +63,6 @@ test "a mistake is reported with its file" with scenarios {
     write_file("register.json", "\{\"people\": [\n\{\"id\": \"a\", \"name\": 5}]}")
     expect run_command("{files} kinship a b")
       == refusal(`register.json:2: "people[0].name": must be a string`)
-  })
-}
-
-const full_members = `"through": ["jose", "rosa"], "generations": [2, 2]`
-const short_members = `"line": "collateral", "degree": 4`
-
-test "the example reads the same with its permission in the short form" with scenarios {
-  expect example_register.contains(full_members)
-  with_register(example_register.replace(full_members, short_members), () => {
-    expect run_command("{files} check") == CommandResult { stdout: example_report.utf8_lossy() }
-  })
-}
-
-test "a register is refused if a tie has both forms, or half of the short one" with scenarios {
-  with_register(example_register.replace(full_members, "{short_members}, {full_members}"), () => {
-    mixed = `can't have "line" and "degree" with "through", "generations" or "marriage"`
-    expect run_command("{files} check")
-      == refusal(`register.json:62: "permissions[0].obstacle": ` + mixed)
-
-    half = `{"type": "tie", "kind": "blood", "degree": 4}`
-    sent = `{"partners": ["ana", "joao"], "date": "2026-12-01", "obstacle": ` + half + "}"
-    write_file(
-      "register.json",
-      example_register.replace(`"visits":`, "\"sent\": [{sent}], \"visits\":"),
-    )
-    expect run_command("{files} check")
-      == refusal(`register.json:2: "sent[0].obstacle": has just one of "line" and "degree"`)
   })
 }
 

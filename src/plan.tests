@@ -4,10 +4,10 @@ import ./entries { Id }
 import ./marriages { Ending, MarriageEntry }
 import ./model
 import ./papers { Certificate, Paper, Statement }
-import ./people { PersonEntry }
 import ./parishes { Parish, parish }
-import ./permissions { MarriageName, ObstacleName, Permission }
-import ./register { CoupleEntry, Entries, Visit }
+import ./people { PersonEntry }
+import ./permissions { MarriageName, ObstacleName }
+import ./register { Entries }
 import ./samples { couple, cousins, date, engaged, example_rules, permission, visit }
 
 test "one list has every village's requests, with the earliest visit first" {
@@ -184,35 +184,6 @@ fn checked_plan(drawn: Parish) -> Plan {
 
 test "statuses and requests agree with a plain model, under any rules" (seed: Int) {
   _ = checked_plan(parish(seed))
-}
-
-test "no short form takes two requests off the list, or one for another tie" (seed: Int) {
-  var drawn = parish(seed)
-  drawn.entries.permissions = []
-  couple = drawn.entries.couples[0]
-  before = Plan(drawn.rules, Register(drawn.entries)).requests
-  for tie in model.ties(drawn.entries, couple) {
-    held = permission(model.short_form(drawn.rules, tie), couple.partners)
-    after = Plan(drawn.rules, Register(Entries { ..drawn.entries, permissions: [held] })).requests
-    gone = before.filter(request => not after.has(request))
-    expect gone.size <= 1 and gone.all(request => request.finding.name == :tie(tie))
-  }
-}
-
-test "the drawn parishes have short forms that fit no tie, one and several, by each method" {
-  var reached = Set<Text>()
-  for seed in 0..300 {
-    Parish { rules: diocese, entries } = parishes.parish_on_a_day(seed).0
-    named = entries.permissions.map(held => ("permission", held.partners, held.obstacle))
-      + entries.sent.map(sent => ("sent", sent.partners, sent.obstacle))
-    for (entry, partners, name) in named {
-      if name is not :short_tie(_) { continue }
-      fitting = model.fitting(diocese, entries, CoupleEntry { partners, village: "Coari" }, name)
-      reached.add("{diocese.counting.name} {entry} {min(fitting.size, 2)}")
-    }
-  }
-
-  expect reached.size == 2 * 2 * 3
 }
 
 // Adds all that the priest could gather by that day: a fresh certificate of every record that isn't

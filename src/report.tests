@@ -6,9 +6,9 @@ import ./parishes { Parish, parish, parish_on_a_day }
 import ./permissions { MarriageName, TieName }
 import ./register { CoupleEntry, Entries, Visit }
 import ./samples {
-  ana_and_beto, ana_and_joao, baptisms, certificate, couple, cousin_tie, cousins, date, engaged,
-  example_rules, fourth_degree, marriage, paper_name, permission, person_entries,
-  rules_without_ancestry, sending, short_tie, statement, strangers, twice_in_degree_4, visit,
+  ana_and_beto, ana_and_joao, baptisms, certificate, couple, cousin_tie, date, engaged,
+  example_rules, january_9, marriage, paper_name, permission, person_entries,
+  rules_without_ancestry, sending, statement, strangers, visit,
 }
 
 pub fn requests_for(entries: Entries, diocese: Rules = example_rules()) -> Text {
@@ -228,28 +228,6 @@ test "check names a village with no couple before all else" {
     .starts_with("No couple is entered for \"Tefe\", which has a visit.\n\nThe rules don't mention")
 }
 
-test "a permission that was renewed early isn't called mistaken" {
-  var entries = engaged(cousins)
-  entries.permissions = [
-    permission(cousin_tie(), reference: "7", expires: "2027-04-01"),
-    permission(cousin_tie(), reference: "8"),
-  ]
-  expect check_for(entries)
-    .contains("Permission 8 isn't used, as permission 7 clears the same obstacle.")
-}
-
-test "a short form that fits two ties is pointed out, if a full name would help" {
-  var entries = engaged(twice_in_degree_4), diocese = example_rules()
-  entries.permissions = [permission(fourth_degree, reference: "7")]
-  text = check_for(entries)
-  expect text.contains("Permission 7 isn't used, as it fits more than one tie, and needs the full")
-  expect text.count("Once it's granted, enter its obstacle as") == 2
-
-  diocese.kinship[2].ruling = each(Ruling.allowed, Ruling.forbidden)
-  expect check_for(entries, diocese)
-    .contains("Permission 7 isn't used, as it names no obstacle that it could clear.")
-}
-
 test "a former spouse is no witness for a record about their own marriage" {
   var diocese = rules_without_ancestry()
   var entries = ana_and_beto([marriage("ana", "tito", :annulment)])
@@ -289,7 +267,7 @@ test "a former spouse can be a witness for a record about something else" {
 fn shown(id: Str) -> Text { "José Silva ({id})" }
 
 // The lines under a couple's heading, or none if the text has no such heading.
-fn lines_about(text: Str, entries: Entries, couple: CoupleEntry) -> List<Text>? {
+pub fn lines_about(text: Str, entries: Entries, couple: CoupleEntry) -> List<Text>? {
   partners = couple.partners.map(id => shown(id)).join(" and ")
   heading = "\n{partners} ({couple.village}, {model.visit_day(entries, couple)})\n"
   expect text.count(heading) <= 1
@@ -452,76 +430,6 @@ test "what spouses say of their own marriage changes nothing that check prints" 
   expect check_for(vouched, diocese) == check_for(entries, diocese)
 }
 
-// How the one line about a permission begins. `held` has all of the couple's, in the order entered.
-fn model_permission_start(
-  drawn: Parish,
-  couple: CoupleEntry,
-  held: [Permission],
-  permission: Permission,
-) -> Text {
-  day = model.visit_day(drawn.entries, couple)
-  in_force = held.filter(other => other.granted <= day <= (other.expires else day))
-  unused = "Permission {permission.reference} isn't used, as"
-  if not in_force.has(permission) { return "{unused} it isn't in force at the visit." }
-  Parish { rules: diocese, entries } = drawn
-  fitting = model.fitting(diocese, entries, couple, permission.obstacle)
-  if fitting.size > 1 and model.ruling(diocese, fitting[0]) == :permission {
-    return "{unused} it fits more than one tie, and needs the full name of the one that it's for."
-  }
-
-  for name, remedy in model.obstacles_of(diocese, entries, couple) {
-    naming = in_force.filter(other => model.names(diocese, entries, couple, other.obstacle, name))
-    if remedy == :nothing or not naming.has(permission) { continue }
-    first = naming[0]
-    if first == permission { return "Cleared by permission {permission.reference}: " }
-    return "{unused} permission {first.reference} clears the same obstacle."
-  }
-
-  "{unused} it names no obstacle that it could clear."
-}
-
-test "check says truly what became of each of a couple's permissions" (seed: Int) {
-  var drawn = parish(seed)
-  renewals = drawn.entries.permissions.map(old_one => Permission {
-    ..old_one,
-    reference: "{old_one.reference}b",
-    expires: none,
-  })
-
-  drawn.entries.permissions.append(renewals)
-  records = Register(drawn.entries)
-  text = everything(drawn.rules, records, Plan(drawn.rules, records)).cut_text("REQUESTS TO").0
-  for couple in drawn.entries.couples {
-    lines = lines_about(text, drawn.entries, couple) else []
-    held = drawn.entries.permissions.filter(one => couple.partners.all(id => one.partners.has(id)))
-    expect lines.count(line => line.starts_with("Cleared by") or line.contains("isn't used"))
-      == held.size
-    for permission in held {
-      start = model_permission_start(drawn, couple, held, permission)
-      expect lines.count(line => line.starts_with(start)) == 1
-    }
-  }
-}
-
-test "entering the obstacles that check prints leaves no permission needed" (seed: Int) {
-  Parish { rules: diocese, entries } = parish(seed)
-  records = Register(entries)
-  text = everything(diocese, records, Plan(diocese, records)).cut_text("REQUESTS TO").0
-  var granted = copy entries
-  for couple in entries.couples {
-    for line in lines_about(text, entries, couple) else [] {
-      printed = line.strip_prefix("Once it's granted, enter its obstacle as ") else continue
-      name = json.decode_strict<ObstacleName>(printed)
-      granted.permissions.push(permission(name, couple.partners, "new"))
-    }
-  }
-
-  before = Plan(diocese, records).requests.map(request => request.finding.obstacle.remedy)
-  after = Plan(diocese, register.read(json.encode(granted))).requests
-  expect after.map(request => request.finding.obstacle.remedy)
-    == before.filter(remedy => remedy != :permission)
-}
-
 test "sending requests changes nothing that check or requests prints" (seed: Int) {
   Parish { rules: diocese, entries } = parish(seed)
   sent = Plan(diocese, Register(entries)).requests.map(request => {
@@ -535,36 +443,6 @@ test "sending requests changes nothing that check or requests prints" (seed: Int
 pub fn schedule_for(entries: Entries, today: Date, diocese: Rules = example_rules()) -> Text {
   register = Register(entries, today)
   whole_schedule(diocese, register, Schedule(diocese, register))
-}
-
-// The same entries, with the full name for each short form that fits just one tie.
-fn written_in_full(diocese: Rules, entries: Entries) -> Entries {
-  var full = copy entries
-  for couple in entries.couples {
-    for edit held in full.permissions {
-      if held.partners.sorted() != couple.partners.sorted() { continue }
-      held.obstacle = model.in_full(diocese, entries, couple, held.obstacle)
-    }
-
-    for edit sent in full.sent {
-      if sent.partners.sorted() != couple.partners.sorted() { continue }
-      sent.obstacle = model.in_full(diocese, entries, couple, sent.obstacle)
-    }
-  }
-
-  full
-}
-
-test "a short form gives the same reports as its tie's full name" (seed: Int) {
-  (Parish { rules: diocese, entries }, today) = parish_on_a_day(seed)
-  full = written_in_full(diocese, entries)
-  expect schedule_for(entries, today, diocese) == schedule_for(full, today, diocese)
-
-  // Here each permission is entered twice, and the second time in full.
-  expect check_for(
-    Entries { ..entries, permissions: entries.permissions + full.permissions },
-    diocese,
-  ) == check_for(Entries { ..full, permissions: full.permissions + full.permissions }, diocese)
 }
 
 test "a schedule with no couples has an empty letter" {
@@ -686,8 +564,6 @@ test "a schedule prints each request as requests does, with its step, and then t
   expected.add("REQUESTS TO Upper River ({count})\nDegrees are counted by the {method} method.\n")
   expect schedule_for(entries, today, diocese) == expected + letter
 }
-
-const january_9 = date("2027-01-09")
 
 // Ana and Joao are first cousins, and nobody else is related.
 const river_people = person_entries("{ana_and_joao} rita caio tito lia davi nina")
@@ -994,242 +870,6 @@ test "check uses the earliest visit from today on, and lists a request that was 
   diocese = Rules { ..rules_without_ancestry(), days_to_answer: none }
   records = Register(entries, january_9)
   expect everything(diocese, records, Plan(diocese, records)) == expected
-}
-
-// These ask for no papers, and a brother- or sister-in-law needs a permission too.
-fn rules_for_ties() -> Rules {
-  var diocese = Rules { ..rules_without_ancestry(), diocese: "Upper River", required_papers: [] }
-  diocese.kinship.push(rules.KinshipRule {
-    kind: :in_law,
-    line: :collateral,
-    up_to: 2,
-    ruling: :permission,
-  })
-
-  diocese
-}
-
-// The couples marry in Boa Vista. Maria's children and Pedro's are first cousins.
-fn among_cousins(couples: [(Str, Str)], more_people: Str = "") -> Entries {
-  Entries {
-    people: person_entries(
-      "{ana_and_joao} rita:,maria caio:pedro ines:,maria nuno:pedro {more_people}"
-    ),
-    couples: couples.map(((one, other)) => couple(one, other, "Boa Vista")),
-    visits: [visit("Boa Vista", "2027-03-10")],
-  }
-}
-
-test "a short form clears its own couple's tie, and check still prints the full name" {
-  var entries = among_cousins([("ana", "joao"), ("rita", "caio")])
-  entries.permissions = [permission(fourth_degree, ["joao", "ana"], "14/2026")]
-  expected = """
-    READY (1)
-
-    Ana and Joao (Boa Vista, 2027-03-10)
-      Cleared by permission 14/2026: related by blood in degree 4 of the collateral line.
-          Ana -> Maria -> Jose and Rosa <- Pedro <- Joao
-      Unknown in the ancestry of Ana: the father of Ana; both parents of Jose; both parents of Rosa.
-      Unknown in the ancestry of Joao: the mother of Joao; both parents of Jose; both parents of Rosa.
-
-    NEEDING PAPERS (0)
-
-    NEEDING REFERRAL (1)
-
-    Rita and Caio (Boa Vista, 2027-03-10)
-      Permission needed: related by blood in degree 4 of the collateral line.
-          Rita -> Maria -> Jose and Rosa <- Pedro <- Caio
-          Once it's granted, enter its obstacle as \{"type":"tie","kind":"blood","through":["jose","rosa"],"generations":[2,2]}
-      Unknown in the ancestry of Rita: the father of Rita; both parents of Jose; both parents of Rosa.
-      Unknown in the ancestry of Caio: the mother of Caio; both parents of Jose; both parents of Rosa.
-
-    REQUESTS TO Upper River (1)
-    Degrees are counted by the Roman method.
-
-    Rita and Caio (Boa Vista, 2027-03-10)
-      1. Permission needed: related by blood in degree 4 of the collateral line.
-          Rita -> Maria -> Jose and Rosa <- Pedro <- Caio
-      Unknown in the ancestry of Rita: the father of Rita; both parents of Jose; both parents of Rosa.
-      Unknown in the ancestry of Caio: the mother of Caio; both parents of Jose; both parents of Rosa.
-
-    """
-  expect check_for(entries, rules_for_ties()) == expected
-}
-
-test "a short form's degree is counted by the rules' method" {
-  var diocese = rules_for_ties(), entries = among_cousins([("ana", "joao")])
-  diocese.counting = :germanic
-  diocese.kinship[1].up_to = 1
-  diocese.kinship[2].up_to = 3
-  entries.permissions = [
-    permission(fourth_degree, ["ana", "joao"], "14/2026"),
-    permission(short_tie(:blood, :collateral, 2), ["ana", "joao"], "15/2026"),
-  ]
-  expected = """
-    READY (1)
-
-    Ana and Joao (Boa Vista, 2027-03-10)
-      Cleared by permission 15/2026: related by blood in degree 2 of the collateral line.
-          Ana -> Maria -> Jose and Rosa <- Pedro <- Joao
-      Permission 14/2026 isn't used, as it names no obstacle that it could clear.
-      Unknown in the ancestry of Ana: the father of Ana; both parents of Jose; both parents of Rosa.
-      Unknown in the ancestry of Joao: the mother of Joao; both parents of Jose; both parents of Rosa.
-
-    NEEDING PAPERS (0)
-
-    NEEDING REFERRAL (0)
-
-    REQUESTS TO Upper River (0)
-    Degrees are counted by the Germanic method.
-
-    """
-  expect check_for(entries, diocese) == expected
-}
-
-test "an in-law's short form needs the kind and the line, but no marriage" {
-  var entries = among_cousins([("lia", "davi")], "nina:bento,clara lia:bento,clara davi")
-  entries.marriages = [marriage("davi", "nina", :death)]
-  entries.certificates = [certificate("death", "nina", "2025-05-02")]
-  entries.permissions = [
-    permission(short_tie(:blood, :collateral, 2), ["lia", "davi"], "1/2027"),
-    permission(short_tie(:in_law, :direct, 2), ["lia", "davi"], "2/2027"),
-    permission(short_tie(:in_law, :collateral, 2), ["lia", "davi"], "3/2027"),
-  ]
-  expected = """
-    READY (1)
-
-    Lia and Davi (Boa Vista, 2027-03-10)
-      Cleared by permission 3/2027: related by an earlier marriage in degree 2 of the collateral line.
-          Davi married Nina
-          Nina -> Bento and Clara <- Lia
-      Permission 1/2027 isn't used, as it names no obstacle that it could clear.
-      Permission 2/2027 isn't used, as it names no obstacle that it could clear.
-      In hand: death record for Nina.
-      Unknown in the ancestry of Lia: both parents of Bento; both parents of Clara.
-      Unknown in the ancestry of Davi: both parents of Davi.
-      Unknown in the ancestry of Nina: both parents of Bento; both parents of Clara.
-
-    NEEDING PAPERS (0)
-
-    NEEDING REFERRAL (0)
-
-    REQUESTS TO Upper River (0)
-    Degrees are counted by the Roman method.
-
-    """
-  expect check_for(entries, rules_for_ties()) == expected
-}
-
-test "the first permission in force clears a tie, whichever form it has" {
-  var entries = among_cousins([("ana", "joao"), ("rita", "caio")])
-  entries.permissions = [
-    permission(fourth_degree, ["ana", "joao"], "1/2026", "2026-03-09", "2027-03-09"),
-    permission(fourth_degree, ["ana", "joao"], "2/2026"),
-    permission(cousin_tie("rosa jose"), ["ana", "joao"], "3/2026"),
-    permission(cousin_tie("rosa jose"), ["rita", "caio"], "4/2026"),
-    permission(fourth_degree, ["rita", "caio"], "5/2026"),
-  ]
-  expected = """
-    READY (2)
-
-    Ana and Joao (Boa Vista, 2027-03-10)
-      Cleared by permission 2/2026: related by blood in degree 4 of the collateral line.
-          Ana -> Maria -> Jose and Rosa <- Pedro <- Joao
-      Permission 1/2026 isn't used, as it isn't in force at the visit.
-      Permission 3/2026 isn't used, as permission 2/2026 clears the same obstacle.
-      Unknown in the ancestry of Ana: the father of Ana; both parents of Jose; both parents of Rosa.
-      Unknown in the ancestry of Joao: the mother of Joao; both parents of Jose; both parents of Rosa.
-
-    Rita and Caio (Boa Vista, 2027-03-10)
-      Cleared by permission 4/2026: related by blood in degree 4 of the collateral line.
-          Rita -> Maria -> Jose and Rosa <- Pedro <- Caio
-      Permission 5/2026 isn't used, as permission 4/2026 clears the same obstacle.
-      Unknown in the ancestry of Rita: the father of Rita; both parents of Jose; both parents of Rosa.
-      Unknown in the ancestry of Caio: the mother of Caio; both parents of Jose; both parents of Rosa.
-
-    NEEDING PAPERS (0)
-
-    NEEDING REFERRAL (0)
-
-    REQUESTS TO Upper River (0)
-    Degrees are counted by the Roman method.
-
-    """
-  expect check_for(entries, rules_for_ties()) == expected
-}
-
-test "a short form doesn't clear what's forbidden" {
-  var entries = among_cousins([("maria", "pedro")], "maria:jose pedro:jose")
-  entries.permissions = [
-    permission(short_tie(:blood, :collateral, 2), ["maria", "pedro"], "9/2026"),
-  ]
-  expected = """
-    READY (0)
-
-    NEEDING PAPERS (0)
-
-    NEEDING REFERRAL (1)
-
-    Maria and Pedro (Boa Vista, 2027-03-10)
-      For judgment, as no permission can clear it: related by blood in degree 2 of the collateral line.
-          Maria -> Jose <- Pedro
-      Permission 9/2026 isn't used, as it names no obstacle that it could clear.
-      Unknown in the ancestry of Maria: the mother of Maria; both parents of Jose.
-      Unknown in the ancestry of Pedro: the mother of Pedro; both parents of Jose.
-
-    REQUESTS TO Upper River (1)
-    Degrees are counted by the Roman method.
-
-    Maria and Pedro (Boa Vista, 2027-03-10)
-      1. For judgment, as no permission can clear it: related by blood in degree 2 of the collateral line.
-          Maria -> Jose <- Pedro
-      Unknown in the ancestry of Maria: the mother of Maria; both parents of Jose.
-      Unknown in the ancestry of Pedro: the mother of Pedro; both parents of Jose.
-
-    """
-  expect check_for(entries, rules_for_ties()) == expected
-}
-
-test "a schedule takes short forms as sendings and as answers, and prints the full name" {
-  var entries = among_cousins([("ana", "joao"), ("rita", "caio"), ("ines", "nuno")])
-  entries.visits.push(visit("Boa Vista", "2027-07-14"))
-  entries.permissions = [
-    permission(fourth_degree, ["rita", "caio"], "20/2026", "2026-12-20", "2027-02-28"),
-    permission(fourth_degree, ["ines", "nuno"], "21/2026", "2026-12-20"),
-  ]
-  entries.sent = [
-    sending(fourth_degree, "2026-12-01", ["ana", "joao"]),
-    sending(cousin_tie("rosa jose"), "2026-12-01", ["rita", "caio"]),
-  ]
-  expected = """
-    SCHEDULE FROM 2027-01-09
-
-    Ana and Joao (Boa Vista, 2027-03-10)
-      Permission needed: related by blood in degree 4 of the collateral line.
-          Ana -> Maria -> Jose and Rosa <- Pedro <- Joao
-          Sent on 2026-12-01, and due by 2027-01-30.
-
-    Rita and Caio (Boa Vista, 2027-03-10)
-      Permission needed: related by blood in degree 4 of the collateral line.
-          Rita -> Maria -> Jose and Rosa <- Pedro <- Caio
-          Send from 2027-01-09 to 2027-01-09.
-          Last sent on 2026-12-01.
-          Once it's sent, enter its obstacle as \{"type":"tie","kind":"blood","through":["jose","rosa"],"generations":[2,2]}
-
-    Ines and Nuno (Boa Vista, 2027-03-10)
-      Ready.
-
-    REQUESTS TO Upper River (1)
-    Degrees are counted by the Roman method.
-
-    Rita and Caio (Boa Vista, 2027-03-10)
-      1. Permission needed: related by blood in degree 4 of the collateral line.
-          Rita -> Maria -> Jose and Rosa <- Pedro <- Caio
-      Unknown in the ancestry of Rita: the father of Rita; both parents of Jose; both parents of Rosa.
-      Unknown in the ancestry of Caio: the mother of Caio; both parents of Jose; both parents of Rosa.
-
-    """
-  expect schedule_for(entries, january_9, rules_for_ties()) == expected
 }
 
 test "a birth parent who also adopted their child makes no second tie, and is drawn once" {

@@ -21,6 +21,8 @@ pub fn rules_without_ancestry() -> Rules {
 
 pub fn date(text: Str) -> Date { Date.parse(text) else panic("a test's dates are valid") }
 
+pub const january_9 = date("2027-01-09")
+
 fn person(id: Str, surname: Str) -> PersonEntry {
   PersonEntry { id, name: "{id[..1].upper_ascii()}{id[1..]} {surname}".trim() }
 }

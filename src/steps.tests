@@ -3,14 +3,14 @@ import ./plan { Plan }
 import ./register { Entries }
 import ./rules { Rules }
 import ./samples {
-  certificate, cousin_tie, cousins, date, engaged, example_rules, fourth_degree, permission,
-  sending, siblings, strangers, twice_in_degree_4,
+  certificate, cousin_tie, cousins, date, engaged, example_rules, permission, sending, siblings,
+  strangers,
 }
 
 const today = "2027-01-09"
 
 // The task for a couple's one request, if it was sent on these days and the visit is on that one.
-fn task_for(
+pub fn task_for(
   entries: Entries,
   visit: Str,
   sent_on: [Str] = [],
@@ -27,7 +27,7 @@ fn task_for(
   Task(diocese.papers, Register(changed), timing, request.couple.wedding, request.finding)
 }
 
-fn send(first: Str, last: Str) -> Step { :send(date(first), date(last)) }
+pub fn send(first: Str, last: Str) -> Step { :send(date(first), date(last)) }
 
 fn without_baptism() -> Entries {
   Entries { ..engaged(strangers), certificates: [certificate("baptism", "a")] }
@@ -68,24 +68,6 @@ test "a permission that runs out too soon has answered what was sent by its date
   entries.permissions = [permission(cousin_tie(), granted: "2027-01-05", expires: "2027-03-31")]
   expect task_for(entries, "2027-04-01", ["2027-01-05"]).step == send(today, "2027-01-31")
   expect task_for(entries, "2027-04-01", ["2027-01-06"]).step == :wait(date("2027-01-06"), 60)
-}
-
-test "a tie's sendings and answers count together, whichever form each has" {
-  forms = [cousin_tie(), fourth_degree]
-  var entries = engaged(cousins)
-  entries.sent = [sending(each(forms), "2027-01-05"), sending(each(forms), "2027-01-02")]
-  expect task_for(entries, "2027-04-01").step == :wait(date("2027-01-05"), 60)
-
-  entries.permissions = [permission(each(forms), granted: "2027-01-05", expires: "2027-03-31")]
-  expect task_for(entries, "2027-04-01").step == send(today, "2027-01-31")
-}
-
-test "a short form that fits two ties isn't taken as the sending of either" {
-  var entries = engaged(twice_in_degree_4)
-  entries.sent = [sending(fourth_degree, today)]
-  entries.permissions = [permission(cousin_tie(), granted: today)]
-  task = task_for(entries, "2027-04-01")
-  expect task.step == send(today, "2027-01-31") and task.last_sent is none
 }
 
 test "a judgment is sent now, takes a permission's days and is never in time" {
