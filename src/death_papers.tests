@@ -1,9 +1,13 @@
-import ./entries { Mistake }
+import server/scenarios
+import ./main { commands, expect_command, refusal }
 import ./model
 import ./parishes { Parish, parish_with_stray_paper }
 import ./plan { Plan }
-import ./register { Entries }
-import ./samples { ana_and_beto, certificate, example_rules, statement }
+import ./register { CoupleEntry, Entries }
+import ./samples {
+  ana_and_beto, certificate, couple, engaged, example_rules, marriage, statement,
+  with_tito_as_witness,
+}
 
 fn check_entries(entries: Entries, diocese: Rules = example_rules()) {
   check(diocese, Register(entries))
@@ -83,4 +87,50 @@ test "a parish is refused just if someone is both dead and alive, under any rule
 
 test "some drawn parishes are refused, and most aren't" {
   expect 10 <= List.filled_by(300, seed => is_refused(seed)).count(refused => refused) < 150
+}
+
+test "every command refuses a register in which someone is a witness after their death"
+    with scenarios {
+  message = `"tito" has a death paper dated 2020-05-01, but gave a statement on 2026-12-01`
+  expect_command(
+    with_tito_as_witness("2020-05-01"),
+    "--today 2027-01-09 {each(commands)}",
+    refusal("register.json: {message}"),
+  )
+}
+
+test "every command refuses a register in which a partner has a death paper" with scenarios {
+  var entries = ana_and_beto()
+  entries.certificates.push(certificate("death", "beto", "2020-01-01"))
+  expect_command(
+    entries,
+    "{each("", "--today 2027-01-09 ")}{each(commands)}",
+    refusal(`register.json: "beto" has a death paper dated 2020-01-01, but is in "couples"`),
+  )
+}
+
+test "a register is refused if a former spouse with a death paper is engaged" with scenarios {
+  var entries = ana_and_beto([marriage("ana", "tito", :divorce)])
+  entries.couples.push(couple("tito", "xavi", "Nazaré"))
+  entries.certificates.push(certificate("death", "tito", "2026-12-02"))
+  expect_command(
+    entries,
+    "requests",
+    refusal(`register.json: "tito" has a death paper dated 2026-12-02, but is in "couples"`),
+  )
+}
+
+test "a widow's husband can't be engaged himself" {
+  var entries = engaged("a b x y")
+  entries.marriages = [marriage("a", "x", :death)]
+  expect Register(entries).couples.size == 1
+
+  entries.couples.push(CoupleEntry { partners: each(["x", "y"], ["y", "x"]), village: "Tefé" })
+  expect Register(entries) fails Mistake.dead_spouse_is_engaged("a-x")
+
+  entries.marriages = [marriage("a", "x", :annulment)]
+  expect Register(entries).couples.size == 2
+
+  entries.marriages = [marriage("a", "b", :death)]
+  expect Register(entries) fails Mistake.dead_spouse_is_engaged("a-b")
 }

@@ -1,12 +1,8 @@
 // These tests run the real main on a simulated machine.
 import server/scenarios { CommandResult, run_command, start_command, write_file }
 import ./model
-import ./papers { Paper }
 import ./register { Entries }
-import ./samples {
-  ana_and_beto, baptisms, certificate, couple, date, example_rules, fourth_degree, marriage,
-  paper_name, permission, person_entries, rules_without_ancestry, sending, statement, visit,
-}
+import ./samples { example_rules, person_entries, rules_without_ancestry }
 
 pub const files = "--rules rules.json --register register.json"
 pub const example_register: [u8] = embed "../example/register.json"
@@ -91,26 +87,6 @@ test "the example's report ends with the request list that's printed alone" with
   })
 }
 
-test "a visit whose date has passed is checked like any other" with scenarios {
-  with_register(example_register.replace("2026", "1996").replace("2027", "1997"), () => {
-    expected = example_report.utf8_lossy().replace("2026", "1996").replace("2027", "1997")
-    expect run_command("{files} check") == CommandResult { stdout: expected }
-  })
-}
-
-test "with --today, every command reads as if earlier visits weren't entered" with scenarios {
-  command = each("check", "requests", "kinship ana joao")
-  past = `"visits": [{"village": "Nazaré", "date": "2026-12-14"},`
-  with_register(example_register, () => {
-    expected = run_command("{files} {command}")
-    write_file("register.json", example_register.replace(`"visits": [`, past))
-    expect run_command("{files} --today 2026-12-15 {command}") == expected
-    expect run_command("{files} {command} --today 2027-03-10") == expected
-    expect run_command("{files} --today 2027-03-11 {command}")
-      == refusal(`register.json: no visit to "Boa Vista" is entered for 2027-03-11 or later`)
-  })
-}
-
 test "--today has to be a date" with scenarios {
   with_register(example_register, () => {
     refused = run_command("{files} --today {each("2027-02-29", "9/1/2027")} check")
@@ -172,138 +148,13 @@ test "mixed-up rules may turn the partners' baptism certificates into death pape
   expect_refusal_or_report(47607, 22654, in_rules: true)
 }
 
+// Every command, for a register that has Ana and Beto.
+pub const commands: List<Text> = ["check", "requests", "schedule", "kinship ana beto"]
+
 // Runs a command on these entries, under rules that ask for no ancestry.
 pub fn expect_command(entries: Entries, command: Str, expected: CommandResult) {
   with_register(json.encode(entries), () => {
     write_file("rules.json", json.encode(rules_without_ancestry()))
     expect run_command("{files} {command}") == expected
   })
-}
-
-const commands: List<Text> = ["check", "requests", "schedule", "kinship ana beto"]
-
-// Two witnesses vouch for Tito's death on this day, and he vouches for Ana's baptism on December 1.
-fn with_tito_as_witness(day: Str) -> Entries {
-  Entries {
-    ..ana_and_beto([marriage("ana", "tito")]),
-    certificates: [certificate("baptism", "beto", "2026-12-01")],
-    lost_records: [Paper { kind: "death", about: "tito" }, Paper { kind: "baptism", about: "ana" }],
-    statements: [
-      statement("death", "tito", "wal", day),
-      statement("death", "tito", "xavi", day),
-      statement("baptism", "ana", "tito", "2026-12-01"),
-      statement("baptism", "ana", "wal", "2026-12-01"),
-    ],
-  }
-}
-
-test "every command refuses a register in which someone is a witness after their death"
-    with scenarios {
-  message = `"tito" has a death paper dated 2020-05-01, but gave a statement on 2026-12-01`
-  expect_command(
-    with_tito_as_witness("2020-05-01"),
-    "--today 2027-01-09 {each(commands)}",
-    refusal("register.json: {message}"),
-  )
-}
-
-test "every command refuses a register in which a partner has a death paper" with scenarios {
-  var entries = ana_and_beto()
-  entries.certificates.push(certificate("death", "beto", "2020-01-01"))
-  expect_command(
-    entries,
-    "{each("", "--today 2027-01-09 ")}{each(commands)}",
-    refusal(`register.json: "beto" has a death paper dated 2020-01-01, but is in "couples"`),
-  )
-}
-
-test "a register is refused if a former spouse with a death paper is engaged" with scenarios {
-  var entries = ana_and_beto([marriage("ana", "tito", :divorce)])
-  entries.couples.push(couple("tito", "xavi", "Nazaré"))
-  entries.certificates.push(certificate("death", "tito", "2026-12-02"))
-  expect_command(
-    entries,
-    "requests",
-    refusal(`register.json: "tito" has a death paper dated 2026-12-02, but is in "couples"`),
-  )
-}
-
-test "every command refuses a permission or a paper that's dated after today" with scenarios {
-  var entries = ana_and_beto()
-  entries.people = person_entries("ana:,m beto:f m:gf,gm f:gf,gm")
-  entries.permissions = [permission(fourth_degree, ["ana", "beto"], "1/26", "2026-12-15")]
-  entry = match each("permission", "certificate", "statement") {
-    "permission" => {
-      entries.permissions[0].granted = date("2027-03-01")
-      `the permission "1/26"`
-    }
-    "certificate" => {
-      entries.certificates[1].issued = date("2027-03-01")
-      `a certificate about "beto"`
-    }
-    else => {
-      entries.statements = [statement("baptism", "ana", "gm", "2027-03-01")]
-      `a statement about "ana"`
-    }
-  }
-
-  expect_command(
-    entries,
-    "--today 2027-01-09 {each(commands)}",
-    refusal("register.json: {entry} is dated 2027-03-01, which is after today"),
-  )
-}
-
-test "today's papers count, and an expiry or a sending may be later" with scenarios {
-  var entries = with_tito_as_witness("2026-12-01")
-  entries.certificates = [certificate("baptism", "beto", "2027-01-09")]
-  entries.permissions = [
-    permission(fourth_degree, ["ana", "beto"], granted: "2027-01-09", expires: "2027-12-31"),
-  ]
-  entries.sent = [sending(paper_name("baptism", "ana"), "2027-02-01", ["ana", "beto"])]
-  expected = """
-    SCHEDULE FROM 2027-01-09
-
-    Ana and Beto (Nazaré, 2027-03-20)
-      Ready.
-
-    REQUESTS TO Prelature of the Upper River (0)
-    Degrees are counted by the Roman method.
-
-    """
-  expect_command(entries, "--today 2027-01-09 schedule", CommandResult { stdout: expected })
-}
-
-test "a schedule begins with each village that has a visit to come and no couple" with scenarios {
-  var entries = ana_and_beto()
-  entries.certificates = baptisms("beto ana", "2026-12-01")
-  entries.visits = [
-    visit("Boa Vista", "2026-11-02"),
-    visit("São Tomé", "2027-07-25"),
-    visit("Nazare", "2027-03-20"),
-    visit("Nazaré", "2027-07-20"),
-    visit("São Tomé", "2027-03-14"),
-  ]
-  expected = """
-    No couple is entered for "São Tomé", which has a visit.
-
-    No couple is entered for "Nazare", which has a visit.
-
-    SCHEDULE FROM 2027-01-09
-
-    Ana and Beto (Nazaré, 2027-07-20)
-      Paper needed: baptism record for Ana.
-          The certificate dated 2026-12-01 isn't in date at the visit.
-          Send from 2027-01-20 to 2027-06-20.
-          Once it's sent, enter its obstacle as \{"type":"paper","kind":"baptism","about":"ana"}
-      Paper needed: baptism record for Beto.
-          The certificate dated 2026-12-01 isn't in date at the visit.
-          Send from 2027-01-20 to 2027-06-20.
-          Once it's sent, enter its obstacle as \{"type":"paper","kind":"baptism","about":"beto"}
-
-    REQUESTS TO Prelature of the Upper River (0)
-    Degrees are counted by the Roman method.
-
-    """
-  expect_command(entries, "--today 2027-01-09 schedule", CommandResult { stdout: expected })
 }

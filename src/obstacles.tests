@@ -1,6 +1,6 @@
 import ./register { Entries, Register }
 import ./rules { AncestryRule }
-import ./samples { certificate, cousins, engaged, example_rules, marriage, siblings, strangers }
+import ./samples { cousins, engaged, example_rules, siblings, strangers }
 
 // Describes each obstacle of the first couple, with its remedy.
 pub fn obstacles_in(entries: Entries, rules: Rules = example_rules()) -> List<Text> {
@@ -37,32 +37,4 @@ test "unknown ancestry is an obstacle within the generations that the diocese as
 test "a gap that both partners share is one obstacle" {
   expect obstacles_in(engaged("{siblings} af:p"))
     == ["blood 2: nothing", "mother of af: permission"]
-}
-
-test "a lost record that has no substitute goes to the diocese" {
-  var entries = engaged("{strangers} x")
-  entries.marriages = [marriage("a", "x", :annulment)]
-  entries.certificates = [certificate("baptism", "a")]
-  entries.lost_records = [
-    Paper { kind: "baptism", about: "b" },
-    Paper { kind: "nullity", about: "a-x" },
-  ]
-  expect obstacles_in(entries) == ["baptism of b: paper", "nullity of a-x: permission"]
-}
-
-test "a lost record goes to the diocese if each substitute needs another that's lost" {
-  var diocese = example_rules(), entries = engaged(strangers)
-  entries.certificates = [certificate("baptism", "a")]
-  entries.lost_records = [
-    Paper { kind: "baptism", about: "b" },
-    Paper { kind: "first communion", about: "b" },
-  ]
-  expect obstacles_in(entries, diocese) == ["baptism of b: paper"]  // Two witnesses would do.
-
-  diocese.papers["baptism"].substitutes.truncate(1)
-  expect obstacles_in(entries, diocese) == ["baptism of b: permission"]
-
-  // A certificate that was issued before its record was lost still counts.
-  entries.certificates.push(certificate("first communion", "b"))
-  expect obstacles_in(entries, diocese) == ["baptism of b: paper"]
 }

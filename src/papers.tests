@@ -1,4 +1,11 @@
-import ./samples { certificate, date, statement }
+import ./model
+import ./obstacles { obstacles_in }
+import ./parishes { Parish, parish }
+import ./report { check_for, ready_report, requests_for }
+import ./samples {
+  ana_and_beto, certificate, date, engaged, example_rules, marriage, rules_without_ancestry,
+  statement, strangers,
+}
 
 fn baptism_rules(only_if_lost: Bool = true) -> PaperRules {
   substitutes: List<Substitute> = [
@@ -91,4 +98,83 @@ test "the earliest date in date is, and the day before it isn't" (months: Months
   earliest = earliest_in_date(months, day) else date("0000-01-01")
   expect is_in_date(earliest, months, day)
   if earliest.plus_days(-1) is some(before) { expect not is_in_date(before, months, day) }
+}
+
+test "a former spouse is no witness for a record about their own marriage" {
+  var diocese = rules_without_ancestry()
+  var entries = ana_and_beto([marriage("ana", "tito", :annulment)])
+  diocese.papers["nullity"].substitutes = [Substitute { witnesses: 2 }]
+  entries.lost_records = [Paper { kind: "nullity", about: "ana-tito" }]
+  entries.statements = [
+    statement("nullity", "ana-tito", "tito"),
+    statement("nullity", "ana-tito", "wal"),
+  ]
+  expected = """
+    REQUESTS TO Prelature of the Upper River (1)
+    Degrees are counted by the Roman method.
+
+    Ana and Beto (Nazaré, 2027-03-20)
+      1. Paper needed: nullity record for the marriage of Ana and Tito.
+          The record is lost.
+          The rules would take 2 witnesses. Still needed: 1 witness.
+
+    """
+  expect requests_for(entries, diocese) == expected
+
+  entries.statements.push(statement("nullity", "ana-tito", "xavi"))
+  expect check_for(entries, diocese) == ready_report(
+    "Accepted in place of the nullity record for the marriage of Ana and Tito: 2 witnesses."
+  )
+}
+
+test "a former spouse can be a witness for a record about something else" {
+  var entries = ana_and_beto([marriage("ana", "tito", :annulment)])
+  entries.certificates = [certificate("baptism", "beto"), certificate("nullity", "ana-tito")]
+  entries.lost_records = [Paper { kind: "baptism", about: "ana" }]
+  entries.statements = [statement("baptism", "ana", "tito"), statement("baptism", "ana", "wal")]
+  expect check_for(entries, rules_without_ancestry()).starts_with("READY (1)")
+}
+
+test "what spouses say of their own marriage changes nothing that check prints" (seed: Int) {
+  Parish { rules: diocese, entries } = parish(seed)
+  var vouched = copy entries
+  for wed in entries.marriages {
+    for witness in wed.spouses {
+      // A spouse who has died speaks on the last day that they could have.
+      given = model.death_dates(diocese, entries, witness).min() else date("2027-02-28")
+      for kind, _ in diocese.papers {
+        vouched.statements.push(Statement { kind, about: wed.id, witness, given })
+      }
+    }
+  }
+
+  expect check_for(vouched, diocese) == check_for(entries, diocese)
+}
+
+test "a lost record that has no substitute goes to the diocese" {
+  var entries = engaged("{strangers} x")
+  entries.marriages = [marriage("a", "x", :annulment)]
+  entries.certificates = [certificate("baptism", "a")]
+  entries.lost_records = [
+    Paper { kind: "baptism", about: "b" },
+    Paper { kind: "nullity", about: "a-x" },
+  ]
+  expect obstacles_in(entries) == ["baptism of b: paper", "nullity of a-x: permission"]
+}
+
+test "a lost record goes to the diocese if each substitute needs another that's lost" {
+  var diocese = example_rules(), entries = engaged(strangers)
+  entries.certificates = [certificate("baptism", "a")]
+  entries.lost_records = [
+    Paper { kind: "baptism", about: "b" },
+    Paper { kind: "first communion", about: "b" },
+  ]
+  expect obstacles_in(entries, diocese) == ["baptism of b: paper"]  // Two witnesses would do.
+
+  diocese.papers["baptism"].substitutes.truncate(1)
+  expect obstacles_in(entries, diocese) == ["baptism of b: permission"]
+
+  // A certificate that was issued before its record was lost still counts.
+  entries.certificates.push(certificate("first communion", "b"))
+  expect obstacles_in(entries, diocese) == ["baptism of b: paper"]
 }

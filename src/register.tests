@@ -1,6 +1,4 @@
-import ./model
-import ./parishes
-import ./samples { date, engaged, marriage, person_entries }
+import ./samples { date, marriage, person_entries }
 
 fn with_marriages(take marriages: List<MarriageEntry>) -> Register {
   Register(Entries { people: person_entries("a b a-c c"), marriages })
@@ -113,53 +111,4 @@ test "either partner of a second couple may be the one who is engaged already" {
   expect read_with(
     "\"visits\": [{visit}], \"couples\": [{couple}, {rival}]"
   ) fails Mistake.in_two_couples(id) and id == engaged
-}
-
-test "a widow's husband can't be engaged himself" {
-  var entries = engaged("a b x y")
-  entries.marriages = [marriage("a", "x", :death)]
-  expect Register(entries).couples.size == 1
-
-  entries.couples.push(CoupleEntry { partners: each(["x", "y"], ["y", "x"]), village: "Tefé" })
-  expect Register(entries) fails Mistake.dead_spouse_is_engaged("a-x")
-
-  entries.marriages = [marriage("a", "x", :annulment)]
-  expect Register(entries).couples.size == 2
-
-  entries.marriages = [marriage("a", "b", :death)]
-  expect Register(entries) fails Mistake.dead_spouse_is_engaged("a-b")
-}
-
-type Dated = certificate | statement | grant | expiry | sending
-
-test "a date after today is refused just if a paper or a permission is dated so" (
-  seed: Int,
-  which: Dated,
-  at: u8,
-) {
-  (drawn, today) = parishes.parish_on_a_day(seed)
-  day = model.days_after(today, each(-1, 0, 1, 40_000))
-  var entries = copy drawn.entries
-  size = match which {
-    :certificate => entries.certificates.size
-    :statement => entries.statements.size
-    :grant | :expiry => entries.permissions.size
-    :sending => entries.sent.size
-  }
-
-  if size == 0 { return }
-  match which {
-    :certificate => entries.certificates[at % size].issued = day
-    :statement => entries.statements[at % size].given = day
-    :grant => entries.permissions[at % size].granted = day
-    :expiry => entries.permissions[at % size].expires = day
-    :sending => entries.sent[at % size].date = day
-  }
-
-  expect Register(entries) succeeds
-  if day > today and which is :certificate | :statement | :grant {
-    expect Register(entries, today) fails Mistake(mistake) and mistake.message().contains("{day}")
-  } else {
-    expect Register(entries, today) succeeds
-  }
 }

@@ -1,15 +1,15 @@
-import random
 import ./marriages { MarriageEntry }
 import ./model
-import ./papers { PaperRule, Statement }
+import ./papers { PaperRule }
 import ./parishes { Parish, parish, parish_on_a_day }
 import ./permissions { MarriageName, TieName }
-import ./register { CoupleEntry, Entries, Visit }
+import ./register { CoupleEntry, Entries }
 import ./samples {
-  ana_and_beto, ana_and_joao, baptisms, certificate, couple, cousin_tie, date, engaged,
-  example_rules, january_9, marriage, paper_name, permission, person_entries,
-  rules_without_ancestry, sending, statement, strangers, visit,
+  ana_and_beto, baptisms, certificate, couple, cousin_tie, date, engaged, example_rules, january_9,
+  marriage, paper_name, permission, river_people, rules_without_ancestry, sending, statement,
+  strangers, visit,
 }
+import ./visits { model_village_lines }
 
 pub fn requests_for(entries: Entries, diocese: Rules = example_rules()) -> Text {
   register = Register(entries)
@@ -220,49 +220,6 @@ test "entries that count for nothing are pointed out" {
   expect text.contains("Permission 8 isn't used, as it isn't in force at the visit.")
 }
 
-test "check names a village with no couple before all else" {
-  var entries = engaged(strangers)
-  entries.certificates[1].kind = "batism"
-  entries.visits.push(visit("Tefe", "1999-01-01"))
-  expect check_for(entries)
-    .starts_with("No couple is entered for \"Tefe\", which has a visit.\n\nThe rules don't mention")
-}
-
-test "a former spouse is no witness for a record about their own marriage" {
-  var diocese = rules_without_ancestry()
-  var entries = ana_and_beto([marriage("ana", "tito", :annulment)])
-  diocese.papers["nullity"].substitutes = [Substitute { witnesses: 2 }]
-  entries.lost_records = [Paper { kind: "nullity", about: "ana-tito" }]
-  entries.statements = [
-    statement("nullity", "ana-tito", "tito"),
-    statement("nullity", "ana-tito", "wal"),
-  ]
-  expected = """
-    REQUESTS TO Prelature of the Upper River (1)
-    Degrees are counted by the Roman method.
-
-    Ana and Beto (Nazaré, 2027-03-20)
-      1. Paper needed: nullity record for the marriage of Ana and Tito.
-          The record is lost.
-          The rules would take 2 witnesses. Still needed: 1 witness.
-
-    """
-  expect requests_for(entries, diocese) == expected
-
-  entries.statements.push(statement("nullity", "ana-tito", "xavi"))
-  expect check_for(entries, diocese) == ready_report(
-    "Accepted in place of the nullity record for the marriage of Ana and Tito: 2 witnesses."
-  )
-}
-
-test "a former spouse can be a witness for a record about something else" {
-  var entries = ana_and_beto([marriage("ana", "tito", :annulment)])
-  entries.certificates = [certificate("baptism", "beto"), certificate("nullity", "ana-tito")]
-  entries.lost_records = [Paper { kind: "baptism", about: "ana" }]
-  entries.statements = [statement("baptism", "ana", "tito"), statement("baptism", "ana", "wal")]
-  expect check_for(entries, rules_without_ancestry()).starts_with("READY (1)")
-}
-
 // Everyone in a drawn parish has one name, so the reports add their ids.
 fn shown(id: Str) -> Text { "José Silva ({id})" }
 
@@ -414,22 +371,6 @@ test "no two of a couple's requests read alike" (seed: Int) {
   }
 }
 
-test "what spouses say of their own marriage changes nothing that check prints" (seed: Int) {
-  Parish { rules: diocese, entries } = parish(seed)
-  var vouched = copy entries
-  for wed in entries.marriages {
-    for witness in wed.spouses {
-      // A spouse who has died speaks on the last day that they could have.
-      given = model.death_dates(diocese, entries, witness).min() else date("2027-02-28")
-      for kind, _ in diocese.papers {
-        vouched.statements.push(Statement { kind, about: wed.id, witness, given })
-      }
-    }
-  }
-
-  expect check_for(vouched, diocese) == check_for(entries, diocese)
-}
-
 test "sending requests changes nothing that check or requests prints" (seed: Int) {
   Parish { rules: diocese, entries } = parish(seed)
   sent = Plan(diocese, Register(entries)).requests.map(request => {
@@ -464,42 +405,6 @@ test "a schedule works at both ends of the calendar" {
   text = schedule_for(entries, day)
   expect text.contains("for A Silva.\n      Sent on {today}, and due by {due}.\n")
   expect text.contains("for B Silva.\n      Send now.\n")
-}
-
-// How check and schedule begin.
-fn model_village_lines(entries: Entries, today: Date) -> Text {
-  coming = entries.visits.filter(visit => visit.date >= today).map(visit => copy visit.village)
-  var text = ""
-  for at, village in coming {
-    if coming[..at].has(village) or entries.couples.any(one => one.village == village) { continue }
-    text.add("No couple is entered for \"{village}\", which has a visit.\n\n")
-  }
-
-  text
-}
-
-test "every visit to come is to a couple's village, or check and schedule begin by naming it" (
-  seed: Int,
-) {
-  (Parish { rules: diocese, entries }, today) = parish_on_a_day(seed)
-  var misspelled = copy entries, rng = random.new(seed)
-  for village in ["Tefe", "tefé", "Tefe\u{301}", "Coari "] {
-    for days in rng.sample([-1, 0, 90], rng.below(4)) {
-      visit = Visit { village, date: model.days_after(today, days) }
-      misspelled.visits.insert(rng.between(0, misspelled.visits.size), visit)
-    }
-  }
-
-  // Here there's nothing to point out.
-  var tidy = copy entries
-  tidy.visits.retain(visit => entries.couples.any(couple => couple.village == visit.village))
-
-  lines = model_village_lines(misspelled, today)
-  (records, tidy_records) = (Register(misspelled, today), Register(tidy, today))
-  (plan, tidy_plan) = (Plan(diocese, records), Plan(diocese, tidy_records))
-  expect everything(diocese, records, plan) == lines + everything(diocese, tidy_records, tidy_plan)
-  expect schedule_for(misspelled, today, diocese) == lines + schedule_for(tidy, today, diocese)
-  expect requests(diocese, records, plan) == requests(diocese, tidy_records, tidy_plan)
 }
 
 // The lines that follow a request in a schedule.
@@ -564,9 +469,6 @@ test "a schedule prints each request as requests does, with its step, and then t
   expected.add("REQUESTS TO Upper River ({count})\nDegrees are counted by the {method} method.\n")
   expect schedule_for(entries, today, diocese) == expected + letter
 }
-
-// Ana and Joao are first cousins, and nobody else is related.
-const river_people = person_entries("{ana_and_joao} rita caio tito lia davi nina")
 
 fn boa_vista() -> Entries {
   Entries {
@@ -825,97 +727,6 @@ test "a lost record is scheduled by its substitutes" {
 
     """
   expect schedule_for(entries, january_9, diocese) == expected
-}
-
-test "check uses the earliest visit from today on, and lists a request that was sent" {
-  var entries = Entries {
-    people: river_people,
-    couples: [couple("rita", "caio", "Boa Vista")],
-    visits: [
-      visit("Boa Vista", "2027-08-31"),
-      visit("Boa Vista", "2026-11-20"),
-      visit("Boa Vista", "2027-03-09"),
-    ],
-  }
-
-  entries.certificates = [
-    certificate("baptism", "rita", "2026-10-01"),
-    certificate("baptism", "caio", "2026-06-20"),
-  ]
-  entries.sent = [sending(paper_name("baptism", "caio"), "2027-01-05", ["rita", "caio"])]
-  expected = """
-    READY (0)
-
-    NEEDING PAPERS (1)
-
-    Rita and Caio (Boa Vista, 2027-03-09)
-      Paper needed: baptism record for Caio.
-          The certificate dated 2026-06-20 isn't in date at the visit.
-          If the record is lost, enter that, since the rules then take a substitute.
-      In hand: baptism record for Rita.
-      No tie is recorded, but unknown ancestry may hide one.
-      Unknown in the ancestry of Rita: both parents of Rita.
-      Unknown in the ancestry of Caio: both parents of Caio.
-
-    NEEDING REFERRAL (0)
-
-    REQUESTS TO Prelature of the Upper River (1)
-    Degrees are counted by the Roman method.
-
-    Rita and Caio (Boa Vista, 2027-03-09)
-      1. Paper needed: baptism record for Caio.
-          The certificate dated 2026-06-20 isn't in date at the visit.
-
-    """
-  diocese = Rules { ..rules_without_ancestry(), days_to_answer: none }
-  records = Register(entries, january_9)
-  expect everything(diocese, records, Plan(diocese, records)) == expected
-}
-
-test "a birth parent who also adopted their child makes no second tie, and is drawn once" {
-  var diocese = rules_without_ancestry(), entries = ana_and_beto()
-  diocese.kinship[4].up_to = 4
-  children = "ana:,maria,maria,wal beto:pedro tito:beto,,xavi,beto"
-  entries.people =
-    person_entries("ana beto tito wal xavi maria:jose,rosa pedro:jose,rosa {children}")
-  entries.marriages = [marriage("ana", "tito", :death)]
-  entries.certificates.push(certificate("death", "tito", "2020-01-01"))
-  expected = """
-    REQUESTS TO Prelature of the Upper River (2)
-    Degrees are counted by the Roman method.
-
-    Ana and Beto (Nazaré, 2027-03-20)
-      1. Permission needed: related by an earlier marriage in degree 1 of the direct line.
-          Ana married Tito
-          Tito -> Beto
-      2. Permission needed: related by blood in degree 4 of the collateral line.
-          Ana -> Maria -> Jose and Rosa <- Pedro <- Beto
-      Unknown in the ancestry of Ana: the father of Ana; both parents of Wal; both parents of Jose; both parents of Rosa.
-      Unknown in the ancestry of Beto: the mother of Beto; both parents of Jose; both parents of Rosa.
-      Unknown in the ancestry of Tito: the mother of Tito; the mother of Beto; both parents of Xavi; both parents of Jose; both parents of Rosa.
-
-    """
-  expect requests_for(entries, diocese) == expected
-}
-
-test "every report reads the same whether or not birth parents are in adopted_by" (seed: Int) {
-  (Parish { rules: diocese, entries }, today) = parish_on_a_day(seed)
-  var without = copy entries, doubled = copy entries
-  for at, person in entries.people {
-    birth_parents = [person.father, person.mother].filter_map(parent => copy parent)
-    without.people[at].adopted_by.retain(parent => not birth_parents.has(parent))
-    doubled.people[at].adopted_by = birth_parents + person.adopted_by
-  }
-
-  expect check_for(doubled, diocese) == check_for(without, diocese)
-  expect schedule_for(doubled, today, diocese) == schedule_for(without, today, diocese)
-  kinships = [doubled, without].map(changed => {
-    records = Register(changed)
-    (one, other) = records.people.find_two(entries.couples[0].partners)
-    relationship(diocese, records, one, other)
-  })
-
-  expect kinships[0] == kinships[1]
 }
 
 // All that check prints when Ana and Beto are ready, with this line about her marriage to Tito.

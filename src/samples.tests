@@ -132,6 +132,9 @@ pub const twice_in_degree_4 = "{cousins} v:af,am"
 // Maria and Pedro are brother and sister, so Ana and Joao are first cousins.
 pub const ana_and_joao = "maria:jose,rosa pedro:jose,rosa ana:,maria joao:pedro"
 
+// Ana and Joao are first cousins, and nobody else is related.
+pub const river_people = person_entries("{ana_and_joao} rita caio tito lia davi nina")
+
 // For tests of a family tree: a and b are engaged, and have their baptism certificates. Everyone
 // has the same surname.
 pub fn engaged(tree: Str) -> Entries {
@@ -152,5 +155,20 @@ pub fn ana_and_beto(take marriages: List<MarriageEntry> = []) -> Entries {
     visits: ["03-20", "07-20", "11-20"].map(day => visit("Nazaré", "2027-{day}")),
     couples: [couple("ana", "beto", "Nazaré")],
     certificates: baptisms("ana beto", "2026-12-01"),
+  }
+}
+
+// Two witnesses vouch for Tito's death on this day, and he vouches for Ana's baptism on December 1.
+pub fn with_tito_as_witness(day: Str) -> Entries {
+  Entries {
+    ..ana_and_beto([marriage("ana", "tito")]),
+    certificates: [certificate("baptism", "beto", "2026-12-01")],
+    lost_records: [Paper { kind: "death", about: "tito" }, Paper { kind: "baptism", about: "ana" }],
+    statements: [
+      statement("death", "tito", "wal", day),
+      statement("death", "tito", "xavi", day),
+      statement("baptism", "ana", "tito", "2026-12-01"),
+      statement("baptism", "ana", "wal", "2026-12-01"),
+    ],
   }
 }
