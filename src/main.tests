@@ -1,4 +1,4 @@
-// These tests run the real main on a simulated machine.
+// These tests run the real main on a simulated machine, and so can others, with the helpers here.
 import server/scenarios { CommandResult, run_command, start_command, write_file }
 import ./model
 import ./register { Entries }
@@ -17,7 +17,7 @@ pub fn with_register(source: [u8], scene: fn()) {
   })
 }
 
-fn register_of(tree: Str) -> Text {
+pub fn register_of(tree: Str) -> Text {
   json.encode(Entries { people: person_entries(tree, "Silva") })
 }
 
@@ -25,29 +25,14 @@ pub fn refusal(message: Str) -> CommandResult {
   CommandResult { exit_code: 2, stderr: "marriage-papers: {message}\n" }
 }
 
-test "kinship shows the degree, the ruling, the path and what's unknown" with scenarios {
-  with_register(register_of("a:f b:g,n f:p,q g:p,q"), () => {
-    expected = """
-      They are related by blood in degree 4 of the collateral line: needs permission.
-        A Silva -> F Silva -> P Silva and Q Silva <- G Silva <- B Silva
-      Unknown in the ancestry of A Silva: the mother of A Silva; both parents of P Silva; both parents of Q Silva.
-      Unknown in the ancestry of B Silva: both parents of N Silva; both parents of P Silva; both parents of Q Silva.
+// Every command, for a register that has Ana and Beto.
+pub const commands: List<Text> = ["check", "requests", "schedule", "kinship ana beto"]
 
-      """
-    expect run_command("{files} kinship a b") == CommandResult { stdout: expected }
-  })
-}
-
-test "people with one surname and no recorded tie are called neither kin nor unrelated"
-    with scenarios {
-  with_register(register_of("a b"), () => {
-    expected = """
-      No tie is recorded, but unknown ancestry may hide one.
-      Unknown in the ancestry of A Silva: both parents of A Silva.
-      Unknown in the ancestry of B Silva: both parents of B Silva.
-
-      """
-    expect run_command("{files} kinship a b") == CommandResult { stdout: expected }
+// Runs a command on these entries, under rules that ask for no ancestry.
+pub fn expect_command(entries: Entries, command: Str, expected: CommandResult) {
+  with_register(json.encode(entries), () => {
+    write_file("rules.json", json.encode(rules_without_ancestry()))
+    expect run_command("{files} {command}") == expected
   })
 }
 
@@ -146,15 +131,4 @@ test "mixed-up files are refused or reported on, without a panic" (
 
 test "mixed-up rules may turn the partners' baptism certificates into death papers" {
   expect_refusal_or_report(47607, 22654, in_rules: true)
-}
-
-// Every command, for a register that has Ana and Beto.
-pub const commands: List<Text> = ["check", "requests", "schedule", "kinship ana beto"]
-
-// Runs a command on these entries, under rules that ask for no ancestry.
-pub fn expect_command(entries: Entries, command: Str, expected: CommandResult) {
-  with_register(json.encode(entries), () => {
-    write_file("rules.json", json.encode(rules_without_ancestry()))
-    expect run_command("{files} {command}") == expected
-  })
 }

@@ -1,6 +1,5 @@
 import ./parishes { Parish, parish_on_a_day }
-import ./register { Register }
-import ./report { check_for, requests_for, schedule_for }
+import ./report { check_for, kinship_for, requests_for, schedule_for }
 import ./samples { ana_and_beto, certificate, marriage, person_entries, rules_without_ancestry }
 
 fn read_people(source: Str) -> People { People(json.decode_strict<List<PersonEntry>>(source)) }
@@ -80,11 +79,6 @@ test "every report reads the same whether or not birth parents are in adopted_by
 
   expect check_for(doubled, diocese) == check_for(without, diocese)
   expect schedule_for(doubled, today, diocese) == schedule_for(without, today, diocese)
-  kinships = [doubled, without].map(changed => {
-    records = Register(changed)
-    (one, other) = records.people.find_two(entries.couples[0].partners)
-    report.relationship(diocese, records, one, other)
-  })
-
-  expect kinships[0] == kinships[1]
+  two = entries.couples[0].partners
+  expect kinship_for(doubled, two, diocese) == kinship_for(without, two, diocese)
 }
