@@ -1,12 +1,13 @@
-import server/scenarios
+import server/scenarios { CommandResult }
 import ./main { commands, expect_command, refusal }
 import ./model
+import ./papers { PaperRule, Substitute }
 import ./parishes { Parish, parish_with_stray_paper }
 import ./plan { Plan }
 import ./register { CoupleEntry, Entries }
 import ./samples {
-  ana_and_beto, certificate, couple, engaged, example_rules, marriage, statement,
-  with_tito_as_witness,
+  ana_and_beto, certificate, couple, engaged, example_rules, marriage, person_entries,
+  rules_without_ancestry, statement, with_tito_as_witness,
 }
 
 fn check_entries(entries: Entries, diocese: Rules = example_rules()) {
@@ -53,9 +54,9 @@ test "a kind makes no death papers if it's required, or if the rules don't accep
 
 test "a certificate that stands in for a partner's lost record isn't a death paper" {
   var diocese = example_rules(), entries = ana_and_beto()
-  diocese.papers["civil extract"] = papers.PaperRule {}
+  diocese.papers["civil extract"] = PaperRule {}
   diocese.accepted_endings[0].paper = "civil extract"
-  diocese.papers["baptism"].substitutes = [papers.Substitute { certificates: ["civil extract"] }]
+  diocese.papers["baptism"].substitutes = [Substitute { certificates: ["civil extract"] }]
   entries.certificates = [certificate("civil extract", "beto", "2027-01-05")]
   entries.lost_records = [Paper { kind: "baptism", about: "ana" }]
   expect check_entries(entries, diocese) fails Mistake.engaged_after_death("beto", _)
@@ -65,6 +66,30 @@ test "a certificate that stands in for a partner's lost record isn't a death pap
 
   entries.statements = [statement("civil extract", "beto", "wal", "2027-01-05")]
   expect check_entries(entries, diocese) fails Mistake.engaged_after_death("beto", _)
+}
+
+test "a certificate that stands in for a partner's lost record doesn't free their former spouse"
+    with scenarios {
+  var diocese = rules_without_ancestry(), entries = ana_and_beto([marriage("ana", "tito")])
+  diocese.papers["civil extract"] = PaperRule {}
+  diocese.accepted_endings[0].paper = "civil extract"
+  diocese.papers["baptism"].substitutes = [Substitute { certificates: ["civil extract"] }]
+  entries.people += person_entries("clara")
+  entries.couples.push(couple("tito", "clara", "Nazaré"))
+  entries.lost_records = [Paper { kind: "baptism", about: "tito" }]
+  entries.certificates += [certificate("baptism", "clara"), certificate("civil extract", "tito")]
+  expected = """
+    REQUESTS TO Prelature of the Upper River (2)
+    Degrees are counted by the Roman method.
+
+    Ana and Beto (Nazaré, 2027-03-20)
+      1. For judgment, as no permission can clear it: marriage of Ana to Tito, with no recorded end.
+
+    Tito and Clara (Nazaré, 2027-03-20)
+      2. For judgment, as no permission can clear it: marriage of Tito to Ana, with no recorded end.
+
+    """
+  expect_command(entries, "requests", CommandResult { stdout: expected }, diocese)
 }
 
 // Returns whether the parish is refused, once that's been compared with the model.

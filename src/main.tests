@@ -28,10 +28,14 @@ pub fn refusal(message: Str) -> CommandResult {
 // Every command, for a register that has Ana and Beto.
 pub const commands: List<Text> = ["check", "requests", "schedule", "kinship ana beto"]
 
-// Runs a command on these entries, under rules that ask for no ancestry.
-pub fn expect_command(entries: Entries, command: Str, expected: CommandResult) {
+pub fn expect_command(
+  entries: Entries,
+  command: Str,
+  expected: CommandResult,
+  diocese: rules.Rules = rules_without_ancestry(),
+) {
   with_register(json.encode(entries), () => {
-    write_file("rules.json", json.encode(rules_without_ancestry()))
+    write_file("rules.json", json.encode(diocese))
     expect run_command("{files} {command}") == expected
   })
 }

@@ -1,4 +1,7 @@
+import server/scenarios
+import ./main { expect_command, refusal }
 import ./parishes { Parish, parish_on_a_day }
+import ./register { Entries }
 import ./report { check_for, kinship_for, requests_for, schedule_for }
 import ./samples { ana_and_beto, certificate, marriage, person_entries, rules_without_ancestry }
 
@@ -35,6 +38,11 @@ test "links that can't be right are refused" {
   expect read_people(
     `[{"id": "a", "name": "A", "father": "b", "mother": "b"}, {"id": "b", "name": "B"}]`
   ) fails Mistake.same_father_and_mother("a")
+}
+
+test "the command refuses a father who was adopted by his own child" with scenarios {
+  entries = Entries { ..ana_and_beto(), people: person_entries("ana raul:,,ana ana:raul beto") }
+  expect_command(entries, "check", refusal(`register.json: "ana" is their own ancestor`))
 }
 
 test "a name can't be blank, or forge a line of a report" {

@@ -1,12 +1,14 @@
+import server/scenarios { CommandResult }
 import ./assessment { assessed, status_with }
+import ./main { expect_command }
 import ./model
 import ./parishes { Parish, parish }
 import ./plan { Plan }
 import ./register { CoupleEntry, Entries, Register }
 import ./report { check_for, lines_about }
 import ./samples {
-  certificate, cousin_tie, cousins, engaged, full_tie, marriage, paper_name, permission, siblings,
-  strangers,
+  ana_and_beto, certificate, cousin_tie, cousins, engaged, example_rules, full_tie, marriage,
+  paper_name, permission, person_entries, siblings, strangers,
 }
 
 test "a permission clears the tie that it names, in whatever order" {
@@ -83,6 +85,42 @@ test "ancestry stays unknown after a permission to go ahead" {
   after = assessed(entries)
   expect before.status == :needs_referral and after.status == :ready
   expect after.facts.kinship == before.facts.kinship
+}
+
+test "a permission for both of someone's parents isn't used once one is known" with scenarios {
+  var diocese = example_rules(), entries = ana_and_beto()
+  diocese.ancestry.generations = 1
+  entries.people = person_entries("raul ana:raul beto")
+  entries.permissions = [("3/26", "ana"), ("4/26", "beto")].map(((reference, person)) => {
+    permission(:unknown_parents(GapName { person, unknown: :both }), ["ana", "beto"], reference)
+  })
+
+  expected = """
+    READY (0)
+
+    NEEDING PAPERS (0)
+
+    NEEDING REFERRAL (1)
+
+    Ana and Beto (Nazaré, 2027-03-20)
+      Permission needed: unknown ancestry, the mother of Ana.
+          Once it's granted, enter its obstacle as \{"type":"unknown_parents","person":"ana","unknown":"mother"}
+      Cleared by permission 4/26: unknown ancestry, both parents of Beto.
+      Permission 3/26 isn't used, as it names no obstacle that it could clear.
+      In hand: baptism record for Ana.
+      In hand: baptism record for Beto.
+      No tie is recorded, but unknown ancestry may hide one.
+      Unknown in the ancestry of Ana: the mother of Ana; both parents of Raul.
+      Unknown in the ancestry of Beto: both parents of Beto.
+
+    REQUESTS TO Prelature of the Upper River (1)
+    Degrees are counted by the Roman method.
+
+    Ana and Beto (Nazaré, 2027-03-20)
+      1. Permission needed: unknown ancestry, the mother of Ana.
+
+    """
+  expect_command(entries, "check", CommandResult { stdout: expected }, diocese)
 }
 
 test "a permission that was renewed early isn't called mistaken" {

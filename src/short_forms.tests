@@ -1,7 +1,7 @@
 // A tie's short form: which tie it stands for, and what the command and the reports make of it.
 import server/scenarios { CommandResult, run_command, write_file }
 import ./assessment { Status, assessed, status_with }
-import ./main { example_register, example_report, files, refusal, with_register }
+import ./main { example_register, example_report, expect_command, files, refusal, with_register }
 import ./model
 import ./parishes { Parish, parish, parish_on_a_day }
 import ./plan { Plan }
@@ -9,9 +9,9 @@ import ./register { CoupleEntry, Entries, Register }
 import ./report { check_for, schedule_for }
 import ./rules { Rules, Ruling }
 import ./samples {
-  ana_and_joao, certificate, couple, cousin_tie, cousins, date, engaged, example_rules,
-  fourth_degree, january_9, marriage, permission, person_entries, rules_without_ancestry, sending,
-  short_tie, strangers, twice_in_degree_4, visit,
+  ana_and_beto, ana_and_joao, baptisms, certificate, couple, cousin_tie, cousins, date, engaged,
+  example_rules, fourth_degree, full_tie, january_9, marriage, permission, person_entries,
+  rules_without_ancestry, sending, short_tie, strangers, twice_in_degree_4, visit,
 }
 import ./steps { send, task_for }
 
@@ -128,6 +128,56 @@ test "a short form that fits two ties is pointed out, if a full name would help"
   diocese.kinship[2].ruling = each(Ruling.allowed, Ruling.forbidden)
   expect check_for(entries, diocese)
     .contains("Permission 7 isn't used, as it names no obstacle that it could clear.")
+}
+
+test "someone who married one spouse twice needs a full name for each in-law tie" with scenarios {
+  var entries = ana_and_beto([
+    marriage("ana", "tito", :death, id: "civil"),
+    marriage("ana", "tito", :death, id: "church"),
+  ])
+  entries.people = person_entries("ana tito caio:tito")
+  entries.couples = [couple("ana", "caio", "Nazaré")]
+  entries.certificates = baptisms("ana caio") + [certificate("death", "tito", "2020-05-01")]
+  entries.permissions = [
+    permission(short_tie(:in_law, :direct, 1), ["ana", "caio"], "1/26"),
+    permission(full_tie(:in_law, "tito", [1, 0], "church"), ["ana", "caio"], "2/26"),
+  ]
+  expected = """
+    READY (0)
+
+    NEEDING PAPERS (0)
+
+    NEEDING REFERRAL (1)
+
+    Ana and Caio (Nazaré, 2027-03-20)
+      Permission needed: related by an earlier marriage in degree 1 of the direct line.
+          Ana married Tito (marriage civil)
+          Tito <- Caio
+          Once it's granted, enter its obstacle as \{"type":"tie","kind":"in_law","marriage":"civil","through":["tito"],"generations":[0,1]}
+      Cleared by permission 2/26: related by an earlier marriage in degree 1 of the direct line.
+          Ana married Tito (marriage church)
+          Tito <- Caio
+      Permission 1/26 isn't used, as it fits more than one tie, and needs the full name of the one that it's for.
+      In hand: baptism record for Ana.
+      In hand: baptism record for Caio.
+      In hand: death record for Tito.
+      Unknown in the ancestry of Ana: both parents of Ana.
+      Unknown in the ancestry of Caio: the mother of Caio; both parents of Tito.
+      Unknown in the ancestry of Tito: both parents of Tito.
+
+    REQUESTS TO Prelature of the Upper River (1)
+    Degrees are counted by the Roman method.
+
+    Ana and Caio (Nazaré, 2027-03-20)
+      1. Permission needed: related by an earlier marriage in degree 1 of the direct line.
+          Ana married Tito (marriage civil)
+          Tito <- Caio
+      Unknown in the ancestry of Ana: both parents of Ana.
+      Unknown in the ancestry of Caio: the mother of Caio; both parents of Tito.
+      Unknown in the ancestry of Tito: both parents of Tito.
+
+    """
+  expect_command(entries, "check", CommandResult { stdout: expected })
 }
 
 // These ask for no papers, and a brother- or sister-in-law needs a permission too.

@@ -34,6 +34,14 @@ test "with --today, every command reads as if earlier visits weren't entered" wi
   })
 }
 
+test "even kinship refuses a register in which a couple has no visit to come" with scenarios {
+  expect_command(
+    Entries { ..ana_and_beto(), visits: [visit("Nazaré", "2027-03-20")] },
+    "--today 2027-03-21 kinship ana beto",
+    refusal(`register.json: no visit to "Nazaré" is entered for 2027-03-21 or later`),
+  )
+}
+
 test "check uses the earliest visit from today on, and lists a request that was sent" {
   var entries = Entries {
     people: river_people,

@@ -1,10 +1,14 @@
 // What the command `check` prints.
+import server/scenarios { CommandResult }
 import ../assessment { Status }
+import ../main { expect_command }
 import ../model
 import ../parishes { Parish, parish }
 import ../report { check_for, expect_all_gaps, kinship_for, lines_about }
 import ../rules { Rules }
-import ../samples { engaged, example_rules, paper_name, permission, strangers }
+import ../samples {
+  ana_and_beto, certificate, engaged, example_rules, paper_name, permission, strangers, visit,
+}
 
 test "a ready couple's unknown ancestry is shown too" {
   text = check_for(engaged(strangers))
@@ -46,6 +50,46 @@ test "entries that count for nothing are pointed out" {
   expect text.starts_with(`The rules don't mention "batism" papers, so those count for nothing.`)
   expect text.contains("Permission 7 isn't used, as it names no obstacle that it could clear.")
   expect text.contains("Permission 8 isn't used, as it isn't in force at the visit.")
+}
+
+test "the warnings come first, and a certificate lasts to the end of a shorter month"
+    with scenarios {
+  var entries = ana_and_beto()
+  entries.visits = [visit("Nazaré", "2027-02-28"), visit("Nazare", "2027-02-01")]
+  entries.certificates = [
+    certificate("baptism", "ana", "2026-08-31"),
+    certificate("baptism", "beto", "2026-08-27"),
+    certificate("batism", "beto", "2026-12-01"),
+  ]
+  expected = """
+    No couple is entered for "Nazare", which has a visit.
+
+    The rules don't mention "batism" papers, so those count for nothing.
+
+    READY (0)
+
+    NEEDING PAPERS (1)
+
+    Ana and Beto (Nazaré, 2027-02-28)
+      Paper needed: baptism record for Beto.
+          The certificate dated 2026-08-27 isn't in date at the visit.
+          If the record is lost, enter that, since the rules then take a substitute.
+      In hand: baptism record for Ana.
+      No tie is recorded, but unknown ancestry may hide one.
+      Unknown in the ancestry of Ana: both parents of Ana.
+      Unknown in the ancestry of Beto: both parents of Beto.
+
+    NEEDING REFERRAL (0)
+
+    REQUESTS TO Prelature of the Upper River (1)
+    Degrees are counted by the Roman method.
+
+    Ana and Beto (Nazaré, 2027-02-28)
+      1. Paper needed: baptism record for Beto.
+          The certificate dated 2026-08-27 isn't in date at the visit.
+
+    """
+  expect_command(entries, "check", CommandResult { stdout: expected })
 }
 
 test "check lists each couple under their status alone, with all that's unknown" (seed: Int) {
