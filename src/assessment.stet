@@ -5,36 +5,26 @@ import ./entries { Id }
 import ./facts { Facts }
 import ./kinship { Tie }
 import ./marriages { Earlier }
+import ./names {
+  EnteredName, GapName, MarriageName, Names, ObstacleName, ShortForm, ShortTieName, TieName,
+}
 import ./obstacles { Cause, Obstacle }
 import ./papers { Paper }
 import ./people { People }
-import ./permissions { GapName, MarriageName, ObstacleName, Permission, ShortTieName, TieName }
+import ./permissions { Permission }
 import ./register { Couple, Register }
 import ./rules { Degree, Rules }
 
 pub type Status = ready | needs_papers | needs_referral
 
-pub data Finding {
-  obstacle: Obstacle,
-  name: ObstacleName,
-  // Only a tie has one, and only if it fits no other tie of the couple's.
-  short_name: ShortTieName?,
-  cleared_by: Permission?,
-}
+pub data Finding { obstacle: Obstacle, names: Names, cleared_by: Permission? }
 
 pub fn Finding.is_open(self) -> Bool { @cleared_by is none }
-
-pub fn Finding.is_named(self, entered: ObstacleName) -> Bool {
-  claim result
-    == (entered == @name or (@short_name is some(short) and entered == :short_tie(short)))
-
-  entered.is_either(@name, @short_name)
-}
 
 // A permission that was entered twice is still one permission, whichever form each entry has.
 fn Finding.is_cleared_by(self, permission: Permission) -> Bool {
   @cleared_by is some(used)
-    and @is_named(permission.obstacle)
+    and @names.has(permission.obstacle)
     and Permission { ..used, obstacle: permission.obstacle } == permission
 }
 
@@ -78,8 +68,7 @@ fn ancestor_ids(people: People, tie: Tie) -> List<Id> {
   ids.keys().sorted()
 }
 
-// Whether this is that obstacle's full name.
-pub spec fn is_name_of(name: ObstacleName, people: People, cause: Cause) -> Bool {
+spec fn is_full_name_of(name: ObstacleName, people: People, cause: Cause) -> Bool {
   match cause {
     :tie(tie) => name is :tie(named)
       and named.kind == tie.kind
@@ -95,8 +84,8 @@ pub spec fn is_name_of(name: ObstacleName, people: People, cause: Cause) -> Bool
   }
 }
 
-fn name_of(people: People, cause: Cause) -> ObstacleName {
-  claim is_name_of(result, people, cause)
+fn full_name_of(people: People, cause: Cause) -> ObstacleName {
+  claim is_full_name_of(result, people, cause)
 
   match cause {
     :tie(tie) => :tie(TieName {
@@ -112,38 +101,63 @@ fn name_of(people: People, cause: Cause) -> ObstacleName {
   }
 }
 
-// Whether a short form stands for this tie: it has the tie's kind, line and degree, and no other of
-// the couple's ties has all three.
-pub spec fn stands_for(short: ShortTieName, tie: Tie, ties: [Tie], method: Method) -> Bool {
+spec fn describes(short: ShortTieName, tie: Tie, method: Method) -> Bool {
   short.kind == tie.kind
     and short.line == tie.distance.line()
     and short.degree == tie.distance.degree(method)
-    and every other in ties {
-      other == tie
-        or other.kind != short.kind
-        or other.distance.line() != short.line
-        or other.distance.degree(method) != short.degree
-    }
 }
 
-pub spec fn is_short_name_of(
-  name: ShortTieName?,
+// Whether a short form stands for this tie: it has the tie's kind, line and degree, and no other of
+// the couple's ties has all three.
+pub spec fn stands_for(short: ShortTieName, tie: Tie, ties: [Tie], method: Method) -> Bool {
+  describes(short, tie, method)
+    and every other in ties { other == tie or not describes(short, other, method) }
+}
+
+spec fn is_short_form_of(form: ShortForm?, cause: Cause, ties: [Tie], method: Method) -> Bool {
+  :tie(tie) = cause else return form is none
+  every short: ShortTieName {
+    (form == :own(short)) == stands_for(short, tie, ties, method)
+      and (form == :ambiguous(short))
+        == (describes(short, tie, method) and not stands_for(short, tie, ties, method))
+  }
+}
+
+fn short_form_of(cause: Cause, ties: [Tie], method: Method) -> ShortForm? {
+  claim is_short_form_of(result, cause, ties, method)
+
+  :tie(tie) = cause else return none
+  short = ShortTieName {
+    kind: tie.kind,
+    line: tie.distance.line(),
+    degree: try Degree.of(tie.distance.degree(method)),
+  }
+
+  is_ambiguous = ties.any(other => {
+    other.kind == short.kind
+      and other.distance.line() == short.line
+      and other.distance.degree(method) == short.degree
+      and other != tie
+  })
+
+  if is_ambiguous { :ambiguous(short) } else { :own(short) }
+}
+
+// Whether these are that obstacle's names, for a couple who have these ties.
+pub spec fn are_names_of(
+  names: Names,
   cause: Cause,
+  people: People,
   ties: [Tie],
   method: Method,
 ) -> Bool {
-  :tie(tie) = cause else return name is none
-  every short: ShortTieName { (name == short) == stands_for(short, tie, ties, method) }
+  is_full_name_of(names.full, people, cause) and is_short_form_of(names.short, cause, ties, method)
 }
 
-// A permission is for one tie, so a short form that fits two of them can't be taken for either.
-fn short_name_of(cause: Cause, ties: [Tie], method: Method) -> ShortTieName? {
-  claim is_short_name_of(result, cause, ties, method)
+pub fn names_of(cause: Cause, people: People, ties: [Tie], method: Method) -> Names {
+  claim are_names_of(result, cause, people, ties, method)
 
-  :tie(tie) = cause else return none
-  degree = try Degree.of(tie.distance.degree(method))
-  short = ShortTieName { kind: tie.kind, line: tie.distance.line(), degree }
-  if ties.any(other => short.fits(other, method) and other != tie) { none } else { short }
+  Names { full: full_name_of(people, cause), short: short_form_of(cause, ties, method) }
 }
 
 // A finding is cleared if, and only if, it can be and the couple holds a permission that names it.
@@ -151,10 +165,10 @@ spec fn is_cleared_rightly(finding: Finding, register: Register, couple: Couple)
   if finding.cleared_by is some(permission) {
     finding.obstacle.remedy != :nothing
       and register.permissions.has(permission)
-      and permission.grants_either(finding.name, finding.short_name, couple.wedding)
+      and permission.grants(finding.names, couple.wedding)
   } else {
     finding.obstacle.remedy == :nothing or every permission in register.permissions {
-      not permission.grants_either(finding.name, finding.short_name, couple.wedding)
+      not permission.grants(finding.names, couple.wedding)
     }
   }
 }
@@ -167,20 +181,14 @@ fn finding_for(
   obstacle: Obstacle,
 ) -> Finding {
   claim identical(result.obstacle, obstacle) and is_cleared_rightly(result, register, couple)
-  claim is_name_of(result.name, register.people, obstacle.cause)
-  claim is_short_name_of(result.short_name, obstacle.cause, ties, rules.counting)
+  claim are_names_of(result.names, obstacle.cause, register.people, ties, rules.counting)
 
-  name = name_of(register.people, obstacle.cause)
-  short_name = short_name_of(obstacle.cause, ties, rules.counting)
-  if obstacle.remedy == :nothing {
-    return Finding { obstacle, name, short_name, cleared_by: none }
-  }
-
+  names = names_of(obstacle.cause, register.people, ties, rules.counting)
+  if obstacle.remedy == :nothing { return Finding { obstacle, names, cleared_by: none } }
   Finding {
     obstacle,
-    cleared_by: permissions.find(register.permissions, name, short_name, couple.wedding),
-    name,
-    short_name,
+    cleared_by: permissions.find(register.permissions, names, couple.wedding),
+    names,
   }
 }
 
@@ -203,9 +211,9 @@ pub spec fn Assessment.is_right(self, rules: Rules, register: Register) -> Bool 
     and obstacles.covers(@findings.map(finding => finding.obstacle), rules, @facts)
     and (every finding in @findings {
       finding.obstacle.is_warranted(rules, @facts)
-        and is_name_of(finding.name, register.people, finding.obstacle.cause)
-        and is_short_name_of(
-          finding.short_name, finding.obstacle.cause, @facts.kinship.ties, rules.counting,
+        and are_names_of(
+          finding.names, finding.obstacle.cause, register.people, @facts.kinship.ties,
+          rules.counting,
         )
         and is_cleared_rightly(finding, register, @couple)
     })
@@ -218,10 +226,12 @@ pub spec fn Assessment.is_right(self, rules: Rules, register: Register) -> Bool 
 
 // No two obstacles share a name, in either form, so no permission can clear two.
 pub spec fn Assessment.has_distinct_names(self) -> Bool {
-  @findings.all_distinct(finding => finding.name) and every entered: ObstacleName {
+  @findings.all_distinct(finding => finding.names.full) and every entered: EnteredName {
     every one in @findings {
       every other in @findings {
-        if one.is_named(entered) and other.is_named(entered) { one.name == other.name }
+        if entered.is_one_of(one.names) and entered.is_one_of(other.names) {
+          one.names.full == other.names.full
+        }
       }
     }
   }
@@ -231,7 +241,7 @@ pub spec fn Assessment.has_distinct_names(self) -> Bool {
 pub spec fn Assessment.asks_for_what_can_be_had(self, rules: Rules, register: Register) -> Bool {
   every finding in @findings {
     (finding.obstacle.remedy == :paper)
-      == (finding.name is :paper(paper)
+      == (finding.names.full is :paper(paper)
         and register.archive.could_show(paper, rules.papers, @couple.wedding.day))
   }
 }
@@ -399,7 +409,9 @@ pub fn assess(rules: Rules, register: Register, couple: Couple) -> Assessment {
     .map(obstacle => finding_for(rules, register, couple, facts.kinship.ties, obstacle))
   prove every one in findings {
     every other in findings {
-      if one.name == other.name { one.obstacle.cause.key() == other.obstacle.cause.key() }
+      if one.names.full == other.names.full {
+        one.obstacle.cause.key() == other.obstacle.cause.key()
+      }
     }
   }
 

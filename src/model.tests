@@ -7,10 +7,10 @@ import ./entries { Id, Label }
 import ./family { Unknown }
 import ./kinship { Kind }
 import ./marriages { Ending, MarriageEntry }
+import ./names { EnteredName, GapName, MarriageName, ObstacleName, ShortTieName, TieName }
 import ./obstacles { Remedy }
 import ./papers { Paper, Substitute }
 import ./people { PersonEntry }
-import ./permissions { GapName, MarriageName, ObstacleName, ShortTieName, TieName }
 import ./register { CoupleEntry, Entries, Visit }
 import ./rules { Rules, Ruling }
 import ./steps { Step }
@@ -296,8 +296,8 @@ pub fn obstacles_of(
   found
 }
 
-pub fn short_form(rules: Rules, tie: TieName) -> ObstacleName {
-  :short_tie(ShortTieName { kind: tie.kind, line: line(tie), degree: degree(rules, tie) })
+pub fn short_form(rules: Rules, tie: TieName) -> EnteredName {
+  :short(ShortTieName { kind: tie.kind, line: line(tie), degree: degree(rules, tie) })
 }
 
 // The couple's ties whose short form this is.
@@ -305,9 +305,9 @@ pub fn fitting(
   rules: Rules,
   entries: Entries,
   couple: CoupleEntry,
-  entered: ObstacleName,
+  entered: EnteredName,
 ) -> List<TieName> {
-  if entered is not :short_tie(_) { return [] }
+  if entered is not :short(_) { return [] }
   ties(entries, couple).filter(tie => short_form(rules, tie) == entered)
 }
 
@@ -316,20 +316,20 @@ pub fn in_full(
   rules: Rules,
   entries: Entries,
   couple: CoupleEntry,
-  entered: ObstacleName,
-) -> ObstacleName {
+  entered: EnteredName,
+) -> EnteredName {
   [tie] = fitting(rules, entries, couple, entered) else return entered
-  :tie(tie)
+  :full(:tie(tie))
 }
 
-pub fn names(
+pub fn is_name_for(
   rules: Rules,
   entries: Entries,
   couple: CoupleEntry,
-  entered: ObstacleName,
+  entered: EnteredName,
   name: ObstacleName,
 ) -> Bool {
-  meant = in_full(rules, entries, couple, entered)
+  :full(meant) = in_full(rules, entries, couple, entered) else return false
   (:tie(granted), :tie(tie)) = (meant, name) else return meant == name
   granted.kind == tie.kind
     and granted.marriage == tie.marriage
@@ -353,7 +353,7 @@ pub fn open_obstacles(
   var open = obstacles_of(rules, entries, couple)
   open.retain(
     (name, remedy) => remedy == :nothing
-      or not held.any(one => names(rules, entries, couple, one.obstacle, name))
+      or not held.any(one => is_name_for(rules, entries, couple, one.obstacle, name))
   )
   open
 }
@@ -416,7 +416,7 @@ fn step_for(
   latest = entries.sent
     .filter(
       sent => sent.partners.sorted() == couple.partners.sorted()
-        and names(rules, entries, couple, sent.obstacle, name)
+        and is_name_for(rules, entries, couple, sent.obstacle, name)
     )
     .map(sent => sent.date)
     .sorted()
@@ -434,7 +434,7 @@ fn step_for(
       and lifetimes.all(months => is_fresh(sent, months, visit))
       and not entries.permissions.any(one => {
         one.partners.sorted() == couple.partners.sorted()
-          and names(rules, entries, couple, one.obstacle, name)
+          and is_name_for(rules, entries, couple, one.obstacle, name)
           and one.granted >= sent
       }) {
     return (:wait(sent, days), latest)

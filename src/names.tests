@@ -1,24 +1,22 @@
 // Reading and writing an obstacle's name.
-import json
-import ./permissions { ObstacleName, ShortTieName, TieName }
 
-fn tie_with(members: Str) -> ObstacleName {
-  json.decode_strict<ObstacleName>("\{\"type\": \"tie\", \"kind\": \"blood\"{members}}")
+fn tie_with(members: Str) -> EnteredName {
+  json.decode_strict<EnteredName>("\{\"type\": \"tie\", \"kind\": \"blood\"{members}}")
 }
 
 const short = `, "line": "collateral", "degree": 4`
 const full = `, "through": ["p", "q"], "generations": [2, 2]`
 
 test "a tie is read in either form" {
-  expect tie_with(short) == :short_tie(ShortTieName { kind: :blood, line: :collateral, degree: 4 })
+  expect tie_with(short) == :short(ShortTieName { kind: :blood, line: :collateral, degree: 4 })
   name = TieName { kind: :blood, through: ["p", "q"], generations: [2, 2] }
-  expect tie_with(full) == :tie(name)
-  expect tie_with(full + `, "marriage": null`) == :tie(name)
-  expect tie_with(full + `, "marriage": "m"`) == :tie(TieName { ..name, marriage: "m" })
+  expect tie_with(full) == :full(:tie(name))
+  expect tie_with(full + `, "marriage": null`) == :full(:tie(name))
+  expect tie_with(full + `, "marriage": "m"`) == :full(:tie(TieName { ..name, marriage: "m" }))
 }
 
-test "every name reads back as it was written" (name: ObstacleName) {
-  expect json.decode_strict<ObstacleName>(json.encode(name)) == name
+test "every name reads back as it was written" (name: EnteredName) {
+  expect json.decode_strict<EnteredName>(json.encode(name)) == name
 }
 
 test "a tie can't have just one of line and degree" {

@@ -7,9 +7,10 @@ import ./entries { Id, Label }
 import ./kinship { Kind }
 import ./marriages { Ending, MarriageEntry }
 import ./model
+import ./names { EnteredName }
 import ./papers { Certificate, Months, Paper, PaperRule, Statement, Substitute }
 import ./people { PersonEntry }
-import ./permissions { ObstacleName, Permission, SentRequest }
+import ./permissions { Permission, SentRequest }
 import ./register { CoupleEntry, Entries, Visit }
 import ./rules { AcceptedEnding, AncestryRule, DaysToAnswer, KinshipRule, Rules, Ruling }
 import ./samples { date, visit }
@@ -145,7 +146,7 @@ fn Dice.some_permission(edit self, entries: Entries, take permission: Permission
   if @rng.chance(0.1) { drawn.granted = @some_day() }
   if @rng.chance(0.1) { drawn.expires = @some_day() }
   @rng.shuffle(edit drawn.partners)
-  if edit drawn.obstacle is :tie(tie) {
+  if edit drawn.obstacle is :full(:tie(tie)) {
     @rng.shuffle(edit tie.through)
     @rng.shuffle(edit tie.generations)
     if @rng.chance(0.05) { tie.kind = @pick(Kind.all) }
@@ -156,10 +157,10 @@ fn Dice.some_permission(edit self, entries: Entries, take permission: Permission
 }
 
 // Puts some ties in the short form, and counts a few of those by the wrong method.
-fn Dice.shorten(edit self, diocese: Rules, edit name: ObstacleName) {
+fn Dice.shorten(edit self, diocese: Rules, edit name: EnteredName) {
   if @rng.chance(0.6) { return }
   counting = if @rng.chance(0.2) { @pick(Method.all) } else { diocese.counting }
-  if name is :tie(tie) { name = model.short_form(Rules { ..diocese, counting }, tie) }
+  if name is :full(:tie(tie)) { name = model.short_form(Rules { ..diocese, counting }, tie) }
 }
 
 // These are at the ends of months of every length, where it's hardest to count months back.
@@ -206,7 +207,7 @@ pub fn parish(seed: Int) -> Parish {
       permission = dice.some_permission(entries, Permission {
         reference: "{entries.permissions.size}/26",
         partners: couple.partners,
-        obstacle,
+        obstacle: :full(obstacle),
         granted: date("2026-01-01"),
       })
 
@@ -250,7 +251,7 @@ pub fn parish_on_a_day(seed: Int) -> (Parish, Date) {
         entered = dice.some_permission(drawn.entries, Permission {
           reference: "lapsed",
           partners: couple.partners,
-          obstacle,
+          obstacle: :full(obstacle),
           granted: day,
         })
 

@@ -2,6 +2,7 @@ import server/scenarios { CommandResult }
 import ./assessment { assessed, status_with }
 import ./main { expect_command }
 import ./model
+import ./names { GapName }
 import ./parishes { Parish, parish }
 import ./plan { Plan }
 import ./register { CoupleEntry, Entries, Register }
@@ -66,7 +67,7 @@ test "no permission clears what's forbidden, or a marriage that stands" {
     Entries { ..engaged("{strangers} x"), marriages: [marriage("a", "x")] },
   ] {
     [finding] = assessed(entries).findings else panic("there's one obstacle")
-    expect status_with(permission(finding.name), entries) == :needs_referral
+    expect status_with(permission(:full(finding.names.full)), entries) == :needs_referral
   }
 }
 
@@ -81,7 +82,9 @@ test "an in-law's permission names the marriage" {
 test "ancestry stays unknown after a permission to go ahead" {
   var entries = engaged("{strangers} b:,bm")
   before = assessed(entries)
-  entries.permissions = [permission(:unknown_parents(GapName { person: "b", unknown: :father }))]
+  entries.permissions = [
+    permission(:full(:unknown_parents(GapName { person: "b", unknown: :father }))),
+  ]
   after = assessed(entries)
   expect before.status == :needs_referral and after.status == :ready
   expect after.facts.kinship == before.facts.kinship
@@ -92,7 +95,11 @@ test "a permission for both of someone's parents isn't used once one is known" w
   diocese.ancestry.generations = 1
   entries.people = person_entries("raul ana:raul beto")
   entries.permissions = [("3/26", "ana"), ("4/26", "beto")].map(((reference, person)) => {
-    permission(:unknown_parents(GapName { person, unknown: :both }), ["ana", "beto"], reference)
+    permission(
+      :full(:unknown_parents(GapName { person, unknown: :both })),
+      ["ana", "beto"],
+      reference,
+    )
   })
 
   expected = """
@@ -151,7 +158,8 @@ fn model_permission_start(
   }
 
   for name, remedy in model.obstacles_of(diocese, entries, couple) {
-    naming = in_force.filter(other => model.names(diocese, entries, couple, other.obstacle, name))
+    naming =
+      in_force.filter(other => model.is_name_for(diocese, entries, couple, other.obstacle, name))
     if remedy == :nothing or not naming.has(permission) { continue }
     first = naming[0]
     if first == permission { return "Cleared by permission {permission.reference}: " }
@@ -191,7 +199,7 @@ test "entering the obstacles that check prints leaves no permission needed" (see
   for couple in entries.couples {
     for line in lines_about(text, entries, couple) else [] {
       printed = line.strip_prefix("Once it's granted, enter its obstacle as ") else continue
-      name = json.decode_strict<ObstacleName>(printed)
+      name = json.decode_strict<EnteredName>(printed)
       granted.permissions.push(permission(name, couple.partners, "new"))
     }
   }

@@ -30,7 +30,7 @@ spec fn lists_what_is_open(requests: [Request], couples: [Assessment]) -> Bool {
 }
 
 spec fn has_no_repeats(requests: [Request]) -> Bool {
-  requests.all_distinct(request => (request.couple.wedding.partners, request.finding.name))
+  requests.all_distinct(request => (request.couple.wedding.partners, request.finding.names.full))
 }
 
 spec fn are_in_visit_order(couples: [Couple]) -> Bool {

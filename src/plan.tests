@@ -1,12 +1,11 @@
-import json
 import time
 import ./entries { Id }
 import ./marriages { Ending, MarriageEntry }
 import ./model
+import ./names { MarriageName, ObstacleName }
 import ./papers { Certificate, Paper, Statement }
 import ./parishes { Parish, parish }
 import ./people { PersonEntry }
-import ./permissions { MarriageName, ObstacleName }
 import ./register { Entries }
 import ./samples { couple, cousins, date, engaged, example_rules, permission, visit }
 
@@ -16,7 +15,7 @@ test "one list has every village's requests, with the earliest visit first" {
   entries.couples.push(couple("c", "d", "Coari"))
   plan = Plan(example_rules(), Register(entries))
   expect plan.couples.map(assessed => assessed.status) == [:needs_papers, :needs_referral]
-  expect plan.requests.map(request => json.encode(request.finding.name)) == [
+  expect plan.requests.map(request => request.finding.names.full.to_json()) == [
     `{"type":"paper","kind":"baptism","about":"c"}`,
     `{"type":"paper","kind":"baptism","about":"d"}`,
     `{"type":"tie","kind":"blood","through":["p","q"],"generations":[2,2]}`,
@@ -61,7 +60,7 @@ fn generated(births: [Birth], weddings: [(u8, u8, Ending?)], last: [Birth; 2]) -
 
 fn requested(entries: Entries) -> Set<ObstacleName> {
   requests = Plan(example_rules(), Register(entries)).requests
-  names = Set.of(requests.map(request => copy request.finding.name))
+  names = Set.of(requests.map(request => copy request.finding.names.full))
   expect names.size == requests.size
   names
 }
@@ -74,8 +73,8 @@ test "granting a request takes that one off the list, and no other" (
   entries = generated(births, weddings, last)
   before = requested(entries)
   for request in Plan(example_rules(), Register(entries)).requests {
-    name = request.finding.name
-    after = requested(Entries { ..entries, permissions: [permission(name, ["b", "a"])] })
+    name = request.finding.names.full
+    after = requested(Entries { ..entries, permissions: [permission(:full(name), ["b", "a"])] })
     if request.finding.obstacle.remedy == :nothing {
       expect after == before
     } else {
@@ -173,8 +172,10 @@ fn checked_plan(drawn: Parish) -> Plan {
 
     requests = plan.requests[listed..].first_items(open.size)
     expect requests.all(request => request.couple.wedding.partners == couple.partners)
-    expect Map.of(requests, request => (request.finding.name, request.finding.obstacle.remedy))
-      == open
+    expect Map.of(
+      requests,
+      request => (request.finding.names.full, request.finding.obstacle.remedy),
+    ) == open
     listed += open.size
   }
 
@@ -221,15 +222,14 @@ test "gathering papers clears just the requests for papers, and marriages to the
   widowed = gathered.couples.flat_map(couple => model.ended_by_death(drawn.rules, gathered, couple))
   before = Plan(drawn.rules, Register(drawn.entries))
   after = Plan(drawn.rules, Register(gathered))
-  left = before.requests.filter(request => match request.finding.name {
+  left = before.requests.filter(request => match request.finding.names.full {
     :earlier_marriage(marriage) => not widowed.has(marriage.id)
     :paper(paper) => request.finding.obstacle.remedy != :paper and not widowed.has(paper.about)
     :tie(_) | :unknown_parents(_) => true
-    :short_tie(_) => panic("what's found has its full name")
   })
 
-  expect after.requests.map(request => copy request.finding.name)
-    == left.map(request => copy request.finding.name)
+  expect after.requests.map(request => copy request.finding.names.full)
+    == left.map(request => copy request.finding.names.full)
   expect after.couples.map(assessed => assessed.status == :ready)
     == before.couples.map(assessed => not left.any(request => request.couple == assessed.couple))
 }
@@ -239,9 +239,8 @@ fn cases_in(diocese: Rules, assessed: Assessment) -> List<Text> {
   var cases: List<Text> = ["{assessed.status.name}"]
   for finding in assessed.findings {
     state = if finding.is_open() { finding.obstacle.remedy.name } else { "cleared" }
-    cases.push(match finding.name {
+    cases.push(match finding.names.full {
       :tie(tie) => "{diocese.counting.name} {tie.kind.name} {state}"
-      :short_tie(_) => panic("what's found has its full name")
       :unknown_parents(_) => "gap {state}"
       :earlier_marriage(_) => "marriage {state}"
       :paper(_) => "paper {state}"
@@ -270,7 +269,7 @@ test "the drawn parishes reach every status, obstacle and way to meet a paper" {
         ) {
           reached.add("widowed after {wed.ending?.name else "no ending"}")
           if assessed.findings.any(finding => {
-            finding.name is :paper(paper)
+            finding.names.full is :paper(paper)
               and wed.spouses.has(paper.about)
               and not assessed.couple.wedding.partners.has(paper.about)
           }) {

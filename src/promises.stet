@@ -62,7 +62,7 @@ spec fn is_done(task: Task, later: Register, timing: Timing, wedding: Wedding) -
   } else {
     any permission in later.permissions {
       permission.is_for(wedding)
-        and task.finding.is_named(permission.obstacle)
+        and permission.obstacle.is_one_of(task.finding.names)
         and is_prompt(permission.granted, task, timing)
         and if permission.expires is some(last_day) { wedding.day <= last_day }
     }

@@ -8,8 +8,8 @@ import ./entries { Id }
 import ./family { Person, Unknown, Way }
 import ./kinship { Kind }
 import ./marriages { Earlier }
+import ./names { ShortTieName }
 import ./papers { Paper, Wedding }
-import ./permissions { ShortTieName }
 import ./register { Couple, Register }
 import ./rules { Rules }
 
@@ -26,8 +26,8 @@ spec fn is_tie_permitted(
   ancestor: Person,
 ) -> Bool {
   any permission in register.permissions {
-    permission.grants(permission.obstacle, couple.wedding)
-      and permission.obstacle is :tie(name)
+    permission.holds_at(couple.wedding)
+      and permission.obstacle is :full(:tie(name))
       and name.kind == kind
       and name.marriage == marriage
       and name.generations[0] == distance.nearer
@@ -83,8 +83,8 @@ spec fn is_permitted_in_short(
   way: Way,
 ) -> Bool {
   any permission in register.permissions {
-    permission.grants(permission.obstacle, couple.wedding)
-      and permission.obstacle is :short_tie(short)
+    permission.holds_at(couple.wedding)
+      and permission.obstacle is :short(short)
       and can_only_mean(short, rules, register, couple, marriage, way)
   }
 }
@@ -122,7 +122,9 @@ spec fn are_ties_clear(
 // The record is on file, or a whole substitute for it is, or the diocese has waived it.
 spec fn is_paper_clear(rules: Rules, register: Register, couple: Couple, paper: Paper) -> Bool {
   register.archive.shows(paper, rules.papers, couple.wedding)
-    or any permission in register.permissions { permission.grants(:paper(paper), couple.wedding) }
+    or any permission in register.permissions {
+      permission.holds_at(couple.wedding) and permission.obstacle == :full(:paper(paper))
+    }
 }
 
 // Only the paper for an ending that was entered can be waived: the marriage's own, or a death that
@@ -151,8 +153,8 @@ spec fn is_gap_clear(
 ) -> Bool {
   if rules.ancestry.if_unknown == :allowed { return true }
   rules.ancestry.if_unknown == :permission and any permission in register.permissions {
-    permission.grants(permission.obstacle, couple.wedding)
-      and permission.obstacle is :unknown_parents(name)
+    permission.holds_at(couple.wedding)
+      and permission.obstacle is :full(:unknown_parents(name))
       and register.people.is_id_of(name.person, person)
       and name.unknown == unknown
   }
@@ -207,9 +209,10 @@ pub spec fn has_grown(register: Register, later: Register) -> Bool {
 
 // Whether a register has the permission or the paper that clears this finding.
 pub spec fn settles(register: Register, finding: Finding, rules: Rules, wedding: Wedding) -> Bool {
-  (finding.obstacle.remedy != :nothing and any permission in register.permissions {
-    permission.grants_either(finding.name, finding.short_name, wedding)
-  }) or (finding.name is :paper(paper) and register.archive.shows(paper, rules.papers, wedding))
+  (finding.obstacle.remedy != :nothing
+      and any permission in register.permissions { permission.grants(finding.names, wedding) })
+    or (finding.names.full is :paper(paper)
+      and register.archive.shows(paper, rules.papers, wedding))
 }
 
 // Whether all that was found in a couple's way is settled once the register has grown.

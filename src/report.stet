@@ -1,5 +1,4 @@
 // Puts what the library found into words.
-import json
 import time { Date }
 import ./assessment { Assessment, Finding, Status }
 import ./death_papers
@@ -11,7 +10,7 @@ import ./marriages { Earlier }
 import ./obstacles { Cause, Obstacle, Remedy }
 import ./papers { Archive, Attempt, Paper, Review, Substitute }
 import ./people { People }
-import ./permissions { ObstacleName, Permission }
+import ./permissions { Permission }
 import ./plan { Plan }
 import ./register { Couple, Register }
 import ./rules { Days, Rules, Ruling }
@@ -274,7 +273,7 @@ fn finding_words(rules: Rules, register: Register, finding: Finding) -> Text {
   }
 
   if finding.is_open() and finding.obstacle.remedy == :permission {
-    details.push("Once it's granted, enter its obstacle as {json.encode(finding.name)}")
+    details.push("Once it's granted, enter its obstacle as {finding.names.full.to_json()}")
   }
 
   if finding.is_open()
@@ -311,25 +310,17 @@ fn paper_in_hand_line(register: Register, review: Review) -> Text? {
   "Accepted in place of the {paper}: {substitute_words(attempt.substitute)}."
 }
 
-// Whether it's a short form that fits several ties, any of which a permission could clear.
-fn is_ambiguous(entered: ObstacleName, findings: [Finding], method: Method) -> Bool {
-  :short_tie(short) = entered else return false
-  fitting = findings.count(finding => {
-    finding.obstacle.remedy == :permission
-      and finding.obstacle.cause is :tie(tie)
-      and short.fits(tie, method)
+fn unused_permission_line(permission: Permission, assessed: Assessment) -> Text {
+  named = assessed.findings.first_where(finding => finding.names.has(permission.obstacle))
+  would_full_name_help = assessed.findings.any(finding => {
+    finding.obstacle.remedy == :permission and finding.names.is_ambiguous(permission.obstacle)
   })
 
-  fitting > 1
-}
-
-fn unused_permission_line(rules: Rules, permission: Permission, assessed: Assessment) -> Text {
-  named = assessed.findings.first_where(finding => finding.is_named(permission.obstacle))
   reason = if not permission.is_in_force(assessed.couple.wedding.day) {
     "it isn't in force at the visit"
   } else if named?.cleared_by is some(other) {
     "permission {other.reference} clears the same obstacle"
-  } else if is_ambiguous(permission.obstacle, assessed.findings, rules.counting) {
+  } else if would_full_name_help {
     "it fits more than one tie, and needs the full name of the one that it's for"
   } else {
     "it names no obstacle that it could clear"
@@ -341,7 +332,7 @@ fn unused_permission_line(rules: Rules, permission: Permission, assessed: Assess
 fn assessment_words(rules: Rules, register: Register, assessed: Assessment) -> Text {
   facts = assessed.facts
   findings = assessed.findings.map(finding => finding_words(rules, register, finding))
-  lines = assessed.unused_permissions.map(unused => unused_permission_line(rules, unused, assessed))
+  lines = assessed.unused_permissions.map(unused => unused_permission_line(unused, assessed))
     + facts.reviews.filter_map(review => paper_in_hand_line(register, review))
     + allowed_tie_lines(rules, register, facts.kinship)
     + ancestry_lines(register.people, facts.kinship)
@@ -402,12 +393,12 @@ fn step_line(step: Step) -> Text {
 }
 
 fn task_words(rules: Rules, register: Register, task: Task) -> Text {
-  Finding { obstacle, name, .. } = task.finding
+  obstacle = task.finding.obstacle
   var details = cause_details(register, obstacle.cause)
   details.push(step_line(task.step))
   if task.step is :send(_, _) | :send_now {
     if task.last_sent is some(sent) { details.push("Last sent on {sent}.") }
-    details.push("Once it's sent, enter its obstacle as {json.encode(name)}")
+    details.push("Once it's sent, enter its obstacle as {task.finding.names.full.to_json()}")
   }
 
   "  {obstacle_words(rules, register, obstacle)}.\n{indented(details, 6)}"

@@ -1,7 +1,7 @@
 // Prints and reads the reports for other tests. Each report's own tests are in reports/, and what
 // it says about a rule is tested with that rule.
 import ./model
-import ./permissions { TieName }
+import ./names { TieName }
 import ./register { CoupleEntry, Entries }
 import ./samples { example_rules }
 

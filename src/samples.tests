@@ -4,9 +4,10 @@ import ./degrees { Line }
 import ./entries { Id }
 import ./kinship { Kind }
 import ./marriages { Ending, MarriageEntry }
-import ./people { PersonEntry }
+import ./names { EnteredName, ShortTieName, TieName }
 import ./papers { Certificate, Paper, Statement }
-import ./permissions { ObstacleName, Permission, SentRequest, ShortTieName, TieName }
+import ./people { PersonEntry }
+import ./permissions { Permission, SentRequest }
 import ./register { CoupleEntry, Entries, Visit }
 import ./rules { AncestryRule, Degree, Rules }
 
@@ -74,7 +75,7 @@ pub fn statement(kind: Str, about: Str, witness: Str, given: Str = "2027-01-05")
 }
 
 pub fn permission(
-  obstacle: ObstacleName,
+  obstacle: EnteredName,
   partners: [Id; 2] = ["a", "b"],
   reference: Str = "1",
   granted: Str = "2027-01-01",
@@ -89,33 +90,33 @@ pub fn permission(
   }
 }
 
-pub fn sending(obstacle: ObstacleName, day: Str, partners: [Id; 2] = ["a", "b"]) -> SentRequest {
+pub fn sending(obstacle: EnteredName, day: Str, partners: [Id; 2] = ["a", "b"]) -> SentRequest {
   SentRequest { partners, obstacle, date: date(day) }
 }
 
 // These name obstacles, for a permission or a sending.
-pub fn paper_name(kind: Str, about: Str) -> ObstacleName { :paper(Paper { kind, about }) }
+pub fn paper_name(kind: Str, about: Str) -> EnteredName { :full(:paper(Paper { kind, about })) }
 
 pub fn full_tie(
   kind: Kind,
   through: Str,
   generations: [Size; 2],
   by_marriage: Id? = none,
-) -> ObstacleName {
-  :tie(TieName {
+) -> EnteredName {
+  :full(:tie(TieName {
     kind,
     marriage: by_marriage,
     through: through.words().map(id => "{id}"),
     generations,
-  })
+  }))
 }
 
-pub fn short_tie(kind: Kind, line: Line, degree: Degree) -> ObstacleName {
-  :short_tie(ShortTieName { kind, line, degree })
+pub fn short_tie(kind: Kind, line: Line, degree: Degree) -> EnteredName {
+  :short(ShortTieName { kind, line, degree })
 }
 
 // The tie of first cousins with these grandparents, in full and in the short form.
-pub fn cousin_tie(grandparents: Str = "p q") -> ObstacleName {
+pub fn cousin_tie(grandparents: Str = "p q") -> EnteredName {
   full_tie(:blood, grandparents, [2, 2])
 }
 

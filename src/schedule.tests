@@ -60,7 +60,7 @@ fn checked_cases(seed: Int) -> List<Text> {
     expect wedding.partners == expected[at].couple.partners and wedding.day == expected[at].visit
     expect outlook.date() == if expected[at].has_date { some(wedding.day) } else { none }
     expect outlook.tasks.size == expected[at].steps.size
-    expect Map.of(outlook.tasks, task => (task.finding.name, (task.step, task.last_sent)))
+    expect Map.of(outlook.tasks, task => (task.finding.names.full, (task.step, task.last_sent)))
       == expected[at].steps
 
     first = model.visit_days(entries, expected[at].couple, today)[0]
@@ -118,7 +118,7 @@ fn follow(outlook: Outlook, diocese: Rules, edit entries: Entries, edit rng: Rng
   for task in outlook.tasks {
     remedy = task.finding.obstacle.remedy
     days = model.days_to_answer(diocese, remedy)
-    if remedy == :paper and task.finding.name is :paper(paper) {
+    if remedy == :paper and task.finding.names.full is :paper(paper) {
       if task.step != :hear_witnesses {
         for Paper { kind, about } in model.asked_for(diocese, before, paper, wedding.day) {
           entries.certificates.push(Certificate {
@@ -143,7 +143,7 @@ fn follow(outlook: Outlook, diocese: Rules, edit entries: Entries, edit rng: Rng
       entries.permissions.push(Permission {
         reference: "new",
         partners: wedding.partners,
-        obstacle: task.finding.name,
+        obstacle: :full(task.finding.names.full),
         granted: answer_day(task, days, edit rng),
       })
     }

@@ -98,7 +98,7 @@ test "no short form takes two requests off the list, or one for another tie" (se
     held = permission(model.short_form(drawn.rules, tie), couple.partners)
     after = Plan(drawn.rules, Register(Entries { ..drawn.entries, permissions: [held] })).requests
     gone = before.filter(request => not after.has(request))
-    expect gone.size <= 1 and gone.all(request => request.finding.name == :tie(tie))
+    expect gone.size <= 1 and gone.all(request => request.finding.names.full == :tie(tie))
   }
 }
 
@@ -109,7 +109,7 @@ test "the drawn parishes have short forms that fit no tie, one and several, by e
     named = entries.permissions.map(held => ("permission", held.partners, held.obstacle))
       + entries.sent.map(sent => ("sent", sent.partners, sent.obstacle))
     for (entry, partners, name) in named {
-      if name is not :short_tie(_) { continue }
+      if name is not :short(_) { continue }
       fitting = model.fitting(diocese, entries, CoupleEntry { partners, village: "Coari" }, name)
       reached.add("{diocese.counting.name} {entry} {min(fitting.size, 2)}")
     }

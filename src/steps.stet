@@ -92,14 +92,16 @@ spec fn is_last_sent(
 ) -> Bool {
   (every sent in register.sent {
     if is_couple(sent.partners, wedding)
-        and finding.is_named(sent.obstacle)
+        and sent.obstacle.is_one_of(finding.names)
         and sent.date <= today {
       latest is some(day) and sent.date <= day
     }
   })
     and if latest is some(day) {
       day <= today and any sent in register.sent {
-        is_couple(sent.partners, wedding) and finding.is_named(sent.obstacle) and sent.date == day
+        is_couple(sent.partners, wedding)
+          and sent.obstacle.is_one_of(finding.names)
+          and sent.date == day
       }
     }
 }
@@ -110,7 +112,7 @@ fn last_sent(register: Register, finding: Finding, wedding: Wedding, today: Date
   register.sent
     .filter(
       sent => wedding.is_of(sent.partners)
-        and finding.is_named(sent.obstacle)
+        and finding.names.has(sent.obstacle)
         and sent.date <= today
     )
     .map(sent => sent.date)
@@ -121,7 +123,7 @@ fn last_sent(register: Register, finding: Finding, wedding: Wedding, today: Date
 fn was_answered(register: Register, finding: Finding, wedding: Wedding, sent: Date) -> Bool {
   register.permissions.any(permission => {
     permission.is_for(wedding)
-      and finding.is_named(permission.obstacle)
+      and finding.names.has(permission.obstacle)
       and permission.granted >= sent
   })
 }
@@ -143,7 +145,7 @@ spec fn Task.is_awaited(
     and sent.day_number() + @days(timing) >= timing.today.day_number()
     and not is_too_early(sent, rules, @finding.obstacle, wedding.day)
     and every permission in register.permissions {
-      if is_couple(permission.partners, wedding) and @finding.is_named(permission.obstacle) {
+      if is_couple(permission.partners, wedding) and permission.obstacle.is_one_of(@finding.names) {
         permission.granted < sent
       }
     }

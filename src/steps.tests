@@ -20,7 +20,7 @@ pub fn task_for(
   changed.visits[0].date = date(visit)
   [request] = Plan(diocese, Register(changed)).requests else panic("there's one request")
   for day in sent_on {
-    changed.sent.push(sending(request.finding.name, day, ["b", "a"]))
+    changed.sent.push(sending(:full(request.finding.names.full), day, ["b", "a"]))
   }
 
   timing = Timing { today: date(today), days_to_answer: DaysToAnswer { paper: 30, permission: 60 } }

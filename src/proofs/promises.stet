@@ -70,7 +70,7 @@ proof fn done_means_settled(
     task.is_right(rules.papers, register, timing, wedding)
   require task.is_in_time(wedding.day), is_done(task, later, timing, wedding)
   require if task.finding.obstacle.cause is :paper(review) {
-    task.finding.name == :paper(review.paper)
+    task.finding.names.full == :paper(review.paper)
       and register.archive.supports(review, rules.papers, wedding)
       and (task.finding.obstacle.remedy == :paper) == review.can_be_met()
   }

@@ -140,6 +140,7 @@ proof fn marriage_is_clear(
 
   ended = endings.as_ended(rules, register, assessed.couple, marriage)
   prove assessed.facts.earlier_marriages.has(ended)
+  prove endings.is_accepted(rules, ended)
   prove any review in assessed.facts.reviews {
     endings.is_paper_for(review.paper, rules, register, ended)
   }

@@ -2,10 +2,10 @@
 import ../entries { Id, Label }
 import ../marriages { MarriageEntry }
 import ../model
+import ../names { ObstacleName }
 import ../obstacles { Remedy }
 import ../papers { Paper, PaperRule, Substitute }
 import ../parishes { Parish, parish }
-import ../permissions { ObstacleName }
 import ../plan { Plan }
 import ../register { Entries, Register }
 import ../report { check_for, expect_all_gaps, lines_about, model_tie_words, requests_for }
@@ -181,7 +181,6 @@ fn model_request_start(diocese: Rules, name: ObstacleName, remedy: Remedy) -> Te
 
   match name {
     :tie(tie) => "{need}: {model_tie_words(diocese, tie)}."
-    :short_tie(_) => panic("what's found has its full name")
     :unknown_parents(_) => "{need}: unknown ancestry, "
     :earlier_marriage(_) => "{need}: marriage of "
     :paper(paper) => "{need}: {paper.kind} record for "
@@ -227,7 +226,7 @@ test "no two of a couple's requests read alike" (seed: Int) {
 test "sending requests changes nothing that check or requests prints" (seed: Int) {
   Parish { rules: diocese, entries } = parish(seed)
   sent = Plan(diocese, Register(entries)).requests.map(request => {
-    sending(request.finding.name, "2026-09-01", request.couple.wedding.partners)
+    sending(:full(request.finding.names.full), "2026-09-01", request.couple.wedding.partners)
   })
 
   expect check_for(Entries { ..entries, sent }, diocese) == check_for(entries, diocese)

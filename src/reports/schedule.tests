@@ -2,9 +2,9 @@
 import json
 import time { Date }
 import ../model
+import ../names { EnteredName, MarriageName, ObstacleName }
 import ../papers { Paper, PaperRule, Substitute }
 import ../parishes { Parish, parish_on_a_day }
-import ../permissions { MarriageName, ObstacleName }
 import ../plan { Plan }
 import ../register { Entries, Register }
 import ../report { lines_about, requests_for, schedule_for, shown }
@@ -188,7 +188,9 @@ test "a couple has no date if an answer is due too late, can't come in time or i
   entries.marriages = [marriage("davi", "nina")]
   entries.sent = [
     sending(cousin_tie("rosa jose"), "2027-01-01", ["ana", "joao"]),
-    sending(:earlier_marriage(MarriageName { id: "davi-nina" }), "2026-12-15", ["lia", "davi"]),
+    sending(:full(:earlier_marriage(MarriageName { id: "davi-nina" })), "2026-12-15", [
+      "lia", "davi",
+    ]),
   ]
   expected = """
     SCHEDULE FROM 2027-01-09
@@ -305,7 +307,7 @@ fn model_step_lines(name: ObstacleName, step: Step, last_sent: Date?) -> List<Te
   }
 
   if last_sent is some(sent) { lines.push("Last sent on {sent}.") }
-  lines + ["Once it's sent, enter its obstacle as {json.encode(name)}"]
+  lines + ["Once it's sent, enter its obstacle as {json.encode(EnteredName.full(name))}"]
 }
 
 test "a schedule prints each request as requests does, with its step, and then today's letter" (
@@ -320,7 +322,7 @@ test "a schedule prints each request as requests does, with its step, and then t
     alone = model.with_one_visit(entries, visit)
     names = Plan(diocese, Register(alone)).requests
       .filter(request => request.couple.wedding.partners == couple.partners)
-      .map(request => copy request.finding.name)
+      .map(request => copy request.finding.names.full)
     listed = lines_about(requests_for(alone, diocese), alone, couple) else []
     var asked = List<Text>(), ancestries = ""
     for line in listed {
