@@ -1,32 +1,17 @@
 // Decides whether a couple is ready, needs papers or needs referral.
-import ./degrees { Method }
 import ./endings
-import ./entries { Id }
 import ./facts { Facts }
-import ./kinship { Tie }
+import ./findings { Finding, unused_permissions }
 import ./marriages { Earlier }
-import ./names {
-  EnteredName, GapName, MarriageName, Names, ObstacleName, ShortForm, ShortTieName, TieName,
-}
-import ./obstacles { Cause, Obstacle }
+import ./names { EnteredName }
+import ./naming
+import ./obstacles
 import ./papers { Paper }
-import ./people { People }
 import ./permissions { Permission }
 import ./register { Couple, Register }
-import ./rules { Degree, Rules }
+import ./rules { Rules }
 
 pub type Status = ready | needs_papers | needs_referral
-
-pub data Finding { obstacle: Obstacle, names: Names, cleared_by: Permission? }
-
-pub fn Finding.is_open(self) -> Bool { @cleared_by is none }
-
-// A permission that was entered twice is still one permission, whichever form each entry has.
-fn Finding.is_cleared_by(self, permission: Permission) -> Bool {
-  @cleared_by is some(used)
-    and @names.has(permission.obstacle)
-    and Permission { ..used, obstacle: permission.obstacle } == permission
-}
 
 pub data Assessment {
   couple: Couple,
@@ -35,161 +20,6 @@ pub data Assessment {
   findings: List<Finding>,
   // The couple's permissions that clear nothing, which may have been entered wrongly.
   unused_permissions: List<Permission>,
-}
-
-// Whether these are the ids of all of a tie's common ancestors and of nobody else, in order.
-pub spec fn are_ancestors_in(ids: [Id], people: People, tie: Tie) -> Bool {
-  ids.is_sorted()
-    and ids.all_distinct(id => id)
-    and (every meeting in tie.meetings {
-      any id in ids { people.is_id_of(id, meeting.ancestor) }
-    })
-    and every id in ids {
-      any meeting in tie.meetings { people.is_id_of(id, meeting.ancestor) }
-    }
-}
-
-fn ancestor_ids(people: People, tie: Tie) -> List<Id> {
-  claim are_ancestors_in(result, people, tie)
-
-  var ids = Set<Id>()
-  for at, meeting in tie.meetings {
-    invariant every done in tie.meetings[..at] {
-      any id in ids { people.is_id_of(id, done.ancestor) }
-    }
-
-    invariant every id in ids {
-      any done in tie.meetings { people.is_id_of(id, done.ancestor) }
-    }
-
-    ids.add(people.id(meeting.ancestor))
-  }
-
-  ids.keys().sorted()
-}
-
-spec fn is_full_name_of(name: ObstacleName, people: People, cause: Cause) -> Bool {
-  match cause {
-    :tie(tie) => name is :tie(named)
-      and named.kind == tie.kind
-      and named.marriage == tie.marriage?.id
-      and named.generations[0] == tie.distance.nearer
-      and named.generations[1] == tie.distance.farther
-      and are_ancestors_in(named.through, people, tie)
-    :unknown_parents(person, unknown) => name is :unknown_parents(named)
-      and people.is_id_of(named.person, person)
-      and named.unknown == unknown
-    :earlier_marriage(marriage) => name is :earlier_marriage(named) and named.id == marriage.id
-    :paper(review) => name is :paper(named) and named == review.paper
-  }
-}
-
-fn full_name_of(people: People, cause: Cause) -> ObstacleName {
-  claim is_full_name_of(result, people, cause)
-
-  match cause {
-    :tie(tie) => :tie(TieName {
-      kind: tie.kind,
-      marriage: tie.marriage?.id,
-      through: ancestor_ids(people, tie),
-      generations: [tie.distance.nearer, tie.distance.farther],
-    })
-    :unknown_parents(person, unknown) =>
-      :unknown_parents(GapName { person: people.id(person), unknown })
-    :earlier_marriage(marriage) => :earlier_marriage(MarriageName { id: marriage.id })
-    :paper(review) => :paper(review.paper)
-  }
-}
-
-spec fn describes(short: ShortTieName, tie: Tie, method: Method) -> Bool {
-  short.kind == tie.kind
-    and short.line == tie.distance.line()
-    and short.degree == tie.distance.degree(method)
-}
-
-// Whether a short form stands for this tie: it has the tie's kind, line and degree, and no other of
-// the couple's ties has all three.
-pub spec fn stands_for(short: ShortTieName, tie: Tie, ties: [Tie], method: Method) -> Bool {
-  describes(short, tie, method)
-    and every other in ties { other == tie or not describes(short, other, method) }
-}
-
-spec fn is_short_form_of(form: ShortForm?, cause: Cause, ties: [Tie], method: Method) -> Bool {
-  :tie(tie) = cause else return form is none
-  every short: ShortTieName {
-    (form == :own(short)) == stands_for(short, tie, ties, method)
-      and (form == :ambiguous(short))
-        == (describes(short, tie, method) and not stands_for(short, tie, ties, method))
-  }
-}
-
-fn short_form_of(cause: Cause, ties: [Tie], method: Method) -> ShortForm? {
-  claim is_short_form_of(result, cause, ties, method)
-
-  :tie(tie) = cause else return none
-  short = ShortTieName {
-    kind: tie.kind,
-    line: tie.distance.line(),
-    degree: try Degree.of(tie.distance.degree(method)),
-  }
-
-  is_ambiguous = ties.any(other => {
-    other.kind == short.kind
-      and other.distance.line() == short.line
-      and other.distance.degree(method) == short.degree
-      and other != tie
-  })
-
-  if is_ambiguous { :ambiguous(short) } else { :own(short) }
-}
-
-// Whether these are that obstacle's names, for a couple who have these ties.
-pub spec fn are_names_of(
-  names: Names,
-  cause: Cause,
-  people: People,
-  ties: [Tie],
-  method: Method,
-) -> Bool {
-  is_full_name_of(names.full, people, cause) and is_short_form_of(names.short, cause, ties, method)
-}
-
-pub fn names_of(cause: Cause, people: People, ties: [Tie], method: Method) -> Names {
-  claim are_names_of(result, cause, people, ties, method)
-
-  Names { full: full_name_of(people, cause), short: short_form_of(cause, ties, method) }
-}
-
-// A finding is cleared if, and only if, it can be and the couple holds a permission that names it.
-spec fn is_cleared_rightly(finding: Finding, register: Register, couple: Couple) -> Bool {
-  if finding.cleared_by is some(permission) {
-    finding.obstacle.remedy != :nothing
-      and register.permissions.has(permission)
-      and permission.grants(finding.names, couple.wedding)
-  } else {
-    finding.obstacle.remedy == :nothing or every permission in register.permissions {
-      not permission.grants(finding.names, couple.wedding)
-    }
-  }
-}
-
-fn finding_for(
-  rules: Rules,
-  register: Register,
-  couple: Couple,
-  ties: [Tie],
-  obstacle: Obstacle,
-) -> Finding {
-  claim identical(result.obstacle, obstacle) and is_cleared_rightly(result, register, couple)
-  claim are_names_of(result.names, obstacle.cause, register.people, ties, rules.counting)
-
-  names = names_of(obstacle.cause, register.people, ties, rules.counting)
-  if obstacle.remedy == :nothing { return Finding { obstacle, names, cleared_by: none } }
-  Finding {
-    obstacle,
-    cleared_by: permissions.find(register.permissions, names, couple.wedding),
-    names,
-  }
 }
 
 fn status_of(findings: [Finding]) -> Status {
@@ -211,11 +41,11 @@ pub spec fn Assessment.is_right(self, rules: Rules, register: Register) -> Bool 
     and obstacles.covers(@findings.map(finding => finding.obstacle), rules, @facts)
     and (every finding in @findings {
       finding.obstacle.is_warranted(rules, @facts)
-        and are_names_of(
+        and naming.are_names_of(
           finding.names, finding.obstacle.cause, register.people, @facts.kinship.ties,
           rules.counting,
         )
-        and is_cleared_rightly(finding, register, @couple)
+        and finding.is_cleared_rightly(register, @couple)
     })
     // A couple is ready just when all is cleared, and is referred just when papers alone won't do.
     and (@status == :ready) == (every finding in @findings { finding.cleared_by is not none })
@@ -406,7 +236,7 @@ pub fn assess(rules: Rules, register: Register, couple: Couple) -> Assessment {
 
   facts = Facts(rules, register, couple)
   findings = obstacles.find(rules, facts)
-    .map(obstacle => finding_for(rules, register, couple, facts.kinship.ties, obstacle))
+    .map(obstacle => Finding(rules, register, couple, facts.kinship.ties, obstacle))
   prove every one in findings {
     every other in findings {
       if one.names.full == other.names.full {
@@ -415,10 +245,6 @@ pub fn assess(rules: Rules, register: Register, couple: Couple) -> Assessment {
     }
   }
 
-  unused_permissions = register.permissions.filter(permission => {
-    permission.is_for(couple.wedding)
-      and not findings.any(finding => finding.is_cleared_by(permission))
-  })
-
-  Assessment { couple, status: status_of(findings), facts, findings, unused_permissions }
+  unused = unused_permissions(register, couple, findings)
+  Assessment { couple, status: status_of(findings), facts, findings, unused_permissions: unused }
 }

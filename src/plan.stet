@@ -1,6 +1,7 @@
 // The library's entry point: where every couple stands, and what to ask of the diocese.
-import ./assessment { Assessment, Finding }
+import ./assessment { Assessment }
 import ./death_papers
+import ./findings { Finding }
 import ./readiness
 import ./register { Couple, Register, is_engaged }
 import ./rules { Rules }

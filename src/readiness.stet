@@ -1,14 +1,16 @@
 // The harm that must never happen: calling a couple ready while something stands in their way. It's
 // stated here from the register and the rules alone, without the facts or findings that the library
 // works out, so it would also catch something that was dropped between two of its steps.
-import ./assessment { Assessment, Finding }
+import ./assessment { Assessment }
 import ./degrees { Distance }
 import ./endings
 import ./entries { Id }
 import ./family { Person, Unknown, Way }
+import ./findings { Finding }
 import ./kinship { Kind }
 import ./marriages { Earlier }
 import ./names { ShortTieName }
+import ./naming
 import ./papers { Paper, Wedding }
 import ./register { Couple, Register }
 import ./rules { Rules }

@@ -1,10 +1,11 @@
 // Puts what the library found into words.
 import time { Date }
-import ./assessment { Assessment, Finding, Status }
+import ./assessment { Assessment, Status }
 import ./death_papers
 import ./degrees { Method }
 import ./entries { Id, Label }
 import ./family { Meeting, Person, Unknown }
+import ./findings { Finding }
 import ./kinship { Kind, Kinship, Tie }
 import ./marriages { Earlier }
 import ./obstacles { Cause, Obstacle, Remedy }

@@ -1,7 +1,7 @@
 // Decides what the priest should do about one request, with one visit in view.
 import time { Date }
-import ./assessment { Finding }
 import ./entries { Id, Label }
+import ./findings { Finding }
 import ./obstacles { Obstacle, Remedy }
 import ./papers { PaperRules, Review, Wedding }
 import ./register { Register }

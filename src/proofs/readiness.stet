@@ -12,7 +12,7 @@ proof fn short_name_has_one_meaning(
   short: ShortTieName,
 ) {
   require assessed.is_right(rules, register), has_grown(register, later), tie.fits(way)
-  require assessment.stands_for(short, tie, assessed.facts.kinship.ties, rules.counting)
+  require naming.stands_for(short, tie, assessed.facts.kinship.ties, rules.counting)
 
   claim can_only_mean(short, rules, later, assessed.couple, tie.marriage, way)
 
@@ -44,7 +44,7 @@ proof fn tie_is_clear(
   }
 
   prove every short: ShortTieName {
-    if assessment.stands_for(short, tie, assessed.facts.kinship.ties, rules.counting) {
+    if naming.stands_for(short, tie, assessed.facts.kinship.ties, rules.counting) {
       can_only_mean(short, rules, later, assessed.couple, tie.marriage, way)
     }
   } by {
