@@ -2,9 +2,9 @@
 import ./assessment { Assessment }
 import ./death_papers
 import ./findings { Finding }
-import ./readiness
-import ./register { Couple, Register, is_engaged }
+import ./register { Couple, Register }
 import ./rules { Rules }
+import ./safeguards
 
 // Something that a couple is still waiting for. The finding's remedy says whether that's a paper, a
 // permission or the diocese's judgment.
@@ -58,66 +58,25 @@ fn requests_for(couples: [Assessment]) -> List<Request> {
   couples.flat_map(requests_of)
 }
 
+pub spec fn Plan.is_right(self, rules: Rules, register: Register) -> Bool {
+  // Each couple in the register is assessed once, and nobody else is.
+  is_permutation(@couples.map(assessed => assessed.couple), register.couples)
+    and are_in_visit_order(@couples.map(assessed => assessed.couple))
+    and (every assessed in @couples {
+      assessed.is_right(rules, register) and assessed.has_distinct_names()
+    })
+    and lists_what_is_open(@requests, @couples)
+    and has_no_repeats(@requests)
+}
+
 pub fn Plan.new(rules: Rules, register: Register) -> Plan {
   claim succeeds == death_papers.are_believable(rules, register)
-
-  // Each couple in the register is assessed once, and nobody else is.
+  claim if succeeds { result.is_right(rules, register) }
   claim if succeeds {
-    is_permutation(result.couples.map(assessed => assessed.couple), register.couples)
-  }
-
-  claim if succeeds {
-    are_in_visit_order(result.couples.map(assessed => assessed.couple))
-  }
-
-  claim if succeeds {
-    every assessed in result.couples {
-      assessed.is_right(rules, register) and assessed.has_distinct_names()
-    }
-  }
-
-  claim if succeeds {
-    every assessed in result.couples {
-      if assessed.status == :ready {
-        readiness.nothing_stands_in_the_way(rules, register, assessed.couple)
-      }
-    }
+    every assessed in result.couples { safeguards.are_kept(assessed, rules, register) }
   } by {
-    readiness.ready_means_free_to_marry(rules, register, assessed)
+    safeguards.right_means_kept(rules, register, assessed)
   }
-
-  // Nobody is sent to look for a paper that can't be had, or referred for one that can.
-  claim if succeeds {
-    every assessed in result.couples { assessed.asks_for_what_can_be_had(rules, register) }
-  } by {
-    assessment.papers_asked_for_can_be_had(rules, register, assessed)
-  }
-
-  // Nobody is held up by a marriage to someone whose death is shown, and one that's entered needs
-  // just its paper.
-  claim if succeeds {
-    every assessed in result.couples { assessed.waits_on_no_dead_spouse(rules, register) }
-  } by {
-    assessment.dead_spouses_hold_nobody_up(rules, register, assessed)
-  }
-
-  // Nobody is freed by the death of someone who is about to marry.
-  claim if succeeds {
-    every assessed in result.couples {
-      every marriage in assessed.facts.earlier_marriages {
-        if marriage.ending == :death { not is_engaged(register.couples, marriage.spouse) }
-      }
-    }
-  }
-
-  claim if succeeds {
-    every assessed in result.couples { assessed.has_impartial_witnesses(register) }
-  } by {
-    assessment.witnesses_are_impartial(rules, register, assessed)
-  }
-
-  claim if succeeds { lists_what_is_open(result.requests, result.couples) }
-  claim if succeeds { has_no_repeats(result.requests) }
 
   death_papers.check(rules, register)
   in_order = register.couples.sorted_by(couple => (couple.wedding.day, couple.village[..]))
