@@ -73,8 +73,7 @@ fn needed_papers(
 pub spec fn Facts.are_complete(self, rules: Rules, register: Register, couple: Couple) -> Bool {
   tree = register.people.family
   (first, second) = (min(couple.first, couple.second), max(couple.first, couple.second))
-  kinship.misses_no_ancestor(@kinship.ties, tree, couple.first, couple.second)
-    and kinship.are_ties_of(@kinship.ties, tree, register.marriages, first, second)
+  kinship.are_ties_of(@kinship.ties, tree, register.marriages, first, second)
     and @kinship.shows_all_gaps(tree, register.marriages, first, second)
     and endings.are_all_as_ended(@earlier_marriages, rules, register, couple)
     and (every review in @reviews {

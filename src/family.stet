@@ -2,7 +2,7 @@
 // module finds can depend on a name.
 import json { Json }
 
-part proofs/family, proofs/ways
+part proofs/family, proofs/kin, proofs/ways
 
 // A person's position in the tree.
 pub type Person = Size
@@ -95,6 +95,60 @@ pub spec fn Family.relates(self, first: Person, second: Person, way: Way) -> Boo
   }
 }
 
+// The search is held to `relates`, so a slip in that definition would pass unnoticed. The next two
+// proofs are kept as an independent check on what "kin" means: they compare it with `descends`,
+// which says only that someone has an ancestor.
+pub proof fn kin_share_an_ancestor(tree: Family, first: Person, second: Person, way: Way) {
+  require tree.relates(first, second, way)
+
+  claim tree.descends(first, way.ancestor, way.first_generations, not way.is_adoptive)
+  claim tree.descends(second, way.ancestor, way.second_generations, not way.is_adoptive)
+
+  prove every line: Descent, by_birth: Bool {
+    if tree.records(line) and not (by_birth and line.is_adoptive()) {
+      tree.descends(line.from, line.top(), line.links.size, by_birth)
+    }
+  } by {
+    line_descends(tree, line, 0, by_birth)
+  }
+}
+
+// Whether two people are kin at least this closely. With `by_birth`, it isn't by adoption.
+pub spec fn Family.relates_within(
+  self,
+  first: Person,
+  second: Person,
+  up: Int,
+  down: Int,
+  by_birth: Bool,
+) -> Bool {
+  any way: Way {
+    @relates(first, second, way)
+      and way.first_generations <= up
+      and way.second_generations <= down
+      and if by_birth { not way.is_adoptive }
+  }
+}
+
+pub proof fn a_shared_ancestor_makes_kin(
+  tree: Family,
+  first: Person,
+  second: Person,
+  ancestor: Person,
+  up: Size,
+  down: Size,
+  by_birth: Bool,
+) {
+  require tree.descends(first, ancestor, up, by_birth),
+    tree.descends(second, ancestor, down, by_birth)
+
+  claim tree.relates_within(first, second, up, down, by_birth)
+
+  start = Pair { first: Climb { person: first }, second: Climb { person: second } }
+  start_is_traced(tree, start)
+  lines_meet(tree, start, start, ancestor, up, down, by_birth)
+}
+
 // A line of descent that's being followed upward: whom it has reached, and in how many generations.
 data Climb { person: Person, generations: Size = 0 }
 
@@ -127,7 +181,6 @@ fn Family.climb(self, start: Pair) -> Trail {
   require start.first.generations == 0, start.second.generations == 0, not start.is_adoptive
 
   claim result.has(start)
-  claim every pair, _ in result { @is_reached(start, pair) }
   claim every pair, _ in result { @is_traced(start, pair) }
   claim every pair, _ in result { @is_followed(pair, result) }
 
@@ -144,14 +197,12 @@ fn Family.climb(self, start: Pair) -> Trail {
         invariant before.size <= trail.size
         invariant every at in 0..before.size { trail.key_at(at) == before.key_at(at) }
         invariant every reached, _ in before { trail.has(reached) }
-        invariant every reached, _ in trail { @is_reached(start, reached) }
         invariant every reached, _ in trail { @is_traced(start, reached) }
         invariant every earlier in @links[pair.climber()][..followed] {
           has_step(trail, pair, earlier)
         }
 
         next = pair.after(link)
-        proof step_is_reached(self, start, pair, link, next)
         proof step_is_traced(self, start, pair, link, next)
         if not trail.has(next) { trail[next] = pair }
       }
@@ -236,33 +287,8 @@ pub fn Family.meetings(self, first: Person, second: Person) -> List<Meeting> {
     }
   }
 
-  // Every meeting is made of recorded links.
-  claim every meeting in result {
-    @descends(first, meeting.ancestor, meeting.first_generations, not meeting.is_adoptive)
-      and @descends(second, meeting.ancestor, meeting.second_generations, not meeting.is_adoptive)
-  }
-
-  // If the two share an ancestor, there's a meeting at least that close. It's by birth if they do.
-  claim every ancestor: Person, up: Size, down: Size, by_birth: Bool {
-    if @descends(first, ancestor, up, by_birth) and @descends(second, ancestor, down, by_birth) {
-      any meeting in result {
-        meeting.first_generations <= up
-          and meeting.second_generations <= down
-          and (if by_birth { not meeting.is_adoptive })
-      }
-    }
-  }
-
   start = Pair { first: Climb { person: first }, second: Climb { person: second } }
   trail = @climb(start)
-  prove every ancestor: Person, up: Size, down: Size, by_birth: Bool {
-    if @descends(first, ancestor, up, by_birth) and @descends(second, ancestor, down, by_birth) {
-      meets_within(trail, up, down, by_birth)
-    }
-  } by {
-    lines_meet(self, trail, start, ancestor, up, down, by_birth)
-  }
-
   prove every way: Way {
     if @relates(first, second, way) { has_way(trail, way) }
   } by {

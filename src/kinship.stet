@@ -52,26 +52,6 @@ fn kind_of(meeting: Meeting) -> Kind {
   if meeting.is_adoptive { :adoption } else { :blood }
 }
 
-// Whether there's a tie of the couple's own that's no farther than this.
-pub spec fn has_tie_within(ties: [Tie], up: Int, down: Int, by_birth: Bool) -> Bool {
-  any tie in ties {
-    tie.distance.nearer <= min(up, down)
-      and tie.distance.farther <= max(up, down)
-      and (tie.kind == :blood or (tie.kind == :adoption and not by_birth))
-  }
-}
-
-// If two people share a recorded ancestor, they have a tie that's at least that close. It's a tie
-// of blood if they both descend from that ancestor by birth.
-pub spec fn misses_no_ancestor(ties: [Tie], tree: Family, one: Person, other: Person) -> Bool {
-  every ancestor: Person, up: Size, down: Size, by_birth: Bool {
-    if tree.descends(one, ancestor, up, by_birth)
-        and tree.descends(other, ancestor, down, by_birth) {
-      has_tie_within(ties, up, down, by_birth)
-    }
-  }
-}
-
 // Whether the couple are related in this way. With a marriage, it's its spouse who is kin to the
 // partner who wasn't in it.
 pub spec fn are_related(
@@ -151,15 +131,6 @@ pub spec fn are_ties_of(
 
 fn grouped(meetings: [Meeting]) -> List<Tie> {
   claim every meeting in meetings {
-    has_tie_within(
-      result,
-      meeting.first_generations,
-      meeting.second_generations,
-      not meeting.is_adoptive,
-    )
-  }
-
-  claim every meeting in meetings {
     any tie in result { tie.marriage is none and tie.has_way(meeting.way()) }
   }
 
@@ -171,7 +142,6 @@ fn grouped(meetings: [Meeting]) -> List<Tie> {
 }
 
 fn own_ties(tree: Family, first: Person, second: Person) -> List<Tie> {
-  claim misses_no_ancestor(result, tree, first, second)
   claim misses_no_way(result, tree, first, second, none)
   claim every tie in result {
     tie.marriage is none and tie.is_recorded(tree, first, second)
@@ -240,16 +210,6 @@ fn spouses_ancestries(tree: Family, earlier: [Earlier]) -> List<Ancestry> {
   spouses.map(spouse => ancestry(tree, spouse))
 }
 
-pub fn between(tree: Family, all_marriages: [Marriage], one: Person, other: Person) -> Kinship {
-  claim misses_no_ancestor(result.ties, tree, one, other)
-  claim are_ties_of(result.ties, tree, all_marriages, min(one, other), max(one, other))
-  claim result.shows_all_gaps(tree, all_marriages, min(one, other), max(one, other))
-  claim if marriages.have_own_ids(all_marriages) and one != other { are_different(result.ties) }
-
-  // Always searching from the same side gives the same paths, in the same order, for both.
-  search(tree, all_marriages, min(one, other), max(one, other))
-}
-
 fn fewest_links_first(ties: [Tie]) -> List<Tie> {
   claim is_permutation(result, ties)
 
@@ -257,7 +217,6 @@ fn fewest_links_first(ties: [Tie]) -> List<Tie> {
 }
 
 fn search(tree: Family, all_marriages: [Marriage], first: Person, second: Person) -> Kinship {
-  claim misses_no_ancestor(result.ties, tree, first, second)
   claim are_ties_of(result.ties, tree, all_marriages, first, second)
   claim result.shows_all_gaps(tree, all_marriages, first, second)
   claim if marriages.have_own_ids(all_marriages) and first != second { are_different(result.ties) }
@@ -275,6 +234,11 @@ fn search(tree: Family, all_marriages: [Marriage], first: Person, second: Person
     partners: [ancestry(tree, first), ancestry(tree, second)],
     earlier_spouses: spouses_ancestries(tree, earlier),
   }
+}
+
+// Always searching from the same side gives the same paths, in the same order, for both.
+pub fn between(tree: Family, all_marriages: [Marriage], one: Person, other: Person) -> Kinship {
+  search(tree, all_marriages, min(one, other), max(one, other))
 }
 
 // Kinship comes out the same from either partner.
