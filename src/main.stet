@@ -8,6 +8,7 @@ import time { Date }
 import ./entries { Mistake }
 import ./plan { Plan }
 import ./register
+import ./relationship { Relationship }
 import ./report
 import ./rules
 import ./schedule { Missing, Schedule }
@@ -60,12 +61,13 @@ fn run(options: Options) -> Text {
   diocese = read_rules(options.rules)
   records = read_register(options.register, options.today)
   match options.command {
-    :check => report.everything(diocese, records, Plan(diocese, records))
+    :check => report.check(diocese, records, Plan(diocese, records))
     :requests => report.requests(diocese, records, Plan(diocese, records))
-    :schedule => report.whole_schedule(diocese, records, Schedule(diocese, records))
+    :schedule => report.schedule(diocese, records, Schedule(diocese, records))
     :kinship(id, other_id) => {
       if id == other_id { fail Refusal { message: "name two different people" } }
-      report.relationship(diocese, records, records.people.find(id), records.people.find(other_id))
+      (one, other) = (records.people.find(id), records.people.find(other_id))
+      report.kinship(diocese, records, Relationship(diocese, records, one, other))
     }
   }
 }

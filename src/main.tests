@@ -118,7 +118,7 @@ fn expect_refusal_or_report(one: u16, other: u16, in_rules: Bool) {
   source = with_words_swapped(example_register, one, in_records)
   records = register.read(source) catch _ { return }
   if model.dead_and_alive(diocese, json.decode_strict<Entries>(source)).is_empty() {
-    expect report.everything(diocese, records, Plan(diocese, records)).contains("REQUESTS TO")
+    expect report.check(diocese, records, Plan(diocese, records)).contains("REQUESTS TO")
   } else {
     expect Plan(diocese, records) fails Mistake(mistake)
       and mistake.message().contains("death paper")

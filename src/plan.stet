@@ -1,4 +1,5 @@
-// The library's entry point: where every couple stands, and what to ask of the diocese.
+// Where every couple stands, and what to ask of the diocese. With Schedule and Relationship, it's
+// one of the library's entry points.
 import ./assessment { Assessment }
 import ./death_papers
 import ./findings { Finding }

@@ -1,7 +1,6 @@
-// Puts what the library found into words.
+// Puts what the library found into words. Each public function prints the command of the same name.
 import time { Date }
 import ./assessment { Assessment, Status }
-import ./death_papers
 import ./degrees { Method }
 import ./entries { Id, Label }
 import ./family { Meeting, Person, Unknown }
@@ -14,6 +13,7 @@ import ./people { People }
 import ./permissions { Permission }
 import ./plan { Plan }
 import ./register { Couple, Register }
+import ./relationship { Relationship }
 import ./rules { Days, Rules, Ruling }
 import ./schedule { Schedule }
 import ./steps { Step, Task }
@@ -105,12 +105,9 @@ fn ancestry_lines(people: People, kinship: Kinship) -> List<Text> {
 const no_tie = "No tie is recorded, but unknown ancestry may hide one."
 
 // Describes every tie between two people, and where their ancestry is unknown.
-pub fn relationship(rules: Rules, register: Register, one: Person, other: Person) -> Text {
-  claim succeeds == death_papers.are_believable(rules, register)
-
-  death_papers.check(rules, register)
+pub fn kinship(rules: Rules, register: Register, relationship: Relationship) -> Text {
   var text = ""
-  found = register.kinship(one, other)
+  found = relationship.kinship
   if found.ties.is_empty() { text.add("{no_tie}\n") }
   for tie in found.ties_by_degree(rules.counting) {
     ruling = ruling_words(rules.ruling_on(tie.kind, tie.distance))
@@ -359,7 +356,7 @@ fn village_warnings(register: Register) -> Text {
 }
 
 // Every couple under their status, and then the request list.
-pub fn everything(rules: Rules, register: Register, plan: Plan) -> Text {
+pub fn check(rules: Rules, register: Register, plan: Plan) -> Text {
   var text = village_warnings(register)
   for kind in unmentioned_kinds(rules, register.archive) {
     text.add("The rules don't mention \"{kind}\" papers, so those count for nothing.\n\n")
@@ -406,7 +403,7 @@ fn task_words(rules: Rules, register: Register, task: Task) -> Text {
 }
 
 // Every couple with their date and their steps, and then today's letter.
-pub fn whole_schedule(rules: Rules, register: Register, schedule: Schedule) -> Text {
+pub fn schedule(rules: Rules, register: Register, schedule: Schedule) -> Text {
   today = schedule.timing.today
   var text = "{village_warnings(register)}SCHEDULE FROM {today}\n\n", letter = List<Section>()
   for outlook in schedule.couples {

@@ -7,7 +7,7 @@ import ./samples { example_rules }
 
 pub fn check_for(entries: Entries, diocese: Rules = example_rules()) -> Text {
   register = Register(entries)
-  everything(diocese, register, Plan(diocese, register))
+  check(diocese, register, Plan(diocese, register))
 }
 
 pub fn requests_for(entries: Entries, diocese: Rules = example_rules()) -> Text {
@@ -17,13 +17,13 @@ pub fn requests_for(entries: Entries, diocese: Rules = example_rules()) -> Text 
 
 pub fn schedule_for(entries: Entries, today: Date, diocese: Rules = example_rules()) -> Text {
   register = Register(entries, today)
-  whole_schedule(diocese, register, Schedule(diocese, register))
+  schedule(diocese, register, Schedule(diocese, register))
 }
 
 pub fn kinship_for(entries: Entries, two: [Id; 2], diocese: Rules) -> Text {
   register = Register(entries)
   (one, other) = register.people.find_two(two)
-  relationship(diocese, register, one, other)
+  kinship(diocese, register, Relationship(diocese, register, one, other))
 }
 
 // All that check prints when Ana and Beto are ready, with this line about her marriage to Tito.

@@ -1,4 +1,5 @@
-// Finds the first visit at which each couple could marry, and what has to be done by then.
+// Finds the first visit at which each couple could marry, and what has to be done by then. With
+// Plan and Relationship, it's one of the library's entry points.
 import time { Date }
 import ./assessment { Assessment }
 import ./death_papers

@@ -84,7 +84,7 @@ test "check uses the earliest visit from today on, and lists a request that was 
     """
   diocese = Rules { ..rules_without_ancestry(), days_to_answer: none }
   records = Register(entries, january_9)
-  expect report.everything(diocese, records, Plan(diocese, records)) == expected
+  expect report.check(diocese, records, Plan(diocese, records)) == expected
 }
 
 test "check names a village with no couple before all else" {
@@ -160,8 +160,8 @@ test "every visit to come is to a couple's village, or check and schedule begin 
   lines = model_village_lines(misspelled, today)
   (records, tidy_records) = (Register(misspelled, today), Register(tidy, today))
   (plan, tidy_plan) = (Plan(diocese, records), Plan(diocese, tidy_records))
-  expect report.everything(diocese, records, plan)
-    == lines + report.everything(diocese, tidy_records, tidy_plan)
+  expect report.check(diocese, records, plan)
+    == lines + report.check(diocese, tidy_records, tidy_plan)
   expect schedule_for(misspelled, today, diocese) == lines + schedule_for(tidy, today, diocese)
   expect report.requests(diocese, records, plan)
     == report.requests(diocese, tidy_records, tidy_plan)
