@@ -1,5 +1,6 @@
 #!/usr/bin/env python3
 # Runs the built program on six villages that have intermarried for as long as records go back.
+# No register is changed once it's made, so each test stands alone.
 import json
 import os
 import pathlib
@@ -10,102 +11,133 @@ import sys
 
 GENERATIONS, VILLAGE_SIZE, COUPLES_PER_VILLAGE = map(int, sys.argv[1:] or (8, 400, 50))
 RULES = pathlib.Path(__file__).resolve().parent.parent / "example" / "rules.json"
+SCHEDULE = ["--today", "2027-02-01", "schedule"]
 
-rng = random.Random(1)
-people, couples, visits, parents = [], [], [], {}
-for village in range(6):
-    visits.append({"village": f"Village {village}", "date": f"2027-03-{10 + village}"})
-    older = []
-    for generation in range(GENERATIONS):
-        ids = [f"{village}-{generation}-{n}" for n in range(VILLAGE_SIZE)]
-        households = list(zip(older[0::2], older[1::2]))
-        for id in ids:
-            person = {"id": id, "name": f"Person {id} Silva"}
-            parents[id] = set()
-            if households:
-                person["father"], person["mother"] = rng.choice(households)
-                parents[id] = {person["father"], person["mother"]}
-            people.append(person)
-        older = ids
-    for n in range(COUPLES_PER_VILLAGE):
-        couples.append({"partners": older[2 * n : 2 * n + 2], "village": f"Village {village}"})
 
-rng.shuffle(people)
-certificates = [{"kind": "baptism", "about": p["id"], "issued": "2027-01-05"} for p in people]
-register = {"people": people, "visits": visits, "couples": couples, "certificates": certificates}
-pathlib.Path("register.json").write_text(json.dumps(register))
+def six_villages():
+    """Returns a register, and each person's parents."""
+    rng = random.Random(1)
+    people, couples, visits, parents = [], [], [], {}
+    for village in range(6):
+        visits.append({"village": f"Village {village}", "date": f"2027-03-{10 + village}"})
+        older = []
+        for generation in range(GENERATIONS):
+            ids = [f"{village}-{generation}-{n}" for n in range(VILLAGE_SIZE)]
+            households = list(zip(older[0::2], older[1::2]))
+            for id in ids:
+                person = {"id": id, "name": f"Person {id} Silva"}
+                parents[id] = set()
+                if households:
+                    person["father"], person["mother"] = rng.choice(households)
+                    parents[id] = {person["father"], person["mother"]}
+                people.append(person)
+            older = ids
+        for n in range(COUPLES_PER_VILLAGE):
+            couples.append({"partners": older[2 * n : 2 * n + 2], "village": f"Village {village}"})
 
-command = [os.environ["PROGRAM"], "--rules", RULES, "--register", "register.json", "check"]
-report = subprocess.run(command, check=True, capture_output=True, text=True).stdout
+    rng.shuffle(people)
+    certificates = [{"kind": "baptism", "about": p["id"], "issued": "2027-01-05"} for p in people]
+    register = {"people": people, "visits": visits, "couples": couples, "certificates": certificates}
+    return register, parents
 
 
 def grandparents(id):
-    return {grandparent for parent in parents[id] for grandparent in parents[parent]}
+    return {grandparent for parent in PARENTS[id] for grandparent in PARENTS[parent]}
 
 
-# Generations don't overlap here, so the rules stop just those who share a grandparent.
-expected = {
-    frozenset(couple["partners"])
-    for couple in couples
-    if set.intersection(*map(grandparents, couple["partners"]))
-}
-referrals = report.split("NEEDING REFERRAL")[1].split("REQUESTS TO")[0]
-found = {frozenset(pair) for pair in re.findall(r"^Person (\S+) Silva and Person (\S+)", referrals, re.M)}
-assert expected and found == expected, (found, expected)
-assert report.startswith(f"READY ({len(couples) - len(expected)})\n")
+REGISTER, PARENTS = six_villages()
+COUPLES = [couple["partners"] for couple in REGISTER["couples"]]
 
-# A permission for first cousins, in the short form, leaves just the siblings to be referred.
-cousins = {"type": "tie", "kind": "blood", "line": "collateral", "degree": 4}
-permissions = [
-    {"reference": f"{n}/2027", "partners": couple["partners"], "obstacle": cousins, "granted": "2027-01-05"}
-    for n, couple in enumerate(couples)
-]
-pathlib.Path("register.json").write_text(json.dumps(register | {"permissions": permissions}))
-report = subprocess.run(command, check=True, capture_output=True, text=True).stdout
-siblings = {pair for pair in expected if set.intersection(*(parents[id] for id in pair))}
-assert siblings != expected and report.startswith(f"READY ({len(couples) - len(siblings)})\n")
+# Generations don't overlap here, so the rules stop just the couples who share a grandparent.
+KIN = {frozenset(pair) for pair in COUPLES if set.intersection(*map(grandparents, pair))}
+SIBLINGS = {pair for pair in KIN if set.intersection(*(PARENTS[id] for id in pair))}
 
-# With a visit every month for a year, a permission that takes 60 days misses just the first. The
-# couples who have an earlier marriage have no date, so every visit is tried for them.
-register["visits"] = [
-    {"village": f"Village {village}", "date": f"{2027 + month // 12}-{month % 12 + 1:02}-{10 + village}"}
-    for village in range(6)
-    for month in range(2, 14)
-]
-married = {frozenset(couple["partners"]) for couple in couples[::2]}
-people += [{"id": f"spouse-{n}", "name": f"Spouse {n}"} for n in range(len(couples[::2]))]
-register["marriages"] = [
-    {"id": f"marriage-{n}", "spouses": [couple["partners"][0], f"spouse-{n}"]}
-    for n, couple in enumerate(couples[::2])
-]
-pathlib.Path("register.json").write_text(json.dumps(register))
+# For a schedule, one partner of each of these couples has a marriage that hasn't ended.
+MARRIED = COUPLES[::2]
+OLDER_GENERATIONS = [id for id in PARENTS if int(id.split("-")[1]) < GENERATIONS - 1]
 
-command[-1:] = ["--today", "2027-02-01", "schedule"]
-schedule = subprocess.run(command, check=True, capture_output=True, text=True).stdout
-headings = re.findall(
-    r"^Person (\S+) Silva and Person (\S+) Silva \(.*, (no date|\d+-\d+)",
-    schedule.split("REQUESTS TO")[0],
-    re.M,
-)
-assert len(headings) == len(couples)
-for one, other, month in headings:
-    pair = frozenset([one, other])
-    if pair in married or (pair in expected and parents[one] & parents[other]):
-        assert month == "no date", pair
-    else:
-        assert month == ("2027-04" if pair in expected else "2027-03"), pair
 
-# Everyone in the older generations has died, and was a witness on the day of their own certificate.
-dead = [id for id in parents if int(id.split("-")[1]) < GENERATIONS - 1]
-certificates += [{"kind": "death", "about": id, "issued": "2020-05-01"} for id in dead]
-register["statements"] = [
-    {"kind": "death", "about": about, "witness": witness, "given": "2020-05-01"}
-    for about, witness in zip(dead, dead[1:])
-]
-pathlib.Path("register.json").write_text(json.dumps(register))
-assert subprocess.run(command, check=True, capture_output=True, text=True).stdout == schedule
+def year_of_visits():
+    """The register with a visit every month. The married have no date, so each is tried for them."""
+    visits = [
+        {"village": f"Village {village}", "date": f"{2027 + month // 12}-{month % 12 + 1:02}-{10 + village}"}
+        for village in range(6)
+        for month in range(2, 14)
+    ]
+    spouses = [{"id": f"spouse-{n}", "name": f"Spouse {n}"} for n in range(len(MARRIED))]
+    marriages = [{"id": f"marriage-{n}", "spouses": [pair[0], f"spouse-{n}"]} for n, pair in enumerate(MARRIED)]
+    return REGISTER | {"visits": visits, "people": REGISTER["people"] + spouses, "marriages": marriages}
 
-register["statements"][-1]["given"] = "2020-05-02"
-pathlib.Path("register.json").write_text(json.dumps(register))
-refused = subprocess.run(command, capture_output=True, text=True)
-assert refused.returncode == 2 and refused.stdout == "" and f'"{dead[-1]}"' in refused.stderr
+
+def with_death_papers(register, last_statement):
+    """The older generations have died, and each was a witness on the day of their own certificate.
+
+    The last of those statements is given on `last_statement` instead.
+    """
+    dead = OLDER_GENERATIONS
+    deaths = [{"kind": "death", "about": id, "issued": "2020-05-01"} for id in dead]
+    statements = [
+        {"kind": "death", "about": about, "witness": witness, "given": day}
+        for about, witness, day in zip(dead, dead[1:], ["2020-05-01"] * (len(dead) - 2) + [last_statement])
+    ]
+    return register | {"certificates": register["certificates"] + deaths, "statements": statements}
+
+
+def run(register, command):
+    pathlib.Path("register.json").write_text(json.dumps(register))
+    files = ["--rules", RULES, "--register", "register.json"]
+    return subprocess.run([os.environ["PROGRAM"], *files, *command], capture_output=True, text=True)
+
+
+def report(register, command):
+    finished = run(register, command)
+    assert finished.returncode == 0, finished.stderr
+    return finished.stdout
+
+
+def test_just_kin_are_referred():
+    check = report(REGISTER, ["check"])
+    referrals = check.split("NEEDING REFERRAL")[1].split("REQUESTS TO")[0]
+    found = {frozenset(pair) for pair in re.findall(r"^Person (\S+) Silva and Person (\S+)", referrals, re.M)}
+    assert KIN and found == KIN, (found, KIN)
+    assert check.startswith(f"READY ({len(COUPLES) - len(KIN)})\n")
+
+
+def test_a_short_form_for_cousins_leaves_just_siblings():
+    cousins = {"type": "tie", "kind": "blood", "line": "collateral", "degree": 4}
+    permissions = [
+        {"reference": f"{n}/2027", "partners": pair, "obstacle": cousins, "granted": "2027-01-05"}
+        for n, pair in enumerate(COUPLES)
+    ]
+    check = report(REGISTER | {"permissions": permissions}, ["check"])
+    assert SIBLINGS != KIN and check.startswith(f"READY ({len(COUPLES) - len(SIBLINGS)})\n")
+
+
+def test_a_permission_of_60_days_misses_just_the_first_visit():
+    schedule = report(year_of_visits(), SCHEDULE).split("REQUESTS TO")[0]
+    headings = re.findall(r"^Person (\S+) Silva and Person (\S+) Silva \(.*, (no date|\d+-\d+)", schedule, re.M)
+    assert len(headings) == len(COUPLES)
+    for_judgment = SIBLINGS | set(map(frozenset, MARRIED))
+    for one, other, month in headings:
+        pair = frozenset([one, other])
+        if pair in for_judgment:
+            assert month == "no date", pair
+        else:
+            assert month == ("2027-04" if pair in KIN else "2027-03"), pair
+
+
+def test_death_papers_of_ancestors_change_no_schedule():
+    register = year_of_visits()
+    assert report(with_death_papers(register, last_statement="2020-05-01"), SCHEDULE) == report(register, SCHEDULE)
+
+
+def test_one_witness_after_their_death_is_refused():
+    refused = run(with_death_papers(year_of_visits(), last_statement="2020-05-02"), SCHEDULE)
+    assert refused.returncode == 2 and refused.stdout == "" and f'"{OLDER_GENERATIONS[-1]}"' in refused.stderr
+
+
+test_just_kin_are_referred()
+test_a_short_form_for_cousins_leaves_just_siblings()
+test_a_permission_of_60_days_misses_just_the_first_visit()
+test_death_papers_of_ancestors_change_no_schedule()
+test_one_witness_after_their_death_is_refused()
